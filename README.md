@@ -1,0 +1,3 @@
+# Overnight Anchor Watch
+
+An anchor alarm for a yacht. SPEC.md says what it is for.

@@ -1,0 +1,72 @@
+// Places on the earth, and on a flat chart of the anchorage that has the anchor at its centre.
+
+pub type Metres = Decimal(1)
+
+// No two places on the chart are this far apart.
+pub type Distance = Metres where 0 <= it <= 100_000_000
+pub type Offset = Metres where -25_000_000 <= it <= 25_000_000
+
+pub type Latitude = F64 where -90.0 <= it <= 90.0
+pub type Longitude = F64 where -180.0 <= it <= 180.0
+
+// North and east are positive.
+pub data Position { latitude: Latitude, longitude: Longitude }
+
+pub fn Position.of(latitude: F64, longitude: F64) -> Position? {
+  Position { latitude: try Latitude.of(latitude), longitude: try Longitude.of(longitude) }
+}
+
+pub Position is Shown {
+  fn text(self) -> Text { "{@latitude.to_fixed(6)},{@longitude.to_fixed(6)}" }
+}
+
+pub Position is FromText {
+  misfit = "must be LATITUDE,LONGITUDE in degrees, such as 50.1552,-5.0625"
+
+  fn read(text: Str) -> Position? {
+    (latitude, some(longitude)) = text.cut(',') else return none
+    Position.of(try latitude.trim().to_float(), try longitude.trim().to_float())
+  }
+}
+
+// A place on the chart.
+pub data Point { east: Offset, north: Offset }
+
+// Places a position on the chart. That's good to a fraction of a metre within an anchorage, and a
+// position that's far away is always far away on the chart too.
+pub fn Position.seen_from(self, anchor: Position) -> Point {
+  latitude = ((@latitude + anchor.latitude) / 2.0).to_radians()
+  degrees_north = @latitude - anchor.latitude
+
+  // This takes the short way round, for an anchorage that lies across the 180th meridian.
+  degrees_east = (@longitude - anchor.longitude + 180.0).floor_mod(360.0) - 180.0
+
+  // These are the lengths of a degree on the WGS 84 ellipsoid.
+  Point {
+    east: offset(degrees_east * (111_412.84 * latitude.cos() - 93.5 * (3.0 * latitude).cos())),
+    north: offset(degrees_north * (111_132.92 - 559.82 * (2.0 * latitude).cos())),
+  }
+}
+
+fn offset(metres: F64) -> Offset {
+  rounded = Metres.from_float(metres, :half_even) else panic("positions are finite")
+  Offset.of(rounded) else panic("180 degrees is less than 25,000 km")
+}
+
+// The distance between two points, rounded down.
+pub fn Point.distance_to(self, other: Point) -> Distance {
+  claim result.units * result.units <= squared_distance(self, other)
+  claim squared_distance(self, other) < (result.units + 1) * (result.units + 1)
+
+  east = @east.units - other.east.units
+  north = @north.units - other.north.units
+  Metres.units((east * east + north * north).isqrt())
+}
+
+spec fn squared_distance(a: Point, b: Point) -> Int {
+  (a.east.units - b.east.units) * (a.east.units - b.east.units)
+    + (a.north.units - b.north.units) * (a.north.units - b.north.units)
+}
+
+// The distance from the anchor.
+pub fn Point.range(self) -> Distance { @distance_to(Point { east: 0, north: 0 }) }

@@ -1,0 +1,29 @@
+fn position(text: Str) -> Position { Position.read(text) else panic("that's a position") }
+
+fn range_between(a: Str, b: Str) -> Metres { position(a).seen_from(position(b)).range() }
+
+test "a position is read in degrees, and has to be on the earth" {
+  expect Position.read("50.5, -5.25") == Position { latitude: 50.5, longitude: -5.25 }
+  expect Position.read(each("", "50", "50,", "91,0", "0,-181", "nan,0", "0,inf", "1,2,3")) is none
+}
+
+// Published tables give a degree at 60 degrees as 111,412 m north and 55,800 m east.
+test "a thousandth of a degree has its published length" {
+  anchor = position("60,10")
+  expect position("60.001,10").seen_from(anchor) == Point { east: 0, north: 111.4 }
+  expect position("60,9.999").seen_from(anchor) == Point { east: -55.8, north: 0 }
+  expect range_between("0,0.001", "0,0") == 111.3
+}
+
+test "an anchorage can lie across the 180th meridian" {
+  expect position("0,-179.9999").seen_from(position("0,179.9999")).east == 22.3
+}
+
+test "the far side of the earth is far away" {
+  expect range_between("-50,175", "50,-5") > 10_000_000
+  expect range_between("-90,180", "90,0") > 10_000_000
+}
+
+test "any two positions are as far apart one way as the other" (a: Position, b: Position) {
+  expect (a.seen_from(b).range() - b.seen_from(a).range()).abs() <= 0.1
+}
