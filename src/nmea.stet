@@ -1,0 +1,84 @@
+// Reads the NMEA 0183 sentences that a yacht's instruments send.
+import ./geo { Metres, Position }
+
+// `second` is the receiver's own time of day, as hhmmss. It only serves to tell fixes apart.
+pub data Fix { second: Int, position: Position }
+
+// The deepest sea is less than 11 km deep.
+pub type Depth = Metres where 0 < it <= 11_000
+
+pub type Reading = fix(Fix) | depth(Depth)
+
+// Returns none for a line that's damaged, is of a kind that the watch has no use for, or says that
+// the instrument doesn't know the answer.
+pub fn parse(line: [u8]) -> Reading? {
+  fields = (try checked_body(line)).split(',').list()
+  address = try fields.first()
+
+  // The first two letters name the sender, except in a maker's own sentences, which begin with P.
+  if address.size != 5 or address.starts_with("P") { return none }
+  match (address.last_bytes(3), fields[1..]) {
+    ("GGA", [time, lat, ns, lon, ew, quality, ..])
+      if quality is "1" | "2" | "3" | "4" | "5" | "9" => fix(time, lat, ns, lon, ew)
+    ("RMC", [time, "A", lat, ns, lon, ew, ..]) if is_measured(fields.get(12)) =>
+      fix(time, lat, ns, lon, ew)
+    ("GLL", [lat, ns, lon, ew, time, "A", ..]) if is_measured(fields.get(7)) =>
+      fix(time, lat, ns, lon, ew)
+    ("DBT", [_, _, metres, "M", ..]) => depth(try number(metres))
+    // A positive offset is the way up to the waterline. A negative one is the way down to the keel.
+    ("DPT", [metres, offset, ..]) => {
+      sounding = try number(metres)
+      if sounding == 0.0 { none } else { depth(sounding + (number(offset) else 0.0)) }
+    }
+    else => none
+  }
+}
+
+// Returns what's between the $ and the *, if the checksum after it is right.
+fn checked_body(line: [u8]) -> Str? {
+  (_, some(sentence)) = line.cut_last('$') else return none
+  (body, some(digits)) = sentence.trim_end().cut('*') else return none
+  if digits.size != 2 or digits.parse_digits(16) != u64(checksum(body)) { return none }
+  body.utf8()
+}
+
+pub fn checksum(body: [u8]) -> u8 {
+  var sum = u8(0)
+  for byte in body { sum ^= byte }
+  sum
+}
+
+// A receiver that has lost the sky may go on sending a position that it estimated, or that was
+// typed in or simulated. Older receivers send no mode.
+fn is_measured(mode: Str?) -> Bool { (mode else "") is "" | "A" | "D" | "F" | "P" | "R" }
+
+fn fix(time: Str, lat: Str, ns: Str, lon: Str, ew: Str) -> Reading? {
+  (whole, _) = time.cut('.')
+  if whole.size != 6 { return none }
+  second = try Int.of(try whole.parse_digits(10))
+  position = try Position.of(try angle(lat, ns, "N", "S"), try angle(lon, ew, "E", "W"))
+  :fix(Fix { second, position })
+}
+
+// Reads degrees and minutes that are run together, as 5009.312 is for 50° 9.312'.
+fn angle(text: Str, side: Str, positive: Str, negative: Str) -> F64? {
+  value = try number(text)
+  degrees = (value / 100.0).floor()
+  minutes = value - degrees * 100.0
+  if minutes >= 60.0 { return none }
+  signed(degrees + minutes / 60.0, side, positive, negative)
+}
+
+fn signed(size: F64, side: Str, positive: Str, negative: Str) -> F64? {
+  if side == positive { size } else if side == negative { -size } else { none }
+}
+
+// A sounder that can't find the bottom may say 0, which isn't a Depth.
+fn depth(metres: F64) -> Reading? {
+  :depth(try Depth.of(try Metres.from_float(metres, :half_even)))
+}
+
+// Reads a number that has no sign and no exponent.
+fn number(text: Str) -> F64? {
+  if text.bytes.all(byte => byte.is_digit() or byte == '.') { text.to_float() } else { none }
+}
