@@ -1,0 +1,47 @@
+// How far from the anchor the boat is allowed to be.
+import ./geo { Metres }
+import ./nmea { Depth }
+
+// No chain is longer than the deepest sea is deep, and this keeps the arithmetic in range.
+pub type Length = Metres where 0 <= it <= 11_000, "must be from 0 to 11,000 metres"
+
+pub data Rig {
+  chain: Length,       // from the bow roller to the anchor
+  bow_height: Length,  // of the roller, above the water
+  antenna: Length,     // from the bow back to the further of the receivers' antennas
+  margin: Length,      // for errors in the fixes, and in where the anchor fell
+}
+
+// How far the antenna is from the anchor when the chain is bar-taut. If the depth isn't known, this
+// is the furthest that any depth allows, so that losing the sounder can't cause a false alarm.
+pub fn Rig.reach(self, depth: Depth?) -> Metres {
+  claim @antenna <= result <= @antenna + @chain
+
+  // By Pythagoras, the chain spans this far and no further, to the next tenth of a metre.
+  spec span = result.units - @antenna.units
+  spec fall = @bow_height.units + if depth is some(water) { water.units } else { 0 }
+  claim span * span + fall * fall >= @chain.units * @chain.units
+  claim span == 0 or (span - 1) * (span - 1) + fall * fall < @chain.units * @chain.units
+
+  drop = @bow_height.units + (depth?.units else 0)
+  if drop >= @chain.units { return @antenna }  // The anchor may be off the bottom.
+  squared = @chain.units * @chain.units - drop * drop
+  @antenna + Metres.units((squared - 1).isqrt() + 1)
+}
+
+pub fn Rig.radius(self, depth: Depth?) -> Metres {
+  claim result == @reach(depth) + @margin
+
+  @reach(depth) + @margin
+}
+
+// A boat that's still on its chain is inside the circle, wherever it swings. `across` is the
+// distance from the anchor to the bow, in tenths of a metre.
+pub proof fn a_swing_stays_inside(rig: Rig, depth: Depth, across: u32) {
+  spec fall = depth.units + rig.bow_height.units
+
+  require across * across + fall * fall <= rig.chain.units * rig.chain.units
+
+  claim across + rig.antenna.units + rig.margin.units <= rig.radius(depth).units
+  claim across + rig.antenna.units + rig.margin.units <= rig.radius(none).units
+}

@@ -1,0 +1,12 @@
+// Fewer values than this can't outvote a wild one.
+const min_values = 3
+
+// The middle value, or the lower of the middle two. Returns none if there are too few.
+pub fn median<T: Ordered + Copy + Plain>(values: [T]) -> T? {
+  if values.size < min_values { return none }
+  values.sorted()[(values.size - 1) / 2]
+}
+
+expect median([9, 1]) is none
+expect median([1, 900, 2]) == 2
+expect median([4, 1, 3, 2]) == 2
