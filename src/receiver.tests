@@ -1,0 +1,41 @@
+import ./geo { Offset }
+
+fn sighting(second: Int, east: Offset) -> Sighting {
+  Sighting { at: 1s * second, second, point: Point { east, north: 0 } }
+}
+
+// The verdicts on fixes that come a second apart.
+fn verdicts(easts: [Offset]) -> Text {
+  var receiver = Receiver.new(), names = List<Text>()
+  for second, east in easts { names.push(receiver.judge(sighting(second, east)).name) }
+  names.join(" ")
+}
+
+test "a jump is doubted, and the fix after it isn't" {
+  expect verdicts([0, 1, 500, 2]) == "doubted credible doubted credible"
+}
+
+test "20 metres in a second is the limit" {
+  expect verdicts([0, 20]) == "doubted credible"
+  expect verdicts([0, 20.1]) == "doubted doubted"
+}
+
+test "a wild first fix doesn't lock out the good ones" {
+  expect verdicts([900, 0, 1]) == "doubted doubted credible"
+}
+
+test "a new position is believed once it's confirmed" {
+  expect verdicts([0, 0, 500, 501]) == "doubted credible doubted credible"
+}
+
+test "the boat may have moved further during a gap" {
+  var receiver = Receiver.new()
+  _ = receiver.judge(sighting(0, 0))
+  expect receiver.judge(sighting(60, 300)) is :credible
+}
+
+test "a second is only judged once, even if its sentences lag" {
+  var receiver = Receiver.new()
+  for second in [1, 2] { _ = receiver.judge(sighting(second, 0)) }
+  expect receiver.judge(Sighting { ..sighting(each(1, 2), 0), at: 3s }) is :repeated
+}
