@@ -1,0 +1,80 @@
+// What the alarm is sounding for, and what the crew have silenced.
+
+import arrays
+
+pub table Danger | words: Str {
+  lost           | "no position from either receiver"
+  outside        | "outside the circle"
+  dragging       | "dragging downwind"
+}
+
+pub type State = armed | sounding | silenced(until: Duration)
+
+// `since` is when the alarm began to sound, for whichever danger came first.
+pub type Alarm { states: [State; 3] = [:armed; 3], pub readonly since: Duration? = none }
+  claim (@since is not none) == @states.any(state => state is :sounding)
+
+pub fn Alarm.new() -> Alarm { Alarm {} }
+
+pub fn Alarm.state(self, danger: Danger) -> State { @states[Int(danger)] }
+
+pub fn Alarm.is_sounding(self, danger: Danger) -> Bool { @state(danger) is :sounding }
+
+pub fn Alarm.dangers(self) -> List<Danger> { Danger.all.filter(danger => @is_sounding(danger)) }
+
+// Whatever was sounding still is, and the time that sets its loudness hasn't started again.
+pub spec fn carries_on(before: Alarm, after: Alarm) -> Bool {
+  (before.since is none or after.since == before.since) and every danger: Danger {
+    if before.is_sounding(danger) { after.is_sounding(danger) }
+  }
+}
+
+pub spec fn differs_only_in(before: Alarm, after: Alarm, danger: Danger) -> Bool {
+  every other: Danger { other == danger or after.state(other) == before.state(other) }
+}
+
+// Sounds for a danger that's present now, unless the crew have silenced that danger for now.
+pub fn Alarm.raise(edit self, danger: Danger, now: Duration) {
+  claim @is_sounding(danger) == not ((old self).state(danger) is :silenced(until) and now < until)
+  claim carries_on(old self, self) and differs_only_in(old self, self, danger)
+
+  if @state(danger) is :silenced(until) and now < until { return }
+  @states[Int(danger)] = :sounding
+  @since = @since else now
+}
+
+// Ends a danger's silence early, so that it sounds at once the next time that it's raised.
+pub fn Alarm.rearm(edit self, danger: Danger) {
+  claim @state(danger) == if (old self).is_sounding(danger) { State.sounding } else { State.armed }
+  claim carries_on(old self, self) and differs_only_in(old self, self, danger)
+
+  if @state(danger) is :silenced(_) { @states[Int(danger)] = :armed }
+}
+
+// Silences only the dangers that are sounding, since those are all that the crew know about.
+pub fn Alarm.silence(edit self, until: Duration) {
+  claim @since is none
+  claim every danger: Danger {
+    was = (old self).state(danger)
+    @state(danger) == if was is :sounding { State.silenced(until) } else { was }
+  }
+
+  @states = arrays.map(@states, state => if state is :sounding { :silenced(until) } else { state })
+  @since = none
+}
+
+pub type Step = Duration where it >= 1s, "must be at least 1s"
+
+// Which of `levels` commands to run, counting from 0 for the quietest.
+pub fn loudness(sounding_for: Duration, step: Step, levels: Size) -> Size {
+  require sounding_for >= 0s, levels > 0
+  claim result < levels
+
+  min(sounding_for / step, levels - 1)
+}
+
+pub proof fn it_only_gets_louder(sooner: Duration, later: Duration, step: Step, levels: Size) {
+  require 0s <= sooner <= later, levels > 0
+
+  claim loudness(sooner, step, levels) <= loudness(later, step, levels)
+}
