@@ -22,6 +22,11 @@ pub fn Alarm.is_sounding(self, danger: Danger) -> Bool { @state(danger) is :soun
 
 pub fn Alarm.dangers(self) -> List<Danger> { Danger.all.filter(danger => @is_sounding(danger)) }
 
+// The crew are being told of this danger, or have silenced it and the silence isn't over.
+pub spec fn Alarm.is_known(self, danger: Danger, now: Duration) -> Bool {
+  @is_sounding(danger) or (@state(danger) is :silenced(until) and now < until)
+}
+
 // Whatever was sounding still is, and the time that sets its loudness hasn't started again.
 pub spec fn carries_on(before: Alarm, after: Alarm) -> Bool {
   (before.since is none or after.since == before.since) and every danger: Danger {
@@ -35,6 +40,7 @@ pub spec fn differs_only_in(before: Alarm, after: Alarm, danger: Danger) -> Bool
 
 // Sounds for a danger that's present now, unless the crew have silenced that danger for now.
 pub fn Alarm.raise(edit self, danger: Danger, now: Duration) {
+  claim @is_known(danger, now)
   claim @is_sounding(danger) == not ((old self).state(danger) is :silenced(until) and now < until)
   claim carries_on(old self, self) and differs_only_in(old self, self, danger)
 

@@ -20,16 +20,20 @@ pub type Receiver { pub readonly last: Sighting? = none, pub readonly earlier: S
 
 pub fn Receiver.new() -> Receiver { Receiver {} }
 
-// A fix is credible if the boat could have got there from either of the two before it. So a wild
-// fix casts no doubt on the good one that follows.
-pub fn Receiver.judge(edit self, fix: Sighting) -> Verdict {
-  spec is_repeat = (old @last)?.second == fix.second or (old @earlier)?.second == fix.second
-  claim (result is :repeated) == is_repeat
-  claim if not is_repeat {
-    (result is :credible) == (is_reachable(old @last, fix) or is_reachable(old @earlier, fix))
-  }
+// A new fix is credible if the boat could have got there from either of the two before it. So a
+// wild fix casts no doubt on the good one that follows.
+pub spec fn Receiver.believes(self, fix: Sighting) -> Bool {
+  not @has_heard(fix) and (is_reachable(@last, fix) or is_reachable(@earlier, fix))
+}
 
-  claim if is_repeat { self == old self } else { @last == fix and @earlier == old @last }
+spec fn Receiver.has_heard(self, fix: Sighting) -> Bool {
+  @last?.second == fix.second or @earlier?.second == fix.second
+}
+
+pub fn Receiver.judge(edit self, fix: Sighting) -> Verdict {
+  claim (result is :credible) == (old self).believes(fix)
+  claim (result is :repeated) == (old self).has_heard(fix)
+  claim if result is :repeated { self == old self } else { @last == fix and @earlier == old @last }
 
   if @last?.second == fix.second or @earlier?.second == fix.second { return :repeated }
   is_credible = is_reachable(@last, fix) or is_reachable(@earlier, fix)

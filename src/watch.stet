@@ -1,0 +1,165 @@
+// The watch's rules. They use no ports, and `now` is always the time since the watch began.
+import ./alarm { Alarm, Danger, carries_on, differs_only_in }
+import ./circle { Rig }
+import ./geo { Metres, Position }
+import ./nmea { Depth, Fix }
+import ./receiver { Receiver, Sighting }
+import ./streak { Streak, ends_outside }
+import ./tide { Tide }
+
+// The alarm for lost feeds is raised this much early, so that its command has started in time.
+const lead_time = 1s
+
+pub type FixCount = Size where it >= 2, "must be at least 2, or one wild fix could wake you"
+
+// Receivers send a fix every second or two, so a shorter time would run out between good fixes.
+pub type LostAfter = Duration where it >= 5s, "must be at least 5s"
+
+pub data Plan {
+  anchor: Position,
+  rig: Rig,
+  fixes: FixCount,
+  lost_after: LostAfter,
+  snooze: Duration,
+}
+
+pub type Gps = gps1 | gps2
+pub type Standing = inside | outside | doubted | repeated
+
+// `streaks` counts each receiver's fixes, and `joint` counts the two together. `heard_at` is when
+// either last showed that it was working.
+pub type Watch {
+  pub readonly plan: Plan,
+  pub readonly radius: Metres,
+  pub readonly depth: Depth? = none,
+  pub readonly alarm: Alarm = Alarm.new(),
+  pub readonly heard_at: Duration = 0s,
+  tide: Tide = Tide.new(),
+  receivers: [Receiver; 2] = [Receiver.new(); 2],
+  was_credible: [Bool; 2] = [false; 2],
+  streaks: [Streak; 2] = [Streak.new(), Streak.new()],
+  joint: Streak = Streak.new(),
+}
+  // The circle depends on nothing but what the crew entered, and the depth.
+  claim @radius == @plan.rig.radius(@depth)
+  claim every method { identical(@plan, old @plan) }
+  // Only the crew can stop an alarm.
+  claim every method except [silence] { carries_on(old @alarm, @alarm) }
+
+pub fn Watch.new(plan: Plan) -> Watch { Watch { plan, radius: plan.rig.radius(none) } }
+
+pub fn Watch.take_depth(edit self, depth: Depth, now: Duration) {
+  claim @alarm == old @alarm and @heard_at == old @heard_at
+
+  @tide.add(depth, now)
+  @follow_tide(now)
+}
+
+fn Watch.follow_tide(edit self, now: Duration) {
+  depth = @tide.depth(now)
+  @depth = depth
+  @radius = @plan.rig.radius(depth)
+}
+
+pub fn Watch.take_fix(edit self, gps: Gps, fix: Fix, now: Duration) -> Standing {
+  spec point = fix.position.seen_from((old @plan).anchor)
+  spec is_credible =
+    (old @receivers)[Int(gps)].believes(Sighting { at: now, second: fix.second, point })
+  spec is_out = is_credible and point.range() > old @radius
+  claim (result is :outside) == is_out and (result is :inside) == (is_credible and not is_out)
+
+  // Each credible fix is counted, by where it is, and no other fix is.
+  spec counted = if is_credible { [is_out] } else { [] }
+  claim @streak(gps).history == (old self).streak(gps).history + counted
+  claim @joint.history == old @joint.history + counted
+  claim every other: Gps {
+    other == gps or identical(@streak(other), (old self).streak(other))
+  }
+
+  // The fix that makes up the set number sounds the alarm, even if it had been silenced. Later ones
+  // sound it again once the silence is over.
+  claim if is_out and @is_outside_for(gps, @plan.fixes) { @alarm.is_known(:outside, now) }
+  claim if is_out and (@streak(gps).length == @plan.fixes or @joint.length == @plan.fixes) {
+    @alarm.is_sounding(:outside)
+  }
+
+  // No other fix sounds any alarm, so it takes at least two that are outside.
+  claim every danger: Danger {
+    if @alarm.is_sounding(danger) and not (old @alarm).is_sounding(danger) {
+      danger is :outside
+        and is_out
+        and @is_outside_for(gps, @plan.fixes)
+        and @is_outside_for(gps, 2)
+    }
+  }
+
+  // Only a credible fix, or the first doubted one after it, puts off the alarm for lost feeds. That
+  // also ends its silence, which was for the last outage.
+  spec had_credit = (old @was_credible)[Int(gps)]
+  claim if is_credible or (result is :doubted and had_credit) {
+    @heard_at == now and @alarm.state(:lost) is not :silenced(_)
+  } else {
+    @heard_at == old @heard_at
+  }
+
+  claim @was_credible[Int(gps)] == (is_credible or (result is :repeated and had_credit))
+
+  sighting = Sighting { at: now, second: fix.second, point: fix.position.seen_from(@plan.anchor) }
+  verdict = @receivers[Int(gps)].judge(sighting)
+  if verdict is :repeated { return :repeated }
+  @note_contact(gps, verdict is :credible, now)
+  if verdict is :doubted { return :doubted }
+
+  is_outside = sighting.point.range() > @radius
+  @count(gps, is_outside, now)
+  if is_outside { :outside } else { :inside }
+}
+
+spec fn Watch.streak(self, gps: Gps) -> Streak { @streaks[Int(gps)] }
+
+// The last `count` credible fixes were all outside, from this receiver or from the two together.
+spec fn Watch.is_outside_for(self, gps: Gps, count: Int) -> Bool {
+  ends_outside(@streak(gps).history, count) or ends_outside(@joint.history, count)
+}
+
+// One wild fix mustn't make a gap that wakes the crew, but a run of them is a lost receiver.
+fn Watch.note_contact(edit self, gps: Gps, is_credible: Bool, now: Duration) {
+  if is_credible or @was_credible[Int(gps)] {
+    @heard_at = now
+    @alarm.rearm(:lost)
+  }
+
+  @was_credible[Int(gps)] = is_credible
+}
+
+fn Watch.count(edit self, gps: Gps, is_outside: Bool, now: Duration) {
+  @streaks[Int(gps)].add(is_outside)
+  @joint.add(is_outside)
+
+  own = @streaks[Int(gps)].length
+  if own == @plan.fixes or @joint.length == @plan.fixes { @alarm.rearm(:outside) }
+  if max(own, @joint.length) >= @plan.fixes { @alarm.raise(:outside, now) }
+}
+
+// Notices what comes only from time passing. Call it several times in each `lead_time`.
+pub fn Watch.tick(edit self, now: Duration) {
+  claim @heard_at == old @heard_at
+  claim if now - @heard_at >= @plan.lost_after - 1s {
+    @alarm.is_known(:lost, now)
+  } else {
+    @alarm.state(:lost) == (old @alarm).state(:lost)
+  }
+
+  claim differs_only_in(old @alarm, @alarm, :lost)
+
+  @follow_tide(now)
+  if now - @heard_at >= @plan.lost_after - lead_time { @alarm.raise(:lost, now) }
+}
+
+pub fn Watch.silence(edit self, now: Duration) {
+  // Nothing changes but the alarm, so the circle stays as it is, now and later.
+  claim identical(self, Watch { ..old self, alarm: @alarm })
+  claim @alarm.since is none
+
+  @alarm.silence(until: now + @plan.snooze)
+}

@@ -1,0 +1,167 @@
+import ./instruments { anchor, position_at }
+
+// With no depth, the circle's radius is 50 m.
+const plan = Plan {
+  anchor,
+  rig: Rig { chain: 40, bow_height: 0, antenna: 0, margin: 10 },
+  fixes: 3,
+  lost_after: 30s,
+  snooze: 5m,
+}
+
+type Boat { watch: Watch, second: Int = 0 }
+
+// A boat that has lain 45 m north of her anchor for a few seconds.
+fn settled(fixes: FixCount = 3) -> Boat {
+  var boat = Boat { watch: Watch.new(Plan { ..plan, fixes }) }
+  boat.lie(45.0, seconds: 3)
+  boat
+}
+
+// A second passes, in which each receiver reports this many metres north, or nothing.
+fn Boat.report(edit self, first: F64?, second: F64?) {
+  @second += 1
+  for (gps, report) in [(Gps.gps1, first), (Gps.gps2, second)] {
+    north = report else continue
+    _ = @watch.take_fix(gps, Fix { second: @second, position: position_at(0.0, north) }, @now())
+  }
+
+  @watch.tick(@now())
+}
+
+fn Boat.lie(edit self, north: F64?, seconds: Int) {
+  for _ in 0..seconds { @report(north, north) }
+}
+
+fn Boat.now(self) -> Duration { 1s * @second }
+
+fn Boat.alarms(self) -> Text { @watch.alarm.dangers().map(danger => danger.name).join(" ") }
+
+test "the set number of fixes outside sounds the alarm, whatever the other receiver says" {
+  var boat = settled()
+  other: F64? = each(none, 45.0)
+  for _ in 0..2 { boat.report(55.0, other) }
+  expect boat.alarms() == ""
+  boat.report(55.0, other)
+  expect boat.alarms() == "outside"
+}
+
+test "fixes from the two receivers add up" {
+  var boat = settled()
+  boat.report(55.0, 55.0)
+  expect boat.alarms() == ""
+  boat.report(none, 55.0)
+  expect boat.alarms() == "outside"
+}
+
+test "a fix inside starts the count again, but a wild one doesn't" {
+  var boat = settled()
+  for north in [55.0, 55.0, 45.0, 55.0, 55.0, 0.0] { boat.report(north, none) }
+  expect boat.alarms() == ""
+  boat.report(55.0, none)
+  expect boat.alarms() == "outside"
+}
+
+test "a boat that seems to jump out of the circle, and stays out, sounds the alarm" {
+  var boat = settled()
+  for _ in 0..4 { boat.report(900.0, none) }
+  expect boat.alarms() == "outside"
+}
+
+test "one wild fix never wakes the crew, however many sentences carry it" (
+  wild: Position,
+  near: i8,
+) {
+  var boat = Boat { watch: Watch.new(Plan { ..plan, fixes: 2, lost_after: 5s }) }
+  wild_second = each(0, 3, 6, 15)
+  position = each(wild, position_at(0.0, F64(near)))
+
+  // The only receiver is so slow that one missing fix would count as losing it.
+  for second in 0..30 {
+    fix = Fix {
+      second,
+      position: if second == wild_second { position } else { position_at(0.0, 45.0) },
+    }
+
+    if second % 3 == 0 or second < 3 {
+      for _ in 0..3 { _ = boat.watch.take_fix(:gps1, fix, 1s * second) }
+    }
+
+    boat.watch.tick(1s * second)
+    expect boat.alarms() == ""
+  }
+}
+
+test "the alarm goes on after the boat swings back in" {
+  var boat = settled()
+  boat.lie(55.0, seconds: 2)
+  boat.lie(45.0, seconds: 600)
+  expect boat.alarms() == "outside"
+}
+
+test "after a silence the circle is where it was, and the alarm comes back" {
+  var boat = settled()
+  boat.lie(55.0, seconds: 5)
+  boat.watch.silence(boat.now())
+  boat.lie(55.0, seconds: 299)
+  expect boat.alarms() == "" and boat.watch.radius == 50
+  boat.lie(55.0, seconds: 1)
+  expect boat.alarms() == "outside"
+}
+
+test "leaving the circle again sounds the alarm during a silence" {
+  var boat = settled()
+  boat.lie(55.0, seconds: 5)
+  boat.watch.silence(boat.now())
+  boat.lie(45.0, seconds: 1)
+  boat.lie(55.0, seconds: 2)
+  expect boat.alarms() == "outside"
+}
+
+test "a rising tide can leave the boat outside, and a dead sounder widens the circle" {
+  var boat = settled()
+  for _ in 0..3 { boat.watch.take_depth(24.0, boat.now()) }
+  expect boat.watch.radius == 42
+  boat.lie(45.0, seconds: 61)
+  expect boat.alarms() == "outside" and boat.watch.radius == 50
+}
+
+test "one receiver is enough, and losing both sounds the alarm in time" {
+  var boat = settled()
+  for _ in 0..100 { boat.report(none, 45.0) }
+  boat.lie(none, seconds: 28)
+  expect boat.alarms() == ""
+  boat.lie(none, seconds: 1)
+  expect boat.alarms() == "lost"
+}
+
+test "receivers that never start, only jump about or repeat one fix are lost" {
+  var watch = Watch.new(plan)
+  kind = each("dead", "jumping", "stuck")
+  for second in 0..=29 {
+    if kind == "jumping" {
+      _ = watch.take_fix(
+        :gps1,
+        Fix { second, position: position_at(0.0, 99.0 * F64(second)) },
+        1s * second,
+      )
+    } else if kind == "stuck" {
+      _ = watch.take_fix(:gps1, Fix { second: 7, position: anchor }, 1s * second)
+    }
+
+    watch.tick(1s * second)
+  }
+
+  expect watch.alarm.dangers() == [:lost]
+}
+
+test "a second outage sounds the alarm, though the first was silenced" {
+  var boat = settled()
+  boat.lie(none, seconds: 40)
+  boat.watch.silence(boat.now())
+  boat.lie(none, seconds: 40)
+  expect boat.alarms() == ""
+  boat.lie(45.0, seconds: 1)
+  boat.lie(none, seconds: 29)
+  expect boat.alarms() == "lost"
+}
