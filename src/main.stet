@@ -1,15 +1,61 @@
 import cli
+import settings
+import ./circle { Length, Rig }
+import ./feeds { Feed }
 import ./geo { Position }
+import ./night
+import ./watch { FixCount, LostAfter, Plan }
 
-// Watches over a yacht at anchor.
+const name = "anchor-watch"
+
+// Watches over a yacht at anchor. Lengths are in metres, and each feed is NMEA 0183 over TCP.
 data Options {
   anchor: Position,  // where the anchor fell, in degrees, with south and west negative
+  chain: Length,  // how much chain is out, from the bow roller
+  gps1: settings.Peer,  // one position receiver
+  gps2: settings.Peer,  // the other
+  depth: settings.Peer,  // the depth sounder
+  bow_height: Length = 1,  // the height of the bow roller above the water
+  antenna: Length = 10,  // from the bow back to the further of the receivers' antennas
+  margin: Length = 15,  // extra room, for errors in the fixes and in --anchor
+  fixes: FixCount = 5,  // how many credible fixes in a row outside the circle raise the alarm
+  lost_after: LostAfter = 30s,  // raise the alarm within this time of losing both receivers
+} where chain > 0, "--chain must be more than 0"
+
+Options is cli.Cli {
+  anchor as "--anchor LAT,LON"
+  chain as "--chain METRES"
+  bow_height as "--bow-height METRES"
+  antenna as "--antenna METRES"
+  margin as "--margin METRES"
 }
 
-Options is cli.Cli { anchor as "--anchor LAT,LON" }
+fn Options.plan(self) -> Plan {
+  Plan {
+    anchor: @anchor,
+    rig: Rig { chain: @chain, bow_height: @bow_height, antenna: @antenna, margin: @margin },
+    fixes: @fixes,
+    lost_after: @lost_after,
+    snooze: 5m,
+  }
+}
+
+fn Options.feeds(self) -> List<Feed> {
+  [
+    Feed { source: :gps1, peer: @gps1 },
+    Feed { source: :gps2, peer: @gps2 },
+    Feed { source: :depth, peer: @depth },
+  ]
+}
 
 fn main() -> u8 {
-  options = cli.read<Options>("anchor-watch") catch e { return cli.report(e) }
-  Console.print("the anchor is at {options.anchor}")
+  options = cli.read<Options>(name) catch e { return cli.report(e) }
+
+  // One receiver that's read twice would have each of its wild fixes counted twice.
+  if "{options.gps1.host}" == "{options.gps2.host}" and options.gps1.port == options.gps2.port {
+    return cli.report(cli.invalid(name, "--gps1 and --gps2 must be different receivers"))
+  }
+
+  night.run(options.plan(), options.feeds())
   0
 }

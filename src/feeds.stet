@@ -1,0 +1,50 @@
+// Follows an instrument's feed, and reconnects whenever it drops.
+import net
+import settings
+import streams
+import tasks
+import ./nmea { Reading }
+import ./screen
+
+// An NMEA sentence is at most 82 bytes, though some instruments run over.
+const max_line_bytes = 4096
+
+// A peer that has lost power never closes its connection, so silence has to count as a drop.
+const max_silence = 5s
+const retry_delay = 1s
+
+pub type Source = gps1 | gps2 | depth
+pub data Feed { source: Source, peer: settings.Peer }
+
+type Link = untried | up | down
+
+// Returns only when the task is canceled.
+pub fn follow(feed: Feed, deliver: fn(take Reading)) {
+  var link = Link.untried
+  loop {
+    reason = read_until_dropped(feed, edit link, deliver) catch e { "{e}" }
+    if tasks.is_canceled() { return }
+    if link is not :down {
+      screen.say("{feed.source.name} is down, and will be retried: {reason}")
+    }
+
+    link = :down
+    if tasks.sleep(retry_delay) is not :woke { return }
+  }
+}
+
+// Returns why it ended, unless that's a failure.
+fn read_until_dropped(feed: Feed, edit link: Link, deliver: fn(take Reading)) -> Text {
+  connection = tasks.limit_waits(max_silence, () => net.connect(feed.peer.host, feed.peer.port))
+  var lines = streams.LineReader.new_fail_fast(max_line_bytes)
+  while tasks.limit_waits(max_silence, () => connection.next_line(edit lines)) {
+    if link is not :up { screen.say("{feed.source.name} is up") }
+    link = :up
+    if nmea.parse(lines.line()) is some(reading) { deliver(reading) }
+
+    // A feed that floods us mustn't starve the other tasks.
+    if not tasks.yield_now() { break }
+  }
+
+  "it closed the connection"
+}

@@ -1,0 +1,140 @@
+// These tests run the real main on a simulated boat, whose instruments each report once a second.
+import net
+import tasks
+import server/scenarios {
+  HostProcess, becomes_true, consistently, run_command, start_command, wait,
+}
+import ./feeds { Source }
+import ./instruments { fix_sentences, position_at, sentence }
+
+// A feed that's `hung` leaves its connections open and dead for good, as after a power cut.
+type Health = working | closing | hung | babbling
+
+// The boat lies due north of her anchor.
+type FakeBoat {
+  north: F64 = 45.0,
+  water: F64 = 6.0,
+  wild_fix: F64? = none,
+  faults: Map<Source, Health> = Map(),
+}
+
+shared port Boat = FakeBoat { move_to, set_water, glitch, set_health, health, output }
+
+with Boat = FakeBoat {}
+
+fn FakeBoat.move_to(edit self, north: F64) { @north = north }
+
+fn FakeBoat.set_water(edit self, metres: F64) { @water = metres }
+
+fn FakeBoat.glitch(edit self, north: F64) { @wild_fix = north }
+
+fn FakeBoat.set_health(edit self, source: Source, health: Health) { @faults[source] = health }
+
+fn FakeBoat.health(self, source: Source) -> Health { @faults.get(source) else :working }
+
+fn FakeBoat.output(edit self, source: Source, second: Int) -> Text {
+  match source {
+    :gps1 | :gps2 => fix_sentences(second, position_at(0.0, @wild_fix.take() else @north))
+    :depth => sentence("SDDPT,{@water},0.0")
+  }
+}
+
+fn talk(source: Source, client: net.Conn) {
+  while tasks.sleep(1s) is :woke {
+    match Boat.health(source) {
+      :working => client.add(Boat.output(source, Clock.now().seconds()))
+      :closing => return
+      :hung => _ = tasks.sleep(forever)
+      :babbling => client.add("$GPGGA,nonsense*00\n{"x".repeat(3000)}")
+    }
+  }
+}
+
+fn port_of(source: Source) -> net.Port {
+  net.Port.of(10110 + Int(source)) else panic("it's a port")
+}
+
+fn instruments_aboard() {
+  _ = tasks.map(Source.all, source => {
+    listener = net.listen("127.0.0.1", port_of(source)) catch e { panic("can't listen: {e}") }
+    tasks.workers(() => listener.next_client(), client => talk(source, client) catch _ {})
+  })
+}
+
+// In 6 m of water, this makes a circle of 24 + 10 + 15 = 49 m.
+fn arguments() -> Text {
+  addresses = Source.all.map(source => "--{source.name} 127.0.0.1:{port_of(source)}")
+  "--anchor 50,-5 --chain 25 {addresses.join(" ")}"
+}
+
+fn with_boat(scene: fn()) {
+  scenarios.run(main, autostart: false, beside: instruments_aboard, scene)
+}
+
+// Starts the watch, and lets it settle.
+fn with_watch(options: Str = "", scene: fn(HostProcess)) {
+  with_boat(() => {
+    app = start_command("{arguments()} {options}")
+    wait(12s)
+    scene(app)
+  })
+}
+
+fn has_said(app: HostProcess, text: Str) -> Bool { app.stdout().contains(text) }
+
+test "the report follows the boat and the tide" with scenarios {
+  with_watch(app => {
+    expect has_said(app, "circle 49.0 m, gps1 45.0 m, gps2 45.0 m, depth 6.0 m")
+    Boat.move_to(40.0)
+    Boat.set_water(14.0)
+    Boat.set_health(:gps2, :closing)
+    wait(2m)
+    expect has_said(app, "circle 45.0 m, gps1 40.0 m, gps2 no fix, depth 14.0 m")
+    expect not has_said(app, "ALARM")
+  })
+}
+
+test "a wild fix raises no alarm, and leaving the circle does" with scenarios {
+  with_watch("--fixes 2", app => {
+    Boat.glitch(each(55.0, 5000.0))
+    expect consistently(20s, () => not has_said(app, "ALARM"))
+    Boat.move_to(55.0)
+    expect becomes_true(2s, () => has_said(app, "ALARM: outside the circle"))
+  })
+}
+
+test "a feed that drops is picked up again" with scenarios {
+  with_watch(app => {
+    source = each(Source.all)
+    Boat.set_health(source, each(:closing, :hung))
+    wait(40s)
+    Boat.set_health(source, :working)
+    expect becomes_true(8s, () => app.stdout().count("{source.name} is up") == 2)
+    expect app.stdout().count("is down") == 1 and not has_said(app, "ALARM")
+  })
+}
+
+test "losing both receivers raises the alarm within the set time" with scenarios {
+  with_watch("--lost-after 20s", app => {
+    fault: Health = each(:closing, :hung, :babbling)
+    Boat.set_health(:gps1, fault)
+    Boat.set_health(:gps2, fault)
+    expect consistently(17s, () => not has_said(app, "ALARM"))
+    expect becomes_true(3s, () => has_said(app, "ALARM: no position from either receiver"))
+  })
+}
+
+test "settings that would make the watch unsafe are refused" with scenarios {
+  with_boat(() => {
+    (from, to, message) = each(
+      ("50,-5", "50,-181", "LATITUDE,LONGITUDE"),
+      ("--chain 25", "--chain 0", "--chain must be more than 0"),
+      ("--chain 25", "--chain 25 --margin -1", "from 0 to 11,000"),
+      ("--chain 25", "--chain 25 --fixes 1", "one wild fix could wake you"),
+      ("--chain 25", "--chain 25 --lost-after 1s", "at least 5s"),
+      (":10111", ":10110", "different receivers"),
+    )
+    result = run_command(arguments().replace(from, to))
+    expect result.exit_code == 2 and result.stderr.contains(message)
+  })
+}
