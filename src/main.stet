@@ -1,9 +1,11 @@
 import cli
 import settings
+import ./alarm
 import ./circle { Length, Rig }
 import ./feeds { Feed }
 import ./geo { Position }
 import ./night
+import ./siren
 import ./watch { FixCount, LostAfter, Plan }
 
 const name = "anchor-watch"
@@ -15,16 +17,20 @@ data Options {
   gps1: settings.Peer,  // one position receiver
   gps2: settings.Peer,  // the other
   depth: settings.Peer,  // the depth sounder
+  alarm: siren.Commands,  // a shell line that makes a noise. Give several, from the quietest up
   bow_height: Length = 1,  // the height of the bow roller above the water
   antenna: Length = 10,  // from the bow back to the further of the receivers' antennas
   margin: Length = 15,  // extra room, for errors in the fixes and in --anchor
   fixes: FixCount = 5,  // how many credible fixes in a row outside the circle raise the alarm
   lost_after: LostAfter = 30s,  // raise the alarm within this time of losing both receivers
+  louder_after: alarm.Step = 30s,  // how long before the next alarm command takes over
+  snooze: alarm.Step = 5m,  // how long a silence lasts
 } where chain > 0, "--chain must be more than 0"
 
 Options is cli.Cli {
   anchor as "--anchor LAT,LON"
   chain as "--chain METRES"
+  alarm as "--alarm COMMAND"
   bow_height as "--bow-height METRES"
   antenna as "--antenna METRES"
   margin as "--margin METRES"
@@ -36,7 +42,7 @@ fn Options.plan(self) -> Plan {
     rig: Rig { chain: @chain, bow_height: @bow_height, antenna: @antenna, margin: @margin },
     fixes: @fixes,
     lost_after: @lost_after,
-    snooze: 5m,
+    snooze: @snooze,
   }
 }
 
@@ -56,6 +62,12 @@ fn main() -> u8 {
     return cli.report(cli.invalid(name, "--gps1 and --gps2 must be different receivers"))
   }
 
-  night.run(options.plan(), options.feeds())
+  night.run(night.Setup {
+    plan: options.plan(),
+    feeds: options.feeds(),
+    commands: options.alarm,
+    louder_after: options.louder_after,
+  })
+
   0
 }

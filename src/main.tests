@@ -1,4 +1,5 @@
 // These tests run the real main on a simulated boat, whose instruments each report once a second.
+import exec { Script }
 import net
 import tasks
 import server/scenarios {
@@ -20,7 +21,7 @@ type FakeBoat {
 
 shared port Boat = FakeBoat { move_to, set_water, glitch, set_health, health, output }
 
-with Boat = FakeBoat {}
+with scenarios, Boat = FakeBoat {}
 
 fn FakeBoat.move_to(edit self, north: F64) { @north = north }
 
@@ -64,7 +65,7 @@ fn instruments_aboard() {
 // In 6 m of water, this makes a circle of 24 + 10 + 15 = 49 m.
 fn arguments() -> Text {
   addresses = Source.all.map(source => "--{source.name} 127.0.0.1:{port_of(source)}")
-  "--anchor 50,-5 --chain 25 {addresses.join(" ")}"
+  "--anchor 50,-5 --chain 25 --alarm chime --alarm bell --alarm horn {addresses.join(" ")}"
 }
 
 fn with_boat(scene: fn()) {
@@ -74,6 +75,7 @@ fn with_boat(scene: fn()) {
 // Starts the watch, and lets it settle.
 fn with_watch(options: Str = "", scene: fn(HostProcess)) {
   with_boat(() => {
+    Exec.register("/bin/sh", Script { steps: [:sleep(2s)] })
     app = start_command("{arguments()} {options}")
     wait(12s)
     scene(app)
@@ -82,7 +84,19 @@ fn with_watch(options: Str = "", scene: fn(HostProcess)) {
 
 fn has_said(app: HostProcess, text: Str) -> Bool { app.stdout().contains(text) }
 
-test "the report follows the boat and the tide" with scenarios {
+// The alarm commands that have been run, without their repeats.
+fn sounds() -> Text {
+  var lines = Exec.calls.map(words => words[2])
+  lines.dedup()
+  lines.join(" ")
+}
+
+fn stays_quiet_for(time: Duration) -> Bool {
+  runs = Exec.calls.size
+  consistently(time, () => Exec.calls.size == runs)
+}
+
+test "the report follows the boat and the tide" {
   with_watch(app => {
     expect has_said(app, "circle 49.0 m, gps1 45.0 m, gps2 45.0 m, depth 6.0 m")
     Boat.move_to(40.0)
@@ -94,16 +108,17 @@ test "the report follows the boat and the tide" with scenarios {
   })
 }
 
-test "a wild fix raises no alarm, and leaving the circle does" with scenarios {
+test "a wild fix raises no alarm, and leaving the circle does" {
   with_watch("--fixes 2", app => {
     Boat.glitch(each(55.0, 5000.0))
-    expect consistently(20s, () => not has_said(app, "ALARM"))
+    expect stays_quiet_for(20s)
     Boat.move_to(55.0)
-    expect becomes_true(2s, () => has_said(app, "ALARM: outside the circle"))
+    expect becomes_true(2s, () => sounds() == "chime")
+    expect has_said(app, "ALARM: outside the circle")
   })
 }
 
-test "a feed that drops is picked up again" with scenarios {
+test "a feed that drops is picked up again" {
   with_watch(app => {
     source = each(Source.all)
     Boat.set_health(source, each(:closing, :hung))
@@ -114,17 +129,79 @@ test "a feed that drops is picked up again" with scenarios {
   })
 }
 
-test "losing both receivers raises the alarm within the set time" with scenarios {
+test "losing both receivers raises the alarm within the set time" {
   with_watch("--lost-after 20s", app => {
     fault: Health = each(:closing, :hung, :babbling)
     Boat.set_health(:gps1, fault)
     Boat.set_health(:gps2, fault)
-    expect consistently(17s, () => not has_said(app, "ALARM"))
-    expect becomes_true(3s, () => has_said(app, "ALARM: no position from either receiver"))
+    expect stays_quiet_for(17s)
+    expect becomes_true(3s, () => sounds() == "chime")
+    expect has_said(app, "ALARM: no position from either receiver")
   })
 }
 
-test "settings that would make the watch unsafe are refused" with scenarios {
+test "the alarm gets louder, and keeps on at its loudest" {
+  with_watch(_ => {
+    Boat.move_to(55.0)
+    wait(30s)
+    expect sounds() == "chime"
+    Boat.move_to(45.0)
+    wait(30s)
+    expect sounds() == "chime bell"
+    wait(2m)
+    expect sounds() == "chime bell horn" and not stays_quiet_for(4s)
+    expect Exec.start_settings[0].env[0].value == "outside the circle"
+  })
+}
+
+test "silencing stops the noise for a time, and leaves the circle alone" {
+  with_watch("--snooze 1m", app => {
+    Exec.register("/bin/sh", Script { steps: [:sleep(1h)] }, ["bell"])
+    Boat.move_to(55.0)
+    wait(40s)
+    if each(true, false) { app.type_text("\n") } else { app.signal(:usr1) }
+    expect stays_quiet_for(59s) and Exec.signals.first() == :term
+    expect has_said(app, "silenced for 60s, with the circle still at 49.0 m")
+    expect becomes_true(3s, () => sounds() == "chime bell chime")
+  })
+}
+
+test "another command stands in for one that fails" {
+  with_watch(app => {
+    Exec.register("/bin/sh", Script { code: 127 }, ["chime"])
+    Exec.register("/bin/sh", Script { runnable: false }, ["bell"])
+    Boat.move_to(55.0)
+    expect becomes_true(4s, () => sounds() == "chime bell horn")
+    wait(20s)
+    expect app.stdout().count("alarm command 1 failed: it exited with code 127") == 1
+  })
+}
+
+test "a command that hangs doesn't hold up the louder ones, and is tried again" {
+  with_watch(_ => {
+    Exec.register("/bin/sh", Script { steps: [:sleep(24h)], ignores_signals: true })
+    Boat.move_to(55.0)
+    wait(65s)
+    expect sounds() == "chime bell horn" and not stays_quiet_for(65s)
+  })
+}
+
+test "the watch outlasts its terminal, and only stops when it's told to" {
+  with_watch(app => {
+    app.type_text("\n")
+    app.close_input()
+    app.close_output()
+    app.signal(:hup)
+    app.signal(:tstp)
+    wait(1s)
+    Boat.move_to(55.0)
+    expect becomes_true(4s, () => sounds() == "chime")
+    app.signal(each(:int, :term))
+    expect app.wait_for_exit(2s) == 0
+  })
+}
+
+test "settings that would make the watch unsafe are refused" {
   with_boat(() => {
     (from, to, message) = each(
       ("50,-5", "50,-181", "LATITUDE,LONGITUDE"),
@@ -132,6 +209,7 @@ test "settings that would make the watch unsafe are refused" with scenarios {
       ("--chain 25", "--chain 25 --margin -1", "from 0 to 11,000"),
       ("--chain 25", "--chain 25 --fixes 1", "one wild fix could wake you"),
       ("--chain 25", "--chain 25 --lost-after 1s", "at least 5s"),
+      ("--alarm chime --alarm bell --alarm horn", "", "give at least one command"),
       (":10111", ":10110", "different receivers"),
     )
     result = run_command(arguments().replace(from, to))

@@ -1,12 +1,14 @@
 // Runs the watch. One loop owns its state, and never waits for anything but the next event. All
 // that can be slow or get stuck has a task of its own.
 import queue
+import sockets
 import tasks
 import ./alarm { Danger }
 import ./feeds { Feed, Source }
 import ./geo { Distance }
 import ./nmea { Fix, Reading }
 import ./screen { Screen }
+import ./siren { Siren, Sound, Switch }
 import ./watch { Gps, Plan, Watch }
 
 const tick_interval = 250ms
@@ -16,7 +18,9 @@ const max_waiting_events = 64
 const first_report = 10s
 const report_interval = 1m
 
-type Event = reading(Source, Reading)
+pub data Setup { plan: Plan, feeds: List<Feed>, commands: siren.Commands, louder_after: alarm.Step }
+
+type Event = reading(Source, Reading) | silence | stop
 
 shared port Inbox = queue.Queue<Event> { handle }
 
@@ -28,15 +32,43 @@ type Night {
   announced: List<Danger> = [],
   ranges: [Distance?; 2] = [none; 2],
   next_report: Duration = first_report,
+  is_over: Bool = false,
 }
 
-pub fn run(plan: Plan, sources: [Feed]) {
-  with Inbox = queue.Queue<Event>.new(max_waiting_events), Screen = screen.new() {
-    _ = tasks.all(
-      () => keep_watch(plan),
-      () => tasks.map(sources, forward),
-      screen.print_until_canceled,
-    )
+// Returns when the crew stop the watch.
+pub fn run(setup: Setup) {
+  with Inbox = queue.Queue<Event>.new(max_waiting_events),
+      Screen = screen.new(),
+      Siren = Switch.new() {
+    // :hup and :tstp are caught so that neither a lost terminal nor Ctrl-Z can end the watch
+    // unseen.
+    sockets.receive_signals([:int, :term, :usr1, :hup, :tstp], signals => {
+      tasks.cancel_when(() => keep_watch(setup), () => run_helpers(setup, signals))
+    })
+  }
+}
+
+fn run_helpers(setup: Setup, signals: sockets.SignalQueue) {
+  _ = tasks.all(
+    () => tasks.map(setup.feeds, forward),
+    () => forward_signals(signals),
+    forward_enter_key,
+    () => siren.sound_until_canceled(setup.commands),
+    screen.print_until_canceled,
+  )
+}
+
+fn forward_signals(signals: sockets.SignalQueue) {
+  while signals.next() is some(signal) {
+    if signal is :int | :term { _ = queue.put(inbox, :stop) }
+    if signal is :usr1 { _ = queue.put(inbox, :silence) }
+  }
+}
+
+// The watch goes on without a keyboard, as it has to under a service manager.
+fn forward_enter_key() {
+  while Stdin.read(4096) is :ok(typed) {
+    if typed.has('\n') { _ = queue.put(inbox, :silence) }
   }
 }
 
@@ -44,17 +76,31 @@ fn forward(feed: Feed) {
   feeds.follow(feed, reading => { _ = queue.put(inbox, :reading(feed.source, reading)) })
 }
 
-fn keep_watch(plan: Plan) {
+fn keep_watch(setup: Setup) {
+  plan = setup.plan
   began = Clock.monotonic()
   var night = Night { watch: Watch.new(plan) }
   screen.say("watching the anchor at {plan.anchor}, on {plan.rig.chain} m of chain")
-  while not tasks.is_canceled() {
+  while not night.is_over and not tasks.is_canceled() {
     next = tasks.limit_waits(tick_interval, () => queue.pop(inbox))
     now = Clock.monotonic() - began
     if next is :ok(event) { night.handle(event, now) }
     night.watch.tick(now)
+    Siren.set(sound_for(night.watch.alarm, setup, now))
     night.announce_dangers()
     if now >= night.next_report { night.report(now) }
+  }
+}
+
+fn sound_for(state: alarm.Alarm, setup: Setup, now: Duration) -> Sound? {
+  // A sound is asked for exactly when the alarm is sounding, and there's a command for it.
+  claim (result is not none) == Danger.all.any(danger => state.is_sounding(danger))
+  claim if result is some(sound) { sound.level < setup.commands.size }
+
+  since = try state.since
+  Sound {
+    level: alarm.loudness(now - since, setup.louder_after, setup.commands.size),
+    reason: state.dangers().map(danger => danger.words).join(", "),
   }
 }
 
@@ -65,7 +111,20 @@ fn Night.handle(edit self, event: Event, now: Duration) {
     :reading(:depth, :depth(depth)) => @watch.take_depth(depth, now)
     // A multiplexer repeats other instruments' sentences, which mustn't be counted twice.
     :reading(_, _) => {}
+    :silence => @silence(now)
+    :stop => @is_over = true
   }
+}
+
+fn Night.silence(edit self, now: Duration) {
+  screen.say(
+    if @watch.alarm.since is none {
+      "there's no alarm to silence"
+    } else {
+      "silenced for {@watch.plan.snooze}, with the circle still at {@watch.radius} m"
+    }
+  )
+  @watch.silence(now)
 }
 
 fn Night.take_fix(edit self, gps: Gps, fix: Fix, now: Duration) {
@@ -77,7 +136,9 @@ fn Night.take_fix(edit self, gps: Gps, fix: Fix, now: Duration) {
 fn Night.announce_dangers(edit self) {
   dangers = @watch.alarm.dangers()
   for danger in dangers {
-    if not @announced.has(danger) { screen.say("ALARM: {danger.words}") }
+    if not @announced.has(danger) {
+      screen.say("ALARM: {danger.words}. Press Enter to silence it")
+    }
   }
 
   @announced = dangers

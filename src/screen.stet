@@ -17,6 +17,8 @@ pub fn say(message: Str) {
   _ = queue.try_put(waiting, "{stamp} {message}\n")
 }
 
+pub fn ring_bell() { _ = queue.try_put(waiting, "\u{7}") }
+
 pub fn print_until_canceled() {
   while queue.pop(waiting) is :ok(text) {
     io.write_stdout(text) catch _ {}  // There's nowhere to report this, and the watch goes on.

@@ -10,7 +10,7 @@ import ./tide { Tide }
 // The alarm for lost feeds is raised this much early, so that its command has started in time.
 const lead_time = 1s
 
-pub type FixCount = Size where it >= 2, "must be at least 2, or one wild fix could wake you"
+pub type FixCount = Int where it >= 2, "must be at least 2, or one wild fix could wake you"
 
 // Receivers send a fix every second or two, so a shorter time would run out between good fixes.
 pub type LostAfter = Duration where it >= 5s, "must be at least 5s"
