@@ -3,4 +3,5 @@ stet 55 sha384:26ddffcae810c9e652173bd82c143449b901fbec22662ef3d37be99e9c436ea6b
 limits src/main.stet
   may connect to $--depth, $--gps1, $--gps2
   may run /bin/sh -c *
+  may edit $--track
   only src/siren may use exec.any_program

@@ -1,4 +1,5 @@
 import cli
+import io
 import settings
 import ./alarm
 import ./circle { Length, Rig }
@@ -6,6 +7,7 @@ import ./feeds { Feed }
 import ./geo { Position }
 import ./night
 import ./siren
+import ./track
 import ./watch { FixCount, LostAfter, Plan }
 
 const name = "anchor-watch"
@@ -18,6 +20,7 @@ data Options {
   gps2: settings.Peer,  // the other
   depth: settings.Peer,  // the depth sounder
   alarm: siren.Commands,  // a shell line that makes a noise. Give several, from the quietest up
+  track: cli.File,  // the CSV file that the night's track is added to
   bow_height: Length = 1,  // the height of the bow roller above the water
   antenna: Length = 10,  // from the bow back to the further of the receivers' antennas
   margin: Length = 15,  // extra room, for errors in the fixes and in --anchor
@@ -62,12 +65,15 @@ fn main() -> u8 {
     return cli.report(cli.invalid(name, "--gps1 and --gps2 must be different receivers"))
   }
 
-  night.run(night.Setup {
+  file = options.track.path()
+  track.begin(file) catch e { return io.report(1, "{name}: the track can't be saved: {e}") }
+
+  setup = night.Setup {
     plan: options.plan(),
     feeds: options.feeds(),
     commands: options.alarm,
     louder_after: options.louder_after,
-  })
+  }
 
-  0
+  if night.run(setup, file) { 0 } else { io.report(1, "{name}: the end of the track wasn't saved") }
 }

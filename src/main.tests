@@ -2,8 +2,10 @@
 import exec { Script }
 import net
 import tasks
+import time
 import server/scenarios {
-  HostProcess, becomes_true, consistently, run_command, start_command, wait,
+  HostProcess, becomes_true, consistently, power_loss, read_file, run_command, set_disk_fault,
+  start_command, wait,
 }
 import ./feeds { Source }
 import ./instruments { fix_sentences, position_at, sentence }
@@ -65,7 +67,7 @@ fn instruments_aboard() {
 // In 6 m of water, this makes a circle of 24 + 10 + 15 = 49 m.
 fn arguments() -> Text {
   addresses = Source.all.map(source => "--{source.name} 127.0.0.1:{port_of(source)}")
-  "--anchor 50,-5 --chain 25 --alarm chime --alarm bell --alarm horn {addresses.join(" ")}"
+  "--anchor 50,-5 --chain 25 --track night.csv --alarm chime --alarm bell --alarm horn {addresses.join(" ")}"
 }
 
 fn with_boat(scene: fn()) {
@@ -91,9 +93,9 @@ fn sounds() -> Text {
   lines.join(" ")
 }
 
-fn stays_quiet_for(time: Duration) -> Bool {
+fn stays_quiet_for(period: Duration) -> Bool {
   runs = Exec.calls.size
-  consistently(time, () => Exec.calls.size == runs)
+  consistently(period, () => Exec.calls.size == runs)
 }
 
 test "the report follows the boat and the tide" {
@@ -198,6 +200,76 @@ test "the watch outlasts its terminal, and only stops when it's told to" {
     expect becomes_true(4s, () => sounds() == "chime")
     app.signal(each(:int, :term))
     expect app.wait_for_exit(2s) == 0
+  })
+}
+
+fn track_rows() -> List<List<Text>> {
+  text = read_file("night.csv") else panic("the track is made at the start")
+  text.lines().map(line => line.split(',').map(cell => copy cell))
+}
+
+// Whether the track has one row from the first receiver for each of these seconds, in order.
+fn track_covers(seconds: Int) -> Bool {
+  times = track_rows()
+    .filter(row => row[1] == "gps1")
+    .map(row => { time.parse(row[0]) else panic("that's a time") })
+  times.size >= seconds and every i in 1..times.size { 500ms < times[i] - times[i - 1] < 1500ms }
+}
+
+test "the track has each fix once, up to the moment that the watch is stopped" {
+  with_watch(app => {
+    Boat.glitch(500.0)
+    wait(2s)
+    Boat.move_to(55.0)
+    wait(4500ms)
+    app.signal(:int)
+    expect app.wait_for_exit(1s) == 0
+
+    rows = track_rows()
+    expect rows[0].join(",")
+      == "time,receiver,latitude,longitude,distance_m,radius_m,fix,depth_m,alarm"
+    expect rows[rows.size - 1][2..].join(",")
+      == "50.0004945,-5.0000000,55.0,49.0,outside,6.0,outside"
+    expect rows.count(row => row[4] == "500.0" and row[6] == "doubted") == 1
+    expect rows.size == 1 + 2 * 18 and track_covers(18)
+  })
+}
+
+test "a power cut loses only the last few seconds, and the next run adds to the track" {
+  with_watch(_ => {
+    power_loss()
+    expect track_covers(7)
+    before = track_rows()
+    _ = start_command(arguments())
+    wait(12s)
+    expect track_rows().size > before.size and track_rows()[..before.size] == before
+    expect track_rows().count(row => row[0] == "time") == 1
+  })
+}
+
+test "a bad disk doesn't hold up the alarm, and the track catches up afterward" {
+  with_watch(app => {
+    set_disk_fault(each(:full, :error, :stalled("night.csv")))
+    wait(20s)
+    Boat.move_to(55.0)
+    expect becomes_true(4s, () => sounds() == "chime")
+    set_disk_fault(:ok)
+    wait(11s)  // That's two saves.
+    expect track_covers(40)
+    app.signal(:term)
+    expect app.wait_for_exit(1s) == 0
+  })
+}
+
+test "a track that can't be saved is reported, at the start or at the end" {
+  with_watch(app => {
+    refused = run_command(arguments().replace("night.csv", "missing/night.csv"))
+    expect refused.exit_code == 1 and refused.stderr.contains("the track can't be saved")
+
+    set_disk_fault(each(:full, :stalled("night.csv")))
+    app.signal(:term)
+    expect app.wait_for_exit(11s) == 1 and app.stderr().contains("the track wasn't saved")
+    set_disk_fault(:ok)
   })
 }
 

@@ -9,10 +9,12 @@ import ./geo { Distance }
 import ./nmea { Fix, Reading }
 import ./screen { Screen }
 import ./siren { Siren, Sound, Switch }
+import ./track { Track }
 import ./watch { Gps, Plan, Watch }
 
 const tick_interval = 250ms
 const max_waiting_events = 64
+const last_save_limit = 10s
 
 // The first report comes soon, so that the crew can see that all is well before they turn in.
 const first_report = 10s
@@ -35,15 +37,23 @@ type Night {
   is_over: Bool = false,
 }
 
-// Returns when the crew stop the watch.
-pub fn run(setup: Setup) {
+// Runs until the crew stop the watch. Returns whether the whole track was saved.
+pub fn run(setup: Setup, track_file: Path) -> Bool {
   with Inbox = queue.Queue<Event>.new(max_waiting_events),
       Screen = screen.new(),
-      Siren = Switch.new() {
+      Siren = Switch.new(),
+      Track = track.new() {
     // :hup and :tstp are caught so that neither a lost terminal nor Ctrl-Z can end the watch
     // unseen.
     sockets.receive_signals([:int, :term, :usr1, :hup, :tstp], signals => {
-      tasks.cancel_when(() => keep_watch(setup), () => run_helpers(setup, signals))
+      tasks.cancel_when(
+        () => track.save_until_closed(track_file),
+        () => {
+          tasks.cancel_when(() => keep_watch(setup), () => run_helpers(setup, signals))
+          track.close()
+          _ = tasks.sleep(last_save_limit)
+        },
+      )
     })
   }
 }
@@ -128,9 +138,21 @@ fn Night.silence(edit self, now: Duration) {
 }
 
 fn Night.take_fix(edit self, gps: Gps, fix: Fix, now: Duration) {
-  if @watch.take_fix(gps, fix, now) is :inside | :outside {
-    @ranges[Int(gps)] = fix.position.seen_from(@watch.plan.anchor).range()
-  }
+  standing = @watch.take_fix(gps, fix, now)
+  if standing is :repeated { return }
+
+  distance = fix.position.seen_from(@watch.plan.anchor).range()
+  if standing is not :doubted { @ranges[Int(gps)] = distance }
+  track.add(track.Row {
+    time: Clock.now(),
+    receiver: gps,
+    position: fix.position,
+    distance,
+    radius: @watch.radius,
+    standing,
+    depth: @watch.depth,
+    alarms: @watch.alarm.dangers().map(danger => danger.name).join(" "),
+  })
 }
 
 fn Night.announce_dangers(edit self) {

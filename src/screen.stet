@@ -13,8 +13,8 @@ pub fn new() -> queue.Queue<Text> { queue.Queue<Text>.new(max_waiting) }
 
 // Never waits. If nobody is reading, the message is dropped.
 pub fn say(message: Str) {
-  stamp = time.format(Moment.from_seconds(Clock.now().seconds()))
-  _ = queue.try_put(waiting, "{stamp} {message}\n")
+  stamp = time.time_of_day(Moment.from_seconds(Clock.now().seconds()))
+  _ = queue.try_put(waiting, "{stamp}Z {message}\n")
 }
 
 pub fn ring_bell() { _ = queue.try_put(waiting, "\u{7}") }
