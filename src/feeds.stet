@@ -13,7 +13,7 @@ const max_line_bytes = 4096
 const max_silence = 5s
 const retry_delay = 1s
 
-pub type Source = gps1 | gps2 | depth
+pub type Source = gps1 | gps2 | depth | wind
 pub data Feed { source: Source, peer: settings.Peer }
 
 type Link = untried | up | down

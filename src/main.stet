@@ -19,6 +19,7 @@ data Options {
   gps1: settings.Peer,  // one position receiver
   gps2: settings.Peer,  // the other
   depth: settings.Peer,  // the depth sounder
+  wind: settings.Peer,  // the wind instrument
   alarm: siren.Commands,  // a shell line that makes a noise. Give several, from the quietest up
   track: cli.File,  // the CSV file that the night's track is added to
   bow_height: Length = 1,  // the height of the bow roller above the water
@@ -54,6 +55,7 @@ fn Options.feeds(self) -> List<Feed> {
     Feed { source: :gps1, peer: @gps1 },
     Feed { source: :gps2, peer: @gps2 },
     Feed { source: :depth, peer: @depth },
+    Feed { source: :wind, peer: @wind },
   ]
 }
 

@@ -13,7 +13,7 @@ import ./instruments { fix_sentences, position_at, sentence }
 // A feed that's `hung` leaves its connections open and dead for good, as after a power cut.
 type Health = working | closing | hung | babbling
 
-// The boat lies due north of her anchor.
+// The boat lies due north of her anchor, in a southerly wind.
 type FakeBoat {
   north: F64 = 45.0,
   water: F64 = 6.0,
@@ -39,6 +39,7 @@ fn FakeBoat.output(edit self, source: Source, second: Int) -> Text {
   match source {
     :gps1 | :gps2 => fix_sentences(second, position_at(0.0, @wild_fix.take() else @north))
     :depth => sentence("SDDPT,{@water},0.0")
+    :wind => sentence("HEHDT,170.0,T") + sentence("WIMWV,10.0,R,20.0,N,A")
   }
 }
 
@@ -100,12 +101,16 @@ fn stays_quiet_for(period: Duration) -> Bool {
 
 test "the report follows the boat and the tide" {
   with_watch(app => {
-    expect has_said(app, "circle 49.0 m, gps1 45.0 m, gps2 45.0 m, depth 6.0 m")
+    expect has_said(
+      app,
+      "circle 49.0 m, gps1 45.0 m, gps2 45.0 m, depth 6.0 m, wind 20.0 kn from 180°",
+    )
     Boat.move_to(40.0)
     Boat.set_water(14.0)
     Boat.set_health(:gps2, :closing)
+    Boat.set_health(:wind, :closing)
     wait(2m)
-    expect has_said(app, "circle 45.0 m, gps1 40.0 m, gps2 no fix, depth 14.0 m")
+    expect has_said(app, "circle 45.0 m, gps1 40.0 m, gps2 no fix, depth 14.0 m, wind unknown")
     expect not has_said(app, "ALARM")
   })
 }
@@ -227,9 +232,9 @@ test "the track has each fix once, up to the moment that the watch is stopped" {
 
     rows = track_rows()
     expect rows[0].join(",")
-      == "time,receiver,latitude,longitude,distance_m,radius_m,fix,depth_m,alarm"
+      == "time,receiver,latitude,longitude,distance_m,radius_m,fix,depth_m,wind_from,wind_kn,alarm"
     expect rows[rows.size - 1][2..].join(",")
-      == "50.0004945,-5.0000000,55.0,49.0,outside,6.0,outside"
+      == "50.0004945,-5.0000000,55.0,49.0,outside,6.0,180,20.0,outside"
     expect rows.count(row => row[4] == "500.0" and row[6] == "doubted") == 1
     expect rows.size == 1 + 2 * 18 and track_covers(18)
   })

@@ -119,6 +119,7 @@ fn Night.handle(edit self, event: Event, now: Duration) {
     :reading(:gps1, :fix(fix)) => @take_fix(:gps1, fix, now)
     :reading(:gps2, :fix(fix)) => @take_fix(:gps2, fix, now)
     :reading(:depth, :depth(depth)) => @watch.take_depth(depth, now)
+    :reading(:wind, :wind(report)) => @watch.take_wind(report, now)
     // A multiplexer repeats other instruments' sentences, which mustn't be counted twice.
     :reading(_, _) => {}
     :silence => @silence(now)
@@ -151,6 +152,7 @@ fn Night.take_fix(edit self, gps: Gps, fix: Fix, now: Duration) {
     radius: @watch.radius,
     standing,
     depth: @watch.depth,
+    wind: @watch.wind(now),
     alarms: @watch.alarm.dangers().map(danger => danger.name).join(" "),
   })
 }
@@ -173,6 +175,11 @@ fn Night.report(edit self, now: Duration) {
   }
 
   parts.push("depth {metres_or(@watch.depth, "unknown")}")
+  parts.push(match @watch.wind(now) {
+    some(wind) => "wind {wind.knots} kn from {wind.from.to_fixed(0)}°"
+    none => "wind unknown, so a drag won't be noticed inside the circle"
+  })
+
   screen.say(parts.join(", "))
 
   @ranges = [none; 2]

@@ -7,7 +7,18 @@ pub data Fix { second: Int, position: Position }
 // The deepest sea is less than 11 km deep.
 pub type Depth = Metres where 0 < it <= 11_000
 
-pub type Reading = fix(Fix) | depth(Depth)
+pub type Speed = Decimal(1)
+
+// No wind has been measured at more than 220 knots.
+pub type Knots = Speed where 0 <= it <= 300
+
+// `from` is in degrees clockwise.
+pub data Wind { from: F64, knots: Knots }
+
+// At anchor the boat hardly moves, so the apparent wind is as good as the true one.
+pub type WindReport = from_north(Wind) | from_bow(Wind) | heading(F64)
+
+pub type Reading = fix(Fix) | depth(Depth) | wind(WindReport)
 
 // Returns none for a line that's damaged, is of a kind that the watch has no use for, or says that
 // the instrument doesn't know the answer.
@@ -29,6 +40,14 @@ pub fn parse(line: [u8]) -> Reading? {
     ("DPT", [metres, offset, ..]) => {
       sounding = try number(metres)
       if sounding == 0.0 { none } else { depth(sounding + (number(offset) else 0.0)) }
+    }
+    ("MWD", [from, "T", _, _, knots, "N", ..]) => :wind(:from_north(try wind(from, knots, "N")))
+    ("MWV", [from, "R" | "T", speed, unit, "A", ..]) =>
+      :wind(:from_bow(try wind(from, speed, unit)))
+    ("HDT", [heading, "T", ..]) => :wind(:heading(try bearing(heading)))
+    ("HDG", [heading, deviation, deviation_side, variation, variation_side, ..]) => {
+      error = correction(deviation, deviation_side) + correction(variation, variation_side)
+      :wind(:heading((try bearing(heading)) + error))
     }
     else => none
   }
@@ -76,6 +95,29 @@ fn signed(size: F64, side: Str, positive: Str, negative: Str) -> F64? {
 // A sounder that can't find the bottom may say 0, which isn't a Depth.
 fn depth(metres: F64) -> Reading? {
   :depth(try Depth.of(try Metres.from_float(metres, :half_even)))
+}
+
+fn wind(from: Str, speed: Str, unit: Str) -> Wind? {
+  knots_per_unit = match unit {
+    "N" => 1.0
+    "K" => 1.0 / 1.852
+    "M" => 3.6 / 1.852
+    else => return none
+  }
+
+  knots = try Speed.from_float((try number(speed)) * knots_per_unit, :half_even)
+  Wind { from: try bearing(from), knots: try Knots.of(knots) }
+}
+
+fn bearing(text: Str) -> F64? {
+  degrees = try number(text)
+  if degrees <= 360.0 { degrees } else { none }
+}
+
+// A compass leaves out a correction that it doesn't know, and its heading is still near enough.
+fn correction(size: Str, side: Str) -> F64 {
+  degrees = bearing(size) else return 0.0
+  signed(degrees, side, "E", "W") else 0.0
 }
 
 // Reads a number that has no sign and no exponent.

@@ -53,6 +53,21 @@ test "depth is from the waterline, if the sounder says where that is" {
   expect parse(sentence("SDDPT,{each("", "0.0", "-3", "99999")},0.4")) is none
 }
 
+test "the wind is read in knots, whatever it's sent in" {
+  expect parse(sentence("WIMWD,270.0,T,272.0,M,19.4,N,10.0,M"))
+    == :wind(:from_north(Wind { from: 270.0, knots: 19.4 }))
+  expect parse(sentence("WIMWV,15.0,R,{each("19.4,N", "10.0,M", "36.0,K")},A"))
+    == :wind(:from_bow(Wind { from: 15.0, knots: 19.4 }))
+  expect parse(sentence("WIMWV,{each("15,R,9,N,V", "361,R,9,N,A", "15,R,999,N,A", ",R,,N,A")}"))
+    is none
+}
+
+test "a magnetic heading is corrected to a true one" {
+  expect parse(sentence("HEHDT,98.0,T")) == :wind(:heading(98.0))
+  expect parse(sentence("HCHDG,98.0,1.0,E,12.0,W")) == :wind(:heading(87.0))
+  expect parse(sentence("HCHDG,98.0,,,,")) == :wind(:heading(98.0))
+}
+
 test "a damaged byte never changes a fix into another" (position: u8, byte: u8?) {
   var line = copy gga.bytes
   index = Int(position) % line.size

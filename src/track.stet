@@ -7,7 +7,7 @@ import system
 import tasks
 import time
 import ./geo { Distance, Metres, Position }
-import ./nmea { Depth }
+import ./nmea { Depth, Wind }
 import ./screen
 import ./watch { Gps, Standing }
 
@@ -22,10 +22,12 @@ pub data Row {
   radius: Metres,
   standing: Standing,
   depth: Depth?,
+  wind: Wind?,
   alarms: Text,
 }
 
-const header = "time,receiver,latitude,longitude,distance_m,radius_m,fix,depth_m,alarm\n"
+const header =
+  "time,receiver,latitude,longitude,distance_m,radius_m,fix,depth_m,wind_from,wind_kn,alarm\n"
 
 fn Row.cells(self) -> List<Text> {
   [
@@ -37,6 +39,8 @@ fn Row.cells(self) -> List<Text> {
     "{@radius}",
     @standing.name,
     @depth.map(depth => "{depth}") else "",
+    @wind.map(wind => wind.from.to_fixed(0)) else "",
+    @wind.map(wind => "{wind.knots}") else "",
     @alarms,
   ]
 }

@@ -2,10 +2,11 @@
 import ./alarm { Alarm, Danger, carries_on, differs_only_in }
 import ./circle { Rig }
 import ./geo { Metres, Position }
-import ./nmea { Depth, Fix }
+import ./nmea { Depth, Fix, Wind, WindReport }
 import ./receiver { Receiver, Sighting }
 import ./streak { Streak, ends_outside }
 import ./tide { Tide }
+import ./vane { Vane }
 
 // The alarm for lost feeds is raised this much early, so that its command has started in time.
 const lead_time = 1s
@@ -35,6 +36,7 @@ pub type Watch {
   pub readonly alarm: Alarm = Alarm.new(),
   pub readonly heard_at: Duration = 0s,
   tide: Tide = Tide.new(),
+  vane: Vane = Vane.new(),
   receivers: [Receiver; 2] = [Receiver.new(); 2],
   was_credible: [Bool; 2] = [false; 2],
   streaks: [Streak; 2] = [Streak.new(), Streak.new()],
@@ -60,6 +62,14 @@ fn Watch.follow_tide(edit self, now: Duration) {
   @depth = depth
   @radius = @plan.rig.radius(depth)
 }
+
+pub fn Watch.take_wind(edit self, report: WindReport, now: Duration) {
+  claim identical(self, Watch { ..old self, vane: @vane })
+
+  @vane.add(report, now)
+}
+
+pub fn Watch.wind(self, now: Duration) -> Wind? { @vane.wind(now) }
 
 pub fn Watch.take_fix(edit self, gps: Gps, fix: Fix, now: Duration) -> Standing {
   spec point = fix.position.seen_from((old @plan).anchor)
