@@ -3,6 +3,7 @@ import io
 import settings
 import ./alarm
 import ./circle { Length, Rig }
+import ./drift { Creep }
 import ./feeds { Feed }
 import ./geo { Position }
 import ./night
@@ -25,6 +26,7 @@ data Options {
   bow_height: Length = 1,  // the height of the bow roller above the water
   antenna: Length = 10,  // from the bow back to the further of the receivers' antennas
   margin: Length = 15,  // extra room, for errors in the fixes and in --anchor
+  creep: Creep = 10,  // how far the boat has to move steadily downwind to count as dragging
   fixes: FixCount = 5,  // how many credible fixes in a row outside the circle raise the alarm
   lost_after: LostAfter = 30s,  // raise the alarm within this time of losing both receivers
   louder_after: alarm.Step = 30s,  // how long before the next alarm command takes over
@@ -37,6 +39,7 @@ Options is cli.Cli {
   alarm as "--alarm COMMAND"
   bow_height as "--bow-height METRES"
   antenna as "--antenna METRES"
+  creep as "--creep METRES"
   margin as "--margin METRES"
 }
 
@@ -46,6 +49,7 @@ fn Options.plan(self) -> Plan {
     rig: Rig { chain: @chain, bow_height: @bow_height, antenna: @antenna, margin: @margin },
     fixes: @fixes,
     lost_after: @lost_after,
+    creep: @creep,
     snooze: @snooze,
   }
 }

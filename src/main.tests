@@ -125,6 +125,19 @@ test "a wild fix raises no alarm, and leaving the circle does" {
   })
 }
 
+test "a slow drag sounds the alarm while the boat is still inside the circle" {
+  Boat.move_to(33.0)
+  with_watch(app => {
+    for step in 1..=30 {
+      Boat.move_to(33.0 + F64(step) / 2.0)
+      wait(10s)
+    }
+
+    expect has_said(app, "ALARM: dragging downwind") and sounds().starts_with("chime")
+    expect not has_said(app, "ALARM: outside")
+  })
+}
+
 test "a feed that drops is picked up again" {
   with_watch(app => {
     source = each(Source.all)

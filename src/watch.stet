@@ -1,6 +1,7 @@
 // The watch's rules. They use no ports, and `now` is always the time since the watch began.
-import ./alarm { Alarm, Danger, carries_on, differs_only_in }
+import ./alarm { Alarm, Danger, carries_on }
 import ./circle { Rig }
+import ./drift { Creep, Drift }
 import ./geo { Metres, Position }
 import ./nmea { Depth, Fix, Wind, WindReport }
 import ./receiver { Receiver, Sighting }
@@ -10,6 +11,8 @@ import ./vane { Vane }
 
 // The alarm for lost feeds is raised this much early, so that its command has started in time.
 const lead_time = 1s
+
+const drag_check_interval = 10s
 
 pub type FixCount = Int where it >= 2, "must be at least 2, or one wild fix could wake you"
 
@@ -21,6 +24,7 @@ pub data Plan {
   rig: Rig,
   fixes: FixCount,
   lost_after: LostAfter,
+  creep: Creep,
   snooze: Duration,
 }
 
@@ -41,6 +45,8 @@ pub type Watch {
   was_credible: [Bool; 2] = [false; 2],
   streaks: [Streak; 2] = [Streak.new(), Streak.new()],
   joint: Streak = Streak.new(),
+  drifts: [Drift; 2] = [Drift.new(), Drift.new()],
+  next_drag_check: Duration = 0s,
 }
   // The circle depends on nothing but what the crew entered, and the depth.
   claim @radius == @plan.rig.radius(@depth)
@@ -120,6 +126,7 @@ pub fn Watch.take_fix(edit self, gps: Gps, fix: Fix, now: Duration) -> Standing 
   @note_contact(gps, verdict is :credible, now)
   if verdict is :doubted { return :doubted }
 
+  if @wind(now) is some(wind) { @drifts[Int(gps)].add(sighting.point, wind, now) }
   is_outside = sighting.point.range() > @radius
   @count(gps, is_outside, now)
   if is_outside { :outside } else { :inside }
@@ -160,10 +167,19 @@ pub fn Watch.tick(edit self, now: Duration) {
     @alarm.state(:lost) == (old @alarm).state(:lost)
   }
 
-  claim differs_only_in(old @alarm, @alarm, :lost)
+  claim @alarm.state(:outside) == (old @alarm).state(:outside)
 
   @follow_tide(now)
   if now - @heard_at >= @plan.lost_after - lead_time { @alarm.raise(:lost, now) }
+  if now >= @next_drag_check { @check_for_drag(now) }
+}
+
+fn Watch.check_for_drag(edit self, now: Duration) {
+  @next_drag_check = now + drag_check_interval
+  reach = @plan.rig.reach(@depth)
+  if @drifts.any(history => history.is_dragging(reach, @plan.creep, now)) {
+    @alarm.raise(:dragging, now)
+  }
 }
 
 pub fn Watch.silence(edit self, now: Duration) {

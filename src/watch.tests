@@ -6,6 +6,7 @@ const plan = Plan {
   rig: Rig { chain: 40, bow_height: 0, antenna: 0, margin: 10 },
   fixes: 3,
   lost_after: 30s,
+  creep: 10,
   snooze: 5m,
 }
 

@@ -1,0 +1,84 @@
+// Made-up nights, on a chain that holds the boat at most 50 m from her anchor.
+import math { tau }
+import random
+import ./instruments { anchor, position_at }
+import ./nmea { Speed }
+
+// Where the boat lies, apart from her yawing, and what the wind is doing.
+data Lie { range: F64 = 45.0, bearing: F64 = 0.0, wind_from: F64 = 180.0, knots: F64 = 20.0 }
+
+// A receiver's error, which wanders by about 1.5 m each way over a few minutes.
+fn wander(error: F64, edit rng: random.Rng) -> F64 { error * 0.995 + (rng.float() - 0.5) * 0.52 }
+
+// Plays a night, and returns the minute at which a drag was first found.
+fn minute_of_drag(minutes: Int, seed: u64 = 1, lie_at: fn(F64) -> Lie) -> F64? {
+  var drift = Drift.new(), rng = random.new(seed), east_error = 0.0, north_error = 0.0
+  for second in 0..minutes * 60 {
+    minute = F64(second) / 60.0
+    lie = lie_at(minute)
+    bearing = (lie.bearing + 25.0 * (tau * minute / 2.7).sin()).to_radians()
+    range = lie.range + (tau * minute / 1.35).sin()
+    east_error = wander(east_error, edit rng)
+    north_error = wander(north_error, edit rng)
+    position = position_at(range * bearing.sin() + east_error, range * bearing.cos() + north_error)
+
+    gust = Speed.from_float(lie.knots * (0.7 + 0.6 * rng.float()), :down) else panic("it's finite")
+    wind = Wind { from: (lie.wind_from + 40.0 * (rng.float() - 0.5)).floor_mod(360.0), knots: gust }
+    drift.add(position.seen_from(anchor), wind, 1s * second)
+    if second % 30 == 0 and drift.is_dragging(50, 10, 1s * second) { return minute }
+  }
+
+  none
+}
+
+// Goes evenly from 0 to 1 between two minutes.
+fn ramp(minute: F64, from: F64, to: F64) -> F64 { ((minute - from) / (to - from)).clamp(0.0, 1.0) }
+
+test "a night of yawing in gusts is no drag" {
+  expect minute_of_drag(8 * 60, each(u64(1), 2, 3), _ => Lie {}) is none
+}
+
+test "swinging right round with the wind is no drag" {
+  degrees_per_minute = each(-2.0, 5.0, 20.0)
+  expect minute_of_drag(90, minute => {
+    Lie { bearing: minute * degrees_per_minute, wind_from: 180.0 + minute * degrees_per_minute }
+  }) is none
+}
+
+test "being blown back across the anchor is no drag" {
+  length = each(3.0, 10.0, 30.0)
+  expect minute_of_drag(90, minute => {
+    Lie { range: -45.0 + 90.0 * ramp(minute, 20.0, 20.0 + length) }
+  }) is none
+}
+
+test "stretching the chain as the wind rises is no drag" {
+  expect minute_of_drag(90, minute => {
+    rise = ramp(minute, 20.0, 40.0)
+    Lie { range: 36.0 + 12.0 * rise, knots: 10.0 + 25.0 * rise }
+  }) is none
+}
+
+test "going out on the tide, against the wind or without any, is no drag" {
+  lie = each(Lie { wind_from: 0.0 }, Lie { wind_from: 90.0 }, Lie { knots: 3.0 })
+  expect minute_of_drag(60, minute => Lie { ..lie, range: 38.0 + 12.0 * ramp(minute, 20.0, 40.0) })
+    is none
+}
+
+// A quick drag gets further, since even the shortest legs take five minutes in all.
+test "a drag is found early, in any direction" {
+  (metres_per_minute, within_metres) = each((0.5, 20.0), (1.0, 20.0), (2.0, 20.0), (3.0, 25.0))
+  bearing = each(0.0, 100.0, 180.0, 270.0)
+  found = minute_of_drag(120, minute => Lie {
+    range: 45.0 + metres_per_minute * max(minute - 45.0, 0.0),
+    bearing,
+    wind_from: bearing + 180.0,
+  })
+
+  expect found is some(minute) and 0.0 < (minute - 45.0) * metres_per_minute <= within_metres
+}
+
+test "a rising wind doesn't excuse going beyond the chain's reach" {
+  expect minute_of_drag(40, minute => Lie { range: 45.0 + minute / 2.0, knots: 15.0 + minute })
+    is not none
+}
