@@ -42,8 +42,9 @@ fn read_until_dropped(feed: Feed, edit link: Link, deliver: fn(take Reading)) ->
     link = :up
     if nmea.parse(lines.line()) is some(reading) { deliver(reading) }
 
-    // A feed that floods us mustn't starve the other tasks.
-    if not tasks.yield_now() { break }
+    // Feeds take turns line by line. With `yield_now`, one that floods us would keep the inbox full
+    // and shut the others out.
+    if tasks.sleep(0s) is not :woke { break }
   }
 
   "it closed the connection"

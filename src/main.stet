@@ -1,3 +1,6 @@
+// A panic would end the watch while the crew sleep.
+must only panic explicitly
+
 import cli
 import io
 import settings

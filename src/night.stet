@@ -3,6 +3,7 @@
 import queue
 import sockets
 import tasks
+import unix
 import ./alarm { Danger }
 import ./feeds { Feed, Source }
 import ./geo { Distance }
@@ -77,8 +78,18 @@ fn forward_signals(signals: sockets.SignalQueue) {
 
 // The watch goes on without a keyboard, as it has to under a service manager.
 fn forward_enter_key() {
+  wait_for_foreground()
   while Stdin.read(4096) is :ok(typed) {
     if typed.has('\n') { _ = queue.put(inbox, :silence) }
+  }
+}
+
+// A job that was started with & would be suspended, alarm and all, if it read its terminal.
+fn wait_for_foreground() {
+  if not Terminal.is_terminal(:input) { return }
+  :ok(terminal) = Exec.standard_stream(:input) else return
+  while Exec.foreground(terminal) is :ok(group) and group != unix.Process.identity().process_group {
+    if tasks.sleep(1s) is not :woke { return }
   }
 }
 
@@ -108,6 +119,7 @@ fn sound_for(state: alarm.Alarm, setup: Setup, now: Duration) -> Sound? {
   claim if result is some(sound) { sound.level < setup.commands.size }
 
   since = try state.since
+  if now < since { panic("the monotonic clock never goes back") }
   Sound {
     level: alarm.loudness(now - since, setup.louder_after, setup.commands.size),
     reason: state.dangers().map(danger => danger.words).join(", "),

@@ -46,6 +46,7 @@ pub fn sound_until_canceled(commands: Commands) {
 }
 
 fn repeat(commands: Commands, sound: Sound) {
+  if sound.level >= commands.size { panic("a sound is only asked for if it has a command") }
   var reported = Set<Int>()
   loop {
     screen.ring_bell()
@@ -62,6 +63,9 @@ fn repeat(commands: Commands, sound: Sound) {
 // If a command fails, the louder ones stand in for it. Failing those, any noise is better than
 // none.
 fn order_to_try(wanted: Size, levels: Size) -> List<Size> {
+  proved require wanted < levels
+  claim every level in result { level < levels }
+
   var order = List<Size>()
   for level in wanted..levels { order.push(level) }
   for level in reverse 0..wanted { order.push(level) }

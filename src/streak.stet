@@ -15,7 +15,7 @@ pub fn Streak.add(edit self, is_outside: Bool) {
   claim @history == old @history + [is_outside]
   claim @length == if is_outside { old @length + 1 } else { 0 }
 
-  @length = if is_outside { @length + 1 } else { 0 }
+  if is_outside { @length += 1 } else { @length = 0 }
   @history = proof_only(@history + [is_outside])
 }
 
