@@ -186,6 +186,26 @@ test "silencing stops the noise for a time, and leaves the circle alone" {
   })
 }
 
+test "silencing twice as the receivers die doesn't hide their loss" {
+  with_watch("--lost-after 10s", app => {
+    Boat.move_to(55.0)
+    wait(5s)
+    _ = simulate(
+      only: [],
+      () => tasks.all(
+        () => app.type_text("\n"),
+        () => app.signal(:usr1),
+        () => Boat.set_health(:gps1, :closing),
+        () => Boat.set_health(:gps2, :hung),
+      ),
+    )
+    expect becomes_true(2s, () => has_said(app, "with the circle still at 49.0 m"))
+    expect becomes_true(10s, () => {
+      Exec.start_settings.any(start => start.env[0].value == "no position from either receiver")
+    })
+  })
+}
+
 test "another command stands in for one that fails" {
   with_watch(app => {
     Exec.register("/bin/sh", Script { code: 127 }, ["chime"])

@@ -93,6 +93,18 @@ test "one wild fix never wakes the crew, however many sentences carry it" (
   }
 }
 
+test "one wild fix isn't taken for a drag, even if it's near enough to be credible" {
+  var boat = settled()
+  wild_second = each(0, 150, 299)
+  wild = each(26.0, 64.0, 900.0)
+  for second in 0..600 {
+    boat.watch.take_wind(:from_north(Wind { from: 180.0, knots: 20 }), boat.now())
+    boat.report(if second == wild_second { wild } else { 45.0 }, none)
+  }
+
+  expect boat.alarms() == ""
+}
+
 test "the alarm goes on after the boat swings back in" {
   var boat = settled()
   boat.lie(55.0, seconds: 2)

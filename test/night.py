@@ -108,6 +108,20 @@ def loses_its_fixes_in_a_flood_with_a_stuck_screen():
         app.kill()
 
 
+def saves_a_whole_day_of_fixes():
+    boat = Boat("day")
+    clocks = (time.strftime("%H%M%S", time.gmtime(second)) for second in range(86400))
+    day = b"".join(sentence(f"GPGGA,{clock},5000.02,N,00500.0,W,1,09") for clock in clocks)
+    unsent, output = {"gps1": day, "gps2": day}, boat.output
+    boat.output = lambda feed: unsent.pop(feed, b"") if "gps" in feed else output(feed)
+    app = subprocess.Popen(boat.command, stdin=subprocess.DEVNULL, stdout=subprocess.DEVNULL)
+    try:
+        wait_for("every row", lambda: boat.read("csv").count("\n") == 1 + 2 * 86400, seconds=50)
+        assert ",outside," not in boat.read("csv")
+    finally:
+        app.kill()
+
+
 def is_silenced_from_its_terminal():
     boat = Boat("terminal")
     app, terminal = pty.fork()
@@ -146,3 +160,4 @@ runs_in_the_background_of_a_terminal()
 is_silenced_from_its_terminal()
 drags_and_is_silenced()
 loses_its_fixes_in_a_flood_with_a_stuck_screen()
+saves_a_whole_day_of_fixes()
