@@ -62,9 +62,10 @@ These are proved of the watch's rules, for any readings in any order:
   for a second less than the set time, unless you've just silenced that same outage.
 - Silencing changes nothing but the alarm, and silences only the dangers that were sounding. Nothing
   else stops an alarm, and the command that's due only gets louder until then.
-- The anchor and the chain stay as you entered them, and the radius depends only on those settings
+- The anchor and the chain stay as you entered them, and the radius depends only on your settings
   and the depth. It has room for any swing that the chain allows at that depth.
-- The only panics in the program's own code are five that it spells out, for what can't happen.
+- No index, sum or conversion in the program's own code can fail, short of counting 2^56 fixes. Five
+  assumptions, such as that the clock never goes back, are checked as it runs.
 
 ## What's only tested
 

@@ -117,6 +117,9 @@ fn sound_for(state: alarm.Alarm, setup: Setup, now: Duration) -> Sound? {
   // A sound is asked for exactly when the alarm is sounding, and there's a command for it.
   claim (result is not none) == Danger.all.any(danger => state.is_sounding(danger))
   claim if result is some(sound) { sound.level < setup.commands.size }
+  claim if result is some(sound) and state.since is some(began) {
+    sound.level == alarm.loudness(now - began, setup.louder_after, setup.commands.size)
+  }
 
   since = try state.since
   if now < since { panic("the monotonic clock never goes back") }
