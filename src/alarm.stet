@@ -1,7 +1,5 @@
 // What the alarm is sounding for, and what the crew have silenced.
 
-import arrays
-
 pub table Danger | words: Str {
   lost           | "no position from either receiver"
   outside        | "outside the circle"
@@ -65,7 +63,10 @@ pub fn Alarm.silence(edit self, until: Duration) {
     @state(danger) == if was is :sounding { State.silenced(until) } else { was }
   }
 
-  @states = arrays.map(@states, state => if state is :sounding { :silenced(until) } else { state })
+  for danger in Danger.all {
+    if @states[Int(danger)] is :sounding { @states[Int(danger)] = :silenced(until) }
+  }
+
   @since = none
 }
 
