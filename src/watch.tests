@@ -1,3 +1,4 @@
+import math { tau }
 import ./instruments { anchor, position_at }
 
 // With no depth, the circle's radius is 50 m.
@@ -177,4 +178,61 @@ test "a second outage sounds the alarm, though the first was silenced" {
   boat.lie(45.0, seconds: 1)
   boat.lie(none, seconds: 29)
   expect boat.alarms() == "lost"
+}
+
+// In 6 m of water, the default settings make a circle of 64.4 m.
+const defaults = Plan {
+  ..plan,
+  rig: Rig { chain: 40, bow_height: 1, antenna: 10, margin: 15 },
+  fixes: 5,
+}
+
+// The minutes at which the alarms first sounded.
+data Wakings { dragging: F64? = none, outside: F64? = none }
+
+// Plays 40 minutes in 20 knots from the south. `first` is one receiver's fix at each second, and
+// `second` is the other's. It's tried with them both ways round.
+fn play(first: fn(Int) -> Position?, second: fn(Int) -> Position?) -> Wakings {
+  (one, other) = each((Gps.gps1, Gps.gps2), (Gps.gps2, Gps.gps1))
+  var watch = Watch.new(defaults), wakings = Wakings {}
+  for time in 0..40 * 60 {
+    now = 1s * time
+    watch.take_depth(6.0, now)
+    watch.take_wind(:from_north(Wind { from: 180.0, knots: 20 }), now)
+    for (gps, report) in [(one, first(time)), (other, second(time))] {
+      if report is some(position) { _ = watch.take_fix(gps, Fix { second: time, position }, now) }
+    }
+
+    watch.tick(now)
+    minute = F64(time) / 60.0
+    if watch.alarm.is_sounding(:dragging) { wakings.dragging = wakings.dragging else minute }
+    if watch.alarm.is_sounding(:outside) { wakings.outside = wakings.outside else minute }
+  }
+
+  wakings
+}
+
+// Goes from 2 m east to 2 m west and back once a minute.
+fn yawing(time: Int, north: F64 = 45.0) -> Position {
+  position_at(2.0 * (tau * F64(time) / 60.0).cos(), north)
+}
+
+// Goes 14 m out between minutes 10 and 20, and is back by minute 30.
+fn wandering(time: Int) -> Position {
+  yawing(time, 45.0 + 1.4 * max(10.0 - (F64(time) / 60.0 - 20.0).abs(), 0.0))
+}
+
+// Goes north at 1 m a minute from minute 10 on.
+fn going_north(time: Int, start: F64 = 45.0) -> Position {
+  yawing(time, start + max(F64(time) / 60.0 - 10.0, 0.0))
+}
+
+test "a receiver that wanders out and back wakes nobody while the other holds" {
+  expect play(time => wandering(time), time => yawing(time)) == Wakings {}
+}
+
+test "a receiver that leaves the circle alone sounds that alarm, and not the one for a drag" {
+  wakings = play(time => going_north(time), time => yawing(time))
+  expect wakings.dragging is none
+  expect wakings.outside is some(minute) and 29.0 <= minute <= 30.0
 }
