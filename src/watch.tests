@@ -192,13 +192,20 @@ data Wakings { dragging: F64? = none, outside: F64? = none }
 
 // Plays 40 minutes in 20 knots from the south. `first` is one receiver's fix at each second, and
 // `second` is the other's. It's tried with them both ways round.
-fn play(first: fn(Int) -> Position?, second: fn(Int) -> Position?) -> Wakings {
+fn play(
+  first: fn(Int) -> Position?,
+  second: fn(Int) -> Position?,
+  wind_interval: Int = 1,
+) -> Wakings {
   (one, other) = each((Gps.gps1, Gps.gps2), (Gps.gps2, Gps.gps1))
   var watch = Watch.new(defaults), wakings = Wakings {}
   for time in 0..40 * 60 {
     now = 1s * time
     watch.take_depth(6.0, now)
-    watch.take_wind(:from_north(Wind { from: 180.0, knots: 20 }), now)
+    if time % wind_interval == 0 {
+      watch.take_wind(:from_north(Wind { from: 180.0, knots: 20 }), now)
+    }
+
     for (gps, report) in [(one, first(time)), (other, second(time))] {
       if report is some(position) { _ = watch.take_fix(gps, Fix { second: time, position }, now) }
     }
@@ -235,4 +242,42 @@ test "a receiver that leaves the circle alone sounds that alarm, and not the one
   wakings = play(time => going_north(time), time => yawing(time))
   expect wakings.dragging is none
   expect wakings.outside is some(minute) and 29.0 <= minute <= 30.0
+}
+
+// How many metres a receiver's reading moves north in each five minutes.
+type Stride = Int where -4 <= it <= 12
+type Course = [Stride; 8]
+
+fn north_on(course: Course, time: Int) -> F64 {
+  var north = 45.0
+  for index, stride in course {
+    north += F64(stride) * (F64(time) / 300.0 - F64(index)).clamp(0.0, 1.0)
+  }
+
+  north
+}
+
+type FixInterval = Int where 1 <= it <= 15
+type Sway = Int where 1 <= it <= 490
+
+// The other receiver may be slow, and may sway by as little as a centimetre, but it never shows the
+// boat as much as 10 m further out than it did before. It starts first, so that it always has
+// enough fixes to judge. The wind may come so seldom that it's unknown for half of the time.
+test "no wandering of one receiver is a drag while the other shows the boat holding" (
+  course: Course,
+  interval: FixInterval,
+  sway_cm: Sway,
+  is_wind_patchy: Bool,
+) {
+  wakings = play(
+    time => if time < 60 { none } else { yawing(time, north_on(course, time)) },
+    time => if time % interval == 0 {
+      position_at(0.0, 45.0 + F64(sway_cm) / 100.0 * (F64(time) / 100.0).sin())
+    } else {
+      none
+    },
+    wind_interval: if is_wind_patchy { 60 } else { 1 },
+  )
+
+  expect wakings.dragging is none
 }
