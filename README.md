@@ -40,6 +40,11 @@ can sound while it does.
 Lengths are in metres, to one decimal place. The circle's radius is
 √(chain² − (depth + bow height)²) + antenna + margin.
 
+**A drag** that one receiver shows sounds the alarm only if the other agrees, by having moved at
+least `--creep` further from the anchor over the same time. If the other is dead or frozen, one is
+enough. So a lone receiver that wanders, or two that wander together, can still look like a drag. The
+remedy is a larger `--creep`. One receiver is always enough for the circle.
+
 **Feeds** are NMEA 0183 over TCP. Positions come from GGA, RMC or GLL, depth from DPT or DBT, and
 wind from MWD, or from MWV if HDT or HDG is on the same feed. Feeds may share an address, as on a
 multiplexer, except for the two receivers.

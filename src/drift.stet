@@ -1,7 +1,7 @@
 // Tells a slow drag from a swing. A boat that swings keeps her distance from the anchor, or crosses
 // over it on a slack chain. One that drags starts with her chain stretched out, and still goes
 // further and further downwind.
-import ./geo { Distance, Metres, Point }
+import ./geo { Distance, Metres, Point, Position }
 import ./median { median }
 import ./nmea { Knots, Wind }
 
@@ -22,45 +22,85 @@ const max_angle = 45.0
 // How much ground has to be lost in all.
 pub type Creep = Metres where 1 <= it <= 11_000, "must be from 1 to 11,000 metres"
 
-type Sample { at: Duration, point: Point, range: Distance, wind: Wind }
+type Sample { at: Duration, point: Point, range: Distance, wind: Wind? }
 
-// One receiver's recent fixes. They aren't mixed with the other's, whose antenna is somewhere else.
-pub type Drift { samples: List<Sample> = [] }
+// One receiver's recent credible fixes. They aren't mixed with the other's, whose antenna is
+// somewhere else. `elsewhere_at` is when it last gave a position other than its `latest`. Samples
+// can't tell that, since they're rounded and leave fixes out.
+pub type Drift {
+  samples: List<Sample> = [],
+  latest: (Position, Duration)? = none,
+  elsewhere_at: Duration? = none,
+}
 
 pub fn Drift.new() -> Drift { Drift {} }
 
-pub fn Drift.add(edit self, point: Point, wind: Wind, now: Duration) {
+// `point` is where `position` is on the chart.
+pub fn Drift.add(edit self, position: Position, point: Point, wind: Wind?, now: Duration) {
+  if @latest is some((before, at)) and before != position { @elsewhere_at = at }
+  @latest = (position, now)
+
   if @samples.last() is some(last) and now - last.at < sample_interval { return }
   @samples.retain(sample => now - sample.at < memory)
   @samples.push(Sample { at: now, point, range: point.range(), wind })
 }
 
-// `reach` is how far from the anchor a bar-taut chain would hold the boat.
-pub fn Drift.is_dragging(self, reach: Metres, creep: Creep, now: Duration) -> Bool {
-  leg_lengths.any(length => @legs(length, now) is some(legs) and is_drag(legs, reach, creep))
+// Whether this receiver shows a drag that the other doesn't deny over the same time. `reach` is how
+// far from the anchor a bar-taut chain would hold the boat.
+pub fn Drift.is_dragging(self, other: Drift, reach: Metres, creep: Creep, now: Duration) -> Bool {
+  leg_lengths.any(length => {
+    @shows_drag(length, reach, creep, now) and not other.denies_drag(length, creep, now)
+  })
+}
+
+fn Drift.shows_drag(self, length: Duration, reach: Metres, creep: Creep, now: Duration) -> Bool {
+  @legs(length, now) is some(legs) and is_drag(legs, reach, creep)
+}
+
+// A receiver has no say if any leg has too few samples, or if it's frozen. The last leg is enough
+// to tell that by, or one that froze partway would go on denying a drag for up to 40 minutes.
+fn Drift.denies_drag(self, length: Duration, creep: Creep, now: Duration) -> Bool {
+  if not @has_moved_since(now - length) { return false }
+
+  var ranges: [Distance; leg_count] = [0; leg_count]
+  for index in 0..leg_count {
+    samples = @samples_in_leg(index, length, now)
+    ranges[index] = median(samples.map(sample => sample.range)) else return false
+  }
+
+  ranges[leg_count - 1] - ranges[0] < creep
+}
+
+fn Drift.has_moved_since(self, start: Duration) -> Bool { @elsewhere_at is some(at) and at > start }
+
+fn Drift.samples_in_leg(self, index: Int, length: Duration, now: Duration) -> List<Sample> {
+  end = now - length * (leg_count - 1 - index)
+  @samples.filter(sample => end - length < sample.at <= end)
 }
 
 // Where the boat lay for a time. Medians take out her yawing, the gusts and any wild fix.
 pub data Leg { point: Point, range: Distance, knots: Knots, downwind: F64 }
 
-// Oldest first. Returns none if any of the legs has too few samples.
+// Oldest first. Returns none if any of the legs has too few samples with a known wind.
 fn Drift.legs(self, length: Duration, now: Duration) -> [Leg; leg_count]? {
   var legs =
     [Leg { point: Point { east: 0, north: 0 }, range: 0, knots: 0, downwind: 0.0 }; leg_count]
   for index in 0..leg_count {
-    end = now - length * (leg_count - 1 - index)
-    legs[index] = try summarize(@samples.filter(sample => end - length < sample.at <= end))
+    samples = @samples_in_leg(index, length, now)
+    legs[index] = try summarize(samples.filter(sample => sample.wind is not none))
   }
 
   legs
 }
 
 fn summarize(samples: [Sample]) -> Leg? {
+  winds = samples.filter_map(sample => sample.wind)
+
   // Directions are averaged as vectors, since 359° and 1° are close together.
   var east = 0.0, north = 0.0
-  for sample in samples {
-    east -= sample.wind.from.to_radians().sin()
-    north -= sample.wind.from.to_radians().cos()
+  for wind in winds {
+    east -= wind.from.to_radians().sin()
+    north -= wind.from.to_radians().cos()
   }
 
   Leg {
@@ -69,7 +109,7 @@ fn summarize(samples: [Sample]) -> Leg? {
       north: try median(samples.map(sample => sample.point.north)),
     },
     range: try median(samples.map(sample => sample.range)),
-    knots: try median(samples.map(sample => sample.wind.knots)),
+    knots: try median(winds.map(wind => wind.knots)),
     downwind: east.atan2(north),
   }
 }

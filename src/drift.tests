@@ -10,7 +10,7 @@ data Lie { range: F64 = 45.0, bearing: F64 = 0.0, wind_from: F64 = 180.0, knots:
 // A receiver's error, which wanders by about 1.5 m each way over a few minutes.
 fn wander(error: F64, edit rng: random.Rng) -> F64 { error * 0.995 + (rng.float() - 0.5) * 0.52 }
 
-// Plays a night, and returns the minute at which a drag was first found.
+// Plays a night with one receiver, and returns the minute at which a drag was first found.
 fn minute_of_drag(minutes: Int, seed: u64 = 1, lie_at: fn(F64) -> Lie) -> F64? {
   var drift = Drift.new(), rng = random.new(seed), east_error = 0.0, north_error = 0.0
   for second in 0..minutes * 60 {
@@ -24,8 +24,8 @@ fn minute_of_drag(minutes: Int, seed: u64 = 1, lie_at: fn(F64) -> Lie) -> F64? {
 
     gust = Speed.from_float(lie.knots * (0.7 + 0.6 * rng.float()), :down) else panic("it's finite")
     wind = Wind { from: (lie.wind_from + 40.0 * (rng.float() - 0.5)).floor_mod(360.0), knots: gust }
-    drift.add(position.seen_from(anchor), wind, 1s * second)
-    if second % 30 == 0 and drift.is_dragging(50, 10, 1s * second) { return minute }
+    drift.add(position, position.seen_from(anchor), wind, 1s * second)
+    if second % 30 == 0 and drift.is_dragging(Drift.new(), 50, 10, 1s * second) { return minute }
   }
 
   none

@@ -126,7 +126,7 @@ pub fn Watch.take_fix(edit self, gps: Gps, fix: Fix, now: Duration) -> Standing 
   @note_contact(gps, verdict is :credible, now)
   if verdict is :doubted { return :doubted }
 
-  if @wind(now) is some(wind) { @drifts[Int(gps)].add(sighting.point, wind, now) }
+  @drifts[Int(gps)].add(fix.position, sighting.point, @wind(now), now)
   is_outside = sighting.point.range() > @radius
   @count(gps, is_outside, now)
   if is_outside { :outside } else { :inside }
@@ -177,7 +177,9 @@ pub fn Watch.tick(edit self, now: Duration) {
 fn Watch.check_for_drag(edit self, now: Duration) {
   @next_drag_check = now + drag_check_interval
   reach = @plan.rig.reach(@depth)
-  if @drifts.any(history => history.is_dragging(reach, @plan.creep, now)) {
+  [first, second] = @drifts
+  if first.is_dragging(second, reach, @plan.creep, now)
+      or second.is_dragging(first, reach, @plan.creep, now) {
     @alarm.raise(:dragging, now)
   }
 }

@@ -281,3 +281,80 @@ test "no wandering of one receiver is a drag while the other shows the boat hold
 
   expect wakings.dragging is none
 }
+
+fn is_drag_found_by(wakings: Wakings, deadline: F64) -> Bool {
+  wakings.dragging is some(minute) and 10.0 < minute <= deadline
+}
+
+test "a drag that both receivers show sounds the alarm, though they read 6 m apart" {
+  start = each(45.0, 39.0)
+  expect is_drag_found_by(play(time => going_north(time, start), time => going_north(time)), 26.0)
+}
+
+test "the other receiver agrees to a drag by losing the set ground, and needs nothing else" {
+  // It reads too near the anchor to show a drag itself, and loses its ground upwind and all at
+  // once.
+  (lost, agrees) = each((10.0, true), (9.9, false))
+  wakings = play(
+    time => going_north(time),
+    time => position_at(0.01 * F64(time % 2), if time < 15 * 60 { -20.0 } else { -20.0 - lost }),
+  )
+
+  expect if agrees { is_drag_found_by(wakings, 26.0) } else { wakings.dragging is none }
+}
+
+test "the other receiver can't agree by ground that it lost at another time" {
+  wakings = play(
+    time => if time < 20 * 60 {
+      yawing(time)
+    } else {
+      yawing(time, min(F64(time) / 20.0 - 15.0, 60.0))
+    },
+    time => yawing(time, if time < 10 * 60 { 33.0 } else { 45.0 }),
+  )
+
+  expect wakings.dragging is none
+}
+
+test "the other receiver has no say if it's silent for any one fifth of the time" {
+  // The drag shows at minute 25, in fifths of four minutes.
+  gap = 5 * 60 + 4 * 60 * each(0..5)
+  wakings = play(
+    time => going_north(time),
+    time => if gap < time <= gap + 4 * 60 { none } else { yawing(time) },
+  )
+
+  expect is_drag_found_by(wakings, 26.0)
+}
+
+type Failure = dead | frozen | jumping | frozen_with_wild_fixes
+
+// What a receiver says that goes north with the boat until it fails.
+fn failing(time: Int, failure: Failure, failed_at: Int) -> Position? {
+  if time < failed_at { return going_north(time) }
+  wild = position_at(0.0, 99.0 * F64(time))
+  last = position_at(0.0, 45.0 + max(F64(failed_at) / 60.0 - 10.0, 0.0))
+  match failure {
+    :dead => none
+    :frozen => last
+    :jumping => wild
+    :frozen_with_wild_fixes => if time % 30 == 29 { wild } else { last }
+  }
+}
+
+test "a receiver that fails from the start, or early in a drag, doesn't put off the alarm" {
+  failure = each(Failure.all)
+  failed_at = each(0, 15 * 60)
+  wakings = play(time => going_north(time), time => failing(time, failure, failed_at))
+  expect is_drag_found_by(wakings, 26.0)
+}
+
+type TimeOfFailure = Int where 0 <= it <= 26 * 60
+
+test "a receiver that fails at any time doesn't hide a drag" (
+  failure: Failure,
+  failed_at: TimeOfFailure,
+) {
+  wakings = play(time => going_north(time), time => failing(time, failure, failed_at))
+  expect is_drag_found_by(wakings, 26.0)
+}
