@@ -64,7 +64,7 @@ fn Drift.denies_drag(self, length: Duration, creep: Creep, now: Duration) -> Boo
 
   var ranges: [Distance; leg_count] = [0; leg_count]
   for index in 0..leg_count {
-    samples = @samples_in_leg(index, length, now)
+    samples = @samples.filter(sample => sample.is_in_leg(index, length, now))
     ranges[index] = median(samples.map(sample => sample.range)) else return false
   }
 
@@ -73,9 +73,9 @@ fn Drift.denies_drag(self, length: Duration, creep: Creep, now: Duration) -> Boo
 
 fn Drift.has_moved_since(self, start: Duration) -> Bool { @elsewhere_at is some(at) and at > start }
 
-fn Drift.samples_in_leg(self, index: Int, length: Duration, now: Duration) -> List<Sample> {
+fn Sample.is_in_leg(self, index: Size, length: Duration, now: Duration) -> Bool {
   end = now - length * (leg_count - 1 - index)
-  @samples.filter(sample => end - length < sample.at <= end)
+  end - length < @at <= end
 }
 
 // Where the boat lay for a time. Medians take out her yawing, the gusts and any wild fix.
@@ -86,8 +86,9 @@ fn Drift.legs(self, length: Duration, now: Duration) -> [Leg; leg_count]? {
   var legs =
     [Leg { point: Point { east: 0, north: 0 }, range: 0, knots: 0, downwind: 0.0 }; leg_count]
   for index in 0..leg_count {
-    samples = @samples_in_leg(index, length, now)
-    legs[index] = try summarize(samples.filter(sample => sample.wind is not none))
+    samples =
+      @samples.filter(sample => sample.is_in_leg(index, length, now) and sample.wind is not none)
+    legs[index] = try summarize(samples)
   }
 
   legs
