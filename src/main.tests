@@ -18,10 +18,19 @@ type FakeBoat {
   north: F64 = 45.0,
   water: F64 = 6.0,
   wild_fix: F64? = none,
+  gps2_error: F64 = 0.0,
   faults: Map<Source, Health> = Map(),
 }
 
-shared port Boat = FakeBoat { move_to, set_water, glitch, set_health, health, output }
+shared port Boat = FakeBoat {
+  move_to,
+  set_water,
+  glitch,
+  set_gps2_error,
+  set_health,
+  health,
+  output,
+}
 
 with scenarios, Boat = FakeBoat {}
 
@@ -31,13 +40,16 @@ fn FakeBoat.set_water(edit self, metres: F64) { @water = metres }
 
 fn FakeBoat.glitch(edit self, north: F64) { @wild_fix = north }
 
+fn FakeBoat.set_gps2_error(edit self, north: F64) { @gps2_error = north }
+
 fn FakeBoat.set_health(edit self, source: Source, health: Health) { @faults[source] = health }
 
 fn FakeBoat.health(self, source: Source) -> Health { @faults.get(source) else :working }
 
 fn FakeBoat.output(edit self, source: Source, second: Int) -> Text {
   match source {
-    :gps1 | :gps2 => fix_sentences(second, position_at(0.0, @wild_fix.take() else @north))
+    :gps1 => fix_sentences(second, position_at(0.0, @wild_fix.take() else @north))
+    :gps2 => fix_sentences(second, position_at(0.0, (@wild_fix.take() else @north) + @gps2_error))
     :depth => sentence("SDDPT,{@water},0.0")
     :wind => sentence("HEHDT,170.0,T") + sentence("WIMWV,10.0,R,20.0,N,A")
   }
@@ -135,6 +147,22 @@ test "a slow drag sounds the alarm while the boat is still inside the circle" {
 
     expect has_said(app, "ALARM: dragging downwind") and sounds().starts_with("chime")
     expect not has_said(app, "ALARM: outside")
+  })
+}
+
+test "one receiver's drag only sounds the alarm if the other is dead or frozen" {
+  other = each("holding", "dead", "frozen")
+  Boat.move_to(33.0)
+  with_watch(app => {
+    if other == "dead" { Boat.set_health(:gps1, :closing) }
+    for step in 1..=30 {
+      if other == "holding" { Boat.move_to(33.0 + F64(step % 2) / 10.0) }
+      Boat.set_gps2_error(F64(step) / 2.0)
+      wait(10s)
+    }
+
+    expect sounds().starts_with("chime") == (other != "holding")
+    expect has_said(app, "ALARM: dragging downwind") == (other != "holding")
   })
 }
 
@@ -319,10 +347,13 @@ test "settings that would make the watch unsafe are refused" {
       ("--chain 25", "--chain 25 --margin -1", "from 0 to 11,000"),
       ("--chain 25", "--chain 25 --fixes 1", "one wild fix could wake you"),
       ("--chain 25", "--chain 25 --lost-after 1s", "at least 5s"),
+      ("--chain 25", "--chain 25 --creep 0.9", "--creep"),
+      ("--chain 25", "--chain 25 --creep 11000.1", "--creep"),
+      ("--gps2 127.0.0.1:10111", "", "--gps2"),
       ("--alarm chime --alarm bell --alarm horn", "", "give at least one command"),
       (":10111", ":10110", "different receivers"),
     )
     result = run_command(arguments().replace(from, to))
-    expect result.exit_code == 2 and result.stderr.contains(message)
+    expect result.exit_code == 2 and result.stdout == "" and result.stderr.contains(message)
   })
 }
