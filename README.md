@@ -65,6 +65,11 @@ These are proved of the watch's rules, for any readings in any order:
   during a silence. That alarm never comes from fewer, so it takes at least two.
 - Whenever the watch checks the time, it raises the alarm if neither receiver has been heard from
   for a second less than the set time, unless you've just silenced that same outage.
+- The drag alarm isn't raised while either receiver plainly shows you holding: it has moved in the
+  last minute, has enough fixes in every fifth of the last 5, 10, 20 and 40 minutes, and none of the
+  fixes that were kept is `--creep` further out than an earlier one.
+- Whenever the watch looks for a drag and one receiver shows one, it raises the alarm if the other
+  was dead or frozen for the last fifth of that time, unless you've just silenced a drag.
 - Silencing changes nothing but the alarm, and silences only the dangers that were sounding. Nothing
   else stops an alarm, and the command that's due only gets louder until then.
 - The anchor and the chain stay as you entered them, and the radius depends only on your settings
@@ -79,5 +84,7 @@ These are proved of the watch's rules, for any readings in any order:
 - Reading sentences, turning degrees into metres, choosing the depth, and the limit on a jump.
 - That one wild fix isn't taken for a drag or a lost receiver.
 - Telling a drag from a swing. That's tested on made-up nights, and hasn't met a real boat's data.
+- Keeping each receiver's recent fixes and noticing that it's frozen, and whether the other receiver
+  agrees to a drag in cases less plain than those above.
 - Reconnecting, saving the track, and carrying on through a flooding feed, a full or hung disk and a
   stuck terminal.

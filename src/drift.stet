@@ -48,24 +48,91 @@ pub fn Drift.add(edit self, position: Position, point: Point, wind: Wind?, now: 
 // Whether this receiver shows a drag that the other doesn't deny over the same time. `reach` is how
 // far from the anchor a bar-taut chain would hold the boat.
 pub fn Drift.is_dragging(self, other: Drift, reach: Metres, creep: Creep, now: Duration) -> Bool {
+  // However one receiver wanders, it's no drag while either shows the boat holding.
+  claim if @is_holding(creep, now) or other.is_holding(creep, now) { not result }
+
+  // A dead or frozen receiver hides nothing.
+  claim if @shows_drag_alone(other, reach, creep, now) { result }
+
   leg_lengths.any(length => {
     @shows_drag(length, reach, creep, now) and not other.denies_drag(length, creep, now)
   })
 }
 
+// The receiver has moved in the last minute, has three samples in every leg, and hasn't lost
+// ground.
+pub spec fn Drift.is_holding(self, creep: Creep, now: Duration) -> Bool {
+  @elsewhere_at is some(at)
+    and at > now - 1m
+    and leg_lengths.all(length => @fills_legs(length, now))
+    and @never_loses(creep)
+}
+
+spec fn Drift.fills_legs(self, length: Duration, now: Duration) -> Bool {
+  every index in 0..leg_count {
+    @samples.count(sample => sample.is_in_leg(index, length, now)) >= 3
+  }
+}
+
+// No sample is as much as `creep` further out than an earlier one.
+spec fn Drift.never_loses(self, creep: Creep) -> Bool {
+  every a in @samples {
+    every b in @samples { a.at >= b.at or b.range.units - a.range.units < creep.units }
+  }
+}
+
+// This receiver shows a drag, and the other was dead or frozen for the last leg of it.
+pub spec fn Drift.shows_drag_alone(
+  self,
+  other: Drift,
+  reach: Metres,
+  creep: Creep,
+  now: Duration,
+) -> Bool {
+  leg_lengths.any(
+    length => @shows_drag(length, reach, creep, now) and other.has_failed(now - length)
+  )
+}
+
+spec fn Drift.has_failed(self, since: Duration) -> Bool {
+  @samples.all(sample => sample.at <= since) or (@elsewhere_at else since) <= since
+}
+
+spec fn Drift.was_at(self, range: Distance, index: Size, length: Duration, now: Duration) -> Bool {
+  @samples.any(sample => sample.is_in_leg(index, length, now) and sample.range == range)
+}
+
 fn Drift.shows_drag(self, length: Duration, reach: Metres, creep: Creep, now: Duration) -> Bool {
+  claim if @never_loses(creep) and leg_lengths.has(length) { not result }
+
   @legs(length, now) is some(legs) and is_drag(legs, reach, creep)
 }
 
 // A receiver has no say if any leg has too few samples, or if it's frozen. The last leg is enough
 // to tell that by, or one that froze partway would go on denying a drag for up to 40 minutes.
 fn Drift.denies_drag(self, length: Duration, creep: Creep, now: Duration) -> Bool {
+  claim if @is_holding(creep, now) and leg_lengths.has(length) { result }
+  claim if @has_failed(now - length) { not result }
+
+  prove if @is_holding(creep, now) and leg_lengths.has(length) {
+    @fills_legs(length, now) and length >= 1m
+  }
+
   if not @has_moved_since(now - length) { return false }
 
   var ranges: [Distance; leg_count] = [0; leg_count]
   for index in 0..leg_count {
+    invariant every i in 0..index { @was_at(ranges[i], i, length, now) }
+
     samples = @samples.filter(sample => sample.is_in_leg(index, length, now))
+    prove if @fills_legs(length, now) { samples.size >= 3 }
     ranges[index] = median(samples.map(sample => sample.range)) else return false
+  }
+
+  prove @was_at(ranges[0], 0, length, now)
+  prove @was_at(ranges[leg_count - 1], leg_count - 1, length, now)
+  prove if @never_loses(creep) and length >= 1m {
+    ranges[leg_count - 1].units - ranges[0].units < creep.units
   }
 
   ranges[leg_count - 1] - ranges[0] < creep
@@ -83,9 +150,15 @@ pub data Leg { point: Point, range: Distance, knots: Knots, downwind: F64 }
 
 // Oldest first. Returns none if any of the legs has too few samples with a known wind.
 fn Drift.legs(self, length: Duration, now: Duration) -> [Leg; leg_count]? {
+  claim if result is some(found) {
+    every i in 0..leg_count { @was_at(found[i].range, i, length, now) }
+  }
+
   var legs =
     [Leg { point: Point { east: 0, north: 0 }, range: 0, knots: 0, downwind: 0.0 }; leg_count]
   for index in 0..leg_count {
+    invariant every i in 0..index { @was_at(legs[i].range, i, length, now) }
+
     samples =
       @samples.filter(sample => sample.is_in_leg(index, length, now) and sample.wind is not none)
     legs[index] = try summarize(samples)
@@ -95,6 +168,8 @@ fn Drift.legs(self, length: Duration, now: Duration) -> [Leg; leg_count]? {
 }
 
 fn summarize(samples: [Sample]) -> Leg? {
+  claim if result is some(leg) { samples.any(sample => sample.range == leg.range) }
+
   winds = samples.filter_map(sample => sample.wind)
 
   // Directions are averaged as vectors, since 359° and 1° are close together.

@@ -3,6 +3,9 @@ const min_values = 3
 
 // The middle value, or the lower of the middle two. Returns none if there are too few.
 pub fn median<T: Ordered + Copy + Plain>(values: [T]) -> T? {
+  claim (result is none) == (values.size < 3)
+  claim if result is some(middle) { values.has(middle) }
+
   if values.size < min_values { return none }
   values.sorted()[(values.size - 1) / 2]
 }

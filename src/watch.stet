@@ -169,6 +169,24 @@ pub fn Watch.tick(edit self, now: Duration) {
 
   claim @alarm.state(:outside) == (old @alarm).state(:outside)
 
+  // One receiver's wandering never sounds the drag alarm while the other shows the boat holding.
+  claim if (old @drifts).any(history => history.is_holding(@plan.creep, now)) {
+    @alarm.state(:dragging) == (old @alarm).state(:dragging)
+  }
+
+  // A dead or frozen receiver never hides a drag that the other shows.
+  claim every i in 0..2 {
+    if now >= old @next_drag_check
+        and (old @drifts)[i].shows_drag_alone(
+          (old @drifts)[1 - i],
+          @plan.rig.reach(@depth),
+          @plan.creep,
+          now,
+        ) {
+      @alarm.is_known(:dragging, now)
+    }
+  }
+
   @follow_tide(now)
   if now - @heard_at >= @plan.lost_after - lead_time { @alarm.raise(:lost, now) }
   if now >= @next_drag_check { @check_for_drag(now) }
