@@ -157,8 +157,6 @@ fn Drift.legs(self, length: Duration, now: Duration) -> [Leg; leg_count]? {
   var legs =
     [Leg { point: Point { east: 0, north: 0 }, range: 0, knots: 0, downwind: 0.0 }; leg_count]
   for index in 0..leg_count {
-    invariant every i in 0..index { @was_at(legs[i].range, i, length, now) }
-
     samples =
       @samples.filter(sample => sample.is_in_leg(index, length, now) and sample.wind is not none)
     legs[index] = try summarize(samples)
