@@ -84,7 +84,7 @@ These are proved of the watch's rules, for any readings in any order:
 - Reading sentences, turning degrees into metres, choosing the depth, and the limit on a jump.
 - That one wild fix isn't taken for a drag or a lost receiver.
 - Telling a drag from a swing. That's tested on made-up nights, and hasn't met a real boat's data.
-- Keeping each receiver's recent fixes and noticing that it's frozen, and whether the other receiver
-  agrees to a drag in cases less plain than those above.
+- Keeping each receiver's recent fixes, cutting them into fifths and noticing that it's frozen, and
+  whether the other receiver agrees to a drag in cases less plain than those above.
 - Reconnecting, saving the track, and carrying on through a flooding feed, a full or hung disk and a
   stuck terminal.
