@@ -32,6 +32,11 @@ pub spec fn carries_on(before: Alarm, after: Alarm) -> Bool {
   }
 }
 
+// If the alarm has just begun to sound, its loudness counts from `now`.
+pub spec fn starts_at(before: Alarm, after: Alarm, now: Duration) -> Bool {
+  before.since is not none or after.since is none or after.since == now
+}
+
 pub spec fn differs_only_in(before: Alarm, after: Alarm, danger: Danger) -> Bool {
   every other: Danger { other == danger or after.state(other) == before.state(other) }
 }
@@ -41,6 +46,7 @@ pub fn Alarm.raise(edit self, danger: Danger, now: Duration) {
   claim @is_known(danger, now)
   claim @is_sounding(danger) == not ((old self).state(danger) is :silenced(until) and now < until)
   claim carries_on(old self, self) and differs_only_in(old self, self, danger)
+  claim starts_at(old self, self, now)
 
   if @state(danger) is :silenced(until) and now < until { return }
   @states[Int(danger)] = :sounding
@@ -77,6 +83,10 @@ pub fn loudness(sounding_for: Duration, step: Step, levels: Size) -> Size {
   require sounding_for >= 0s, levels > 0
   claim result < levels
 
+  // Each command takes over after one more step, and the loudest then goes on.
+  claim step.micros() * result <= sounding_for.micros()
+  claim result == levels - 1 or sounding_for.micros() < step.micros() * (result + 1)
+
   min(sounding_for / step, levels - 1)
 }
 
@@ -84,4 +94,11 @@ pub proof fn it_only_gets_louder(sooner: Duration, later: Duration, step: Step, 
   require 0s <= sooner <= later, levels > 0
 
   claim loudness(sooner, step, levels) <= loudness(later, step, levels)
+}
+
+// A crew who sleep through the quiet commands always get the loudest in the end.
+pub proof fn it_reaches_the_loudest(sounding_for: Duration, step: Step, levels: Size) {
+  require levels > 0, sounding_for.micros() >= step.micros() * (levels - 1)
+
+  claim loudness(sounding_for, step, levels) == levels - 1
 }

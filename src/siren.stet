@@ -66,6 +66,12 @@ fn order_to_try(wanted: Size, levels: Size) -> List<Size> {
   proved require wanted < levels
   claim every level in result { level < levels }
 
+  // The one that's due comes first, and every command gets its turn, the louder ones first.
+  claim result.size == levels
+  claim every turn, level in result {
+    level == if wanted + turn < levels { wanted + turn } else { levels - 1 - turn }
+  }
+
   var order = List<Size>()
   for level in wanted..levels { order.push(level) }
   for level in reverse 0..wanted { order.push(level) }

@@ -1,5 +1,5 @@
 // The watch's rules. They use no ports, and `now` is always the time since the watch began.
-import ./alarm { Alarm, Danger, carries_on }
+import ./alarm { Alarm, Danger, carries_on, starts_at }
 import ./circle { Rig }
 import ./drift { Creep, Drift }
 import ./geo { Metres, Position }
@@ -109,6 +109,8 @@ pub fn Watch.take_fix(edit self, gps: Gps, fix: Fix, now: Duration) -> Standing 
     }
   }
 
+  claim starts_at(old @alarm, @alarm, now)
+
   // Only a credible fix, or the first doubted one after it, puts off the alarm for lost feeds. That
   // also ends its silence, which was for the last outage.
   spec had_credit = (old @was_credible)[Int(gps)]
@@ -150,6 +152,8 @@ fn Watch.note_contact(edit self, gps: Gps, is_credible: Bool, now: Duration) {
 }
 
 fn Watch.count(edit self, gps: Gps, is_outside: Bool, now: Duration) {
+  claim starts_at(old @alarm, @alarm, now)
+
   @streaks[Int(gps)].add(is_outside)
   @joint.add(is_outside)
 
@@ -168,6 +172,7 @@ pub fn Watch.tick(edit self, now: Duration) {
   }
 
   claim @alarm.state(:outside) == (old @alarm).state(:outside)
+  claim starts_at(old @alarm, @alarm, now)
 
   // One receiver's wandering never sounds the drag alarm while the other shows the boat holding.
   claim if (old @drifts).any(history => history.is_holding(@plan.creep, now)) {
