@@ -32,6 +32,13 @@ pub spec fn carries_on(before: Alarm, after: Alarm) -> Bool {
   }
 }
 
+// No danger has been silenced, and no silence has been made longer.
+pub spec fn adds_no_silence(before: Alarm, after: Alarm) -> Bool {
+  every danger: Danger {
+    after.state(danger) is not :silenced(_) or after.state(danger) == before.state(danger)
+  }
+}
+
 // If the alarm has just begun to sound, its loudness counts from `now`.
 pub spec fn starts_at(before: Alarm, after: Alarm, now: Duration) -> Bool {
   before.since is not none or after.since is none or after.since == now

@@ -4,7 +4,7 @@ import queue
 import sockets
 import tasks
 import unix
-import ./alarm { Danger }
+import ./alarm { Danger, adds_no_silence, carries_on }
 import ./feeds { Feed, Source }
 import ./geo { Distance }
 import ./nmea { Fix, Reading }
@@ -37,6 +37,7 @@ type Night {
   next_report: Duration = first_report,
   is_over: Bool = false,
 }
+  claim every method { identical(@watch.plan, old @watch.plan) }
 
 // Runs until the crew stop the watch. Returns whether the whole track was saved.
 pub fn run(setup: Setup, track_file: Path) -> Bool {
@@ -98,6 +99,10 @@ fn forward(feed: Feed) {
 }
 
 fn keep_watch(setup: Setup) {
+  // There's one watch all night, and it's silenced only by an event.
+  claim Watch.new.calls.size <= 1
+  claim never uses Watch.silence except [Night.handle]
+
   plan = setup.plan
   began = Clock.monotonic()
   var night = Night { watch: Watch.new(plan) }
@@ -130,6 +135,16 @@ fn sound_for(state: alarm.Alarm, setup: Setup, now: Duration) -> Sound? {
 }
 
 fn Night.handle(edit self, event: Event, now: Duration) {
+  // The crew's silence stops the alarm and leaves the circle alone. No other event quiets it.
+  claim if event is :silence {
+    @watch.alarm.since is none and @watch.radius == old @watch.radius
+  } else {
+    carries_on(old @watch.alarm, @watch.alarm) and adds_no_silence(old @watch.alarm, @watch.alarm)
+  }
+
+  // Only the crew end the watch.
+  claim @is_over == (old @is_over or event is :stop)
+
   match event {
     :reading(:gps1, :fix(fix)) => @take_fix(:gps1, fix, now)
     :reading(:gps2, :fix(fix)) => @take_fix(:gps2, fix, now)

@@ -1,5 +1,5 @@
 // The watch's rules. They use no ports, and `now` is always the time since the watch began.
-import ./alarm { Alarm, Danger, carries_on, starts_at }
+import ./alarm { Alarm, Danger, State, adds_no_silence, carries_on, starts_at }
 import ./circle { Rig }
 import ./drift { Creep, Drift }
 import ./geo { Metres, Position }
@@ -51,10 +51,19 @@ pub type Watch {
   // The circle depends on nothing but what the crew entered, and the depth.
   claim @radius == @plan.rig.radius(@depth)
   claim every method { identical(@plan, old @plan) }
-  // Only the crew can stop an alarm.
+  // Only the crew can stop an alarm, or hold one back.
   claim every method except [silence] { carries_on(old @alarm, @alarm) }
+  claim every method except [silence] { adds_no_silence(old @alarm, @alarm) }
 
-pub fn Watch.new(plan: Plan) -> Watch { Watch { plan, radius: plan.rig.radius(none) } }
+pub fn Watch.new(plan: Plan) -> Watch {
+  claim identical(result.plan, plan)
+
+  // Every danger can sound at once, and the time for lost feeds runs from the start.
+  claim every danger: Danger { result.alarm.state(danger) is :armed }
+  claim result.heard_at == 0s and result.was_credible == [false, false]
+
+  Watch { plan, radius: plan.rig.radius(none) }
+}
 
 pub fn Watch.take_depth(edit self, depth: Depth, now: Duration) {
   claim @alarm == old @alarm and @heard_at == old @heard_at
@@ -211,6 +220,12 @@ pub fn Watch.silence(edit self, now: Duration) {
   // Nothing changes but the alarm, so the circle stays as it is, now and later.
   claim identical(self, Watch { ..old self, alarm: @alarm })
   claim @alarm.since is none
+
+  // Only what was sounding is silenced, and only for the set time.
+  claim every danger: Danger {
+    was = (old @alarm).state(danger)
+    @alarm.state(danger) == if was is :sounding { State.silenced(now + @plan.snooze) } else { was }
+  }
 
   @alarm.silence(until: now + @plan.snooze)
 }
