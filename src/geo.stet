@@ -63,10 +63,16 @@ pub fn Point.distance_to(self, other: Point) -> Distance {
   Metres.units((east * east + north * north).isqrt())
 }
 
-spec fn squared_distance(a: Point, b: Point) -> Int {
+// In tenths of a metre.
+pub spec fn squared_distance(a: Point, b: Point) -> Int {
   (a.east.units - b.east.units) * (a.east.units - b.east.units)
     + (a.north.units - b.north.units) * (a.north.units - b.north.units)
 }
 
 // The distance from the anchor.
-pub fn Point.range(self) -> Distance { @distance_to(Point { east: 0, north: 0 }) }
+pub fn Point.range(self) -> Distance {
+  spec squared = @east.units * @east.units + @north.units * @north.units
+  claim result.units * result.units <= squared < (result.units + 1) * (result.units + 1)
+
+  @distance_to(Point { east: 0, north: 0 })
+}

@@ -1,5 +1,5 @@
 // Decides which of one receiver's fixes to believe.
-import ./geo { Metres, Point }
+import ./geo { Metres, Point, squared_distance }
 
 // Two good fixes can be this far apart though the boat hasn't moved.
 const scatter: Metres = 15
@@ -23,10 +23,18 @@ pub fn Receiver.new() -> Receiver { Receiver {} }
 // A new fix is credible if the boat could have got there from either of the two before it. So a
 // wild fix casts no doubt on the good one that follows.
 pub spec fn Receiver.believes(self, fix: Sighting) -> Bool {
-  not @has_heard(fix) and (is_reachable(@last, fix) or is_reachable(@earlier, fix))
+  not @has_heard(fix) and (could_follow(@last, fix) or could_follow(@earlier, fix))
 }
 
-spec fn Receiver.has_heard(self, fix: Sighting) -> Bool {
+// The limit on a jump is 15 m, and a tenth of a metre more for each 20 ms, which is 5 m a second.
+// The distance is rounded down to a tenth.
+pub spec fn could_follow(from: Sighting?, to: Sighting) -> Bool {
+  start = from else return false
+  too_far = 150 + (to.at - start.at).ms().floor_div(20) + 1
+  too_far > 0 and squared_distance(start.point, to.point) < too_far * too_far
+}
+
+pub spec fn Receiver.has_heard(self, fix: Sighting) -> Bool {
   @last?.second == fix.second or @earlier?.second == fix.second
 }
 
@@ -43,7 +51,41 @@ pub fn Receiver.judge(edit self, fix: Sighting) -> Verdict {
 }
 
 fn is_reachable(from: Sighting?, to: Sighting) -> Bool {
+  claim result == could_follow(from, to)
+
   start = from else return false
   millimetres = start.point.distance_to(to.point).units * 100
+
+  spec tenths = start.point.distance_to(to.point).units
+  spec limit = 150 + (to.at - start.at).ms().floor_div(20)
+  prove if tenths <= limit { (tenths + 1) * (tenths + 1) <= (limit + 1) * (limit + 1) }
+  prove if 0 <= limit < tenths { (limit + 1) * (limit + 1) <= tenths * tenths }
+
   millimetres <= scatter.units * 100 + max_metres_per_second * (to.at - start.at).ms()
+}
+
+// A boat that's adrift at up to 5 m a second can't have her fixes doubted, and so slip away unseen.
+// `tenths` is how far she may have gone since the last fix, give or take an error of 15 m.
+pub proof fn a_boat_adrift_is_believed(
+  receiver: Receiver,
+  last: Sighting,
+  fix: Sighting,
+  tenths: u32,
+) {
+  require receiver.last == last, not receiver.has_heard(fix)
+  require tenths <= 150 + 50 * (fix.at - last.at).seconds()
+  require squared_distance(last.point, fix.point) <= tenths * tenths
+
+  claim receiver.believes(fix)
+}
+
+// No yacht at anchor goes 100 m in 15 seconds.
+pub proof fn a_jump_is_doubted(receiver: Receiver, fix: Sighting) {
+  require every known in [receiver.last, receiver.earlier] {
+    if known is some(before) {
+      fix.at - before.at <= 15s and squared_distance(before.point, fix.point) >= 1000 * 1000
+    }
+  }
+
+  claim not receiver.believes(fix)
 }

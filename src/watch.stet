@@ -54,6 +54,17 @@ pub type Watch {
   // Only the crew can stop an alarm, or hold one back.
   claim every method except [silence] { carries_on(old @alarm, @alarm) }
   claim every method except [silence] { adds_no_silence(old @alarm, @alarm) }
+  // Nothing but a fix changes what's known of the receivers, or starts a count again.
+  claim every method except [take_fix, note_contact, count] { keeps_fixes(old self, self) }
+
+spec fn keeps_fixes(before: Watch, after: Watch) -> Bool {
+  after.receivers == before.receivers
+    and after.was_credible == before.was_credible
+    and after.heard_at == before.heard_at
+    and identical(after.streaks, before.streaks)
+    and identical(after.joint, before.joint)
+    and identical(after.drifts, before.drifts)
+}
 
 pub fn Watch.new(plan: Plan) -> Watch {
   claim identical(result.plan, plan)
@@ -88,10 +99,23 @@ pub fn Watch.wind(self, now: Duration) -> Wind? { @vane.wind(now) }
 
 pub fn Watch.take_fix(edit self, gps: Gps, fix: Fix, now: Duration) -> Standing {
   spec point = fix.position.seen_from((old @plan).anchor)
-  spec is_credible =
-    (old @receivers)[Int(gps)].believes(Sighting { at: now, second: fix.second, point })
+  spec seen = Sighting { at: now, second: fix.second, point }
+  spec is_credible = (old self).receiver(gps).believes(seen)
   spec is_out = is_credible and point.range() > old @radius
   claim (result is :outside) == is_out and (result is :inside) == (is_credible and not is_out)
+
+  // It's judged by its own receiver's last two fixes, whether or not they were credible.
+  spec before = (old self).receiver(gps)
+  claim (result is :repeated) == before.has_heard(seen)
+  claim if result is :repeated {
+    @receiver(gps) == before
+  } else {
+    @receiver(gps).last == seen and @receiver(gps).earlier == before.last
+  }
+
+  claim every other: Gps {
+    other == gps or @receiver(other) == (old self).receiver(other)
+  }
 
   // Each credible fix is counted, by where it is, and no other fix is.
   spec counted = if is_credible { [is_out] } else { [] }
@@ -142,6 +166,8 @@ pub fn Watch.take_fix(edit self, gps: Gps, fix: Fix, now: Duration) -> Standing 
   @count(gps, is_outside, now)
   if is_outside { :outside } else { :inside }
 }
+
+spec fn Watch.receiver(self, gps: Gps) -> Receiver { @receivers[Int(gps)] }
 
 spec fn Watch.streak(self, gps: Gps) -> Streak { @streaks[Int(gps)] }
 
