@@ -6,6 +6,10 @@ pub fn median<T: Ordered + Copy + Plain>(values: [T]) -> T? {
   claim (result is none) == (values.size < 3)
   claim if result is some(middle) { values.has(middle) }
 
+  // At least half are no higher, and over half are no lower. Only one value can meet both.
+  claim if result is some(middle) { values.count(value => value <= middle) * 2 >= values.size }
+  claim if result is some(middle) { values.count(value => value >= middle) * 2 > values.size }
+
   if values.size < min_values { return none }
   values.sorted()[(values.size - 1) / 2]
 }

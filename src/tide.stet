@@ -5,17 +5,47 @@ import ./nmea { Depth }
 const max_soundings = 15
 const max_age = 1m
 
-type Sounding { at: Duration, depth: Depth }
-pub type Tide { recent: List<Sounding> = [] }
+pub data Sounding { at: Duration, depth: Depth }
 
-pub fn Tide.new() -> Tide { Tide {} }
+// `history` has every sounding so far. It's only there for the claims.
+pub type Tide {
+  recent: List<Sounding> = [],
+  pub readonly history: ProofOnly<List<Sounding>> = proof_only([]),
+}
+  claim @recent == @history[max(@history.size - 15, 0)..]
+
+pub fn Tide.new() -> Tide {
+  claim result.history == []
+
+  Tide {}
+}
 
 pub fn Tide.add(edit self, depth: Depth, now: Duration) {
+  claim @history == old @history + [Sounding { at: now, depth }]
+
   if @recent.size >= max_soundings { _ = @recent.remove(0) }
   @recent.push(Sounding { at: now, depth })
+  @history = proof_only(@history + [Sounding { at: now, depth }])
+}
+
+// Those of the last 15 soundings that came in the last minute.
+pub spec fn Tide.fresh(self, now: Duration) -> [Depth] {
+  @history[max(@history.size - 15, 0)..]
+    .filter(sounding => now - sounding.at <= 1m)
+    .map(sounding => sounding.depth)
 }
 
 pub fn Tide.depth(self, now: Duration) -> Depth? {
+  // It's the median of the fresh soundings, if there are three.
+  spec fresh = @fresh(now)
+  claim (result is none) == (fresh.size < 3)
+  claim if result is some(chosen) { fresh.count(depth => depth <= chosen) * 2 >= fresh.size }
+  claim if result is some(chosen) { fresh.count(depth => depth >= chosen) * 2 > fresh.size }
+
+  // One fish can't widen the circle, and one second echo can't shrink it.
+  claim if result is some(chosen) { fresh.count(depth => depth <= chosen) >= 2 }
+  claim if result is some(chosen) { fresh.count(depth => depth >= chosen) >= 2 }
+
   median(@recent.filter(sounding => now - sounding.at <= max_age).map(sounding => sounding.depth))
 }
 

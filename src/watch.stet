@@ -6,7 +6,7 @@ import ./geo { Metres, Position }
 import ./nmea { Depth, Fix, Wind, WindReport }
 import ./receiver { Receiver, Sighting }
 import ./streak { Streak, ends_outside }
-import ./tide { Tide }
+import ./tide { Sounding, Tide }
 import ./vane { Vane }
 
 // The alarm for lost feeds is raised this much early, so that its command has started in time.
@@ -51,6 +51,9 @@ pub type Watch {
   // The circle depends on nothing but what the crew entered, and the depth.
   claim @radius == @plan.rig.radius(@depth)
   claim every method { identical(@plan, old @plan) }
+  // Only a sounding or the time changes the depth.
+  claim every method except [take_depth] { identical(@tide, old @tide) }
+  claim every method except [take_depth, follow_tide, tick] { @depth == old @depth }
   // Only the crew can stop an alarm, or hold one back.
   claim every method except [silence] { carries_on(old @alarm, @alarm) }
   claim every method except [silence] { adds_no_silence(old @alarm, @alarm) }
@@ -78,6 +81,8 @@ pub fn Watch.new(plan: Plan) -> Watch {
 
 pub fn Watch.take_depth(edit self, depth: Depth, now: Duration) {
   claim @alarm == old @alarm and @heard_at == old @heard_at
+  claim @tide.history == old @tide.history + [Sounding { at: now, depth }]
+  claim @depth == @tide.depth(now)
 
   @tide.add(depth, now)
   @follow_tide(now)
@@ -199,6 +204,7 @@ fn Watch.count(edit self, gps: Gps, is_outside: Bool, now: Duration) {
 
 // Notices what comes only from time passing. Call it several times in each `lead_time`.
 pub fn Watch.tick(edit self, now: Duration) {
+  claim @depth == @tide.depth(now)
   claim @heard_at == old @heard_at
   claim if now - @heard_at >= @plan.lost_after - 1s {
     @alarm.is_known(:lost, now)
