@@ -6,6 +6,11 @@
   hide it until the boat left the circle, against rule 9. So the last fifth of that time is enough.
   The price is that a working receiver which holds exactly one position for that long, 1 to 8
   minutes, can't stop the other's wandering from waking the crew.
+- **Should a wild fix be forgiven before a receiver has ever been believed?** Here rules 1 and 2 pull
+  apart. If one of its first two fixes is wild, it isn't believed until its third. If `--lost-after`
+  runs out in that gap, with nothing from the other receiver, the alarm sounds. Forgiving it would
+  put off the alarm for a receiver that only jumps about, so the alarm stands, as the safer of the
+  two. There has then been no position to trust for the whole of the set time.
 
 ## Rules that always hold
 1. If we lose both position feeds, the alarm goes within the time that we set.

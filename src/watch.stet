@@ -4,7 +4,7 @@ import ./circle { Rig }
 import ./drift { Creep, Drift }
 import ./geo { Metres, Position }
 import ./nmea { Depth, Fix, Wind, WindReport }
-import ./receiver { Receiver, Sighting }
+import ./receiver { Receiver, Sighting, could_follow }
 import ./streak { Streak, ends_outside }
 import ./tide { Sounding, Tide }
 import ./vane { Vane }
@@ -260,4 +260,43 @@ pub fn Watch.silence(edit self, now: Duration) {
   }
 
   @alarm.silence(until: now + @plan.snooze)
+}
+
+pub data Arrival { fix: Fix, at: Duration }
+
+spec fn Arrival.seen_from(self, anchor: Position) -> Sighting {
+  Sighting { at: @at, second: @fix.second, point: @fix.position.seen_from(anchor) }
+}
+
+// This is only here for its claim. From any state, a receiver gives a credible fix, then one that's
+// anywhere on earth, and then one that could follow the first. The watch checks the time in each
+// gap. It's then as it was after the first, so the same goes for any later wild fix.
+pub fn a_wild_fix_loses_no_receiver(
+  take watch: Watch,
+  gps: Gps,
+  good: Arrival,
+  wild: Arrival,
+  next: Arrival,
+  checks: [Duration; 2],
+) -> Bool {
+  spec anchor = (old watch).plan.anchor
+  spec in_time = (old watch).plan.lost_after - 1s
+  claim if (old watch).receiver(gps).believes(good.seen_from(anchor))
+      and could_follow(good.seen_from(anchor), next.seen_from(anchor))
+      and wild.fix.second != (old watch).receiver(gps).last?.second
+      and good.fix.second != wild.fix.second
+      and wild.fix.second != next.fix.second
+      and next.fix.second != good.fix.second
+      and checks[0] - good.at < in_time
+      and checks[1] - wild.at < in_time
+      and not (old watch).alarm.is_sounding(:lost) {
+    result
+  }
+
+  _ = watch.take_fix(gps, good.fix, good.at)
+  watch.tick(checks[0])
+  _ = watch.take_fix(gps, wild.fix, wild.at)
+  watch.tick(checks[1])
+  standing = watch.take_fix(gps, next.fix, next.at)
+  standing is :inside | :outside and not watch.alarm.is_sounding(:lost)
 }

@@ -94,6 +94,19 @@ test "one wild fix never wakes the crew, however many sentences carry it" (
   }
 }
 
+// Here rules 1 and 2 in NOTES.md pull apart, and the alarm is the safer of the two.
+test "a receiver counts as lost until two of its fixes agree, even if just one was wild" {
+  var watch = Watch.new(Plan { ..plan, lost_after: 5s })
+  wild_second: Int? = each(none, 0, 3)
+  for second in [0, 3] {
+    position = position_at(0.0, if second == wild_second { 900.0 } else { 45.0 })
+    _ = watch.take_fix(:gps1, Fix { second, position }, 1s * second)
+  }
+
+  watch.tick(4s)
+  expect watch.alarm.is_sounding(:lost) == (wild_second is not none)
+}
+
 test "one wild fix isn't taken for a drag, even if it's near enough to be credible" {
   var boat = settled()
   wild_second = each(0, 150, 299)
