@@ -1,4 +1,5 @@
 import math { tau }
+import random
 import ./instruments { anchor, position_at }
 
 // With no depth, the circle's radius is 50 m.
@@ -203,16 +204,17 @@ const defaults = Plan {
 // The minutes at which the alarms first sounded.
 data Wakings { dragging: F64? = none, outside: F64? = none }
 
-// Plays 40 minutes in 20 knots from the south. `first` is one receiver's fix at each second, and
+// Plays some minutes in 20 knots from the south. `first` is one receiver's fix at each second, and
 // `second` is the other's. It's tried with them both ways round.
 fn play(
   first: fn(Int) -> Position?,
   second: fn(Int) -> Position?,
   wind_interval: Int = 1,
+  minutes: Int = 40,
 ) -> Wakings {
   (one, other) = each((Gps.gps1, Gps.gps2), (Gps.gps2, Gps.gps1))
   var watch = Watch.new(defaults), wakings = Wakings {}
-  for time in 0..40 * 60 {
+  for time in 0..minutes * 60 {
     now = 1s * time
     watch.take_depth(6.0, now)
     if time % wind_interval == 0 {
@@ -370,4 +372,47 @@ test "a receiver that fails at any time doesn't hide a drag" (
 ) {
   wakings = play(time => going_north(time), time => failing(time, failure, failed_at))
   expect is_drag_found_by(wakings, 26.0)
+}
+
+// A receiver's error along one axis at each second. It has a standard deviation of 2.5 m, and
+// changes over about 200 seconds.
+fn errors(minutes: Int, edit rng: random.Rng) -> List<F64> {
+  kept = (-1.0 / 200.0).exp()
+  step = 2.5 * (12.0 * (1.0 - kept * kept)).sqrt()  // `float` has a variance of a twelfth.
+  var all = List<F64>(), error = 0.0
+  for _ in 0..minutes * 60 {
+    error = error * kept + step * (rng.float() - 0.5)
+    all.push(error)
+  }
+
+  all
+}
+
+// What a wandering receiver says each second, of a boat that yaws and is `north_at` that time.
+fn with_errors(minutes: Int, edit rng: random.Rng, north_at: fn(Int) -> F64) -> List<Position> {
+  easts = errors(minutes, edit rng)
+  norths = errors(minutes, edit rng)
+  List.filled_by(minutes * 60, time => {
+    position_at(2.0 * (tau * F64(time) / 60.0).cos() + easts[time], north_at(time) + norths[time])
+  })
+}
+
+fn play_with_errors(minutes: Int, seed: u64, north_at: fn(Int) -> F64) -> Wakings {
+  var rng = random.new(seed)
+  first = with_errors(minutes, edit rng, north_at)
+  second = with_errors(minutes, edit rng, north_at)
+  play(time => first[time], time => second[time], minutes: minutes)
+}
+
+// The seeds are fixed, since two receivers that wander together can look like a drag. On each of
+// these nights, either receiver would wake the crew if it were alone.
+test "a quiet night wakes nobody, though both receivers wander by 2.5 m" {
+  set_time_limit(120s)
+  expect play_with_errors(8 * 60, each(u64(19), 29), _ => 45.0) == Wakings {}
+}
+
+test "a drag of 1 m a minute is found within 25 m, though both receivers wander by 2.5 m" {
+  wakings =
+    play_with_errors(70, each(u64(1), 2, 3), time => 45.0 + max(F64(time) / 60.0 - 45.0, 0.0))
+  expect wakings.dragging is some(minute) and minute > 45.0
 }
