@@ -23,26 +23,81 @@ const max_angle = 45.0
 pub type Creep = Metres where 1 <= it <= 11_000, "must be from 1 to 11,000 metres"
 
 type Sample { at: Duration, point: Point, range: Distance, wind: Wind? }
+type Visit { position: Position, at: Duration }
 
 // One receiver's recent credible fixes. They aren't mixed with the other's, whose antenna is
 // somewhere else. `elsewhere_at` is when it last gave a position other than its `latest`. Samples
-// can't tell that, since they're rounded and leave fixes out.
+// can't tell that, since they're rounded and leave fixes out. `history` has every credible fix so
+// far, and is only there for the claims.
 pub type Drift {
   samples: List<Sample> = [],
-  latest: (Position, Duration)? = none,
+  latest: Visit? = none,
   elsewhere_at: Duration? = none,
+  history: ProofOnly<List<Visit>> = proof_only([]),
+}
+  claim every j in 0..@samples.size {
+    every i in 0..j { @samples[i].at < @samples[j].at }
+  }
+  claim identical(@latest, @history.last())
+  claim @elsewhere_at == last_move(@history)
+
+// The time of the last fix that was followed by one in a different position.
+spec fn last_move(history: [Visit]) -> Duration? {
+  claim if result is some(at) {
+    any i in 1..history.size { moves_to(history, i) and history[i - 1].at == at }
+  }
+
+  claim every i in 1..history.size {
+    if moves_to(history, i) {
+      result is some(at) and any j in i..history.size { history[j - 1].at == at }
+    }
+  }
+
+  last = history.size - 1
+  if last < 1 { return none }
+  if moves_to(history, last) { history[last - 1].at } else { last_move(history[..last]) }
+}
+
+spec fn moves_to(history: [Visit], index: Int) -> Bool {
+  0 < index < history.size and history[index - 1].position != history[index].position
 }
 
 pub fn Drift.new() -> Drift { Drift {} }
 
 // `point` is where `position` is on the chart.
 pub fn Drift.add(edit self, position: Position, point: Point, wind: Wind?, now: Duration) {
-  if @latest is some((before, at)) and before != position { @elsewhere_at = at }
-  @latest = (position, now)
+  claim @follows(old self, position, point, wind, now)
+
+  @history = proof_only(@history + [Visit { position, at: now }])
+  if @latest is some(before) and before.position != position { @elsewhere_at = before.at }
+  @latest = Visit { position, at: now }
 
   if @samples.last() is some(last) and now - last.at < sample_interval { return }
   @samples.retain(sample => now - sample.at < memory)
   @samples.push(Sample { at: now, point, range: point.range(), wind })
+}
+
+// This is `before` with one more fix. That's kept as a sample if it's 2 s after the last, and no
+// sample is dropped until it's 40 minutes old.
+pub spec fn Drift.follows(
+  self,
+  before: Drift,
+  position: Position,
+  point: Point,
+  wind: Wind?,
+  now: Duration,
+) -> Bool {
+  is_too_soon = before.samples.last() is some(last) and now - last.at < 2s
+  kept = before.samples.filter(sample => now - sample.at < 40m)
+  identical(@history, before.history + [Visit { position, at: now }])
+    and identical(
+      @samples,
+      if is_too_soon {
+        before.samples
+      } else {
+        kept + [Sample { at: now, point, range: point.range(), wind }]
+      },
+    )
 }
 
 // Whether this receiver shows a drag that the other doesn't deny over the same time. `reach` is how
@@ -62,8 +117,7 @@ pub fn Drift.is_dragging(self, other: Drift, reach: Metres, creep: Creep, now: D
 // The receiver has moved in the last minute, has three samples in every leg, and hasn't lost
 // ground.
 pub spec fn Drift.is_holding(self, creep: Creep, now: Duration) -> Bool {
-  @elsewhere_at is some(at)
-    and at > now - 1m
+  @has_moved(now - 1m)
     and leg_lengths.all(length => @fills_legs(length, now))
     and @never_loses(creep)
 }
@@ -95,7 +149,19 @@ pub spec fn Drift.shows_drag_alone(
 }
 
 spec fn Drift.has_failed(self, since: Duration) -> Bool {
-  @samples.all(sample => sample.at <= since) or (@elsewhere_at else since) <= since
+  @samples.all(sample => sample.at <= since) or @is_frozen(since)
+}
+
+// Each fix after `since` was followed by one in exactly the same position.
+spec fn Drift.is_frozen(self, since: Duration) -> Bool {
+  every i in 1..@history.size { @history[i - 1].at <= since or not moves_to(@history, i) }
+}
+
+// The latest fixes, which all came after `since`, have two positions among them.
+spec fn Drift.has_moved(self, since: Duration) -> Bool {
+  any i in 1..@history.size {
+    moves_to(@history, i) and every j in i..@history.size { @history[j - 1].at > since }
+  }
 }
 
 spec fn Drift.was_at(self, range: Distance, index: Size, length: Duration, now: Duration) -> Bool {
@@ -138,9 +204,20 @@ fn Drift.denies_drag(self, length: Duration, creep: Creep, now: Duration) -> Boo
   ranges[leg_count - 1] - ranges[0] < creep
 }
 
-fn Drift.has_moved_since(self, start: Duration) -> Bool { @elsewhere_at is some(at) and at > start }
+fn Drift.has_moved_since(self, start: Duration) -> Bool {
+  claim if @has_moved(start) { result }
+  claim if @is_frozen(start) { not result }
+
+  @elsewhere_at is some(at) and at > start
+}
 
 fn Sample.is_in_leg(self, index: Size, length: Duration, now: Duration) -> Bool {
+  // The five legs are equal, and cover the time up to now without a gap or an overlap.
+  spec age = now.micros() - @at.micros()
+  claim if index < 5 and 0s < length <= 8m and now >= 0s {
+    result == (length.micros() * (4 - index) <= age < length.micros() * (5 - index))
+  }
+
   end = now - length * (leg_count - 1 - index)
   end - length < @at <= end
 }

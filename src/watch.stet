@@ -54,6 +54,8 @@ pub type Watch {
   // Only a sounding or the time changes the depth.
   claim every method except [take_depth] { identical(@tide, old @tide) }
   claim every method except [take_depth, follow_tide, tick] { @depth == old @depth }
+  // Nothing puts off the next look for a drag, but the look before it.
+  claim every method except [tick, check_for_drag] { @next_drag_check == old @next_drag_check }
   // Only the crew can stop an alarm, or hold one back.
   claim every method except [silence] { carries_on(old @alarm, @alarm) }
   claim every method except [silence] { adds_no_silence(old @alarm, @alarm) }
@@ -75,6 +77,7 @@ pub fn Watch.new(plan: Plan) -> Watch {
   // Every danger can sound at once, and the time for lost feeds runs from the start.
   claim every danger: Danger { result.alarm.state(danger) is :armed }
   claim result.heard_at == 0s and result.was_credible == [false, false]
+  claim result.next_drag_check == 0s
 
   Watch { plan, radius: plan.rig.radius(none) }
 }
@@ -130,6 +133,17 @@ pub fn Watch.take_fix(edit self, gps: Gps, fix: Fix, now: Duration) -> Standing 
     other == gps or identical(@streak(other), (old self).streak(other))
   }
 
+  // Each credible fix is watched for a drag, with the wind at the time, and no other fix is.
+  claim if is_credible {
+    @drift(gps).follows((old self).drift(gps), fix.position, point, (old self).wind(now), now)
+  } else {
+    identical(@drift(gps), (old self).drift(gps))
+  }
+
+  claim every other: Gps {
+    other == gps or identical(@drift(other), (old self).drift(other))
+  }
+
   // The fix that makes up the set number sounds the alarm, even if it had been silenced. Later ones
   // sound it again once the silence is over.
   claim if is_out and @is_outside_for(gps, @plan.fixes) { @alarm.is_known(:outside, now) }
@@ -174,6 +188,8 @@ pub fn Watch.take_fix(edit self, gps: Gps, fix: Fix, now: Duration) -> Standing 
 
 spec fn Watch.receiver(self, gps: Gps) -> Receiver { @receivers[Int(gps)] }
 
+spec fn Watch.drift(self, gps: Gps) -> Drift { @drifts[Int(gps)] }
+
 spec fn Watch.streak(self, gps: Gps) -> Streak { @streaks[Int(gps)] }
 
 // The last `count` credible fixes were all outside, from this receiver or from the two together.
@@ -214,6 +230,10 @@ pub fn Watch.tick(edit self, now: Duration) {
 
   claim @alarm.state(:outside) == (old @alarm).state(:outside)
   claim starts_at(old @alarm, @alarm, now)
+
+  // It looks for a drag every ten seconds.
+  claim @next_drag_check
+    == if now >= old @next_drag_check { now + 10s } else { old @next_drag_check }
 
   // One receiver's wandering never sounds the drag alarm while the other shows the boat holding.
   claim if (old @drifts).any(history => history.is_holding(@plan.creep, now)) {
