@@ -104,7 +104,9 @@ pub spec fn Drift.follows(
 // far from the anchor a bar-taut chain would hold the boat.
 pub fn Drift.is_dragging(self, other: Drift, reach: Metres, creep: Creep, now: Duration) -> Bool {
   // However one receiver wanders, it's no drag while either shows the boat holding.
-  claim if @is_holding(creep, now) or other.is_holding(creep, now) { not result }
+  claim if show_holding(self, other, creep, now) or show_holding(other, self, creep, now) {
+    not result
+  }
 
   // A dead or frozen receiver hides nothing.
   claim if @shows_drag_alone(other, reach, creep, now) { result }
@@ -114,18 +116,58 @@ pub fn Drift.is_dragging(self, other: Drift, reach: Metres, creep: Creep, now: D
   })
 }
 
-// The receiver has moved in the last minute, has three samples in every leg, and hasn't lost
-// ground.
-pub spec fn Drift.is_holding(self, creep: Creep, now: Duration) -> Bool {
-  @has_moved(now - 1m)
-    and leg_lengths.all(length => @fills_legs(length, now))
-    and @never_loses(creep)
+// Over each time that's judged, one of the two receivers holds, or neither has enough samples.
+pub spec fn show_holding(one: Drift, other: Drift, creep: Creep, now: Duration) -> Bool {
+  every length in [1m, 2m, 4m, 8m] {
+    one.holds(length, creep, now)
+      or other.holds(length, creep, now)
+      or (not one.fills_legs(length, now) and not other.fills_legs(length, now))
+  }
+}
+
+// The receiver has a say, and its median distance grew by less than `creep`, whether or not the
+// samples with no known wind are counted. Any number of them may stray, short of half.
+spec fn Drift.holds(self, length: Duration, creep: Creep, now: Duration) -> Bool {
+  @has_moved(now - length)
+    and @fills_legs(length, now)
+    and not loses_ground(@leg(0, length, now), @leg(4, length, now), creep)
+    and not loses_ground(@windy_leg(0, length, now), @windy_leg(4, length, now), creep)
+}
+
+spec fn Drift.leg(self, index: Size, length: Duration, now: Duration) -> [Sample] {
+  @samples.filter(sample => sample.is_in_leg(index, length, now))
+}
+
+spec fn Drift.windy_leg(self, index: Size, length: Duration, now: Duration) -> [Sample] {
+  @samples.filter(sample => sample.is_in_leg(index, length, now) and sample.wind is not none)
 }
 
 spec fn Drift.fills_legs(self, length: Duration, now: Duration) -> Bool {
-  every index in 0..leg_count {
-    @samples.count(sample => sample.is_in_leg(index, length, now)) >= 3
+  every index in 0..5 { @leg(index, length, now).size >= 3 }
+}
+
+spec fn loses_ground(first: [Sample], last: [Sample], creep: Creep) -> Bool {
+  any from in first {
+    any to in last {
+      is_median(from.range, first)
+        and is_median(to.range, last)
+        and to.range.units - from.range.units >= creep.units
+    }
   }
+}
+
+spec fn is_median(range: Distance, samples: [Sample]) -> Bool {
+  samples.size >= 3
+    and samples.any(sample => sample.range == range)
+    and samples.count(sample => sample.range <= range) * 2 >= samples.size
+    and samples.count(sample => sample.range >= range) * 2 > samples.size
+}
+
+proof fn has_one_median(samples: [Sample], one: Distance, other: Distance) {
+  claim if is_median(one, samples) and is_median(other, samples) { one == other }
+
+  counts_overlap(samples, sample => sample.range <= one, sample => sample.range >= other)
+  counts_overlap(samples, sample => sample.range <= other, sample => sample.range >= one)
 }
 
 // No sample is as much as `creep` further out than an earlier one.
@@ -133,6 +175,14 @@ spec fn Drift.never_loses(self, creep: Creep) -> Bool {
   every a in @samples {
     every b in @samples { a.at >= b.at or b.range.units - a.range.units < creep.units }
   }
+}
+
+// That's one way to hold, for a receiver that has a say.
+pub proof fn a_still_receiver_holds(drift: Drift, length: Duration, creep: Creep, now: Duration) {
+  require drift.never_loses(creep), [1m, 2m, 4m, 8m].has(length)
+  require drift.has_moved(now - 1m), drift.fills_legs(length, now)
+
+  claim drift.holds(length, creep, now)
 }
 
 // This receiver shows a drag, and the other was dead or frozen for the last leg of it.
@@ -164,12 +214,11 @@ spec fn Drift.has_moved(self, since: Duration) -> Bool {
   }
 }
 
-spec fn Drift.was_at(self, range: Distance, index: Size, length: Duration, now: Duration) -> Bool {
-  @samples.any(sample => sample.is_in_leg(index, length, now) and sample.range == range)
-}
-
 fn Drift.shows_drag(self, length: Duration, reach: Metres, creep: Creep, now: Duration) -> Bool {
-  claim if @never_loses(creep) and leg_lengths.has(length) { not result }
+  claim if result { @fills_legs(length, now) }
+  claim if result {
+    loses_ground(@windy_leg(0, length, now), @windy_leg(4, length, now), creep)
+  }
 
   @legs(length, now) is some(legs) and is_drag(legs, reach, creep)
 }
@@ -177,31 +226,41 @@ fn Drift.shows_drag(self, length: Duration, reach: Metres, creep: Creep, now: Du
 // A receiver has no say if any leg has too few samples, or if it's frozen. The last leg is enough
 // to tell that by, or one that froze partway would go on denying a drag for up to 40 minutes.
 fn Drift.denies_drag(self, length: Duration, creep: Creep, now: Duration) -> Bool {
-  claim if @is_holding(creep, now) and leg_lengths.has(length) { result }
+  spec agrees = loses_ground(@leg(0, length, now), @leg(4, length, now), creep)
+  claim if @has_moved(now - length) and @fills_legs(length, now) { result == not agrees }
+  claim if result { @fills_legs(length, now) and not agrees }
   claim if @has_failed(now - length) { not result }
-
-  prove if @is_holding(creep, now) and leg_lengths.has(length) {
-    @fills_legs(length, now) and length >= 1m
-  }
 
   if not @has_moved_since(now - length) { return false }
 
   var ranges: [Distance; leg_count] = [0; leg_count]
   for index in 0..leg_count {
-    invariant every i in 0..index { @was_at(ranges[i], i, length, now) }
+    invariant every i in 0..index { is_median(ranges[i], @leg(i, length, now)) }
 
     samples = @samples.filter(sample => sample.is_in_leg(index, length, now))
-    prove if @fills_legs(length, now) { samples.size >= 3 }
-    ranges[index] = median(samples.map(sample => sample.range)) else return false
+    ranges[index] = median_range(samples) else return false
   }
 
-  prove @was_at(ranges[0], 0, length, now)
-  prove @was_at(ranges[leg_count - 1], leg_count - 1, length, now)
-  prove if @never_loses(creep) and length >= 1m {
-    ranges[leg_count - 1].units - ranges[0].units < creep.units
+  prove every sample in @leg(0, length, now) {
+    if is_median(sample.range, @leg(0, length, now)) { sample.range == ranges[0] }
+  } by {
+    has_one_median(@leg(0, length, now), sample.range, ranges[0])
+  }
+
+  prove every sample in @leg(4, length, now) {
+    if is_median(sample.range, @leg(4, length, now)) { sample.range == ranges[4] }
+  } by {
+    has_one_median(@leg(4, length, now), sample.range, ranges[4])
   }
 
   ranges[leg_count - 1] - ranges[0] < creep
+}
+
+fn median_range(samples: [Sample]) -> Distance? {
+  claim (result is none) == (samples.size < 3)
+  claim if result is some(range) { is_median(range, samples) }
+
+  median(samples.map(sample => sample.range))
 }
 
 fn Drift.has_moved_since(self, start: Duration) -> Bool {
@@ -227,15 +286,20 @@ pub data Leg { point: Point, range: Distance, knots: Knots, downwind: F64 }
 
 // Oldest first. Returns none if any of the legs has too few samples with a known wind.
 fn Drift.legs(self, length: Duration, now: Duration) -> [Leg; leg_count]? {
+  claim if result is not none { @fills_legs(length, now) }
   claim if result is some(found) {
-    every i in 0..leg_count { @was_at(found[i].range, i, length, now) }
+    every i in 0..leg_count { is_median(found[i].range, @windy_leg(i, length, now)) }
   }
 
   var legs =
     [Leg { point: Point { east: 0, north: 0 }, range: 0, knots: 0, downwind: 0.0 }; leg_count]
   for index in 0..leg_count {
+    invariant every i in 0..index { @leg(i, length, now).size >= 3 }
+    invariant every i in 0..index { is_median(legs[i].range, @windy_leg(i, length, now)) }
+
     samples =
       @samples.filter(sample => sample.is_in_leg(index, length, now) and sample.wind is not none)
+    prove samples.size <= @leg(index, length, now).size
     legs[index] = try summarize(samples)
   }
 
@@ -243,7 +307,7 @@ fn Drift.legs(self, length: Duration, now: Duration) -> [Leg; leg_count]? {
 }
 
 fn summarize(samples: [Sample]) -> Leg? {
-  claim if result is some(leg) { samples.any(sample => sample.range == leg.range) }
+  claim if result is some(leg) { is_median(leg.range, samples) }
 
   winds = samples.filter_map(sample => sample.wind)
 
@@ -259,7 +323,7 @@ fn summarize(samples: [Sample]) -> Leg? {
       east: try median(samples.map(sample => sample.point.east)),
       north: try median(samples.map(sample => sample.point.north)),
     },
-    range: try median(samples.map(sample => sample.range)),
+    range: try median_range(samples),
     knots: try median(winds.map(wind => wind.knots)),
     downwind: east.atan2(north),
   }

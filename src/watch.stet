@@ -1,7 +1,7 @@
 // The watch's rules. They use no ports, and `now` is always the time since the watch began.
 import ./alarm { Alarm, Danger, State, adds_no_silence, carries_on, starts_at }
 import ./circle { Rig }
-import ./drift { Creep, Drift }
+import ./drift { Creep, Drift, show_holding }
 import ./geo { Metres, Position }
 import ./nmea { Depth, Fix, Wind, WindReport }
 import ./receiver { Receiver, Sighting, could_follow }
@@ -236,7 +236,7 @@ pub fn Watch.tick(edit self, now: Duration) {
     == if now >= old @next_drag_check { now + 10s } else { old @next_drag_check }
 
   // One receiver's wandering never sounds the drag alarm while the other shows the boat holding.
-  claim if (old @drifts).any(history => history.is_holding(@plan.creep, now)) {
+  claim if show_holding(old @drifts[0], old @drifts[1], @plan.creep, now) {
     @alarm.state(:dragging) == (old @alarm).state(:dragging)
   }
 
