@@ -35,11 +35,15 @@ pub type Drift {
   elsewhere_at: Duration? = none,
   history: ProofOnly<List<Visit>> = proof_only([]),
 }
-  claim every j in 0..@samples.size {
-    every i in 0..j { @samples[i].at < @samples[j].at }
-  }
+  claim is_in_order(@samples)
   claim identical(@latest, @history.last())
   claim @elsewhere_at == last_move(@history)
+
+spec fn is_in_order(samples: [Sample]) -> Bool {
+  every j in 0..samples.size {
+    every i in 0..j { samples[i].at < samples[j].at }
+  }
+}
 
 // The time of the last fix that was followed by one in a different position.
 spec fn last_move(history: [Visit]) -> Duration? {
@@ -108,6 +112,9 @@ pub fn Drift.is_dragging(self, other: Drift, reach: Metres, creep: Creep, now: D
     not result
   }
 
+  // One wild fix is no drag, even from a receiver that's alone.
+  claim if @lies_still(creep) { not result }
+
   // A dead or frozen receiver hides nothing.
   claim if @shows_drag_alone(other, reach, creep, now) { result }
 
@@ -170,19 +177,92 @@ proof fn has_one_median(samples: [Sample], one: Distance, other: Distance) {
   counts_overlap(samples, sample => sample.range <= other, sample => sample.range >= one)
 }
 
-// No sample is as much as `creep` further out than an earlier one.
-spec fn Drift.never_loses(self, creep: Creep) -> Bool {
+// Apart from one wild sample, which may be anywhere, none is as much as `creep` further out than an
+// earlier one.
+pub spec fn Drift.lies_still(self, creep: Creep) -> Bool {
+  @samples.is_empty() or any wild in @samples { @lies_still_except(wild.at, creep) }
+}
+
+spec fn Drift.lies_still_except(self, wild: Duration, creep: Creep) -> Bool {
   every a in @samples {
-    every b in @samples { a.at >= b.at or b.range.units - a.range.units < creep.units }
+    every b in @samples {
+      a.at == wild or b.at == wild or a.at >= b.at or b.range.units - a.range.units < creep.units
+    }
+  }
+}
+
+// Some sample but the wild one is on each side of a median.
+proof fn outvotes_one(samples: [Sample], range: Distance, wild: Duration) {
+  require is_median(range, samples), is_in_order(samples)
+
+  claim any sample in samples { sample.at != wild and sample.range <= range }
+  claim any sample in samples { sample.at != wild and sample.range >= range }
+
+  has_one_at(samples, wild)
+  counts_overlap(samples, sample => sample.at != wild, sample => sample.range <= range)
+  counts_overlap(samples, sample => sample.at != wild, sample => sample.range >= range)
+}
+
+proof fn has_one_at(samples: [Sample], time: Duration) {
+  require is_in_order(samples)
+
+  claim samples.count(sample => sample.at != time) >= samples.size - 1
+
+  if samples.last() is some(last) { has_one_at(samples[..samples.size - 1], time) }
+}
+
+proof fn one_wild_sample_loses_no_ground(
+  drift: Drift,
+  length: Duration,
+  creep: Creep,
+  now: Duration,
+) {
+  require drift.lies_still(creep), [1m, 2m, 4m, 8m].has(length)
+
+  claim not loses_ground(drift.leg(0, length, now), drift.leg(4, length, now), creep)
+  claim not loses_ground(drift.windy_leg(0, length, now), drift.windy_leg(4, length, now), creep)
+
+  if drift.samples.first_where(wild => drift.lies_still_except(wild.at, creep)) is some(wild) {
+    outvoted_in_both(drift.leg(0, length, now), drift.leg(4, length, now), wild.at, creep)
+    outvoted_in_both(
+      drift.windy_leg(0, length, now),
+      drift.windy_leg(4, length, now),
+      wild.at,
+      creep,
+    )
+  }
+}
+
+proof fn outvoted_in_both(first: [Sample], last: [Sample], wild: Duration, creep: Creep) {
+  require is_in_order(first), is_in_order(last)
+  require every a in first {
+    every b in last {
+      a.at == wild or b.at == wild or b.range.units - a.range.units < creep.units
+    }
+  }
+
+  claim not loses_ground(first, last, creep)
+
+  prove every from in first {
+    every to in last {
+      if is_median(from.range, first) and is_median(to.range, last) {
+        to.range.units - from.range.units < creep.units
+      }
+    }
+  } by {
+    outvotes_one(first, from.range, wild)
+    outvotes_one(last, to.range, wild)
   }
 }
 
 // That's one way to hold, for a receiver that has a say.
 pub proof fn a_still_receiver_holds(drift: Drift, length: Duration, creep: Creep, now: Duration) {
-  require drift.never_loses(creep), [1m, 2m, 4m, 8m].has(length)
+  require drift.lies_still(creep), [1m, 2m, 4m, 8m].has(length)
   require drift.has_moved(now - 1m), drift.fills_legs(length, now)
 
   claim drift.holds(length, creep, now)
+
+  one_wild_sample_loses_no_ground(drift, length, creep, now)
 }
 
 // This receiver shows a drag, and the other was dead or frozen for the last leg of it.
@@ -218,6 +298,10 @@ fn Drift.shows_drag(self, length: Duration, reach: Metres, creep: Creep, now: Du
   claim if result { @fills_legs(length, now) }
   claim if result {
     loses_ground(@windy_leg(0, length, now), @windy_leg(4, length, now), creep)
+  }
+
+  claim if @lies_still(creep) and [1m, 2m, 4m, 8m].has(length) { not result } by {
+    one_wild_sample_loses_no_ground(self, length, creep, now)
   }
 
   @legs(length, now) is some(legs) and is_drag(legs, reach, creep)

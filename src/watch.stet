@@ -240,6 +240,11 @@ pub fn Watch.tick(edit self, now: Duration) {
     @alarm.state(:dragging) == (old @alarm).state(:dragging)
   }
 
+  // Nor does one wild fix, from either receiver or from each.
+  claim if (old @drifts).all(history => history.lies_still(@plan.creep)) {
+    @alarm.state(:dragging) == (old @alarm).state(:dragging)
+  }
+
   // A dead or frozen receiver never hides a drag that the other shows.
   claim every i in 0..2 {
     if now >= old @next_drag_check
