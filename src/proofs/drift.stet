@@ -1,0 +1,83 @@
+// Lemmas for the claims about a drag.
+part of drift
+
+proof fn has_one_median(samples: [Sample], one: Distance, other: Distance) {
+  claim if is_median(one, samples) and is_median(other, samples) { one == other }
+
+  counts_overlap(samples, sample => sample.range <= one, sample => sample.range >= other)
+  counts_overlap(samples, sample => sample.range <= other, sample => sample.range >= one)
+}
+
+// Some sample but the wild one is on each side of a median.
+proof fn outvotes_one(samples: [Sample], range: Distance, wild: Duration) {
+  require is_median(range, samples), is_in_order(samples)
+
+  claim any sample in samples { sample.at != wild and sample.range <= range }
+  claim any sample in samples { sample.at != wild and sample.range >= range }
+
+  has_one_at(samples, wild)
+  counts_overlap(samples, sample => sample.at != wild, sample => sample.range <= range)
+  counts_overlap(samples, sample => sample.at != wild, sample => sample.range >= range)
+}
+
+proof fn has_one_at(samples: [Sample], time: Duration) {
+  require is_in_order(samples)
+
+  claim samples.count(sample => sample.at != time) >= samples.size - 1
+
+  if samples.last() is some(last) { has_one_at(samples[..samples.size - 1], time) }
+}
+
+proof fn one_wild_sample_loses_no_ground(
+  drift: Drift,
+  length: Duration,
+  creep: Creep,
+  now: Duration,
+) {
+  require drift.lies_still(creep), [1m, 2m, 4m, 8m].has(length)
+
+  claim not loses_ground(drift.leg(0, length, now), drift.leg(4, length, now), creep)
+  claim not loses_ground(drift.windy_leg(0, length, now), drift.windy_leg(4, length, now), creep)
+
+  if drift.samples.first_where(wild => drift.lies_still_except(wild.at, creep)) is some(wild) {
+    outvoted_in_both(drift.leg(0, length, now), drift.leg(4, length, now), wild.at, creep)
+    outvoted_in_both(
+      drift.windy_leg(0, length, now),
+      drift.windy_leg(4, length, now),
+      wild.at,
+      creep,
+    )
+  }
+}
+
+proof fn outvoted_in_both(first: [Sample], last: [Sample], wild: Duration, creep: Creep) {
+  require is_in_order(first), is_in_order(last)
+  require every a in first {
+    every b in last {
+      a.at == wild or b.at == wild or b.range.units - a.range.units < creep.units
+    }
+  }
+
+  claim not loses_ground(first, last, creep)
+
+  prove every from in first {
+    every to in last {
+      if is_median(from.range, first) and is_median(to.range, last) {
+        to.range.units - from.range.units < creep.units
+      }
+    }
+  } by {
+    outvotes_one(first, from.range, wild)
+    outvotes_one(last, to.range, wild)
+  }
+}
+
+// Lying still is one way to hold, for a receiver that has a say.
+pub proof fn a_still_receiver_holds(drift: Drift, length: Duration, creep: Creep, now: Duration) {
+  require drift.lies_still(creep), [1m, 2m, 4m, 8m].has(length)
+  require drift.has_moved(now - 1m), drift.fills_legs(length, now)
+
+  claim drift.holds(length, creep, now)
+
+  one_wild_sample_loses_no_ground(drift, length, creep, now)
+}
