@@ -3,6 +3,7 @@
 // further and further downwind.
 part drift_terms, proofs/drift
 
+import ./downwind { Direction, is_downwind, mean_direction }
 import ./geo { Distance, Metres, Point, Position }
 import ./median { median }
 import ./nmea { Knots, Wind }
@@ -17,9 +18,6 @@ const sample_interval = 2s
 
 // In less wind than this, a boat wanders about on a slack chain.
 const min_knots: Knots = 8
-
-// Movement counts as downwind if it's within this many degrees of it.
-const max_angle = 45.0
 
 // How much ground has to be lost in all.
 pub type Creep = Metres where 1 <= it <= 11_000, "must be from 1 to 11,000 metres"
@@ -147,7 +145,14 @@ fn Sample.is_in_leg(self, index: Size, length: Duration, now: Duration) -> Bool 
 }
 
 // Where the boat lay for a time. Medians take out her yawing, the gusts and any wild fix.
-pub data Leg { point: Point, range: Distance, knots: Knots, downwind: F64 }
+pub data Leg { point: Point, range: Distance, knots: Knots, downwind: Direction }
+
+const blank_leg = Leg {
+  point: Point { east: 0, north: 0 },
+  range: 0,
+  knots: 0,
+  downwind: Direction { east: 0, north: 0 },
+}
 
 // Oldest first. Returns none if any of the legs has too few samples with a known wind.
 fn Drift.legs(self, length: Duration, now: Duration) -> [Leg; leg_count]? {
@@ -156,8 +161,7 @@ fn Drift.legs(self, length: Duration, now: Duration) -> [Leg; leg_count]? {
     every i in 0..leg_count { is_median(found[i].range, @windy_leg(i, length, now)) }
   }
 
-  var legs =
-    [Leg { point: Point { east: 0, north: 0 }, range: 0, knots: 0, downwind: 0.0 }; leg_count]
+  var legs = [blank_leg; leg_count]
   for index in 0..leg_count {
     invariant every i in 0..index { @leg(i, length, now).size >= 3 }
     invariant every i in 0..index { is_median(legs[i].range, @windy_leg(i, length, now)) }
@@ -175,14 +179,6 @@ fn summarize(samples: [Sample]) -> Leg? {
   claim if result is some(leg) { is_median(leg.range, samples) }
 
   winds = samples.filter_map(sample => sample.wind)
-
-  // Directions are averaged as vectors, since 359° and 1° are close together.
-  var east = 0.0, north = 0.0
-  for wind in winds {
-    east -= wind.from.to_radians().sin()
-    north -= wind.from.to_radians().cos()
-  }
-
   Leg {
     point: Point {
       east: try median(samples.map(sample => sample.point.east)),
@@ -190,7 +186,7 @@ fn summarize(samples: [Sample]) -> Leg? {
     },
     range: try median_range(samples),
     knots: try median(winds.map(wind => wind.knots)),
-    downwind: east.atan2(north),
+    downwind: mean_direction(winds),
   }
 }
 
@@ -218,11 +214,5 @@ fn is_drag(legs: [Leg; leg_count], reach: Metres, creep: Creep) -> Bool {
     and is_stretched
     and not is_lifting_chain
     and legs.all(leg => leg.knots >= min_knots)
-    and is_downwind(first.point, last)
-}
-
-fn is_downwind(start: Point, end: Leg) -> Bool {
-  east = F64((end.point.east - start.east).units)
-  north = F64((end.point.north - start.north).units)
-  (east.atan2(north) - end.downwind).cos() >= max_angle.to_radians().cos()
+    and is_downwind(first.point, last.point, last.downwind)
 }
