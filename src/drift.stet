@@ -3,7 +3,7 @@
 // further and further downwind.
 part drift_terms, proofs/drift
 
-import ./downwind { Direction, is_downwind, mean_direction }
+import ./downwind { Direction, direction_of, goes_along, is_downwind, mean_direction }
 import ./geo { Distance, Metres, Point, Position }
 import ./median { median }
 import ./nmea { Knots, Wind }
@@ -65,6 +65,9 @@ pub fn Drift.is_dragging(self, other: Drift, reach: Metres, creep: Creep, now: D
   // One wild fix is no drag, even from a receiver that's alone.
   claim if @lies_still(creep) { not result }
 
+  // A plain, steady drag is found.
+  claim if show_plain_drag(self, other, reach, creep, now) { result }
+
   // A dead or frozen receiver hides nothing.
   claim if @shows_drag_alone(other, reach, creep, now) { result }
 
@@ -83,6 +86,13 @@ fn Drift.shows_drag(self, length: Duration, reach: Metres, creep: Creep, now: Du
     one_wild_sample_loses_no_ground(self, length, creep, now)
   }
 
+  claim if @drags_plainly(length, reach, creep, now) { result } by {
+    all_legs_are_windy(self, length, reach, creep, now)
+    if @legs(length, now) is some(legs) {
+      a_plain_drag_is_a_drag(self, legs, length, reach, creep, now)
+    }
+  }
+
   @legs(length, now) is some(legs) and is_drag(legs, reach, creep)
 }
 
@@ -92,7 +102,7 @@ fn Drift.denies_drag(self, length: Duration, creep: Creep, now: Duration) -> Boo
   spec agrees = loses_ground(@leg(0, length, now), @leg(4, length, now), creep)
   claim if @has_moved(now - length) and @fills_legs(length, now) { result == not agrees }
   claim if result { @fills_legs(length, now) and not agrees }
-  claim if @has_failed(now - length) { not result }
+  claim if @has_failed(now - length) or @goes_out_steadily(length, creep, now) { not result }
 
   if not @has_moved_since(now - length) { return false }
 
@@ -114,6 +124,12 @@ fn Drift.denies_drag(self, length: Duration, creep: Creep, now: Duration) -> Boo
     if is_median(sample.range, @leg(4, length, now)) { sample.range == ranges[4] }
   } by {
     has_one_median(@leg(4, length, now), sample.range, ranges[4])
+  }
+
+  prove if @goes_out_steadily(length, creep, now) {
+    ranges[4].units - ranges[0].units >= creep.units
+  } by {
+    medians_gain(self, 0, 4, ranges[0], ranges[4], creep.units * 10, length, now)
   }
 
   ranges[leg_count - 1] - ranges[0] < creep
@@ -158,13 +174,17 @@ const blank_leg = Leg {
 fn Drift.legs(self, length: Duration, now: Duration) -> [Leg; leg_count]? {
   claim if result is not none { @fills_legs(length, now) }
   claim if result is some(found) {
-    every i in 0..leg_count { is_median(found[i].range, @windy_leg(i, length, now)) }
+    every i in 0..leg_count { found[i].sums_up(@windy_leg(i, length, now)) }
+  }
+
+  claim if result is none {
+    any i in 0..leg_count { @windy_leg(i, length, now).size < 3 }
   }
 
   var legs = [blank_leg; leg_count]
   for index in 0..leg_count {
     invariant every i in 0..index { @leg(i, length, now).size >= 3 }
-    invariant every i in 0..index { is_median(legs[i].range, @windy_leg(i, length, now)) }
+    invariant every i in 0..index { legs[i].sums_up(@windy_leg(i, length, now)) }
 
     samples =
       @samples.filter(sample => sample.is_in_leg(index, length, now) and sample.wind is not none)
@@ -176,9 +196,14 @@ fn Drift.legs(self, length: Duration, now: Duration) -> [Leg; leg_count]? {
 }
 
 fn summarize(samples: [Sample]) -> Leg? {
-  claim if result is some(leg) { is_median(leg.range, samples) }
+  claim if samples.size >= 3 and samples.all(sample => sample.wind is not none) {
+    result is not none
+  }
+
+  claim if result is some(leg) { leg.sums_up(samples) }
 
   winds = samples.filter_map(sample => sample.wind)
+  prove every wind in winds { samples.any(sample => sample.knots() == wind.knots) }
   Leg {
     point: Point {
       east: try median(samples.map(sample => sample.point.east)),
@@ -191,6 +216,8 @@ fn summarize(samples: [Sample]) -> Leg? {
 }
 
 fn is_drag(legs: [Leg; leg_count], reach: Metres, creep: Creep) -> Bool {
+  claim result == meets_the_rule(legs, reach, creep)
+
   // A boat that holds her distance from one leg to the next is never said to be dragging,
   // however far round she swings.
   claim if result {

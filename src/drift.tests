@@ -82,3 +82,32 @@ test "a rising wind doesn't excuse going beyond the chain's reach" {
   expect minute_of_drag(40, minute => Lie { range: 45.0 + minute / 2.0, knots: 15.0 + minute })
     is not none
 }
+
+// Twenty minutes of fixes, half a minute apart, in 20 knots from the south. The boat yaws by 2 m.
+fn track_of(north_at: fn(F64) -> F64) -> Drift {
+  var drift = Drift.new()
+  for step in 1..=40 {
+    position = position_at(2.0 * F64(step).cos(), north_at(F64(step) / 2.0))
+    drift.add(position, position.seen_from(anchor), Wind { from: 180.0, knots: 20 }, 30s * step)
+  }
+
+  drift
+}
+
+// A claim whose condition no boat could meet would be proved, and would say nothing.
+test "the claims' plain drag is one that a boat can make" {
+  dragging = track_of(minute => 45.0 + minute)
+  lying = track_of(_ => 45.0)
+  claim dragging.drags_plainly(4m, 50, 10, 20m)
+  claim dragging.goes_out_steadily(4m, 10, 20m)
+  claim not lying.goes_out_steadily(4m, 10, 20m)
+  expect dragging.is_dragging(dragging, 50, 10, 20m)
+}
+
+test "the claims' wild fix may be anywhere, but there's only one" {
+  one = track_of(minute => if minute == 19.0 { 900.0 } else { 45.0 })
+  two = track_of(minute => if minute == 19.0 or minute == 20.0 { 900.0 } else { 45.0 })
+  claim one.lies_still(10) and not two.lies_still(10)
+  claim two.fills_legs(4m, 20m) and not loses_ground(two.leg(0, 4m, 20m), two.leg(4, 4m, 20m), 10)
+  expect not two.is_dragging(Drift.new(), 50, 10, 20m)
+}

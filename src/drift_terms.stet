@@ -141,3 +141,133 @@ spec fn Drift.has_moved(self, since: Duration) -> Bool {
     moves_to(@history, i) and every j in i..@history.size { @history[j - 1].at > since }
   }
 }
+
+// One receiver shows a plain drag, and the other shows her going out too, or has no say.
+pub spec fn show_plain_drag(
+  one: Drift,
+  other: Drift,
+  reach: Metres,
+  creep: Creep,
+  now: Duration,
+) -> Bool {
+  any length in [1m, 2m, 4m, 8m] {
+    one.drags_plainly(length, reach, creep, now)
+      and (other.goes_out_steadily(length, creep, now)
+        or loses_ground(other.leg(0, length, now), other.leg(4, length, now), creep)
+        or other.has_failed(now - length)
+        or not other.fills_legs(length, now))
+  }
+}
+
+// She starts three quarters of the way out, and goes steadily out and downwind in 8 knots or more.
+// The wind doesn't rise by over a quarter, or else she ends beyond the chain's reach.
+spec fn Drift.drags_plainly(
+  self,
+  length: Duration,
+  reach: Metres,
+  creep: Creep,
+  now: Duration,
+) -> Bool {
+  first = @leg(0, length, now)
+  last = @leg(4, length, now)
+  is_windy = every index in 0..5 { @leg(index, length, now).all(sample => sample.knots() >= 8) }
+  is_wind_steady = every a in first {
+    every b in last { b.knots().units * 4 <= a.knots().units * 5 }
+  }
+
+  is_windy
+    and first.all(sample => sample.range.units * 4 >= reach.units * 3)
+    and @goes_out_steadily(length, creep, now)
+    and goes_downwind(first, last)
+    and (is_wind_steady or last.all(sample => sample.range > reach))
+}
+
+spec fn Sample.knots(self) -> Knots {
+  if @wind is some(wind) { wind.knots } else { 0 }
+}
+
+// From one leg to the next, half a leg's time always takes her a tenth of `creep` further out. From
+// the first to the last, three and a half take her all of it. So any even speed will do that covers
+// `creep` in seven tenths of the time.
+spec fn Drift.goes_out_steadily(self, length: Duration, creep: Creep, now: Duration) -> Bool {
+  is_even = every index in 0..5 { is_spread(@leg(index, length, now), index, length, now) }
+  is_steady = every index in 1..5 {
+    gains(@leg(index - 1, length, now), @leg(index, length, now), length.micros(), creep.units)
+  }
+
+  is_even
+    and is_steady
+    and gains(@leg(0, length, now), @leg(4, length, now), length.micros() * 7, creep.units * 10)
+}
+
+// Any two samples that are `half_micros` apart in time are `centimetres` apart in range.
+spec fn gains(earlier: [Sample], later: [Sample], half_micros: Int, centimetres: Int) -> Bool {
+  every a in earlier {
+    every b in later {
+      if (b.at.micros() - a.at.micros()) * 2 >= half_micros {
+        (b.range.units - a.range.units) * 10 >= centimetres
+      }
+    }
+  }
+}
+
+// A leg has three samples, with under half of them in its first quarter, and under half in its
+// last.
+spec fn is_spread(leg: [Sample], index: Int, length: Duration, now: Duration) -> Bool {
+  leg.size >= 3
+    and leg.count(sample => sample.is_after(index * 4 + 1, length, now)) * 2 > leg.size
+    and leg.count(sample => not sample.is_after(index * 4 + 3, length, now)) * 2 > leg.size
+}
+
+// `quarters` of a leg are counted from the start of the first.
+spec fn Sample.is_after(self, quarters: Int, length: Duration, now: Duration) -> Bool {
+  (now.micros() - @at.micros()) * 4 < length.micros() * (20 - quarters)
+}
+
+// Every move from the box around `first` to the box around `last` is downwind, in each of the winds
+// at the end.
+spec fn goes_downwind(first: [Sample], last: [Sample]) -> Bool {
+  every from in grid(first) {
+    every to in grid(last) { is_always_downwind(from, to, last) }
+  }
+}
+
+// The points that are as far east as one of the samples, and as far north as one.
+spec fn grid(samples: [Sample]) -> [Point] {
+  claim every a in samples {
+    every b in samples {
+      result.has(Point { east: a.point.east, north: b.point.north })
+    }
+  }
+
+  samples.flat_map(a => samples.map(b => Point { east: a.point.east, north: b.point.north }))
+}
+
+spec fn is_always_downwind(from: Point, to: Point, samples: [Sample]) -> Bool {
+  samples.all(sample => sample.wind is some(wind) and goes_along(from, to, direction_of(wind)))
+}
+
+// Everything in a leg's summary comes from its samples.
+spec fn Leg.sums_up(self, samples: [Sample]) -> Bool {
+  is_median(@range, samples)
+    and grid(samples).has(@point)
+    and samples.any(sample => sample.knots() == @knots)
+    and every from: Point {
+      if is_always_downwind(from, @point, samples) { goes_along(from, @point, @downwind) }
+    }
+}
+
+// This is a drag as NOTES.md defines it.
+spec fn meets_the_rule(legs: [Leg; 5], reach: Metres, creep: Creep) -> Bool {
+  [first, _, _, _, last] = legs
+  is_steady = every i in 1..5 {
+    (legs[i].range.units - legs[i - 1].range.units) * 10 >= creep.units
+  }
+
+  is_steady
+    and last.range.units - first.range.units >= creep.units
+    and goes_along(first.point, last.point, last.downwind)
+    and legs.all(leg => leg.knots >= 8)
+    and first.range.units * 4 >= reach.units * 3
+    and (last.knots.units * 4 <= first.knots.units * 5 or last.range > reach)
+}

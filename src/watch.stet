@@ -1,7 +1,7 @@
 // The watch's rules. They use no ports, and `now` is always the time since the watch began.
 import ./alarm { Alarm, Danger, State, adds_no_silence, carries_on, starts_at }
 import ./circle { Rig }
-import ./drift { Creep, Drift, show_holding }
+import ./drift { Creep, Drift, show_holding, show_plain_drag }
 import ./geo { Metres, Position }
 import ./nmea { Depth, Fix, Wind, WindReport }
 import ./receiver { Receiver, Sighting, could_follow }
@@ -243,6 +243,20 @@ pub fn Watch.tick(edit self, now: Duration) {
   // Nor does one wild fix, from either receiver or from each.
   claim if (old @drifts).all(history => history.lies_still(@plan.creep)) {
     @alarm.state(:dragging) == (old @alarm).state(:dragging)
+  }
+
+  // A plain, steady drag sounds the alarm, whether both receivers show it or one has failed.
+  claim every i in 0..2 {
+    if now >= old @next_drag_check
+        and show_plain_drag(
+          (old @drifts)[i],
+          (old @drifts)[1 - i],
+          @plan.rig.reach(@depth),
+          @plan.creep,
+          now,
+        ) {
+      @alarm.is_known(:dragging, now)
+    }
   }
 
   // A dead or frozen receiver never hides a drag that the other shows.

@@ -81,3 +81,74 @@ pub proof fn a_still_receiver_holds(drift: Drift, length: Duration, creep: Creep
 
   one_wild_sample_loses_no_ground(drift, length, creep, now)
 }
+
+// Some sample that's early in the first leg is as far out as its median, and some sample that's
+// late in the second is no further out than its own.
+proof fn medians_gain(
+  drift: Drift,
+  from: Size,
+  to: Size,
+  near: Distance,
+  far: Distance,
+  centimetres: Int,
+  length: Duration,
+  now: Duration,
+) {
+  spec earlier = drift.leg(from, length, now)
+  spec later = drift.leg(to, length, now)
+
+  require is_spread(earlier, from, length, now), is_spread(later, to, length, now)
+  require is_median(near, earlier), is_median(far, later)
+  require gains(earlier, later, length.micros() * ((to - from) * 2 - 1), centimetres)
+
+  claim (far.units - near.units) * 10 >= centimetres
+
+  counts_overlap(
+    earlier,
+    sample => not sample.is_after(from * 4 + 3, length, now),
+    sample => sample.range >= near,
+  )
+  counts_overlap(
+    later,
+    sample => sample.is_after(to * 4 + 1, length, now),
+    sample => sample.range <= far,
+  )
+}
+
+proof fn a_plain_drag_is_a_drag(
+  drift: Drift,
+  legs: [Leg; leg_count],
+  length: Duration,
+  reach: Metres,
+  creep: Creep,
+  now: Duration,
+) {
+  require drift.drags_plainly(length, reach, creep, now)
+  require every i in 0..5 { legs[i].sums_up(drift.leg(i, length, now)) }
+
+  claim meets_the_rule(legs, reach, creep)
+
+  prove every i in 1..5 {
+    (legs[i].range.units - legs[i - 1].range.units) * 10 >= creep.units
+  } by {
+    medians_gain(drift, i - 1, i, legs[i - 1].range, legs[i].range, creep.units, length, now)
+  }
+
+  medians_gain(drift, 0, 4, legs[0].range, legs[4].range, creep.units * 10, length, now)
+  prove every i in 0..5 { legs[i].knots >= 8 }
+  prove is_always_downwind(legs[0].point, legs[4].point, drift.leg(4, length, now))
+}
+
+proof fn all_legs_are_windy(
+  drift: Drift,
+  length: Duration,
+  reach: Metres,
+  creep: Creep,
+  now: Duration,
+) {
+  require drift.drags_plainly(length, reach, creep, now)
+
+  claim every i in 0..5 {
+    identical(drift.windy_leg(i, length, now), drift.leg(i, length, now))
+  }
+}
