@@ -65,6 +65,9 @@ pub fn Drift.is_dragging(self, other: Drift, reach: Metres, creep: Creep, now: D
   // One wild fix is no drag, even from a receiver that's alone.
   claim if @lies_still(creep) { not result }
 
+  // Nor is anything short of the rule, such as wandering about on a slack chain.
+  claim if result { @has_drag(reach, creep, now) and not @lies_slack(reach, now) }
+
   // A plain, steady drag is found.
   claim if show_plain_drag(self, other, reach, creep, now) { result }
 

@@ -271,3 +271,18 @@ spec fn meets_the_rule(legs: [Leg; 5], reach: Metres, creep: Creep) -> Bool {
     and first.range.units * 4 >= reach.units * 3
     and (last.knots.units * 4 <= first.knots.units * 5 or last.range > reach)
 }
+
+// Over one of the times that are judged, the medians of this receiver's legs make a drag.
+pub spec fn Drift.has_drag(self, reach: Metres, creep: Creep, now: Duration) -> Bool {
+  any length in [1m, 2m, 4m, 8m] {
+    @legs(length, now) is some(legs) and meets_the_rule(legs, reach, creep)
+  }
+}
+
+// She began each of those times on a slack chain, or ended it in under 8 knots of wind.
+pub spec fn Drift.lies_slack(self, reach: Metres, now: Duration) -> Bool {
+  every length in [1m, 2m, 4m, 8m] {
+    @windy_leg(0, length, now).all(sample => sample.range.units * 4 < reach.units * 3)
+      or @windy_leg(4, length, now).all(sample => sample.knots() < 8)
+  }
+}

@@ -245,6 +245,12 @@ pub fn Watch.tick(edit self, now: Duration) {
     @alarm.state(:dragging) == (old @alarm).state(:dragging)
   }
 
+  // Nor does a swing, or anything else that's short of a drag on this chain at this depth.
+  claim @alarm.state(:dragging) == (old @alarm).state(:dragging) or (old @drifts).any(history => {
+    reach = @plan.rig.reach(@depth)
+    history.has_drag(reach, @plan.creep, now) and not history.lies_slack(reach, now)
+  })
+
   // A plain, steady drag sounds the alarm, whether both receivers show it or one has failed.
   claim every i in 0..2 {
     if now >= old @next_drag_check
