@@ -103,6 +103,21 @@ fn keep_watch(setup: Setup) {
   claim Watch.new.calls.size <= 1
   claim never uses Watch.silence except [Night.handle]
 
+  // It leaves to other tasks all that a dead feed, a bad disk or a stuck screen could hold up.
+  claim never uses network
+  claim never uses files
+  claim never uses programs
+  claim never uses Stdout
+  claim never uses Log
+  claim never uses queue.put
+
+  // After each wait it checks the time, and asks for the sound that's due.
+  claim before queue.pop(_) {
+    Watch.tick.calls.size == queue.pop.calls.size and Siren.set.calls.size == queue.pop.calls.size
+  }
+
+  claim before Siren.set(sound) { last sound_for returned due and due == sound }
+
   plan = setup.plan
   began = Clock.monotonic()
   var night = Night { watch: Watch.new(plan) }
@@ -141,6 +156,15 @@ fn Night.handle(edit self, event: Event, now: Duration) {
   } else {
     carries_on(old @watch.alarm, @watch.alarm) and adds_no_silence(old @watch.alarm, @watch.alarm)
   }
+
+  // Each receiver's fixes go to the watch once, as its own, and no other feed's do.
+  claim match event {
+    :reading(:gps1, :fix(fix)) => Watch.take_fix(_, Gps.gps1, fix, now) called
+    :reading(:gps2, :fix(fix)) => Watch.take_fix(_, Gps.gps2, fix, now) called
+    else => Watch.take_fix never called
+  }
+
+  claim Watch.take_fix.calls.size <= 1
 
   // Only the crew end the watch.
   claim @is_over == (old @is_over or event is :stop)
