@@ -1,6 +1,8 @@
 // These tests run the real main on a simulated boat, whose instruments each report once a second.
+import cli
 import exec { Script }
 import net
+import system { FakeEnv }
 import tasks
 import time
 import server/scenarios {
@@ -355,5 +357,44 @@ test "settings that would make the watch unsafe are refused" {
     )
     result = run_command(arguments().replace(from, to))
     expect result.exit_code == 2 and result.stdout == "" and result.stderr.contains(message)
+  })
+}
+
+fn options_from(line: Str) -> Options {
+  with Env = FakeEnv { arguments: line.words().map(word => copy word) } { cli.read<Options>(name) }
+}
+
+test "the defaults are those in README.md" {
+  options = options_from(arguments())
+  expect options.louder_after == 30s
+  expect options.plan() == Plan {
+    anchor: Position { latitude: 50.0, longitude: -5.0 },
+    rig: Rig { chain: 25, bow_height: 1, antenna: 10, margin: 15 },
+    fixes: 5,
+    lost_after: 30s,
+    creep: 10,
+    snooze: 5m,
+  }
+}
+
+test "each option sets its own part of the plan" {
+  lengths = "--bow-height 1.5 --antenna 7 --margin 20 --creep 12"
+  options = options_from("{arguments()} {lengths} --fixes 8 --lost-after 45s --snooze 2m")
+  expect options.plan() == Plan {
+    anchor: Position { latitude: 50.0, longitude: -5.0 },
+    rig: Rig { chain: 25, bow_height: 1.5, antenna: 7, margin: 20 },
+    fixes: 8,
+    lost_after: 45s,
+    creep: 12,
+    snooze: 2m,
+  }
+}
+
+test "the next command takes over after the set time" {
+  with_watch("--louder-after 10s", _ => {
+    Boat.move_to(55.0)
+    expect becomes_true(4s, () => sounds() == "chime")
+    expect consistently(9s, () => sounds() == "chime")
+    expect becomes_true(2s, () => sounds() == "chime bell")
   })
 }
