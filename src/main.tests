@@ -22,6 +22,7 @@ type FakeBoat {
   wild_fix: F64? = none,
   gps2_error: F64 = 0.0,
   faults: Map<Source, Health> = Map(),
+  last_fix_at: Moment = Moment.epoch(),
 }
 
 shared port Boat = FakeBoat {
@@ -31,6 +32,7 @@ shared port Boat = FakeBoat {
   set_gps2_error,
   set_health,
   health,
+  last_fix_at,
   output,
 }
 
@@ -48,7 +50,11 @@ fn FakeBoat.set_health(edit self, source: Source, health: Health) { @faults[sour
 
 fn FakeBoat.health(self, source: Source) -> Health { @faults.get(source) else :working }
 
-fn FakeBoat.output(edit self, source: Source, second: Int) -> Text {
+fn FakeBoat.last_fix_at(self) -> Moment { @last_fix_at }
+
+fn FakeBoat.output(edit self, source: Source, now: Moment) -> Text {
+  second = now.seconds()
+  if source is :gps1 | :gps2 { @last_fix_at = now }
   match source {
     :gps1 => fix_sentences(second, position_at(0.0, @wild_fix.take() else @north))
     :gps2 => fix_sentences(second, position_at(0.0, (@wild_fix.take() else @north) + @gps2_error))
@@ -60,7 +66,7 @@ fn FakeBoat.output(edit self, source: Source, second: Int) -> Text {
 fn talk(source: Source, client: net.Conn) {
   while tasks.sleep(1s) is :woke {
     match Boat.health(source) {
-      :working => client.add(Boat.output(source, Clock.now().seconds()))
+      :working => client.add(Boat.output(source, Clock.now()))
       :closing => return
       :hung => _ = tasks.sleep(forever)
       :babbling => client.add("$GPGGA,nonsense*00\n{"x".repeat(3000)}")
@@ -190,6 +196,16 @@ test "losing both receivers raises the alarm within the set time" {
   })
 }
 
+// No reading comes to wake the watch, so it has to look at the time by itself.
+test "losing every feed at once raises the alarm within the set time" {
+  limit = each(5000, 5600, 6200, 6800)
+  with_watch("--lost-after {limit}ms", _ => {
+    for source in Source.all { Boat.set_health(source, :hung) }
+    deadline = Boat.last_fix_at() + 1ms * limit
+    expect becomes_true(deadline - Clock.now(), () => sounds() == "chime")
+  })
+}
+
 test "the alarm gets louder, and keeps on at its loudest" {
   with_watch(_ => {
     Boat.move_to(55.0)
@@ -213,6 +229,33 @@ test "silencing stops the noise for a time, and leaves the circle alone" {
     expect stays_quiet_for(59s) and Exec.signals.first() == :term
     expect has_said(app, "silenced for 60s, with the circle still at 49.0 m")
     expect becomes_true(3s, () => sounds() == "chime bell chime")
+  })
+}
+
+test "nothing but Enter or SIGUSR1 silences the alarm" {
+  with_watch(app => {
+    Boat.move_to(55.0)
+    wait(5s)
+    app.type_text("a cat on the keys")
+    app.signal(:hup)
+    app.signal(:tstp)
+    wait(1s)
+    app.close_input()
+    wait(1m)
+    expect sounds() == "chime bell horn" and not has_said(app, "silenced")
+  })
+}
+
+test "a command that's stopped by a silence hasn't failed, and the terminal's bell stops too" {
+  with_watch(app => {
+    Exec.register("/bin/sh", Script { steps: [:sleep(1h)] })
+    expect not has_said(app, "\u{7}")
+    Boat.move_to(55.0)
+    wait(5s)
+    app.type_text("\n")
+    wait(1m)
+    expect sounds() == "chime" and not has_said(app, "failed")
+    expect app.stdout().count("\u{7}") == 1
   })
 }
 

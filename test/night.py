@@ -87,6 +87,18 @@ def drags_and_is_silenced():
         app.kill()
 
 
+def stands_in_for_a_command_that_crashes():
+    boat = Boat("crash")
+    command = boat.command[:1] + ["--alarm", "kill -KILL $$"] + boat.command[1:]
+    command[command.index("--louder-after") + 1] = "1h"
+    app = subprocess.Popen(command, stdin=subprocess.DEVNULL, stdout=subprocess.DEVNULL)
+    try:
+        boat.is_dark = True
+        wait_for("the next command", lambda: boat.read("sounds").startswith("chime"))
+    finally:
+        app.kill()
+
+
 def loses_its_fixes_in_a_flood_with_a_stuck_screen():
     boat = Boat("flood")
     reader, writer = os.pipe()
@@ -159,5 +171,6 @@ def runs_in_the_background_of_a_terminal():
 runs_in_the_background_of_a_terminal()
 is_silenced_from_its_terminal()
 drags_and_is_silenced()
+stands_in_for_a_command_that_crashes()
 loses_its_fixes_in_a_flood_with_a_stuck_screen()
 saves_a_whole_day_of_fixes()
