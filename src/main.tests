@@ -6,14 +6,15 @@ import system { FakeEnv }
 import tasks
 import time
 import server/scenarios {
-  HostProcess, becomes_true, consistently, power_loss, read_file, run_command, set_disk_fault,
-  start_command, wait,
+  HostProcess, becomes_true, consistently, host, partition, power_loss, read_file, run_command,
+  set_disk_fault, start_command, wait,
 }
 import ./feeds { Source }
 import ./instruments { fix_sentences, position_at, sentence }
 
-// A feed that's `hung` leaves its connections open and dead for good, as after a power cut.
-type Health = working | closing | hung | babbling
+// A feed that's `hung` leaves its connections open and dead for good, as after a power cut. One
+// that's `crossed` also carries every other kind of sentence, from instruments that are wrong.
+type Health = working | slow | closing | hung | babbling | crossed
 
 // The boat lies due north of her anchor, in a southerly wind.
 type FakeBoat {
@@ -67,11 +68,27 @@ fn talk(source: Source, client: net.Conn) {
   while tasks.sleep(1s) is :woke {
     match Boat.health(source) {
       :working => client.add(Boat.output(source, Clock.now()))
+      :slow => {
+        client.add(Boat.output(source, Clock.now()))
+        _ = tasks.sleep(3500ms)
+      }
+      :crossed => client.add(strays(source) + Boat.output(source, Clock.now()))
       :closing => return
       :hung => _ = tasks.sleep(forever)
       :babbling => client.add("$GPGGA,nonsense*00\n{"x".repeat(3000)}")
     }
   }
+}
+
+fn strays(source: Source) -> Text {
+  var text = ""
+  if source is :depth | :wind {
+    text += fix_sentences(Clock.now().seconds(), position_at(0.0, 55.0))
+  }
+
+  if source is not :depth { text += sentence("SDDPT,20.0,0.0") }
+  if source is not :wind { text += sentence("WIMWD,90.0,T,,M,5.0,N,,M") }
+  text
 }
 
 fn port_of(source: Source) -> net.Port {
@@ -182,6 +199,46 @@ test "a feed that drops is picked up again" {
     Boat.set_health(source, :working)
     expect becomes_true(8s, () => app.stdout().count("{source.name} is up") == 2)
     expect app.stdout().count("is down") == 1 and not has_said(app, "ALARM")
+  })
+}
+
+test "a feed that's down is tried every second" {
+  with_watch(app => {
+    Boat.set_health(:wind, :closing)
+    wait(10s + 500ms * each(0..6))
+    Boat.set_health(:wind, :working)
+
+    // The instrument itself takes a second to speak.
+    expect becomes_true(2200ms, () => app.stdout().count("wind is up") == 2)
+  })
+}
+
+test "a feed that speaks every 4.5 seconds isn't dropped" {
+  with_watch(app => {
+    for source in Source.all { Boat.set_health(source, :slow) }
+    expect stays_quiet_for(2m) and not has_said(app, "is down")
+  })
+}
+
+test "an instrument that never answers is given up on, and the watch goes on" {
+  with_boat(() => {
+    Exec.register("/bin/sh", Script { steps: [:sleep(2s)] })
+    partition([host("mast")])
+    app = start_command(arguments().replace("127.0.0.1:10113", "mast:10113"))
+    expect becomes_true(6s, () => has_said(app, "wind is down"))
+    Boat.move_to(55.0)
+    expect becomes_true(4s, () => sounds() == "chime")
+  })
+}
+
+test "each feed is heard only on its own subject, as it has to be on a multiplexer" {
+  with_watch("--fixes 2", app => {
+    for source in Source.all { Boat.set_health(source, :crossed) }
+    wait(1m)
+    expect app.stdout().count("circle 49.0 m, gps1 45.0 m, gps2 45.0 m, depth 6.0 m, wind 20.0 kn")
+      == 2
+    expect sounds() == ""
+    expect track_rows()[10..].all(row => row[4..].join(",") == "45.0,49.0,inside,6.0,180,20.0,")
   })
 }
 
@@ -367,6 +424,7 @@ test "a bad disk doesn't hold up the alarm, and the track catches up afterward" 
     set_disk_fault(:ok)
     wait(11s)  // That's two saves.
     expect track_covers(40)
+    expect app.stdout().count("can't be saved") == app.stdout().count("is being saved again")
     app.signal(:term)
     expect app.wait_for_exit(1s) == 0
   })

@@ -15,6 +15,19 @@ test "the usual examples of each kind of fix" {
     == "1 -33.850000,151.200000"
 }
 
+// A better receiver mustn't count as a lost one.
+test "every way of measuring a position gives a fix" {
+  for quality in ["1", "2", "3", "4", "5", "9"] {
+    expect parse(sentence("GPGGA,123519,4807.038,N,01131.000,E,{quality},08")) == parse(gga)
+  }
+
+  for mode in ["", "A", "D", "F", "P", "R"] {
+    expect parse(sentence("GPRMC,123519,A,4807.038,N,01131.000,E,0,0,230394,,,{mode}"))
+      == parse(gga)
+    expect parse(sentence("GPGLL,4807.038,N,01131.000,E,123519,A,{mode}")) == parse(gga)
+  }
+}
+
 test "a position that wasn't measured is no fix" {
   quality = each("", "0", "6", "7", "8")
   mode = each("N", "E", "M", "S")

@@ -35,6 +35,13 @@ test "an angle to the bow needs a recent heading" {
   expect vane.wind(7s) == Wind { from: 10.0, knots: 15 }
 }
 
+test "a heading is good for five seconds" {
+  var vane = Vane.new()
+  vane.add(:heading(350.0), 1s)
+  vane.add(:from_bow(Wind { from: 20.0, knots: 15 }), 6s)
+  expect vane.wind(6s) == Wind { from: 10.0, knots: 15 }
+}
+
 test "the wind is forgotten when its instrument stops" {
   var vane = Vane.new()
   vane.add(:from_north(Wind { from: 270.0, knots: 15 }), 0s)
