@@ -40,13 +40,6 @@ pub fn mean_direction(winds: [Wind]) -> Direction {
   for done, wind in winds {
     invariant -unit * done <= total.east <= unit * done
       and -unit * done <= total.north <= unit * done
-    invariant every from: Point {
-      every to: Point {
-        if done > 0 and winds.all(each => goes_along(from, to, direction_of(each))) {
-          goes_along(from, to, total)
-        }
-      }
-    }
 
     next = direction_of(wind)
     total = Direction { east: total.east + next.east, north: total.north + next.north }

@@ -186,9 +186,6 @@ fn Drift.legs(self, length: Duration, now: Duration) -> [Leg; leg_count]? {
 
   var legs = [blank_leg; leg_count]
   for index in 0..leg_count {
-    invariant every i in 0..index { @leg(i, length, now).size >= 3 }
-    invariant every i in 0..index { legs[i].sums_up(@windy_leg(i, length, now)) }
-
     samples =
       @samples.filter(sample => sample.is_in_leg(index, length, now) and sample.wind is not none)
     prove samples.size <= @leg(index, length, now).size

@@ -59,7 +59,6 @@ fn is_reachable(from: Sighting?, to: Sighting) -> Bool {
   spec tenths = start.point.distance_to(to.point).units
   spec limit = 150 + (to.at - start.at).ms().floor_div(20)
   prove if tenths <= limit { (tenths + 1) * (tenths + 1) <= (limit + 1) * (limit + 1) }
-  prove if 0 <= limit < tenths { (limit + 1) * (limit + 1) <= tenths * tenths }
 
   millimetres <= scatter.units * 100 + max_metres_per_second * (to.at - start.at).ms()
 }

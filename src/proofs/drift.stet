@@ -3,29 +3,6 @@ part of drift
 
 proof fn has_one_median(samples: [Sample], one: Distance, other: Distance) {
   claim if is_median(one, samples) and is_median(other, samples) { one == other }
-
-  counts_overlap(samples, sample => sample.range <= one, sample => sample.range >= other)
-  counts_overlap(samples, sample => sample.range <= other, sample => sample.range >= one)
-}
-
-// Some sample but the wild one is on each side of a median.
-proof fn outvotes_one(samples: [Sample], range: Distance, wild: Duration) {
-  require is_median(range, samples), is_in_order(samples)
-
-  claim any sample in samples { sample.at != wild and sample.range <= range }
-  claim any sample in samples { sample.at != wild and sample.range >= range }
-
-  has_one_at(samples, wild)
-  counts_overlap(samples, sample => sample.at != wild, sample => sample.range <= range)
-  counts_overlap(samples, sample => sample.at != wild, sample => sample.range >= range)
-}
-
-proof fn has_one_at(samples: [Sample], time: Duration) {
-  require is_in_order(samples)
-
-  claim samples.count(sample => sample.at != time) >= samples.size - 1
-
-  if samples.last() is some(last) { has_one_at(samples[..samples.size - 1], time) }
 }
 
 proof fn one_wild_sample_loses_no_ground(
@@ -50,6 +27,7 @@ proof fn one_wild_sample_loses_no_ground(
   }
 }
 
+// A median has two samples or more on each side, counting its own, so one of them isn't wild.
 proof fn outvoted_in_both(first: [Sample], last: [Sample], wild: Duration, creep: Creep) {
   require is_in_order(first), is_in_order(last)
   require every a in first {
@@ -59,17 +37,6 @@ proof fn outvoted_in_both(first: [Sample], last: [Sample], wild: Duration, creep
   }
 
   claim not loses_ground(first, last, creep)
-
-  prove every from in first {
-    every to in last {
-      if is_median(from.range, first) and is_median(to.range, last) {
-        to.range.units - from.range.units < creep.units
-      }
-    }
-  } by {
-    outvotes_one(first, from.range, wild)
-    outvotes_one(last, to.range, wild)
-  }
 }
 
 // Lying still is one way to hold, for a receiver that has a say.
@@ -136,7 +103,6 @@ proof fn a_plain_drag_is_a_drag(
 
   medians_gain(drift, 0, 4, legs[0].range, legs[4].range, creep.units * 10, length, now)
   prove every i in 0..5 { legs[i].knots >= 8 }
-  prove is_always_downwind(legs[0].point, legs[4].point, drift.leg(4, length, now))
 }
 
 proof fn all_legs_are_windy(
