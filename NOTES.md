@@ -36,6 +36,8 @@
 - A receiver that's connected counts as lost if it has no fix, repeats one time or only jumps about.
   The time runs from the start if there has never been a fix.
 - Losing one receiver, the wind or the depth is reported, but wakes nobody.
+- The wind is unknown 30 s after its last report. An angle to the bow needs a heading from the last
+  5 s.
 - A feed that's silent for 5 s is reconnected, and one that's down is tried every second.
 - The depth is the one under the boat, so on a steep slope the margin has to cover the difference
   from the depth at the anchor. It's the median of the last 15 soundings in the last minute. With

@@ -59,32 +59,77 @@ It exits with 0 when you end it, 1 if the track can't be saved, and 2 for a wron
 
 ## What's proved
 
-These are proved of the watch's rules, for any readings in any order:
+These are proved of the watch's rules, for any readings in any order. They start from fixes that
+have been read and put on the chart, and end at the command that's asked for.
 
+**The circle**
 - The credible fix that makes the set number in a row outside the circle raises the alarm, even
   during a silence. That alarm never comes from fewer, so it takes at least two.
+- A fix in a new second is credible exactly if it's within 15 m, plus 5 m a second, of one of that
+  receiver's last two. So a boat that's adrift is believed, and a jump of 100 m in 15 s isn't.
+- The depth is the median of the last 15 soundings in the last minute, or unknown with fewer than
+  three. One wild sounding never takes it outside the range of the others.
+- The anchor and the chain stay as the watch was given them, and the radius depends only on the
+  settings and the depth. It has room for any swing that the chain allows at that depth.
+
+**Lost receivers**
 - Whenever the watch checks the time, it raises the alarm if neither receiver has been heard from
-  for a second less than the set time, unless you've just silenced that same outage.
-- The drag alarm isn't raised while either receiver plainly shows you holding: it has moved in the
-  last minute, has enough fixes in every fifth of the last 5, 10, 20 and 40 minutes, and none of the
-  fixes that were kept is `--creep` further out than an earlier one.
-- Whenever the watch looks for a drag and one receiver shows one, it raises the alarm if the other
-  was dead or frozen for the last fifth of that time, unless you've just silenced a drag.
-- Silencing changes nothing but the alarm, and silences only the dangers that were sounding. Nothing
-  else stops an alarm, and the command that's due only gets louder until then.
-- The anchor and the chain stay as you entered them, and the radius depends only on your settings
-  and the depth. It has room for any swing that the chain allows at that depth.
-- No index, sum or conversion in the program's own code can fail, short of counting 2^56 fixes. Five
-  assumptions, such as that the clock never goes back, are checked as it runs.
+  for a second less than the set time, unless you've just silenced that same outage. It never does
+  sooner.
+- A wild fix between two good ones counts as hearing from the receiver, and the next is believed.
+  That needs the first to have been credible, so it leaves out a receiver's first two fixes, where a
+  wild one can let the time run out (see NOTES.md).
+
+**A drag** is looked for whenever the watch checks the time and ten seconds have passed, over the
+last 5, 10, 20 and 40 minutes, each cut into fifths. It goes by the credible fixes, which are kept
+for 40 minutes, at most one in 2 s.
+- A plain, steady drag raises the alarm, unless you've just silenced a drag, if the other receiver
+  shows her going out too, or has too few fixes, or was dead or frozen for the last fifth. "Plain"
+  means all of these, for one of those times:
+  - Fixes come evenly, with three or more in each fifth, and each with a wind of 8 knots or more.
+  - She starts three quarters of the way out, and goes on out at a pace that covers `--creep` in 70%
+    of the time.
+  - From anywhere in the box around her first fifth's fixes, to anywhere in her last's, is within
+    45° of downwind, in each of the last fifth's winds.
+  - The wind doesn't rise by over a quarter, or else she ends beyond the chain's reach.
+- Any other drag that the watch finds in one receiver's fixes also raises the alarm, if the other
+  was dead or frozen for the last fifth.
+- The alarm isn't raised if, over each time that either receiver has enough fixes for, one of them
+  holds: it moved in the last fifth, has three fixes in every fifth, and its median distance grew by
+  less than `--creep`, both with and without the fixes that have no known wind.
+- One wild fix from each receiver isn't a drag, if none of its other kept fixes is `--creep` further
+  out than an earlier one. That covers a swing at a steady distance too.
+- Nor is moving about when each of those times began less than three quarters of the way out, or
+  ended in under 8 knots.
+
+**The alarm**
+- Silencing changes nothing but the alarm, and silences only the dangers that were sounding, for no
+  more than `--snooze`. Nothing else stops an alarm or holds one back.
+- The command that's due is the quietest at first, and the next after each `--louder-after`, up to
+  the loudest. The order in which they stand in for each other leaves none out.
+
+**The program**
+- The loop that keeps the watch never touches the network, the disk, the screen or another program.
+  After each wait for an event it checks the time, and then sets the siren.
+- When the loop handles a fix from a receiver's feed, that goes to the watch once, as that
+  receiver's. No other feed's fix does.
+- No index, sum or conversion in the program's own code can fail, short of counting 2^56 fixes.
+  `stet release` proves that, and `stet prove` doesn't.
+
+## What's checked as it runs
+
+Five assumptions, such as that the clock never goes back. The watch would end if one were false.
 
 ## What's only tested
 
+- That your options reach the watch, that the loop handles every event and passes on the right time
+  and alarm, and that only Enter and SIGUSR1 count as silencing.
 - That the watch checks the time often enough, and that your commands then start, stand in for each
   other and stop. That's tested in simulated time, and with real sockets, shells and terminals.
-- Reading sentences, turning degrees into metres, choosing the depth, and the limit on a jump.
-- That one wild fix isn't taken for a drag or a lost receiver.
-- Telling a drag from a swing. That's tested on made-up nights, and hasn't met a real boat's data.
-- Keeping each receiver's recent fixes, cutting them into fifths and noticing that it's frozen, and
-  whether the other receiver agrees to a drag in cases less plain than those above.
+- Reading sentences, turning degrees into metres, and working out which way the wind blows and
+  whether it's still known.
+- That a drag is found amid gusts and noise, where it isn't plain, and that other swings aren't
+  taken for one. That includes two eight-hour nights with receivers that each wander by 2.5 m. The
+  nights are made up, and the watch hasn't met a real boat's data.
 - Reconnecting, saving the track, and carrying on through a flooding feed, a full or hung disk and a
   stuck terminal.
