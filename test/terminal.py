@@ -1,6 +1,7 @@
 #!/usr/bin/env python3
 # Runs the built program, $PROGRAM, on a real terminal.
-import os, pty, shlex, signal, subprocess, sys, time
+import os, pty, random, shlex, signal, subprocess, sys, time
+from concurrent.futures import ThreadPoolExecutor
 
 sys.dont_write_bytecode = True
 from boat import PROGRAM, Boat, is_running, wait_for
@@ -43,11 +44,15 @@ class Shell:
         self.type("\x1a")
         wait_for("the prompt", self.has_the_terminal)
 
-    def type_ahead(self):
-        """Leaves a line unread for a moment, as happens while any command is running."""
-        self.type(f"sleep 0.5\rtouch {self.boat.name}.typed\r")
-        wait_for("the commands", lambda: os.path.exists(f"{self.boat.name}.typed"))
-        os.remove(f"{self.boat.name}.typed")
+    def bring_forward(self):
+        self.type("fg\r")
+        wait_for("the job to come forward", lambda: not self.has_the_terminal())
+
+    def run(self, command):
+        """The next line is typed ahead, so it lies unread while the command runs."""
+        self.type(f"{command}; sleep 0.3\r: > {self.boat.name}.done\r")
+        wait_for(command, lambda: os.path.exists(f"{self.boat.name}.done"))
+        os.remove(f"{self.boat.name}.done")
 
 
 def is_silenced_from_its_terminal():
@@ -89,11 +94,42 @@ def outlasts_ctrl_z_in_a_script():
     boat = Boat("script")
     with Shell(boat) as shell:
         shell.press_ctrl_z()
-        shell.type_ahead()
+        shell.run("ls")
         boat.north = 55
         wait_for("the alarm after Ctrl-Z", lambda: boat.read("sounds"))
+
+
+KEYS = {"Enter": "\r", "a line": "hello\r", "Ctrl-S": "\x13"}
+COMMANDS = ["ls", "bg", "stty tostop"]
+
+
+def sounds_and_is_silenced_whatever_was_typed(seed):
+    rng, boat = random.Random(seed), Boat(f"drawn{seed}")
+    steps = [rng.choice(["", "&"])]
+    is_forward = steps == [""]
+    with Shell(boat, ending=steps[0]) as shell:
+        for _ in range(6):
+            if rng.random() < 0.3:
+                steps.append("Ctrl-Z" if is_forward else "fg")
+                shell.press_ctrl_z() if is_forward else shell.bring_forward()
+                is_forward = not is_forward
+            elif is_forward:
+                steps.append(rng.choice(list(KEYS)))
+                shell.type(KEYS[steps[-1]])
+            else:
+                steps.append(rng.choice(COMMANDS))
+                shell.run(steps[-1])
+
+        boat.north = 55
+        wait_for(f"the horn after {steps}", lambda: boat.read("horn").endswith("\n"))
+        if not is_forward:
+            shell.bring_forward()
+        shell.type("\r")
+        wait_for(f"silence after {steps}", lambda: not is_running(boat.read("horn").strip()))
 
 
 runs_in_the_background_of_a_terminal()
 is_silenced_from_its_terminal()
 outlasts_ctrl_z_in_a_script()
+with ThreadPoolExecutor(12) as pool:
+    list(pool.map(sounds_and_is_silenced_whatever_was_typed, range(24)))
