@@ -60,4 +60,6 @@
   a minute is started again. The terminal's bell rings too.
 - The track is added to, and saved every 5 s. The watch won't start if it can't be written. If it
   fails later, rows wait in memory until the disk is back.
-- Ctrl-Z and a lost terminal don't stop the watch. Messages that nobody reads may be dropped.
+- Ctrl-Z and a lost terminal don't stop the watch. If a script started it, Ctrl-Z stops the script
+  and leaves the watch in the background. Enter only reaches it in the foreground, so type `fg` first.
+- Messages that nobody reads may be dropped.

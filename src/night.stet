@@ -1,12 +1,13 @@
 // Runs the watch. One loop owns its state, and never waits for anything but the next event. All
 // that can be slow or get stuck has a task of its own.
+import net
 import queue
 import sockets
 import tasks
-import unix
 import ./alarm { Danger, adds_no_silence, carries_on }
 import ./feeds { Feed, Source }
 import ./geo { Distance }
+import ./job
 import ./nmea { Fix, Reading }
 import ./screen { Screen }
 import ./siren { Siren, Sound, Switch }
@@ -79,19 +80,15 @@ fn forward_signals(signals: sockets.SignalQueue) {
 
 // The watch goes on without a keyboard, as it has to under a service manager.
 fn forward_enter_key() {
-  wait_for_foreground()
-  while Stdin.read(4096) is :ok(typed) {
+  terminal = job.keyboard()
+  while next_input(terminal) is some(typed) {
     if typed.has('\n') { _ = queue.put(inbox, :silence) }
   }
 }
 
-// A job that was started with & would be suspended, alarm and all, if it read its terminal.
-fn wait_for_foreground() {
-  if not Terminal.is_terminal(:input) { return }
-  :ok(terminal) = Exec.standard_stream(:input) else return
-  while Exec.foreground(terminal) is :ok(group) and group != unix.Process.identity().process_group {
-    if tasks.sleep(1s) is not :woke { return }
-  }
+fn next_input(terminal: net.ConnId?) -> List<u8>? {
+  if terminal is some(keyboard) { return job.read(keyboard) }
+  if Stdin.read(4096) is :ok(piped) { piped } else { none }
 }
 
 fn forward(feed: Feed) {

@@ -2,6 +2,7 @@
 import io
 import queue
 import time
+import ./job
 
 const max_waiting = 1000
 
@@ -20,7 +21,9 @@ pub fn say(message: Str) {
 pub fn ring_bell() { _ = queue.try_put(waiting, "\u{7}") }
 
 pub fn print_until_canceled() {
+  terminal = job.display()
   while queue.pop(waiting) is :ok(text) {
+    if terminal is some(display) { job.wait_to_print(display) }
     io.write_stdout(text) catch _ {}  // There's nowhere to report this, and the watch goes on.
   }
 }
