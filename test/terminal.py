@@ -99,6 +99,16 @@ def outlasts_ctrl_z_in_a_script():
         wait_for("the alarm after Ctrl-Z", lambda: boat.read("sounds"))
 
 
+def is_silenced_after_ctrl_d():
+    boat = Boat("ctrl_d")
+    with Shell(boat) as shell:
+        shell.type("\x04")
+        boat.north = 55
+        wait_for("the horn", lambda: boat.read("horn").endswith("\n"))
+        shell.type("\r")
+        wait_for("silence after Ctrl-D", lambda: not is_running(boat.read("horn").strip()))
+
+
 KEYS = {"Enter": "\r", "a line": "hello\r", "Ctrl-S": "\x13"}
 COMMANDS = ["ls", "bg", "stty tostop"]
 
@@ -131,5 +141,6 @@ def sounds_and_is_silenced_whatever_was_typed(seed):
 runs_in_the_background_of_a_terminal()
 is_silenced_from_its_terminal()
 outlasts_ctrl_z_in_a_script()
+is_silenced_after_ctrl_d()
 with ThreadPoolExecutor(12) as pool:
     list(pool.map(sounds_and_is_silenced_whatever_was_typed, range(24)))
