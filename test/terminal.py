@@ -109,7 +109,8 @@ def is_silenced_after_ctrl_d():
         wait_for("silence after Ctrl-D", lambda: not is_running(boat.read("horn").strip()))
 
 
-KEYS = {"Enter": "\r", "a line": "hello\r", "Ctrl-S": "\x13"}
+# This is every control key but those that stop or end a job: Ctrl-Z, Ctrl-C and Ctrl-\.
+KEYS = [chr(code) for code in [*range(32), 127] if chr(code) not in "\x1a\x03\x1c"]
 COMMANDS = ["ls", "bg", "stty tostop"]
 
 
@@ -124,8 +125,8 @@ def sounds_and_is_silenced_whatever_was_typed(seed):
                 shell.press_ctrl_z() if is_forward else shell.bring_forward()
                 is_forward = not is_forward
             elif is_forward:
-                steps.append(rng.choice(list(KEYS)))
-                shell.type(KEYS[steps[-1]])
+                steps.append("".join(f"{key}\r" for key in rng.sample(KEYS, 8)) + "hello\r")
+                shell.type(steps[-1])
             else:
                 steps.append(rng.choice(COMMANDS))
                 shell.run(steps[-1])
