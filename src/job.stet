@@ -20,13 +20,14 @@ pub fn display() -> net.ConnId? {
 // polls, since a read that was left waiting could outlast the watch's turn at the terminal.
 pub fn read(terminal: net.ConnId) -> List<u8>? {
   var typed = List<u8>()
-  while typed.is_empty() {
-    if tasks.sleep(poll_interval) is not :woke { return none }
-    if is_in_background(terminal) { continue }
-    if Net.read_some(terminal, edit typed, 4096) is not :ok(_) { return none }
-  }
+  loop {
+    if not is_in_background(terminal) {
+      if Net.read_some(terminal, edit typed, 4096) is not :ok(_) { return none }
+      if not typed.is_empty() { return typed }
+    }
 
-  typed
+    if tasks.sleep(poll_interval) is not :woke { return none }
+  }
 }
 
 // A job in the background may print, except after `stty tostop`.

@@ -109,6 +109,14 @@ def is_silenced_after_ctrl_d():
         wait_for("silence after Ctrl-D", lambda: not is_running(boat.read("horn").strip()))
 
 
+def is_not_silenced_by_an_earlier_enter():
+    boat = Boat("held")
+    with Shell(boat) as shell:
+        shell.type("\r" * 100)  # The key was held down for a few seconds.
+        boat.north = 55
+        wait_for("the horn after a held Enter", lambda: boat.read("horn").endswith("\n"))
+
+
 # This is every control key but those that stop or end a job: Ctrl-Z, Ctrl-C and Ctrl-\.
 KEYS = [chr(code) for code in [*range(32), 127] if chr(code) not in "\x1a\x03\x1c"]
 COMMANDS = ["ls", "bg", "stty tostop"]
@@ -142,6 +150,7 @@ def sounds_and_is_silenced_whatever_was_typed(seed):
 runs_in_the_background_of_a_terminal()
 is_silenced_from_its_terminal()
 outlasts_ctrl_z_in_a_script()
+is_not_silenced_by_an_earlier_enter()
 is_silenced_after_ctrl_d()
 with ThreadPoolExecutor(12) as pool:
     list(pool.map(sounds_and_is_silenced_whatever_was_typed, range(24)))
