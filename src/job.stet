@@ -16,13 +16,14 @@ pub fn display() -> net.ConnId? {
   if Terminal.is_terminal(:output) and Exec.standard_stream(:output) is :ok(id) { id } else { none }
 }
 
-// Returns what's typed while the watch is in the foreground, or none once the input has ended. It
+// Returns what's typed while the watch is in the foreground, or none if the task is canceled. It
 // polls, since a read that was left waiting could outlast the watch's turn at the terminal.
 pub fn read(terminal: net.ConnId) -> List<u8>? {
   var typed = List<u8>()
   loop {
     if not is_in_background(terminal) {
-      if Net.read_some(terminal, edit typed, 4096) is not :ok(_) { return none }
+      // Ctrl-D reads as the end of the input, but the crew can go on typing after it.
+      _ = Net.read_some(terminal, edit typed, 4096)
       if not typed.is_empty() { return typed }
     }
 
