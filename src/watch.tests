@@ -259,6 +259,17 @@ test "a receiver that leaves the circle alone sounds that alarm, and not the one
   expect wakings.outside is some(minute) and 29.0 <= minute <= 30.0
 }
 
+// The anchor fell 8 m north of where the crew said. She lies south of it until minute 10, and then
+// takes twenty minutes to swing round to the north as the tide turns.
+fn swinging(time: Int) -> Position {
+  turned = tau / 2.0 * ((F64(time) / 60.0 - 10.0) / 20.0).clamp(0.0, 1.0)
+  position_at(48.0 * turned.sin(), 8.0 - 48.0 * turned.cos())
+}
+
+test "a swing wakes nobody, though the anchor isn't quite where the crew said" {
+  expect play(time => swinging(time), time => swinging(time)) == Wakings {}
+}
+
 // How many metres a receiver's reading moves north in each five minutes.
 type Stride = Int where -4 <= it <= 12
 type Course = [Stride; 8]
