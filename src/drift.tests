@@ -65,6 +65,43 @@ test "going out on the tide, against the wind or without any, is no drag" {
     is none
 }
 
+type Degrees = Int where 0 <= it < 360
+type Turn = Int where -360 <= it <= 360
+type Miss = Int where 0 <= it <= 15
+type Scope = Int where 30 <= it <= 100
+type Minutes = Int where 2 <= it <= 40
+
+// The anchor fell `miss` metres from where the crew said, which the default margin allows for. She
+// swings `scope` metres from it, and either lies to the wind or is turned by the tide.
+data Swing {
+  miss: Miss,
+  miss_bearing: Degrees,
+  scope: Scope,
+  start: Degrees,
+  turn: Turn,
+  minutes: Minutes,
+  steady_wind_from: Degrees?,
+}
+
+test "no swing is a drag, wherever within the margin the anchor fell" (swing: Swing) {
+  var drift = Drift.new()
+  missed = F64(swing.miss_bearing).to_radians()
+  for step in 0..3 * 70 {
+    degrees =
+      F64(swing.start) + F64(swing.turn) * ramp(F64(step) / 3.0, 20.0, 20.0 + F64(swing.minutes))
+    position = position_at(
+      F64(swing.miss) * missed.sin() + F64(swing.scope) * degrees.to_radians().sin(),
+      F64(swing.miss) * missed.cos() + F64(swing.scope) * degrees.to_radians().cos(),
+    )
+
+    from = swing.steady_wind_from.map(steady => F64(steady)) else (degrees + 180.0).floor_mod(360.0)
+    drift.add(position, position.seen_from(anchor), Wind { from, knots: 20 }, 20s * step)
+    if step % 3 == 0 {
+      expect not drift.is_dragging(Drift.new(), Metres.units(swing.scope * 10), 10, 20s * step)
+    }
+  }
+}
+
 // A quick drag gets further, since even the shortest legs take five minutes in all.
 test "a drag is found early, in any direction" {
   (metres_per_minute, within_metres) = each((0.5, 20.0), (1.0, 20.0), (2.0, 20.0), (3.0, 25.0))
