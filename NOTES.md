@@ -11,6 +11,10 @@
   runs out in that gap, with nothing from the other receiver, the alarm sounds. Forgiving it would
   put off the alarm for a receiver that only jumps about, so the alarm stands, as the safer of the
   two. There has then been no position to trust for the whole of the set time.
+- **Should a drag count while she's swinging through a wide angle?** If `--anchor` is a few metres
+  out, her distance from it grows in a swing just as in a drag, so the two halves of rule 6 pull apart.
+  A swing doesn't count, and such a drag is found once she has settled, or by the circle. In made-up
+  nights with a veer of 90°, that's 2 to 9 m later on average than if a swing could count.
 
 ## Rules that always hold
 1. If we lose both position feeds, the alarm goes within the time that we set.
@@ -45,9 +49,10 @@
   bottom, it's just the antenna and the margin.
 - A drag is `--creep` metres of ground lost, within 45° of downwind, over the last 5, 10, 20 or 40
   minutes, with a tenth of that lost from each fifth of the time to the next. The wind has to be 8
-  knots or more, and the boat has to start at least three quarters of the way out. If the wind rose
-  by over a quarter, she also has to end beyond the chain's reach. So a drag that's slower than about
-  0.3 m a minute, or comes when the wind isn't known, is left to the circle.
+  knots or more. The boat has to start at least three quarters of the way out, and go at least half
+  of `--creep` further along the bearing that she started on. If the wind rose by over a quarter, she
+  also has to end beyond the chain's reach. So a drag that's slower than about 0.3 m a minute, or
+  comes when the wind isn't known, is left to the circle.
 - The other receiver agrees to a drag if its own median distance from the anchor grew by `--creep`
   or more, from the first fifth of that same time to the last. It needn't meet the other conditions,
   and its fixes count even when the wind isn't known.

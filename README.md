@@ -90,7 +90,8 @@ for 40 minutes, at most one in 2 s.
   - She starts three quarters of the way out, and goes on out at a pace that covers `--creep` in 70%
     of the time.
   - From anywhere in the box around her first fifth's fixes, to anywhere in her last's, is within
-    45° of downwind, in each of the last fifth's winds.
+    45° of downwind, in each of the last fifth's winds. It's also half of `--creep` further along
+    the line from the anchor, and not just round it.
   - The wind doesn't rise by over a quarter, or else she ends beyond the chain's reach.
 - Any other drag that the watch finds in one receiver's fixes also raises the alarm, if the other
   was dead or frozen for the last fifth.

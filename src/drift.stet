@@ -242,4 +242,15 @@ fn is_drag(legs: [Leg; leg_count], reach: Metres, creep: Creep) -> Bool {
     and not is_lifting_chain
     and legs.all(leg => leg.knots >= min_knots)
     and is_downwind(first.point, last.point, last.downwind)
+    and is_going_away(first.point, last.point, creep)
+}
+
+// The anchor is never quite where the crew said, so her distance from that spot can grow as she
+// swings. But a swing takes her round the anchor, and hardly any further along her first bearing.
+fn is_going_away(from: Point, to: Point, creep: Creep) -> Bool {
+  claim result == goes_away(from, to, creep)
+
+  along =
+    (to.east - from.east).units * from.east.units + (to.north - from.north).units * from.north.units
+  along * 2 >= creep.units * from.range().units
 }

@@ -115,6 +115,16 @@ test "a drag is found early, in any direction" {
   expect found is some(minute) and 0.0 < (minute - 45.0) * metres_per_minute <= within_metres
 }
 
+// While she's swinging, the ground that she loses could be put down to an error in --anchor.
+test "a drag that begins as the wind veers is found once she has swung" {
+  found = minute_of_drag(120, minute => {
+    turned = 90.0 * ramp(minute, 45.0, 55.0)
+    Lie { range: 45.0 + max(minute - 45.0, 0.0), bearing: turned, wind_from: 180.0 + turned }
+  })
+
+  expect found is some(minute) and 45.0 < minute <= 55.0 + 20.0
+}
+
 test "a rising wind doesn't excuse going beyond the chain's reach" {
   expect minute_of_drag(40, minute => Lie { range: 45.0 + minute / 2.0, knots: 15.0 + minute })
     is not none

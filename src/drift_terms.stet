@@ -178,7 +178,7 @@ spec fn Drift.drags_plainly(
   is_windy
     and first.all(sample => sample.range.units * 4 >= reach.units * 3)
     and @goes_out_steadily(length, creep, now)
-    and goes_downwind(first, last)
+    and goes_downwind(first, last, creep)
     and (is_wind_steady or last.all(sample => sample.range > reach))
 }
 
@@ -224,12 +224,21 @@ spec fn Sample.is_after(self, quarters: Int, length: Duration, now: Duration) ->
   (now.micros() - @at.micros()) * 4 < length.micros() * (20 - quarters)
 }
 
-// Every move from the box around `first` to the box around `last` is downwind, in each of the winds
-// at the end.
-spec fn goes_downwind(first: [Sample], last: [Sample]) -> Bool {
+// Every move from the box around `first` to the box around `last` is away from the anchor, and is
+// downwind in each of the winds at the end.
+spec fn goes_downwind(first: [Sample], last: [Sample], creep: Creep) -> Bool {
   every from in grid(first) {
-    every to in grid(last) { is_always_downwind(from, to, last) }
+    every to in grid(last) {
+      goes_away(from, to, creep) and is_always_downwind(from, to, last)
+    }
   }
+}
+
+// Along the line from the anchor through `from`, `to` is at least half of `creep` further out.
+spec fn goes_away(from: Point, to: Point, creep: Creep) -> Bool {
+  east = to.east.units - from.east.units
+  north = to.north.units - from.north.units
+  (east * from.east.units + north * from.north.units) * 2 >= creep.units * from.range().units
 }
 
 // The points that are as far east as one of the samples, and as far north as one.
@@ -267,6 +276,7 @@ spec fn meets_the_rule(legs: [Leg; 5], reach: Metres, creep: Creep) -> Bool {
   is_steady
     and last.range.units - first.range.units >= creep.units
     and goes_along(first.point, last.point, last.downwind)
+    and goes_away(first.point, last.point, creep)
     and legs.all(leg => leg.knots >= 8)
     and first.range.units * 4 >= reach.units * 3
     and (last.knots.units * 4 <= first.knots.units * 5 or last.range > reach)

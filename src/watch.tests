@@ -270,6 +270,13 @@ test "a swing wakes nobody, though the anchor isn't quite where the crew said" {
   expect play(time => swinging(time), time => swinging(time)) == Wakings {}
 }
 
+test "a drag is found as soon, though the anchor fell 15 m to one side of where the crew said" {
+  east = each(-15.0, 15.0)
+  wakings = play(time => position_at(east, 42.0 + max(F64(time) / 60.0 - 10.0, 0.0)), _ => none)
+
+  expect is_drag_found_by(wakings, 26.0)
+}
+
 // How many metres a receiver's reading moves north in each five minutes.
 type Stride = Int where -4 <= it <= 12
 type Course = [Stride; 8]
