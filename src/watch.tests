@@ -183,6 +183,21 @@ test "receivers that never start, only jump about or repeat one fix are lost" {
   expect watch.alarm.dangers() == [:lost]
 }
 
+// The receiver has died, and its gateway goes on sending the last sentence of each kind that it
+// got.
+test "a feed that repeats three stale sentences is lost" {
+  var watch = Watch.new(plan)
+  for time in 0..=29 {
+    for second in [120000, 120003, 120004] {
+      _ = watch.take_fix(:gps1, Fix { second, position: position_at(0.0, 45.0) }, 1s * time)
+    }
+
+    watch.tick(1s * time)
+  }
+
+  expect watch.alarm.dangers() == [:lost]
+}
+
 test "a second outage sounds the alarm, though the first was silenced" {
   var boat = settled()
   boat.lie(none, seconds: 40)
