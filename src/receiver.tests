@@ -39,3 +39,15 @@ test "a second is only judged once, even if its sentences lag" {
   for second in [1, 2] { _ = receiver.judge(sighting(second, 0)) }
   expect receiver.judge(Sighting { ..sighting(each(1, 2), 0), at: 3s }) is :repeated
 }
+
+type SecondOfMinute = Int where 0 <= it < 60
+
+test "each second of a receiver's clock is judged once, in whatever order it's repeated" (
+  seconds: List<SecondOfMinute>,
+) {
+  var receiver = Receiver.new(), heard = Set<Int>()
+  for time, second in seconds + seconds {
+    verdict = receiver.judge(Sighting { ..sighting(second, 0), at: 1s * time })
+    expect (verdict is not :repeated) == heard.add(second)
+  }
+}
