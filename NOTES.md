@@ -35,9 +35,9 @@
 - A fix is credible if it's within 15 m, plus 5 m for each second between them, of either of that
   receiver's last two fixes. So a first fix is doubted, and a jump is believed once it's confirmed.
   A doubted fix neither adds to a count of fixes outside nor resets it.
-- A receiver gives at most one fix for each second of its own clock. Sentences with a bad checksum,
-  and estimated or simulated positions, are ignored.
-- A receiver that's connected counts as lost if it has no fix, repeats one time or only jumps about.
+- A fix is ignored if it's for the same second, by its receiver's clock, as one of that receiver's
+  last 60. So are sentences with a bad checksum, and estimated or simulated positions.
+- A receiver that's connected counts as lost if it has no fix, repeats old times or only jumps about.
   The time runs from the start if there has never been a fix.
 - Losing one receiver, the wind or the depth is reported, but wakes nobody.
 - The wind is unknown 30 s after its last report. An angle to the bow needs a heading from the last

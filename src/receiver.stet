@@ -7,6 +7,9 @@ const scatter: Metres = 15
 // This is about 10 knots, which is more than a yacht makes even when she's adrift.
 const max_metres_per_second = 5
 
+// Times can't just be required to increase, or one wild time would shut out the good ones after it.
+const remembered_seconds = 60
+
 pub data Sighting { at: Duration, second: Int, point: Point }
 
 pub type Verdict =
@@ -15,8 +18,12 @@ pub type Verdict =
   | repeated  // another sentence about the same second, or a receiver that's stuck
 
 // Doubted fixes are remembered too. Otherwise a receiver that had once been wrong, or a boat that
-// really had moved, might never be believed again.
-pub type Receiver { pub readonly last: Sighting? = none, pub readonly earlier: Sighting? = none }
+// really had moved, might never be believed again. `seconds` has its latest fixes' own times.
+pub type Receiver {
+  pub readonly last: Sighting? = none,
+  pub readonly earlier: Sighting? = none,
+  pub readonly seconds: List<Int> = [],
+}
 
 pub fn Receiver.new() -> Receiver { Receiver {} }
 
@@ -34,16 +41,16 @@ pub spec fn could_follow(from: Sighting?, to: Sighting) -> Bool {
   too_far > 0 and squared_distance(start.point, to.point) < too_far * too_far
 }
 
-pub spec fn Receiver.has_heard(self, fix: Sighting) -> Bool {
-  @last?.second == fix.second or @earlier?.second == fix.second
-}
+pub spec fn Receiver.has_heard(self, fix: Sighting) -> Bool { @seconds.has(fix.second) }
 
 pub fn Receiver.judge(edit self, fix: Sighting) -> Verdict {
   claim (result is :credible) == (old self).believes(fix)
   claim (result is :repeated) == (old self).has_heard(fix)
   claim if result is :repeated { self == old self } else { @last == fix and @earlier == old @last }
+  claim result is :repeated or @seconds == (old @seconds).last_items(59) + [fix.second]
 
-  if @last?.second == fix.second or @earlier?.second == fix.second { return :repeated }
+  if @seconds.has(fix.second) { return :repeated }
+  @seconds = @seconds.last_items(remembered_seconds - 1) + [fix.second]
   is_credible = is_reachable(@last, fix) or is_reachable(@earlier, fix)
   @earlier = @last
   @last = fix

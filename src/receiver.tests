@@ -51,3 +51,11 @@ test "each second of a receiver's clock is judged once, in whatever order it's r
     expect (verdict is not :repeated) == heard.add(second)
   }
 }
+
+test "a receiver is still heard after midnight, and after a wild time" {
+  var receiver = Receiver.new()
+  seconds = each([235958, 235959, 0, 1], [120000, 120001, 190000, 120002])
+  for time, second in seconds {
+    expect receiver.judge(Sighting { ..sighting(second, 0), at: 1s * time }) is not :repeated
+  }
+}

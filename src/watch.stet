@@ -41,7 +41,7 @@ pub type Watch {
   pub readonly heard_at: Duration = 0s,
   tide: Tide = Tide.new(),
   vane: Vane = Vane.new(),
-  receivers: [Receiver; 2] = [Receiver.new(); 2],
+  receivers: [Receiver; 2] = [Receiver.new(), Receiver.new()],
   was_credible: [Bool; 2] = [false; 2],
   streaks: [Streak; 2] = [Streak.new(), Streak.new()],
   joint: Streak = Streak.new(),
@@ -118,7 +118,9 @@ pub fn Watch.take_fix(edit self, gps: Gps, fix: Fix, now: Duration) -> Standing 
   claim if result is :repeated {
     @receiver(gps) == before
   } else {
-    @receiver(gps).last == seen and @receiver(gps).earlier == before.last
+    @receiver(gps).last == seen
+      and @receiver(gps).earlier == before.last
+      and @receiver(gps).seconds == before.seconds.last_items(59) + [fix.second]
   }
 
   claim every other: Gps {
@@ -328,7 +330,8 @@ pub fn a_wild_fix_loses_no_receiver(
   spec in_time = (old watch).plan.lost_after - 1s
   claim if (old watch).receiver(gps).believes(good.seen_from(anchor))
       and could_follow(good.seen_from(anchor), next.seen_from(anchor))
-      and wild.fix.second != (old watch).receiver(gps).last?.second
+      and not (old watch).receiver(gps).has_heard(wild.seen_from(anchor))
+      and not (old watch).receiver(gps).has_heard(next.seen_from(anchor))
       and good.fix.second != wild.fix.second
       and wild.fix.second != next.fix.second
       and next.fix.second != good.fix.second
