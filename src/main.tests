@@ -461,6 +461,14 @@ test "settings that would make the watch unsafe are refused" {
   })
 }
 
+test "one receiver can't be given twice, however its address is spelled" {
+  with_boat(() => {
+    again = each("localhost", "LocalHost", "[::ffff:127.0.0.1]")
+    app = start_command(arguments().replace("127.0.0.1:10111", "{again}:10110"))
+    expect app.wait_for_exit(1s) == 2 and app.stderr().contains("different receivers")
+  })
+}
+
 fn options_from(line: Str) -> Options {
   with Env = FakeEnv { arguments: line.words().map(word => copy word) } { cli.read<Options>(name) }
 }
