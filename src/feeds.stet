@@ -1,4 +1,5 @@
 // Follows an instrument's feed, and reconnects whenever it drops.
+import addr { Addr }
 import net
 import settings
 import streams
@@ -13,10 +14,25 @@ const max_line_bytes = 4096
 const max_silence = 5s
 const retry_delay = 1s
 
+// This is short, since the watch doesn't start until names have been looked up.
+const max_lookup = 2s
+
 pub type Source = gps1 | gps2 | depth | wind
 pub data Feed { source: Source, peer: settings.Peer }
 
 type Link = untried | up | down
+
+// Names that can't be looked up are taken to differ, so that a dead network can't stop the watch.
+pub fn is_same_peer(one: settings.Peer, other: settings.Peer) -> Bool {
+  if one.port != other.port { return false }
+  if "{one.host}".equals_no_case_ascii("{other.host}") { return true }
+  (ours, theirs) = tasks.all(() => addresses_of(one.host), () => addresses_of(other.host))
+  ours.any(address => theirs.has(address))
+}
+
+fn addresses_of(host: net.Host) -> List<Addr> {
+  if tasks.limit_waits(max_lookup, () => net.Dns.lookup(host)) is :ok(found) { found } else { [] }
+}
 
 // Returns only when the task is canceled.
 pub fn follow(feed: Feed, deliver: fn(take Reading)) {

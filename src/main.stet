@@ -70,7 +70,7 @@ fn main() -> u8 {
   options = cli.read<Options>(name) catch e { return cli.report(e) }
 
   // One receiver that's read twice would have each of its wild fixes counted twice.
-  if "{options.gps1.host}" == "{options.gps2.host}" and options.gps1.port == options.gps2.port {
+  if feeds.is_same_peer(options.gps1, options.gps2) {
     return cli.report(cli.invalid(name, "--gps1 and --gps2 must be different receivers"))
   }
 

@@ -469,6 +469,15 @@ test "one receiver can't be given twice, however its address is spelled" {
   })
 }
 
+test "two receivers may share a port, even if one's name can't be looked up" {
+  with_boat(() => {
+    partition([host("mast")])
+    other = each("mast", "nowhere.invalid", "127.0.0.2")
+    app = start_command(arguments().replace("127.0.0.1:10111", "{other}:10110"))
+    expect becomes_true(4s, () => has_said(app, "gps1 is up"))
+  })
+}
+
 fn options_from(line: Str) -> Options {
   with Env = FakeEnv { arguments: line.words().map(word => copy word) } { cli.read<Options>(name) }
 }
