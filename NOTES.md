@@ -1,6 +1,10 @@
 # Notes
 
 ## Open questions
+REVIEWS.md lists more cases for the owner to decide.
+- **Is a frozen receiver a lost one?** One that gives the same position with its clock running counts
+  as working, since some receivers do that whenever the boat is slow. So if it's the only one left,
+  no alarm of any kind can sound.
 - **How long must a receiver be frozen to lose its say on a drag?** "The same position throughout"
   could mean the whole time that's judged. But then one that froze five minutes into a drag would
   hide it until the boat left the circle, against rule 9. So the last fifth of that time is enough.
@@ -39,6 +43,8 @@
   last 60. So are sentences with a bad checksum, and estimated or simulated positions.
 - A receiver that's connected counts as lost if it has no fix, repeats old times or only jumps about.
   The time runs from the start if there has never been a fix.
+- The two receivers are refused if they have the same port and address, under any name that can be
+  looked up within 2 s of the start.
 - Losing one receiver, the wind or the depth is reported, but wakes nobody.
 - The wind is unknown 30 s after its last report. An angle to the bow needs a heading from the last
   5 s.

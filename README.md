@@ -65,8 +65,9 @@ have been read and put on the chart, and end at the command that's asked for.
 **The circle**
 - The credible fix that makes the set number in a row outside the circle raises the alarm, even
   during a silence. That alarm never comes from fewer, so it takes at least two.
-- A fix in a new second is credible exactly if it's within 15 m, plus 5 m a second, of one of that
-  receiver's last two. So a boat that's adrift is believed, and a jump of 100 m in 15 s isn't.
+- A fix is ignored if its time is that of one of its receiver's last 60. Any other is credible exactly
+  if it's within 15 m, plus 5 m a second, of one of that receiver's last two. So a boat that's adrift
+  is believed, and a jump of 100 m in 15 s isn't.
 - The depth is the median of the last 15 soundings in the last minute, or unknown with fewer than
   three. One wild sounding never takes it outside the range of the others.
 - The anchor and the chain stay as the watch was given them, and the radius depends only on the
@@ -75,10 +76,9 @@ have been read and put on the chart, and end at the command that's asked for.
 **Lost receivers**
 - Whenever the watch checks the time, it raises the alarm if neither receiver has been heard from
   for a second less than the set time, unless you've just silenced that same outage. It never does
-  sooner.
-- A wild fix between two good ones counts as hearing from the receiver, and the next is believed.
-  That needs the first to have been credible, so it leaves out a receiver's first two fixes, where a
-  wild one can let the time run out (see NOTES.md).
+  sooner. Any credible fix counts as hearing from a receiver, even one that's frozen on a position.
+- A wild fix between two good ones counts too, and the next is believed, if each has a new time. That
+  leaves out a receiver's first two fixes, where a wild one can let the time run out (see NOTES.md).
 
 **A drag** is looked for whenever the watch checks the time and ten seconds have passed, over the
 last 5, 10, 20 and 40 minutes, each cut into fifths. It goes by the credible fixes, which are kept
@@ -99,7 +99,8 @@ for 40 minutes, at most one in 2 s.
   holds: it moved in the last fifth, has three fixes in every fifth, and its median distance grew by
   less than `--creep`, both with and without the fixes that have no known wind.
 - One wild fix from each receiver isn't a drag, if none of its other kept fixes is `--creep` further
-  out than an earlier one. That covers a swing at a steady distance too.
+  out than an earlier one. That covers a swing at a steady distance from `--anchor` too. A swing
+  round an anchor that fell somewhere else is only tested.
 - Nor is moving about when each of those times began less than three quarters of the way out, or
   ended in under 8 knots.
 
@@ -130,7 +131,9 @@ Five assumptions, such as that the clock never goes back. The watch would end if
 - Reading sentences, turning degrees into metres, and working out which way the wind blows and
   whether it's still known.
 - That a drag is found amid gusts and noise, where it isn't plain, and that other swings aren't
-  taken for one. That includes two eight-hour nights with receivers that each wander by 2.5 m. The
-  nights are made up, and the watch hasn't met a real boat's data.
+  taken for one. That includes swings 30 m or more from an anchor that's up to 15 m from `--anchor`,
+  and two eight-hour nights with receivers that each wander by 2.5 m. The nights are made up, and
+  the watch hasn't met a real boat's data.
 - Reconnecting, saving the track, and carrying on through a flooding feed, a full or hung disk and a
   stuck terminal.
+- That Ctrl-Z, or running in the background, doesn't suspend the watch, and that Enter goes on working.
