@@ -83,6 +83,10 @@ pub proof fn a_boat_adrift_is_believed(
   require squared_distance(last.point, fix.point) <= tenths * tenths
 
   claim receiver.believes(fix)
+
+  spec too_far = 150 + (fix.at - last.at).ms().floor_div(20) + 1
+  prove tenths < too_far
+  prove tenths * tenths < too_far * too_far
 }
 
 // No yacht at anchor goes 100 m in 15 seconds.
