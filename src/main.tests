@@ -1,6 +1,7 @@
 // These tests run the real main on a simulated boat, whose instruments each report once a second.
 import cli
 import exec { Script }
+import math { tau }
 import net
 import system { FakeEnv }
 import tasks
@@ -16,12 +17,14 @@ import ./instruments { fix_sentences, position_at, sentence }
 // that's `crossed` also carries every other kind of sentence, from instruments that are wrong.
 type Health = working | slow | closing | hung | babbling | crossed
 
-// The boat lies due north of her anchor, in a southerly wind.
+// The boat lies due north of her anchor, in a southerly wind. A receiver that's `yawing` goes from
+// 2 m east to 2 m west and back once a minute.
 type FakeBoat {
   north: F64 = 45.0,
   water: F64 = 6.0,
   wild_fix: F64? = none,
   gps2_error: F64 = 0.0,
+  yawing: List<Source> = [],
   faults: Map<Source, Health> = Map(),
   last_fix_at: Moment = Moment.epoch(),
 }
@@ -31,6 +34,7 @@ shared port Boat = FakeBoat {
   set_water,
   glitch,
   set_gps2_error,
+  set_yawing,
   set_health,
   health,
   last_fix_at,
@@ -47,6 +51,8 @@ fn FakeBoat.glitch(edit self, north: F64) { @wild_fix = north }
 
 fn FakeBoat.set_gps2_error(edit self, north: F64) { @gps2_error = north }
 
+fn FakeBoat.set_yawing(edit self, receivers: List<Source>) { @yawing = receivers }
+
 fn FakeBoat.set_health(edit self, source: Source, health: Health) { @faults[source] = health }
 
 fn FakeBoat.health(self, source: Source) -> Health { @faults.get(source) else :working }
@@ -56,9 +62,10 @@ fn FakeBoat.last_fix_at(self) -> Moment { @last_fix_at }
 fn FakeBoat.output(edit self, source: Source, now: Moment) -> Text {
   second = now.seconds()
   if source is :gps1 | :gps2 { @last_fix_at = now }
+  east = if @yawing.has(source) { 2.0 * (tau * F64(second % 60) / 60.0).cos() } else { 0.0 }
   match source {
-    :gps1 => fix_sentences(second, position_at(0.0, @wild_fix.take() else @north))
-    :gps2 => fix_sentences(second, position_at(0.0, (@wild_fix.take() else @north) + @gps2_error))
+    :gps1 => fix_sentences(second, position_at(east, @wild_fix.take() else @north))
+    :gps2 => fix_sentences(second, position_at(east, (@wild_fix.take() else @north) + @gps2_error))
     :depth => sentence("SDDPT,{@water},0.0")
     :wind => sentence("HEHDT,170.0,T") + sentence("WIMWV,10.0,R,20.0,N,A")
   }
@@ -119,6 +126,15 @@ fn with_watch(options: Str = "", scene: fn(HostProcess)) {
     app = start_command("{arguments()} {options}")
     wait(12s)
     scene(app)
+  })
+}
+
+// Starts the watch on 40 m of chain, which makes a circle of 64.4 m, with both receivers yawing.
+fn with_yawing_boat(scene: fn(HostProcess)) {
+  Boat.set_yawing([:gps1, :gps2])
+  with_boat(() => {
+    Exec.register("/bin/sh", Script { steps: [:sleep(2s)] })
+    scene(start_command(arguments().replace("--chain 25", "--chain 40")))
   })
 }
 
@@ -260,6 +276,36 @@ test "losing every feed at once raises the alarm within the set time" {
     for source in Source.all { Boat.set_health(source, :hung) }
     deadline = Boat.last_fix_at() + 1ms * limit
     expect becomes_true(deadline - Clock.now(), () => sounds() == "chime")
+  })
+}
+
+test "a frozen receiver is lost, if the other is dead or frozen too" {
+  set_time_limit(120s)
+  Boat.set_health(:gps2, each(:closing, :working))
+  with_yawing_boat(app => {
+    wait(315s)
+    Boat.set_yawing([])
+    wait(600s)
+    expect sounds() == "" and not has_said(app, "frozen")
+    wait(30s)
+    expect sounds() == "chime" and has_said(app, "ALARM: no position from either receiver")
+    wait(15s)
+    app.type_text("\n")
+    wait(299s)
+    expect app.stdout().count("ALARM") == 1 and has_said(app, "circle 64.4 m, gps1 frozen, gps2")
+    expect becomes_true(2s, () => app.stdout().count("ALARM: no position") == 2)
+  })
+}
+
+test "a frozen receiver is reported, and wakes nobody while the other works" {
+  set_time_limit(120s)
+  with_yawing_boat(app => {
+    wait(315s)
+    Boat.set_yawing([:gps2])
+    wait(16m - 315s)
+    expect not has_said(app, "frozen")
+    wait(24m)
+    expect app.stdout().count("gps1 frozen, gps2 45.0 m") == 24 and sounds() == ""
   })
 }
 
