@@ -407,6 +407,44 @@ test "a receiver that fails at any time doesn't hide a drag" (
   expect is_drag_found_by(wakings, 26.0)
 }
 
+// What a broken receiver may send in one second. None of it is a live position.
+type Junk = nothing | stale | same_position | jump
+
+// It yaws with the boat up to `last_live`, and then sends its junk over and over.
+data Breakdown { last_live: TimeOfFailure, junk: [Junk; 4] }
+
+fn Breakdown.fix(self, time: Int) -> Fix? {
+  if time <= @last_live { return Fix { second: time, position: yawing(time) } }
+  old_time = max(@last_live - time % 3, 0)
+  match @junk[time % 4] {
+    :nothing => none
+    :stale => Fix { second: old_time, position: yawing(old_time) }
+    :same_position => Fix { second: time, position: yawing(@last_live) }
+    :jump => Fix { second: time, position: position_at(0.0, 99.0 * F64(time)) }
+  }
+}
+
+test "the alarm goes if neither receiver gives a live position, whatever else they send" (
+  breakdowns: [Breakdown; 2],
+) {
+  last_live = max(breakdowns[0].last_live, breakdowns[1].last_live)
+  var watch = Watch.new(defaults)
+
+  // That's the time to freeze, a round of junk in which a wild fix is forgiven, and the set time.
+  may_freeze = breakdowns.any(breakdown => breakdown.junk.has(:same_position))
+  deadline = last_live + (if may_freeze { 600 } else { 0 }) + 4 + 30
+  for time in 0..=deadline {
+    for gps in Gps.all {
+      if breakdowns[Int(gps)].fix(time) is some(fix) { _ = watch.take_fix(gps, fix, 1s * time) }
+    }
+
+    watch.tick(1s * time)
+    if time < last_live + 29 { expect watch.alarm.dangers() == [] }
+  }
+
+  expect watch.alarm.dangers() == [:lost]
+}
+
 // A receiver's error along one axis at each second. It has a standard deviation of 2.5 m, and
 // changes over about 200 seconds.
 fn errors(minutes: Int, edit rng: random.Rng) -> List<F64> {
