@@ -2,9 +2,6 @@
 
 ## Open questions
 REVIEWS.md lists more cases for the owner to decide.
-- **Is a frozen receiver a lost one?** One that gives the same position with its clock running counts
-  as working, since some receivers do that whenever the boat is slow. So if it's the only one left,
-  no alarm of any kind can sound.
 - **How long must a receiver be frozen to lose its say on a drag?** "The same position throughout"
   could mean the whole time that's judged. But then one that froze five minutes into a drag would
   hide it until the boat left the circle, against rule 9. So the last fifth of that time is enough.
@@ -21,7 +18,8 @@ REVIEWS.md lists more cases for the owner to decide.
   nights with a veer of 90°, that's 2 to 9 m later on average than if a swing could count.
 
 ## Rules that always hold
-1. If we lose both position feeds, the alarm goes within the time that we set.
+1. If neither receiver gives a live position, whether dead, stale or frozen, the alarm goes within
+   the time that we set.
 2. One wild fix never wakes us.
 3. The set number of credible fixes in a row outside the circle always wakes us, whatever the other
    receiver says.
@@ -43,6 +41,8 @@ REVIEWS.md lists more cases for the owner to decide.
   last 60. So are sentences with a bad checksum, and estimated or simulated positions.
 - A receiver that's connected counts as lost if it has no fix, repeats old times or only jumps about.
   The time runs from the start if there has never been a fix.
+- `--frozen-after` runs from the first credible fix at a position to the latest, through any doubted
+  fixes and gaps. A frozen receiver with no credible fix since the last report is reported as "no fix".
 - The two receivers are refused if they have the same port and address, under any name that can be
   looked up within 2 s of the start.
 - Losing one receiver, the wind or the depth is reported, but wakes nobody.

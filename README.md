@@ -5,7 +5,7 @@ night's track, and runs louder and louder commands of yours if
 
 - the boat is **outside** the circle that her chain allows at this state of the tide,
 - she's **dragging** steadily downwind, even inside the circle, or
-- both receivers are **lost**.
+- both receivers are **lost**, whether dead, stale or frozen.
 
 ## Running it
 
@@ -34,16 +34,23 @@ can sound while it does.
 | `--creep` | 10 | How much steady movement downwind is a drag |
 | `--fixes` | 5 | How many credible fixes in a row outside the circle raise the alarm (2 or more) |
 | `--lost-after` | 30s | How soon losing both receivers raises the alarm (5s or more) |
+| `--frozen-after` | 10m | How long a receiver gives exactly one position before it's frozen (1m or more) |
 | `--louder-after` | 30s | How long before the next alarm command takes over |
 | `--snooze` | 5m | How long a silence lasts |
 
 Lengths are in metres, to one decimal place. The circle's radius is
 √(chain² − (depth + bow height)²) + antenna + margin.
 
+**A frozen receiver** is one whose credible fixes have all given exactly the same position for
+`--frozen-after`. It counts as lost until a credible fix gives another, and the report says
+`gps1 frozen`. Its fixes still count for the circle and go on the track. A receiver that holds its
+position whenever the boat is slow looks frozen, and needs a longer `--frozen-after`.
+
 **A drag** that one receiver shows sounds the alarm only if the other agrees, by having moved at
-least `--creep` further from the anchor over the same time. If the other is dead or frozen, one is
-enough. So a lone receiver that wanders, or two that wander together, can still look like a drag. The
-remedy is a larger `--creep`. One receiver is always enough for the circle.
+least `--creep` further from the anchor over the same time. If the other was dead or gave one position
+for the last fifth of that time, one is enough, whatever `--frozen-after` is. So a lone receiver that
+wanders, or two that wander together, can still look like a drag. The remedy is a larger `--creep`.
+One receiver is always enough for the circle.
 
 **Feeds** are NMEA 0183 over TCP. Positions come from GGA, RMC or GLL, depth from DPT or DBT, and
 wind from MWD, or from MWV if HDT or HDG is on the same feed. Feeds may share an address, as on a
@@ -76,7 +83,9 @@ have been read and put on the chart, and end at the command that's asked for.
 **Lost receivers**
 - Whenever the watch checks the time, it raises the alarm if neither receiver has been heard from
   for a second less than the set time, unless you've just silenced that same outage. It never does
-  sooner. Any credible fix counts as hearing from a receiver, even one that's frozen on a position.
+  sooner. Any credible fix counts as hearing from a receiver, unless it's frozen.
+- A receiver is frozen exactly when its latest credible fixes have all given one position, over
+  `--frozen-after` or more. Nothing that it sends then puts off the alarm, or cuts its silence short.
 - A wild fix between two good ones counts too, and the next is believed, if each has a new time. That
   leaves out a receiver's first two fixes, where a wild one can let the time run out (see NOTES.md).
 

@@ -7,6 +7,7 @@ import ./downwind { Direction, direction_of, goes_along, is_downwind, mean_direc
 import ./geo { Distance, Metres, Point, Position }
 import ./median { median }
 import ./nmea { Knots, Wind }
+import ./stay { Visit }
 
 // The recent past is cut into this many equal legs, and the boat has to lose ground in every one.
 const leg_count = 5
@@ -23,7 +24,6 @@ const min_knots: Knots = 8
 pub type Creep = Metres where 1 <= it <= 11_000, "must be from 1 to 11,000 metres"
 
 type Sample { at: Duration, point: Point, range: Distance, wind: Wind? }
-type Visit { position: Position, at: Duration }
 
 // One receiver's recent credible fixes. They aren't mixed with the other's, whose antenna is
 // somewhere else. `elsewhere_at` is when it last gave a position other than its `latest`. Samples

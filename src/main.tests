@@ -302,10 +302,21 @@ test "a frozen receiver is reported, and wakes nobody while the other works" {
   with_yawing_boat(app => {
     wait(315s)
     Boat.set_yawing([:gps2])
-    wait(16m - 315s)
+    wait(16m - 315s, jumps: 10_000)  // With fewer jumps, the feeds would skip seconds.
     expect not has_said(app, "frozen")
-    wait(24m)
+    wait(24m, jumps: 10_000)
     expect app.stdout().count("gps1 frozen, gps2 45.0 m") == 24 and sounds() == ""
+  })
+}
+
+test "a receiver is no longer reported as frozen once it moves, or dies" {
+  with_watch("--frozen-after 1m", app => {
+    wait(1m)
+    expect has_said(app, "gps1 frozen, gps2 frozen")
+    Boat.set_yawing([:gps1])
+    Boat.set_health(:gps2, :closing)
+    wait(2m)
+    expect has_said(app, "gps1 45.0 m, gps2 no fix") and sounds() == ""
   })
 }
 
@@ -496,6 +507,9 @@ test "settings that would make the watch unsafe are refused" {
       ("--chain 25", "--chain 25 --margin -1", "from 0 to 11,000"),
       ("--chain 25", "--chain 25 --fixes 1", "one wild fix could wake you"),
       ("--chain 25", "--chain 25 --lost-after 1s", "at least 5s"),
+      ("--chain 25", "--chain 25 --frozen-after 59s", "must be at least 1m"),
+      ("--chain 25", "--chain 25 --frozen-after 0s", "must be at least 1m"),
+      ("--chain 25", "--chain 25 --frozen-after 10", "length of time"),
       ("--chain 25", "--chain 25 --creep 0.9", "--creep"),
       ("--chain 25", "--chain 25 --creep 11000.1", "--creep"),
       ("--gps2 127.0.0.1:10111", "", "--gps2"),
@@ -536,6 +550,7 @@ test "the defaults are those in README.md" {
     rig: Rig { chain: 25, bow_height: 1, antenna: 10, margin: 15 },
     fixes: 5,
     lost_after: 30s,
+    frozen_after: 10m,
     creep: 10,
     snooze: 5m,
   }
@@ -543,12 +558,14 @@ test "the defaults are those in README.md" {
 
 test "each option sets its own part of the plan" {
   lengths = "--bow-height 1.5 --antenna 7 --margin 20 --creep 12"
-  options = options_from("{arguments()} {lengths} --fixes 8 --lost-after 45s --snooze 2m")
+  times = "--lost-after 45s --frozen-after 1m --snooze 2m"
+  options = options_from("{arguments()} {lengths} --fixes 8 {times}")
   expect options.plan() == Plan {
     anchor: Position { latitude: 50.0, longitude: -5.0 },
     rig: Rig { chain: 25, bow_height: 1.5, antenna: 7, margin: 20 },
     fixes: 8,
     lost_after: 45s,
+    frozen_after: 1m,
     creep: 12,
     snooze: 2m,
   }

@@ -222,7 +222,9 @@ fn Night.announce_dangers(edit self) {
 fn Night.report(edit self, now: Duration) {
   var parts: List<Text> = ["circle {@watch.radius} m"]
   for gps in Gps.all {
-    parts.push("{gps.name} {metres_or(@ranges[Int(gps)], "no fix")}")
+    range = @ranges[Int(gps)]
+    is_frozen = range is not none and @watch.is_frozen(gps)
+    parts.push("{gps.name} {if is_frozen { "frozen" } else { metres_or(range, "no fix") }}")
   }
 
   parts.push("depth {metres_or(@watch.depth, "unknown")}")

@@ -5,6 +5,7 @@ import ./drift { Creep, Drift, show_holding, show_plain_drag }
 import ./geo { Metres, Position }
 import ./nmea { Depth, Fix, Wind, WindReport }
 import ./receiver { Receiver, Sighting, could_follow }
+import ./stay { Stay, Visit, ends_in_stay }
 import ./streak { Streak, ends_outside }
 import ./tide { Sounding, Tide }
 import ./vane { Vane }
@@ -19,11 +20,14 @@ pub type FixCount = Int where it >= 2, "must be at least 2, or one wild fix coul
 // Receivers send a fix every second or two, so a shorter time would run out between good fixes.
 pub type LostAfter = Duration where it >= 5s, "must be at least 5s"
 
+pub type FrozenAfter = Duration where it >= 1m, "must be at least 1m"
+
 pub data Plan {
   anchor: Position,
   rig: Rig,
   fixes: FixCount,
   lost_after: LostAfter,
+  frozen_after: FrozenAfter,
   creep: Creep,
   snooze: Duration,
 }
@@ -43,6 +47,7 @@ pub type Watch {
   vane: Vane = Vane.new(),
   receivers: [Receiver; 2] = [Receiver.new(), Receiver.new()],
   was_credible: [Bool; 2] = [false; 2],
+  stays: [Stay; 2] = [Stay.new(), Stay.new()],
   streaks: [Streak; 2] = [Streak.new(), Streak.new()],
   joint: Streak = Streak.new(),
   drifts: [Drift; 2] = [Drift.new(), Drift.new()],
@@ -66,6 +71,7 @@ spec fn keeps_fixes(before: Watch, after: Watch) -> Bool {
   after.receivers == before.receivers
     and after.was_credible == before.was_credible
     and after.heard_at == before.heard_at
+    and identical(after.stays, before.stays)
     and identical(after.streaks, before.streaks)
     and identical(after.joint, before.joint)
     and identical(after.drifts, before.drifts)
@@ -104,6 +110,12 @@ pub fn Watch.take_wind(edit self, report: WindReport, now: Duration) {
 }
 
 pub fn Watch.wind(self, now: Duration) -> Wind? { @vane.wind(now) }
+
+pub fn Watch.is_frozen(self, gps: Gps) -> Bool {
+  claim result == ends_in_stay(@stay(gps).history, @plan.frozen_after)
+
+  @stays[Int(gps)].has_lasted(@plan.frozen_after)
+}
 
 pub fn Watch.take_fix(edit self, gps: Gps, fix: Fix, now: Duration) -> Standing {
   spec point = fix.position.seen_from((old @plan).anchor)
@@ -146,6 +158,13 @@ pub fn Watch.take_fix(edit self, gps: Gps, fix: Fix, now: Duration) -> Standing 
     other == gps or identical(@drift(other), (old self).drift(other))
   }
 
+  // Only its own credible fixes freeze a receiver, or thaw it.
+  spec visits = if is_credible { [Visit { position: fix.position, at: now }] } else { [] }
+  claim identical(@stay(gps).history, (old self).stay(gps).history + visits)
+  claim every other: Gps {
+    other == gps or identical(@stay(other), (old self).stay(other))
+  }
+
   // The fix that makes up the set number sounds the alarm, even if it had been silenced. Later ones
   // sound it again once the silence is over.
   claim if is_out and @is_outside_for(gps, @plan.fixes) { @alarm.is_known(:outside, now) }
@@ -165,13 +184,13 @@ pub fn Watch.take_fix(edit self, gps: Gps, fix: Fix, now: Duration) -> Standing 
 
   claim starts_at(old @alarm, @alarm, now)
 
-  // Only a credible fix, or the first doubted one after it, puts off the alarm for lost feeds. That
-  // also ends its silence, which was for the last outage.
+  // Only a credible fix, or the first doubted one after it, puts off the alarm for lost feeds, and
+  // none from a frozen receiver does. That also ends its silence, which was for the last outage.
   spec had_credit = (old @was_credible)[Int(gps)]
-  claim if is_credible or (result is :doubted and had_credit) {
+  claim if (is_credible or (result is :doubted and had_credit)) and not @is_frozen(gps) {
     @heard_at == now and @alarm.state(:lost) is not :silenced(_)
   } else {
-    @heard_at == old @heard_at
+    @heard_at == old @heard_at and @alarm.state(:lost) == (old @alarm).state(:lost)
   }
 
   claim @was_credible[Int(gps)] == (is_credible or (result is :repeated and had_credit))
@@ -179,6 +198,7 @@ pub fn Watch.take_fix(edit self, gps: Gps, fix: Fix, now: Duration) -> Standing 
   sighting = Sighting { at: now, second: fix.second, point: fix.position.seen_from(@plan.anchor) }
   verdict = @receivers[Int(gps)].judge(sighting)
   if verdict is :repeated { return :repeated }
+  if verdict is :credible { @stays[Int(gps)].add(fix.position, now) }
   @note_contact(gps, verdict is :credible, now)
   if verdict is :doubted { return :doubted }
 
@@ -192,6 +212,8 @@ spec fn Watch.receiver(self, gps: Gps) -> Receiver { @receivers[Int(gps)] }
 
 spec fn Watch.drift(self, gps: Gps) -> Drift { @drifts[Int(gps)] }
 
+spec fn Watch.stay(self, gps: Gps) -> Stay { @stays[Int(gps)] }
+
 spec fn Watch.streak(self, gps: Gps) -> Streak { @streaks[Int(gps)] }
 
 // The last `count` credible fixes were all outside, from this receiver or from the two together.
@@ -201,7 +223,7 @@ spec fn Watch.is_outside_for(self, gps: Gps, count: Int) -> Bool {
 
 // One wild fix mustn't make a gap that wakes the crew, but a run of them is a lost receiver.
 fn Watch.note_contact(edit self, gps: Gps, is_credible: Bool, now: Duration) {
-  if is_credible or @was_credible[Int(gps)] {
+  if (is_credible or @was_credible[Int(gps)]) and not @is_frozen(gps) {
     @heard_at = now
     @alarm.rearm(:lost)
   }
@@ -317,7 +339,8 @@ spec fn Arrival.seen_from(self, anchor: Position) -> Sighting {
 
 // This is only here for its claim. From any state, a receiver gives a credible fix, then one that's
 // anywhere on earth, and then one that could follow the first. The watch checks the time in each
-// gap. It's then as it was after the first, so the same goes for any later wild fix.
+// gap. It's then as it was after the first, so the same goes for any later wild fix. A receiver
+// that's frozen is left out, since it's lost with or without a wild fix.
 pub fn a_wild_fix_loses_no_receiver(
   take watch: Watch,
   gps: Gps,
@@ -342,8 +365,10 @@ pub fn a_wild_fix_loses_no_receiver(
   }
 
   _ = watch.take_fix(gps, good.fix, good.at)
+  if watch.is_frozen(gps) { return true }
   watch.tick(checks[0])
   _ = watch.take_fix(gps, wild.fix, wild.at)
+  if watch.is_frozen(gps) and wild.fix.position == good.fix.position { return true }
   watch.tick(checks[1])
   standing = watch.take_fix(gps, next.fix, next.at)
   standing is :inside | :outside and not watch.alarm.is_sounding(:lost)

@@ -8,6 +8,7 @@ const plan = Plan {
   rig: Rig { chain: 40, bow_height: 0, antenna: 0, margin: 10 },
   fixes: 3,
   lost_after: 30s,
+  frozen_after: 10m,
   creep: 10,
   snooze: 5m,
 }
@@ -207,6 +208,27 @@ test "a second outage sounds the alarm, though the first was silenced" {
   boat.lie(45.0, seconds: 1)
   boat.lie(none, seconds: 29)
   expect boat.alarms() == "lost"
+}
+
+test "a frozen receiver is heard again once it moves, by however little" {
+  var boat = settled()
+  boat.lie(45.0, seconds: 630)
+  expect boat.alarms() == "lost"
+  boat.watch.silence(boat.now())
+  boat.report(45.001, 900.0)
+  expect not boat.watch.is_frozen(:gps1) and boat.watch.is_frozen(:gps2)
+  boat.lie(45.001, seconds: 627)
+  expect boat.alarms() == ""
+  boat.lie(45.001, seconds: 2)
+  expect boat.alarms() == "lost"
+}
+
+test "a frozen receiver's fixes still count for the circle" {
+  var boat = settled()
+  boat.lie(45.0, seconds: 600)
+  for _ in 0..3 { boat.watch.take_depth(24.0, boat.now()) }
+  for _ in 0..3 { boat.report(45.0, none) }
+  expect boat.watch.is_frozen(:gps1) and boat.alarms() == "outside"
 }
 
 // In 6 m of water, the default settings make a circle of 64.4 m.
