@@ -199,6 +199,29 @@ test "a feed that repeats three stale sentences is lost" {
   expect watch.alarm.dangers() == [:lost]
 }
 
+test "a feed that plays its last fixes over and over is lost, however many there are" {
+  count = each(60, 61, 3600)
+  var watch = Watch.new(plan)
+  for time in 0..count + 30 {
+    second = time % count
+    _ = watch.take_fix(:gps1, Fix { second, position: yawing(second) }, 1s * time)
+  }
+
+  watch.tick(1s * (count + 29))
+  expect watch.alarm.dangers() == [:lost]
+}
+
+test "a stale sentence from somewhere else doesn't keep a frozen receiver alive" {
+  var watch = Watch.new(plan)
+  for time in 0..=631 {
+    _ = watch.take_fix(:gps1, Fix { second: 0, position: position_at(1.0, 45.0) }, 1s * time)
+    _ = watch.take_fix(:gps1, Fix { second: time, position: position_at(0.0, 45.0) }, 1s * time)
+    watch.tick(1s * time)
+  }
+
+  expect watch.alarm.dangers() == [:lost]
+}
+
 test "a second outage sounds the alarm, though the first was silenced" {
   var boat = settled()
   boat.lie(none, seconds: 40)
