@@ -38,7 +38,8 @@ REVIEWS.md lists more cases for the owner to decide.
   receiver's last two fixes. So a first fix is doubted, and a jump is believed once it's confirmed.
   A doubted fix neither adds to a count of fixes outside nor resets it.
 - A fix is ignored if it's for the same second, by its receiver's clock, as one of that receiver's
-  last 60. So are sentences with a bad checksum, and estimated or simulated positions.
+  last 60, or repeats both the time and the place, to 0.1 m, of one from the last 12 hours. So are
+  sentences with a bad checksum, and estimated or simulated positions.
 - A receiver that's connected counts as lost if it has no fix, repeats old times or only jumps about.
   The time runs from the start if there has never been a fix.
 - `--frozen-after` runs from the first credible fix at a position to the latest, through any doubted

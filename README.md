@@ -72,9 +72,10 @@ have been read and put on the chart, and end at the command that's asked for.
 **The circle**
 - The credible fix that makes the set number in a row outside the circle raises the alarm, even
   during a silence. That alarm never comes from fewer, so it takes at least two.
-- A fix is ignored if its time is that of one of its receiver's last 60. Any other is credible exactly
-  if it's within 15 m, plus 5 m a second, of one of that receiver's last two. So a boat that's adrift
-  is believed, and a jump of 100 m in 15 s isn't.
+- A fix is ignored if its time is that of one of its receiver's last 60, or if the last with that
+  time was from the same place, under 12 hours ago. Any other is credible exactly if it's within
+  15 m, plus 5 m a second, of one of that receiver's last two. So a boat that's adrift is believed,
+  and a jump of 100 m in 15 s isn't.
 - The depth is the median of the last 15 soundings in the last minute, or unknown with fewer than
   three. One wild sounding never takes it outside the range of the others.
 - The anchor and the chain stay as the watch was given them, and the radius depends only on the

@@ -10,6 +10,9 @@ const max_metres_per_second = 5
 // Times can't just be required to increase, or one wild time would shut out the good ones after it.
 const remembered_seconds = 60
 
+// This is well under a day, when the same time comes round and she may be in the same place.
+const replay_memory = 12h
+
 pub data Sighting { at: Duration, second: Int, point: Point }
 
 pub type Verdict =
@@ -18,11 +21,13 @@ pub type Verdict =
   | repeated  // another sentence about the same second, or a receiver that's stuck
 
 // Doubted fixes are remembered too. Otherwise a receiver that had once been wrong, or a boat that
-// really had moved, might never be believed again. `seconds` has its latest fixes' own times.
+// really had moved, might never be believed again. `seconds` has its latest fixes' own times, and
+// `by_second` has the last fix that it gave for each time of day.
 pub type Receiver {
   pub readonly last: Sighting? = none,
   pub readonly earlier: Sighting? = none,
   pub readonly seconds: List<Int> = [],
+  pub readonly by_second: Map<Int, Sighting> = Map(),
 }
 
 pub fn Receiver.new() -> Receiver { Receiver {} }
@@ -41,20 +46,47 @@ pub spec fn could_follow(from: Sighting?, to: Sighting) -> Bool {
   too_far > 0 and squared_distance(start.point, to.point) < too_far * too_far
 }
 
-pub spec fn Receiver.has_heard(self, fix: Sighting) -> Bool { @seconds.has(fix.second) }
+// It has the time of a recent fix, or both the time and the place of an older one.
+pub spec fn Receiver.has_heard(self, fix: Sighting) -> Bool {
+  @seconds.has(fix.second)
+    or (@by_second.get(fix.second) is some(first)
+      and first.point == fix.point
+      and fix.at - first.at < 12h)
+}
+
+// This is `before` with one more fix remembered.
+pub spec fn Receiver.follows(self, before: Receiver, fix: Sighting) -> Bool {
+  // A fix never makes one with another time seem stale.
+  claim every other: Sighting {
+    if result and other.second != fix.second and @has_heard(other) { before.has_heard(other) }
+  }
+
+  @last == fix
+    and @earlier == before.last
+    and @seconds == before.seconds.last_items(59) + [fix.second]
+    and every second: Int {
+      @by_second.get(second)
+        == if second == fix.second { fix } else { before.by_second.get(second) }
+    }
+}
 
 pub fn Receiver.judge(edit self, fix: Sighting) -> Verdict {
   claim (result is :credible) == (old self).believes(fix)
   claim (result is :repeated) == (old self).has_heard(fix)
-  claim if result is :repeated { self == old self } else { @last == fix and @earlier == old @last }
-  claim result is :repeated or @seconds == (old @seconds).last_items(59) + [fix.second]
+  claim if result is :repeated { identical(self, old self) } else { @follows(old self, fix) }
 
-  if @seconds.has(fix.second) { return :repeated }
+  if @seconds.has(fix.second) or @is_replay(fix) { return :repeated }
+  @by_second[fix.second] = fix
   @seconds = @seconds.last_items(remembered_seconds - 1) + [fix.second]
   is_credible = is_reachable(@last, fix) or is_reachable(@earlier, fix)
   @earlier = @last
   @last = fix
   if is_credible { :credible } else { :doubted }
+}
+
+fn Receiver.is_replay(self, fix: Sighting) -> Bool {
+  first = @by_second.get(fix.second) else return false
+  first.point == fix.point and fix.at - first.at < replay_memory
 }
 
 fn is_reachable(from: Sighting?, to: Sighting) -> Bool {

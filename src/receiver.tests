@@ -59,3 +59,11 @@ test "a receiver is still heard after midnight, and after a wild time" {
     expect receiver.judge(Sighting { ..sighting(second, 0), at: 1s * time }) is not :repeated
   }
 }
+
+test "an old time is new again if it's from another place, or another day" {
+  var receiver = Receiver.new()
+  for second in 0..100 { _ = receiver.judge(sighting(second, 0)) }
+  expect receiver.judge(Sighting { ..sighting(1, 0), at: 100s }) is :repeated
+  expect receiver.judge(Sighting { ..sighting(2, 0.1), at: 101s }) is :credible
+  expect receiver.judge(Sighting { ..sighting(3, 0), at: 24h + 3s }) is :credible
+}

@@ -2,7 +2,7 @@
 import ./alarm { Alarm, Danger, State, adds_no_silence, carries_on, starts_at }
 import ./circle { Rig }
 import ./drift { Creep, Drift, show_holding, show_plain_drag }
-import ./geo { Metres, Position }
+import ./geo { Metres, Point, Position }
 import ./nmea { Depth, Fix, Wind, WindReport }
 import ./receiver { Receiver, Sighting, could_follow }
 import ./stay { Stay, Visit, ends_in_stay }
@@ -68,7 +68,7 @@ pub type Watch {
   claim every method except [take_fix, note_contact, count] { keeps_fixes(old self, self) }
 
 spec fn keeps_fixes(before: Watch, after: Watch) -> Bool {
-  after.receivers == before.receivers
+  identical(after.receivers, before.receivers)
     and after.was_credible == before.was_credible
     and after.heard_at == before.heard_at
     and identical(after.stays, before.stays)
@@ -128,15 +128,13 @@ pub fn Watch.take_fix(edit self, gps: Gps, fix: Fix, now: Duration) -> Standing 
   spec before = (old self).receiver(gps)
   claim (result is :repeated) == before.has_heard(seen)
   claim if result is :repeated {
-    @receiver(gps) == before
+    identical(@receiver(gps), before)
   } else {
-    @receiver(gps).last == seen
-      and @receiver(gps).earlier == before.last
-      and @receiver(gps).seconds == before.seconds.last_items(59) + [fix.second]
+    @receiver(gps).follows(before, seen)
   }
 
   claim every other: Gps {
-    other == gps or @receiver(other) == (old self).receiver(other)
+    other == gps or identical(@receiver(other), (old self).receiver(other))
   }
 
   // Each credible fix is counted, by where it is, and no other fix is.
@@ -333,8 +331,8 @@ pub fn Watch.silence(edit self, now: Duration) {
 
 pub data Arrival { fix: Fix, at: Duration }
 
-spec fn Arrival.seen_from(self, anchor: Position) -> Sighting {
-  Sighting { at: @at, second: @fix.second, point: @fix.position.seen_from(anchor) }
+spec fn Arrival.seen_at(self, point: Point) -> Sighting {
+  Sighting { at: @at, second: @fix.second, point }
 }
 
 // This is only here for its claim. From any state, a receiver gives a credible fix, then one that's
@@ -350,11 +348,14 @@ pub fn a_wild_fix_loses_no_receiver(
   checks: [Duration; 2],
 ) -> Bool {
   spec anchor = (old watch).plan.anchor
+  spec good_seen = good.seen_at(good.fix.position.seen_from(anchor))
+  spec wild_seen = wild.seen_at(wild.fix.position.seen_from(anchor))
+  spec next_seen = next.seen_at(next.fix.position.seen_from(anchor))
   spec in_time = (old watch).plan.lost_after - 1s
-  claim if (old watch).receiver(gps).believes(good.seen_from(anchor))
-      and could_follow(good.seen_from(anchor), next.seen_from(anchor))
-      and not (old watch).receiver(gps).has_heard(wild.seen_from(anchor))
-      and not (old watch).receiver(gps).has_heard(next.seen_from(anchor))
+  claim if (old watch).receiver(gps).believes(good_seen)
+      and could_follow(good_seen, next_seen)
+      and not (old watch).receiver(gps).has_heard(wild_seen)
+      and not (old watch).receiver(gps).has_heard(next_seen)
       and good.fix.second != wild.fix.second
       and wild.fix.second != next.fix.second
       and next.fix.second != good.fix.second
@@ -367,9 +368,27 @@ pub fn a_wild_fix_loses_no_receiver(
   _ = watch.take_fix(gps, good.fix, good.at)
   if watch.is_frozen(gps) { return true }
   watch.tick(checks[0])
+  spec after_good = watch.receiver(gps)
   _ = watch.take_fix(gps, wild.fix, wild.at)
   if watch.is_frozen(gps) and wild.fix.position == good.fix.position { return true }
   watch.tick(checks[1])
+  spec after_wild = watch.receiver(gps)
   standing = watch.take_fix(gps, next.fix, next.at)
+  prove if next.fix.second != good.fix.second and after_good.has_heard(next_seen) {
+    (old watch).receiver(gps).has_heard(next_seen)
+  }
+
+  prove if next.fix.second != wild.fix.second and after_wild.has_heard(next_seen) {
+    after_good.has_heard(next_seen)
+  }
+
+  prove if wild.fix.second != good.fix.second and after_good.has_heard(wild_seen) {
+    (old watch).receiver(gps).has_heard(wild_seen)
+  }
+
+  prove if (old watch).receiver(gps).believes(good_seen) {
+    after_wild.last == good_seen or after_wild.earlier == good_seen
+  }
+
   standing is :inside | :outside and not watch.alarm.is_sounding(:lost)
 }
