@@ -413,6 +413,48 @@ test "a command that hangs doesn't hold up the louder ones, and is tried again" 
   })
 }
 
+fn runs_of(command: Str) -> Int { Exec.calls.count(words => words[2] == command) }
+
+const hanging = Script { steps: [:sleep(24h)] }
+
+// No receiver starts, so the alarm sounds at 4 s. The scripts are the chime's, the bell's and the
+// horn's.
+fn with_alarm(scripts: [Script], louder_after: Duration, scene: fn(HostProcess)) {
+  for source in [Source.gps1, :gps2] { Boat.set_health(source, :closing) }
+  with_boat(() => {
+    for level, command in ["chime", "bell", "horn"] {
+      Exec.register("/bin/sh", scripts[level], [command])
+    }
+
+    scene(start_command("{arguments()} --lost-after 5s --louder-after {louder_after}"))
+  })
+}
+
+test "the bell stands in for a horn that has hung for a minute, until it's silenced" {
+  with_alarm([Script {}, Script {}, hanging], 2s, app => {
+    wait(9s)
+    chimes = runs_of("chime")
+    bells = runs_of("bell")
+    expect stays_quiet_for(58s) and not has_said(app, "hasn't ended")
+    wait(7500ms)
+    expect has_said(app, "alarm command 3 hasn't ended") and runs_of("bell") == bells + 7
+    wait(2m)
+    expect runs_of("chime") == chimes and runs_of("bell") == bells + 127 and runs_of("horn") == 4
+    expect app.stdout().count("alarm command") == 1
+    app.type_text("\n")
+    expect stays_quiet_for(2m) and Exec.signals.count(signal => signal is :term) == 4
+  })
+}
+
+test "a command that hangs as it stands in gives way to the next" {
+  with_alarm([Script {}, hanging, Script { code: 1 }], 2s, _ => {
+    wait(67s)
+    chimes = runs_of("chime")
+    wait(11500ms)
+    expect runs_of("chime") == chimes + 11
+  })
+}
+
 test "the watch outlasts its terminal, and only stops when it's told to" {
   with_watch(app => {
     app.type_text("\n")
