@@ -455,6 +455,43 @@ test "a command that hangs as it stands in gives way to the next" {
   })
 }
 
+type Behaviour = works | fails_at_once | hangs
+
+fn Behaviour.script(self) -> Script {
+  match self {
+    :works => Script {}
+    :fails_at_once => Script { code: 1 }
+    :hangs => Script { ..hanging, ignores_signals: true }
+  }
+}
+
+test "whichever commands hang or fail, the first in line that works is heard and keeps on" {
+  set_time_limit(120s)
+  behaviours = [each(Behaviour.all), each(Behaviour.all), each(Behaviour.all)]
+  (louder_after, due_at, line) =
+    each((1h, 4s, [0, 1, 2]), (4m, 244s, [1, 2, 0]), (1s, 6s, [2, 1, 0]))
+  first = line.first_where(level => behaviours[level] is :works) else return
+  command = ["chime", "bell", "horn"][first]
+  with_alarm(behaviours.map(behaviour => behaviour.script()), louder_after, app => {
+    // Each command that hangs has its minute, and half a second more to be killed.
+    ahead = line[..line.find(first) else panic("it's in line")]
+    wait(due_at + 61s * ahead.count(level => behaviours[level] is :hangs) + 1s)
+
+    // A second danger mustn't send the watch back to waiting for them.
+    Boat.move_to(55.0)
+    Boat.set_health(:gps1, :working)
+    for _ in 0..35 {
+      runs = runs_of(command)
+      wait(2s)
+      expect runs_of(command) > runs
+    }
+
+    expect Exec.start_settings.last() is some(start) and start.env[0].value.contains("outside")
+    expect app.stdout().count("alarm command {line[0] + 1} hasn't ended")
+      == if behaviours[line[0]] is :hangs { 1 } else { 0 }
+  })
+}
+
 test "the watch outlasts its terminal, and only stops when it's told to" {
   with_watch(app => {
     app.type_text("\n")
