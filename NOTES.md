@@ -30,6 +30,7 @@ REVIEWS.md lists more cases for the owner to decide.
 7. A dead feed, a full disk or a stuck screen never stops the watch.
 8. One receiver's wandering never sounds the drag alarm while the other shows us holding.
 9. A dead or frozen receiver never hides a drag that the other shows.
+10. A command that hangs never keeps the others from being heard.
 
 ## Other rules
 - Fixes are in a row if they're from one receiver, or from the two together. So a receiver that stays
@@ -68,8 +69,12 @@ REVIEWS.md lists more cases for the owner to decide.
   So one that dies or freezes keeps its say for up to a fifth of the time, or 8 minutes at most.
 - An alarm goes on even if its danger passes. If the danger is still there when a silence ends, it
   starts again from the quietest command. Leaving the circle again, or a new outage, sounds at once.
-- If an alarm command fails, the louder ones are tried, and then the quieter ones. One that runs for
-  a minute is started again. The terminal's bell rings too.
+- If an alarm command fails, the louder ones are tried, and then the quieter ones. The terminal's
+  bell rings too.
+- A command that runs for a minute as it stands in is stopped, and is passed over for as long as one
+  after it works.
+- A second danger starts the running commands again, with the new reason and a new minute. Those
+  that were standing in for one that hung go on.
 - The track is added to, and saved every 5 s. The watch won't start if it can't be written. If it
   fails later, rows wait in memory until the disk is back.
 - Ctrl-Z and a lost terminal don't stop the watch. If a script started it, Ctrl-Z stops the script

@@ -58,7 +58,10 @@ multiplexer, except for the two receivers.
 
 **Alarm commands** are shell lines, from the quietest to the loudest, and find the reason in
 `$ANCHOR_ALARM`. Each is repeated while it's the one that's due. Don't end one with `&`, or
-silencing can't stop it.
+silencing can't stop it. If it fails, the others stand in. If it runs for a minute, that's reported,
+and they stand in alongside it until you silence the alarm or a louder one is due. It's still
+restarted each minute, since it may be a long horn. A stand-in that runs for a minute gives way to
+the next.
 
 **The track** is CSV, with a row for each fix, including those that were doubted.
 

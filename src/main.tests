@@ -3,6 +3,7 @@ import cli
 import exec { Script }
 import math { tau }
 import net
+import sim
 import system { FakeEnv }
 import tasks
 import time
@@ -431,6 +432,7 @@ fn with_alarm(scripts: [Script], louder_after: Duration, scene: fn(HostProcess))
 }
 
 test "the bell stands in for a horn that has hung for a minute, until it's silenced" {
+  sim.set_max_delay(0ms)  // The bells are counted exactly.
   with_alarm([Script {}, Script {}, hanging], 2s, app => {
     wait(9s)
     chimes = runs_of("chime")

@@ -5,7 +5,7 @@ import ./screen
 
 const pause = 1s
 
-// A command that runs this long is started again, in case it has hung.
+// A command that runs this long is stopped, in case it has hung.
 const max_run = 1m
 
 // This is short, since the next command waits for the last to stop.
@@ -35,29 +35,81 @@ pub fn Switch.wanted(self) -> Sound? { @wanted }
 
 pub fn Switch.changed(self) -> tasks.Notify { @changed }
 
+// Which commands have run for `max_run`, since the one that's due became so.
+type Hangs { due: Bool = false, stand_ins: Set<Int> = Set() }
+
+type Outcome = played | failed(Text) | hung
+
 pub fn sound_until_canceled(commands: Commands) {
   changed = Siren.changed()
+  var hangs = Hangs {}
   while changed.wait_for_item(() => Siren.wanted()) is :ok(sound) {
     tasks.cancel_when(
-      () => repeat(commands, sound),
+      () => repeat(commands, sound, edit hangs),
       () => { _ = changed.wait_until(() => Siren.wanted() != sound) },
     )
+
+    // A second danger changes only the reason, and mustn't bring another minute of silence.
+    if Siren.wanted()?.level != sound.level { hangs = Hangs {} }
   }
 }
 
-fn repeat(commands: Commands, sound: Sound) {
+fn repeat(commands: Commands, sound: Sound, edit hangs: Hangs) {
   if sound.level >= commands.size { panic("a sound is only asked for if it has a command") }
   var reported = Set<Int>()
-  loop {
+  while not hangs.due {
     screen.ring_bell()
-    for level in order_to_try(sound.level, commands.size) {
-      problem = play(commands[level], sound.reason) else break
-      if tasks.is_canceled() { return }
-      if reported.add(level) { screen.say("alarm command {level + 1} failed: {problem}") }
+    match play(commands, sound, edit reported) {
+      :played => {}
+      :failed(_) => stand_in(commands, sound, edit hangs.stand_ins, edit reported)
+      :hung => {
+        screen.say("alarm command {sound.level + 1} hasn't ended after a minute")
+        hangs.due = true
+        break
+      }
     }
 
     if tasks.sleep(pause) is not :woke { return }
   }
+
+  // It may just be a long horn, so it goes on beside the others.
+  reported_so_far = copy reported
+  _ = tasks.all(
+    () => loop {
+      screen.ring_bell()
+      stand_in(commands, sound, edit hangs.stand_ins, edit reported)
+      if tasks.sleep(pause) is not :woke { return }
+    },
+    () => keep_playing(commands, sound, reported_so_far),
+  )
+}
+
+fn keep_playing(commands: Commands, sound: Sound, reported_so_far: Set<Int>) {
+  proved require sound.level < commands.size
+
+  var reported = copy reported_so_far
+  loop {
+    _ = play(commands, sound, edit reported)
+    if tasks.sleep(pause) is not :woke { return }
+  }
+}
+
+// Plays the first of the other commands that works. One that has hung is passed over until none of
+// the rest works, or each round would have a minute of silence.
+fn stand_in(commands: Commands, due: Sound, edit hung: Set<Int>, edit reported: Set<Int>) {
+  proved require due.level < commands.size
+
+  for level in order_to_try(due.level, commands.size)[1..] {
+    if tasks.is_canceled() { return }
+    if hung.has(level) { continue }
+    match play(commands, Sound { ..due, level }, edit reported) {
+      :played => return
+      :failed(_) => {}
+      :hung => hung.add(level)
+    }
+  }
+
+  if not tasks.is_canceled() { hung.clear() }
 }
 
 // If a command fails, the louder ones stand in for it. Failing those, any noise is better than
@@ -80,8 +132,19 @@ fn order_to_try(wanted: Size, levels: Size) -> List<Size> {
 
 expect order_to_try(2, 4) == [2, 3, 1, 0]
 
-// Returns what went wrong, if anything did.
-fn play(line: Text, reason: Str) -> Text? {
+// `reported` has the commands whose failures the crew have been told of.
+fn play(commands: Commands, sound: Sound, edit reported: Set<Int>) -> Outcome {
+  proved require sound.level < commands.size
+
+  outcome = run(commands[sound.level], sound.reason)
+  if outcome is :failed(problem) and not tasks.is_canceled() and reported.add(sound.level) {
+    screen.say("alarm command {sound.level + 1} failed: {problem}")
+  }
+
+  outcome
+}
+
+fn run(line: Text, reason: Str) -> Outcome {
   options = exec.Start {
     output: :discard,
     error: :discard,
@@ -90,12 +153,12 @@ fn play(line: Text, reason: Str) -> Text? {
 
   command = exec.any_program("/bin/sh", ["-c", line])
   result = exec.run(command, options, timeout: max_run, stop: exec.StopOptions { grace }) catch e {
-    return if e.result.status is :timed_out { none } else { "{e}" }
+    return if e.result.status is :timed_out { :hung } else { :failed("{e}") }
   }
 
   match result.status {
-    :exited(0) => none
-    :exited(code) => "it exited with code {code}"
-    else => "it was killed"
+    :exited(0) => :played
+    :exited(code) => :failed("it exited with code {code}")
+    else => :failed("it was killed")
   }
 }
