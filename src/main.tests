@@ -169,6 +169,37 @@ test "the report follows the boat and the tide" {
   })
 }
 
+test "a depth that the chain can't reach gets the widest circle, and is reported" {
+  (water, circle, note) = each(
+    (99.9, "65.0", "too deep for the chain, "),
+    (39.0, "65.0", "too deep for the chain, "),
+    (38.9, "27.9", ""),
+  )
+  with_yawing_boat(app => {
+    wait(60s)
+    Boat.set_water(water)
+    wait(71s)
+    depth = water.to_fixed(1)
+    expect has_said(app, "ALARM") == (water == 38.9)
+    expect has_said(app, "circle {circle} m, gps1 45.0 m, gps2 45.0 m, depth {depth} m, {note}wind")
+    expect track_rows().last() is some(row) and row[5] == circle and row[7] == depth
+  })
+}
+
+test "leaving the widest circle sounds the alarm, though the sounder has lost the bottom" {
+  Boat.set_water(99.9)
+  with_yawing_boat(app => {
+    wait(120s)
+    for second in 120..146 {
+      if second <= 140 { expect not has_said(app, "ALARM") }
+      Boat.move_to(45.0 + F64(second - 120))
+      wait(1s)
+    }
+
+    expect has_said(app, "ALARM: outside the circle")
+  })
+}
+
 test "a wild fix raises no alarm, and leaving the circle does" {
   with_watch("--fixes 2", app => {
     Boat.glitch(each(55.0, 5000.0))
