@@ -45,3 +45,10 @@ pub proof fn a_swing_stays_inside(rig: Rig, depth: Depth, across: u32) {
   claim across + rig.antenna.units + rig.margin.units <= rig.radius(depth).units
   claim across + rig.antenna.units + rig.margin.units <= rig.radius(none).units
 }
+
+// A sounder that has lost the bottom never leaves the boat less room than the true depth would.
+pub proof fn a_lost_bottom_takes_no_room(rig: Rig, sounded: Depth, actual: Depth) {
+  require sounded.units + rig.bow_height.units >= rig.chain.units
+
+  claim rig.reach(sounded) >= rig.reach(actual) and rig.radius(sounded) >= rig.radius(actual)
+}
