@@ -53,8 +53,7 @@ REVIEWS.md lists more cases for the owner to decide.
 - A feed that's silent for 5 s is reconnected, and one that's down is tried every second.
 - The depth is the one under the boat, so on a steep slope the margin has to cover the difference
   from the depth at the anchor. It's the median of the last 15 soundings in the last minute. With
-  fewer than three, the circle is the widest that the chain allows. If the chain can't reach the
-  bottom, it's just the antenna and the margin.
+  fewer than three, the circle is the widest that the chain allows.
 - A drag is `--creep` metres of ground lost, within 45° of downwind, over the last 5, 10, 20 or 40
   minutes, with a tenth of that lost from each fifth of the time to the next. The wind has to be 8
   knots or more. The boat has to start at least three quarters of the way out, and go at least half

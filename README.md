@@ -39,7 +39,10 @@ can sound while it does.
 | `--snooze` | 5m | How long a silence lasts |
 
 Lengths are in metres, to one decimal place. The circle's radius is
-√(chain² − (depth + bow height)²) + antenna + margin.
+√(chain² − (depth + bow height)²) + antenna + margin. If the depth plus the bow height is the
+chain's length or more, the sounder may have lost the bottom. The circle is then the widest, as for an
+unknown depth, and the report adds "too deep for the chain". An anchor that's really off the bottom
+gets that circle too.
 
 **A frozen receiver** is one whose credible fixes have all given exactly the same position for
 `--frozen-after`. It counts as lost until a credible fix gives another, and the report says
@@ -83,6 +86,7 @@ have been read and put on the chart, and end at the command that's asked for.
   three. One wild sounding never takes it outside the range of the others.
 - The anchor and the chain stay as the watch was given them, and the radius depends only on the
   settings and the depth. It has room for any swing that the chain allows at that depth.
+  A depth that's too deep for the chain leaves as much room as any other would.
 
 **Lost receivers**
 - Whenever the watch checks the time, it raises the alarm if neither receiver has been heard from

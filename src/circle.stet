@@ -12,19 +12,24 @@ pub data Rig {
   margin: Length,      // for errors in the fixes, and in where the anchor fell
 }
 
-// How far the antenna is from the anchor when the chain is bar-taut. If the depth isn't known, this
-// is the furthest that any depth allows, so that losing the sounder can't cause a false alarm.
+// Either the sounder has lost the bottom, or the anchor has.
+pub fn Rig.is_too_deep(self, depth: Depth) -> Bool { depth + @bow_height >= @chain }
+
+// How far the antenna is from the anchor when the chain is bar-taut. If the depth is unknown or too
+// deep, this is the furthest that any depth allows, so that a lost sounder can't wake the crew.
 pub fn Rig.reach(self, depth: Depth?) -> Metres {
   claim @antenna <= result <= @antenna + @chain
 
   // By Pythagoras, the chain spans this far and no further, to the next tenth of a metre.
   spec span = result.units - @antenna.units
-  spec fall = @bow_height.units + if depth is some(water) { water.units } else { 0 }
+  spec sounded = @bow_height.units + if depth is some(water) { water.units } else { 0 }
+  spec fall = if sounded < @chain.units { sounded } else { @bow_height.units }
   claim span * span + fall * fall >= @chain.units * @chain.units
   claim span == 0 or (span - 1) * (span - 1) + fall * fall < @chain.units * @chain.units
 
-  drop = @bow_height.units + (depth?.units else 0)
-  if drop >= @chain.units { return @antenna }  // The anchor may be off the bottom.
+  var drop = @bow_height.units
+  if depth is some(water) and not @is_too_deep(water) { drop += water.units }
+  if drop >= @chain.units { return @antenna }  // The chain doesn't even reach the water.
   squared = @chain.units * @chain.units - drop * drop
   @antenna + Metres.units((squared - 1).isqrt() + 1)
 }

@@ -228,6 +228,10 @@ fn Night.report(edit self, now: Duration) {
   }
 
   parts.push("depth {metres_or(@watch.depth, "unknown")}")
+  if @watch.depth is some(depth) and @watch.plan.rig.is_too_deep(depth) {
+    parts.push("too deep for the chain")
+  }
+
   parts.push(match @watch.wind(now) {
     some(wind) => "wind {wind.knots} kn from {wind.from.to_fixed(0)}°"
     none => "wind unknown, so a drag won't be noticed inside the circle"
