@@ -96,6 +96,18 @@ test "one wild fix never wakes the crew, however many sentences carry it" (
   }
 }
 
+test "a wild fix wakes nobody, though its time is in the recent past or soon to come" {
+  wild = Fix { second: each(30, 90), position: position_at(0.0, 900.0) }
+  var watch = Watch.new(Plan { ..defaults, lost_after: 6s })
+  for time in 0..120 {
+    fix = if time == 60 { wild } else { Fix { second: time, position: yawing(time) } }
+    if time % 3 == 0 { _ = watch.take_fix(:gps1, fix, 1s * time) }
+    watch.tick(1s * time)
+  }
+
+  expect watch.alarm.since is none
+}
+
 // Here rules 1 and 2 in NOTES.md pull apart, and the alarm is the safer of the two.
 test "a receiver counts as lost until two of its fixes agree, even if just one was wild" {
   var watch = Watch.new(Plan { ..plan, lost_after: 5s })
