@@ -335,17 +335,18 @@ spec fn Arrival.seen_at(self, point: Point) -> Sighting {
   Sighting { at: @at, second: @fix.second, point }
 }
 
-// This is only here for its claim. From any state, a receiver gives a credible fix, then one that's
-// anywhere on earth, and then one that could follow the first. The watch checks the time in each
-// gap. It's then as it was after the first, so the same goes for any later wild fix. A receiver
-// that's frozen is left out, since it's lost with or without a wild fix.
+// This is only here for its claim. From any state, a receiver gives a credible fix, then one with
+// any place and any time, and then a new one that could follow the first. The watch checks the time
+// after each. The last is believed unless the wild one took its time, so the same goes for any
+// later wild fix, or a good one whose time was taken. A receiver that's frozen is left out, since
+// it's lost with or without a wild fix.
 pub fn a_wild_fix_loses_no_receiver(
   take watch: Watch,
   gps: Gps,
   good: Arrival,
   wild: Arrival,
   next: Arrival,
-  checks: [Duration; 2],
+  checks: [Duration; 3],
 ) -> Bool {
   spec anchor = (old watch).plan.anchor
   spec good_seen = good.seen_at(good.fix.position.seen_from(anchor))
@@ -354,13 +355,11 @@ pub fn a_wild_fix_loses_no_receiver(
   spec in_time = (old watch).plan.lost_after - 1s
   claim if (old watch).receiver(gps).believes(good_seen)
       and could_follow(good_seen, next_seen)
-      and not (old watch).receiver(gps).has_heard(wild_seen)
       and not (old watch).receiver(gps).has_heard(next_seen)
-      and good.fix.second != wild.fix.second
-      and wild.fix.second != next.fix.second
       and next.fix.second != good.fix.second
       and checks[0] - good.at < in_time
       and checks[1] - wild.at < in_time
+      and checks[2] - next.at < in_time
       and not (old watch).alarm.is_sounding(:lost) {
     result
   }
@@ -390,5 +389,7 @@ pub fn a_wild_fix_loses_no_receiver(
     after_wild.last == good_seen or after_wild.earlier == good_seen
   }
 
-  standing is :inside | :outside and not watch.alarm.is_sounding(:lost)
+  if not watch.is_frozen(gps) { watch.tick(checks[2]) }
+  (standing is :inside | :outside or next.fix.second == wild.fix.second)
+    and not watch.alarm.is_sounding(:lost)
 }

@@ -108,6 +108,48 @@ test "a wild fix wakes nobody, though its time is in the recent past or soon to 
   expect watch.alarm.since is none
 }
 
+// How many milliseconds a fix's second sentence comes after its first.
+type Lag = Int where 0 <= it < 900
+
+test "one wild fix never wakes the crew, whatever its time" (far: Position, near: i8, lag: Lag) {
+  wild = Fix {
+    second: each(0, 30, 54, 57, 58, 60, 63, 66, 90),
+    position: each(far, position_at(0.0, F64(near)), position_at(0.0, 45.0)),
+  }
+
+  var watch = Watch.new(Plan { ..plan, fixes: 2, lost_after: 5s })
+  for time in 0..100 by 3 {
+    fix = if time == 60 { wild } else { Fix { second: time, position: position_at(0.0, 45.0) } }
+    for now in [1s * time, 1s * time + 1ms * lag] {
+      watch.tick(now)
+      _ = watch.take_fix(:gps1, fix, now)
+    }
+  }
+
+  expect watch.alarm.since is none
+}
+
+type SecondOfMinute = Int where 0 <= it < 60
+
+// How many milliseconds early or late a fix comes.
+type Jitter = Int where -100 <= it <= 100
+
+test "only the first of a run of stale fixes puts off the alarm" (
+  drawn: [SecondOfMinute; 3],
+  jitter: Jitter,
+) {
+  stale = each(drawn, [57, 58, 59], [59, 57, 58], [59, 59, 59])
+  var watch = Watch.new(defaults)
+  for time in 0..=89 {
+    second = if time < 60 { time } else { stale[time % 3] }
+    now = 1s * time + if time < 60 { 0s } else { 1ms * jitter }
+    _ = watch.take_fix(:gps1, Fix { second, position: yawing(second) }, now)
+    watch.tick(now)
+  }
+
+  expect watch.alarm.dangers() == [:lost]
+}
+
 // Here rules 1 and 2 in NOTES.md pull apart, and the alarm is the safer of the two.
 test "a receiver counts as lost until two of its fixes agree, even if just one was wild" {
   var watch = Watch.new(Plan { ..plan, lost_after: 5s })
