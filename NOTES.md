@@ -2,6 +2,11 @@
 
 ## Open questions
 REVIEWS.md lists more cases for the owner to decide.
+- **Is a fix that's sent again, 0.9 s or more later, a stale one?** A slow receiver that does so looks
+  just like a feed that has stuck, so rules 1 and 2 pull apart. It's taken as the one stale fix that's
+  forgiven. A fix with an old time is still forgiven after it, once, but only if it's an impossible
+  jump from the fix that had that time. So there, a nearer wild fix with a wrong time can still let a
+  short `--lost-after` run out, and a far one puts off a stuck feed's alarm once, as any wild fix does.
 - **How long must a receiver be frozen to lose its say on a drag?** "The same position throughout"
   could mean the whole time that's judged. But then one that froze five minutes into a drag would
   hide it until the boat left the circle, against rule 9. So the last fifth of that time is enough.
@@ -20,7 +25,7 @@ REVIEWS.md lists more cases for the owner to decide.
 ## Rules that always hold
 1. If neither receiver gives a live position, whether dead, stale or frozen, the alarm goes within
    the time that we set.
-2. One wild fix never wakes us.
+2. One wild fix never wakes us, even if its time is wild too.
 3. The set number of credible fixes in a row outside the circle always wakes us, whatever the other
    receiver says.
 4. Silencing an alarm never moves the circle.
@@ -43,6 +48,8 @@ REVIEWS.md lists more cases for the owner to decide.
   sentences with a bad checksum, and estimated or simulated positions.
 - A receiver that's connected counts as lost if it has no fix, repeats old times or only jumps about.
   The time runs from the start if there has never been a fix.
+- The first ignored fix after one that was heard counts as hearing from its receiver too, as do any
+  within 0.9 s of the one that was heard. They end no silence, and don't go on the track.
 - `--frozen-after` runs from the first credible fix at a position to the latest, through any doubted
   fixes and gaps. A frozen receiver with no credible fix since the last report is reported as "no fix".
 - The two receivers are refused if they have the same port and address, under any name that can be

@@ -94,8 +94,11 @@ have been read and put on the chart, and end at the command that's asked for.
   sooner. Any credible fix counts as hearing from a receiver, unless it's frozen.
 - A receiver is frozen exactly when its latest credible fixes have all given one position, over
   `--frozen-after` or more. Nothing that it sends then puts off the alarm, or cuts its silence short.
-- A wild fix between two good ones counts too, and the next is believed, if each has a new time. That
-  leaves out a receiver's first two fixes, where a wild one can let the time run out (see NOTES.md).
+- A wild fix between two good ones counts too, whatever its place and time, unless the receiver is
+  frozen. So does the next, which is believed unless the wild one took its time. That leaves out a
+  receiver's first two fixes, and a wild fix that follows a repeated sentence (see NOTES.md).
+- Once a receiver has sent an old time, 0.9 s or more after its last new one, no more old times put
+  off the alarm, except for at most one that's an impossible jump from the fix that had that time.
 
 **A drag** is looked for whenever the watch checks the time and ten seconds have passed, over the
 last 5, 10, 20 and 40 minutes, each cut into fifths. It goes by the credible fixes, which are kept

@@ -20,6 +20,11 @@ pub type Verdict =
   | doubted   // an impossible jump, or a first fix with nothing to compare it to
   | repeated  // another sentence about the same second, or a receiver that's stuck
 
+pub type Repeat =
+  | clash  // an impossible jump from the fix that had its time, so one of the two was wild
+  | echo   // the latest fix again
+  | older  // an earlier one again
+
 // Doubted fixes are remembered too. Otherwise a receiver that had once been wrong, or a boat that
 // really had moved, might never be believed again. `seconds` has its latest fixes' own times, and
 // `by_second` has the last fix that it gave for each time of day.
@@ -87,6 +92,19 @@ pub fn Receiver.judge(edit self, fix: Sighting) -> Verdict {
 fn Receiver.is_replay(self, fix: Sighting) -> Bool {
   first = @by_second.get(fix.second) else return false
   first.point == fix.point and fix.at - first.at < replay_memory
+}
+
+pub fn Receiver.kind_of_repeat(self, fix: Sighting) -> Repeat {
+  spec original = @by_second.get(fix.second)
+  claim (result is :clash) == (original is not none and not could_follow(original, fix))
+
+  // A fix that's only sent again is never a clash.
+  claim if original is some(first) and first.point == fix.point and first.at <= fix.at {
+    result is not :clash
+  }
+
+  if @by_second.get(fix.second) is some(first) and not is_reachable(first, fix) { return :clash }
+  if @last?.second == fix.second { :echo } else { :older }
 }
 
 fn is_reachable(from: Sighting?, to: Sighting) -> Bool {

@@ -3,8 +3,9 @@ import ./alarm { Alarm, Danger, State, adds_no_silence, carries_on, starts_at }
 import ./circle { Rig }
 import ./drift { Creep, Drift, show_holding, show_plain_drag }
 import ./geo { Metres, Point, Position }
+import ./leeway { Leeway }
 import ./nmea { Depth, Fix, Wind, WindReport }
-import ./receiver { Receiver, Sighting, could_follow }
+import ./receiver { Receiver, Repeat, Sighting, could_follow }
 import ./stay { Stay, Visit, ends_in_stay }
 import ./streak { Streak, ends_outside }
 import ./tide { Sounding, Tide }
@@ -47,6 +48,7 @@ pub type Watch {
   vane: Vane = Vane.new(),
   receivers: [Receiver; 2] = [Receiver.new(), Receiver.new()],
   was_credible: [Bool; 2] = [false; 2],
+  leeways: [Leeway; 2] = [:spent; 2],
   stays: [Stay; 2] = [Stay.new(), Stay.new()],
   streaks: [Streak; 2] = [Streak.new(), Streak.new()],
   joint: Streak = Streak.new(),
@@ -65,11 +67,14 @@ pub type Watch {
   claim every method except [silence] { carries_on(old @alarm, @alarm) }
   claim every method except [silence] { adds_no_silence(old @alarm, @alarm) }
   // Nothing but a fix changes what's known of the receivers, or starts a count again.
-  claim every method except [take_fix, note_contact, count] { keeps_fixes(old self, self) }
+  claim every method except [take_fix, note_contact, note_repeat, count] {
+    keeps_fixes(old self, self)
+  }
 
 spec fn keeps_fixes(before: Watch, after: Watch) -> Bool {
   identical(after.receivers, before.receivers)
     and after.was_credible == before.was_credible
+    and after.leeways == before.leeways
     and after.heard_at == before.heard_at
     and identical(after.stays, before.stays)
     and identical(after.streaks, before.streaks)
@@ -83,7 +88,7 @@ pub fn Watch.new(plan: Plan) -> Watch {
   // Every danger can sound at once, and the time for lost feeds runs from the start.
   claim every danger: Danger { result.alarm.state(danger) is :armed }
   claim result.heard_at == 0s and result.was_credible == [false, false]
-  claim result.next_drag_check == 0s
+  claim result.leeways == [:spent, :spent] and result.next_drag_check == 0s
 
   Watch { plan, radius: plan.rig.radius(none) }
 }
@@ -182,20 +187,39 @@ pub fn Watch.take_fix(edit self, gps: Gps, fix: Fix, now: Duration) -> Standing 
 
   claim starts_at(old @alarm, @alarm, now)
 
-  // Only a credible fix, or the first doubted one after it, puts off the alarm for lost feeds, and
-  // none from a frozen receiver does. That also ends its silence, which was for the last outage.
+  // A credible fix puts off the alarm for lost feeds, and so does the first doubted one after it.
+  // That also ends its silence, which was for the last outage. A repeat that's forgiven puts it off
+  // too, but ends no silence. No other fix does, and nor does any from a frozen receiver.
   spec had_credit = (old @was_credible)[Int(gps)]
-  claim if (is_credible or (result is :doubted and had_credit)) and not @is_frozen(gps) {
+  spec leeway = (old @leeways)[Int(gps)]
+  spec repeat = before.kind_of_repeat(seen)
+  spec is_fresh = is_credible or (result is :doubted and had_credit)
+  spec is_forgiven = result is :repeated
+    and leeway.forgives(repeat)
+    and (old @alarm).state(:lost) is not :silenced(_)
+  claim if (is_fresh or is_forgiven) and not @is_frozen(gps) {
     @heard_at == now and @alarm.state(:lost) is not :silenced(_)
   } else {
     @heard_at == old @heard_at and @alarm.state(:lost) == (old @alarm).state(:lost)
   }
 
   claim @was_credible[Int(gps)] == (is_credible or (result is :repeated and had_credit))
+  claim if result is :repeated {
+    @leeways[Int(gps)].follows(leeway, repeat, now)
+  } else {
+    @leeways[Int(gps)]
+      == if is_fresh and not @is_frozen(gps) { Leeway.full(now) } else { Leeway.spent }
+  }
+
+  claim @leeways[1 - Int(gps)] == (old @leeways)[1 - Int(gps)]
 
   sighting = Sighting { at: now, second: fix.second, point: fix.position.seen_from(@plan.anchor) }
   verdict = @receivers[Int(gps)].judge(sighting)
-  if verdict is :repeated { return :repeated }
+  if verdict is :repeated {
+    @note_repeat(gps, @receivers[Int(gps)].kind_of_repeat(sighting), now)
+    return :repeated
+  }
+
   if verdict is :credible { @stays[Int(gps)].add(fix.position, now) }
   @note_contact(gps, verdict is :credible, now)
   if verdict is :doubted { return :doubted }
@@ -221,12 +245,19 @@ spec fn Watch.is_outside_for(self, gps: Gps, count: Int) -> Bool {
 
 // One wild fix mustn't make a gap that wakes the crew, but a run of them is a lost receiver.
 fn Watch.note_contact(edit self, gps: Gps, is_credible: Bool, now: Duration) {
-  if (is_credible or @was_credible[Int(gps)]) and not @is_frozen(gps) {
+  is_heard = (is_credible or @was_credible[Int(gps)]) and not @is_frozen(gps)
+  if is_heard {
     @heard_at = now
     @alarm.rearm(:lost)
   }
 
   @was_credible[Int(gps)] = is_credible
+  @leeways[Int(gps)] = if is_heard { :full(now) } else { :spent }
+}
+
+fn Watch.note_repeat(edit self, gps: Gps, repeat: Repeat, now: Duration) {
+  is_heard = @leeways[Int(gps)].forgive(repeat, now) and not @is_frozen(gps)
+  if is_heard and @alarm.state(:lost) is not :silenced(_) { @heard_at = now }
 }
 
 fn Watch.count(edit self, gps: Gps, is_outside: Bool, now: Duration) {

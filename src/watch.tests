@@ -129,6 +129,31 @@ test "one wild fix never wakes the crew, whatever its time" (far: Position, near
   expect watch.alarm.since is none
 }
 
+test "a jump with a wrong time wakes nobody, though each fix is sent again until the next" {
+  wild = Fix { second: each(30, 57, 63, 90), position: position_at(0.0, 900.0) }
+  var watch = Watch.new(Plan { ..defaults, lost_after: 5s })
+  for time in 0..120 {
+    second = time - time % 3
+    fix = if second == 60 { wild } else { Fix { second, position: yawing(second) } }
+    watch.tick(1s * time)
+    _ = watch.take_fix(:gps1, fix, 1s * time)
+  }
+
+  expect watch.alarm.since is none
+}
+
+test "a receiver whose clock sticks is lost one fix later, whether it drifts or jumps about" {
+  speed = each(2.0, 99.0)
+  var watch = Watch.new(defaults)
+  for time in 0..=89 {
+    position = yawing(time, 45.0 + speed * F64(max(time - 59, 0)))
+    _ = watch.take_fix(:gps1, Fix { second: min(time, 59), position }, 1s * time)
+    watch.tick(1s * time)
+  }
+
+  expect watch.alarm.dangers() == [:lost]
+}
+
 type SecondOfMinute = Int where 0 <= it < 60
 
 // How many milliseconds early or late a fix comes.
@@ -242,7 +267,7 @@ test "receivers that never start, only jump about or repeat one fix are lost" {
 // got.
 test "a feed that repeats three stale sentences is lost" {
   var watch = Watch.new(plan)
-  for time in 0..=29 {
+  for time in 0..=30 {
     for second in [120000, 120003, 120004] {
       _ = watch.take_fix(:gps1, Fix { second, position: position_at(0.0, 45.0) }, 1s * time)
     }
@@ -274,6 +299,17 @@ test "a stale sentence from somewhere else doesn't keep a frozen receiver alive"
   }
 
   expect watch.alarm.dangers() == [:lost]
+}
+
+test "a stale fix doesn't cut a silence short" {
+  var boat = settled()
+  boat.lie(none, seconds: 40)
+  boat.watch.silence(boat.now())
+  _ = boat.watch.take_fix(:gps1, Fix { second: 3, position: position_at(0.0, 45.0) }, boat.now())
+  boat.lie(none, seconds: 299)
+  expect boat.alarms() == ""
+  boat.lie(none, seconds: 1)
+  expect boat.alarms() == "lost"
 }
 
 test "a second outage sounds the alarm, though the first was silenced" {
