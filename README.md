@@ -56,8 +56,9 @@ wanders, or two that wander together, can still look like a drag. The remedy is 
 One receiver is always enough for the circle.
 
 **Feeds** are NMEA 0183 over TCP. Positions come from GGA, RMC or GLL, depth from DPT or DBT, and
-wind from MWD, or from MWV if HDT or HDG is on the same feed. Feeds may share an address, as on a
-multiplexer, except for the two receivers.
+wind from MWD, or from MWV if HDT or HDG is on the same feed. An HDG with no variation is used only
+if there has been no true heading in the last 5 s. Feeds may share an address, as on a multiplexer,
+except for the two receivers.
 
 **Alarm commands** are shell lines, from the quietest to the loudest, and find the reason in
 `$ANCHOR_ALARM`. Each is repeated while it's the one that's due. Don't end one with `&`, or

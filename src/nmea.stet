@@ -16,7 +16,7 @@ pub type Knots = Speed where 0 <= it <= 300
 pub data Wind { from: F64, knots: Knots }
 
 // At anchor the boat hardly moves, so the apparent wind is as good as the true one.
-pub type WindReport = from_north(Wind) | from_bow(Wind) | heading(F64)
+pub type WindReport = from_north(Wind) | from_bow(Wind) | heading(F64) | magnetic_heading(F64)
 
 pub type Reading = fix(Fix) | depth(Depth) | wind(WindReport)
 
@@ -46,8 +46,11 @@ pub fn parse(line: [u8]) -> Reading? {
       :wind(:from_bow(try wind(from, speed, unit)))
     ("HDT", [heading, "T", ..]) => :wind(:heading(try bearing(heading)))
     ("HDG", [heading, deviation, deviation_side, variation, variation_side, ..]) => {
-      error = correction(deviation, deviation_side) + correction(variation, variation_side)
-      :wind(:heading((try bearing(heading)) + error))
+      magnetic = (try bearing(heading)) + (correction(deviation, deviation_side) else 0.0)
+      match correction(variation, variation_side) {
+        some(degrees) => :wind(:heading(magnetic + degrees))
+        none => :wind(:magnetic_heading(magnetic))
+      }
     }
     else => none
   }
@@ -114,11 +117,8 @@ fn bearing(text: Str) -> F64? {
   if degrees <= 360.0 { degrees } else { none }
 }
 
-// A compass leaves out a correction that it doesn't know, and its heading is still near enough.
-fn correction(size: Str, side: Str) -> F64 {
-  degrees = bearing(size) else return 0.0
-  signed(degrees, side, "E", "W") else 0.0
-}
+// A compass leaves out a correction that it doesn't know.
+fn correction(size: Str, side: Str) -> F64? { signed(try bearing(size), side, "E", "W") }
 
 // Reads a number that has no sign and no exponent.
 fn number(text: Str) -> F64? {

@@ -78,7 +78,7 @@ test "the wind is read in knots, whatever it's sent in" {
 test "a magnetic heading is corrected to a true one" {
   expect parse(sentence("HEHDT,98.0,T")) == :wind(:heading(98.0))
   expect parse(sentence("HCHDG,98.0,1.0,E,12.0,W")) == :wind(:heading(87.0))
-  expect parse(sentence("HCHDG,98.0,,,,")) == :wind(:heading(98.0))
+  expect parse(sentence("HCHDG,98.0,,,,")) == :wind(:magnetic_heading(98.0))
 }
 
 test "a damaged byte never changes a fix into another" (position: u8, byte: u8?) {

@@ -5,18 +5,32 @@ import ./nmea { Wind, WindReport }
 const max_heading_age = 5s
 const max_wind_age = 30s
 
-pub type Vane { heading: (F64, Duration)? = none, latest: (Wind, Duration)? = none }
+pub type Vane {
+  heading: (F64, Duration)? = none,
+  magnetic_heading: (F64, Duration)? = none,
+  latest: (Wind, Duration)? = none,
+}
 
 pub fn Vane.new() -> Vane { Vane {} }
 
 pub fn Vane.add(edit self, report: WindReport, now: Duration) {
   match report {
     :heading(degrees) => @heading = (degrees, now)
+    :magnetic_heading(degrees) => @magnetic_heading = (degrees, now)
     :from_north(wind) => @latest = (wind, now)
-    :from_bow(wind) => if @heading is some((degrees, at)) and now - at <= max_heading_age {
+    :from_bow(wind) => if @best_heading(now) is some(degrees) {
       @latest = (Wind { ..wind, from: (wind.from + degrees).floor_mod(360.0) }, now)
     }
   }
+}
+
+// A magnetic heading is out by the variation, but is better than none.
+fn Vane.best_heading(self, now: Duration) -> F64? {
+  for heading in [@heading, @magnetic_heading] {
+    if heading is some((degrees, at)) and now - at <= max_heading_age { return degrees }
+  }
+
+  none
 }
 
 // The wind, with its direction measured from true north.
