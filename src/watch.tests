@@ -566,8 +566,10 @@ test "the alarm goes if neither receiver gives a live position, whatever else th
   var watch = Watch.new(defaults)
 
   // That's the time to freeze, a round of junk in which a wild fix is forgiven, and the set time.
+  // A stale fix is forgiven after the wild one too, and may be in the next round.
   may_freeze = breakdowns.any(breakdown => breakdown.junk.has(:same_position))
-  deadline = last_live + (if may_freeze { 600 } else { 0 }) + 4 + 30
+  has_both = breakdowns.any(breakdown => breakdown.junk.has(:jump) and breakdown.junk.has(:stale))
+  deadline = last_live + (if may_freeze { 600 } else { 0 }) + (if has_both { 7 } else { 4 }) + 30
   for time in 0..=deadline {
     for gps in Gps.all {
       if breakdowns[Int(gps)].fix(time) is some(fix) { _ = watch.take_fix(gps, fix, 1s * time) }
