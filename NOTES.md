@@ -1,7 +1,7 @@
 # Notes
 
 ## Open questions
-REVIEWS.md lists more cases for the owner to decide.
+The first is new. The owner lets the other three stand, with the cases that are left in REVIEWS.md.
 - **Is a fix that's sent again, 0.9 s or more later, a stale one?** A slow receiver that does so looks
   just like a feed that has stuck, so rules 1 and 2 pull apart. It's taken as the one stale fix that's
   forgiven. A fix with an old time is still forgiven after it, once, but only if it's an impossible

@@ -148,9 +148,13 @@ Five assumptions, such as that the clock never goes back. The watch would end if
 - That your options reach the watch, that the loop handles every event and passes on the right time
   and alarm, and that only Enter and SIGUSR1 count as silencing.
 - That the watch checks the time often enough, and that your commands then start, stand in for each
-  other and stop. That's tested in simulated time, and with real sockets, shells and terminals.
-- Reading sentences, turning degrees into metres, and working out which way the wind blows and
-  whether it's still known.
+  other when they fail or hang, and stop. That's tested in simulated time, and with real sockets,
+  shells and terminals. slow/horn.py has a real command that hangs, and is run by hand.
+- That any mix of silence, stale fixes, jumps and one position ends in the alarm, and that a wild fix
+  wakes nobody when each fix comes in several sentences.
+- Reading sentences, turning degrees into metres, choosing a heading, and working out which way the
+  wind blows and whether it's still known.
+- What the reports say.
 - That a drag is found amid gusts and noise, where it isn't plain, and that other swings aren't
   taken for one. That includes swings 30 m or more from an anchor that's up to 15 m from `--anchor`,
   and two eight-hour nights with receivers that each wander by 2.5 m. The nights are made up, and

@@ -22,6 +22,7 @@ All are fixed, and the commits have their causes.
 
 ### For the owner to decide
 I tried each of these and left it, since the spec doesn't settle it. Settings are the defaults.
+The owner has since had 1, 3, 5 and 7 changed, as README.md now describes, and lets the rest stand.
 
 **An alarm may not come, or may come late**
 1. One receiver is dead, and the other gives one position with its clock running. Nothing sounds, and

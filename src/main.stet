@@ -32,7 +32,7 @@ data Options {
   creep: Creep = 10,  // how far the boat has to move steadily downwind to count as dragging
   fixes: FixCount = 5,  // how many credible fixes in a row outside the circle raise the alarm
   lost_after: LostAfter = 30s,  // raise the alarm within this time of losing both receivers
-  frozen_after: FrozenAfter = 10m,  // a receiver that gives one position for this long is lost
+  frozen_after: FrozenAfter = 10m,  // a receiver that gives one position for this long is frozen
   louder_after: alarm.Step = 30s,  // how long before the next alarm command takes over
   snooze: alarm.Step = 5m,  // how long a silence lasts
 } where chain > 0, "--chain must be more than 0"
