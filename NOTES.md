@@ -1,7 +1,13 @@
 # Notes
 
 ## Open questions
-The first is new. The owner lets the other three stand, with the cases that are left in REVIEWS.md.
+The first two are new. The owner lets the rest stand, with the cases that are left in REVIEWS.md.
+- **May a silence leave the anchor unmarked for over 15 minutes?** That alarm "is silenced and comes
+  back like the others", so a `--snooze` of over 15 minutes holds for it too. Rule 12 is taken to be
+  met by the alarm that was silenced. Marking the anchor ends the silence, so the next time that it's
+  left unmarked gets its own alarm after 15 minutes.
+- **Where is the boat if the receivers are too far apart?** An order that needs her position is then
+  refused. Any other is taken, and shows `boat unknown`, since midway may be far from where she is.
 - **Is a fix that's sent again, 0.9 s or more later, a stale one?** A slow receiver that does so looks
   just like a feed that has stuck, so rules 1 and 2 pull apart. It's taken as the one stale fix that's
   forgiven. A fix with an old time is still forgiven after it, once, but only if it's an impossible
@@ -27,15 +33,19 @@ The first is new. The owner lets the other three stand, with the cases that are 
    the time that we set.
 2. One wild fix never wakes us, even if its time is wild too.
 3. The set number of credible fixes in a row outside the circle always wakes us, whatever the other
-   receiver says.
-4. Silencing an alarm never moves the circle.
+   receiver says. The count starts again when we change the anchor or the chain.
+4. Silencing an alarm never moves the circle, whatever is on the line.
 5. An alarm goes on, and never gets quieter, until one of us silences it. That never hides a
    different danger.
-6. Swinging around the anchor doesn't wake us, but dragging slowly downwind does.
+6. Swinging around the anchor doesn't wake us, but dragging slowly downwind does. Falling back on new
+   chain doesn't, so a drag is judged only by fixes from five minutes or more after a change.
 7. A dead feed, a full disk or a stuck screen never stops the watch.
 8. One receiver's wandering never sounds the drag alarm while the other shows us holding.
 9. A dead or frozen receiver never hides a drag that the other shows.
 10. A command that hangs never keeps the others from being heard.
+11. The anchor and the chain change only by an order that we've confirmed, and to just what it showed.
+12. We're never left with the anchor unmarked for over 15 minutes without an alarm.
+13. No order puts off the alarm for lost feeds, or makes a wild or stale fix credible.
 
 ## Other rules
 - Fixes are in a row if they're from one receiver, or from the two together. So a receiver that stays
@@ -81,6 +91,16 @@ The first is new. The owner lets the other three stand, with the cases that are 
   after it works.
 - A second danger starts the running commands again, with the new reason and a new minute. Those
   that were standing in for one that hung go on.
+- An order's anchor is rounded to the six places that it shows. It changes nothing if the anchor
+  already shows as that. One that would be beyond a pole is refused.
+- The circle that an order shows is for the depth at the time, and goes on following the tide.
+- A line counts once its Enter comes. One that's only spaces is empty. One of over 4,096 bytes, not
+  counting extra spaces, isn't understood.
+- SIGUSR1 isn't a line, so it leaves an order waiting if there's no alarm.
+- The report after a change goes only by fixes since the change, as the first does by those since the
+  start.
+- The alarm for an unmarked anchor is raised a second early, so that its command has started in time.
+  Changing the chain neither starts its 15 minutes again nor ends its silence.
 - The track is added to, and saved every 5 s. The watch won't start if it can't be written. If it
   fails later, rows wait in memory until the disk is back.
 - Ctrl-Z and a lost terminal don't stop the watch. If a script started it, Ctrl-Z stops the script
