@@ -21,12 +21,33 @@ pub Position is Shown {
 }
 
 pub Position is FromText {
-  misfit = "must be LATITUDE,LONGITUDE in degrees, such as 50.1552,-5.0625"
+  misfit = "must be LATITUDE,LONGITUDE, such as 50.1552,-5.0625 or 50 09.312N,5 03.750W"
 
   fn read(text: Str) -> Position? {
     (latitude, some(longitude)) = text.cut(',') else return none
-    Position.of(try latitude.trim().to_float(), try longitude.trim().to_float())
+    if latitude.trim().to_float() is some(degrees) {
+      return Position.of(degrees, try longitude.trim().to_float())
+    }
+
+    Position.of(try plotter_angle(latitude, "n", "s"), try plotter_angle(longitude, "e", "w"))
   }
+}
+
+// Reads whole degrees, minutes and a letter, as in "5 03.750W".
+fn plotter_angle(text: Str, positive: Str, negative: Str) -> F64? {
+  lower = text.trim().lower_ascii()
+  is_negative = lower.ends_with(negative)
+  numbers = try lower.strip_suffix(if is_negative { negative } else { positive })
+  [whole, rest] = numbers.words().list() else return none
+  minutes = try plain_number(rest)
+  if minutes >= 60.0 { return none }
+  degrees = F64(try whole.parse_digits(10)) + minutes / 60.0
+  if is_negative { 0.0 - degrees } else { degrees }
+}
+
+// Reads a number that has no sign and no exponent.
+pub fn plain_number(text: Str) -> F64? {
+  if text.bytes.all(byte => byte.is_digit() or byte == '.') { text.to_float() } else { none }
 }
 
 // A place on the chart.

@@ -7,6 +7,39 @@ test "a position is read in degrees, and has to be on the earth" {
   expect Position.read(each("", "50", "50,", "91,0", "0,-181", "nan,0", "0,inf", "1,2,3")) is none
 }
 
+test "a position is read in the plotter's form, in any case and with any spaces" {
+  (text, degrees) = each(
+    ("50 09.312N,5 03.750W", "50.155200,-5.062500"),
+    (" 50  9.312 n , 005 3.75 w ", "50.155200,-5.062500"),
+    ("16 48.000S,179 59.999E", "-16.800000,179.999983"),
+    ("0 30S,0 30W", "-0.500000,-0.500000"),
+    ("0 0S,0 0W", "0.000000,0.000000"),
+    ("90 00N,180 00W", "90.000000,-180.000000"),
+  )
+  expect "{position(text)}" == degrees
+}
+
+test "the plotter's form needs latitude first, whole degrees, minutes under 60 and both letters" {
+  text = each(
+    "5 03.750W,50 09.312N",
+    "50.5 09.312N,5 03.750W",
+    "50 60.000N,5 03.750W",
+    "50 09.312N,5 60W",
+    "50 09.312,5 03.750W",
+    "50 09.312N,5 03.750",
+    "50.1552,5 03.750W",
+    "50 09.312N,-5.0625",
+    "-50 09.312N,5 03.750W",
+    "50 -9.312N,5 03.750W",
+    "50 1e1N,5 03.750W",
+    "50N,5W",
+    "50 09 18N,5 03 45W",
+    "90 00.001N,5 03.750W",
+    "50 09.312N,180 00.001E",
+  )
+  expect Position.read(text) is none
+}
+
 // Published tables give a degree at 60 degrees as 111,412 m north and 55,800 m east.
 test "a thousandth of a degree has its published length" {
   anchor = position("60,10")

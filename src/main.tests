@@ -633,6 +633,21 @@ test "settings that would make the watch unsafe are refused" {
   })
 }
 
+test "--anchor takes the plotter's form" {
+  (anchor, exit_code, message) = each(
+    ("50 09.312N,5 03.750W", 1, "track"),
+    ("16 48.000S,179 59.999E", 1, "track"),
+    ("50 60.000N,5 03.750W", 2, "--anchor"),
+    ("5 03.750W,50 09.312N", 2, "--anchor"),
+    ("90 00.001N,5 03.750W", 2, "--anchor"),
+  )
+  with_boat(() => {
+    line = arguments().replace("50,-5", "'{anchor}'").replace("night.csv", "missing/night.csv")
+    result = run_command(line)
+    expect result.exit_code == exit_code and result.stdout == "" and result.stderr.contains(message)
+  })
+}
+
 test "one receiver can't be given twice, however its address is spelled" {
   with_boat(() => {
     again = each("localhost", "LocalHost", "[::ffff:127.0.0.1]")

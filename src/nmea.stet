@@ -1,5 +1,5 @@
 // Reads the NMEA 0183 sentences that a yacht's instruments send.
-import ./geo { Metres, Position }
+import ./geo { Metres, Position, plain_number }
 
 // `second` is the receiver's own time of day, as hhmmss. It only serves to tell fixes apart.
 pub data Fix { second: Int, position: Position }
@@ -35,11 +35,11 @@ pub fn parse(line: [u8]) -> Reading? {
       fix(time, lat, ns, lon, ew)
     ("GLL", [lat, ns, lon, ew, time, "A", ..]) if is_measured(fields.get(7)) =>
       fix(time, lat, ns, lon, ew)
-    ("DBT", [_, _, metres, "M", ..]) => depth(try number(metres))
+    ("DBT", [_, _, metres, "M", ..]) => depth(try plain_number(metres))
     // A positive offset is the way up to the waterline. A negative one is the way down to the keel.
     ("DPT", [metres, offset, ..]) => {
-      sounding = try number(metres)
-      if sounding == 0.0 { none } else { depth(sounding + (number(offset) else 0.0)) }
+      sounding = try plain_number(metres)
+      if sounding == 0.0 { none } else { depth(sounding + (plain_number(offset) else 0.0)) }
     }
     ("MWD", [from, "T", _, _, knots, "N", ..]) => :wind(:from_north(try wind(from, knots, "N")))
     ("MWV", [from, "R" | "T", speed, unit, "A", ..]) =>
@@ -84,7 +84,7 @@ fn fix(time: Str, lat: Str, ns: Str, lon: Str, ew: Str) -> Reading? {
 
 // Reads degrees and minutes that are run together, as 5009.312 is for 50° 9.312'.
 fn angle(text: Str, side: Str, positive: Str, negative: Str) -> F64? {
-  value = try number(text)
+  value = try plain_number(text)
   degrees = (value / 100.0).floor()
   minutes = value - degrees * 100.0
   if minutes >= 60.0 { return none }
@@ -108,19 +108,14 @@ fn wind(from: Str, speed: Str, unit: Str) -> Wind? {
     else => return none
   }
 
-  knots = try Speed.from_float((try number(speed)) * knots_per_unit, :half_even)
+  knots = try Speed.from_float((try plain_number(speed)) * knots_per_unit, :half_even)
   Wind { from: try bearing(from), knots: try Knots.of(knots) }
 }
 
 fn bearing(text: Str) -> F64? {
-  degrees = try number(text)
+  degrees = try plain_number(text)
   if degrees <= 360.0 { degrees } else { none }
 }
 
 // A compass leaves out a correction that it doesn't know.
 fn correction(size: Str, side: Str) -> F64? { signed(try bearing(size), side, "E", "W") }
-
-// Reads a number that has no sign and no exponent.
-fn number(text: Str) -> F64? {
-  if text.bytes.all(byte => byte.is_digit() or byte == '.') { text.to_float() } else { none }
-}
