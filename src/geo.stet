@@ -53,6 +53,8 @@ pub fn plain_number(text: Str) -> F64? {
 // A place on the chart.
 pub data Point { east: Offset, north: Offset }
 
+pub const centre = Point { east: 0, north: 0 }
+
 // Places a position on the chart. That's good to a fraction of a metre within an anchorage, and a
 // position that's far away is always far away on the chart too.
 pub fn Position.seen_from(self, anchor: Position) -> Point {
@@ -95,5 +97,5 @@ pub fn Point.range(self) -> Distance {
   spec squared = @east.units * @east.units + @north.units * @north.units
   claim result.units * result.units <= squared < (result.units + 1) * (result.units + 1)
 
-  @distance_to(Point { east: 0, north: 0 })
+  @distance_to(centre)
 }

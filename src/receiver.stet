@@ -1,5 +1,6 @@
-// Decides which of one receiver's fixes to believe.
-import ./geo { Metres, Point, squared_distance }
+// Decides which of one receiver's fixes to believe. They're measured from each other, and not from
+// the anchor, so that moving the anchor can't make any of them more or less credible.
+import ./geo { Metres, Point, Position, centre, squared_distance }
 
 // Two good fixes can be this far apart though the boat hasn't moved.
 const scatter: Metres = 15
@@ -13,7 +14,9 @@ const remembered_seconds = 60
 // This is well under a day, when the same time comes round and she may be in the same place.
 const replay_memory = 12h
 
-pub data Sighting { at: Duration, second: Int, point: Point }
+pub data Sighting { at: Duration, second: Int, position: Position }
+
+pub fn Sighting.step_from(self, start: Sighting) -> Point { @position.seen_from(start.position) }
 
 pub type Verdict =
   | credible
@@ -48,14 +51,14 @@ pub spec fn Receiver.believes(self, fix: Sighting) -> Bool {
 pub spec fn could_follow(from: Sighting?, to: Sighting) -> Bool {
   start = from else return false
   too_far = 150 + (to.at - start.at).ms().floor_div(20) + 1
-  too_far > 0 and squared_distance(start.point, to.point) < too_far * too_far
+  too_far > 0 and squared_distance(to.step_from(start), centre) < too_far * too_far
 }
 
 // It has the time of a recent fix, or both the time and the place of an older one.
 pub spec fn Receiver.has_heard(self, fix: Sighting) -> Bool {
   @seconds.has(fix.second)
     or (@by_second.get(fix.second) is some(first)
-      and first.point == fix.point
+      and fix.step_from(first) == centre
       and fix.at - first.at < 12h)
 }
 
@@ -91,7 +94,7 @@ pub fn Receiver.judge(edit self, fix: Sighting) -> Verdict {
 
 fn Receiver.is_replay(self, fix: Sighting) -> Bool {
   first = @by_second.get(fix.second) else return false
-  first.point == fix.point and fix.at - first.at < replay_memory
+  fix.step_from(first) == centre and fix.at - first.at < replay_memory
 }
 
 pub fn Receiver.kind_of_repeat(self, fix: Sighting) -> Repeat {
@@ -99,7 +102,7 @@ pub fn Receiver.kind_of_repeat(self, fix: Sighting) -> Repeat {
   claim (result is :clash) == (original is not none and not could_follow(original, fix))
 
   // A fix that's only sent again is never a clash.
-  claim if original is some(first) and first.point == fix.point and first.at <= fix.at {
+  claim if original is some(first) and fix.step_from(first) == centre and first.at <= fix.at {
     result is not :clash
   }
 
@@ -111,9 +114,9 @@ fn is_reachable(from: Sighting?, to: Sighting) -> Bool {
   claim result == could_follow(from, to)
 
   start = from else return false
-  millimetres = start.point.distance_to(to.point).units * 100
+  millimetres = to.step_from(start).range().units * 100
 
-  spec tenths = start.point.distance_to(to.point).units
+  spec tenths = to.step_from(start).range().units
   spec limit = 150 + (to.at - start.at).ms().floor_div(20)
   prove if tenths <= limit { (tenths + 1) * (tenths + 1) <= (limit + 1) * (limit + 1) }
 
@@ -130,7 +133,7 @@ pub proof fn a_boat_adrift_is_believed(
 ) {
   require receiver.last == last, not receiver.has_heard(fix)
   require tenths <= 150 + 50 * (fix.at - last.at).seconds()
-  require squared_distance(last.point, fix.point) <= tenths * tenths
+  require squared_distance(fix.step_from(last), centre) <= tenths * tenths
 
   claim receiver.believes(fix)
 
@@ -143,7 +146,7 @@ pub proof fn a_boat_adrift_is_believed(
 pub proof fn a_jump_is_doubted(receiver: Receiver, fix: Sighting) {
   require every known in [receiver.last, receiver.earlier] {
     if known is some(before) {
-      fix.at - before.at <= 15s and squared_distance(before.point, fix.point) >= 1000 * 1000
+      fix.at - before.at <= 15s and squared_distance(fix.step_from(before), centre) >= 1000 * 1000
     }
   }
 

@@ -1,11 +1,11 @@
-import ./geo { Offset }
+import ./instruments { position_at }
 
-fn sighting(second: Int, east: Offset) -> Sighting {
-  Sighting { at: 1s * second, second, point: Point { east, north: 0 } }
+fn sighting(second: Int, east: F64) -> Sighting {
+  Sighting { at: 1s * second, second, position: position_at(east, 0.0) }
 }
 
 // The verdicts on fixes that come a second apart.
-fn verdicts(easts: [Offset]) -> Text {
+fn verdicts(easts: [F64]) -> Text {
   var receiver = Receiver.new(), names = List<Text>()
   for second, east in easts { names.push(receiver.judge(sighting(second, east)).name) }
   names.join(" ")
@@ -66,4 +66,14 @@ test "an old time is new again if it's from another place, or another day" {
   expect receiver.judge(Sighting { ..sighting(1, 0), at: 100s }) is :repeated
   expect receiver.judge(Sighting { ..sighting(2, 0.1), at: 101s }) is :credible
   expect receiver.judge(Sighting { ..sighting(3, 0), at: 24h + 3s }) is :credible
+}
+
+test "a fix that's played again is stale, wherever on earth it is" (position: Position) {
+  var receiver = Receiver.new()
+  for second in 0..100 {
+    _ = receiver.judge(Sighting { at: 1s * second, second, position })
+  }
+
+  again = Sighting { at: 100s, second: 1, position }
+  expect receiver.judge(again) is :repeated and receiver.kind_of_repeat(again) is :older
 }

@@ -2,7 +2,7 @@
 import ./alarm { Alarm, Danger, State, adds_no_silence, carries_on, starts_at }
 import ./circle { Rig }
 import ./drift { Creep, Drift, show_holding, show_plain_drag }
-import ./geo { Metres, Point, Position }
+import ./geo { Metres, Position }
 import ./leeway { Leeway }
 import ./nmea { Depth, Fix, Wind, WindReport }
 import ./receiver { Receiver, Repeat, Sighting, could_follow }
@@ -124,7 +124,7 @@ pub fn Watch.is_frozen(self, gps: Gps) -> Bool {
 
 pub fn Watch.take_fix(edit self, gps: Gps, fix: Fix, now: Duration) -> Standing {
   spec point = fix.position.seen_from((old @plan).anchor)
-  spec seen = Sighting { at: now, second: fix.second, point }
+  spec seen = Sighting { at: now, second: fix.second, position: fix.position }
   spec is_credible = (old self).receiver(gps).believes(seen)
   spec is_out = is_credible and point.range() > old @radius
   claim (result is :outside) == is_out and (result is :inside) == (is_credible and not is_out)
@@ -213,7 +213,7 @@ pub fn Watch.take_fix(edit self, gps: Gps, fix: Fix, now: Duration) -> Standing 
 
   claim @leeways[1 - Int(gps)] == (old @leeways)[1 - Int(gps)]
 
-  sighting = Sighting { at: now, second: fix.second, point: fix.position.seen_from(@plan.anchor) }
+  sighting = Sighting { at: now, second: fix.second, position: fix.position }
   verdict = @receivers[Int(gps)].judge(sighting)
   if verdict is :repeated {
     @note_repeat(gps, @receivers[Int(gps)].kind_of_repeat(sighting), now)
@@ -224,8 +224,9 @@ pub fn Watch.take_fix(edit self, gps: Gps, fix: Fix, now: Duration) -> Standing 
   @note_contact(gps, verdict is :credible, now)
   if verdict is :doubted { return :doubted }
 
-  @drifts[Int(gps)].add(fix.position, sighting.point, @wind(now), now)
-  is_outside = sighting.point.range() > @radius
+  charted = fix.position.seen_from(@plan.anchor)
+  @drifts[Int(gps)].add(fix.position, charted, @wind(now), now)
+  is_outside = charted.range() > @radius
   @count(gps, is_outside, now)
   if is_outside { :outside } else { :inside }
 }
@@ -362,8 +363,8 @@ pub fn Watch.silence(edit self, now: Duration) {
 
 pub data Arrival { fix: Fix, at: Duration }
 
-spec fn Arrival.seen_at(self, point: Point) -> Sighting {
-  Sighting { at: @at, second: @fix.second, point }
+spec fn Arrival.seen(self) -> Sighting {
+  Sighting { at: @at, second: @fix.second, position: @fix.position }
 }
 
 // This is only here for its claim. From any state, a receiver gives a credible fix, then one with
@@ -379,10 +380,9 @@ pub fn a_wild_fix_loses_no_receiver(
   next: Arrival,
   checks: [Duration; 3],
 ) -> Bool {
-  spec anchor = (old watch).plan.anchor
-  spec good_seen = good.seen_at(good.fix.position.seen_from(anchor))
-  spec wild_seen = wild.seen_at(wild.fix.position.seen_from(anchor))
-  spec next_seen = next.seen_at(next.fix.position.seen_from(anchor))
+  spec good_seen = good.seen()
+  spec wild_seen = wild.seen()
+  spec next_seen = next.seen()
   spec in_time = (old watch).plan.lost_after - 1s
   claim if (old watch).receiver(gps).believes(good_seen)
       and could_follow(good_seen, next_seen)
