@@ -4,12 +4,13 @@ pub table Danger | words: Str {
   lost           | "no position from either receiver"
   outside        | "outside the circle"
   dragging       | "dragging downwind"
+  unmarked       | "the anchor isn't marked"
 }
 
 pub type State = armed | sounding | silenced(until: Duration)
 
 // `since` is when the alarm began to sound, for whichever danger came first.
-pub type Alarm { states: [State; 3] = [:armed; 3], pub readonly since: Duration? = none }
+pub type Alarm { states: [State; 4] = [:armed; 4], pub readonly since: Duration? = none }
   claim (@since is not none) == @states.any(state => state is :sounding)
 
 pub fn Alarm.new() -> Alarm { Alarm {} }

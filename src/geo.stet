@@ -20,17 +20,13 @@ pub Position is Shown {
   fn text(self) -> Text { "{@latitude.to_fixed(6)},{@longitude.to_fixed(6)}" }
 }
 
-pub Position is FromText {
-  misfit = "must be LATITUDE,LONGITUDE, such as 50.1552,-5.0625 or 50 09.312N,5 03.750W"
-
-  fn read(text: Str) -> Position? {
-    (latitude, some(longitude)) = text.cut(',') else return none
-    if latitude.trim().to_float() is some(degrees) {
-      return Position.of(degrees, try longitude.trim().to_float())
-    }
-
-    Position.of(try plotter_angle(latitude, "n", "s"), try plotter_angle(longitude, "e", "w"))
+fn Position.read(text: Str) -> Position? {
+  (latitude, some(longitude)) = text.cut(',') else return none
+  if latitude.trim().to_float() is some(degrees) {
+    return Position.of(degrees, try longitude.trim().to_float())
   }
+
+  Position.of(try plotter_angle(latitude, "n", "s"), try plotter_angle(longitude, "e", "w"))
 }
 
 // Reads whole degrees, minutes and a letter, as in "5 03.750W".
@@ -48,6 +44,22 @@ fn plotter_angle(text: Str, positive: Str, negative: Str) -> F64? {
 // Reads a number that has no sign and no exponent.
 pub fn plain_number(text: Str) -> F64? {
   if text.bytes.all(byte => byte.is_digit() or byte == '.') { text.to_float() } else { none }
+}
+
+// Where the crew say that the anchor is. It has no position if they'll mark it later.
+pub data Mark { position: Position? }
+
+pub Mark is Shown {
+  fn text(self) -> Text { @position.map(position => "{position}") else "later" }
+}
+
+pub Mark is FromText {
+  misfit = "must be LATITUDE,LONGITUDE, such as 50.1552,-5.0625 or 50 09.312N,5 03.750W, or later"
+
+  fn read(text: Str) -> Mark? {
+    if text.trim().equals_no_case_ascii("later") { return Mark { position: none } }
+    Mark { position: try Position.read(text) }
+  }
 }
 
 // A place on the chart.

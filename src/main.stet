@@ -8,7 +8,7 @@ import ./alarm
 import ./circle { Length, Rig }
 import ./drift { Creep }
 import ./feeds { Feed }
-import ./geo { Position }
+import ./geo { Mark }
 import ./night
 import ./siren
 import ./track
@@ -18,7 +18,7 @@ const name = "anchor-watch"
 
 // Watches over a yacht at anchor. Lengths are in metres, and each feed is NMEA 0183 over TCP.
 data Options {
-  anchor: Position,  // where the anchor fell, in degrees, with south and west negative
+  anchor: Mark,  // where the anchor fell, as 50.1552,-5.0625 or "50 09.312N,5 03.750W", or later
   chain: Length,  // how much chain is out, from the bow roller
   gps1: settings.Peer,  // one position receiver
   gps2: settings.Peer,  // the other
@@ -49,7 +49,7 @@ Options is cli.Cli {
 
 fn Options.plan(self) -> Plan {
   Plan {
-    anchor: @anchor,
+    anchor: @anchor.position,
     rig: Rig { chain: @chain, bow_height: @bow_height, antenna: @antenna, margin: @margin },
     fixes: @fixes,
     lost_after: @lost_after,

@@ -12,6 +12,7 @@ import server/scenarios {
   set_disk_fault, start_command, wait,
 }
 import ./feeds { Source }
+import ./geo { Position }
 import ./instruments { fix_sentences, position_at, sentence }
 
 // A feed that's `hung` leaves its connections open and dead for good, as after a power cut. One
@@ -131,11 +132,11 @@ fn with_watch(options: Str = "", scene: fn(HostProcess)) {
 }
 
 // Starts the watch on 40 m of chain, which makes a circle of 64.4 m, with both receivers yawing.
-fn with_yawing_boat(scene: fn(HostProcess)) {
+fn with_yawing_boat(anchor: Str = "50,-5", scene: fn(HostProcess)) {
   Boat.set_yawing([:gps1, :gps2])
   with_boat(() => {
     Exec.register("/bin/sh", Script { steps: [:sleep(2s)] })
-    scene(start_command(arguments().replace("--chain 25", "--chain 40")))
+    scene(start_command(arguments().replace("50,-5 --chain 25", "{anchor} --chain 40")))
   })
 }
 
@@ -572,6 +573,37 @@ test "the track has each fix once, up to the moment that the watch is stopped" {
   })
 }
 
+test "an unmarked anchor has no circle, in the report or on the track, and feeds are still lost" {
+  with_yawing_boat("later", app => {
+    wait(12s)
+    expect has_said(app, "Z watching an unmarked anchor, on 40.0 m of chain\n")
+    expect has_said(app, "Z anchor unmarked, gps1 ok, gps2 ok, depth 6.0 m, wind 20.0 kn from 180°")
+    expect track_rows()[1][4..7].join(",") == ",,doubted"
+    expect track_rows().last() is some(row) and row[4..].join(",") == ",,unmarked,6.0,180,20.0,"
+
+    for source in Source.all { Boat.set_health(source, :closing) }
+    expect stays_quiet_for(28s)
+    expect becomes_true(2s, () => has_said(app, "ALARM: no position from either receiver"))
+    app.type_text("\n")
+    wait(90s)
+    expect has_said(app, "silenced for 300s, with the anchor still unmarked")
+    expect has_said(app, "anchor unmarked, gps1 no fix, gps2 no fix, depth unknown, wind unknown\n")
+  })
+}
+
+test "an anchor that's unmarked from the start sounds the alarm within 15 minutes" {
+  set_time_limit(120s)
+  with_yawing_boat("later", app => {
+    wait(898s, jumps: 10_000)
+    expect sounds() == ""
+    wait(2s)
+    expect sounds() == "chime" and has_said(app, "ALARM: the anchor isn't marked")
+    wait(70s)
+    expect sounds() == "chime bell horn"
+    expect track_rows().last() is some(row) and row[10] == "unmarked"
+  })
+}
+
 test "a power cut loses only the last few seconds, and the next run adds to the track" {
   with_watch(_ => {
     power_loss()
@@ -633,8 +665,9 @@ test "settings that would make the watch unsafe are refused" {
   })
 }
 
-test "--anchor takes the plotter's form" {
+test "--anchor takes the plotter's form, or later" {
   (anchor, exit_code, message) = each(
+    ("later", 1, "track"),
     ("50 09.312N,5 03.750W", 1, "track"),
     ("16 48.000S,179 59.999E", 1, "track"),
     ("50 60.000N,5 03.750W", 2, "--anchor"),

@@ -6,7 +6,7 @@ import sockets
 import tasks
 import ./alarm { Danger, adds_no_silence, carries_on }
 import ./feeds { Feed, Source }
-import ./geo { Distance }
+import ./geo { Position }
 import ./job
 import ./nmea { Fix, Reading }
 import ./screen { Screen }
@@ -30,11 +30,11 @@ shared port Inbox = queue.Queue<Event> { handle }
 
 fn inbox(take request: queue.Request<Event>) -> queue.Response<Event> { Inbox.handle(request) }
 
-// `ranges` has each receiver's last credible distance from the anchor since the last report.
+// `positions` has each receiver's last credible position since the last report.
 type Night {
   watch: Watch,
   announced: List<Danger> = [],
-  ranges: [Distance?; 2] = [none; 2],
+  positions: [Position?; 2] = [none; 2],
   next_report: Duration = first_report,
   is_over: Bool = false,
 }
@@ -115,10 +115,9 @@ fn keep_watch(setup: Setup) {
 
   claim before Siren.set(sound) { last sound_for returned due and due == sound }
 
-  plan = setup.plan
   began = Clock.monotonic()
-  var night = Night { watch: Watch.new(plan) }
-  screen.say("watching the anchor at {plan.anchor}, on {plan.rig.chain} m of chain")
+  var night = Night { watch: Watch.new(setup.plan) }
+  announce_plan(setup.plan)
   while not night.is_over and not tasks.is_canceled() {
     next = tasks.limit_waits(tick_interval, () => queue.pop(inbox))
     now = Clock.monotonic() - began
@@ -128,6 +127,11 @@ fn keep_watch(setup: Setup) {
     night.announce_dangers()
     if now >= night.next_report { night.report(now) }
   }
+}
+
+fn announce_plan(plan: Plan) {
+  anchor = plan.anchor.map(position => "the anchor at {position}") else "an unmarked anchor"
+  screen.say("watching {anchor}, on {plan.rig.chain} m of chain")
 }
 
 fn sound_for(state: alarm.Alarm, setup: Setup, now: Duration) -> Sound? {
@@ -182,8 +186,10 @@ fn Night.silence(edit self, now: Duration) {
   screen.say(
     if @watch.alarm.since is none {
       "there's no alarm to silence"
+    } else if @watch.radius is some(radius) {
+      "silenced for {@watch.plan.snooze}, with the circle still at {radius} m"
     } else {
-      "silenced for {@watch.plan.snooze}, with the circle still at {@watch.radius} m"
+      "silenced for {@watch.plan.snooze}, with the anchor still unmarked"
     }
   )
   @watch.silence(now)
@@ -193,13 +199,12 @@ fn Night.take_fix(edit self, gps: Gps, fix: Fix, now: Duration) {
   standing = @watch.take_fix(gps, fix, now)
   if standing is :repeated { return }
 
-  distance = fix.position.seen_from(@watch.plan.anchor).range()
-  if standing is not :doubted { @ranges[Int(gps)] = distance }
+  if standing is not :doubted { @positions[Int(gps)] = fix.position }
   track.add(track.Row {
     time: Clock.now(),
     receiver: gps,
     position: fix.position,
-    distance,
+    distance: @watch.plan.distance_to(fix.position),
     radius: @watch.radius,
     standing,
     depth: @watch.depth,
@@ -220,12 +225,8 @@ fn Night.announce_dangers(edit self) {
 }
 
 fn Night.report(edit self, now: Duration) {
-  var parts: List<Text> = ["circle {@watch.radius} m"]
-  for gps in Gps.all {
-    range = @ranges[Int(gps)]
-    is_frozen = range is not none and @watch.is_frozen(gps)
-    parts.push("{gps.name} {if is_frozen { "frozen" } else { metres_or(range, "no fix") }}")
-  }
+  var parts: List<Text> = [@watch.radius.map(radius => "circle {radius} m") else "anchor unmarked"]
+  for gps in Gps.all { parts.push("{gps.name} {@describe(gps)}") }
 
   parts.push("depth {metres_or(@watch.depth, "unknown")}")
   if @watch.depth is some(depth) and @watch.plan.rig.is_too_deep(depth) {
@@ -234,13 +235,19 @@ fn Night.report(edit self, now: Duration) {
 
   parts.push(match @watch.wind(now) {
     some(wind) => "wind {wind.knots} kn from {wind.from.to_fixed(0)}°"
+    none if @watch.radius is none => "wind unknown"
     none => "wind unknown, so a drag won't be noticed inside the circle"
   })
 
   screen.say(parts.join(", "))
 
-  @ranges = [none; 2]
+  @positions = [none; 2]
   @next_report = now + report_interval
+}
+
+fn Night.describe(self, gps: Gps) -> Text {
+  position = @positions[Int(gps)] else return "no fix"
+  if @watch.is_frozen(gps) { "frozen" } else { metres_or(@watch.plan.distance_to(position), "ok") }
 }
 
 fn metres_or(length: geo.Metres?, missing: Str) -> Text {

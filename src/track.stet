@@ -18,8 +18,8 @@ pub data Row {
   time: Moment,
   receiver: Gps,
   position: Position,
-  distance: Distance,
-  radius: Metres,
+  distance: Distance?,
+  radius: Metres?,
   standing: Standing,
   depth: Depth?,
   wind: Wind?,
@@ -35,8 +35,8 @@ fn Row.cells(self) -> List<Text> {
     @receiver.name,
     @position.latitude.to_fixed(7),
     @position.longitude.to_fixed(7),
-    "{@distance}",
-    "{@radius}",
+    @distance.map(distance => "{distance}") else "",
+    @radius.map(radius => "{radius}") else "",
     @standing.name,
     @depth.map(depth => "{depth}") else "",
     @wind.map(wind => wind.from.to_fixed(0)) else "",

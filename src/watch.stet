@@ -2,7 +2,7 @@
 import ./alarm { Alarm, Danger, State, adds_no_silence, carries_on, starts_at }
 import ./circle { Rig }
 import ./drift { Creep, Drift, show_holding, show_plain_drag }
-import ./geo { Metres, Position }
+import ./geo { Distance, Metres, Position, centre }
 import ./leeway { Leeway }
 import ./nmea { Depth, Fix, Wind, WindReport }
 import ./receiver { Receiver, Repeat, Sighting, could_follow }
@@ -11,8 +11,10 @@ import ./streak { Streak, ends_outside }
 import ./tide { Sounding, Tide }
 import ./vane { Vane }
 
-// The alarm for lost feeds is raised this much early, so that its command has started in time.
+// An alarm with a time limit is raised this much early, so that its command has started in time.
 const lead_time = 1s
+
+const max_unmarked = 15m
 
 const drag_check_interval = 10s
 
@@ -24,7 +26,7 @@ pub type LostAfter = Duration where it >= 5s, "must be at least 5s"
 pub type FrozenAfter = Duration where it >= 1m, "must be at least 1m"
 
 pub data Plan {
-  anchor: Position,
+  anchor: Position?,
   rig: Rig,
   fixes: FixCount,
   lost_after: LostAfter,
@@ -33,17 +35,29 @@ pub data Plan {
   snooze: Duration,
 }
 
+// There's no circle while the anchor is unmarked.
+pub fn Plan.radius(self, depth: Depth?) -> Metres? {
+  claim if @anchor is none { result is none } else { result == @rig.radius(depth) }
+
+  if @anchor is none { none } else { @rig.radius(depth) }
+}
+
+pub fn Plan.distance_to(self, position: Position) -> Distance? {
+  position.seen_from(try @anchor).range()
+}
+
 pub type Gps = gps1 | gps2
-pub type Standing = inside | outside | doubted | repeated
+pub type Standing = inside | outside | unmarked | doubted | repeated
 
 // `streaks` counts each receiver's fixes, and `joint` counts the two together. `heard_at` is when
 // either last showed that it was working.
 pub type Watch {
   pub readonly plan: Plan,
-  pub readonly radius: Metres,
+  pub readonly radius: Metres?,
   pub readonly depth: Depth? = none,
   pub readonly alarm: Alarm = Alarm.new(),
   pub readonly heard_at: Duration = 0s,
+  pub readonly unmarked_since: Duration?,
   tide: Tide = Tide.new(),
   vane: Vane = Vane.new(),
   receivers: [Receiver; 2] = [Receiver.new(), Receiver.new()],
@@ -56,8 +70,11 @@ pub type Watch {
   next_drag_check: Duration = 0s,
 }
   // The circle depends on nothing but what the crew entered, and the depth.
-  claim @radius == @plan.rig.radius(@depth)
+  claim @radius == @plan.radius(@depth)
   claim every method { identical(@plan, old @plan) }
+  // An anchor that's unmarked is always being timed.
+  claim (@unmarked_since is none) == (@plan.anchor is not none)
+  claim every method { @unmarked_since == old @unmarked_since }
   // Only a sounding or the time changes the depth.
   claim every method except [take_depth] { identical(@tide, old @tide) }
   claim every method except [take_depth, follow_tide, tick] { @depth == old @depth }
@@ -89,8 +106,13 @@ pub fn Watch.new(plan: Plan) -> Watch {
   claim every danger: Danger { result.alarm.state(danger) is :armed }
   claim result.heard_at == 0s and result.was_credible == [false, false]
   claim result.leeways == [:spent, :spent] and result.next_drag_check == 0s
+  claim if plan.anchor is none { result.unmarked_since == 0s }
 
-  Watch { plan, radius: plan.rig.radius(none) }
+  Watch {
+    plan,
+    radius: plan.radius(none),
+    unmarked_since: if plan.anchor is none { 0s } else { none },
+  }
 }
 
 pub fn Watch.take_depth(edit self, depth: Depth, now: Duration) {
@@ -105,7 +127,7 @@ pub fn Watch.take_depth(edit self, depth: Depth, now: Duration) {
 fn Watch.follow_tide(edit self, now: Duration) {
   depth = @tide.depth(now)
   @depth = depth
-  @radius = @plan.rig.radius(depth)
+  @radius = @plan.radius(depth)
 }
 
 pub fn Watch.take_wind(edit self, report: WindReport, now: Duration) {
@@ -123,11 +145,18 @@ pub fn Watch.is_frozen(self, gps: Gps) -> Bool {
 }
 
 pub fn Watch.take_fix(edit self, gps: Gps, fix: Fix, now: Duration) -> Standing {
-  spec point = fix.position.seen_from((old @plan).anchor)
+  spec point = if (old @plan).anchor is some(marked) {
+    fix.position.seen_from(marked)
+  } else {
+    centre
+  }
+
   spec seen = Sighting { at: now, second: fix.second, position: fix.position }
   spec is_credible = (old self).receiver(gps).believes(seen)
-  spec is_out = is_credible and point.range() > old @radius
-  claim (result is :outside) == is_out and (result is :inside) == (is_credible and not is_out)
+  spec is_charted = is_credible and (old @plan).anchor is not none
+  spec is_out = is_charted and point.range() > (old @plan).rig.radius(old @depth)
+  claim (result is :outside) == is_out and (result is :inside) == (is_charted and not is_out)
+  claim (result is :unmarked) == (is_credible and not is_charted)
 
   // It's judged by its own receiver's last two fixes, whether or not they were credible.
   spec before = (old self).receiver(gps)
@@ -142,16 +171,16 @@ pub fn Watch.take_fix(edit self, gps: Gps, fix: Fix, now: Duration) -> Standing 
     other == gps or identical(@receiver(other), (old self).receiver(other))
   }
 
-  // Each credible fix is counted, by where it is, and no other fix is.
-  spec counted = if is_credible { [is_out] } else { [] }
+  // With the anchor marked, each credible fix is counted, by where it is. No other fix is.
+  spec counted = if is_charted { [is_out] } else { [] }
   claim @streak(gps).history == (old self).streak(gps).history + counted
   claim @joint.history == old @joint.history + counted
   claim every other: Gps {
     other == gps or identical(@streak(other), (old self).streak(other))
   }
 
-  // Each credible fix is watched for a drag, with the wind at the time, and no other fix is.
-  claim if is_credible {
+  // Each of those is watched for a drag, with the wind at the time, and no other fix is.
+  claim if is_charted {
     @drift(gps).follows((old self).drift(gps), fix.position, point, (old self).wind(now), now)
   } else {
     identical(@drift(gps), (old self).drift(gps))
@@ -224,9 +253,10 @@ pub fn Watch.take_fix(edit self, gps: Gps, fix: Fix, now: Duration) -> Standing 
   @note_contact(gps, verdict is :credible, now)
   if verdict is :doubted { return :doubted }
 
-  charted = fix.position.seen_from(@plan.anchor)
+  (some(anchor), some(radius)) = (@plan.anchor, @radius) else return :unmarked
+  charted = fix.position.seen_from(anchor)
   @drifts[Int(gps)].add(fix.position, charted, @wind(now), now)
-  is_outside = charted.range() > @radius
+  is_outside = charted.range() > radius
   @count(gps, is_outside, now)
   if is_outside { :outside } else { :inside }
 }
@@ -282,6 +312,12 @@ pub fn Watch.tick(edit self, now: Duration) {
     @alarm.state(:lost) == (old @alarm).state(:lost)
   }
 
+  claim if @unmarked_since is some(since) and now - since >= 15m - 1s {
+    @alarm.is_known(:unmarked, now)
+  } else {
+    @alarm.state(:unmarked) == (old @alarm).state(:unmarked)
+  }
+
   claim @alarm.state(:outside) == (old @alarm).state(:outside)
   claim starts_at(old @alarm, @alarm, now)
 
@@ -334,6 +370,10 @@ pub fn Watch.tick(edit self, now: Duration) {
 
   @follow_tide(now)
   if now - @heard_at >= @plan.lost_after - lead_time { @alarm.raise(:lost, now) }
+  if @unmarked_since is some(since) and now - since >= max_unmarked - lead_time {
+    @alarm.raise(:unmarked, now)
+  }
+
   if now >= @next_drag_check { @check_for_drag(now) }
 }
 
@@ -421,6 +461,6 @@ pub fn a_wild_fix_loses_no_receiver(
   }
 
   if not watch.is_frozen(gps) { watch.tick(checks[2]) }
-  (standing is :inside | :outside or next.fix.second == wild.fix.second)
+  (standing is :inside | :outside | :unmarked or next.fix.second == wild.fix.second)
     and not watch.alarm.is_sounding(:lost)
 }

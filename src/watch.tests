@@ -344,6 +344,23 @@ test "a frozen receiver's fixes still count for the circle" {
   expect boat.watch.is_frozen(:gps1) and boat.alarms() == "outside"
 }
 
+test "with the anchor unmarked, no movement is a danger, and the alarm comes after 15 minutes" {
+  var boat = Boat { watch: Watch.new(Plan { ..plan, anchor: none }) }
+  for second in 0..898 {
+    boat.watch.take_wind(:from_north(Wind { from: 180.0, knots: 20 }), boat.now())
+    boat.lie(45.0 + F64(second) / 10.0, seconds: 1)
+  }
+
+  expect boat.alarms() == "" and boat.watch.radius is none
+  boat.lie(135.0, seconds: 1)
+  expect boat.alarms() == "unmarked"
+  boat.watch.silence(boat.now())
+  boat.lie(135.0, seconds: 299)
+  expect boat.alarms() == ""
+  boat.lie(135.0, seconds: 1)
+  expect boat.alarms() == "unmarked"
+}
+
 // In 6 m of water, the default settings make a circle of 64.4 m.
 const defaults = Plan {
   ..plan,
