@@ -52,6 +52,13 @@ pub spec fn Drift.follows(
     )
 }
 
+pub spec fn Drift.is_blank(self) -> Bool { @samples.is_empty() }
+
+// Every sample came at least `wait` after `start`.
+pub spec fn Drift.begins_after(self, start: Duration, wait: Duration) -> Bool {
+  every sample in @samples { sample.at - start >= wait }
+}
+
 // Over each time that's judged, one of the two receivers holds, or neither has enough samples.
 pub spec fn show_holding(one: Drift, other: Drift, creep: Creep, now: Duration) -> Bool {
   every length in [1m, 2m, 4m, 8m] {

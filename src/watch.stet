@@ -1,6 +1,6 @@
 // The watch's rules. They use no ports, and `now` is always the time since the watch began.
 import ./alarm { Alarm, Danger, State, adds_no_silence, carries_on, starts_at }
-import ./circle { Rig }
+import ./circle { Length, Rig }
 import ./drift { Creep, Drift, show_holding, show_plain_drag }
 import ./geo { Distance, Metres, Position, centre }
 import ./leeway { Leeway }
@@ -17,6 +17,9 @@ const lead_time = 1s
 const max_unmarked = 15m
 
 const drag_check_interval = 10s
+
+// After a change, the boat has this long to fall back on her chain.
+const settling_time = 5m
 
 pub type FixCount = Int where it >= 2, "must be at least 2, or one wild fix could wake you"
 
@@ -58,6 +61,7 @@ pub type Watch {
   pub readonly alarm: Alarm = Alarm.new(),
   pub readonly heard_at: Duration = 0s,
   pub readonly unmarked_since: Duration?,
+  changed_at: Duration? = none,
   tide: Tide = Tide.new(),
   vane: Vane = Vane.new(),
   receivers: [Receiver; 2] = [Receiver.new(), Receiver.new()],
@@ -71,10 +75,17 @@ pub type Watch {
 }
   // The circle depends on nothing but what the crew entered, and the depth.
   claim @radius == @plan.radius(@depth)
-  claim every method { identical(@plan, old @plan) }
+  claim every method except [change] { identical(@plan, old @plan) }
   // An anchor that's unmarked is always being timed.
   claim (@unmarked_since is none) == (@plan.anchor is not none)
-  claim every method { @unmarked_since == old @unmarked_since }
+  claim every method except [change] { @unmarked_since == old @unmarked_since }
+  // A drag is judged by no fix while the anchor is unmarked, or from the five minutes after a
+  // change.
+  claim if @plan.anchor is none { @drifts[0].is_blank() and @drifts[1].is_blank() }
+  claim if @changed_at is some(at) {
+    @drifts[0].begins_after(at, 5m) and @drifts[1].begins_after(at, 5m)
+  }
+  claim every method except [change] { @changed_at == old @changed_at }
   // Only a sounding or the time changes the depth.
   claim every method except [take_depth] { identical(@tide, old @tide) }
   claim every method except [take_depth, follow_tide, tick] { @depth == old @depth }
@@ -83,18 +94,23 @@ pub type Watch {
   // Only the crew can stop an alarm, or hold one back.
   claim every method except [silence] { carries_on(old @alarm, @alarm) }
   claim every method except [silence] { adds_no_silence(old @alarm, @alarm) }
-  // Nothing but a fix changes what's known of the receivers, or starts a count again.
-  claim every method except [take_fix, note_contact, note_repeat, count] {
-    keeps_fixes(old self, self)
+  // Nothing but a fix changes what's known of the receivers.
+  claim every method except [take_fix, note_contact, note_repeat] {
+    keeps_receivers(old self, self)
   }
+  // Nothing but a fix or a change starts a count again.
+  claim every method except [take_fix, count, change] { keeps_counts(old self, self) }
 
-spec fn keeps_fixes(before: Watch, after: Watch) -> Bool {
+pub spec fn keeps_receivers(before: Watch, after: Watch) -> Bool {
   identical(after.receivers, before.receivers)
     and after.was_credible == before.was_credible
     and after.leeways == before.leeways
     and after.heard_at == before.heard_at
     and identical(after.stays, before.stays)
-    and identical(after.streaks, before.streaks)
+}
+
+spec fn keeps_counts(before: Watch, after: Watch) -> Bool {
+  identical(after.streaks, before.streaks)
     and identical(after.joint, before.joint)
     and identical(after.drifts, before.drifts)
 }
@@ -107,12 +123,46 @@ pub fn Watch.new(plan: Plan) -> Watch {
   claim result.heard_at == 0s and result.was_credible == [false, false]
   claim result.leeways == [:spent, :spent] and result.next_drag_check == 0s
   claim if plan.anchor is none { result.unmarked_since == 0s }
+  claim result.changed_at is none
 
   Watch {
     plan,
     radius: plan.radius(none),
     unmarked_since: if plan.anchor is none { 0s } else { none },
   }
+}
+
+pub fn Watch.change(edit self, anchor: Position?, chain: Length, now: Duration) {
+  claim identical(@plan, Plan { ..old @plan, anchor, rig: Rig { ..old @plan.rig, chain } })
+  claim identical(@vane, old @vane) and @changed_at == now
+
+  // The counts start again, and so does the look for a drag.
+  claim @joint.history == []
+    and every gps: Gps { @streak(gps).history == [] and @drift(gps).is_blank() }
+
+  // Only marking the anchor stops the time that it has been unmarked.
+  claim if anchor is none { @unmarked_since == ((old @unmarked_since) else now) }
+
+  // No alarm starts. The silences that were for the old circle end, as does that for an anchor
+  // that's now marked. The one for lost feeds goes on.
+  claim @alarm.since == old @alarm.since
+  claim every danger: Danger {
+    was = (old @alarm).state(danger)
+    ends = danger is :outside | :dragging or (danger is :unmarked and anchor is not none)
+    @alarm.state(danger) == if ends and was is :silenced(_) { State.armed } else { was }
+  }
+
+  @plan.anchor = anchor
+  @plan.rig.chain = chain
+  @radius = @plan.radius(@depth)
+  @unmarked_since = if anchor is none { @unmarked_since else now } else { none }
+  @changed_at = now
+  @streaks = [Streak.new(), Streak.new()]
+  @joint = Streak.new()
+  @drifts = [Drift.new(), Drift.new()]
+  @alarm.rearm(:outside)
+  @alarm.rearm(:dragging)
+  if anchor is not none { @alarm.rearm(:unmarked) }
 }
 
 pub fn Watch.take_depth(edit self, depth: Depth, now: Duration) {
@@ -179,8 +229,9 @@ pub fn Watch.take_fix(edit self, gps: Gps, fix: Fix, now: Duration) -> Standing 
     other == gps or identical(@streak(other), (old self).streak(other))
   }
 
-  // Each of those is watched for a drag, with the wind at the time, and no other fix is.
-  claim if is_charted {
+  // From five minutes after a change, each of those is watched for a drag, with the wind at the
+  // time. No other fix is.
+  claim if is_charted and not ((old @changed_at) is some(at) and now - at < 5m) {
     @drift(gps).follows((old self).drift(gps), fix.position, point, (old self).wind(now), now)
   } else {
     identical(@drift(gps), (old self).drift(gps))
@@ -255,7 +306,11 @@ pub fn Watch.take_fix(edit self, gps: Gps, fix: Fix, now: Duration) -> Standing 
 
   (some(anchor), some(radius)) = (@plan.anchor, @radius) else return :unmarked
   charted = fix.position.seen_from(anchor)
-  @drifts[Int(gps)].add(fix.position, charted, @wind(now), now)
+  is_settling = @changed_at is some(change) and now - change < settling_time
+  if not is_settling {
+    @drifts[Int(gps)].add(fix.position, charted, @wind(now), now)
+  }
+
   is_outside = charted.range() > radius
   @count(gps, is_outside, now)
   if is_outside { :outside } else { :inside }
@@ -332,6 +387,11 @@ pub fn Watch.tick(edit self, now: Duration) {
 
   // Nor does one wild fix, from either receiver or from each.
   claim if (old @drifts).all(history => history.lies_still(@plan.creep)) {
+    @alarm.state(:dragging) == (old @alarm).state(:dragging)
+  }
+
+  // Nor does anything while the anchor is unmarked, or she may be falling back on new chain.
+  claim if @plan.anchor is none or (@changed_at is some(at) and 0s <= at <= now and now - at < 9m) {
     @alarm.state(:dragging) == (old @alarm).state(:dragging)
   }
 

@@ -361,6 +361,114 @@ test "with the anchor unmarked, no movement is a danger, and the alarm comes aft
   expect boat.alarms() == "unmarked"
 }
 
+fn Boat.change(edit self, north: F64?, chain: Length) {
+  @watch.change(north.map(metres => position_at(0.0, metres)), chain, @now())
+}
+
+test "a change moves the circle at once, and starts the counts again" {
+  var boat = settled()
+  other: F64? = each(none, 45.0)
+  for _ in 0..2 { boat.report(55.0, other) }
+  boat.change(0.0, 41)
+  expect boat.watch.radius == 51
+  for _ in 0..2 { boat.report(55.0, other) }
+  expect boat.alarms() == ""
+  boat.report(55.0, other)
+  expect boat.alarms() == "outside"
+}
+
+test "a change starts the count of the two receivers together again" {
+  var boat = settled()
+  boat.report(55.0, 55.0)
+  boat.change(0.0, 41)
+  boat.report(55.0, 55.0)
+  expect boat.alarms() == ""
+}
+
+test "a change ends the silence of the circle and of a drag, but not of lost feeds" {
+  var boat = settled()
+  for danger in [Danger.lost, :outside, :dragging] { boat.watch.alarm.raise(danger, boat.now()) }
+  boat.watch.silence(boat.now())
+  boat.change(0.0, 41)
+  expect Danger.all.filter(danger => boat.watch.alarm.state(danger) is not :armed) == [:lost]
+}
+
+test "only marking the anchor ends its danger, and the next time has its own 15 minutes" {
+  var boat = Boat { watch: Watch.new(Plan { ..plan, frozen_after: 24h, snooze: 2h }) }
+  for _ in 0..2 {
+    boat.lie(45.0, seconds: 100)
+    boat.change(none, 40)
+    boat.lie(45.0, seconds: 600)
+    boat.change(none, 50)
+    boat.lie(45.0, seconds: 298)
+    expect boat.alarms() == ""
+    boat.lie(45.0, seconds: 1)
+    expect boat.alarms() == "unmarked"
+    boat.watch.silence(boat.now())
+    boat.change(none, 60)
+    boat.lie(45.0, seconds: 10)
+    expect boat.alarms() == ""
+    boat.change(0.0, 40)
+  }
+}
+
+// She falls back 15 m, and ends with her chain stretched out.
+test "falling back is no drag if it's over within five minutes of a change, and a later one is" {
+  (begins, is_drag) = each((0, false), (300, true))
+  var boat = Boat { watch: Watch.new(Plan { ..plan, frozen_after: 24h }) }
+  for second in -600..2700 {
+    if second == 0 { boat.change(0.0, 55) }
+    boat.watch.take_wind(:from_north(Wind { from: 180.0, knots: 20 }), boat.now())
+    boat.lie(42.0 + F64((second - begins).clamp(0, 300)) / 20.0, seconds: 1)
+  }
+
+  expect boat.alarms() == if is_drag { "dragging" } else { "" }
+}
+
+test "moving the anchor makes no stale fix new, and no jump credible, even one as far as the move" {
+  var boat = settled()
+  boat.lie(45.0, seconds: 100)
+  boat.change(each(none, 200.0), 40)
+  (second, north, standing) = each((5, 45.0, Standing.repeated), (104, 245.0, Standing.doubted))
+  fix = Fix { second, position: position_at(0.0, north) }
+  expect boat.watch.take_fix(:gps1, fix, 104s) == standing
+}
+
+// A fix is `age` seconds behind its receiver's clock, and `north` of the first anchor.
+type Happening =
+  | fix(gps: Gps, age: SecondOfMinute?, north: i8)
+  | pause(seconds: SecondOfMinute)
+  | change(anchor: Position?, chain: Length)
+  | silence
+
+test "no change alters which fixes are believed, who is frozen, or when the feeds are lost" (
+  happenings: List<Happening>,
+) {
+  var changed = settled().watch, unchanged = settled().watch, time = 3
+  for happening in happenings {
+    time += if happening is :pause(seconds) { seconds } else { 1 }
+    now = 1s * time
+    match happening {
+      :fix(gps, age, north) => {
+        fix = Fix { second: time - (age else 0), position: position_at(0.0, F64(north)) }
+        (one, other) = (changed.take_fix(gps, fix, now), unchanged.take_fix(gps, fix, now))
+        expect (one is :doubted, one is :repeated) == (other is :doubted, other is :repeated)
+      }
+      :pause(_) => {}
+      :change(mark, chain) => changed.change(mark, chain, now)
+      :silence => {
+        changed.silence(now)
+        unchanged.silence(now)
+      }
+    }
+
+    changed.tick(now)
+    unchanged.tick(now)
+    expect changed.alarm.state(:lost) == unchanged.alarm.state(:lost)
+    expect Gps.all.all(gps => changed.is_frozen(gps) == unchanged.is_frozen(gps))
+  }
+}
+
 // In 6 m of water, the default settings make a circle of 64.4 m.
 const defaults = Plan {
   ..plan,
