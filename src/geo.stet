@@ -70,18 +70,32 @@ pub const centre = Point { east: 0, north: 0 }
 // Places a position on the chart. That's good to a fraction of a metre within an anchorage, and a
 // position that's far away is always far away on the chart too.
 pub fn Position.seen_from(self, anchor: Position) -> Point {
-  latitude = ((@latitude + anchor.latitude) / 2.0).to_radians()
-  degrees_north = @latitude - anchor.latitude
-
-  // This takes the short way round, for an anchorage that lies across the 180th meridian.
-  degrees_east = (@longitude - anchor.longitude + 180.0).floor_mod(360.0) - 180.0
-
-  // These are the lengths of a degree on the WGS 84 ellipsoid.
+  degree = degree_at((@latitude + anchor.latitude) / 2.0)
   Point {
-    east: offset(degrees_east * (111_412.84 * latitude.cos() - 93.5 * (3.0 * latitude).cos())),
-    north: offset(degrees_north * (111_132.92 - 559.82 * (2.0 * latitude).cos())),
+    east: offset(short_way(@longitude - anchor.longitude) * degree.east),
+    north: offset((@latitude - anchor.latitude) * degree.north),
   }
 }
+
+pub fn Position.midway_to(self, other: Position) -> Position {
+  longitude = short_way(@longitude + short_way(other.longitude - @longitude) / 2.0)
+  Position.of((@latitude + other.latitude) / 2.0, longitude)
+    else panic("it's between two positions")
+}
+
+// The lengths of a degree in metres, on the WGS 84 ellipsoid.
+data Degree { east: F64, north: F64 }
+
+fn degree_at(latitude: F64) -> Degree {
+  angle = latitude.to_radians()
+  Degree {
+    east: 111_412.84 * angle.cos() - 93.5 * (3.0 * angle).cos(),
+    north: 111_132.92 - 559.82 * (2.0 * angle).cos(),
+  }
+}
+
+// An anchorage may lie across the 180th meridian.
+fn short_way(degrees_east: F64) -> F64 { (degrees_east + 180.0).floor_mod(360.0) - 180.0 }
 
 fn offset(metres: F64) -> Offset {
   rounded = Metres.from_float(metres, :half_even) else panic("positions are finite")

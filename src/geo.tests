@@ -60,3 +60,12 @@ test "the far side of the earth is far away" {
 test "any two positions are as far apart one way as the other" (a: Position, b: Position) {
   expect (a.seen_from(b).range() - b.seen_from(a).range()).abs() <= 0.1
 }
+
+test "midway is the short way round" {
+  expect "{position("50,-5").midway_to(position("50.001,-5.003"))}" == "50.000500,-5.001500"
+  expect "{position("0,179.9999").midway_to(position("0,-179.9997"))}" == "0.000000,-179.999900"
+}
+
+test "any two positions have one midway between them" (a: Position, b: Position) {
+  expect min(a.latitude, b.latitude) <= a.midway_to(b).latitude <= max(a.latitude, b.latitude)
+}

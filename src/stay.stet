@@ -5,7 +5,7 @@ pub data Visit { position: Position, at: Duration }
 
 // `history` has every credible fix so far. It's only there for the claims.
 pub type Stay {
-  latest: Visit? = none,
+  pub readonly latest: Visit? = none,
   since: Duration = 0s,
   pub readonly history: ProofOnly<List<Visit>> = proof_only([]),
 }

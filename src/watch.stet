@@ -16,6 +16,9 @@ const lead_time = 1s
 
 const max_unmarked = 15m
 
+// An older fix doesn't say where the boat is.
+const max_fix_age = 5s
+
 const drag_check_interval = 10s
 
 // After a change, the boat has this long to fall back on her chain.
@@ -51,6 +54,7 @@ pub fn Plan.distance_to(self, position: Position) -> Distance? {
 
 pub type Gps = gps1 | gps2
 pub type Standing = inside | outside | unmarked | doubted | repeated
+pub type Whereabouts = at(Position) | no_fix | too_far_apart
 
 // `streaks` counts each receiver's fixes, and `joint` counts the two together. `heard_at` is when
 // either last showed that it was working.
@@ -192,6 +196,37 @@ pub fn Watch.is_frozen(self, gps: Gps) -> Bool {
   claim result == ends_in_stay(@stay(gps).history, @plan.frozen_after)
 
   @stays[Int(gps)].has_lasted(@plan.frozen_after)
+}
+
+// The boat is midway between the receivers that have a live position, unless they disagree.
+pub fn Watch.boat(self, now: Duration) -> Whereabouts {
+  match (@live_position(:gps1, now), @live_position(:gps2, now)) {
+    (some(one), some(other)) => {
+      allowed = @plan.rig.antenna + @plan.rig.margin
+      if one.seen_from(other).range() > allowed {
+        :too_far_apart
+      } else {
+        :at(one.midway_to(other))
+      }
+    }
+    (some(only), none) | (none, some(only)) => :at(only)
+    (none, none) => :no_fix
+  }
+}
+
+fn Watch.live_position(self, gps: Gps, now: Duration) -> Position? {
+  // It's the latest credible fix, unless that's over 5 s old or the receiver is frozen.
+  spec history = @stay(gps).history
+  claim if history.last() is some(last)
+      and now - last.at <= 5s
+      and not ends_in_stay(history, @plan.frozen_after) {
+    identical(result, last.position)
+  } else {
+    result is none
+  }
+
+  latest = try @stays[Int(gps)].latest
+  if now - latest.at > max_fix_age or @is_frozen(gps) { none } else { latest.position }
 }
 
 pub fn Watch.take_fix(edit self, gps: Gps, fix: Fix, now: Duration) -> Standing {

@@ -469,6 +469,41 @@ test "no change alters which fixes are believed, who is frozen, or when the feed
   }
 }
 
+// How far north of the anchor the watch takes the boat to be, or why it can't say.
+fn Boat.whereabouts(self) -> Text {
+  match @watch.boat(@now()) {
+    :at(position) => "{position.seen_from(anchor).north}"
+    :no_fix => "no fix"
+    :too_far_apart => "too far apart"
+  }
+}
+
+test "the boat is midway between the receivers, if they're within the antenna and the margin" {
+  var boat = Boat { watch: Watch.new(defaults) }
+  (north, expected) = each((30.0, "25.0"), (45.0, "32.5"), (45.1, "too far apart"))
+  for _ in 0..2 { boat.report(20.0, north) }
+  expect boat.whereabouts() == expected
+}
+
+test "a fix says where the boat is for five seconds, and a wild one never does" {
+  var boat = settled()
+  boat.report(900.0, 41.0)
+  for _ in 0..4 { boat.report(none, 41.0) }
+  expect boat.whereabouts() == "43.0"
+  boat.report(none, 41.0)
+  expect boat.whereabouts() == "41.0"
+  boat.lie(none, seconds: 6)
+  expect boat.whereabouts() == "no fix"
+}
+
+test "a frozen receiver doesn't say where the boat is" {
+  var boat = settled()
+  boat.lie(45.0, seconds: 600)
+  expect boat.whereabouts() == "no fix"
+  boat.report(45.0, 30.0)
+  expect boat.whereabouts() == "30.0"
+}
+
 // In 6 m of water, the default settings make a circle of 64.4 m.
 const defaults = Plan {
   ..plan,
