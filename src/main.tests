@@ -393,6 +393,22 @@ test "nothing but Enter or SIGUSR1 silences the alarm" {
   })
 }
 
+test "any line silences an alarm, and with no alarm one that isn't understood is refused" {
+  line = each(copy "hello".bytes, [0xff, 0x1b, 0], List.filled(10_000, u8('x')))
+  with_watch(app => {
+    app.type_bytes(concat([line, "\n  \n"]))
+    wait(1s)
+    expect app.stdout().count("Z refused: ") == 1
+    expect app.stdout().count("there's no alarm to silence") == 1
+    Boat.move_to(55.0)
+    wait(5s)
+    app.type_bytes(line)
+    expect not stays_quiet_for(4s)
+    app.type_text("\n")
+    expect stays_quiet_for(1m) and app.stdout().count("refused") == 1
+  })
+}
+
 test "a command that's stopped by a silence hasn't failed, and the terminal's bell stops too" {
   with_watch(app => {
     Exec.register("/bin/sh", Script { steps: [:sleep(1h)] })

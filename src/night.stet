@@ -9,9 +9,11 @@ import ./feeds { Feed, Source }
 import ./geo { Position }
 import ./job
 import ./nmea { Fix, Reading }
+import ./order { Line, Refusal }
 import ./screen { Screen }
 import ./siren { Siren, Sound, Switch }
 import ./track { Track }
+import ./typing { Typing }
 import ./watch { Gps, Plan, Watch }
 
 const tick_interval = 250ms
@@ -24,7 +26,7 @@ const report_interval = 1m
 
 pub data Setup { plan: Plan, feeds: List<Feed>, commands: siren.Commands, louder_after: alarm.Step }
 
-type Event = reading(Source, Reading) | silence | stop
+type Event = reading(Source, Reading) | line(Line) | silence | stop
 
 shared port Inbox = queue.Queue<Event> { handle }
 
@@ -65,7 +67,7 @@ fn run_helpers(setup: Setup, signals: sockets.SignalQueue) {
   _ = tasks.all(
     () => tasks.map(setup.feeds, forward),
     () => forward_signals(signals),
-    forward_enter_key,
+    forward_lines,
     () => siren.sound_until_canceled(setup.commands),
     screen.print_until_canceled,
   )
@@ -79,10 +81,16 @@ fn forward_signals(signals: sockets.SignalQueue) {
 }
 
 // The watch goes on without a keyboard, as it has to under a service manager.
-fn forward_enter_key() {
+fn forward_lines() {
   terminal = job.keyboard()
+  var pending = Typing.new()
   while next_input(terminal) is some(typed) {
-    if typed.has('\n') { _ = queue.put(inbox, :silence) }
+    for line in pending.add(typed) {
+      _ = queue.put(inbox, :line(line))
+
+      // It takes turns with the feeds, so that a flood of lines can't shut them out.
+      if tasks.sleep(0s) is not :woke { return }
+    }
   }
 }
 
@@ -151,8 +159,10 @@ fn sound_for(state: alarm.Alarm, setup: Setup, now: Duration) -> Sound? {
 }
 
 fn Night.handle(edit self, event: Event, now: Duration) {
-  // The crew's silence stops the alarm and leaves the circle alone. No other event quiets it.
-  claim if event is :silence {
+  // The crew's silence stops the alarm and leaves the circle alone, as any line does while the
+  // alarm is sounding. No other event quiets it.
+  spec was_sounding = old @watch.alarm.since is not none
+  claim if event is :silence or (event is :line(_) and was_sounding) {
     @watch.alarm.since is none and @watch.radius == old @watch.radius
   } else {
     carries_on(old @watch.alarm, @watch.alarm) and adds_no_silence(old @watch.alarm, @watch.alarm)
@@ -177,10 +187,20 @@ fn Night.handle(edit self, event: Event, now: Duration) {
     :reading(:wind, :wind(report)) => @watch.take_wind(report, now)
     // A multiplexer repeats other instruments' sentences, which mustn't be counted twice.
     :reading(_, _) => {}
+    :line(line) => if @watch.alarm.since is none { @answer(line, now) } else { @silence(now) }
     :silence => @silence(now)
     :stop => @is_over = true
   }
 }
+
+fn Night.answer(edit self, line: Line, now: Duration) {
+  match line {
+    :empty => @silence(now)
+    :unclear(reason) => refuse(reason)
+  }
+}
+
+fn refuse(reason: Refusal) { screen.say("refused: {reason.words}") }
 
 fn Night.silence(edit self, now: Duration) {
   screen.say(
