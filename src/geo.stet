@@ -6,6 +6,10 @@ pub type Metres = Decimal(1)
 pub type Distance = Metres where 0 <= it <= 100_000_000
 pub type Offset = Metres where -25_000_000 <= it <= 25_000_000
 
+pub fn metres_or(length: Metres?, missing: Str) -> Text {
+  if length is some(metres) { "{metres} m" } else { missing }
+}
+
 pub type Latitude = F64 where -90.0 <= it <= 90.0
 pub type Longitude = F64 where -180.0 <= it <= 180.0
 
@@ -19,6 +23,15 @@ pub fn Position.of(latitude: F64, longitude: F64) -> Position? {
 pub Position is Shown {
   fn text(self) -> Text { "{@latitude.to_fixed(6)},{@longitude.to_fixed(6)}" }
 }
+
+// Rounds to the six places that a position is shown with.
+pub fn Position.as_shown(self) -> Position {
+  Position.of(to_six_places(@latitude), to_six_places(@longitude))
+    else panic("the limits are whole degrees")
+}
+
+// Adding 0 takes the sign off -0.
+fn to_six_places(degrees: F64) -> F64 { (degrees * 1e6).round() / 1e6 + 0.0 }
 
 fn Position.read(text: Str) -> Position? {
   (latitude, some(longitude)) = text.cut(',') else return none

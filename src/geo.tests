@@ -69,3 +69,8 @@ test "midway is the short way round" {
 test "any two positions have one midway between them" (a: Position, b: Position) {
   expect min(a.latitude, b.latitude) <= a.midway_to(b).latitude <= max(a.latitude, b.latitude)
 }
+
+test "a position that's rounded is exactly what it shows" (exact: Position) {
+  shown = exact.as_shown()
+  expect position("{shown}") == shown and shown.seen_from(exact).range() <= 0.1
+}

@@ -11,6 +11,11 @@ pub fn position_at(east: F64, north: F64) -> Position {
   Position { latitude: 50.0 + north / 111_229.0, longitude: -5.0 + east / 71_696.0 }
 }
 
+// The same, from an anchor at 50.1552,-5.0625.
+pub fn position_in_harbour(east: F64, north: F64) -> Position {
+  Position { latitude: 50.1552 + north / 111_232.0, longitude: -5.0625 + east / 71_465.0 }
+}
+
 // A receiver's two sentences for one fix near the anchor.
 pub fn fix_sentences(second: Int, at: Position) -> Text {
   time = [second / 3600 % 24, second / 60 % 60, second % 60].map(part => part.zero_pad(2)).join("")

@@ -13,7 +13,7 @@ import server/scenarios {
 }
 import ./feeds { Source }
 import ./geo { Position }
-import ./instruments { fix_sentences, position_at, sentence }
+import ./instruments { fix_sentences, position_at, position_in_harbour, sentence }
 
 // A feed that's `hung` leaves its connections open and dead for good, as after a power cut. One
 // that's `crossed` also carries every other kind of sentence, from instruments that are wrong.
@@ -22,6 +22,7 @@ type Health = working | slow | closing | hung | babbling | crossed
 // The boat lies due north of her anchor, in a southerly wind. A receiver that's `yawing` goes from
 // 2 m east to 2 m west and back once a minute.
 type FakeBoat {
+  is_in_harbour: Bool = false,
   north: F64 = 45.0,
   water: F64 = 6.0,
   wild_fix: F64? = none,
@@ -32,6 +33,7 @@ type FakeBoat {
 }
 
 shared port Boat = FakeBoat {
+  enter_harbour,
   move_to,
   set_water,
   glitch,
@@ -44,6 +46,8 @@ shared port Boat = FakeBoat {
 }
 
 with scenarios, Boat = FakeBoat {}
+
+fn FakeBoat.enter_harbour(edit self) { @is_in_harbour = true }
 
 fn FakeBoat.move_to(edit self, north: F64) { @north = north }
 
@@ -66,11 +70,16 @@ fn FakeBoat.output(edit self, source: Source, now: Moment) -> Text {
   if source is :gps1 | :gps2 { @last_fix_at = now }
   east = if @yawing.has(source) { 2.0 * (tau * F64(second % 60) / 60.0).cos() } else { 0.0 }
   match source {
-    :gps1 => fix_sentences(second, position_at(east, @wild_fix.take() else @north))
-    :gps2 => fix_sentences(second, position_at(east, (@wild_fix.take() else @north) + @gps2_error))
+    :gps1 => fix_sentences(second, @position(east, 0.0))
+    :gps2 => fix_sentences(second, @position(east, @gps2_error))
     :depth => sentence("SDDPT,{@water},0.0")
     :wind => sentence("HEHDT,170.0,T") + sentence("WIMWV,10.0,R,20.0,N,A")
   }
+}
+
+fn FakeBoat.position(edit self, east: F64, error: F64) -> Position {
+  north = (@wild_fix.take() else @north) + error
+  if @is_in_harbour { position_in_harbour(east, north) } else { position_at(east, north) }
 }
 
 fn talk(source: Source, client: net.Conn) {
@@ -753,5 +762,200 @@ test "the next command takes over after the set time" {
     expect becomes_true(4s, () => sounds() == "chime")
     expect consistently(9s, () => sounds() == "chime")
     expect becomes_true(2s, () => sounds() == "chime bell")
+  })
+}
+
+// The crew of a watch that began at `began`. The boat was last moved to `north`.
+type Crew { app: HostProcess, began: Moment, north: F64 = 49.0 }
+
+// The anchor is at 50.1552,-5.0625 on 40 m of chain, and she yaws 49 m north of it.
+fn in_harbour(scene: fn(edit Crew)) {
+  Boat.enter_harbour()
+  Boat.move_to(49.0)
+  with_yawing_boat("50.1552,-5.0625", app => {
+    var crew = Crew { app, began: Clock.now() }
+    scene(edit crew)
+  })
+}
+
+fn Crew.wait_until(self, time: Duration) {
+  wait(max(@began + time - Clock.now(), 0s), jumps: 100_000)
+}
+
+// Types a line at this time from the start, and returns what's said at once, without its time.
+fn Crew.enter(self, time: Duration, line: Str) -> Text {
+  @wait_until(time)
+  before = @app.stdout().size
+  @app.type_text("{line}\n")
+  wait(100ms)
+  said = @app.stdout()[before..].lines().filter_map(text => text.cut_text("Z ").1)
+  said.filter(text => not text.starts_with("circle") and not text.contains("gps")).join("\n")
+}
+
+fn Crew.confirm(self, time: Duration, order: Str) {
+  expect @enter(time - 1s, order).ends_with("Type yes to confirm")
+  expect @enter(time, "yes").starts_with("watching")
+}
+
+// She goes steadily to `north` between these seconds from the start.
+fn Crew.move(edit self, north: F64, from: Int, to: Int) {
+  for second in from + 1..=to {
+    @wait_until(1s * second - 500ms)
+    Boat.move_to(@north + (north - @north) * F64(second - from) / F64(to - from))
+  }
+
+  @north = north
+}
+
+// Each radius that the track has had since the depth was known, with the second that it began.
+fn Crew.circles(self) -> List<(Text, Int)> {
+  wait(6s)
+  var circles = track_rows()[10..].map(row => {
+    (row[5], ((time.parse(row[0]) else panic("that's a time")) - @began).seconds())
+  })
+
+  circles.dedup_by(circle => circle.0)
+  circles
+}
+
+fn Crew.radii(self) -> Text { @circles().map(circle => circle.0).join(" ") }
+
+test "more chain widens the circle at the yes, and falling back on it isn't a drag" {
+  set_time_limit(120s)
+  goes_on = each(false, true)
+  in_harbour((edit crew) => {
+    expect crew.enter(600s, "chain 55")
+      == "anchor 50.155200,-5.062500, chain 55.0 m, circle 79.6 m, boat 49.0 m. Type yes to confirm"
+    expect crew.enter(602s, "yes")
+      == "watching the anchor at 50.155200,-5.062500, on 55.0 m of chain"
+    crew.move(64.0, from: 610, to: 850)
+    expect crew.circles() is [("64.4", _), ("79.6", 602 | 603)]
+    if goes_on {
+      crew.move(74.0, from: 1200, to: 1400)
+      expect sounds() == ""
+      crew.move(77.0, from: 1400, to: 1460)
+      expect has_said(crew.app, "ALARM: dragging downwind") and sounds().starts_with("chime")
+    } else {
+      crew.wait_until(1h)
+      expect sounds() == ""
+    }
+  })
+}
+
+test "the watch reports ten seconds after a change, by the new anchor and the fixes since" {
+  in_harbour((edit crew) => {
+    crew.wait_until(15s)
+    Boat.set_health(:gps2, :closing)
+    crew.confirm(20s, "anchor 50 09.318N,5 03.750W")
+    crew.wait_until(29900ms)
+    expect crew.app.stdout().count("Z circle") == 1
+    crew.wait_until(30500ms)
+    expect has_said(
+      crew.app,
+      "Z circle 64.4 m, gps1 37.9 m, gps2 no fix, depth 6.0 m, wind 20.0 kn",
+    )
+  })
+}
+
+test "an order does nothing unless the next line is yes, within a minute" {
+  in_harbour((edit crew) => {
+    expect crew.enter(20s, "chain 400").contains("circle 425.0 m")
+    match each("alone", "late", "empty", "unclear", "no change") {
+      "alone" => crew.wait_until(2m)
+      "late" => crew.wait_until(81s)
+      "empty" => expect crew.enter(21s, "") == "there's no alarm to silence"
+      "unclear" => expect crew.enter(21s, "hello").starts_with("refused: ")
+      else => expect crew.enter(21s, "chain 40") == "refused: that would change nothing"
+    }
+
+    expect crew.enter(22s, "yes").starts_with("refused: ") and crew.radii() == "64.4"
+  })
+}
+
+test "an order waits for a minute, through a SIGUSR1, and is confirmed only once" {
+  in_harbour((edit crew) => {
+    _ = crew.enter(20s, "chain 60")
+    crew.app.signal(:usr1)
+    expect crew.enter(79900ms, "yes").starts_with("watching")
+    expect crew.enter(80s, "yes").starts_with("refused: ") and crew.radii() == "64.4 84.6"
+  })
+}
+
+test "a line that's not understood, or would change nothing, is refused" {
+  in_harbour((edit crew) => {
+    mistakes = ["chain 0", "chain", "anchor 45 at 361", "hello", "yes"]
+    repeats = ["chain 40", "anchor 50 09.312N,5 03.750W", "anchor 50.1552001,-5.0625"]
+    for line in mistakes[..] + repeats {
+      expect crew.enter(20s, line).starts_with("refused: ")
+      expect crew.enter(20s, "yes").starts_with("refused: ")
+    }
+
+    expect crew.radii() == "64.4"
+  })
+}
+
+test "a second order takes the place of the first, even if the lines all come at once" {
+  in_harbour((edit crew) => {
+    for text in each(["chain 400", " CHAIN  60 ", "yes"][..], ["chain 400\n CHAIN  60 \nyes"][..]) {
+      _ = crew.enter(20s, text)
+    }
+
+    expect crew.radii() == "64.4 84.6"
+  })
+}
+
+test "an order only silences an alarm, and the next can end that silence" {
+  (chain, radius, sounds_again) = each((41, "65.4", true), (60, "84.6", false))
+  in_harbour((edit crew) => {
+    crew.move(70.0, from: 60, to: 81)
+    expect has_said(crew.app, "ALARM: outside the circle")
+    expect crew.enter(100s, "chain 60") == "silenced for 300s, with the circle still at 64.4 m"
+    expect crew.enter(101s, "yes").starts_with("refused: ")
+    crew.confirm(111s, "chain {chain}")
+    crew.wait_until(if sounds_again { 115s } else { 10m })
+    expect crew.app.stdout().count("ALARM") == if sounds_again { 2 } else { 1 }
+    expect crew.radii() == "64.4 {radius}"
+  })
+}
+
+test "an alarm drops the waiting order, however it's silenced" {
+  in_harbour((edit crew) => {
+    _ = crew.enter(20s, "chain 400")
+    crew.move(70.0, from: 20, to: 25)
+    crew.wait_until(30s)
+    match each("yes", "signal", "both at once") {
+      "yes" => crew.app.type_text("yes\n")
+      "signal" => crew.app.signal(:usr1)
+      else => _ = simulate(
+        only: [],
+        () => tasks.all(() => crew.app.type_text("yes\n"), () => crew.app.signal(:usr1)),
+      )
+    }
+
+    wait(1s)
+    expect crew.enter(32s, "yes").starts_with("refused: ") and crew.radii() == "64.4"
+    expect has_said(crew.app, "silenced")
+  })
+}
+
+test "a change doesn't put off the alarm for lost feeds" {
+  in_harbour((edit crew) => {
+    crew.wait_until(100s)
+    for source in [Source.gps1, :gps2] { Boat.set_health(source, :closing) }
+    crew.confirm(120s, "chain 55")
+    crew.wait_until(130s)
+    expect sounds() == "chime" and has_said(crew.app, "ALARM: no position from either receiver")
+  })
+}
+
+test "an anchor that's moved far away casts no doubt on the fixes, and its circle applies at once" {
+  in_harbour((edit crew) => {
+    crew.confirm(120s, "anchor 50.1534,-5.0625")
+    crew.wait_until(124s)
+    expect sounds() == "chime" and has_said(crew.app, "ALARM: outside the circle")
+    wait(6s)
+    expect track_rows()[3..].all(row => {
+      row[4..7].join(",") is "49.0,65.0,inside" | "49.0,64.4,inside" | "249.2,64.4,outside"
+    })
   })
 }

@@ -5,16 +5,18 @@ import queue
 import sockets
 import tasks
 import ./alarm { Danger, adds_no_silence, carries_on }
+import ./circle { Rig }
 import ./feeds { Feed, Source }
-import ./geo { Position }
+import ./geo { Position, metres_or }
 import ./job
 import ./nmea { Fix, Reading }
 import ./order { Line, Refusal }
+import ./proposal { Proposal, propose }
 import ./screen { Screen }
 import ./siren { Siren, Sound, Switch }
 import ./track { Track }
 import ./typing { Typing }
-import ./watch { Gps, Plan, Watch }
+import ./watch { Gps, Plan, Watch, keeps_receivers }
 
 const tick_interval = 250ms
 const max_waiting_events = 64
@@ -32,15 +34,18 @@ shared port Inbox = queue.Queue<Event> { handle }
 
 fn inbox(take request: queue.Request<Event>) -> queue.Response<Event> { Inbox.handle(request) }
 
-// `positions` has each receiver's last credible position since the last report.
+// `waiting` is the order that a `yes` would confirm. `positions` has each receiver's last credible
+// position since the last report or change.
 type Night {
   watch: Watch,
+  waiting: Proposal? = none,
   announced: List<Danger> = [],
   positions: [Position?; 2] = [none; 2],
   next_report: Duration = first_report,
   is_over: Bool = false,
 }
-  claim every method { identical(@watch.plan, old @watch.plan) }
+  claim every method except [handle, answer, confirm] { identical(@watch.plan, old @watch.plan) }
+  claim every method except [handle, answer] { identical(@waiting, old @waiting) }
 
 // Runs until the crew stop the watch. Returns whether the whole track was saved.
 pub fn run(setup: Setup, track_file: Path) -> Bool {
@@ -104,9 +109,10 @@ fn forward(feed: Feed) {
 }
 
 fn keep_watch(setup: Setup) {
-  // There's one watch all night, and it's silenced only by an event.
+  // There's one watch all night, and it's silenced or changed only by an event.
   claim Watch.new.calls.size <= 1
   claim never uses Watch.silence except [Night.handle]
+  claim never uses Watch.change except [Night.handle]
 
   // It leaves to other tasks all that a dead feed, a bad disk or a stuck screen could hold up.
   claim never uses network
@@ -168,6 +174,36 @@ fn Night.handle(edit self, event: Event, now: Duration) {
     carries_on(old @watch.alarm, @watch.alarm) and adds_no_silence(old @watch.alarm, @watch.alarm)
   }
 
+  // The plan changes exactly when a `yes` confirms the waiting order within a minute, with no alarm
+  // sounding. It then has that order's anchor and chain.
+  spec before = old @watch.plan
+  claim if event is :line(:yes)
+      and not was_sounding
+      and (old @waiting) is some(order)
+      and now - order.typed_at <= 1m {
+    identical(@watch.plan, Plan {
+      ..before,
+      anchor: order.anchor,
+      rig: Rig { ..before.rig, chain: order.chain },
+    })
+  } else {
+    identical(@watch.plan, before) and Watch.change never called
+  }
+
+  // An order waits only once it has been shown, and until the next line or alarm.
+  claim if was_sounding {
+    @waiting is none
+  } else if event is :line(line) {
+    if @waiting is some(order) {
+      line is :order(_) and order.typed_at == now and ask(order) called
+    }
+  } else {
+    identical(@waiting, old @waiting)
+  }
+
+  // No line changes what's known of the receivers, or when they were last heard.
+  claim if event is :line(_) { keeps_receivers(old @watch, @watch) }
+
   // Each receiver's fixes go to the watch once, as its own, and no other feed's do.
   claim match event {
     :reading(:gps1, :fix(fix)) => Watch.take_fix(_, Gps.gps1, fix, now) called
@@ -180,6 +216,10 @@ fn Night.handle(edit self, event: Event, now: Duration) {
   // Only the crew end the watch.
   claim @is_over == (old @is_over or event is :stop)
 
+  // Only an event can silence an alarm, so none can come and go without dropping the order here.
+  is_sounding = @watch.alarm.since is not none
+  if is_sounding { @waiting = none }
+
   match event {
     :reading(:gps1, :fix(fix)) => @take_fix(:gps1, fix, now)
     :reading(:gps2, :fix(fix)) => @take_fix(:gps2, fix, now)
@@ -187,18 +227,37 @@ fn Night.handle(edit self, event: Event, now: Duration) {
     :reading(:wind, :wind(report)) => @watch.take_wind(report, now)
     // A multiplexer repeats other instruments' sentences, which mustn't be counted twice.
     :reading(_, _) => {}
-    :line(line) => if @watch.alarm.since is none { @answer(line, now) } else { @silence(now) }
+    :line(line) => if is_sounding { @silence(now) } else { @answer(line, now) }
     :silence => @silence(now)
     :stop => @is_over = true
   }
 }
 
 fn Night.answer(edit self, line: Line, now: Duration) {
+  waiting = @waiting.take()
   match line {
     :empty => @silence(now)
+    :yes => @confirm(waiting, now)
+    :order(order) => {
+      proposed = propose(order, @watch, now) catch reason { return refuse(reason) }
+      ask(proposed, @watch)
+      @waiting = proposed
+    }
     :unclear(reason) => refuse(reason)
   }
 }
+
+fn Night.confirm(edit self, waiting: Proposal?, now: Duration) {
+  confirmed = waiting else return refuse(:nothing_waiting)
+  if confirmed.has_expired(now) { return refuse(:too_late) }
+
+  @watch.change(confirmed.anchor, confirmed.chain, now)
+  announce_plan(@watch.plan)
+  @positions = [none; 2]
+  @next_report = now + first_report
+}
+
+fn ask(proposed: Proposal, watch: Watch) { screen.say(proposed.question(watch)) }
 
 fn refuse(reason: Refusal) { screen.say("refused: {reason.words}") }
 
@@ -268,8 +327,4 @@ fn Night.report(edit self, now: Duration) {
 fn Night.describe(self, gps: Gps) -> Text {
   position = @positions[Int(gps)] else return "no fix"
   if @watch.is_frozen(gps) { "frozen" } else { metres_or(@watch.plan.distance_to(position), "ok") }
-}
-
-fn metres_or(length: geo.Metres?, missing: Str) -> Text {
-  if length is some(metres) { "{metres} m" } else { missing }
 }

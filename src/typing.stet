@@ -39,6 +39,13 @@ fn Typing.finish(edit self) -> Line {
 
 test "a line may come in pieces, and several may come at once" {
   var typing = Typing.new()
-  expect typing.add("hel") == []
-  expect typing.add("lo\n \t\r\n\nagain") == [:unclear(:not_an_order), :empty, :empty]
+  expect typing.add("chain 5") == []
+  expect typing.add("5\n \t\r\nyes\nyes") == [:order(:chain(55)), :empty, :yes]
+}
+
+test "any number of spaces may be typed, but the start of an endless line isn't an order" {
+  var typing = Typing.new()
+  spaces = " ".repeat(10_000)
+  expect typing.add("{spaces}chain{spaces}55{spaces}\n") == [:order(:chain(55))]
+  expect typing.add("chain 5.{"0".repeat(10_000)}x\nyes\n") == [:unclear(:not_an_order), :yes]
 }
