@@ -96,6 +96,16 @@ pub fn Position.midway_to(self, other: Position) -> Position {
     else panic("it's between two positions")
 }
 
+// The position that's this far away on a true bearing, or none if that's beyond a pole.
+pub fn Position.moved(self, metres: Metres, bearing: F64) -> Position? {
+  east = F64(metres) * bearing.to_radians().sin()
+  north = F64(metres) * bearing.to_radians().cos()
+
+  // As on the chart, a degree has the length that it does half way there.
+  degree = degree_at(@latitude + north / degree_at(@latitude).north / 2.0)
+  Position.of(@latitude + north / degree.north, short_way(@longitude + east / degree.east))
+}
+
 // The lengths of a degree in metres, on the WGS 84 ellipsoid.
 data Degree { east: F64, north: F64 }
 

@@ -74,3 +74,27 @@ test "a position that's rounded is exactly what it shows" (exact: Position) {
   shown = exact.as_shown()
   expect position("{shown}") == shown and shown.seen_from(exact).range() <= 0.1
 }
+
+test "a bearing goes clockwise from north, across the 180th meridian but not over a pole" {
+  expect "{position("60,10").moved(111.4, each(0.0, 360.0)) else panic("it's near")}"
+    == "60.001000,10.000000"
+  expect "{position("60,10").moved(55.8, 270.0) else panic("it's near")}" == "60.000000,9.999000"
+  expect "{position("0,179.9999").moved(22.3, 90.0) else panic("it's near")}"
+    == "0.000000,-179.999900"
+  expect position("89.99,0").moved(11_000, 0.0) is none
+}
+
+type Sailable = F64 where -89.0 <= it <= 89.0
+type Cast = Metres where 0 <= it <= 11_000
+type Bearing = Int where 0 <= it <= 360
+
+test "a position that's moved is that far away on the chart" (
+  latitude: Sailable,
+  longitude: Longitude,
+  metres: Cast,
+  bearing: Bearing,
+) {
+  start = Position { latitude, longitude }
+  end = start.moved(metres, F64(bearing)) else panic("the poles are further off")
+  expect (start.seen_from(end).range() - metres).abs() <= 0.1
+}

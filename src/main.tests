@@ -27,6 +27,8 @@ type FakeBoat {
   water: F64 = 6.0,
   wild_fix: F64? = none,
   gps2_error: F64 = 0.0,
+  gps2_east: F64 = 0.0,
+  heading: F64? = 170.0,
   yawing: List<Source> = [],
   faults: Map<Source, Health> = Map(),
   last_fix_at: Moment = Moment.epoch(),
@@ -38,6 +40,8 @@ shared port Boat = FakeBoat {
   set_water,
   glitch,
   set_gps2_error,
+  set_gps2_east,
+  set_heading,
   set_yawing,
   set_health,
   health,
@@ -57,6 +61,10 @@ fn FakeBoat.glitch(edit self, north: F64) { @wild_fix = north }
 
 fn FakeBoat.set_gps2_error(edit self, north: F64) { @gps2_error = north }
 
+fn FakeBoat.set_gps2_east(edit self, east: F64) { @gps2_east = east }
+
+fn FakeBoat.set_heading(edit self, degrees: F64?) { @heading = degrees }
+
 fn FakeBoat.set_yawing(edit self, receivers: List<Source>) { @yawing = receivers }
 
 fn FakeBoat.set_health(edit self, source: Source, health: Health) { @faults[source] = health }
@@ -71,9 +79,13 @@ fn FakeBoat.output(edit self, source: Source, now: Moment) -> Text {
   east = if @yawing.has(source) { 2.0 * (tau * F64(second % 60) / 60.0).cos() } else { 0.0 }
   match source {
     :gps1 => fix_sentences(second, @position(east, 0.0))
-    :gps2 => fix_sentences(second, @position(east, @gps2_error))
+    :gps2 => fix_sentences(second, @position(east + @gps2_east, @gps2_error))
     :depth => sentence("SDDPT,{@water},0.0")
-    :wind => sentence("HEHDT,170.0,T") + sentence("WIMWV,10.0,R,20.0,N,A")
+    :wind => match @heading {
+      some(degrees) =>
+        sentence("HEHDT,{degrees},T") + sentence("WIMWV,{180.0 - degrees},R,20.0,N,A")
+      none => sentence("WIMWD,180.0,T,,M,20.0,N,,M")
+    }
   }
 }
 
@@ -957,5 +969,103 @@ test "an anchor that's moved far away casts no doubt on the fixes, and its circl
     expect track_rows()[3..].all(row => {
       row[4..7].join(",") is "49.0,65.0,inside" | "49.0,64.4,inside" | "249.2,64.4,outside"
     })
+  })
+}
+
+// The anchor is unmarked, and she lies still at 50.1552,-5.0625.
+fn before_dropping(heading: F64? = 180.0, scene: fn(edit Crew)) {
+  Boat.enter_harbour()
+  Boat.move_to(0.0)
+  Boat.set_heading(heading)
+  with_yawing_boat("later", app => {
+    Boat.set_yawing([])
+    var crew = Crew { app, began: Clock.now(), north: 0.0 }
+    scene(edit crew)
+  })
+}
+
+test "drop marks where the bow was when it was typed, though she falls back before the yes" {
+  before_dropping((edit crew) => {
+    expect crew.enter(20s, "drop")
+      == "anchor 50.155110,-5.062500, chain 40.0 m, circle 64.4 m, boat 10.0 m. Type yes to confirm"
+    expect has_said(crew.app, "Z anchor unmarked, gps1 ok, gps2 ok")
+    crew.move(19.0, from: 21, to: 40)
+    expect crew.enter(40s, "yes")
+      == "watching the anchor at 50.155110,-5.062500, on 40.0 m of chain"
+    crew.move(34.0, from: 40, to: 55)
+    crew.wait_until(2m)
+    expect has_said(crew.app, "Z circle 64.4 m, gps1 44.0 m, gps2 44.0 m") and sounds() == ""
+    expect crew.circles() is [("", _), ("64.4", 40 | 41)]
+  })
+}
+
+test "with no heading in the last five seconds, drop marks the boat and says so" {
+  before_dropping(each(none, 180.0), (edit crew) => {
+    crew.wait_until(14500ms)
+    Boat.set_heading(none)
+    expect crew.enter(20s, "drop")
+      .starts_with("no heading, so at the boat: anchor 50.155200,-5.062500, chain 40.0 m")
+  })
+}
+
+test "a bearing is from midway between the receivers that have a live position" {
+  (trouble, answer) = each(
+    ("none", "anchor 50.154795,-5.062430, chain 40.0 m, circle 64.4 m, boat 45.0 m."),
+    ("wild", "anchor 50.154795,-5.062430, chain 40.0 m, circle 64.4 m, boat 45.0 m."),
+    ("dead", "anchor 50.154795,-5.062500, chain 40.0 m, circle 64.4 m, boat 45.0 m."),
+  )
+  Boat.set_gps2_east(10.0)
+  before_dropping((edit crew) => {
+    crew.wait_until(10s)
+    if trouble == "dead" { Boat.set_health(:gps2, :closing) }
+    crew.wait_until(19500ms)
+    if trouble == "wild" { Boat.glitch(900.0) }
+    expect crew.enter(20500ms, "anchor 45 at 180").starts_with(answer)
+    wait(6s)
+    expect track_rows()[3..].any(row => row[6] == "doubted") == (trouble == "wild")
+  })
+}
+
+test "with the receivers dead or far apart, only an order that needs the boat is refused" {
+  are_dead = each(true, false)
+  if not are_dead { Boat.set_gps2_east(26.0) }
+  before_dropping((edit crew) => {
+    crew.wait_until(10s)
+    if are_dead {
+      for source in [Source.gps1, :gps2] { Boat.set_health(source, :closing) }
+    }
+
+    reason = if are_dead {
+      "refused: neither receiver"
+    } else {
+      "refused: the receivers are too far"
+    }
+
+    for order in ["anchor 45 at 180", "drop"] { expect crew.enter(20s, order).starts_with(reason) }
+    expect crew.enter(20s, "anchor 50 09.312N,5 03.750W")
+      == "anchor 50.155200,-5.062500, chain 40.0 m, circle 64.4 m, boat unknown. Type yes to confirm"
+    expect crew.enter(21s, "yes").starts_with("watching the anchor at 50.155200,-5.062500")
+  })
+}
+
+test "an anchor that's left for later sounds the alarm in 15 minutes, and again until it's marked" {
+  is_marked = each(false, true)
+  in_harbour((edit crew) => {
+    expect crew.enter(99s, "anchor later")
+      == "anchor unmarked, chain 40.0 m, circle unknown, boat unknown. Type yes to confirm"
+    expect crew.enter(100s, "yes") == "watching an unmarked anchor, on 40.0 m of chain"
+    crew.move(249.0, from: 100, to: 300)
+    crew.confirm(700s, "chain 50")
+    expect crew.enter(800s, "anchor later").starts_with("refused: ")
+    crew.wait_until(998s)
+    expect sounds() == ""
+    crew.wait_until(1000s)
+    expect sounds() == "chime" and has_said(crew.app, "ALARM: the anchor isn't marked")
+    expect crew.enter(1010s, "").starts_with("silenced")
+    if is_marked { crew.confirm(1100s, "anchor 45 at 180") }
+    crew.wait_until(1309900ms)
+    expect crew.app.stdout().count("ALARM") == 1
+    crew.wait_until(if is_marked { 40m } else { 1310500ms })
+    expect crew.app.stdout().count("ALARM") == if is_marked { 1 } else { 2 }
   })
 }

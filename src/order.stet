@@ -1,15 +1,18 @@
 // Reads the lines that the crew type.
 import ./circle { Length }
-import ./geo { Mark, Metres, Position }
+import ./geo { Mark, Metres, Position, plain_number }
 
-pub type Order = chain(Length) | anchor(Position?)
+pub type Order = chain(Length) | anchor(Position?) | from_boat(Length, bearing: F64) | drop
 pub type Line = empty | yes | order(Order) | unclear(Refusal)
 
 pub table Refusal | words: Str {
-  not_an_order    | "the orders are chain and anchor"
+  not_an_order    | "the orders are chain, anchor and drop"
   bad_chain       | "chain needs a length of over 0 and up to 11,000 metres, to one decimal place"
-  bad_anchor      | "anchor needs LAT,LON or later"
+  bad_anchor      | "anchor needs LAT,LON, or METRES (0 to 11,000) at DEGREES (0 to 360), or later"
   no_change       | "that would change nothing"
+  no_fix          | "neither receiver has given a live position in the last 5 s"
+  too_far_apart   | "the receivers are too far apart to say where the boat is"
+  beyond_a_pole   | "that's beyond the pole"
   nothing_waiting | "no order is waiting to be confirmed"
   too_late        | "that order is over a minute old, so type it again"
 }
@@ -22,6 +25,11 @@ pub fn read(text: Str) -> Line {
     ["yes"] => :yes
     ["chain", metres] if length(metres) is some(chain) and chain > 0 => :order(:chain(chain))
     ["chain", ..] => :unclear(:bad_chain)
+    ["drop"] => :order(:drop)
+    ["anchor", metres, "at", degrees] => match (length(metres), plain_number(degrees)) {
+      (some(distance), some(bearing)) if bearing <= 360.0 => :order(:from_boat(distance, bearing))
+      else => :unclear(:bad_anchor)
+    }
     ["anchor", ..] => match Mark.read(words[1..].join(" ")) {
       some(mark) => :order(:anchor(mark.position))
       none => :unclear(:bad_anchor)

@@ -4,7 +4,10 @@ test "orders are read in any case, and with any spaces" {
   expect read("Anchor  LATER") == :order(:anchor(none))
   expect read(each("anchor 50.5 , -5.25", "ANCHOR 50  30n,5 15.0 W"))
     == :order(:anchor(Position { latitude: 50.5, longitude: -5.25 }))
-  expect read(" Yes ") == :yes
+  expect read(" Yes ") == :yes and read("DROP ") == :order(:drop)
+  expect read("anchor 0 AT 0") == :order(:from_boat(0, 0.0))
+  expect read("anchor  11000 at 360") == :order(:from_boat(11_000, 360.0))
+  expect read("anchor 45.5 at 022.5") == :order(:from_boat(45.5, 22.5))
 }
 
 test "a chain has the limits of --chain" {
@@ -17,6 +20,12 @@ test "an anchor has to be somewhere, or later" {
   expect read("anchor {place}") == :unclear(:bad_anchor)
 }
 
+test "a distance and a bearing have their limits" {
+  place = each("45 at 360.1", "45 at -1", "45 at nan", "-1 at 0", "11000.1 at 0", "45 at", "at 180")
+  expect read("anchor {place}") == :unclear(:bad_anchor)
+}
+
 test "nothing else is an order, or a yes" {
-  expect read(each("hello", "y", "yes please", "chain55", "no")) == :unclear(:not_an_order)
+  expect read(each("hello", "y", "yes please", "chain55", "drop it", "no"))
+    == :unclear(:not_an_order)
 }

@@ -25,7 +25,7 @@ pub fn Vane.add(edit self, report: WindReport, now: Duration) {
 }
 
 // A magnetic heading is out by the variation, but is better than none.
-fn Vane.best_heading(self, now: Duration) -> F64? {
+pub fn Vane.best_heading(self, now: Duration) -> F64? {
   for heading in [@heading, @magnetic_heading] {
     if heading is some((degrees, at)) and now - at <= max_heading_age { return degrees }
   }

@@ -192,6 +192,8 @@ pub fn Watch.take_wind(edit self, report: WindReport, now: Duration) {
 
 pub fn Watch.wind(self, now: Duration) -> Wind? { @vane.wind(now) }
 
+pub fn Watch.heading(self, now: Duration) -> F64? { @vane.best_heading(now) }
+
 pub fn Watch.is_frozen(self, gps: Gps) -> Bool {
   claim result == ends_in_stay(@stay(gps).history, @plan.frozen_after)
 
