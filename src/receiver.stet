@@ -16,6 +16,7 @@ const replay_memory = 12h
 
 pub data Sighting { at: Duration, second: Int, position: Position }
 
+// Where this fix is on a chart that's centred on an earlier one.
 pub fn Sighting.step_from(self, start: Sighting) -> Point { @position.seen_from(start.position) }
 
 pub type Verdict =
@@ -50,8 +51,9 @@ pub spec fn Receiver.believes(self, fix: Sighting) -> Bool {
 // The distance is rounded down to a tenth.
 pub spec fn could_follow(from: Sighting?, to: Sighting) -> Bool {
   start = from else return false
+  step = to.step_from(start)
   too_far = 150 + (to.at - start.at).ms().floor_div(20) + 1
-  too_far > 0 and squared_distance(to.step_from(start), centre) < too_far * too_far
+  too_far > 0 and squared_distance(step, centre) < too_far * too_far
 }
 
 // It has the time of a recent fix, or both the time and the place of an older one.
@@ -69,12 +71,14 @@ pub spec fn Receiver.follows(self, before: Receiver, fix: Sighting) -> Bool {
     if result and other.second != fix.second and @has_heard(other) { before.has_heard(other) }
   }
 
-  @last == fix
-    and @earlier == before.last
+  identical(@last, fix)
+    and identical(@earlier, before.last)
     and @seconds == before.seconds.last_items(59) + [fix.second]
     and every second: Int {
-      @by_second.get(second)
-        == if second == fix.second { fix } else { before.by_second.get(second) }
+      identical(
+        @by_second.get(second),
+        if second == fix.second { fix } else { before.by_second.get(second) },
+      )
     }
 }
 
@@ -114,9 +118,10 @@ fn is_reachable(from: Sighting?, to: Sighting) -> Bool {
   claim result == could_follow(from, to)
 
   start = from else return false
-  millimetres = to.step_from(start).range().units * 100
+  step = to.step_from(start)
+  millimetres = step.range().units * 100
 
-  spec tenths = to.step_from(start).range().units
+  spec tenths = step.range().units
   spec limit = 150 + (to.at - start.at).ms().floor_div(20)
   prove if tenths <= limit { (tenths + 1) * (tenths + 1) <= (limit + 1) * (limit + 1) }
 
@@ -131,7 +136,7 @@ pub proof fn a_boat_adrift_is_believed(
   fix: Sighting,
   tenths: u32,
 ) {
-  require receiver.last == last, not receiver.has_heard(fix)
+  require identical(receiver.last, last), not receiver.has_heard(fix)
   require tenths <= 150 + 50 * (fix.at - last.at).seconds()
   require squared_distance(fix.step_from(last), centre) <= tenths * tenths
 

@@ -554,7 +554,7 @@ pub fn a_wild_fix_loses_no_receiver(
   }
 
   prove if (old watch).receiver(gps).believes(good_seen) {
-    after_wild.last == good_seen or after_wild.earlier == good_seen
+    identical(after_wild.last, good_seen) or identical(after_wild.earlier, good_seen)
   }
 
   if not watch.is_frozen(gps) { watch.tick(checks[2]) }
