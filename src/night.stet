@@ -201,6 +201,14 @@ fn Night.handle(edit self, event: Event, now: Duration) {
     identical(@waiting, old @waiting)
   }
 
+  // What waits is what the order that was typed would give.
+  claim if event is :line(:order(typed)) and not was_sounding {
+    propose(typed, _, now) called
+      and every propose(_, _, _) returned proposed { identical(@waiting, proposed) }
+  }
+
+  claim if event is :line(_) and @waiting is not none { propose returned _ }
+
   // No line changes what's known of the receivers, or when they were last heard.
   claim if event is :line(_) { keeps_receivers(old @watch, @watch) }
 
