@@ -109,6 +109,15 @@ def is_silenced_after_ctrl_d():
         wait_for("silence after Ctrl-D", lambda: not is_running(boat.read("horn").strip()))
 
 
+def takes_an_order_as_it_was_corrected():
+    boat = Boat("order")
+    with Shell(boat) as shell:
+        shell.type("chain 400")
+        shell.type("\x7f\r")
+        shell.type("yes\r")
+        wait_for("the new circle", lambda: ",45.0,64.4,inside," in boat.read("csv"))
+
+
 def is_not_silenced_by_an_earlier_enter():
     boat = Boat("held")
     with Shell(boat) as shell:
@@ -152,5 +161,6 @@ is_silenced_from_its_terminal()
 outlasts_ctrl_z_in_a_script()
 is_not_silenced_by_an_earlier_enter()
 is_silenced_after_ctrl_d()
+takes_an_order_as_it_was_corrected()
 with ThreadPoolExecutor(12) as pool:
     list(pool.map(sounds_and_is_silenced_whatever_was_typed, range(24)))
