@@ -4,8 +4,9 @@ An anchor alarm for a yacht. It follows two position receivers, the wind and the
 night's track, and runs louder and louder commands of yours if
 
 - the boat is **outside** the circle that her chain allows at this state of the tide,
-- she's **dragging** steadily downwind, even inside the circle, or
-- both receivers are **lost**, whether dead, stale or frozen.
+- she's **dragging** steadily downwind, even inside the circle,
+- both receivers are **lost**, whether dead, stale or frozen, or
+- the anchor has been left **unmarked** for 15 minutes.
 
 ## Running it
 
@@ -16,6 +17,9 @@ Build it with `stet release -o out/anchor-watch`. Then, once the anchor has set:
       --depth 127.0.0.1:10112 --wind 127.0.0.1:10113 \
       --alarm 'aplay chime.wav' --alarm 'aplay bell.wav' --alarm 'aplay horn.wav' \
       --track night.csv
+
+`--anchor` also takes the plotter's form, `'50 09.312N,5 03.750W'`, or `later` if you'll mark it by an
+order.
 
 It reports after ten seconds and then every minute, with times in UTC. Check the first report before
 you turn in.
@@ -67,9 +71,45 @@ and they stand in alongside it until you silence the alarm or a louder one is du
 restarted each minute, since it may be a long horn. A stand-in that runs for a minute gives way to
 the next.
 
-**The track** is CSV, with a row for each fix, including those that were doubted.
+**The track** is CSV, with a row for each fix, including those that were doubted. Each row goes by the
+anchor and the circle of its time.
 
 It exits with 0 when you end it, 1 if the track can't be saved, and 2 for a wrong option.
+
+## Orders
+
+Type these while the watch runs. Case and extra spaces don't matter.
+
+| Order | What it does |
+|-|-|
+| `chain METRES` | Sets the chain, with the limits of `--chain` |
+| `anchor LAT,LON` | Sets the anchor, in degrees or in the plotter's form |
+| `anchor METRES at DEGREES` | Puts it that far from the boat (0 to 11,000), on that true bearing (0 to 360) |
+| `drop` | Puts it at the bow, `--antenna` ahead of the boat. With no heading it's at the boat, and the answer says so |
+| `anchor later` | Leaves it unmarked, while you move |
+
+An order only says what it would give:
+
+    anchor 50.155200,-5.062500, chain 55.0 m, circle 79.6 m, boat 49.0 m. Type yes to confirm
+
+It takes effect if the next line is `yes`, within a minute. Any other line, or any alarm, drops it.
+A line that's not understood, a stray `yes` and an order that would change nothing are refused. While
+an alarm is sounding, any line silences it and does nothing else.
+
+**The boat** is midway between the receivers' latest credible fixes when you type the order, leaving
+out any that's over 5 s old or from a frozen receiver. If none is left, or the two are more than
+`--antenna` plus `--margin` apart, an order that needs her position is refused, and the others show
+`boat unknown`.
+
+**After a change** the new circle applies at once, the counts of fixes outside start again, and any
+silence of "outside" or "dragging" ends. The watch reports ten seconds later. So that she can fall back
+on her chain, **a drag is judged only by fixes from five minutes or more after the change.** It takes
+over four minutes of those to show one, so for at least nine minutes only the circle will catch a drag.
+
+**While the anchor is unmarked** there's no circle and no drag, but lost receivers still sound the
+alarm. The report begins "anchor unmarked", and the track calls a credible fix `unmarked`, with no
+distance or radius. After 15 minutes the alarm sounds, and it comes back after each silence until you
+mark the anchor.
 
 ## What's proved
 
@@ -77,17 +117,31 @@ These are proved of the watch's rules, for any readings in any order. They start
 have been read and put on the chart, and end at the command that's asked for.
 
 **The circle**
-- The credible fix that makes the set number in a row outside the circle raises the alarm, even
-  during a silence. That alarm never comes from fewer, so it takes at least two.
+- The credible fix that makes the set number in a row outside the circle, since the last change,
+  raises the alarm, even during a silence. That alarm never comes from fewer, so it takes at least
+  two.
 - A fix is ignored if its time is that of one of its receiver's last 60, or if the last with that
   time was from the same place, under 12 hours ago. Any other is credible exactly if it's within
   15 m, plus 5 m a second, of one of that receiver's last two. So a boat that's adrift is believed,
   and a jump of 100 m in 15 s isn't.
 - The depth is the median of the last 15 soundings in the last minute, or unknown with fewer than
   three. One wild sounding never takes it outside the range of the others.
-- The anchor and the chain stay as the watch was given them, and the radius depends only on the
+- There's a circle exactly when the anchor is marked, and its radius depends only on the chain, the
   settings and the depth. It has room for any swing that the chain allows at that depth.
   A depth that's too deep for the chain leaves as much room as any other would.
+
+**Orders**
+- The anchor and the chain change exactly when a `yes` comes within a minute of an order that was
+  taken, with no other line or alarm between or sounding. They become what was worked out when that
+  order was typed, which is what its answer was made from. No other setting ever changes.
+- `chain` gives that length and leaves the anchor alone, and the other orders leave the chain alone.
+  Only `anchor later` unmarks the anchor. Working out any other place for it is only tested.
+- No line changes which fixes are credible or stale, who is frozen, or when a receiver was last
+  heard. A change leaves the depth, the wind and a silence of lost receivers as they were, and ends
+  any silence of "outside" or "dragging".
+- Whenever the watch checks the time, it raises the alarm if the anchor has been unmarked for a second
+  less than 15 minutes, unless you've just silenced that. It never does sooner. Only marking the anchor
+  stops that time, and it ends the silence too.
 
 **Lost receivers**
 - Whenever the watch checks the time, it raises the alarm if neither receiver has been heard from
@@ -103,7 +157,9 @@ have been read and put on the chart, and end at the command that's asked for.
 
 **A drag** is looked for whenever the watch checks the time and ten seconds have passed, over the
 last 5, 10, 20 and 40 minutes, each cut into fifths. It goes by the credible fixes, which are kept
-for 40 minutes, at most one in 2 s.
+for 40 minutes, at most one in 2 s. A change forgets them, and none is kept from the next five
+minutes, or while the anchor is unmarked.
+- The alarm isn't raised in the nine minutes after a change, or while the anchor is unmarked.
 - A plain, steady drag raises the alarm, unless you've just silenced a drag, if the other receiver
   shows her going out too, or has too few fixes, or was dead or frozen for the last fifth. "Plain"
   means all of these, for one of those times:
@@ -120,14 +176,15 @@ for 40 minutes, at most one in 2 s.
   holds: it moved in the last fifth, has three fixes in every fifth, and its median distance grew by
   less than `--creep`, both with and without the fixes that have no known wind.
 - One wild fix from each receiver isn't a drag, if none of its other kept fixes is `--creep` further
-  out than an earlier one. That covers a swing at a steady distance from `--anchor` too. A swing
+  out than an earlier one. That covers a swing at a steady distance from the mark too. A swing
   round an anchor that fell somewhere else is only tested.
 - Nor is moving about when each of those times began less than three quarters of the way out, or
   ended in under 8 knots.
 
 **The alarm**
-- Silencing changes nothing but the alarm, and silences only the dangers that were sounding, for no
-  more than `--snooze`. Nothing else stops an alarm or holds one back.
+- Silencing changes nothing in the watch but the alarm, and silences only the dangers that were
+  sounding, for no more than `--snooze`. Any line silences an alarm that's sounding, and leaves the
+  anchor, the chain and the circle alone. Nothing else stops or silences an alarm.
 - The command that's due is the quietest at first, and the next after each `--louder-after`, up to
   the loudest. The order in which they stand in for each other leaves none out.
 
@@ -141,12 +198,14 @@ for 40 minutes, at most one in 2 s.
 
 ## What's checked as it runs
 
-Five assumptions, such as that the clock never goes back. The watch would end if one were false.
+Seven assumptions, such as that the clock never goes back. The watch would end if one were false.
 
 ## What's only tested
 
 - That your options reach the watch, that the loop handles every event and passes on the right time
   and alarm, and that only Enter and SIGUSR1 count as silencing.
+- Reading orders, finding the boat between the receivers, placing the anchor from her, telling that
+  an anchor is where it already was, and that an answer's words show what a `yes` would give.
 - That the watch checks the time often enough, and that your commands then start, stand in for each
   other when they fail or hang, and stop. That's tested in simulated time, and with real sockets,
   shells and terminals. slow/horn.py has a real command that hangs, and is run by hand.
@@ -154,7 +213,7 @@ Five assumptions, such as that the clock never goes back. The watch would end if
   wakes nobody when each fix comes in several sentences.
 - Reading sentences, turning degrees into metres, choosing a heading, and working out which way the
   wind blows and whether it's still known.
-- What the reports say.
+- What the reports and the track say.
 - That a drag is found amid gusts and noise, where it isn't plain, and that other swings aren't
   taken for one. That includes swings 30 m or more from an anchor that's up to 15 m from `--anchor`,
   and two eight-hour nights with receivers that each wander by 2.5 m. The nights are made up, and
