@@ -2,12 +2,13 @@
 
 ## Open questions
 The first two are new. The owner lets the rest stand, with the cases that are left in REVIEWS.md.
-- **May a silence leave the anchor unmarked for over 15 minutes?** That alarm "is silenced and comes
-  back like the others", so a `--snooze` of over 15 minutes holds for it too. Rule 12 is taken to be
-  met by the alarm that was silenced. Marking the anchor ends the silence, so the next time that it's
-  left unmarked gets its own alarm after 15 minutes.
-- **Where is the boat if the receivers are too far apart?** An order that needs her position is then
-  refused. Any other is taken, and shows `boat unknown`, since midway may be far from where she is.
+- **What if a real alarm comes during a test?** Nothing should play over a test, but rules 1, 3, 6
+  and 12 can't wait for one, and a test mustn't lengthen a silence. So the alarm stops the test, with
+  `test stopped`, and sounds as it always does, from the quietest command. The next line then
+  silences that alarm, even if it was meant for the test, and the watch says so.
+- **What does `test` do while an alarm is sounding?** Any line silences an alarm and does nothing
+  else, but a test never starts a silence. It's taken as any other line, so that whatever is typed in
+  the dark still works. It silences the alarm, and no test runs until it's typed again.
 - **Is a fix that's sent again, 0.9 s or more later, a stale one?** A slow receiver that does so looks
   just like a feed that has stuck, so rules 1 and 2 pull apart. It's taken as the one stale fix that's
   forgiven. A fix with an old time is still forgiven after it, once, but only if it's an impossible
@@ -44,8 +45,11 @@ The first two are new. The owner lets the rest stand, with the cases that are le
 9. A dead or frozen receiver never hides a drag that the other shows.
 10. A command that hangs never keeps the others from being heard.
 11. The anchor and the chain change only by an order that we've confirmed, and to just what it showed.
-12. We're never left with the anchor unmarked for over 15 minutes without an alarm.
+12. We're never left with the anchor unmarked for over 15 minutes without an alarm. A silence of that
+    alarm holds for all of `--snooze`, even if that's longer, unless we mark the anchor.
 13. No order puts off the alarm for lost feeds, or makes a wild or stale fix credible.
+14. A test never changes the anchor or the chain, and never starts, ends or lengthens a silence.
+15. We're told `0 of 3 failed` only if all three were started and none failed.
 
 ## Other rules
 - Fixes are in a row if they're from one receiver, or from the two together. So a receiver that stays
@@ -91,6 +95,8 @@ The first two are new. The owner lets the rest stand, with the cases that are le
   after it works.
 - A second danger starts the running commands again, with the new reason and a new minute. Those
   that were standing in for one that hung go on.
+- A command that won't stop when it's asked is killed after half a second. In a test, the next turn
+  waits for that, and still gets all of `--test-for`.
 - An order's anchor is rounded to the six places that it shows. It changes nothing if the anchor
   already shows as that. One that would be beyond a pole is refused.
 - The circle that an order shows is for the depth at the time, and goes on following the tide.
@@ -100,7 +106,8 @@ The first two are new. The owner lets the rest stand, with the cases that are le
 - The report after a change goes only by fixes since the change, as the first does by those since the
   start.
 - The alarm for an unmarked anchor is raised a second early, so that its command has started in time.
-  Changing the chain neither starts its 15 minutes again nor ends its silence.
+  Changing the chain neither starts its 15 minutes again nor ends its silence. Marking the anchor
+  ends both, so the next time that it's left unmarked gets its own alarm after 15 minutes.
 - The track is added to, and saved every 5 s. The watch won't start if it can't be written. If it
   fails later, rows wait in memory until the disk is back.
 - Ctrl-Z and a lost terminal don't stop the watch. If a script started it, Ctrl-Z stops the script
