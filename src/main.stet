@@ -35,6 +35,7 @@ data Options {
   frozen_after: FrozenAfter = 10m,  // a receiver that gives one position for this long is frozen
   louder_after: alarm.Step = 30s,  // how long before the next alarm command takes over
   snooze: alarm.Step = 5m,  // how long a silence lasts
+  test_for: siren.TestFor = 5s,  // how long each alarm command's turn lasts when you type test
 } where chain > 0, "--chain must be more than 0"
 
 Options is cli.Cli {
@@ -84,6 +85,7 @@ fn main() -> u8 {
     feeds: options.feeds(),
     commands: options.alarm,
     louder_after: options.louder_after,
+    test_for: options.test_for,
   }
 
   if night.run(setup, file) { 0 } else { io.report(1, "{name}: the end of the track wasn't saved") }

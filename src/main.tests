@@ -718,6 +718,21 @@ test "--anchor takes the plotter's form, or later" {
   })
 }
 
+test "--test-for is from 1s to 30s" {
+  (turn, exit_code, message) = each(
+    ("1s", 1, "track"),
+    ("30s", 1, "track"),
+    ("0s", 2, "--test-for"),
+    ("999ms", 2, "--test-for"),
+    ("31s", 2, "--test-for"),
+  )
+  with_boat(() => {
+    line = arguments().replace("night.csv", "missing/night.csv")
+    result = run_command("{line} --test-for {turn}")
+    expect result.exit_code == exit_code and result.stdout == "" and result.stderr.contains(message)
+  })
+}
+
 test "one receiver can't be given twice, however its address is spelled" {
   with_boat(() => {
     again = each("localhost", "LocalHost", "[::ffff:127.0.0.1]")
@@ -741,7 +756,7 @@ fn options_from(line: Str) -> Options {
 
 test "the defaults are those in README.md" {
   options = options_from(arguments())
-  expect options.louder_after == 30s
+  expect options.louder_after == 30s and options.test_for == 5s
   expect options.plan() == Plan {
     anchor: Position { latitude: 50.0, longitude: -5.0 },
     rig: Rig { chain: 25, bow_height: 1, antenna: 10, margin: 15 },

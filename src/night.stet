@@ -26,7 +26,13 @@ const last_save_limit = 10s
 const first_report = 10s
 const report_interval = 1m
 
-pub data Setup { plan: Plan, feeds: List<Feed>, commands: siren.Commands, louder_after: alarm.Step }
+pub data Setup {
+  plan: Plan,
+  feeds: List<Feed>,
+  commands: siren.Commands,
+  louder_after: alarm.Step,
+  test_for: siren.TestFor,
+}
 
 type Event = reading(Source, Reading) | line(Line) | silence | stop
 

@@ -16,6 +16,8 @@ pub type Commands = List<Text>
   where it.size > 0 and it.all(line => not line.is_blank()),
     "give at least one command, and no blank ones"
 
+pub type TestFor = Duration where 1s <= it <= 30s, "must be from 1s to 30s"
+
 // `level` is a position in the Commands.
 pub data Sound { level: Size, reason: Text }
 
