@@ -1084,3 +1084,166 @@ test "an anchor that's left for later sounds the alarm in 15 minutes, and again 
     expect crew.app.stdout().count("ALARM") == if is_marked { 1 } else { 2 }
   })
 }
+
+// As in_harbour, with these scripts for the chime, the bell and the horn.
+fn with_commands(
+  scripts: [Script] = [Script {}, Script {}, Script {}],
+  anchor: Str = "50.1552,-5.0625",
+  options: Str = "",
+  scene: fn(edit Crew),
+) {
+  Boat.enter_harbour()
+  Boat.move_to(49.0)
+  Boat.set_yawing([:gps1, :gps2])
+  with_boat(() => {
+    for level, command in ["chime", "bell", "horn"] {
+      Exec.register("/bin/sh", scripts[level], [command])
+    }
+
+    line = arguments().replace("50,-5 --chain 25", "{anchor} --chain 40")
+    var crew = Crew { app: start_command("{line} {options}"), began: Clock.now() }
+    scene(edit crew)
+  })
+}
+
+// Each command that has been run, with its $ANCHOR_ALARM.
+fn played() -> List<Text> {
+  var all = List<Text>()
+  for at, words in Exec.calls {
+    all.push("{words[2]} {Exec.start_settings[at].env[0].value}")
+  }
+
+  all
+}
+
+// What has been said of tests and of the commands, each line after its second from the start.
+fn Crew.test_lines(self) -> List<Text> {
+  said = @app.stdout().replace("\u{7}", "")
+  said.lines().filter(line => line.contains("Z test") or line.contains("command")).map(line => {
+    stamp = time.parse("{time.date(@began)}T{line[..9]}") else panic("that's a time")
+    "{stamp.seconds() - @began.seconds()} {line[10..]}"
+  })
+}
+
+test "a test runs each command once in its turn, with no bell and no mark on the track" {
+  anchor = each("50.1552,-5.0625", "later")
+  (options, turn) = each(("", 5), ("--test-for 2s", 2))
+  with_commands(anchor: anchor, options: options, scene: (edit crew) => {
+    expect crew.enter(20s, " TEST ") == "testing alarm command 1 of 3"
+    for done in 1..=3 {
+      expect played().size == done
+      crew.wait_until(20s + 1s * turn * done - 100ms)
+      expect played().size == done
+      wait(200ms)
+    }
+
+    crew.wait_until(75s)
+    expect played() == ["chime test", "bell test", "horn test"]
+    expect crew.test_lines() == [
+      "20 testing alarm command 1 of 3",
+      "{20 + turn} testing alarm command 2 of 3",
+      "{20 + 2 * turn} testing alarm command 3 of 3",
+      "{20 + 3 * turn} test over: 0 of 3 failed",
+    ]
+    expect not has_said(crew.app, "\u{7}") and track_rows()[1..].all(row => row[10] == "")
+    expect track_covers(65)
+  })
+}
+
+test "a broken command is reported in every test, and nothing stands in for it" {
+  with_commands([Script {}, Script { code: 3 }, Script {}], (edit crew) => {
+    for second in [20, 40] {
+      _ = crew.enter(1s * second, "test")
+      crew.wait_until(1s * second + 9900ms)
+      expect played().last() == "bell test"
+      crew.wait_until(1s * second + 16s)
+      expect crew.test_lines().last_items(5) == [
+        "{second} testing alarm command 1 of 3",
+        "{second + 5} testing alarm command 2 of 3",
+        "{second + 5} alarm command 2 failed: it exited with code 3",
+        "{second + 10} testing alarm command 3 of 3",
+        "{second + 15} test over: 1 of 3 failed",
+      ]
+    }
+
+    expect Exec.calls.size == 6 and sounds() == "chime bell horn chime bell horn"
+    expect not has_said(crew.app, "\u{7}")
+  })
+}
+
+test "a long horn is stopped when its turn ends, and hasn't failed" {
+  with_commands([Script {}, hanging, Script {}], (edit crew) => {
+    _ = crew.enter(20s, "test")
+    crew.wait_until(29900ms)
+    expect sounds() == "chime bell" and Exec.signals == []
+    expect becomes_true(200ms, () => sounds() == "chime bell horn") and Exec.signals.has(:term)
+    crew.wait_until(36s)
+    expect crew.test_lines()[3..] == ["35 test over: 0 of 3 failed"]
+  })
+}
+
+test "whichever commands hang or fail, each has a whole turn, and only the failures are counted" {
+  behaviours = [each(Behaviour.all), each(Behaviour.all), each(Behaviour.all)]
+  scripts = behaviours.map(behaviour => behaviour.script())
+  with_commands(scripts, options: "--test-for 1s", scene: (edit crew) => {
+    _ = crew.enter(1s, "test")
+    for done, behaviour in behaviours {
+      wait(800ms)
+      expect played().size == done + 1
+      wait(if behaviour is :hangs { 700ms } else { 200ms })
+    }
+
+    failed = behaviours.count(behaviour => behaviour is :fails_at_once)
+    expect has_said(crew.app, "Z test over: {failed} of 3 failed\n")
+    expect stays_quiet_for(2s) and played() == ["chime test", "bell test", "horn test"]
+  })
+}
+
+test "a command that can't be started, or fails late in the last turn, is counted" {
+  horn = each(Script { runnable: false }, Script { steps: [:sleep(4900ms)], code: 1 })
+  with_commands([Script {}, Script {}, horn], (edit crew) => {
+    _ = crew.enter(20s, "test")
+    crew.wait_until(36s)
+    expect has_said(crew.app, "alarm command 3 failed")
+    expect crew.test_lines().last() == "35 test over: 1 of 3 failed"
+  })
+}
+
+test "a test drops the waiting order, and the report comes during it" {
+  with_commands((edit crew) => {
+    expect crew.enter(3s, "chain 55").ends_with("Type yes to confirm")
+    _ = crew.enter(5s, "test")
+    crew.wait_until(11s)
+    expect has_said(crew.app, "Z circle 64.4 m, gps1 49.0 m, gps2 49.0 m")
+    expect crew.enter(25s, "yes") == "refused: no order is waiting to be confirmed"
+    expect crew.enter(26s, "test 2") == "refused: test takes nothing after it"
+    expect crew.radii() == "64.4" and played().size == 3
+  })
+}
+
+test "leaving the circle stops a test, and sounds the alarm from the quietest command" {
+  with_commands([Script {}, hanging, Script {}], (edit crew) => {
+    _ = crew.enter(20s, "test")
+    crew.move(70.0, from: 20, to: 25)
+    crew.wait_until(27s)
+    expect played().first_items(3) == ["chime test", "bell test", "chime outside the circle"]
+    crew.wait_until(50s)
+    expect crew.test_lines()[2..] == ["26 test stopped"] and sounds() == "chime bell chime"
+    expect has_said(crew.app, "ALARM: outside the circle") and has_said(crew.app, "\u{7}")
+    expect crew.enter(50s, "").starts_with("silenced")
+    expect stays_quiet_for(1m)
+  })
+}
+
+test "a test's command that won't stop doesn't make the alarm for lost feeds late" {
+  limit = each(5000, 5100, 5200, 5600)
+  options = "--test-for 30s --lost-after {limit}ms"
+  with_commands([Behaviour.hangs.script(); 3], options: options, scene: (edit crew) => {
+    _ = crew.enter(20s, "test")
+    for source in Source.all { Boat.set_health(source, :hung) }
+    deadline = Boat.last_fix_at() + 1ms * limit
+    expect becomes_true(deadline - Clock.now(), () => {
+      played() == ["chime test", "chime no position from either receiver"]
+    })
+  })
+}

@@ -13,7 +13,7 @@ import ./nmea { Fix, Reading }
 import ./order { Line, Refusal }
 import ./proposal { Proposal, propose }
 import ./screen { Screen }
-import ./siren { Siren, Sound, Switch }
+import ./siren { Noise, Siren, Sound, Switch, Tally }
 import ./track { Track }
 import ./typing { Typing }
 import ./watch { Gps, Plan, Watch, keeps_receivers }
@@ -34,17 +34,18 @@ pub data Setup {
   test_for: siren.TestFor,
 }
 
-type Event = reading(Source, Reading) | line(Line) | silence | stop
+type Event = reading(Source, Reading) | line(Line) | silence | tested(began: Duration, Tally) | stop
 
 shared port Inbox = queue.Queue<Event> { handle }
 
 fn inbox(take request: queue.Request<Event>) -> queue.Response<Event> { Inbox.handle(request) }
 
 // `waiting` is the order that a `yes` would confirm. `positions` has each receiver's last credible
-// position since the last report or change.
+// position since the last report or change. `test_began` is none unless a test is running.
 type Night {
   watch: Watch,
   waiting: Proposal? = none,
+  test_began: Duration? = none,
   announced: List<Danger> = [],
   positions: [Position?; 2] = [none; 2],
   next_report: Duration = first_report,
@@ -79,7 +80,7 @@ fn run_helpers(setup: Setup, signals: sockets.SignalQueue) {
     () => tasks.map(setup.feeds, forward),
     () => forward_signals(signals),
     forward_lines,
-    () => siren.sound_until_canceled(setup.commands),
+    () => siren.sound_until_canceled(setup.commands, setup.test_for, forward_tally),
     screen.print_until_canceled,
   )
 }
@@ -114,6 +115,8 @@ fn forward(feed: Feed) {
   feeds.follow(feed, reading => { _ = queue.put(inbox, :reading(feed.source, reading)) })
 }
 
+fn forward_tally(began: Duration, tally: Tally) { _ = queue.put(inbox, :tested(began, tally)) }
+
 fn keep_watch(setup: Setup) {
   // There's one watch all night, and it's silenced or changed only by an event.
   claim Watch.new.calls.size <= 1
@@ -133,7 +136,9 @@ fn keep_watch(setup: Setup) {
     Watch.tick.calls.size == queue.pop.calls.size and Siren.set.calls.size == queue.pop.calls.size
   }
 
-  claim before Siren.set(sound) { last sound_for returned due and due == sound }
+  claim before Siren.set(noise) {
+    last sound_for returned due and due == if noise is some(:alarm(sound)) { sound } else { none }
+  }
 
   began = Clock.monotonic()
   var night = Night { watch: Watch.new(setup.plan) }
@@ -143,7 +148,8 @@ fn keep_watch(setup: Setup) {
     now = Clock.monotonic() - began
     if next is :ok(event) { night.handle(event, now) }
     night.watch.tick(now)
-    Siren.set(sound_for(night.watch.alarm, setup, now))
+    if night.watch.alarm.since is not none { night.stop_test() }
+    Siren.set(night.noise(setup, now))
     night.announce_dangers()
     if now >= night.next_report { night.report(now) }
   }
@@ -152,6 +158,11 @@ fn keep_watch(setup: Setup) {
 fn announce_plan(plan: Plan) {
   anchor = plan.anchor.map(position => "the anchor at {position}") else "an unmarked anchor"
   screen.say("watching {anchor}, on {plan.rig.chain} m of chain")
+}
+
+fn Night.noise(self, setup: Setup, now: Duration) -> Noise? {
+  if sound_for(@watch.alarm, setup, now) is some(sound) { return :alarm(sound) }
+  :test(try @test_began)
 }
 
 fn sound_for(state: alarm.Alarm, setup: Setup, now: Duration) -> Sound? {
@@ -243,6 +254,7 @@ fn Night.handle(edit self, event: Event, now: Duration) {
     :reading(_, _) => {}
     :line(line) => if is_sounding { @silence(now) } else { @answer(line, now) }
     :silence => @silence(now)
+    :tested(began, tally) => if @test_began == began { @finish_test(tally) }
     :stop => @is_over = true
   }
 }
@@ -252,6 +264,7 @@ fn Night.answer(edit self, line: Line, now: Duration) {
   match line {
     :empty => @silence(now)
     :yes => @confirm(waiting, now)
+    :test => @test_began = now
     :order(order) => {
       proposed = propose(order, @watch, now) catch reason { return refuse(reason) }
       ask(proposed, @watch)
@@ -269,6 +282,15 @@ fn Night.confirm(edit self, waiting: Proposal?, now: Duration) {
   announce_plan(@watch.plan)
   @positions = [none; 2]
   @next_report = now + first_report
+}
+
+fn Night.finish_test(edit self, tally: Tally) {
+  @test_began = none
+  screen.say("test over: {tally.failed} of {tally.commands} failed")
+}
+
+fn Night.stop_test(edit self) {
+  if @test_began.take() is not none { screen.say("test stopped") }
 }
 
 fn ask(proposed: Proposal, watch: Watch) { screen.say(proposed.question(watch)) }

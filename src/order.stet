@@ -3,12 +3,13 @@ import ./circle { Length }
 import ./geo { Mark, Metres, Position, plain_number }
 
 pub type Order = chain(Length) | anchor(Position?) | from_boat(Length, bearing: F64) | drop
-pub type Line = empty | yes | order(Order) | unclear(Refusal)
+pub type Line = empty | yes | test | order(Order) | unclear(Refusal)
 
 pub table Refusal | words: Str {
   not_an_order    | "the orders are chain, anchor and drop"
   bad_chain       | "chain needs a length of over 0 and up to 11,000 metres, to one decimal place"
   bad_anchor      | "anchor needs LAT,LON, or METRES (0 to 11,000) at DEGREES (0 to 360), or later"
+  bad_test        | "test takes nothing after it"
   no_change       | "that would change nothing"
   no_fix          | "neither receiver has given a live position in the last 5 s"
   too_far_apart   | "the receivers are too far apart to say where the boat is"
@@ -23,6 +24,8 @@ pub fn read(text: Str) -> Line {
   match words[..] {
     [] => :empty
     ["yes"] => :yes
+    ["test"] => :test
+    ["test", ..] => :unclear(:bad_test)
     ["chain", metres] if length(metres) is some(chain) and chain > 0 => :order(:chain(chain))
     ["chain", ..] => :unclear(:bad_chain)
     ["drop"] => :order(:drop)

@@ -25,6 +25,12 @@ test "a distance and a bearing have their limits" {
   expect read("anchor {place}") == :unclear(:bad_anchor)
 }
 
+test "test is a word on its own" {
+  expect read(each("test", " TEST \r")) == :test
+  expect read(each("test 2", "test yes", "test test")) == :unclear(:bad_test)
+  expect read(each("tests", "test2", "a test")) == :unclear(:not_an_order)
+}
+
 test "nothing else is an order, or a yes" {
   expect read(each("hello", "y", "yes please", "chain55", "drop it", "no"))
     == :unclear(:not_an_order)

@@ -1,4 +1,4 @@
-// Runs the crew's alarm commands for as long as the alarm is sounding.
+// Runs the crew's alarm commands for as long as the alarm is sounding, or once each for a test.
 import exec
 import tasks
 import ./screen
@@ -21,19 +21,24 @@ pub type TestFor = Duration where 1s <= it <= 30s, "must be from 1s to 30s"
 // `level` is a position in the Commands.
 pub data Sound { level: Size, reason: Text }
 
-pub type Switch { wanted: Sound? = none, changed: tasks.Notify }
+// One test is told from the next by when it began.
+pub type Noise = alarm(Sound) | test(began: Duration)
+
+pub data Tally { failed: Size, commands: Size }
+
+pub type Switch { wanted: Noise? = none, changed: tasks.Notify }
 
 pub shared port Siren = Switch { set, wanted, changed }
 
 pub fn Switch.new() -> Switch { Switch { changed: tasks.Notify.new() } }
 
-pub fn Switch.set(edit self, sound: Sound?) {
-  if sound == @wanted { return }
-  @wanted = sound
+pub fn Switch.set(edit self, noise: Noise?) {
+  if noise == @wanted { return }
+  @wanted = noise
   @changed.wake_all()
 }
 
-pub fn Switch.wanted(self) -> Sound? { @wanted }
+pub fn Switch.wanted(self) -> Noise? { @wanted }
 
 pub fn Switch.changed(self) -> tasks.Notify { @changed }
 
@@ -42,18 +47,49 @@ type Hangs { due: Bool = false, stand_ins: Set<Int> = Set() }
 
 type Outcome = played | failed(Text) | hung
 
-pub fn sound_until_canceled(commands: Commands) {
+// Tests and alarms share this task, so that neither starts until the other's command has stopped.
+// `report` is given each test that reaches its end.
+pub fn sound_until_canceled(commands: Commands, turn: TestFor, report: fn(Duration, Tally)) {
   changed = Siren.changed()
   var hangs = Hangs {}
-  while changed.wait_for_item(() => Siren.wanted()) is :ok(sound) {
+  while changed.wait_for_item(() => Siren.wanted()) is :ok(noise) {
     tasks.cancel_when(
-      () => repeat(commands, sound, edit hangs),
-      () => { _ = changed.wait_until(() => Siren.wanted() != sound) },
+      () => match noise {
+        :alarm(sound) => repeat(commands, sound, edit hangs)
+        :test(began) => {
+          if try_each(commands, turn, began) is some(tally) { report(began, tally) }
+          _ = tasks.sleep(forever)  // Otherwise it would run again before it was switched off.
+        }
+      },
+      () => { _ = changed.wait_until(() => Siren.wanted() != noise) },
     )
 
     // A second danger changes only the reason, and mustn't bring another minute of silence.
-    if Siren.wanted()?.level != sound.level { hangs = Hangs {} }
+    if due_level(Siren.wanted()) != due_level(noise) { hangs = Hangs {} }
   }
+}
+
+fn due_level(noise: Noise?) -> Size? {
+  if noise is some(:alarm(sound)) { sound.level } else { none }
+}
+
+// Returns none if the test was stopped.
+fn try_each(commands: Commands, turn: TestFor, began: Duration) -> Tally? {
+  var failed = 0, reported = Set<Int>()
+  for level in 0..commands.size {
+    // If it's stopped just as a turn ends, this task may run before it's canceled.
+    if Siren.wanted() != :test(began) { return none }
+
+    screen.say("testing alarm command {level + 1} of {commands.size}")
+    (outcome, _) = tasks.all(
+      () => play(commands, Sound { level, reason: "test" }, edit reported, limit: turn),
+      () => tasks.sleep(turn),
+    )
+    if tasks.is_canceled() { return none }
+    if outcome is :failed(_) { failed += 1 }
+  }
+
+  Tally { failed, commands: commands.size }
 }
 
 fn repeat(commands: Commands, sound: Sound, edit hangs: Hangs) {
@@ -135,10 +171,15 @@ fn order_to_try(wanted: Size, levels: Size) -> List<Size> {
 expect order_to_try(2, 4) == [2, 3, 1, 0]
 
 // `reported` has the commands whose failures the crew have been told of.
-fn play(commands: Commands, sound: Sound, edit reported: Set<Int>) -> Outcome {
+fn play(
+  commands: Commands,
+  sound: Sound,
+  edit reported: Set<Int>,
+  limit: Duration = max_run,
+) -> Outcome {
   proved require sound.level < commands.size
 
-  outcome = run(commands[sound.level], sound.reason)
+  outcome = run(commands[sound.level], sound.reason, limit)
   if outcome is :failed(problem) and not tasks.is_canceled() and reported.add(sound.level) {
     screen.say("alarm command {sound.level + 1} failed: {problem}")
   }
@@ -146,7 +187,7 @@ fn play(commands: Commands, sound: Sound, edit reported: Set<Int>) -> Outcome {
   outcome
 }
 
-fn run(line: Text, reason: Str) -> Outcome {
+fn run(line: Text, reason: Str, limit: Duration) -> Outcome {
   options = exec.Start {
     output: :discard,
     error: :discard,
@@ -154,7 +195,7 @@ fn run(line: Text, reason: Str) -> Outcome {
   }
 
   command = exec.any_program("/bin/sh", ["-c", line])
-  result = exec.run(command, options, timeout: max_run, stop: exec.StopOptions { grace }) catch e {
+  result = exec.run(command, options, timeout: limit, stop: exec.StopOptions { grace }) catch e {
     return if e.result.status is :timed_out { :hung } else { :failed("{e}") }
   }
 
