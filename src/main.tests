@@ -1247,3 +1247,106 @@ test "a test's command that won't stop doesn't make the alarm for lost feeds lat
     })
   })
 }
+
+test "any line or SIGUSR1 stops a test and its command, and does nothing else" {
+  line: Text? = each("chain 55", "", "test", "yes", "hello", none)
+  with_commands([Script {}, hanging, Script {}], (edit crew) => {
+    _ = crew.enter(20s, "test")
+    crew.wait_until(27s)
+    before = crew.app.stdout().size
+    if line is some(text) { crew.app.type_text("{text}\n") } else { crew.app.signal(:usr1) }
+    crew.wait_until(28s)
+    expect crew.app.stdout()[before + 8..] == "Z test stopped\n" and Exec.signals.has(:term)
+    expect crew.enter(29s, "yes").starts_with("refused: ")
+    crew.wait_until(1m)
+    expect played() == ["chime test", "bell test"] and crew.radii() == "64.4"
+    expect crew.test_lines()[2..] == ["27 test stopped"]
+  })
+}
+
+test "a test that's typed as the last is stopped starts from the beginning, with its own count" {
+  with_commands([Script { code: 1 }, Behaviour.hangs.script(), Script {}], (edit crew) => {
+    _ = crew.enter(20s, "test")
+    crew.wait_until(26s)
+    Exec.register("/bin/sh", Script {}, ["chime"])
+    _ = crew.enter(27200ms, "\ntest")
+    crew.wait_until(50s)
+    expect sounds() == "chime bell chime bell horn"
+    expect crew.test_lines()[3..] == [
+      "27 test stopped",
+      "27 testing alarm command 1 of 3",
+      "32 testing alarm command 2 of 3",
+      "38 testing alarm command 3 of 3",
+      "43 test over: 0 of 3 failed",
+    ]
+  })
+}
+
+test "a test that's stopped twice just as a turn ends has one ending, and nothing after it" {
+  turns = each(1, 3)
+  with_commands(options: "--test-for 1s", scene: (edit crew) => {
+    _ = crew.enter(1s, "test")
+    crew.wait_until(1s + 1s * turns - 1ms)
+    _ = simulate(
+      only: [],
+      () => tasks.all(
+        () => {
+          _ = tasks.sleep(1ms)
+          crew.app.type_text("\n")
+        },
+        () => {
+          _ = tasks.sleep(1ms)
+          crew.app.signal(:usr1)
+        },
+      ),
+    )
+    wait(5s)
+    lines = crew.test_lines().map(line => line[2..])
+    ending = lines.find_where(line => not line.starts_with("testing"))
+    expect ending == lines.size - 1 and played().size <= lines.size - 1
+    expect lines.last() == "test stopped" or (turns == 3 and played().size == 3)
+  })
+}
+
+// She's 70 m out from 81 s on, and that alarm is silenced at 100 s.
+fn Crew.silence_outside(edit self, line: Str = "") {
+  @move(70.0, from: 60, to: 81)
+  expect @enter(100s, line) == "silenced for 300s, with the circle still at 64.4 m"
+}
+
+test "a test leaves a silence as it was, and gives way when it ends" {
+  (start, is_stopped, heard, ending) = each(
+    (110s, false, "chime test, bell test, horn test", "125 test over: 0 of 3 failed"),
+    (110s, true, "chime test, bell test", "117 test stopped"),
+    (393s, false, "chime test, bell test", "400 test stopped"),
+  )
+  with_commands((edit crew) => {
+    crew.silence_outside()
+    before = played().size
+    _ = crew.enter(start, "test")
+    if is_stopped { expect crew.enter(117s, "") == "test stopped" }
+    crew.wait_until(399900ms)
+    expect played()[before..].join(", ") == heard
+    expect crew.app.stdout().count("ALARM") == 1
+    crew.wait_until(401s)
+    expect played().last() == "chime outside the circle" and crew.app.stdout().count("ALARM") == 2
+    expect crew.test_lines().last() == ending
+  })
+}
+
+test "while the alarm is sounding, test only silences it, as any line does" {
+  with_commands((edit crew) => {
+    crew.silence_outside("test")
+    expect stays_quiet_for(20s) and crew.test_lines() == []
+  })
+}
+
+test "ending the watch during a test stops its command, and gives no count" {
+  with_commands([Script {}, Script {}, hanging], (edit crew) => {
+    _ = crew.enter(1s, "test")
+    crew.wait_until(12s)
+    crew.app.signal(:int)
+    expect crew.app.wait_for_exit(1s) == 0 and Exec.signals.has(:term)
+    expect not has_said(crew.app, "failed")
+  })
+}

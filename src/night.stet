@@ -53,6 +53,8 @@ type Night {
 }
   claim every method except [handle, answer, confirm] { identical(@watch.plan, old @watch.plan) }
   claim every method except [handle, answer] { identical(@waiting, old @waiting) }
+  // No order outlasts the start of a test.
+  claim @test_began is none or @waiting is none
 
 // Runs until the crew stop the watch. Returns whether the whole track was saved.
 pub fn run(setup: Setup, track_file: Path) -> Bool {
@@ -219,7 +221,8 @@ fn Night.handle(edit self, event: Event, now: Duration) {
   }
 
   // What waits is what the order that was typed would give.
-  claim if event is :line(:order(typed)) and not was_sounding {
+  spec was_testing = old @test_began is not none
+  claim if event is :line(:order(typed)) and not was_sounding and not was_testing {
     propose(typed, _, now) called
       and every propose(_, _, _) returned proposed { identical(@waiting, proposed) }
   }
@@ -252,7 +255,9 @@ fn Night.handle(edit self, event: Event, now: Duration) {
     :reading(:wind, :wind(report)) => @watch.take_wind(report, now)
     // A multiplexer repeats other instruments' sentences, which mustn't be counted twice.
     :reading(_, _) => {}
-    :line(line) => if is_sounding { @silence(now) } else { @answer(line, now) }
+    :line(_) | :silence if is_sounding => @silence(now)
+    :line(_) | :silence if @test_began is not none => @stop_test()
+    :line(line) => @answer(line, now)
     :silence => @silence(now)
     :tested(began, tally) => if @test_began == began { @finish_test(tally) }
     :stop => @is_over = true
@@ -260,6 +265,8 @@ fn Night.handle(edit self, event: Event, now: Duration) {
 }
 
 fn Night.answer(edit self, line: Line, now: Duration) {
+  proved require @test_began is none
+
   waiting = @waiting.take()
   match line {
     :empty => @silence(now)
