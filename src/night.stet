@@ -78,6 +78,11 @@ pub fn run(setup: Setup, track_file: Path) -> Bool {
 }
 
 fn run_helpers(setup: Setup, signals: sockets.SignalQueue) {
+  // The count that's passed on is the one that the test came to.
+  claim before forward_tally(began, tally) {
+    last siren.try_each(_, _, began) returned counted and counted == tally
+  }
+
   _ = tasks.all(
     () => tasks.map(setup.feeds, forward),
     () => forward_signals(signals),
@@ -124,6 +129,9 @@ fn keep_watch(setup: Setup) {
   claim Watch.new.calls.size <= 1
   claim never uses Watch.silence except [Night.handle]
   claim never uses Watch.change except [Night.handle]
+
+  // Only an event gives a test's count.
+  claim never uses Night.finish_test except [Night.handle]
 
   // It leaves to other tasks all that a dead feed, a bad disk or a stuck screen could hold up.
   claim never uses network
@@ -229,6 +237,26 @@ fn Night.handle(edit self, event: Event, now: Duration) {
 
   claim if event is :line(_) and @waiting is not none { propose returned _ }
 
+  // A test begins exactly when it's asked for with nothing playing. It ends at a line, at SIGUSR1,
+  // or with its own count.
+  spec is_from_crew = event is :line(_) | :silence
+  spec is_own_count = event is :tested(began, _) and old @test_began == began
+  claim if is_from_crew and not was_sounding {
+    @test_began == if event is :line(:test) and not was_testing { now } else { none }
+  } else {
+    @test_began == if is_own_count { none } else { old @test_began }
+  }
+
+  claim before Night.finish_test(_, tally) {
+    is_own_count and event is :tested(_, given) and given == tally
+  }
+
+  // Starting, stopping or finishing a test leaves the anchor, the chain and every silence alone.
+  claim if not was_sounding
+      and (event is :line(:test) | :tested(_, _) or (was_testing and is_from_crew)) {
+    identical(@watch, old @watch)
+  }
+
   // No line changes what's known of the receivers, or when they were last heard.
   claim if event is :line(_) { keeps_receivers(old @watch, @watch) }
 
@@ -297,6 +325,8 @@ fn Night.finish_test(edit self, tally: Tally) {
 }
 
 fn Night.stop_test(edit self) {
+  claim identical(self, Night { ..old self, test_began: none })
+
   if @test_began.take() is not none { screen.say("test stopped") }
 }
 

@@ -75,6 +75,24 @@ fn due_level(noise: Noise?) -> Size? {
 
 // Returns none if the test was stopped.
 fn try_each(commands: Commands, turn: TestFor, began: Duration) -> Tally? {
+  // The commands are run in order, and there's a count only once each has been.
+  claim before run(line, reason, limit) {
+    commands.get(run.calls.size) == line and reason == "test" and limit == turn
+  }
+
+  claim if result is some(tally) {
+    tally.commands == commands.size and run.calls.size == commands.size
+  }
+
+  // The count says that none failed exactly if none did.
+  claim if result is some(tally) {
+    (tally.failed == 0) == every run(_, _, _) returned outcome { outcome is not :failed(_) }
+  }
+
+  // Nothing else plays.
+  claim never uses screen.ring_bell
+  claim never uses programs except [run]
+
   var failed = 0, reported = Set<Int>()
   for level in 0..commands.size {
     // If it's stopped just as a turn ends, this task may run before it's canceled.
@@ -188,6 +206,13 @@ fn play(
 }
 
 fn run(line: Text, reason: Str, limit: Duration) -> Outcome {
+  // It has failed unless it exited with 0, or ran for all of its time.
+  claim exec.run.calls.size == 1
+  claim every exec.run(_) returned ended { (result is :failed(_)) == (ended.status != :exited(0)) }
+  claim every exec.run(_) failed e {
+    (result is :failed(_)) == (e.result.status is not :timed_out)
+  }
+
   options = exec.Start {
     output: :discard,
     error: :discard,
@@ -195,11 +220,11 @@ fn run(line: Text, reason: Str, limit: Duration) -> Outcome {
   }
 
   command = exec.any_program("/bin/sh", ["-c", line])
-  result = exec.run(command, options, timeout: limit, stop: exec.StopOptions { grace }) catch e {
+  ended = exec.run(command, options, timeout: limit, stop: exec.StopOptions { grace }) catch e {
     return if e.result.status is :timed_out { :hung } else { :failed("{e}") }
   }
 
-  match result.status {
+  match ended.status {
     :exited(0) => :played
     :exited(code) => :failed("it exited with code {code}")
     else => :failed("it was killed")
