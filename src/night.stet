@@ -237,6 +237,9 @@ fn Night.handle(edit self, event: Event, now: Duration) {
 
   claim if event is :line(_) and @waiting is not none { propose returned _ }
 
+  // A line that stops a test isn't taken as an order.
+  claim if was_testing { @waiting is none }
+
   // A test begins exactly when it's asked for with nothing playing. It ends at a line, at SIGUSR1,
   // or with its own count.
   spec is_from_crew = event is :line(_) | :silence
