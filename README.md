@@ -27,8 +27,7 @@ you turn in.
     22:00:10Z circle 64.4 m, gps1 45.0 m, gps2 44.2 m, depth 6.0 m, wind 20.0 kn from 180°
 
 **Enter** or SIGUSR1 silences an alarm. **Ctrl-C** or SIGTERM ends the watch. To try your alarm
-commands, start it with the receivers switched off. Keep the computer from sleeping, since nothing
-can sound while it does.
+commands, type **`test`**. Keep the computer from sleeping, since nothing can sound while it does.
 
 | Option | Default | What it sets |
 |-|-|-|
@@ -41,6 +40,7 @@ can sound while it does.
 | `--frozen-after` | 10m | How long a receiver gives exactly one position before it's frozen (1m or more) |
 | `--louder-after` | 30s | How long before the next alarm command takes over |
 | `--snooze` | 5m | How long a silence lasts |
+| `--test-for` | 5s | How long each alarm command's turn lasts in a test (1s to 30s) |
 
 Lengths are in metres, to one decimal place. The circle's radius is
 √(chain² − (depth + bow height)²) + antenna + margin. If the depth plus the bow height is the
@@ -76,6 +76,26 @@ anchor and the circle of its time.
 
 It exits with 0 when you end it, 1 if the track can't be saved, and 2 for a wrong option.
 
+## Trying the alarm commands
+
+Type `test` while the watch runs, with the anchor marked or not. It needs no `yes`, and drops a waiting
+order. Each command is run once, from the quietest to the loudest, with `$ANCHOR_ALARM` set to `test`,
+and with no stand-in or bell.
+
+    22:00:20Z testing alarm command 1 of 3
+    22:00:25Z testing alarm command 2 of 3
+    22:00:25Z alarm command 2 failed: it exited with code 3
+    22:00:30Z testing alarm command 3 of 3
+    22:00:35Z test over: 1 of 3 failed
+
+Each turn lasts for `--test-for`. A command that's still running is then stopped, and hasn't failed,
+so only your ears can tell a long horn from one that hangs. Once you've heard enough, any line or
+SIGUSR1 stops the test and does nothing else. The watch then says `test stopped`, with no count.
+
+The watch goes on meanwhile, and a test leaves no mark on the track. **A real alarm stops the test** and
+sounds as usual, as does one whose silence ends. While an alarm is sounding, `test` only silences it,
+like any other line.
+
 ## Orders
 
 Type these while the watch runs. Case and extra spaces don't matter.
@@ -109,7 +129,7 @@ over four minutes of those to show one, so for at least nine minutes only the ci
 **While the anchor is unmarked** there's no circle and no drag, but lost receivers still sound the
 alarm. The report begins "anchor unmarked", and the track calls a credible fix `unmarked`, with no
 distance or radius. After 15 minutes the alarm sounds, and it comes back after each silence until you
-mark the anchor.
+mark the anchor. A silence holds for all of `--snooze`, even if that's over 15 minutes.
 
 ## What's proved
 
@@ -188,6 +208,15 @@ minutes, or while the anchor is unmarked.
 - The command that's due is the quietest at first, and the next after each `--louder-after`, up to
   the loudest. The order in which they stand in for each other leaves none out.
 
+**A test**
+- It begins exactly when you type `test` with no alarm sounding and no test running. Any line or
+  SIGUSR1 then ends it, unless there's an alarm to silence, and leaves no order waiting.
+- Starting, stopping or finishing one changes nothing in the watch, so the anchor, the chain and any
+  silence stay as they were. While the alarm is sounding, its command is asked for, and never a test.
+- The commands are run in order, with `test` as the reason. There's a count only once each has been
+  run, and never for a test that was stopped. It's 0 exactly if each exited with 0 or ran until its
+  time was up. Any other number, and the words that show it, are only tested.
+
 **The program**
 - The loop that keeps the watch never touches the network, the disk, the screen or another program.
   After each wait for an event it checks the time, and then sets the siren.
@@ -209,6 +238,8 @@ Seven assumptions, such as that the clock never goes back. The watch would end i
 - That the watch checks the time often enough, and that your commands then start, stand in for each
   other when they fail or hang, and stop. That's tested in simulated time, and with real sockets,
   shells and terminals. slow/horn.py has a real command that hangs, and is run by hand.
+- That a test's turns last for `--test-for`, that nothing plays over them, and that its command stops
+  for a line or a real alarm, in time for that alarm.
 - That any mix of silence, stale fixes, jumps and one position ends in the alarm, and that a wild fix
   wakes nobody when each fix comes in several sentences.
 - Reading sentences, turning degrees into metres, choosing a heading, and working out which way the
