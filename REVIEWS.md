@@ -53,3 +53,65 @@ The owner has since had 1, 3, 5 and 7 changed, as README.md now describes, and l
 
 11. An alarm command that ends with `&` can't be silenced, as README.md says, and another copy starts
     every second. Such a command could be refused.
+
+## Second independent review, 7 January 2027
+
+I read the code and its claims, and ran the built program in real time, with real sockets, shells and
+a terminal. The shell was dash. I looked hardest at `test`, the orders, and how commands are stopped.
+
+Nothing went wrong with a test during a silence, or one that met a drag, lost feeds or the end of a
+silence. Nor did it with repeated tests, one of 300 commands, commands that fail or want the terminal,
+odd and very long lines, orders across the 180th meridian, or a huge `--snooze`.
+
+### Bugs, worst first
+Neither is fixed yet.
+
+1. **A command is killed before it can switch its horn off.**
+   - Input: `--alarm ./horn.sh`, with this script. Put the boat outside the circle and press Enter, or
+     type `test` and let its turn end.
+
+         #!/bin/sh
+         trap 'sleep 0.1; echo off >> relay; exit' TERM
+         echo on >> relay; sleep 20 & wait; echo off >> relay
+
+   - The right answer: `on`, then `off`. NOTES.md gives a command half a second to stop once it's asked.
+   - What it did: only `on`, so a horn on a relay would go on sounding. The watch said `silenced`, or
+     counted no failure. Ending the watch did the same. A Python script that writes `off` at once on
+     SIGTERM got to do so in 2 turns of 20. With `exec` before the command, it did in all 20.
+2. **A command that's run by `timeout` can't be silenced or stopped.**
+   - Input: `--alarm 'timeout 20 ./horn'`, where `horn` keeps playing, and two more commands. Type
+     `test`, or put the boat outside the circle and press Enter.
+   - The right answer: it stops when its turn ends, and at any line (README.md). Only `&` is warned of.
+   - What it did: it played over the second and third turns, and after `test over: 0 of 3 failed`. It
+     also played on after `test stopped`, after `silenced for 300s`, and after the watch had exited.
+     With `exec` before the command, it stopped.
+
+### For the owner to decide
+I tried each of these, and README.md or NOTES.md allows it. Settings are the defaults unless given.
+
+**An alarm may not come, or may come late**
+
+12. One odd fix starts a frozen receiver's time again. With `--frozen-after 1m` and the other dead, a
+    wild fix of 18 m put the alarm off from 90 s to 174 s. A receiver that was frozen with five decimal
+    places in GGA and three in RMC, and lost one GGA in 80, raised no alarm in the 400 s that I ran it.
+13. A line that's meant to stop a test silences a real alarm that has just come, for all of `--snooze`.
+    In the first turn both are the same command, so only the screen and the bell tell them apart.
+    `test` typed during an alarm starts a silence too, despite rule 14. Both are in NOTES.md.
+14. `0 of 3 failed` doesn't mean that anything played. I got it from `sleep 6; exit 1`, which is like a
+    network horn that can't be reached, with `nosuch | cat` and `nosuch; sleep 1`.
+15. A silence holds however far she goes. Silenced at 76 m and adrift at 1 m a second, she was nearly
+    320 m out when "dragging downwind" sounded, four minutes later.
+16. With the wind unknown, a drag at 3 m a minute inside the circle sounds nothing, and only the report
+    says why. After `chain 55`, the same drag was found in nine minutes, and by the circle in five.
+17. `drop` goes by one fix from each receiver. A lone receiver's wild fix put the anchor 19 m out, which
+    is more than `--margin`, and the answer showed `boat 0.0 m`.
+
+**You may be woken for nothing**
+
+18. One wild fix can end a silence. She lay 70 m out, silenced, and a single fix at 55 m brought the
+    alarm back 3 s later. Rules 2 and 3 pull apart here.
+19. Reconnecting after 5 s of silence loses a slow receiver's fixes. Two that sent one every 6 s
+    were counted as lost after 29 s, and still were at three minutes. A lone one that sent every 5 s
+    lost 5 fixes of 36, and sounded the alarm with `--lost-after 10s`.
+20. A sounder that's wrong, but just short of the chain's length, still shrinks the circle. Reading
+    38 m on 40 m of chain, it sounded the alarm in 9 s.
