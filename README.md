@@ -133,17 +133,19 @@ mark the anchor. A silence holds for all of `--snooze`, even if that's over 15 m
 
 ## What's proved
 
-These are proved of the watch's rules, for any readings in any order. They start from fixes that
-have been read and put on the chart, and end at the command that's asked for.
+These are proved of the watch's rules, for any readings in any order. They start from fixes and typed
+lines that have already been read, and end at the command that's asked for. **That your command then
+starts, and stops when it should, is only tested.** REVIEWS.md has two ways in which stopping one fails.
 
 **The circle**
-- The credible fix that makes the set number in a row outside the circle, since the last change,
-  raises the alarm, even during a silence. That alarm never comes from fewer, so it takes at least
-  two.
+- The alarm is raised, even during a silence, when the count of credible fixes in a row outside the
+  circle reaches `--fixes`, for one receiver or the two together. It never comes from fewer, so it
+  takes at least two. A change of the anchor or the chain starts the count again.
 - A fix is ignored if its time is that of one of its receiver's last 60, or if the last with that
   time was from the same place, under 12 hours ago. Any other is credible exactly if it's within
-  15 m, plus 5 m a second, of one of that receiver's last two. So a boat that's adrift is believed,
-  and a jump of 100 m in 15 s isn't.
+  15 m, plus 5 m a second, of one of that receiver's last two. So a boat that's adrift at up to 5 m
+  a second is believed, and a fix that's 100 m from both, within 15 s, isn't. A wild fix is credible
+  too if it's within that limit, which is wide after a gap in the feed.
 - The depth is the median of the last 15 soundings in the last minute, or unknown with fewer than
   three. One wild sounding never takes it outside the range of the others.
 - There's a circle exactly when the anchor is marked, and its radius depends only on the chain, the
@@ -151,9 +153,9 @@ have been read and put on the chart, and end at the command that's asked for.
   A depth that's too deep for the chain leaves as much room as any other would.
 
 **Orders**
-- The anchor and the chain change exactly when a `yes` comes within a minute of an order that was
-  taken, with no other line or alarm between or sounding. They become what was worked out when that
-  order was typed, which is what its answer was made from. No other setting ever changes.
+- The anchor and the chain change exactly when you type `yes` within a minute of an order that wasn't
+  refused, with no other line or alarm since. They become what was worked out for that order's
+  answer. No other setting ever changes.
 - `chain` gives that length and leaves the anchor alone, and the other orders leave the chain alone.
   Only `anchor later` unmarks the anchor. Working out any other place for it is only tested.
 - No line changes which fixes are credible or stale, who is frozen, or when a receiver was last
@@ -168,10 +170,12 @@ have been read and put on the chart, and end at the command that's asked for.
   for a second less than the set time, unless you've just silenced that same outage. It never does
   sooner. Any credible fix counts as hearing from a receiver, unless it's frozen.
 - A receiver is frozen exactly when its latest credible fixes have all given one position, over
-  `--frozen-after` or more. Nothing that it sends then puts off the alarm, or cuts its silence short.
-- A wild fix between two good ones counts too, whatever its place and time, unless the receiver is
-  frozen. So does the next, which is believed unless the wild one took its time. That leaves out a
-  receiver's first two fixes, and a wild fix that follows a repeated sentence (see NOTES.md).
+  `--frozen-after` or more. While it's frozen, it can't put off the alarm or cut its silence short.
+  But one credible fix anywhere else, even a wild one, starts `--frozen-after` again.
+- A wild fix between two good ones counts as hearing from a receiver that isn't frozen, whatever its
+  place and time. So does the good fix after it, which is believed unless the two give the same time.
+  That leaves out a receiver's first two fixes, and a wild fix that follows a repeated sentence (see
+  NOTES.md).
 - Once a receiver has sent an old time, 0.9 s or more after its last new one, no more old times put
   off the alarm, except for at most one that's an impossible jump from the fix that had that time.
 
@@ -179,10 +183,10 @@ have been read and put on the chart, and end at the command that's asked for.
 last 5, 10, 20 and 40 minutes, each cut into fifths. It goes by the credible fixes, which are kept
 for 40 minutes, at most one in 2 s. A change forgets them, and none is kept from the next five
 minutes, or while the anchor is unmarked.
-- The alarm isn't raised in the nine minutes after a change, or while the anchor is unmarked.
+- The drag alarm isn't raised in the nine minutes after a change, or while the anchor is unmarked.
 - A plain, steady drag raises the alarm, unless you've just silenced a drag, if the other receiver
-  shows her going out too, or has too few fixes, or was dead or frozen for the last fifth. "Plain"
-  means all of these, for one of those times:
+  shows her going out by `--creep` too, or has too few fixes, or was dead or frozen for the last
+  fifth. "Plain" means all of these, for one of those times:
   - Fixes come evenly, with three or more in each fifth, and each with a wind of 8 knots or more.
   - She starts three quarters of the way out, and goes on out at a pace that covers `--creep` in 70%
     of the time.
@@ -192,9 +196,9 @@ minutes, or while the anchor is unmarked.
   - The wind doesn't rise by over a quarter, or else she ends beyond the chain's reach.
 - Any other drag that the watch finds in one receiver's fixes also raises the alarm, if the other
   was dead or frozen for the last fifth.
-- The alarm isn't raised if, over each time that either receiver has enough fixes for, one of them
-  holds: it moved in the last fifth, has three fixes in every fifth, and its median distance grew by
-  less than `--creep`, both with and without the fixes that have no known wind.
+- There's no drag if one receiver or the other shows her holding, over each time that either has
+  enough fixes for. A receiver shows that if it has three fixes in every fifth, moved in the last,
+  and its median distance grew by less than `--creep`, with and without the fixes in an unknown wind.
 - One wild fix from each receiver isn't a drag, if none of its other kept fixes is `--creep` further
   out than an earlier one. That covers a swing at a steady distance from the mark too. A swing
   round an anchor that fell somewhere else is only tested.
@@ -203,8 +207,8 @@ minutes, or while the anchor is unmarked.
 
 **The alarm**
 - Silencing changes nothing in the watch but the alarm, and silences only the dangers that were
-  sounding, for no more than `--snooze`. Any line silences an alarm that's sounding, and leaves the
-  anchor, the chain and the circle alone. Nothing else stops or silences an alarm.
+  sounding, for no more than `--snooze`. Any line or SIGUSR1 silences an alarm that's sounding, and
+  leaves the anchor, the chain and the circle alone. Nothing else stops one while the watch runs.
 - The command that's due is the quietest at first, and the next after each `--louder-after`, up to
   the loudest. The order in which they stand in for each other leaves none out.
 
@@ -213,9 +217,11 @@ minutes, or while the anchor is unmarked.
   SIGUSR1 then ends it, unless there's an alarm to silence, and leaves no order waiting.
 - Starting, stopping or finishing one changes nothing in the watch, so the anchor, the chain and any
   silence stay as they were. While the alarm is sounding, its command is asked for, and never a test.
-- The commands are run in order, with `test` as the reason. There's a count only once each has been
-  run, and never for a test that was stopped. It's 0 exactly if each exited with 0 or ran until its
-  time was up. Any other number, and the words that show it, are only tested.
+  That the alarm also ends the test for good is only tested.
+- The commands are asked for in order, with `test` as the reason. There's a count of failures only
+  once each has had its turn, and never for a test that you stopped. It's 0 exactly if each exited
+  with 0 or ran until its time was up, whether or not it made a sound. Any other number, and the words
+  that show it, are only tested.
 
 **The program**
 - The loop that keeps the watch never touches the network, the disk, the screen or another program.
@@ -238,8 +244,8 @@ Seven assumptions, such as that the clock never goes back. The watch would end i
 - That the watch checks the time often enough, and that your commands then start, stand in for each
   other when they fail or hang, and stop. That's tested in simulated time, and with real sockets,
   shells and terminals. slow/horn.py has a real command that hangs, and is run by hand.
-- That a test's turns last for `--test-for`, that nothing plays over them, and that its command stops
-  for a line or a real alarm, in time for that alarm.
+- That a test which has begun goes on to its turns, that they last for `--test-for`, and that nothing
+  plays over them. Also that its command stops for a line or a real alarm, in time for that alarm.
 - That any mix of silence, stale fixes, jumps and one position ends in the alarm, and that a wild fix
   wakes nobody when each fix comes in several sentences.
 - Reading sentences, turning degrees into metres, choosing a heading, and working out which way the
