@@ -115,3 +115,82 @@ I tried each of these, and README.md or NOTES.md allows it. Settings are the def
     lost 5 fixes of 36, and sounded the alarm with `--lost-after 10s`.
 20. A sounder that's wrong, but just short of the chain's length, still shrinks the circle. Reading
     38 m on 40 m of chain, it sounded the alarm in 9 s.
+
+## Third independent review, 7 January 2027
+
+I ran the released program in real time, with real sockets, for up to 15 minutes a case. I looked where
+the second review didn't: at what the instruments send, at swings and drags, and at restarts. Unless
+a case says otherwise, settings are the defaults, and she's on 40 m of chain in 6 m of water, with
+20 knots from 180°. She lies 49 m north of the anchor, and yaws 2 m each way once a minute.
+
+Nothing went wrong with ten fixes a second across midnight, binary noise between sentences, a drag
+seen by a coarse receiver or in a wind from MWV and HDG, extreme options, a closed standard input,
+the commands' environment, or two watches on one track. A flood of 160,000 fixes was all saved, in
+14 MB of memory. Flapping feeds and failing commands leaked no descriptors or processes.
+
+### Bugs, worst first
+None is fixed yet.
+
+1. **A feed that replays old fixes can pass for a live one, and no alarm comes.**
+   - Input: gps2 is dead. gps1 sends five GGAs a second, and plays the same two minutes of them over
+     and over, byte for byte.
+   - The right answer: the alarm for lost feeds, 30 s into the first replay (rule 1). It does come,
+     at 150 s, if there's one GGA a second.
+   - What it did: nothing sounded in 15 minutes, and every report said `gps1 49.0 m`. Nothing did
+     with two fixes a second either, or with one a second as a GGA to five decimal places and an RMC
+     to four. A loop of 90 s was missed too, but one of 61 s was caught.
+   - It also hides a drag. With gps2 alive and showing one at 3 m a minute, only the circle sounded,
+     at 374 s. With one GGA a second, "dragging downwind" came at 293 s.
+2. **A receiver that jumps between two places is believed in both, however far apart they are.**
+   - Input: gps2 is dead. gps1's clock runs, and each second it gives, by turns, exactly 49 m and
+     exactly 5,000 m north of the anchor.
+   - The right answer: an alarm. SPEC.md rejects impossible jumps, and NOTES.md counts a receiver that
+     "only jumps about" as lost. Its rule on credible fixes allows these, so the two rules conflict.
+     With three places by turns, the alarm came at 29 s.
+   - What it did: nothing sounded in 12 minutes. The track had 359 fixes `inside`, 358 `outside` and
+     2 `doubted`. When the second place was the real boat, adrift at 1 m a second, nothing sounded
+     until "dragging downwind" at 290 m.
+3. **One receiver can still be given twice.**
+   - Input: `--gps1 127.0.0.1:10110 --gps2 0.0.0.0:10110 --fixes 2`, and one wild fix at 67 m. A
+     server often shows its address in the second form.
+   - The right answer: refused, as `localhost` is (README.md), and no alarm for one wild fix (SPEC.md).
+   - What it did: it reported two working receivers, and that fix sounded "outside the circle".
+
+### For the owner to decide
+I tried each of these, and README.md or NOTES.md allows it or doesn't say.
+
+**An alarm may not come, or may come late**
+
+21. Commands that fail slowly leave long silences. With a chime and then two of `sleep 50; exit 1`,
+    like network horns that time out, no command made a sound for 131 s. After that there was one
+    chime in 101 s. Only a command that lasts a whole minute gets stand-ins alongside it (rule 10).
+22. If a receiver's feed has two sources of position, as a multiplexer's may, the first in each
+    second hides the other. With gps2 dead, and a frozen GLL ahead of each live GGA, she drifted to
+    660 m before anything sounded. That was the alarm for lost feeds, at 631 s.
+23. A forgiven fix counts however late it comes, so it can nearly double `--lost-after`. One cached
+    sentence, 26 s into an outage, put the alarm at 55 s. A wild fix and then its echo put it at 81 s.
+24. A restart forgets the orders. Started with `--chain 80` and shortened by `chain 40`, the same
+    command line brought back a circle of 104.7 m for one of 64.4 m.
+25. A feed that falls behind counts as live. With a lone receiver's fixes arriving at half speed,
+    "outside the circle" came 220 s late, and no report showed the lag.
+26. In under 8 knots, as on a strong tide or with a fouled anemometer, a drag is left to the circle.
+    The report warns of that for an unknown wind, but not for this.
+
+**You may be woken for nothing**
+
+27. A rising wind looks like a drag if the anchor is just 3 m downwind of its mark. She stretched her
+    chain by 12 m as it rose from 9 to 30 knots, and the alarm sounded. With an exact mark it didn't.
+    `--margin` is for errors in `--anchor`, but gives no room here.
+28. On a short chain, a plain swing can still sound the drag alarm (rule 6). That took `--chain 15`,
+    an anchor 15 m north-west of its mark, and a swing from 080° to 030° in four minutes, 23 m out.
+29. Starting the watch gives her no time to fall back, as an order does. Going from 36 m to 49 m in
+    the first five minutes sounded the drag alarm.
+30. Two ports that carry the same receiver count each of its fixes twice, as in bug 3.
+
+**Other**
+
+31. A multiplexer that takes one client serves only one of the feeds that share it. Sentences that end
+    in CR alone aren't read. Nor is a DBT in feet alone, or an MWD with no true direction or no knots.
+    The report shows all of those. A DPT offset of `+1.5` is dropped without a word, for its sign.
+32. If standard input is a named pipe, only its first writer is heard. A later `echo > pipe` seemed to
+    work, but didn't silence the alarm.
