@@ -18,12 +18,30 @@ pub fn position_in_harbour(east: F64, north: F64) -> Position {
 
 // A receiver's two sentences for one fix near the anchor.
 pub fn fix_sentences(second: Int, at: Position) -> Text {
-  time = [second / 3600 % 24, second / 60 % 60, second % 60].map(part => part.zero_pad(2)).join("")
-  place = "{degrees_and_minutes(at.latitude)},N,00{degrees_and_minutes(-at.longitude)},W"
-  sentence("GPGGA,{time}.00,{place},1,09,0.9,2.0,M,50.0,M,,")
-    + sentence("GPRMC,{time}.00,A,{place},0.1,0.0,010327,,,A")
+  gga(1s * second, at) + rmc(1s * second, at)
 }
 
-fn degrees_and_minutes(angle: F64) -> Text {
-  (angle.floor() * 100.0 + (angle - angle.floor()) * 60.0).to_fixed(5)
+// `places` is how many decimal places the minutes of latitude and longitude have.
+pub fn gga(time: Duration, at: Position, places: Places = 5) -> Text {
+  sentence("GPGGA,{time_field(time)},{position_fields(at, places)},1,09,0.9,2.0,M,50.0,M,,")
+}
+
+pub fn rmc(time: Duration, at: Position, places: Places = 5) -> Text {
+  sentence("GPRMC,{time_field(time)},A,{position_fields(at, places)},0.1,0.0,010327,,,A")
+}
+
+pub type Places = Int where 3 <= it <= 7
+
+fn time_field(time: Duration) -> Text {
+  second = time.seconds()
+  parts = [second / 3600 % 24, second / 60 % 60, second % 60].map(part => part.zero_pad(2))
+  "{parts.join("")}.{(time.ms() % 1000 / 10).zero_pad(2)}"
+}
+
+fn position_fields(at: Position, places: Places) -> Text {
+  "{degrees_and_minutes(at.latitude, places)},N,00{degrees_and_minutes(-at.longitude, places)},W"
+}
+
+fn degrees_and_minutes(angle: F64, places: Places) -> Text {
+  (angle.floor() * 100.0 + (angle - angle.floor()) * 60.0).to_fixed(places)
 }

@@ -13,7 +13,7 @@ import server/scenarios {
 }
 import ./feeds { Source }
 import ./geo { Position }
-import ./instruments { fix_sentences, position_at, position_in_harbour, sentence }
+import ./instruments { fix_sentences, gga, position_at, position_in_harbour, rmc, sentence }
 
 // A feed that's `hung` leaves its connections open and dead for good, as after a power cut. One
 // that's `crossed` also carries every other kind of sentence, from instruments that are wrong.
@@ -125,9 +125,13 @@ fn port_of(source: Source) -> net.Port {
   net.Port.of(10110 + Int(source)) else panic("it's a port")
 }
 
-fn instruments_aboard() {
-  _ = tasks.map(Source.all, source => {
-    listener = net.listen("127.0.0.1", port_of(source)) catch e { panic("can't listen: {e}") }
+fn listen_as(source: Source) -> net.Conn {
+  net.listen("127.0.0.1", port_of(source)) catch e { panic("can't listen: {e}") }
+}
+
+fn instruments_aboard(sources: [Source]) {
+  _ = tasks.map(sources, source => {
+    listener = listen_as(source)
     tasks.workers(() => listener.next_client(), client => talk(source, client) catch _ {})
   })
 }
@@ -139,7 +143,7 @@ fn arguments() -> Text {
 }
 
 fn with_boat(scene: fn()) {
-  scenarios.run(main, autostart: false, beside: instruments_aboard, scene)
+  scenarios.run(main, autostart: false, beside: () => instruments_aboard(Source.all), scene)
 }
 
 // Starts the watch, and lets it settle.
@@ -1349,4 +1353,89 @@ test "ending the watch during a test stops its command, and gives no count" {
     expect crew.app.wait_for_exit(1s) == 0 and Exec.signals.has(:term)
     expect not has_said(crew.app, "failed")
   })
+}
+
+// As in_harbour, but at `first` and every `interval` after it, each receiver sends what `output`
+// gives for that time from the start, to whoever is connected then.
+fn with_receivers(
+  first: Duration,
+  interval: Duration,
+  output: concurrent fn(Source, Duration) -> Text,
+  scene: fn(Crew),
+) {
+  began = Clock.now()
+  scenarios.run(
+    main,
+    autostart: false,
+    beside: () => {
+      _ = tasks.all(
+        () => instruments_aboard([:depth, :wind]),
+        () => tasks.map([Source.gps1, :gps2], source => {
+          listener = listen_as(source)
+          tasks.workers(
+            () => listener.next_client(),
+            client => {
+              var time = first
+              while began + time < Clock.now() { time += interval }
+              while tasks.sleep(began + time - Clock.now()) is :woke {
+                client.add(output(source, time)) catch _ { return }
+                time += interval
+              }
+            },
+          )
+        }),
+      )
+    },
+    () => {
+      Exec.register("/bin/sh", Script { steps: [:sleep(2s)] })
+      line = arguments().replace("50,-5 --chain 25", "50.1552,-5.0625 --chain 40")
+      scene(Crew { app: start_command(line), began })
+    },
+  )
+}
+
+fn yawing(time: Duration, north: F64 = 49.0) -> Position {
+  position_in_harbour(2.0 * (tau * time.float_seconds() / 60.0).sin(), north)
+}
+
+// From 120 s on, this is the first two minutes over and over.
+fn looped(time: Duration) -> Duration { 1ms * ((time.ms() - 1) % 120_000 + 1) }
+
+test "a feed that replays its first two minutes is lost, whatever its rate and its sentences" {
+  set_time_limit(120s)
+  (interval, has_rmc) = each((200ms, false), (500ms, false), (100ms, false), (1s, true))
+  replays = each(true, false)
+  with_receivers(
+    interval,
+    interval,
+    (source, now) => {
+      if source is :gps2 { return "" }
+      time = if replays { looped(now) } else { now }
+      gga(time, yawing(time)) + if has_rmc { rmc(time, yawing(time), places: 4) } else { "" }
+    },
+    crew => {
+      crew.wait_until(148s)
+      expect sounds() == ""
+      crew.wait_until(151s)
+      expect has_said(crew.app, "ALARM: no position from either receiver") == replays
+      expect sounds() == if replays { "chime" } else { "" }
+    },
+  )
+}
+
+test "a feed that replays old fixes doesn't hide the other's drag" {
+  set_time_limit(120s)
+  with_receivers(
+    200ms,
+    200ms,
+    (source, now) => {
+      if source is :gps1 { return gga(looped(now), yawing(looped(now))) }
+      north = 49.0 + max(now - 60s, 0s).float_seconds() / 20.0
+      if now.ms() % 1000 == 0 { gga(now, yawing(now, north)) } else { "" }
+    },
+    crew => {
+      crew.wait_until(366s)
+      expect has_said(crew.app, "ALARM: dragging downwind")
+    },
+  )
 }
