@@ -87,6 +87,16 @@ pub fn Receiver.judge(edit self, fix: Sighting) -> Verdict {
   claim (result is :repeated) == (old self).has_heard(fix)
   claim if result is :repeated { identical(self, old self) } else { @follows(old self, fix) }
 
+  // Whatever a receiver sends, even if it's ignored, is stale for the next 12 hours. Nothing that
+  // it sends in between makes it new again.
+  claim every later: Duration {
+    if later - fix.at < 12h { @is_replay(Sighting { ..fix, at: later }) }
+  }
+
+  claim every other: Sighting {
+    if other.at >= fix.at and (old self).is_replay(other) { @is_replay(other) }
+  }
+
   if @seconds.has(fix.second) or @is_replay(fix) { return :repeated }
   @by_second[fix.second] = fix
   @seconds = @seconds.last_items(remembered_seconds - 1) + [fix.second]

@@ -77,3 +77,31 @@ test "a fix that's played again is stale, wherever on earth it is" (position: Po
   again = Sighting { at: 100s, second: 1, position }
   expect receiver.judge(again) is :repeated and receiver.kind_of_repeat(again) is :older
 }
+
+// A fix for one of four seconds, this many centimetres from the anchor. A minute of other fixes may
+// come before it, so that its second is no longer a recent one.
+data Sent { second: FewSeconds, east: i16, north: i8, is_after_a_minute: Bool }
+type FewSeconds = Int where 0 <= it < 4
+
+fn Sent.seen(self, at: Duration) -> Sighting {
+  Sighting { at, second: @second, position: position_at(F64(@east) / 100.0, F64(@north) / 100.0) }
+}
+
+fn Receiver.pass_a_minute(edit self, edit time: Int) {
+  for _ in 0..60 {
+    time += 1
+    _ = @judge(sighting(time, 0))
+  }
+}
+
+test "nothing that a receiver has sent is new when it's played again" (fixes: [Sent; 12]) {
+  var receiver = Receiver.new(), time = 100
+  for sent in fixes {
+    if sent.is_after_a_minute { receiver.pass_a_minute(edit time) }
+    _ = receiver.judge(sent.seen(1s * time))
+  }
+
+  receiver.pass_a_minute(edit time)
+  later = each(1s * time, 12h + 99s)
+  for sent in fixes { expect receiver.judge(sent.seen(later)) is :repeated }
+}
