@@ -1,5 +1,6 @@
 // Decides which of one receiver's fixes to believe. They're measured from each other, and not from
 // the anchor, so that moving the anchor can't make any of them more or less credible.
+import ./archive { Archive }
 import ./geo { Metres, Point, Position, centre, squared_distance }
 
 // Two good fixes can be this far apart though the boat hasn't moved.
@@ -10,9 +11,6 @@ const max_metres_per_second = 5
 
 // Times can't just be required to increase, or one wild time would shut out the good ones after it.
 const remembered_seconds = 60
-
-// This is well under a day, when the same time comes round and she may be in the same place.
-const replay_memory = 12h
 
 pub data Sighting { at: Duration, second: Int, position: Position }
 
@@ -31,12 +29,12 @@ pub type Repeat =
 
 // Doubted fixes are remembered too. Otherwise a receiver that had once been wrong, or a boat that
 // really had moved, might never be believed again. `seconds` has its latest fixes' own times, and
-// `by_second` has the last fix that it gave for each time of day.
+// `archive` has every fix, including those that were ignored.
 pub type Receiver {
   pub readonly last: Sighting? = none,
   pub readonly earlier: Sighting? = none,
   pub readonly seconds: List<Int> = [],
-  pub readonly by_second: Map<Int, Sighting> = Map(),
+  pub readonly archive: Archive = Archive.new(),
 }
 
 pub fn Receiver.new() -> Receiver { Receiver {} }
@@ -58,10 +56,7 @@ pub spec fn could_follow(from: Sighting?, to: Sighting) -> Bool {
 
 // It has the time of a recent fix, or both the time and the place of an older one.
 pub spec fn Receiver.has_heard(self, fix: Sighting) -> Bool {
-  @seconds.has(fix.second)
-    or (@by_second.get(fix.second) is some(first)
-      and fix.step_from(first) == centre
-      and fix.at - first.at < 12h)
+  @seconds.has(fix.second) or @archive.is_stale(fix)
 }
 
 // This is `before` with one more fix remembered.
@@ -74,31 +69,28 @@ pub spec fn Receiver.follows(self, before: Receiver, fix: Sighting) -> Bool {
   identical(@last, fix)
     and identical(@earlier, before.last)
     and @seconds == before.seconds.last_items(59) + [fix.second]
-    and every second: Int {
-      identical(
-        @by_second.get(second),
-        if second == fix.second { fix } else { before.by_second.get(second) },
-      )
-    }
+    and @archive.differs_only_at(before.archive, fix.second)
+}
+
+// A fix that's ignored only goes into the archive.
+pub spec fn Receiver.ignores(self, before: Receiver, fix: Sighting) -> Bool {
+  identical(self, Receiver { ..before, archive: @archive })
+    and @archive.differs_only_at(before.archive, fix.second)
 }
 
 pub fn Receiver.judge(edit self, fix: Sighting) -> Verdict {
   claim (result is :credible) == (old self).believes(fix)
   claim (result is :repeated) == (old self).has_heard(fix)
-  claim if result is :repeated { identical(self, old self) } else { @follows(old self, fix) }
+  claim if result is :repeated { @ignores(old self, fix) } else { @follows(old self, fix) }
 
   // Whatever a receiver sends, even if it's ignored, is stale for the next 12 hours. Nothing that
   // it sends in between makes it new again.
-  claim every later: Duration {
-    if later - fix.at < 12h { @is_replay(Sighting { ..fix, at: later }) }
-  }
+  claim @archive.keeps(fix) and @archive.loses_nothing(old @archive, fix.at)
 
-  claim every other: Sighting {
-    if other.at >= fix.at and (old self).is_replay(other) { @is_replay(other) }
-  }
+  is_new = not @seconds.has(fix.second) and not @archive.has(fix)
+  @archive.add(fix, is_new)
+  if not is_new { return :repeated }
 
-  if @seconds.has(fix.second) or @is_replay(fix) { return :repeated }
-  @by_second[fix.second] = fix
   @seconds = @seconds.last_items(remembered_seconds - 1) + [fix.second]
   is_credible = is_reachable(@last, fix) or is_reachable(@earlier, fix)
   @earlier = @last
@@ -106,13 +98,8 @@ pub fn Receiver.judge(edit self, fix: Sighting) -> Verdict {
   if is_credible { :credible } else { :doubted }
 }
 
-fn Receiver.is_replay(self, fix: Sighting) -> Bool {
-  first = @by_second.get(fix.second) else return false
-  fix.step_from(first) == centre and fix.at - first.at < replay_memory
-}
-
 pub fn Receiver.kind_of_repeat(self, fix: Sighting) -> Repeat {
-  spec original = @by_second.get(fix.second)
+  spec original = @archive.original(fix.second)
   claim (result is :clash) == (original is not none and not could_follow(original, fix))
 
   // A fix that's only sent again is never a clash.
@@ -120,7 +107,7 @@ pub fn Receiver.kind_of_repeat(self, fix: Sighting) -> Repeat {
     result is not :clash
   }
 
-  if @by_second.get(fix.second) is some(first) and not is_reachable(first, fix) { return :clash }
+  if @archive.original(fix.second) is some(first) and not is_reachable(first, fix) { return :clash }
   if @last?.second == fix.second { :echo } else { :older }
 }
 

@@ -105,3 +105,22 @@ test "nothing that a receiver has sent is new when it's played again" (fixes: [S
   later = each(1s * time, 12h + 99s)
   for sent in fixes { expect receiver.judge(sent.seen(later)) is :repeated }
 }
+
+test "a replay is stale for as long as it goes on" {
+  var receiver = Receiver.new()
+  for second in 0..100 { _ = receiver.judge(sighting(second, 0)) }
+  for hour in 1..30 {
+    expect receiver.judge(Sighting { ..sighting(1, 0), at: 1h * hour }) is :repeated
+  }
+}
+
+test "a clock that goes over the same times again and again loses no fix from a new place" {
+  var receiver = Receiver.new()
+  for round, east in [0.0, 10.0, 5.0, 2.0] {
+    for second in 0..100 {
+      at = 1s * (100 * round + second)
+      expect receiver.judge(Sighting { ..sighting(second, east), at }) is not :repeated
+      expect receiver.judge(Sighting { ..sighting(second, east + 1.0), at }) is :repeated
+    }
+  }
+}

@@ -249,7 +249,7 @@ pub fn Watch.take_fix(edit self, gps: Gps, fix: Fix, now: Duration) -> Standing 
   spec before = (old self).receiver(gps)
   claim (result is :repeated) == before.has_heard(seen)
   claim if result is :repeated {
-    identical(@receiver(gps), before)
+    @receiver(gps).ignores(before, seen)
   } else {
     @receiver(gps).follows(before, seen)
   }
