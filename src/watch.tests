@@ -1,6 +1,7 @@
 import math { tau }
 import random
-import ./instruments { anchor, position_at }
+import ./instruments { Places, anchor, gga, position_at, position_in_harbour, rmc }
+import ./nmea
 
 // With no depth, the circle's radius is 50 m.
 const plan = Plan {
@@ -288,6 +289,27 @@ test "a feed that plays its last fixes over and over is lost, however many there
 
   watch.tick(1s * (count + 29))
   expect watch.alarm.dangers() == [:lost]
+}
+
+type FixesASecond = Int where 1 <= it <= 10
+
+test "a replay is stale, even in another sentence and to another number of places" (
+  rate: FixesASecond,
+  live: Places,
+  replayed: Places,
+) {
+  var watch = Watch.new(plan)
+  for is_replay in [false, true] {
+    for count in 0..70 * rate {
+      time = 1s * count / rate
+      position =
+        position_in_harbour(2.0 * (time.float_seconds() / 10.0).sin(), time.float_seconds() / 7.0)
+      line = if is_replay { rmc(time, position, replayed) } else { gga(time, position, live) }
+      some(:fix(fix)) = nmea.parse(line) else panic("it's a fix")
+      standing = watch.take_fix(:gps1, fix, if is_replay { 70s + time } else { time })
+      if is_replay { expect standing is :repeated }
+    }
+  }
 }
 
 test "a stale sentence from somewhere else doesn't keep a frozen receiver alive" {
