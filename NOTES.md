@@ -61,7 +61,8 @@ The first two are new. The owner lets the rest stand, with the cases that are le
   last 60, or repeats both the time and the place, to 0.1 m, of one from the last 12 hours. So are
   sentences with a bad checksum, and estimated or simulated positions.
 - Ignored fixes are remembered too, so a replay stays stale for as long as it goes on. If several
-  fixes came for one second, anywhere in the box around them counts as the same place.
+  fixes came for one second, anywhere in the box around them counts as the same place. A fix that's
+  written to other decimal places than the first of them may be out by the coarser one's last digit.
 - A receiver that's connected counts as lost if it has no fix, repeats old times or only jumps about.
   The time runs from the start if there has never been a fix.
 - The first ignored fix after one that was heard counts as hearing from its receiver too, as do any

@@ -1,5 +1,5 @@
 // Remembers where a receiver has said it was at each time of day, so that a replay can be told.
-import ./geo { Offset }
+import ./geo { Distance, Offset }
 import ./receiver { Sighting }
 
 // This is well under a day, when the same time comes round and she may be in the same place.
@@ -18,7 +18,25 @@ data Patch {
 
 fn Patch.has(self, fix: Sighting) -> Bool {
   step = fix.step_from(@first)
-  not @has_expired(fix.at) and @west <= step.east <= @east and @south <= step.north <= @north
+  slack = rounding_between(fix.decimals, @first.decimals)
+  not @has_expired(fix.at)
+    and @west - slack <= step.east <= @east + slack
+    and @south - slack <= step.north <= @north + slack
+}
+
+// How far apart one place can seem, when it's written to these two numbers of decimal places.
+fn rounding_between(one: Size, other: Size) -> Distance {
+  if one == other { 0 } else { last_digit(min(one, other)) }
+}
+
+// A minute of arc is at most 1,862 m. These are rounded up.
+table last_digit(decimals: Size) -> Distance {
+  0    => 1862
+  1    => 186.2
+  2    => 18.7
+  3    => 1.9
+  4    => 0.2
+  else => 0.1
 }
 
 fn Patch.has_expired(self, now: Duration) -> Bool { now - @heard_at >= memory }

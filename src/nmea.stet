@@ -2,7 +2,8 @@
 import ./geo { Metres, Position, plain_number }
 
 // `second` is the receiver's own time of day, as hhmmss. It only serves to tell fixes apart.
-pub data Fix { second: Int, position: Position }
+// `decimals` is how many decimal places its minutes of latitude were written to.
+pub data Fix { second: Int, position: Position, decimals: Size = 5 }
 
 // The deepest sea is less than 11 km deep.
 pub type Depth = Metres where 0 < it <= 11_000
@@ -79,7 +80,8 @@ fn fix(time: Str, lat: Str, ns: Str, lon: Str, ew: Str) -> Reading? {
   if whole.size != 6 { return none }
   second = try Int.of(try whole.parse_digits(10))
   position = try Position.of(try angle(lat, ns, "N", "S"), try angle(lon, ew, "E", "W"))
-  :fix(Fix { second, position })
+  (_, fraction) = lat.cut('.')
+  :fix(Fix { second, position, decimals: fraction?.size else 0 })
 }
 
 // Reads degrees and minutes that are run together, as 5009.312 is for 50° 9.312'.

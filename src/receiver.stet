@@ -2,6 +2,7 @@
 // the anchor, so that moving the anchor can't make any of them more or less credible.
 import ./archive { Archive }
 import ./geo { Metres, Point, Position, centre, squared_distance }
+import ./nmea { Fix }
 
 // Two good fixes can be this far apart though the boat hasn't moved.
 const scatter: Metres = 15
@@ -12,7 +13,11 @@ const max_metres_per_second = 5
 // Times can't just be required to increase, or one wild time would shut out the good ones after it.
 const remembered_seconds = 60
 
-pub data Sighting { at: Duration, second: Int, position: Position }
+pub data Sighting { at: Duration, second: Int, position: Position, decimals: Size = 5 }
+
+pub fn Sighting.of(fix: Fix, at: Duration) -> Sighting {
+  Sighting { at, second: fix.second, position: fix.position, decimals: fix.decimals }
+}
 
 // Where this fix is on a chart that's centred on an earlier one.
 pub fn Sighting.step_from(self, start: Sighting) -> Point { @position.seen_from(start.position) }

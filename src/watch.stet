@@ -238,7 +238,7 @@ pub fn Watch.take_fix(edit self, gps: Gps, fix: Fix, now: Duration) -> Standing 
     centre
   }
 
-  spec seen = Sighting { at: now, second: fix.second, position: fix.position }
+  spec seen = Sighting.of(fix, now)
   spec is_credible = (old self).receiver(gps).believes(seen)
   spec is_charted = is_credible and (old @plan).anchor is not none
   spec is_out = is_charted and point.range() > (old @plan).rig.radius(old @depth)
@@ -330,7 +330,7 @@ pub fn Watch.take_fix(edit self, gps: Gps, fix: Fix, now: Duration) -> Standing 
 
   claim @leeways[1 - Int(gps)] == (old @leeways)[1 - Int(gps)]
 
-  sighting = Sighting { at: now, second: fix.second, position: fix.position }
+  sighting = Sighting.of(fix, now)
   verdict = @receivers[Int(gps)].judge(sighting)
   if verdict is :repeated {
     @note_repeat(gps, @receivers[Int(gps)].kind_of_repeat(sighting), now)
@@ -500,9 +500,7 @@ pub fn Watch.silence(edit self, now: Duration) {
 
 pub data Arrival { fix: Fix, at: Duration }
 
-spec fn Arrival.seen(self) -> Sighting {
-  Sighting { at: @at, second: @fix.second, position: @fix.position }
-}
+spec fn Arrival.seen(self) -> Sighting { Sighting.of(@fix, @at) }
 
 // This is only here for its claim. From any state, a receiver gives a credible fix, then one with
 // any place and any time, and then a new one that could follow the first. The watch checks the time
