@@ -1439,3 +1439,48 @@ test "a feed that replays old fixes doesn't hide the other's drag" {
     },
   )
 }
+
+// From 61 s up to `last`, one fix in `period` is 5,000 m out.
+fn flipping(time: Duration, period: Int = 2, last: Duration = forever) -> Position {
+  is_far = 61s <= time <= last and time.seconds() % period == 1
+  yawing(time, if is_far { 5000.0 } else { 49.0 })
+}
+
+test "a receiver that flips between two places is lost, and doesn't cut that silence short" {
+  has_rmc = each(false, true)
+  with_receivers(
+    1s,
+    1s,
+    (source, time) => {
+      if source is :gps2 { return "" }
+      gga(time, flipping(time)) + if has_rmc { rmc(time, flipping(time)) } else { "" }
+    },
+    crew => {
+      crew.wait_until(90500ms)
+      expect sounds() == ""
+      crew.wait_until(92s)
+      expect sounds() == "chime" and has_said(crew.app, "ALARM: no position from either receiver")
+      expect crew.enter(100s, "").starts_with("silenced")
+      crew.wait_until(399900ms)
+      expect crew.app.stdout().count("ALARM") == 1
+      crew.wait_until(401s)
+      expect crew.app.stdout().count("ALARM: no position") == 2
+    },
+  )
+}
+
+test "far fixes wake nobody if the other receiver works, or they stop in time, or come singly" {
+  (is_alone, period, last) = each((false, 2, forever), (true, 2, 79s), (true, 10, forever))
+  with_receivers(
+    1s,
+    1s,
+    (source, time) => {
+      if source is :gps1 { return gga(time, flipping(time, period, last)) }
+      if is_alone { "" } else { gga(time, yawing(time)) }
+    },
+    crew => {
+      crew.wait_until(200s)
+      expect sounds() == ""
+    },
+  )
+}
