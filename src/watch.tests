@@ -264,6 +264,25 @@ test "receivers that never start, only jump about or repeat one fix are lost" {
   expect watch.alarm.dangers() == [:lost]
 }
 
+// How many steps a receiver takes round three places, which are a kilometre apart.
+type Hop = Int where 0 <= it <= 2
+
+test "however a receiver jumps about, only two jumps in a row can put off the alarm" (
+  hops: [Hop; 40],
+  lag: Lag?,
+) {
+  var watch = settled().watch, place = 0, steady_at = 3s
+  for index, hop in hops {
+    second = 4 + index
+    place = (place + hop) % 3
+    if hop == 0 { steady_at = 1s * second }
+    fix = Fix { second, position: position_at(0.0, 45.0 + 1000.0 * F64(place)) }
+    _ = watch.take_fix(:gps1, fix, 1s * second)
+    if lag is some(ms) { _ = watch.take_fix(:gps1, fix, 1s * second + 1ms * ms) }
+    expect steady_at <= watch.heard_at < steady_at + 3s
+  }
+}
+
 // The receiver has died, and its gateway goes on sending the last sentence of each kind that it
 // got.
 test "a feed that repeats three stale sentences is lost" {
