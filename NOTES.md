@@ -31,7 +31,8 @@ The first two are new. The owner lets the rest stand, with the cases that are le
 
 ## Rules that always hold
 1. If neither receiver gives a live position, whether dead, stale or frozen, the alarm goes within
-   the time that we set.
+   the time that we set. One that only replays old fixes, or jumps at every fix, never keeps it from
+   sounding.
 2. One wild fix never wakes us, even if its time is wild too.
 3. The set number of credible fixes in a row outside the circle always wakes us, whatever the other
    receiver says. The count starts again when we change the anchor or the chain.
@@ -63,7 +64,7 @@ The first two are new. The owner lets the rest stand, with the cases that are le
 - Ignored fixes are remembered too, so a replay stays stale for as long as it goes on. If several
   fixes came for one second, anywhere in the box around them counts as the same place. A fix that's
   written to other decimal places than the first of them may be out by the coarser one's last digit.
-- A receiver that's connected counts as lost if it has no fix, repeats old times or only jumps about.
+- A receiver that's connected counts as lost if it has no fix, repeats old times or keeps jumping.
   The time runs from the start if there has never been a fix.
 - The first ignored fix after one that was heard counts as hearing from its receiver too, as do any
   within 0.9 s of the one that was heard. They end no silence, and don't go on the track.

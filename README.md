@@ -5,7 +5,7 @@ night's track, and runs louder and louder commands of yours if
 
 - the boat is **outside** the circle that her chain allows at this state of the tide,
 - she's **dragging** steadily downwind, even inside the circle,
-- both receivers are **lost**, whether dead, stale or frozen, or
+- both receivers are **lost**, whether dead, stale, frozen or jumping, or
 - the anchor has been left **unmarked** for 15 minutes.
 
 ## Running it
@@ -52,6 +52,11 @@ gets that circle too.
 `--frozen-after`. It counts as lost until a credible fix gives another, and the report says
 `gps1 frozen`. Its fixes still count for the circle and go on the track. A receiver that holds its
 position whenever the boat is slow looks frozen, and needs a longer `--frozen-after`.
+
+**A jump** is a fix that's over 15 m, plus 5 m for each second between them, from that receiver's fix
+just before. Stale fixes are left out, as are all but the first of each second. From its third jump in
+a row, a receiver counts as lost until it gives a fix that's no jump. Its credible fixes still count
+for the circle and for a drag. **One that pauses at each place still passes for live.**
 
 **A drag** that one receiver shows sounds the alarm only if the other agrees, by having moved at
 least `--creep` further from the anchor over the same time. If the other was dead or gave one position

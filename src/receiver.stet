@@ -34,20 +34,29 @@ pub type Repeat =
 
 // Doubted fixes are remembered too. Otherwise a receiver that had once been wrong, or a boat that
 // really had moved, might never be believed again. `seconds` has its latest fixes' own times, and
-// `archive` has every fix, including those that were ignored.
+// `archive` has every fix, including those that were ignored. `jumps` is how many of the latest
+// were jumps, in a row.
 pub type Receiver {
   pub readonly last: Sighting? = none,
   pub readonly earlier: Sighting? = none,
   pub readonly seconds: List<Int> = [],
   pub readonly archive: Archive = Archive.new(),
+  pub readonly jumps: Size = 0,
 }
 
 pub fn Receiver.new() -> Receiver { Receiver {} }
+
+// One wild fix makes two jumps, there and back. After a third, nobody can say which place is true.
+pub fn Receiver.is_jumping(self) -> Bool { @jumps >= 3 }
 
 // A new fix is credible if the boat could have got there from either of the two before it. So a
 // wild fix casts no doubt on the good one that follows.
 pub spec fn Receiver.believes(self, fix: Sighting) -> Bool {
   not @has_heard(fix) and (could_follow(@last, fix) or could_follow(@earlier, fix))
+}
+
+pub spec fn Receiver.is_jump(self, fix: Sighting) -> Bool {
+  @last is not none and not could_follow(@last, fix)
 }
 
 // The limit on a jump is 15 m, and a tenth of a metre more for each 20 ms, which is 5 m a second.
@@ -75,6 +84,7 @@ pub spec fn Receiver.follows(self, before: Receiver, fix: Sighting) -> Bool {
     and identical(@earlier, before.last)
     and @seconds == before.seconds.last_items(59) + [fix.second]
     and @archive.differs_only_at(before.archive, fix.second)
+    and @jumps == if before.is_jump(fix) { before.jumps + 1 } else { 0 }
 }
 
 // A fix that's ignored only goes into the archive.
@@ -97,7 +107,9 @@ pub fn Receiver.judge(edit self, fix: Sighting) -> Verdict {
   if not is_new { return :repeated }
 
   @seconds = @seconds.last_items(remembered_seconds - 1) + [fix.second]
-  is_credible = is_reachable(@last, fix) or is_reachable(@earlier, fix)
+  follows_last = is_reachable(@last, fix)
+  is_credible = follows_last or is_reachable(@earlier, fix)
+  if follows_last or @last is none { @jumps = 0 } else { @jumps += 1 }
   @earlier = @last
   @last = fix
   if is_credible { :credible } else { :doubted }

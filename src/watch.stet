@@ -306,11 +306,13 @@ pub fn Watch.take_fix(edit self, gps: Gps, fix: Fix, now: Duration) -> Standing 
 
   // A credible fix puts off the alarm for lost feeds, and so does the first doubted one after it.
   // That also ends its silence, which was for the last outage. A repeat that's forgiven puts it off
-  // too, but ends no silence. No other fix does, and nor does any from a frozen receiver.
+  // too, but ends no silence. No other fix does, and nor does any from a frozen receiver, or from
+  // one whose last three fixes were all jumps.
   spec had_credit = (old @was_credible)[Int(gps)]
   spec leeway = (old @leeways)[Int(gps)]
   spec repeat = before.kind_of_repeat(seen)
-  spec is_fresh = is_credible or (result is :doubted and had_credit)
+  spec is_fresh = (is_credible or (result is :doubted and had_credit))
+    and not (before.jumps >= 2 and before.is_jump(seen))
   spec is_forgiven = result is :repeated
     and leeway.forgives(repeat)
     and (old @alarm).state(:lost) is not :silenced(_)
@@ -368,7 +370,9 @@ spec fn Watch.is_outside_for(self, gps: Gps, count: Int) -> Bool {
 
 // One wild fix mustn't make a gap that wakes the crew, but a run of them is a lost receiver.
 fn Watch.note_contact(edit self, gps: Gps, is_credible: Bool, now: Duration) {
-  is_heard = (is_credible or @was_credible[Int(gps)]) and not @is_frozen(gps)
+  is_heard = (is_credible or @was_credible[Int(gps)])
+    and not @receivers[Int(gps)].is_jumping()
+    and not @is_frozen(gps)
   if is_heard {
     @heard_at = now
     @alarm.rearm(:lost)
@@ -506,7 +510,8 @@ spec fn Arrival.seen(self) -> Sighting { Sighting.of(@fix, @at) }
 // any place and any time, and then a new one that could follow the first. The watch checks the time
 // after each. The last is believed unless the wild one took its time, so the same goes for any
 // later wild fix, or a good one whose time was taken. A receiver that's frozen is left out, since
-// it's lost with or without a wild fix.
+// it's lost with or without a wild fix. If the first fix was a jump too, that can make three in a
+// row, so the last is believed but the alarm may sound.
 pub fn a_wild_fix_loses_no_receiver(
   take watch: Watch,
   gps: Gps,
@@ -532,6 +537,7 @@ pub fn a_wild_fix_loses_no_receiver(
 
   _ = watch.take_fix(gps, good.fix, good.at)
   if watch.is_frozen(gps) { return true }
+  had_jumped = watch.receivers[Int(gps)].jumps > 0
   watch.tick(checks[0])
   spec after_good = watch.receiver(gps)
   _ = watch.take_fix(gps, wild.fix, wild.at)
@@ -557,5 +563,5 @@ pub fn a_wild_fix_loses_no_receiver(
 
   if not watch.is_frozen(gps) { watch.tick(checks[2]) }
   (standing is :inside | :outside | :unmarked or next.fix.second == wild.fix.second)
-    and not watch.alarm.is_sounding(:lost)
+    and (had_jumped or not watch.alarm.is_sounding(:lost))
 }
