@@ -14,9 +14,12 @@ HORNS = {
     "horn": """
         for _ in $(seq 100); do date >> $BOAT.noise; sleep 0.1; done
     """,
+    "stubborn": """
+        trap '' TERM; exec ./horn
+    """,
 }
 KEYS = {"Enter": b"\r", "Ctrl-C": b"\x03"}
-ENDINGS = [*KEYS, "turn"]
+ENDINGS = [*KEYS, "kill", "turn"]
 
 for name, script in HORNS.items():
     with open(name, "w") as file:
@@ -42,7 +45,7 @@ def stopped(name, line, ending):
         if ending == "turn":
             wait_for("the next command", lambda: boat.read("sounds"))
         else:
-            os.write(terminal, KEYS[ending])
+            app.kill() if ending == "kill" else os.write(terminal, KEYS[ending])
             time.sleep(1)
         yield boat
     finally:
@@ -64,13 +67,31 @@ def falls_silent(name, line, ending):
         assert boat.read("noise") == noise, (line, ending, "played on")
 
 
-cases = [(switches_off, line) for line in ["./horn.sh", "cd . && ./horn.sh; true"]]
-cases += [(falls_silent, line) for line in ["timeout 20 ./horn", "cd . && timeout 20 ./horn; true"]]
-with ThreadPoolExecutor(16) as pool:
+def is_heard_in_the_background():
+    line = "date > $BOAT.noise; (sleep 2; echo heard >> $BOAT.log) &"
+    with stopped("background", line, "turn") as boat:
+        wait_for("its line", lambda: boat.read("log") == "heard\n")
+
+
+# A horn may be the shell itself, or below one that exits or stays, in any group or session.
+WAYS = [
+    "{}",
+    "exec {}",
+    "cd . && {}; true",
+    "{} | cat",
+    "({} &); sleep 20",
+    "timeout 20 {}",
+    "cd . && timeout 20 {}; true",
+    "trap : TERM; timeout 20 {}; true",
+    "setsid --wait {}",
+]
+checks = [(switches_off, "./horn.sh"), (falls_silent, "./horn"), (falls_silent, "./stubborn")]
+cases = [(check, way.format(horn)) for check, horn in checks for way in WAYS]
+with ThreadPoolExecutor(24) as pool:
     runs = [
         pool.submit(check, f"stop{number}{ending}", line, ending)
         for number, (check, line) in enumerate(cases)
         for ending in ENDINGS
-    ]
+    ] + [pool.submit(is_heard_in_the_background)]
 failures = [repr(run.exception()) for run in runs if run.exception()]
 assert not failures, "\n".join(failures)
