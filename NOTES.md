@@ -51,6 +51,8 @@ The first two are new. The owner lets the rest stand, with the cases that are le
 13. No order puts off the alarm for lost feeds, or makes a wild or stale fix credible.
 14. A test never changes the anchor or the chain, and never starts, ends or lengthens a silence.
 15. We're told `0 of 3 failed` only if all three were started and none failed.
+16. A command that we stop has its half second to switch off, and nothing of it is playing a second
+    later.
 
 ## Other rules
 - Fixes are in a row if they're from one receiver, or from the two together. So a receiver that stays
@@ -99,8 +101,8 @@ The first two are new. The owner lets the rest stand, with the cases that are le
   after it works.
 - A second danger starts the running commands again, with the new reason and a new minute. Those
   that were standing in for one that hung go on.
-- A command that won't stop when it's asked is killed after half a second. In a test, the next turn
-  waits for that, and still gets all of `--test-for`.
+- The next command waits until all of the last has stopped. In a test, it still gets all of
+  `--test-for`.
 - An order's anchor is rounded to the six places that it shows. It changes nothing if the anchor
   already shows as that. One that would be beyond a pole is refused.
 - The circle that an order shows is for the depth at the time, and goes on following the tide.

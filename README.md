@@ -76,6 +76,10 @@ and they stand in alongside it until you silence the alarm or a louder one is du
 restarted each minute, since it may be a long horn. A stand-in that runs for a minute gives way to
 the next.
 
+To stop a command, the watch sends SIGTERM to everything that it's running, and kills what's left half
+a second later. That happens even if the watch itself is killed. `timeout` passes the signal on, so a
+horn under it may get several. Commands have no terminal, so they can't use /dev/tty.
+
 **The track** is CSV, with a row for each fix, including those that were doubted. Each row goes by the
 anchor and the circle of its time.
 
@@ -140,7 +144,7 @@ mark the anchor. A silence holds for all of `--snooze`, even if that's over 15 m
 
 These are proved of the watch's rules, for any readings in any order. They start from fixes and typed
 lines that have already been read, and end at the command that's asked for. **That your command then
-starts, and stops when it should, is only tested.** REVIEWS.md has two ways in which stopping one fails.
+starts, and stops when it should, is only tested.**
 
 **The circle**
 - The alarm is raised, even during a silence, when the count of credible fixes in a row outside the

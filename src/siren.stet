@@ -213,10 +213,15 @@ fn run(line: Text, reason: Str, limit: Duration) -> Outcome {
     (result is :failed(_)) == (e.result.status is not :timed_out)
   }
 
+  // It's stopped as a whole tree, since the shell exits before the horn has switched off, and
+  // `timeout` leaves the shell's group. What it leaves behind with `&` has to be heard, so runs on.
   options = exec.Start {
     output: :discard,
     error: :discard,
     env: [exec.Variable { name: "ANCHOR_ALARM", value: reason }],
+    group: :tree_until_exit,
+    ends_group: :after(grace),
+    parent_death_signal: :term,
   }
 
   command = exec.any_program("/bin/sh", ["-c", line])
