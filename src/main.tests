@@ -745,6 +745,25 @@ test "one receiver can't be given twice, however its address is spelled" {
   })
 }
 
+test "the address that a server listens on is the same receiver as this machine's own" {
+  (gps1, gps2, depth, exit_code, message) = each(
+    ("127.0.0.1:10110", "0.0.0.0:10110", "127.0.0.1:10112", 2, "different"),
+    ("0.0.0.0:10110", "localhost:10110", "127.0.0.1:10112", 2, "different"),
+    ("[::]:10110", "[::1]:10110", "127.0.0.1:10112", 2, "different"),
+    ("[::ffff:0.0.0.0]:10110", "127.0.0.1:10110", "127.0.0.1:10112", 2, "different"),
+    ("[0:0:0:0:0:0:0:1]:10110", "[0::0]:10110", "127.0.0.1:10112", 2, "different"),
+    ("127.0.0.1:10110", "0.0.0.0:10111", "127.0.0.1:10112", 1, "track"),
+    ("0.0.0.0:10110", "127.0.0.2:10110", "127.0.0.1:10112", 1, "track"),
+    ("0.0.0.0:10110", "[::]:10110", "127.0.0.1:10112", 1, "track"),
+    ("127.0.0.1:10110", "127.0.0.1:10111", "0.0.0.0:10110", 1, "track"),
+  )
+  with_boat(() => {
+    peers = "--gps1 {gps1} --gps2 {gps2} --depth {depth} --wind 127.0.0.1:10113"
+    result = run_command("--anchor 50,-5 --chain 40 {peers} --alarm true --track missing/night.csv")
+    expect result.exit_code == exit_code and result.stdout == "" and result.stderr.contains(message)
+  })
+}
+
 test "two receivers may share a port, even if one's name can't be looked up" {
   with_boat(() => {
     partition([host("mast")])
