@@ -73,7 +73,7 @@ The first two are new. The owner lets the rest stand, with the cases that are le
 - `--frozen-after` runs from the first credible fix at a position to the latest, through any doubted
   fixes and gaps. A frozen receiver with no credible fix since the last report is reported as "no fix".
 - The two receivers are refused if they have the same port and address, under any name that can be
-  looked up within 2 s of the start.
+  looked up within 2 s of the start. `0.0.0.0` counts as `127.0.0.1`, and `[::]` as `[::1]`.
 - Losing one receiver, the wind or the depth is reported, but wakes nobody.
 - The wind is unknown 30 s after its last report. An angle to the bow needs a heading from the last
   5 s.

@@ -31,7 +31,17 @@ pub fn is_same_peer(one: settings.Peer, other: settings.Peer) -> Bool {
 }
 
 fn addresses_of(host: net.Host) -> List<Addr> {
-  if tasks.limit_waits(max_lookup, () => net.Dns.lookup(host)) is :ok(found) { found } else { [] }
+  :ok(found) = tasks.limit_waits(max_lookup, () => net.Dns.lookup(host)) else return []
+  found.map(reached_by)
+}
+
+// A connection to 0.0.0.0 goes to 127.0.0.1, and one to :: goes to ::1.
+fn reached_by(address: Addr) -> Addr {
+  match address {
+    :v4(0) => :v4(0x7f00_0001)
+    :v6(0, 0) => :v6(0, 1)
+    else => address
+  }
 }
 
 // Returns only when the task is canceled.
