@@ -1503,3 +1503,32 @@ test "far fixes wake nobody if the other receiver works, or they stop in time, o
     },
   )
 }
+
+test "slow receivers stay connected, and the track has all of their fixes" {
+  (interval, fixes) = each((6s, 40), (10s, 24))
+  with_receivers(
+    1s,
+    interval,
+    (_, time) => gga(time, yawing(time)),
+    crew => {
+      crew.wait_until(120s)
+      crew.app.signal(:int)
+      expect crew.app.wait_for_exit(1s) == 0
+      expect sounds() == "" and not has_said(crew.app, "is down") and track_rows().size == 1 + fixes
+    },
+  )
+}
+
+test "a feed that stays connected is down after 15 s of silence" {
+  with_receivers(
+    1s,
+    1s,
+    (_, time) => if time <= 20s { gga(time, yawing(time)) } else { "" },
+    crew => {
+      crew.wait_until(34900ms)
+      expect not has_said(crew.app, "is down")
+      crew.wait_until(35100ms)
+      expect has_said(crew.app, "gps1 is down")
+    },
+  )
+}
