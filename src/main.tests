@@ -1519,6 +1519,22 @@ test "slow receivers stay connected, and the track has all of their fixes" {
   )
 }
 
+type SlowInterval = Duration where 1s <= it <= 14900ms
+
+test "no receiver loses a fix if it speaks within 15 s" (interval: SlowInterval) {
+  with_receivers(
+    interval,
+    interval,
+    (_, time) => gga(time, yawing(time)),
+    crew => {
+      crew.wait_until(interval * 3 + 500ms)
+      crew.app.signal(:int)
+      expect crew.app.wait_for_exit(1s) == 0
+      expect not has_said(crew.app, "is down") and track_rows().size == 1 + 2 * 3
+    },
+  )
+}
+
 test "a feed that stays connected is down after 15 s of silence" {
   with_receivers(
     1s,
