@@ -77,7 +77,8 @@ The first two are new. The owner lets the rest stand, with the cases that are le
 - Losing one receiver, the wind or the depth is reported, but wakes nobody.
 - The wind is unknown 30 s after its last report. An angle to the bow needs a heading from the last
   5 s.
-- A feed that's silent for 5 s is reconnected, and one that's down is tried every second.
+- A feed that's silent for 15 s is reconnected, and one that's down is tried every second. A try that
+  gets no answer is given up after 5 s.
 - The depth is the one under the boat, so on a steep slope the margin has to cover the difference
   from the depth at the anchor. It's the median of the last 15 soundings in the last minute. With
   fewer than three, the circle is the widest that the chain allows.

@@ -11,7 +11,9 @@ import ./screen
 const max_line_bytes = 4096
 
 // A peer that has lost power never closes its connection, so silence has to count as a drop.
-const max_silence = 5s
+const max_silence = 15s
+
+const max_connect = 5s
 const retry_delay = 1s
 
 // This is short, since the watch doesn't start until names have been looked up.
@@ -61,7 +63,7 @@ pub fn follow(feed: Feed, deliver: fn(take Reading)) {
 
 // Returns why it ended, unless that's a failure.
 fn read_until_dropped(feed: Feed, edit link: Link, deliver: fn(take Reading)) -> Text {
-  connection = tasks.limit_waits(max_silence, () => net.connect(feed.peer.host, feed.peer.port))
+  connection = tasks.limit_waits(max_connect, () => net.connect(feed.peer.host, feed.peer.port))
   var lines = streams.LineReader.new_fail_fast(max_line_bytes)
   while tasks.limit_waits(max_silence, () => connection.next_line(edit lines)) {
     if link is not :up { screen.say("{feed.source.name} is up") }

@@ -268,10 +268,11 @@ test "one receiver's drag only sounds the alarm if the other is dead or frozen" 
 test "a feed that drops is picked up again" {
   with_watch(app => {
     source = each(Source.all)
-    Boat.set_health(source, each(:closing, :hung))
+    (fault, limit) = each((Health.closing, 8s), (Health.hung, 18s))
+    Boat.set_health(source, fault)
     wait(40s)
     Boat.set_health(source, :working)
-    expect becomes_true(8s, () => app.stdout().count("{source.name} is up") == 2)
+    expect becomes_true(limit, () => app.stdout().count("{source.name} is up") == 2)
     expect app.stdout().count("is down") == 1 and not has_said(app, "ALARM")
   })
 }
