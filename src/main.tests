@@ -25,6 +25,7 @@ type FakeBoat {
   is_in_harbour: Bool = false,
   north: F64 = 45.0,
   water: F64 = 6.0,
+  offset: Text = "0.0",
   wild_fix: F64? = none,
   gps2_error: F64 = 0.0,
   gps2_east: F64 = 0.0,
@@ -38,6 +39,7 @@ shared port Boat = FakeBoat {
   enter_harbour,
   move_to,
   set_water,
+  set_offset,
   glitch,
   set_gps2_error,
   set_gps2_east,
@@ -56,6 +58,8 @@ fn FakeBoat.enter_harbour(edit self) { @is_in_harbour = true }
 fn FakeBoat.move_to(edit self, north: F64) { @north = north }
 
 fn FakeBoat.set_water(edit self, metres: F64) { @water = metres }
+
+fn FakeBoat.set_offset(edit self, offset: Str) { @offset = offset }
 
 fn FakeBoat.glitch(edit self, north: F64) { @wild_fix = north }
 
@@ -80,7 +84,7 @@ fn FakeBoat.output(edit self, source: Source, now: Moment) -> Text {
   match source {
     :gps1 => fix_sentences(second, @position(east, 0.0))
     :gps2 => fix_sentences(second, @position(east + @gps2_east, @gps2_error))
-    :depth => sentence("SDDPT,{@water},0.0")
+    :depth => sentence("SDDPT,{@water},{@offset}")
     :wind => match @heading {
       some(degrees) =>
         sentence("HEHDT,{degrees},T") + sentence("WIMWV,{180.0 - degrees},R,20.0,N,A")
@@ -192,6 +196,15 @@ test "the report follows the boat and the tide" {
     wait(2m)
     expect has_said(app, "circle 45.0 m, gps1 40.0 m, gps2 no fix, depth 14.0 m, wind unknown")
     expect not has_said(app, "ALARM")
+  })
+}
+
+test "a sounder's offset counts if it has a plus sign, and not if it has a minus" {
+  (offset, circle, depth) = each(("+1.5", "64.1", "7.5"), ("-1.5", "64.4", "6.0"))
+  Boat.set_offset(offset)
+  with_yawing_boat(app => {
+    wait(12s)
+    expect has_said(app, "circle {circle} m, gps1 45.0 m, gps2 45.0 m, depth {depth} m")
   })
 }
 
