@@ -40,7 +40,11 @@ pub fn parse(line: [u8]) -> Reading? {
     // A positive offset is the way up to the waterline. A negative one is the way down to the keel.
     ("DPT", [metres, offset, ..]) => {
       sounding = try plain_number(metres)
-      if sounding == 0.0 { none } else { depth(sounding + (plain_number(offset) else 0.0)) }
+      if sounding == 0.0 {
+        none
+      } else {
+        depth(sounding + (plain_number(offset.trim_prefix("+")) else 0.0))
+      }
     }
     ("MWD", [from, "T", _, _, knots, "N", ..]) => :wind(:from_north(try wind(from, knots, "N")))
     ("MWV", [from, "R" | "T", speed, unit, "A", ..]) =>
