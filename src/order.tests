@@ -35,3 +35,7 @@ test "nothing else is an order, or a yes" {
   expect read(each("hello", "y", "yes please", "chain55", "drop it", "no"))
     == :unclear(:not_an_order)
 }
+
+test "a line that isn't an order is answered with all of them" {
+  expect Refusal.not_an_order.words.contains(each("chain", "anchor", "drop", "test"))
+}
