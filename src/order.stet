@@ -6,7 +6,7 @@ pub type Order = chain(Length) | anchor(Position?) | from_boat(Length, bearing: 
 pub type Line = empty | yes | test | order(Order) | unclear(Refusal)
 
 pub table Refusal | words: Str {
-  not_an_order    | "the orders are chain, anchor and drop"
+  not_an_order    | "the orders are chain, anchor, drop and test"
   bad_chain       | "chain needs a length of over 0 and up to 11,000 metres, to one decimal place"
   bad_anchor      | "anchor needs LAT,LON, or METRES (0 to 11,000) at DEGREES (0 to 360), or later"
   bad_test        | "test takes nothing after it"
