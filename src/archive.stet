@@ -1,5 +1,5 @@
 // Remembers where a receiver has said it was at each time of day, so that a replay can be told.
-import ./geo { Distance, Offset }
+import ./geo { Distance, Offset, Point, centre }
 import ./receiver { Sighting }
 
 // This is well under a day, when the same time comes round and she may be in the same place.
@@ -10,10 +10,15 @@ const memory = 12h
 data Patch {
   first: Sighting,
   heard_at: Duration,
-  west: Offset = 0,
-  east: Offset = 0,
-  south: Offset = 0,
-  north: Offset = 0,
+  west: Offset,
+  east: Offset,
+  south: Offset,
+  north: Offset,
+}
+
+fn Patch.new(fix: Sighting) -> Patch {
+  Point { east, north } = fix.step_from(fix)
+  Patch { first: fix, heard_at: fix.at, west: east, east, south: north, north }
 }
 
 fn Patch.has(self, fix: Sighting) -> Bool {
@@ -41,9 +46,11 @@ table last_digit(decimals: Size) -> Distance {
 
 fn Patch.has_expired(self, now: Duration) -> Bool { now - @heard_at >= memory }
 
+fn Patch.renew(edit self, now: Duration) { @heard_at = max(@heard_at, now) }
+
 fn Patch.add(edit self, fix: Sighting) {
+  @renew(fix.at)
   step = fix.step_from(@first)
-  @heard_at = max(@heard_at, fix.at)
   @west = min(@west, step.east)
   @east = max(@east, step.east)
   @south = min(@south, step.north)
@@ -61,7 +68,8 @@ pub fn Archive.has(self, fix: Sighting) -> Bool {
   @by_second.get(fix.second) is some(patches) and patches.any(patch => patch.has(fix))
 }
 
-pub spec fn Archive.is_stale(self, fix: Sighting) -> Bool {
+// The prover needs `has` in this form for the claims about every fix.
+spec fn Archive.is_stale(self, fix: Sighting) -> Bool {
   opaque
   @by_second.get(fix.second) is some(patches) and any patch in patches { patch.has(fix) }
 }
@@ -75,14 +83,30 @@ pub fn Archive.add(edit self, fix: Sighting, is_new: Bool) {
   claim @keeps(fix) and @loses_nothing(old self, fix.at) and @differs_only_at(old self, fix.second)
   claim if is_new { identical(@original(fix.second), fix) }
 
+  // A new fix makes only its own place stale, and only for 12 hours. The prover can't follow the
+  // trigonometry that puts it at the centre of its own chart.
+  claim every other: Sighting {
+    if is_new
+        and fix.step_from(fix) == centre
+        and other.decimals == fix.decimals
+        and @is_stale(other)
+        and not (old self).is_stale(other) {
+      other.step_from(fix) == centre and other.at - fix.at < 12h
+    }
+  }
+
   edit patches = @by_second.get_or_insert(fix.second, [])
   if is_new or patches.is_empty() {
     patches.retain(patch => not patch.has_expired(fix.at))
-    patches.push(Patch { first: fix, heard_at: fix.at })
+    patches.push(Patch.new(fix))
+  } else if patches.find_last_where(patch => patch.has(fix)) is some(index) {
+    patches[index].renew(fix.at)
+    prove every later: Duration {
+      if later - fix.at < 12h { patches[index].has(Sighting { ..fix, at: later }) }
+    }
+  } else {
+    patches[patches.size - 1].add(fix)
   }
-
-  index = patches.find_last_where(patch => patch.has(fix)) else (patches.size - 1)
-  patches[index].add(fix)
 }
 
 // This fix is stale for the next 12 hours.

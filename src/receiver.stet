@@ -62,6 +62,7 @@ pub spec fn Receiver.is_jump(self, fix: Sighting) -> Bool {
 // The limit on a jump is 15 m, and a tenth of a metre more for each 20 ms, which is 5 m a second.
 // The distance is rounded down to a tenth.
 pub spec fn could_follow(from: Sighting?, to: Sighting) -> Bool {
+  opaque
   start = from else return false
   step = to.step_from(start)
   too_far = 150 + (to.at - start.at).ms().floor_div(20) + 1
@@ -70,7 +71,7 @@ pub spec fn could_follow(from: Sighting?, to: Sighting) -> Bool {
 
 // It has the time of a recent fix, or both the time and the place of an older one.
 pub spec fn Receiver.has_heard(self, fix: Sighting) -> Bool {
-  @seconds.has(fix.second) or @archive.is_stale(fix)
+  @seconds.has(fix.second) or @archive.has(fix)
 }
 
 // This is `before` with one more fix remembered.
@@ -84,7 +85,6 @@ pub spec fn Receiver.follows(self, before: Receiver, fix: Sighting) -> Bool {
     and identical(@earlier, before.last)
     and @seconds == before.seconds.last_items(59) + [fix.second]
     and @archive.differs_only_at(before.archive, fix.second)
-    and @jumps == if before.is_jump(fix) { before.jumps + 1 } else { 0 }
 }
 
 // A fix that's ignored only goes into the archive.
@@ -97,6 +97,9 @@ pub fn Receiver.judge(edit self, fix: Sighting) -> Verdict {
   claim (result is :credible) == (old self).believes(fix)
   claim (result is :repeated) == (old self).has_heard(fix)
   claim if result is :repeated { @ignores(old self, fix) } else { @follows(old self, fix) }
+  claim if result is not :repeated {
+    @jumps == if (old self).is_jump(fix) { old @jumps + 1 } else { 0 }
+  }
 
   // Whatever a receiver sends, even if it's ignored, is stale for the next 12 hours. Nothing that
   // it sends in between makes it new again.

@@ -247,13 +247,16 @@ pub fn Watch.take_fix(edit self, gps: Gps, fix: Fix, now: Duration) -> Standing 
 
   // It's judged by its own receiver's last two fixes, whether or not they were credible.
   spec before = (old self).receiver(gps)
+  spec jumps = if before.is_jump(seen) { before.jumps + 1 } else { 0 }
   claim (result is :repeated) == before.has_heard(seen)
   claim if result is :repeated {
     @receiver(gps).ignores(before, seen)
   } else {
-    @receiver(gps).follows(before, seen)
+    @receiver(gps).follows(before, seen) and @receiver(gps).jumps == jumps
   }
 
+  claim @receiver(gps).archive.keeps(seen)
+  claim @receiver(gps).archive.loses_nothing(before.archive, now)
   claim every other: Gps {
     other == gps or identical(@receiver(other), (old self).receiver(other))
   }
@@ -311,8 +314,7 @@ pub fn Watch.take_fix(edit self, gps: Gps, fix: Fix, now: Duration) -> Standing 
   spec had_credit = (old @was_credible)[Int(gps)]
   spec leeway = (old @leeways)[Int(gps)]
   spec repeat = before.kind_of_repeat(seen)
-  spec is_fresh = (is_credible or (result is :doubted and had_credit))
-    and not (before.jumps >= 2 and before.is_jump(seen))
+  spec is_fresh = (is_credible or (result is :doubted and had_credit)) and jumps < 3
   spec is_forgiven = result is :repeated
     and leeway.forgives(repeat)
     and (old @alarm).state(:lost) is not :silenced(_)
@@ -333,9 +335,10 @@ pub fn Watch.take_fix(edit self, gps: Gps, fix: Fix, now: Duration) -> Standing 
   claim @leeways[1 - Int(gps)] == (old @leeways)[1 - Int(gps)]
 
   sighting = Sighting.of(fix, now)
+  kind = @receivers[Int(gps)].kind_of_repeat(sighting)
   verdict = @receivers[Int(gps)].judge(sighting)
   if verdict is :repeated {
-    @note_repeat(gps, @receivers[Int(gps)].kind_of_repeat(sighting), now)
+    @note_repeat(gps, kind, now)
     return :repeated
   }
 
@@ -389,6 +392,9 @@ fn Watch.note_repeat(edit self, gps: Gps, repeat: Repeat, now: Duration) {
 
 fn Watch.count(edit self, gps: Gps, is_outside: Bool, now: Duration) {
   claim starts_at(old @alarm, @alarm, now)
+  claim @streak(gps).history == (old self).streak(gps).history + [is_outside]
+  claim @joint.history == old @joint.history + [is_outside]
+  claim identical(@streaks[1 - Int(gps)], (old @streaks)[1 - Int(gps)])
 
   @streaks[Int(gps)].add(is_outside)
   @joint.add(is_outside)
@@ -511,7 +517,8 @@ spec fn Arrival.seen(self) -> Sighting { Sighting.of(@fix, @at) }
 // after each. The last is believed unless the wild one took its time, so the same goes for any
 // later wild fix, or a good one whose time was taken. A receiver that's frozen is left out, since
 // it's lost with or without a wild fix. If the first fix was a jump too, that can make three in a
-// row, so the last is believed but the alarm may sound.
+// row, so the last is believed but the alarm may sound. So it may if the wild fix is stale, and the
+// last repeats it.
 pub fn a_wild_fix_loses_no_receiver(
   take watch: Watch,
   gps: Gps,
@@ -538,10 +545,17 @@ pub fn a_wild_fix_loses_no_receiver(
   _ = watch.take_fix(gps, good.fix, good.at)
   if watch.is_frozen(gps) { return true }
   had_jumped = watch.receivers[Int(gps)].jumps > 0
+  spec is_steady = (old watch).receiver(gps).believes(good_seen) and not had_jumped
+  prove if is_steady { watch.heard_at == good.at }
+  prove if is_steady { watch.leeways[Int(gps)] is :full(_) }
+  prove if is_steady { watch.was_credible[Int(gps)] }
   watch.tick(checks[0])
   spec after_good = watch.receiver(gps)
-  _ = watch.take_fix(gps, wild.fix, wild.at)
+  was_stale = watch.take_fix(gps, wild.fix, wild.at) is :repeated
   if watch.is_frozen(gps) and wild.fix.position == good.fix.position { return true }
+  prove if is_steady { not watch.is_frozen(gps) }
+  prove if is_steady { watch.heard_at == wild.at }
+  prove if is_steady and not was_stale { watch.leeways[Int(gps)] is :full(_) }
   watch.tick(checks[1])
   spec after_wild = watch.receiver(gps)
   standing = watch.take_fix(gps, next.fix, next.at)
@@ -557,11 +571,27 @@ pub fn a_wild_fix_loses_no_receiver(
     (old watch).receiver(gps).has_heard(wild_seen)
   }
 
-  prove if (old watch).receiver(gps).believes(good_seen) {
+  prove if identical(after_good.last, good_seen) {
     identical(after_wild.last, good_seen) or identical(after_wild.earlier, good_seen)
   }
 
+  prove had_jumped or after_good.jumps == 0
+  prove after_wild.jumps <= after_good.jumps + 1
+  prove if wild.fix.second != next.fix.second
+      and identical(after_good.last, good_seen)
+      and could_follow(good_seen, next_seen)
+      and not after_wild.has_heard(next_seen) {
+    after_wild.believes(next_seen)
+  }
+
+  prove if after_wild.believes(next_seen) { standing is :inside | :outside | :unmarked }
+  prove if (old watch).receiver(gps).believes(good_seen) { identical(after_good.last, good_seen) }
+  prove if is_steady and not watch.is_frozen(gps) and standing is :inside | :outside | :unmarked {
+    watch.heard_at == next.at
+  }
+
+  prove if is_steady and not was_stale and standing is :repeated { watch.heard_at == next.at }
   if not watch.is_frozen(gps) { watch.tick(checks[2]) }
   (standing is :inside | :outside | :unmarked or next.fix.second == wild.fix.second)
-    and (had_jumped or not watch.alarm.is_sounding(:lost))
+    and (had_jumped or (was_stale and standing is :repeated) or not watch.alarm.is_sounding(:lost))
 }
