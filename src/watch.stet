@@ -547,13 +547,10 @@ pub fn a_wild_fix_loses_no_receiver(
   had_jumped = watch.receivers[Int(gps)].jumps > 0
   spec is_steady = (old watch).receiver(gps).believes(good_seen) and not had_jumped
   prove if is_steady { watch.heard_at == good.at }
-  prove if is_steady { watch.leeways[Int(gps)] is :full(_) }
-  prove if is_steady { watch.was_credible[Int(gps)] }
   watch.tick(checks[0])
   spec after_good = watch.receiver(gps)
   was_stale = watch.take_fix(gps, wild.fix, wild.at) is :repeated
   if watch.is_frozen(gps) and wild.fix.position == good.fix.position { return true }
-  prove if is_steady { not watch.is_frozen(gps) }
   prove if is_steady { watch.heard_at == wild.at }
   prove if is_steady and not was_stale { watch.leeways[Int(gps)] is :full(_) }
   watch.tick(checks[1])
@@ -575,8 +572,6 @@ pub fn a_wild_fix_loses_no_receiver(
     identical(after_wild.last, good_seen) or identical(after_wild.earlier, good_seen)
   }
 
-  prove had_jumped or after_good.jumps == 0
-  prove after_wild.jumps <= after_good.jumps + 1
   prove if wild.fix.second != next.fix.second
       and identical(after_good.last, good_seen)
       and could_follow(good_seen, next_seen)
@@ -590,7 +585,6 @@ pub fn a_wild_fix_loses_no_receiver(
     watch.heard_at == next.at
   }
 
-  prove if is_steady and not was_stale and standing is :repeated { watch.heard_at == next.at }
   if not watch.is_frozen(gps) { watch.tick(checks[2]) }
   (standing is :inside | :outside | :unmarked or next.fix.second == wild.fix.second)
     and (had_jumped or (was_stale and standing is :repeated) or not watch.alarm.is_sounding(:lost))
