@@ -2,6 +2,12 @@
 
 ## Open questions
 The first two are new. The owner lets the rest stand, with the cases that are left in REVIEWS.md.
+- **Should a receiver that keeps jumping lose its say on a drag?** The rule on jumps only says that it
+  isn't heard from, and leaves its fixes credible. So one that flips between two places still shows
+  in the report, and can hold back the other's drag alarm until she leaves the circle.
+- **Should a receiver that flips within each second count as jumping?** Ignored fixes are no jumps,
+  and all but the first of each second are ignored. So at two or ten fixes a second, one that gives
+  two places by turns is only ever seen at one of them, and passes for live.
 - **What if a real alarm comes during a test?** Nothing should play over a test, but rules 1, 3, 6
   and 12 can't wait for one, and a test mustn't lengthen a silence. So the alarm stops the test, with
   `test stopped`, and sounds as it always does, from the quietest command. The next line then

@@ -67,7 +67,7 @@ One receiver is always enough for the circle.
 **Feeds** are NMEA 0183 over TCP. Positions come from GGA, RMC or GLL, depth from DPT or DBT, and
 wind from MWD, or from MWV if HDT or HDG is on the same feed. An HDG with no variation is used only
 if there has been no true heading in the last 5 s. Feeds may share an address, as on a multiplexer,
-except for the two receivers.
+except for the two receivers. One that's silent for 15 s is reconnected.
 
 **Alarm commands** are shell lines, from the quietest to the loudest, and find the reason in
 `$ANCHOR_ALARM`. Each is repeated while it's the one that's due. Don't end one with `&`, or
@@ -150,11 +150,14 @@ starts, and stops when it should, is only tested.**
 - The alarm is raised, even during a silence, when the count of credible fixes in a row outside the
   circle reaches `--fixes`, for one receiver or the two together. It never comes from fewer, so it
   takes at least two. A change of the anchor or the chain starts the count again.
-- A fix is ignored if its time is that of one of its receiver's last 60, or if the last with that
-  time was from the same place, under 12 hours ago. Any other is credible exactly if it's within
-  15 m, plus 5 m a second, of one of that receiver's last two. So a boat that's adrift at up to 5 m
-  a second is believed, and a fix that's 100 m from both, within 15 s, isn't. A wild fix is credible
-  too if it's within that limit, which is wide after a gap in the feed.
+- A fix is ignored if its time is that of one of its receiver's last 60, or if that receiver sent the
+  same fix under 12 hours ago, even if it was ignored then. No fix makes one with another time stale.
+  Which other places count as the same, for a second that had several fixes or to other decimal
+  places, is only tested.
+- A fix that isn't ignored is credible exactly if it's within 15 m, plus 5 m a second, of one of that
+  receiver's last two. So a boat that's adrift at up to 5 m a second is believed, and a fix that's
+  100 m from both, within 15 s, isn't. A wild fix is credible too if it's within that limit, which is
+  wide after a gap in the feed.
 - The depth is the median of the last 15 soundings in the last minute, or unknown with fewer than
   three. One wild sounding never takes it outside the range of the others.
 - There's a circle exactly when the anchor is marked, and its radius depends only on the chain, the
@@ -177,14 +180,16 @@ starts, and stops when it should, is only tested.**
 **Lost receivers**
 - Whenever the watch checks the time, it raises the alarm if neither receiver has been heard from
   for a second less than the set time, unless you've just silenced that same outage. It never does
-  sooner. Any credible fix counts as hearing from a receiver, unless it's frozen.
+  sooner. Any credible fix counts as hearing from a receiver, unless it's frozen or jumping.
+- From its third jump in a row, nothing from a receiver puts off the alarm or cuts its silence short,
+  until it gives a fix that's no jump.
 - A receiver is frozen exactly when its latest credible fixes have all given one position, over
   `--frozen-after` or more. While it's frozen, it can't put off the alarm or cut its silence short.
   But one credible fix anywhere else, even a wild one, starts `--frozen-after` again.
 - A wild fix between two good ones counts as hearing from a receiver that isn't frozen, whatever its
   place and time. So does the good fix after it, which is believed unless the two give the same time.
-  That leaves out a receiver's first two fixes, and a wild fix that follows a repeated sentence (see
-  NOTES.md).
+  That leaves out a receiver's first two fixes, a wild fix that follows a repeated sentence (see
+  NOTES.md) or another jump, and a stale one that the next fix repeats.
 - Once a receiver has sent an old time, 0.9 s or more after its last new one, no more old times put
   off the alarm, except for at most one that's an impossible jump from the fix that had that time.
 
@@ -253,10 +258,11 @@ Seven assumptions, such as that the clock never goes back. The watch would end i
 - That the watch checks the time often enough, and that your commands then start, stand in for each
   other when they fail or hang, and stop. That's tested in simulated time, and with real sockets,
   shells and terminals. slow/horn.py has a real command that hangs, and is run by hand.
+- That all of a command gets its half second, and none of it plays on, even under `timeout`.
 - That a test which has begun goes on to its turns, that they last for `--test-for`, and that nothing
   plays over them. Also that its command stops for a line or a real alarm, in time for that alarm.
-- That any mix of silence, stale fixes, jumps and one position ends in the alarm, and that a wild fix
-  wakes nobody when each fix comes in several sentences.
+- That any mix of silence, stale fixes, jumps to new places and one position ends in the alarm, that a
+  replay hides no drag, and that a wild fix wakes nobody when each fix comes in several sentences.
 - Reading sentences, turning degrees into metres, choosing a heading, and working out which way the
   wind blows and whether it's still known.
 - What the reports and the track say.

@@ -64,7 +64,7 @@ silence. Nor did it with repeated tests, one of 300 commands, commands that fail
 odd and very long lines, orders across the 180th meridian, or a huge `--snooze`.
 
 ### Bugs, worst first
-Neither is fixed yet.
+Both are fixed, and the commits have their causes.
 
 1. **A command is killed before it can switch its horn off.**
    - Input: `--alarm ./horn.sh`, with this script. Put the boat outside the circle and press Enter, or
@@ -88,6 +88,7 @@ Neither is fixed yet.
 
 ### For the owner to decide
 I tried each of these, and README.md or NOTES.md allows it. Settings are the defaults unless given.
+The owner has since had 19 changed, and lets the rest stand.
 
 **An alarm may not come, or may come late**
 
@@ -129,7 +130,7 @@ the commands' environment, or two watches on one track. A flood of 160,000 fixes
 14 MB of memory. Flapping feeds and failing commands leaked no descriptors or processes.
 
 ### Bugs, worst first
-None is fixed yet.
+All are fixed, and the commits have their causes.
 
 1. **A feed that replays old fixes can pass for a live one, and no alarm comes.**
    - Input: gps2 is dead. gps1 sends five GGAs a second, and plays the same two minutes of them over
@@ -158,6 +159,7 @@ None is fixed yet.
 
 ### For the owner to decide
 I tried each of these, and README.md or NOTES.md allows it or doesn't say.
+The owner has since had the DPT offset in 31 changed, and lets the rest stand.
 
 **An alarm may not come, or may come late**
 
