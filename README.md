@@ -190,7 +190,7 @@ starts, and stops when it should, is only tested.**
   place and time. So does the good fix after it, which is believed unless the two give the same time.
   That leaves out a receiver's first two fixes, a wild fix that follows a repeated sentence (see
   NOTES.md) or another jump, and a stale one that the next fix repeats.
-- Once a receiver has sent an old time, 0.9 s or more after its last new one, no more old times put
+- Once a receiver has had a fix ignored, 0.9 s or more after its last new one, no more ignored ones put
   off the alarm, except for at most one that's an impossible jump from the fix that had that time.
 
 **A drag** is looked for whenever the watch checks the time and ten seconds have passed, over the
