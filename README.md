@@ -67,10 +67,11 @@ One receiver is always enough for the circle.
 **Feeds** are NMEA 0183 over TCP. Positions come from GGA, RMC or GLL, depth from DPT or DBT, and
 wind from MWD, or from MWV if HDT or HDG is on the same feed. An HDG with no variation is used only
 if there has been no true heading in the last 5 s. Feeds may share an address, as on a multiplexer,
-except for the two receivers. One that's silent for 15 s is reconnected.
+except for the two receivers. One that's silent for 15 s is reconnected. Losing one receiver, the wind
+or the depth is reported, but wakes nobody. Until there's a fix, `--lost-after` runs from the start.
 
 **Alarm commands** are shell lines, from the quietest to the loudest, and find the reason in
-`$ANCHOR_ALARM`. Each is repeated while it's the one that's due. Don't end one with `&`, or
+`$ANCHOR_ALARM`. Each is repeated while it's the one that's due, and the terminal's bell rings too. Don't end one with `&`, or
 silencing can't stop it. If it fails, the others stand in. If it runs for a minute, that's reported,
 and they stand in alongside it until you silence the alarm or a louder one is due. It's still
 restarted each minute, since it may be a long horn. A stand-in that runs for a minute gives way to
@@ -83,7 +84,8 @@ horn under it may get several. Commands have no terminal, so they can't use /dev
 **The track** is CSV, with a row for each fix, including those that were doubted. Each row goes by the
 anchor and the circle of its time.
 
-It exits with 0 when you end it, 1 if the track can't be saved, and 2 for a wrong option.
+It exits with 0 when you end it, 1 if the track can't be saved, and 2 for a wrong option. It won't
+start if the track can't be written.
 
 ## Trying the alarm commands
 
@@ -102,7 +104,7 @@ so only your ears can tell a long horn from one that hangs. Once you've heard en
 SIGUSR1 stops the test and does nothing else. The watch then says `test stopped`, with no count.
 
 The watch goes on meanwhile, and a test leaves no mark on the track. **A real alarm stops the test** and
-sounds as usual, as does one whose silence ends. While an alarm is sounding, `test` only silences it,
+sounds as usual, from the quietest command, as does one whose silence ends. While an alarm is sounding, `test` only silences it,
 like any other line.
 
 ## Orders
@@ -139,6 +141,14 @@ over four minutes of those to show one, so for at least nine minutes only the ci
 alarm. The report begins "anchor unmarked", and the track calls a credible fix `unmarked`, with no
 distance or radius. After 15 minutes the alarm sounds, and it comes back after each silence until you
 mark the anchor. A silence holds for all of `--snooze`, even if that's over 15 minutes.
+
+## Limits
+
+- **A receiver that keeps jumping keeps its say on a drag.** It counts as lost, but if it flips
+  between two places, its fixes are still credible. It still shows in the report, and can hold back
+  the other's drag alarm until she leaves the circle.
+- **Only the first fix of each second is judged.** A receiver that sends several a second, and flips
+  between two places within each second, is only ever seen at one of them and passes for live.
 
 ## What's proved
 

@@ -176,7 +176,7 @@ test "only the first of a run of stale fixes puts off the alarm" (
   expect watch.alarm.dangers() == [:lost]
 }
 
-// Here rules 1 and 2 in NOTES.md pull apart, and the alarm is the safer of the two.
+// Here rule 1 in NOTES.md comes before rule 2, since the alarm is the safer of the two.
 test "a receiver counts as lost until two of its fixes agree, even if just one was wild" {
   var watch = Watch.new(Plan { ..plan, lost_after: 5s })
   wild_second: Int? = each(none, 0, 3)
