@@ -144,6 +144,26 @@ mark the anchor. A silence holds for all of `--snooze`, even if that's over 15 m
 
 ## Limits
 
+Read these before you trust the watch with a night. Each can make an alarm late, keep it from coming,
+or wake you for nothing.
+
+- **A command that fails slowly leaves gaps in the alarm.** Nothing stands in for a command until it
+  has failed or run for a whole minute. Two network horns that each took 50 s to give up left over
+  two minutes without a sound.
+- **Each receiver's feed must carry one source of position, and its own.** If a feed has two, as a
+  multiplexer's may, the first in each second hides the other, so a frozen one can hide a live one.
+  If two ports carry the same receiver, the watch can't tell, and counts each of its fixes twice.
+- **A silence holds however far she goes.** Once you've silenced "outside the circle", that alarm
+  stays quiet for all of `--snooze`, unless she comes back in and leaves again or you confirm an
+  order. A different danger still sounds.
+- **A restart forgets the orders.** The watch starts from its command line, so put the present anchor
+  and chain there before you start it again.
+- **With no known wind, or under 8 knots, a drag is left to the circle.** The report warns you of an
+  unknown wind, but not of a light one, as on a strong tide or with a fouled anemometer.
+- **A rising wind, or falling back at the start, can be called a drag.** If the anchor lies even 3 m
+  downwind of its mark, a chain that stretches in a rising wind can sound the alarm, and `--margin`
+  gives no room for that. Starting the watch gives her no time to fall back, as an order does, so let
+  her settle first.
 - **A receiver that keeps jumping keeps its say on a drag.** It counts as lost, but if it flips
   between two places, its fixes are still credible. It still shows in the report, and can hold back
   the other's drag alarm until she leaves the circle.
