@@ -1,4 +1,5 @@
 // What a boat's instruments would say, for the other tests.
+import math { tau }
 import ./geo { Position }
 import ./nmea
 
@@ -15,6 +16,9 @@ pub fn position_at(east: F64, north: F64) -> Position {
 pub fn position_in_harbour(east: F64, north: F64) -> Position {
   Position { latitude: 50.1552 + north / 111_232.0, longitude: -5.0625 + east / 71_465.0 }
 }
+
+// How many metres east a yawing boat is. She goes from 2 m east to 2 m west and back once a minute.
+pub fn yaw(time: Duration) -> F64 { 2.0 * (tau * F64(time.ms() % 60_000) / 60_000.0).cos() }
 
 // A receiver's two sentences for one fix near the anchor.
 pub fn fix_sentences(second: Int, at: Position) -> Text {

@@ -1,7 +1,6 @@
 // These tests run the real main on a simulated boat, whose instruments each report once a second.
 import cli
 import exec { Script }
-import math { tau }
 import net
 import sim
 import system { FakeEnv }
@@ -13,7 +12,7 @@ import server/scenarios {
 }
 import ./feeds { Source }
 import ./geo { Position }
-import ./instruments { fix_sentences, gga, position_at, position_in_harbour, rmc, sentence }
+import ./instruments { fix_sentences, gga, position_at, position_in_harbour, rmc, sentence, yaw }
 
 // A feed that's `hung` leaves its connections open and dead for good, as after a power cut. One
 // that's `crossed` also carries every other kind of sentence, from instruments that are wrong.
@@ -80,7 +79,7 @@ fn FakeBoat.last_fix_at(self) -> Moment { @last_fix_at }
 fn FakeBoat.output(edit self, source: Source, now: Moment) -> Text {
   second = now.seconds()
   if source is :gps1 | :gps2 { @last_fix_at = now }
-  east = if @yawing.has(source) { 2.0 * (tau * F64(second % 60) / 60.0).cos() } else { 0.0 }
+  east = if @yawing.has(source) { yaw(1s * second) } else { 0.0 }
   match source {
     :gps1 => fix_sentences(second, @position(east, 0.0))
     :gps2 => fix_sentences(second, @position(east + @gps2_east, @gps2_error))
@@ -1427,9 +1426,7 @@ fn with_receivers(
   )
 }
 
-fn yawing(time: Duration, north: F64 = 49.0) -> Position {
-  position_in_harbour(2.0 * (tau * time.float_seconds() / 60.0).sin(), north)
-}
+fn yawing(time: Duration, north: F64 = 49.0) -> Position { position_in_harbour(yaw(time), north) }
 
 // From 120 s on, this is the first two minutes over and over.
 fn looped(time: Duration) -> Duration { 1ms * ((time.ms() - 1) % 120_000 + 1) }

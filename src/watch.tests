@@ -1,6 +1,6 @@
 import math { tau }
 import random
-import ./instruments { Places, anchor, gga, position_at, position_in_harbour, rmc }
+import ./instruments { Places, anchor, gga, position_at, position_in_harbour, rmc, yaw }
 import ./nmea
 
 // With no depth, the circle's radius is 50 m.
@@ -14,6 +14,19 @@ const plan = Plan {
   snooze: 5m,
 }
 
+// In 6 m of water, the default settings make a circle of 64.4 m.
+const defaults = Plan {
+  ..plan,
+  rig: Rig { chain: 40, bow_height: 1, antenna: 10, margin: 15 },
+  fixes: 5,
+}
+
+const southerly: WindReport = :from_north(Wind { from: 180.0, knots: 20 })
+
+type SecondOfMinute = Int where 0 <= it < 60
+
+fn yawing(time: Int, north: F64 = 45.0) -> Position { position_at(yaw(1s * time), north) }
+
 type Boat { watch: Watch, second: Int = 0 }
 
 // A boat that has lain 45 m north of her anchor for a few seconds.
@@ -24,9 +37,9 @@ fn settled(fixes: FixCount = 3) -> Boat {
 }
 
 // A second passes, in which each receiver reports this many metres north, or nothing.
-fn Boat.report(edit self, first: F64?, second: F64?) {
+fn Boat.report(edit self, gps1: F64?, gps2: F64?) {
   @second += 1
-  for (gps, report) in [(Gps.gps1, first), (Gps.gps2, second)] {
+  for (gps, report) in [(Gps.gps1, gps1), (Gps.gps2, gps2)] {
     north = report else continue
     _ = @watch.take_fix(gps, Fix { second: @second, position: position_at(0.0, north) }, @now())
   }
@@ -41,6 +54,19 @@ fn Boat.lie(edit self, north: F64?, seconds: Int) {
 fn Boat.now(self) -> Duration { 1s * @second }
 
 fn Boat.alarms(self) -> Text { @watch.alarm.dangers().map(danger => danger.name).join(" ") }
+
+fn Boat.change(edit self, north: F64?, chain: Length) {
+  @watch.change(north.map(metres => position_at(0.0, metres)), chain, @now())
+}
+
+// How far north of the anchor the watch takes the boat to be, or why it can't say.
+fn Boat.whereabouts(self) -> Text {
+  match @watch.boat(@now()) {
+    :at(position) => "{position.seen_from(anchor).north}"
+    :no_fix => "no fix"
+    :too_far_apart => "too far apart"
+  }
+}
 
 test "the set number of fixes outside sounds the alarm, whatever the other receiver says" {
   var boat = settled()
@@ -155,8 +181,6 @@ test "a receiver whose clock sticks is lost one fix later, whether it drifts or 
   expect watch.alarm.dangers() == [:lost]
 }
 
-type SecondOfMinute = Int where 0 <= it < 60
-
 // How many milliseconds early or late a fix comes.
 type Jitter = Int where -100 <= it <= 100
 
@@ -194,7 +218,7 @@ test "one wild fix isn't taken for a drag, even if it's near enough to be credib
   wild_second = each(0, 150, 299)
   wild = each(26.0, 64.0, 900.0)
   for second in 0..600 {
-    boat.watch.take_wind(:from_north(Wind { from: 180.0, knots: 20 }), boat.now())
+    boat.watch.take_wind(southerly, boat.now())
     boat.report(if second == wild_second { wild } else { 45.0 }, none)
   }
 
@@ -388,7 +412,7 @@ test "a frozen receiver's fixes still count for the circle" {
 test "with the anchor unmarked, no movement is a danger, and the alarm comes after 15 minutes" {
   var boat = Boat { watch: Watch.new(Plan { ..plan, anchor: none }) }
   for second in 0..898 {
-    boat.watch.take_wind(:from_north(Wind { from: 180.0, knots: 20 }), boat.now())
+    boat.watch.take_wind(southerly, boat.now())
     boat.lie(45.0 + F64(second) / 10.0, seconds: 1)
   }
 
@@ -400,10 +424,6 @@ test "with the anchor unmarked, no movement is a danger, and the alarm comes aft
   expect boat.alarms() == ""
   boat.lie(135.0, seconds: 1)
   expect boat.alarms() == "unmarked"
-}
-
-fn Boat.change(edit self, north: F64?, chain: Length) {
-  @watch.change(north.map(metres => position_at(0.0, metres)), chain, @now())
 }
 
 test "a change moves the circle at once, and starts the counts again" {
@@ -459,7 +479,7 @@ test "falling back is no drag if it's over within five minutes of a change, and 
   var boat = Boat { watch: Watch.new(Plan { ..plan, frozen_after: 24h }) }
   for second in -600..2700 {
     if second == 0 { boat.change(0.0, 55) }
-    boat.watch.take_wind(:from_north(Wind { from: 180.0, knots: 20 }), boat.now())
+    boat.watch.take_wind(southerly, boat.now())
     boat.lie(42.0 + F64((second - begins).clamp(0, 300)) / 20.0, seconds: 1)
   }
 
@@ -510,15 +530,6 @@ test "no change alters which fixes are believed, who is frozen, or when the feed
   }
 }
 
-// How far north of the anchor the watch takes the boat to be, or why it can't say.
-fn Boat.whereabouts(self) -> Text {
-  match @watch.boat(@now()) {
-    :at(position) => "{position.seen_from(anchor).north}"
-    :no_fix => "no fix"
-    :too_far_apart => "too far apart"
-  }
-}
-
 test "the boat is midway between the receivers, if they're within the antenna and the margin" {
   var boat = Boat { watch: Watch.new(defaults) }
   (north, expected) = each((30.0, "25.0"), (45.0, "32.5"), (45.1, "too far apart"))
@@ -545,34 +556,25 @@ test "a frozen receiver doesn't say where the boat is" {
   expect boat.whereabouts() == "30.0"
 }
 
-// In 6 m of water, the default settings make a circle of 64.4 m.
-const defaults = Plan {
-  ..plan,
-  rig: Rig { chain: 40, bow_height: 1, antenna: 10, margin: 15 },
-  fixes: 5,
-}
-
 // The minutes at which the alarms first sounded.
 data Wakings { dragging: F64? = none, outside: F64? = none }
 
-// Plays some minutes in 20 knots from the south. `first` is one receiver's fix at each second, and
-// `second` is the other's. It's tried with them both ways round.
+// Plays some minutes in 20 knots from the south. `one` is a receiver's fix at each second, and
+// `other` is the other's. It's tried with them both ways round.
 fn play(
-  first: fn(Int) -> Position?,
-  second: fn(Int) -> Position?,
+  one: fn(Int) -> Position?,
+  other: fn(Int) -> Position?,
   wind_interval: Int = 1,
   minutes: Int = 40,
 ) -> Wakings {
-  (one, other) = each((Gps.gps1, Gps.gps2), (Gps.gps2, Gps.gps1))
+  (one_gps, other_gps) = each((Gps.gps1, Gps.gps2), (Gps.gps2, Gps.gps1))
   var watch = Watch.new(defaults), wakings = Wakings {}
   for time in 0..minutes * 60 {
     now = 1s * time
     watch.take_depth(6.0, now)
-    if time % wind_interval == 0 {
-      watch.take_wind(:from_north(Wind { from: 180.0, knots: 20 }), now)
-    }
+    if time % wind_interval == 0 { watch.take_wind(southerly, now) }
 
-    for (gps, report) in [(one, first(time)), (other, second(time))] {
+    for (gps, report) in [(one_gps, one(time)), (other_gps, other(time))] {
       if report is some(position) { _ = watch.take_fix(gps, Fix { second: time, position }, now) }
     }
 
@@ -583,11 +585,6 @@ fn play(
   }
 
   wakings
-}
-
-// Goes from 2 m east to 2 m west and back once a minute.
-fn yawing(time: Int, north: F64 = 45.0) -> Position {
-  position_at(2.0 * (tau * F64(time) / 60.0).cos(), north)
 }
 
 // Goes 14 m out between minutes 10 and 20, and is back by minute 30.
@@ -802,15 +799,15 @@ fn with_errors(minutes: Int, edit rng: random.Rng, north_at: fn(Int) -> F64) -> 
   easts = errors(minutes, edit rng)
   norths = errors(minutes, edit rng)
   List.filled_by(minutes * 60, time => {
-    position_at(2.0 * (tau * F64(time) / 60.0).cos() + easts[time], north_at(time) + norths[time])
+    position_at(yaw(1s * time) + easts[time], north_at(time) + norths[time])
   })
 }
 
 fn play_with_errors(minutes: Int, seed: u64, north_at: fn(Int) -> F64) -> Wakings {
   var rng = random.new(seed)
-  first = with_errors(minutes, edit rng, north_at)
-  second = with_errors(minutes, edit rng, north_at)
-  play(time => first[time], time => second[time], minutes: minutes)
+  one = with_errors(minutes, edit rng, north_at)
+  other = with_errors(minutes, edit rng, north_at)
+  play(time => one[time], time => other[time], minutes: minutes)
 }
 
 // The seeds are fixed, since two receivers that wander together can look like a drag. On each of
