@@ -5,16 +5,14 @@ import ./nmea
 
 pub fn sentence(body: Str) -> Text { "${body}*{nmea.checksum(body).hex(2).upper_ascii()}\r\n" }
 
-pub const anchor = Position { latitude: 50.0, longitude: -5.0 }
+pub const anchor = Position { latitude: 50.1552, longitude: -5.0625 }
 
 // The position that's this many metres from the anchor. The lengths of a degree are from tables.
 pub fn position_at(east: F64, north: F64) -> Position {
-  Position { latitude: 50.0 + north / 111_229.0, longitude: -5.0 + east / 71_696.0 }
-}
-
-// The same, from an anchor at 50.1552,-5.0625.
-pub fn position_in_harbour(east: F64, north: F64) -> Position {
-  Position { latitude: 50.1552 + north / 111_232.0, longitude: -5.0625 + east / 71_465.0 }
+  Position {
+    latitude: anchor.latitude + north / 111_232.0,
+    longitude: anchor.longitude + east / 71_465.0,
+  }
 }
 
 // How many metres east a yawing boat is. She goes from 2 m east to 2 m west and back once a minute.

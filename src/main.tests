@@ -12,30 +12,32 @@ import server/scenarios {
 }
 import ./feeds { Source }
 import ./geo { Position }
-import ./instruments { fix_sentences, gga, position_at, position_in_harbour, rmc, sentence, yaw }
+import ./instruments { fix_sentences, gga, position_at, rmc, sentence, yaw }
 
 // A feed that's `hung` leaves its connections open and dead for good, as after a power cut. One
 // that's `crossed` also carries every other kind of sentence, from instruments that are wrong.
 type Health = working | slow | closing | hung | babbling | crossed
 
+// This many metres north of the anchor is outside the circle, and near enough to be believed at
+// once.
+const outside = 66.0
+
 // The boat lies due north of her anchor, in a southerly wind. A receiver that's `yawing` goes from
 // 2 m east to 2 m west and back once a minute.
 type FakeBoat {
-  is_in_harbour: Bool = false,
-  north: F64 = 45.0,
+  north: F64 = 49.0,
   water: F64 = 6.0,
   offset: Text = "0.0",
   wild_fix: F64? = none,
   gps2_error: F64 = 0.0,
   gps2_east: F64 = 0.0,
   heading: F64? = 170.0,
-  yawing: List<Source> = [],
+  yawing: List<Source> = [:gps1, :gps2],
   faults: Map<Source, Health> = Map(),
   last_fix_at: Moment = Moment.epoch(),
 }
 
 shared port Boat = FakeBoat {
-  enter_harbour,
   move_to,
   set_water,
   set_offset,
@@ -51,8 +53,6 @@ shared port Boat = FakeBoat {
 }
 
 with scenarios, Boat = FakeBoat {}
-
-fn FakeBoat.enter_harbour(edit self) { @is_in_harbour = true }
 
 fn FakeBoat.move_to(edit self, north: F64) { @north = north }
 
@@ -93,8 +93,7 @@ fn FakeBoat.output(edit self, source: Source, now: Moment) -> Text {
 }
 
 fn FakeBoat.position(edit self, east: F64, error: F64) -> Position {
-  north = (@wild_fix.take() else @north) + error
-  if @is_in_harbour { position_in_harbour(east, north) } else { position_at(east, north) }
+  position_at(east, (@wild_fix.take() else @north) + error)
 }
 
 fn talk(source: Source, client: net.Conn) {
@@ -116,7 +115,7 @@ fn talk(source: Source, client: net.Conn) {
 fn strays(source: Source) -> Text {
   var text = ""
   if source is :depth | :wind {
-    text += fix_sentences(Clock.now().seconds(), position_at(0.0, 55.0))
+    text += fix_sentences(Clock.now().seconds(), position_at(0.0, outside))
   }
 
   if source is not :depth { text += sentence("SDDPT,20.0,0.0") }
@@ -139,10 +138,10 @@ fn instruments_aboard(sources: [Source]) {
   })
 }
 
-// In 6 m of water, this makes a circle of 24 + 10 + 15 = 49 m.
+// In 6 m of water, this makes a circle of 39.4 + 10 + 15 = 64.4 m.
 fn arguments() -> Text {
   addresses = Source.all.map(source => "--{source.name} 127.0.0.1:{port_of(source)}")
-  "--anchor 50,-5 --chain 25 --track night.csv --alarm chime --alarm bell --alarm horn {addresses.join(" ")}"
+  "--anchor 50.1552,-5.0625 --chain 40 --track night.csv --alarm chime --alarm bell --alarm horn {addresses.join(" ")}"
 }
 
 fn with_boat(scene: fn()) {
@@ -159,12 +158,11 @@ fn with_watch(options: Str = "", scene: fn(HostProcess)) {
   })
 }
 
-// Starts the watch on 40 m of chain, which makes a circle of 64.4 m, with both receivers yawing.
-fn with_yawing_boat(anchor: Str = "50,-5", scene: fn(HostProcess)) {
-  Boat.set_yawing([:gps1, :gps2])
+// Starts the watch, and doesn't wait.
+fn with_yawing_boat(anchor: Str = "50.1552,-5.0625", scene: fn(HostProcess)) {
   with_boat(() => {
     Exec.register("/bin/sh", Script { steps: [:sleep(2s)] })
-    scene(start_command(arguments().replace("50,-5 --chain 25", "{anchor} --chain 40")))
+    scene(start_command(arguments().replace("50.1552,-5.0625", anchor)))
   })
 }
 
@@ -186,14 +184,14 @@ test "the report follows the boat and the tide" {
   with_watch(app => {
     expect has_said(
       app,
-      "circle 49.0 m, gps1 45.0 m, gps2 45.0 m, depth 6.0 m, wind 20.0 kn from 180°",
+      "circle 64.4 m, gps1 49.0 m, gps2 49.0 m, depth 6.0 m, wind 20.0 kn from 180°",
     )
-    Boat.move_to(40.0)
+    Boat.move_to(44.0)
     Boat.set_water(14.0)
     Boat.set_health(:gps2, :closing)
     Boat.set_health(:wind, :closing)
     wait(2m)
-    expect has_said(app, "circle 45.0 m, gps1 40.0 m, gps2 no fix, depth 14.0 m, wind unknown")
+    expect has_said(app, "circle 62.1 m, gps1 44.0 m, gps2 no fix, depth 14.0 m, wind unknown")
     expect not has_said(app, "ALARM")
   })
 }
@@ -203,7 +201,7 @@ test "a sounder's offset counts if it has a plus sign, and not if it has a minus
   Boat.set_offset(offset)
   with_yawing_boat(app => {
     wait(12s)
-    expect has_said(app, "circle {circle} m, gps1 45.0 m, gps2 45.0 m, depth {depth} m")
+    expect has_said(app, "circle {circle} m, gps1 49.0 m, gps2 49.0 m, depth {depth} m")
   })
 }
 
@@ -219,7 +217,7 @@ test "a depth that the chain can't reach gets the widest circle, and is reported
     wait(71s)
     depth = water.to_fixed(1)
     expect has_said(app, "ALARM") == (water == 38.9)
-    expect has_said(app, "circle {circle} m, gps1 45.0 m, gps2 45.0 m, depth {depth} m, {note}wind")
+    expect has_said(app, "circle {circle} m, gps1 49.0 m, gps2 49.0 m, depth {depth} m, {note}wind")
     expect track_rows().last() is some(row) and row[5] == circle and row[7] == depth
   })
 }
@@ -228,9 +226,9 @@ test "leaving the widest circle sounds the alarm, though the sounder has lost th
   Boat.set_water(99.9)
   with_yawing_boat(app => {
     wait(120s)
-    for second in 120..146 {
-      if second <= 140 { expect not has_said(app, "ALARM") }
-      Boat.move_to(45.0 + F64(second - 120))
+    for second in 120..142 {
+      if second <= 136 { expect not has_said(app, "ALARM") }
+      Boat.move_to(49.0 + F64(second - 120))
       wait(1s)
     }
 
@@ -240,19 +238,19 @@ test "leaving the widest circle sounds the alarm, though the sounder has lost th
 
 test "a wild fix raises no alarm, and leaving the circle does" {
   with_watch("--fixes 2", app => {
-    Boat.glitch(each(55.0, 5000.0))
+    Boat.glitch(each(outside, 5000.0))
     expect stays_quiet_for(20s)
-    Boat.move_to(55.0)
+    Boat.move_to(outside)
     expect becomes_true(2s, () => sounds() == "chime")
     expect has_said(app, "ALARM: outside the circle")
   })
 }
 
 test "a slow drag sounds the alarm while the boat is still inside the circle" {
-  Boat.move_to(33.0)
+  Boat.set_yawing([])
   with_watch(app => {
     for step in 1..=30 {
-      Boat.move_to(33.0 + F64(step) / 2.0)
+      Boat.move_to(49.0 + F64(step) / 2.0)
       wait(10s)
     }
 
@@ -263,11 +261,11 @@ test "a slow drag sounds the alarm while the boat is still inside the circle" {
 
 test "one receiver's drag only sounds the alarm if the other is dead or frozen" {
   other = each("holding", "dead", "frozen")
-  Boat.move_to(33.0)
+  Boat.set_yawing([])
   with_watch(app => {
     if other == "dead" { Boat.set_health(:gps1, :closing) }
     for step in 1..=30 {
-      if other == "holding" { Boat.move_to(33.0 + F64(step % 2) / 10.0) }
+      if other == "holding" { Boat.move_to(49.0 + F64(step % 2) / 10.0) }
       Boat.set_gps2_error(F64(step) / 2.0)
       wait(10s)
     }
@@ -313,7 +311,7 @@ test "an instrument that never answers is given up on, and the watch goes on" {
     partition([host("mast")])
     app = start_command(arguments().replace("127.0.0.1:10113", "mast:10113"))
     expect becomes_true(6s, () => has_said(app, "wind is down"))
-    Boat.move_to(55.0)
+    Boat.move_to(outside)
     expect becomes_true(4s, () => sounds() == "chime")
   })
 }
@@ -322,10 +320,10 @@ test "each feed is heard only on its own subject, as it has to be on a multiplex
   with_watch("--fixes 2", app => {
     for source in Source.all { Boat.set_health(source, :crossed) }
     wait(1m)
-    expect app.stdout().count("circle 49.0 m, gps1 45.0 m, gps2 45.0 m, depth 6.0 m, wind 20.0 kn")
+    expect app.stdout().count("circle 64.4 m, gps1 49.0 m, gps2 49.0 m, depth 6.0 m, wind 20.0 kn")
       == 2
     expect sounds() == ""
-    expect track_rows()[10..].all(row => row[4..].join(",") == "45.0,49.0,inside,6.0,180,20.0,")
+    expect track_rows()[10..].all(row => row[4..].join(",") == "49.0,64.4,inside,6.0,180,20.0,")
   })
 }
 
@@ -376,27 +374,28 @@ test "a frozen receiver is reported, and wakes nobody while the other works" {
     wait(16m - 315s, jumps: 10_000)  // With fewer jumps, the feeds would skip seconds.
     expect not has_said(app, "frozen")
     wait(24m, jumps: 10_000)
-    expect app.stdout().count("gps1 frozen, gps2 45.0 m") == 24 and sounds() == ""
+    expect app.stdout().count("gps1 frozen, gps2 49.0 m") == 24 and sounds() == ""
   })
 }
 
 test "a receiver is no longer reported as frozen once it moves, or dies" {
+  Boat.set_yawing([])
   with_watch("--frozen-after 1m", app => {
     wait(1m)
     expect has_said(app, "gps1 frozen, gps2 frozen")
     Boat.set_yawing([:gps1])
     Boat.set_health(:gps2, :closing)
     wait(2m)
-    expect has_said(app, "gps1 45.0 m, gps2 no fix") and sounds() == ""
+    expect has_said(app, "gps1 49.0 m, gps2 no fix") and sounds() == ""
   })
 }
 
 test "the alarm gets louder, and keeps on at its loudest" {
   with_watch(_ => {
-    Boat.move_to(55.0)
+    Boat.move_to(outside)
     wait(30s)
     expect sounds() == "chime"
-    Boat.move_to(45.0)
+    Boat.move_to(49.0)
     wait(30s)
     expect sounds() == "chime bell"
     wait(2m)
@@ -408,18 +407,18 @@ test "the alarm gets louder, and keeps on at its loudest" {
 test "silencing stops the noise for a time, and leaves the circle alone" {
   with_watch("--snooze 1m", app => {
     Exec.register("/bin/sh", Script { steps: [:sleep(1h)] }, ["bell"])
-    Boat.move_to(55.0)
+    Boat.move_to(outside)
     wait(40s)
     if each(true, false) { app.type_text("\n") } else { app.signal(:usr1) }
     expect stays_quiet_for(59s) and Exec.signals.first() == :term
-    expect has_said(app, "silenced for 60s, with the circle still at 49.0 m")
+    expect has_said(app, "silenced for 60s, with the circle still at 64.4 m")
     expect becomes_true(3s, () => sounds() == "chime bell chime")
   })
 }
 
 test "nothing but Enter or SIGUSR1 silences the alarm" {
   with_watch(app => {
-    Boat.move_to(55.0)
+    Boat.move_to(outside)
     wait(5s)
     app.type_text("a cat on the keys")
     app.signal(:hup)
@@ -438,7 +437,7 @@ test "any line silences an alarm, and with no alarm one that isn't understood is
     wait(1s)
     expect app.stdout().count("Z refused: ") == 1
     expect app.stdout().count("there's no alarm to silence") == 1
-    Boat.move_to(55.0)
+    Boat.move_to(outside)
     wait(5s)
     app.type_bytes(line)
     expect not stays_quiet_for(4s)
@@ -451,7 +450,7 @@ test "a command that's stopped by a silence hasn't failed, and the terminal's be
   with_watch(app => {
     Exec.register("/bin/sh", Script { steps: [:sleep(1h)] })
     expect not has_said(app, "\u{7}")
-    Boat.move_to(55.0)
+    Boat.move_to(outside)
     wait(5s)
     app.type_text("\n")
     wait(1m)
@@ -462,7 +461,7 @@ test "a command that's stopped by a silence hasn't failed, and the terminal's be
 
 test "silencing twice as the receivers die doesn't hide their loss" {
   with_watch("--lost-after 10s", app => {
-    Boat.move_to(55.0)
+    Boat.move_to(outside)
     wait(5s)
     _ = simulate(
       only: [],
@@ -473,7 +472,7 @@ test "silencing twice as the receivers die doesn't hide their loss" {
         () => Boat.set_health(:gps2, :hung),
       ),
     )
-    expect becomes_true(2s, () => has_said(app, "with the circle still at 49.0 m"))
+    expect becomes_true(2s, () => has_said(app, "with the circle still at 64.4 m"))
     expect becomes_true(10s, () => {
       Exec.start_settings.any(start => start.env[0].value == "no position from either receiver")
     })
@@ -484,7 +483,7 @@ test "another command stands in for one that fails" {
   with_watch(app => {
     Exec.register("/bin/sh", Script { code: 127 }, ["chime"])
     Exec.register("/bin/sh", Script { runnable: false }, ["bell"])
-    Boat.move_to(55.0)
+    Boat.move_to(outside)
     expect becomes_true(4s, () => sounds() == "chime bell horn")
     wait(20s)
     expect app.stdout().count("alarm command 1 failed: it exited with code 127") == 1
@@ -494,7 +493,7 @@ test "another command stands in for one that fails" {
 test "a command that hangs doesn't hold up the louder ones, and is tried again" {
   with_watch(_ => {
     Exec.register("/bin/sh", Script { steps: [:sleep(24h)], ignores_signals: true })
-    Boat.move_to(55.0)
+    Boat.move_to(outside)
     wait(65s)
     expect sounds() == "chime bell horn" and not stays_quiet_for(65s)
   })
@@ -566,7 +565,7 @@ test "whichever commands hang or fail, the first in line that works is heard and
     wait(due_at + 61s * ahead.count(level => behaviours[level] is :hangs) + 1s)
 
     // A second danger mustn't send the watch back to waiting for them.
-    Boat.move_to(55.0)
+    Boat.move_to(outside)
     Boat.set_health(:gps1, :working)
     for _ in 0..35 {
       runs = runs_of(command)
@@ -588,7 +587,7 @@ test "the watch outlasts its terminal, and only stops when it's told to" {
     app.signal(:hup)
     app.signal(:tstp)
     wait(1s)
-    Boat.move_to(55.0)
+    Boat.move_to(outside)
     expect becomes_true(4s, () => sounds() == "chime")
     app.signal(each(:int, :term))
     expect app.wait_for_exit(2s) == 0
@@ -609,10 +608,11 @@ fn track_covers(seconds: Int) -> Bool {
 }
 
 test "the track has each fix once, up to the moment that the watch is stopped" {
+  Boat.set_yawing([])
   with_watch(app => {
     Boat.glitch(500.0)
     wait(2s)
-    Boat.move_to(55.0)
+    Boat.move_to(outside)
     wait(4500ms)
     app.signal(:int)
     expect app.wait_for_exit(1s) == 0
@@ -621,7 +621,7 @@ test "the track has each fix once, up to the moment that the watch is stopped" {
     expect rows[0].join(",")
       == "time,receiver,latitude,longitude,distance_m,radius_m,fix,depth_m,wind_from,wind_kn,alarm"
     expect rows[rows.size - 1][2..].join(",")
-      == "50.0004945,-5.0000000,55.0,49.0,outside,6.0,180,20.0,outside"
+      == "50.1557933,-5.0625000,66.0,64.4,outside,6.0,180,20.0,outside"
     expect rows.count(row => row[4] == "500.0" and row[6] == "doubted") == 1
     expect rows.size == 1 + 2 * 18 and track_covers(18)
   })
@@ -674,7 +674,7 @@ test "a bad disk doesn't hold up the alarm, and the track catches up afterward" 
   with_watch(app => {
     set_disk_fault(each(:full, :error, :stalled("night.csv")))
     wait(20s)
-    Boat.move_to(55.0)
+    Boat.move_to(outside)
     expect becomes_true(4s, () => sounds() == "chime")
     set_disk_fault(:ok)
     wait(11s)  // That's two saves.
@@ -700,16 +700,16 @@ test "a track that can't be saved is reported, at the start or at the end" {
 test "settings that would make the watch unsafe are refused" {
   with_boat(() => {
     (from, to, message) = each(
-      ("50,-5", "50,-181", "LATITUDE,LONGITUDE"),
-      ("--chain 25", "--chain 0", "--chain must be more than 0"),
-      ("--chain 25", "--chain 25 --margin -1", "from 0 to 11,000"),
-      ("--chain 25", "--chain 25 --fixes 1", "one wild fix could wake you"),
-      ("--chain 25", "--chain 25 --lost-after 1s", "at least 5s"),
-      ("--chain 25", "--chain 25 --frozen-after 59s", "must be at least 1m"),
-      ("--chain 25", "--chain 25 --frozen-after 0s", "must be at least 1m"),
-      ("--chain 25", "--chain 25 --frozen-after 10", "length of time"),
-      ("--chain 25", "--chain 25 --creep 0.9", "--creep"),
-      ("--chain 25", "--chain 25 --creep 11000.1", "--creep"),
+      ("50.1552,-5.0625", "50,-181", "LATITUDE,LONGITUDE"),
+      ("--chain 40", "--chain 0", "--chain must be more than 0"),
+      ("--chain 40", "--chain 40 --margin -1", "from 0 to 11,000"),
+      ("--chain 40", "--chain 40 --fixes 1", "one wild fix could wake you"),
+      ("--chain 40", "--chain 40 --lost-after 1s", "at least 5s"),
+      ("--chain 40", "--chain 40 --frozen-after 59s", "must be at least 1m"),
+      ("--chain 40", "--chain 40 --frozen-after 0s", "must be at least 1m"),
+      ("--chain 40", "--chain 40 --frozen-after 10", "length of time"),
+      ("--chain 40", "--chain 40 --creep 0.9", "--creep"),
+      ("--chain 40", "--chain 40 --creep 11000.1", "--creep"),
       ("--gps2 127.0.0.1:10111", "", "--gps2"),
       ("--alarm chime --alarm bell --alarm horn", "", "give at least one command"),
       (":10111", ":10110", "different receivers"),
@@ -729,7 +729,8 @@ test "--anchor takes the plotter's form, or later" {
     ("90 00.001N,5 03.750W", 2, "--anchor"),
   )
   with_boat(() => {
-    line = arguments().replace("50,-5", "'{anchor}'").replace("night.csv", "missing/night.csv")
+    line =
+      arguments().replace("50.1552,-5.0625", "'{anchor}'").replace("night.csv", "missing/night.csv")
     result = run_command(line)
     expect result.exit_code == exit_code and result.stdout == "" and result.stderr.contains(message)
   })
@@ -772,7 +773,9 @@ test "the address that a server listens on is the same receiver as this machine'
   )
   with_boat(() => {
     peers = "--gps1 {gps1} --gps2 {gps2} --depth {depth} --wind 127.0.0.1:10113"
-    result = run_command("--anchor 50,-5 --chain 40 {peers} --alarm true --track missing/night.csv")
+    result = run_command(
+      "--anchor 50.1552,-5.0625 --chain 40 {peers} --alarm true --track missing/night.csv"
+    )
     expect result.exit_code == exit_code and result.stdout == "" and result.stderr.contains(message)
   })
 }
@@ -794,8 +797,8 @@ test "the defaults are those in README.md" {
   options = options_from(arguments())
   expect options.louder_after == 30s and options.test_for == 5s
   expect options.plan() == Plan {
-    anchor: Position { latitude: 50.0, longitude: -5.0 },
-    rig: Rig { chain: 25, bow_height: 1, antenna: 10, margin: 15 },
+    anchor: Position { latitude: 50.1552, longitude: -5.0625 },
+    rig: Rig { chain: 40, bow_height: 1, antenna: 10, margin: 15 },
     fixes: 5,
     lost_after: 30s,
     frozen_after: 10m,
@@ -809,8 +812,8 @@ test "each option sets its own part of the plan" {
   times = "--lost-after 45s --frozen-after 1m --snooze 2m"
   options = options_from("{arguments()} {lengths} --fixes 8 {times}")
   expect options.plan() == Plan {
-    anchor: Position { latitude: 50.0, longitude: -5.0 },
-    rig: Rig { chain: 25, bow_height: 1.5, antenna: 7, margin: 20 },
+    anchor: Position { latitude: 50.1552, longitude: -5.0625 },
+    rig: Rig { chain: 40, bow_height: 1.5, antenna: 7, margin: 20 },
     fixes: 8,
     lost_after: 45s,
     frozen_after: 1m,
@@ -821,7 +824,7 @@ test "each option sets its own part of the plan" {
 
 test "the next command takes over after the set time" {
   with_watch("--louder-after 10s", _ => {
-    Boat.move_to(55.0)
+    Boat.move_to(outside)
     expect becomes_true(4s, () => sounds() == "chime")
     expect consistently(9s, () => sounds() == "chime")
     expect becomes_true(2s, () => sounds() == "chime bell")
@@ -833,9 +836,7 @@ type Crew { app: HostProcess, began: Moment, north: F64 = 49.0 }
 
 // The anchor is at 50.1552,-5.0625 on 40 m of chain, and she yaws 49 m north of it.
 fn in_harbour(scene: fn(edit Crew)) {
-  Boat.enter_harbour()
-  Boat.move_to(49.0)
-  with_yawing_boat("50.1552,-5.0625", app => {
+  with_yawing_boat(app => {
     var crew = Crew { app, began: Clock.now() }
     scene(edit crew)
   })
@@ -1025,7 +1026,6 @@ test "an anchor that's moved far away casts no doubt on the fixes, and its circl
 
 // The anchor is unmarked, and she lies still at 50.1552,-5.0625.
 fn before_dropping(heading: F64? = 180.0, scene: fn(edit Crew)) {
-  Boat.enter_harbour()
   Boat.move_to(0.0)
   Boat.set_heading(heading)
   with_yawing_boat("later", app => {
@@ -1128,15 +1128,12 @@ fn with_commands(
   options: Str = "",
   scene: fn(edit Crew),
 ) {
-  Boat.enter_harbour()
-  Boat.move_to(49.0)
-  Boat.set_yawing([:gps1, :gps2])
   with_boat(() => {
     for level, command in ["chime", "bell", "horn"] {
       Exec.register("/bin/sh", scripts[level], [command])
     }
 
-    line = arguments().replace("50,-5 --chain 25", "{anchor} --chain 40")
+    line = arguments().replace("50.1552,-5.0625", anchor)
     var crew = Crew { app: start_command("{line} {options}"), began: Clock.now() }
     scene(edit crew)
   })
@@ -1420,13 +1417,13 @@ fn with_receivers(
     },
     () => {
       Exec.register("/bin/sh", Script { steps: [:sleep(2s)] })
-      line = arguments().replace("50,-5 --chain 25", "50.1552,-5.0625 --chain 40")
+      line = arguments()
       scene(Crew { app: start_command(line), began })
     },
   )
 }
 
-fn yawing(time: Duration, north: F64 = 49.0) -> Position { position_in_harbour(yaw(time), north) }
+fn yawing(time: Duration, north: F64 = 49.0) -> Position { position_at(yaw(time), north) }
 
 // From 120 s on, this is the first two minutes over and over.
 fn looped(time: Duration) -> Duration { 1ms * ((time.ms() - 1) % 120_000 + 1) }

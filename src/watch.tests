@@ -1,6 +1,6 @@
 import math { tau }
 import random
-import ./instruments { Places, anchor, gga, position_at, position_in_harbour, rmc, yaw }
+import ./instruments { Places, anchor, gga, position_at, rmc, yaw }
 import ./nmea
 
 // With no depth, the circle's radius is 50 m.
@@ -345,8 +345,7 @@ test "a replay is stale, even in another sentence and to another number of place
   for is_replay in [false, true] {
     for count in 0..70 * rate {
       time = 1s * count / rate
-      position =
-        position_in_harbour(2.0 * (time.float_seconds() / 10.0).sin(), time.float_seconds() / 7.0)
+      position = position_at(2.0 * (time.float_seconds() / 10.0).sin(), time.float_seconds() / 7.0)
       line = if is_replay { rmc(time, position, replayed) } else { gga(time, position, live) }
       some(:fix(fix)) = nmea.parse(line) else panic("it's a fix")
       standing = watch.take_fix(:gps1, fix, if is_replay { 70s + time } else { time })
