@@ -1,7 +1,9 @@
 // These tests run the real main on a simulated boat, whose instruments each report once a second.
+import arrays
 import cli
 import exec { Script }
 import net
+import shlex
 import sim
 import system { FakeEnv }
 import tasks
@@ -38,6 +40,7 @@ type FakeBoat {
 }
 
 shared port Boat = FakeBoat {
+  north,
   move_to,
   set_water,
   set_offset,
@@ -53,6 +56,8 @@ shared port Boat = FakeBoat {
 }
 
 with scenarios, Boat = FakeBoat {}
+
+fn FakeBoat.north(self) -> F64 { @north }
 
 fn FakeBoat.move_to(edit self, north: F64) { @north = north }
 
@@ -70,7 +75,9 @@ fn FakeBoat.set_heading(edit self, degrees: F64?) { @heading = degrees }
 
 fn FakeBoat.set_yawing(edit self, receivers: List<Source>) { @yawing = receivers }
 
-fn FakeBoat.set_health(edit self, source: Source, health: Health) { @faults[source] = health }
+fn FakeBoat.set_health(edit self, sources: [Source], health: Health) {
+  for source in sources { @faults[source] = health }
+}
 
 fn FakeBoat.health(self, source: Source) -> Health { @faults.get(source) else :working }
 
@@ -131,42 +138,105 @@ fn listen_as(source: Source) -> net.Conn {
   net.listen("127.0.0.1", port_of(source)) catch e { panic("can't listen: {e}") }
 }
 
-fn instruments_aboard(sources: [Source]) {
-  _ = tasks.map(sources, source => {
+// What the receivers send in place of the boat's position. At `first` and every `interval` after
+// it, each sends what `output` gives for that time from the start, to whoever is connected then.
+data Recording {
+  first: Duration = 1s,
+  interval: Duration = 1s,
+  output: fn(Source, Duration) -> Text,
+}
+
+fn Recording.play(self, source: Source, began: Moment, client: net.Conn) {
+  var time = @first
+  while began + time < Clock.now() { time += @interval }
+  while tasks.sleep(began + time - Clock.now()) is :woke {
+    client.add(@output(source, time))
+    time += @interval
+  }
+}
+
+fn serve_feeds(recording: Recording?) {
+  began = Clock.now()
+  _ = tasks.map(Source.all, source => {
     listener = listen_as(source)
-    tasks.workers(() => listener.next_client(), client => talk(source, client) catch _ {})
+    tasks.workers(
+      () => listener.next_client(),
+      client => {
+        if source is :gps1 | :gps2 and recording is some(recorded) {
+          recorded.play(source, began, client) catch _ {}
+        } else {
+          talk(source, client) catch _ {}
+        }
+      },
+    )
   })
 }
 
-// In 6 m of water, this makes a circle of 39.4 + 10 + 15 = 64.4 m.
-fn arguments() -> Text {
-  addresses = Source.all.map(source => "--{source.name} 127.0.0.1:{port_of(source)}")
-  "--anchor 50.1552,-5.0625 --chain 40 --track night.csv --alarm chime --alarm bell --alarm horn {addresses.join(" ")}"
+// What an alarm command may do.
+const quick = Script {}
+const ringing = Script { steps: [:sleep(2s)] }
+const broken = Script { code: 1 }
+const hanging = Script { steps: [:sleep(24h)] }
+const stubborn = Script { ..hanging, ignores_signals: true }
+
+type Behaviour = works | fails_at_once | hangs
+
+fn Behaviour.script(self) -> Script {
+  match self {
+    :works => quick
+    :fails_at_once => broken
+    :hangs => stubborn
+  }
 }
 
-fn with_boat(scene: fn()) {
-  scenarios.run(main, autostart: false, beside: () => instruments_aboard(Source.all), scene)
+const commands: List<Text> = ["chime", "bell", "horn"]
+
+// How the watch is started. In 6 m of water, these make a circle of 39.4 + 10 + 15 = 64.4 m.
+// `scripts` has what each of the `commands` does.
+data Setup {
+  anchor: Text = "50.1552,-5.0625",
+  chain: Text = "40",
+  gps1: Text = "127.0.0.1:10110",
+  gps2: Text? = "127.0.0.1:10111",
+  depth: Text = "127.0.0.1:10112",
+  wind: Text = "127.0.0.1:10113",
+  alarms: List<Text> = commands,
+  track: Text = "night.csv",
+  options: Text = "",
+  scripts: [Script; 3] = [ringing; 3],
+  recording: Recording? = none,
 }
 
-// Starts the watch, and lets it settle.
-fn with_watch(options: Str = "", scene: fn(HostProcess)) {
-  with_boat(() => {
-    Exec.register("/bin/sh", Script { steps: [:sleep(2s)] })
-    app = start_command("{arguments()} {options}")
-    wait(12s)
-    scene(app)
+fn Setup.command_line(self) -> Text {
+  var words: List<Text> = ["--anchor '{@anchor}' --chain {@chain} --track {@track}"]
+  words.push("--gps1 {@gps1} --depth {@depth} --wind {@wind}")
+  if @gps2 is some(peer) { words.push("--gps2 {peer}") }
+  for line in @alarms { words.push("--alarm '{line}'") }
+  "{words.join(" ")} {@options}"
+}
+
+// The crew of a watch that began at `began`.
+data Crew { app: HostProcess, began: Moment }
+
+// Starts the watch aboard the boat, and plays the scene. The host `mast` never answers.
+fn with_watch(setup: Setup = Setup {}, scene: fn(Crew)) {
+  scenarios.run(main, autostart: false, beside: () => serve_feeds(setup.recording), () => {
+    partition([host("mast")])
+    for level, command in commands { Exec.register("/bin/sh", setup.scripts[level], [command]) }
+    scene(Crew { app: start_command(setup.command_line()), began: Clock.now() })
   })
 }
 
-// Starts the watch, and doesn't wait.
-fn with_yawing_boat(anchor: Str = "50.1552,-5.0625", scene: fn(HostProcess)) {
-  with_boat(() => {
-    Exec.register("/bin/sh", Script { steps: [:sleep(2s)] })
-    scene(start_command(arguments().replace("50.1552,-5.0625", anchor)))
-  })
+fn Crew.wait_until(self, time: Duration) {
+  wait(max(@began + time - Clock.now(), 0s), jumps: 100_000)
 }
 
-fn has_said(app: HostProcess, text: Str) -> Bool { app.stdout().contains(text) }
+// Waits until the first report has come.
+fn Crew.settle(self) { @wait_until(12s) }
+
+fn Crew.was_told(self, text: Str) -> Bool { @app.stdout().contains(text) }
+
+fn Crew.times_told(self, text: Str) -> Int { @app.stdout().count(text) }
 
 // The alarm commands that have been run, without their repeats.
 fn sounds() -> Text {
@@ -181,27 +251,27 @@ fn stays_quiet_for(period: Duration) -> Bool {
 }
 
 test "the report follows the boat and the tide" {
-  with_watch(app => {
-    expect has_said(
-      app,
-      "circle 64.4 m, gps1 49.0 m, gps2 49.0 m, depth 6.0 m, wind 20.0 kn from 180°",
+  with_watch(crew => {
+    crew.settle()
+    expect crew.was_told(
+      "circle 64.4 m, gps1 49.0 m, gps2 49.0 m, depth 6.0 m, wind 20.0 kn from 180°"
     )
     Boat.move_to(44.0)
     Boat.set_water(14.0)
-    Boat.set_health(:gps2, :closing)
-    Boat.set_health(:wind, :closing)
+    Boat.set_health([:gps2], :closing)
+    Boat.set_health([:wind], :closing)
     wait(2m)
-    expect has_said(app, "circle 62.1 m, gps1 44.0 m, gps2 no fix, depth 14.0 m, wind unknown")
-    expect not has_said(app, "ALARM")
+    expect crew.was_told("circle 62.1 m, gps1 44.0 m, gps2 no fix, depth 14.0 m, wind unknown")
+    expect not crew.was_told("ALARM")
   })
 }
 
 test "a sounder's offset counts if it has a plus sign, and not if it has a minus" {
   (offset, circle, depth) = each(("+1.5", "64.1", "7.5"), ("-1.5", "64.4", "6.0"))
   Boat.set_offset(offset)
-  with_yawing_boat(app => {
-    wait(12s)
-    expect has_said(app, "circle {circle} m, gps1 49.0 m, gps2 49.0 m, depth {depth} m")
+  with_watch(crew => {
+    crew.settle()
+    expect crew.was_told("circle {circle} m, gps1 49.0 m, gps2 49.0 m, depth {depth} m")
   })
 }
 
@@ -211,59 +281,62 @@ test "a depth that the chain can't reach gets the widest circle, and is reported
     (39.0, "65.0", "too deep for the chain, "),
     (38.9, "27.9", ""),
   )
-  with_yawing_boat(app => {
+  with_watch(crew => {
     wait(60s)
     Boat.set_water(water)
     wait(71s)
     depth = water.to_fixed(1)
-    expect has_said(app, "ALARM") == (water == 38.9)
-    expect has_said(app, "circle {circle} m, gps1 49.0 m, gps2 49.0 m, depth {depth} m, {note}wind")
+    expect crew.was_told("ALARM") == (water == 38.9)
+    expect crew.was_told("circle {circle} m, gps1 49.0 m, gps2 49.0 m, depth {depth} m, {note}wind")
     expect track_rows().last() is some(row) and row[5] == circle and row[7] == depth
   })
 }
 
 test "leaving the widest circle sounds the alarm, though the sounder has lost the bottom" {
   Boat.set_water(99.9)
-  with_yawing_boat(app => {
+  with_watch(crew => {
     wait(120s)
     for second in 120..142 {
-      if second <= 136 { expect not has_said(app, "ALARM") }
+      if second <= 136 { expect not crew.was_told("ALARM") }
       Boat.move_to(49.0 + F64(second - 120))
       wait(1s)
     }
 
-    expect has_said(app, "ALARM: outside the circle")
+    expect crew.was_told("ALARM: outside the circle")
   })
 }
 
 test "a wild fix raises no alarm, and leaving the circle does" {
-  with_watch("--fixes 2", app => {
+  with_watch(Setup { options: "--fixes 2" }, crew => {
+    crew.settle()
     Boat.glitch(each(outside, 5000.0))
     expect stays_quiet_for(20s)
     Boat.move_to(outside)
     expect becomes_true(2s, () => sounds() == "chime")
-    expect has_said(app, "ALARM: outside the circle")
+    expect crew.was_told("ALARM: outside the circle")
   })
 }
 
 test "a slow drag sounds the alarm while the boat is still inside the circle" {
   Boat.set_yawing([])
-  with_watch(app => {
+  with_watch(crew => {
+    crew.settle()
     for step in 1..=30 {
       Boat.move_to(49.0 + F64(step) / 2.0)
       wait(10s)
     }
 
-    expect has_said(app, "ALARM: dragging downwind") and sounds().starts_with("chime")
-    expect not has_said(app, "ALARM: outside")
+    expect crew.was_told("ALARM: dragging downwind") and sounds().starts_with("chime")
+    expect not crew.was_told("ALARM: outside")
   })
 }
 
 test "one receiver's drag only sounds the alarm if the other is dead or frozen" {
   other = each("holding", "dead", "frozen")
   Boat.set_yawing([])
-  with_watch(app => {
-    if other == "dead" { Boat.set_health(:gps1, :closing) }
+  with_watch(crew => {
+    crew.settle()
+    if other == "dead" { Boat.set_health([:gps1], :closing) }
     for step in 1..=30 {
       if other == "holding" { Boat.move_to(49.0 + F64(step % 2) / 10.0) }
       Boat.set_gps2_error(F64(step) / 2.0)
@@ -271,56 +344,57 @@ test "one receiver's drag only sounds the alarm if the other is dead or frozen" 
     }
 
     expect sounds().starts_with("chime") == (other != "holding")
-    expect has_said(app, "ALARM: dragging downwind") == (other != "holding")
+    expect crew.was_told("ALARM: dragging downwind") == (other != "holding")
   })
 }
 
 test "a feed that drops is picked up again" {
-  with_watch(app => {
+  with_watch(crew => {
+    crew.settle()
     source = each(Source.all)
     (fault, limit) = each((Health.closing, 8s), (Health.hung, 18s))
-    Boat.set_health(source, fault)
+    Boat.set_health([source], fault)
     wait(40s)
-    Boat.set_health(source, :working)
-    expect becomes_true(limit, () => app.stdout().count("{source.name} is up") == 2)
-    expect app.stdout().count("is down") == 1 and not has_said(app, "ALARM")
+    Boat.set_health([source], :working)
+    expect becomes_true(limit, () => crew.times_told("{source.name} is up") == 2)
+    expect crew.times_told("is down") == 1 and not crew.was_told("ALARM")
   })
 }
 
 test "a feed that's down is tried every second" {
-  with_watch(app => {
-    Boat.set_health(:wind, :closing)
+  with_watch(crew => {
+    crew.settle()
+    Boat.set_health([:wind], :closing)
     wait(10s + 500ms * each(0..6))
-    Boat.set_health(:wind, :working)
+    Boat.set_health([:wind], :working)
 
     // The instrument itself takes a second to speak.
-    expect becomes_true(2200ms, () => app.stdout().count("wind is up") == 2)
+    expect becomes_true(2200ms, () => crew.times_told("wind is up") == 2)
   })
 }
 
 test "a feed that speaks every 4.5 seconds isn't dropped" {
-  with_watch(app => {
-    for source in Source.all { Boat.set_health(source, :slow) }
-    expect stays_quiet_for(2m) and not has_said(app, "is down")
+  with_watch(crew => {
+    crew.settle()
+    Boat.set_health(Source.all, :slow)
+    expect stays_quiet_for(2m) and not crew.was_told("is down")
   })
 }
 
 test "an instrument that never answers is given up on, and the watch goes on" {
-  with_boat(() => {
-    Exec.register("/bin/sh", Script { steps: [:sleep(2s)] })
-    partition([host("mast")])
-    app = start_command(arguments().replace("127.0.0.1:10113", "mast:10113"))
-    expect becomes_true(6s, () => has_said(app, "wind is down"))
+  with_watch(Setup { wind: "mast:10113" }, crew => {
+    expect becomes_true(6s, () => crew.was_told("wind is down"))
     Boat.move_to(outside)
     expect becomes_true(4s, () => sounds() == "chime")
   })
 }
 
 test "each feed is heard only on its own subject, as it has to be on a multiplexer" {
-  with_watch("--fixes 2", app => {
-    for source in Source.all { Boat.set_health(source, :crossed) }
+  with_watch(Setup { options: "--fixes 2" }, crew => {
+    crew.settle()
+    Boat.set_health(Source.all, :crossed)
     wait(1m)
-    expect app.stdout().count("circle 64.4 m, gps1 49.0 m, gps2 49.0 m, depth 6.0 m, wind 20.0 kn")
+    expect crew.times_told("circle 64.4 m, gps1 49.0 m, gps2 49.0 m, depth 6.0 m, wind 20.0 kn")
       == 2
     expect sounds() == ""
     expect track_rows()[10..].all(row => row[4..].join(",") == "49.0,64.4,inside,6.0,180,20.0,")
@@ -328,21 +402,22 @@ test "each feed is heard only on its own subject, as it has to be on a multiplex
 }
 
 test "losing both receivers raises the alarm within the set time" {
-  with_watch("--lost-after 20s", app => {
+  with_watch(Setup { options: "--lost-after 20s" }, crew => {
+    crew.settle()
     fault: Health = each(:closing, :hung, :babbling)
-    Boat.set_health(:gps1, fault)
-    Boat.set_health(:gps2, fault)
+    Boat.set_health([:gps1, :gps2], fault)
     expect stays_quiet_for(17s)
     expect becomes_true(3s, () => sounds() == "chime")
-    expect has_said(app, "ALARM: no position from either receiver")
+    expect crew.was_told("ALARM: no position from either receiver")
   })
 }
 
 // No reading comes to wake the watch, so it has to look at the time by itself.
 test "losing every feed at once raises the alarm within the set time" {
   limit = each(5000, 5600, 6200, 6800)
-  with_watch("--lost-after {limit}ms", _ => {
-    for source in Source.all { Boat.set_health(source, :hung) }
+  with_watch(Setup { options: "--lost-after {limit}ms" }, crew => {
+    crew.settle()
+    Boat.set_health(Source.all, :hung)
     deadline = Boat.last_fix_at() + 1ms * limit
     expect becomes_true(deadline - Clock.now(), () => sounds() == "chime")
   })
@@ -350,48 +425,50 @@ test "losing every feed at once raises the alarm within the set time" {
 
 test "a frozen receiver is lost, if the other is dead or frozen too" {
   set_time_limit(120s)
-  Boat.set_health(:gps2, each(:closing, :working))
-  with_yawing_boat(app => {
+  Boat.set_health([:gps2], each(:closing, :working))
+  with_watch(crew => {
     wait(315s)
     Boat.set_yawing([])
     wait(600s)
-    expect sounds() == "" and not has_said(app, "frozen")
+    expect sounds() == "" and not crew.was_told("frozen")
     wait(30s)
-    expect sounds() == "chime" and has_said(app, "ALARM: no position from either receiver")
+    expect sounds() == "chime" and crew.was_told("ALARM: no position from either receiver")
     wait(15s)
-    app.type_text("\n")
+    crew.app.type_text("\n")
     wait(299s)
-    expect app.stdout().count("ALARM") == 1 and has_said(app, "circle 64.4 m, gps1 frozen, gps2")
-    expect becomes_true(2s, () => app.stdout().count("ALARM: no position") == 2)
+    expect crew.times_told("ALARM") == 1 and crew.was_told("circle 64.4 m, gps1 frozen, gps2")
+    expect becomes_true(2s, () => crew.times_told("ALARM: no position") == 2)
   })
 }
 
 test "a frozen receiver is reported, and wakes nobody while the other works" {
   set_time_limit(120s)
-  with_yawing_boat(app => {
+  with_watch(crew => {
     wait(315s)
     Boat.set_yawing([:gps2])
     wait(16m - 315s, jumps: 10_000)  // With fewer jumps, the feeds would skip seconds.
-    expect not has_said(app, "frozen")
+    expect not crew.was_told("frozen")
     wait(24m, jumps: 10_000)
-    expect app.stdout().count("gps1 frozen, gps2 49.0 m") == 24 and sounds() == ""
+    expect crew.times_told("gps1 frozen, gps2 49.0 m") == 24 and sounds() == ""
   })
 }
 
 test "a receiver is no longer reported as frozen once it moves, or dies" {
   Boat.set_yawing([])
-  with_watch("--frozen-after 1m", app => {
+  with_watch(Setup { options: "--frozen-after 1m" }, crew => {
+    crew.settle()
     wait(1m)
-    expect has_said(app, "gps1 frozen, gps2 frozen")
+    expect crew.was_told("gps1 frozen, gps2 frozen")
     Boat.set_yawing([:gps1])
-    Boat.set_health(:gps2, :closing)
+    Boat.set_health([:gps2], :closing)
     wait(2m)
-    expect has_said(app, "gps1 49.0 m, gps2 no fix") and sounds() == ""
+    expect crew.was_told("gps1 49.0 m, gps2 no fix") and sounds() == ""
   })
 }
 
 test "the alarm gets louder, and keeps on at its loudest" {
-  with_watch(_ => {
+  with_watch(crew => {
+    crew.settle()
     Boat.move_to(outside)
     wait(30s)
     expect sounds() == "chime"
@@ -405,74 +482,77 @@ test "the alarm gets louder, and keeps on at its loudest" {
 }
 
 test "silencing stops the noise for a time, and leaves the circle alone" {
-  with_watch("--snooze 1m", app => {
-    Exec.register("/bin/sh", Script { steps: [:sleep(1h)] }, ["bell"])
+  with_watch(Setup { options: "--snooze 1m", scripts: [ringing, hanging, ringing] }, crew => {
+    crew.settle()
     Boat.move_to(outside)
     wait(40s)
-    if each(true, false) { app.type_text("\n") } else { app.signal(:usr1) }
+    if each(true, false) { crew.app.type_text("\n") } else { crew.app.signal(:usr1) }
     expect stays_quiet_for(59s) and Exec.signals.first() == :term
-    expect has_said(app, "silenced for 60s, with the circle still at 64.4 m")
+    expect crew.was_told("silenced for 60s, with the circle still at 64.4 m")
     expect becomes_true(3s, () => sounds() == "chime bell chime")
   })
 }
 
 test "nothing but Enter or SIGUSR1 silences the alarm" {
-  with_watch(app => {
+  with_watch(crew => {
+    crew.settle()
     Boat.move_to(outside)
     wait(5s)
-    app.type_text("a cat on the keys")
-    app.signal(:hup)
-    app.signal(:tstp)
+    crew.app.type_text("a cat on the keys")
+    crew.app.signal(:hup)
+    crew.app.signal(:tstp)
     wait(1s)
-    app.close_input()
+    crew.app.close_input()
     wait(1m)
-    expect sounds() == "chime bell horn" and not has_said(app, "silenced")
+    expect sounds() == "chime bell horn" and not crew.was_told("silenced")
   })
 }
 
 test "any line silences an alarm, and with no alarm one that isn't understood is refused" {
   line = each(copy "hello".bytes, [0xff, 0x1b, 0], List.filled(10_000, u8('x')))
-  with_watch(app => {
-    app.type_bytes(concat([line, "\n  \n"]))
+  with_watch(crew => {
+    crew.settle()
+    crew.app.type_bytes(concat([line, "\n  \n"]))
     wait(1s)
-    expect app.stdout().count("Z refused: ") == 1
-    expect app.stdout().count("there's no alarm to silence") == 1
+    expect crew.times_told("Z refused: ") == 1
+    expect crew.times_told("there's no alarm to silence") == 1
     Boat.move_to(outside)
     wait(5s)
-    app.type_bytes(line)
+    crew.app.type_bytes(line)
     expect not stays_quiet_for(4s)
-    app.type_text("\n")
-    expect stays_quiet_for(1m) and app.stdout().count("refused") == 1
+    crew.app.type_text("\n")
+    expect stays_quiet_for(1m) and crew.times_told("refused") == 1
   })
 }
 
 test "a command that's stopped by a silence hasn't failed, and the terminal's bell stops too" {
-  with_watch(app => {
-    Exec.register("/bin/sh", Script { steps: [:sleep(1h)] })
-    expect not has_said(app, "\u{7}")
+  with_watch(Setup { scripts: [hanging; 3] }, crew => {
+    crew.settle()
+    expect not crew.was_told("\u{7}")
     Boat.move_to(outside)
     wait(5s)
-    app.type_text("\n")
+    crew.app.type_text("\n")
     wait(1m)
-    expect sounds() == "chime" and not has_said(app, "failed")
-    expect app.stdout().count("\u{7}") == 1
+    expect sounds() == "chime" and not crew.was_told("failed")
+    expect crew.times_told("\u{7}") == 1
   })
 }
 
 test "silencing twice as the receivers die doesn't hide their loss" {
-  with_watch("--lost-after 10s", app => {
+  with_watch(Setup { options: "--lost-after 10s" }, crew => {
+    crew.settle()
     Boat.move_to(outside)
     wait(5s)
     _ = simulate(
       only: [],
       () => tasks.all(
-        () => app.type_text("\n"),
-        () => app.signal(:usr1),
-        () => Boat.set_health(:gps1, :closing),
-        () => Boat.set_health(:gps2, :hung),
+        () => crew.app.type_text("\n"),
+        () => crew.app.signal(:usr1),
+        () => Boat.set_health([:gps1], :closing),
+        () => Boat.set_health([:gps2], :hung),
       ),
     )
-    expect becomes_true(2s, () => has_said(app, "with the circle still at 64.4 m"))
+    expect becomes_true(2s, () => crew.was_told("with the circle still at 64.4 m"))
     expect becomes_true(10s, () => {
       Exec.start_settings.any(start => start.env[0].value == "no position from either receiver")
     })
@@ -480,19 +560,19 @@ test "silencing twice as the receivers die doesn't hide their loss" {
 }
 
 test "another command stands in for one that fails" {
-  with_watch(app => {
-    Exec.register("/bin/sh", Script { code: 127 }, ["chime"])
-    Exec.register("/bin/sh", Script { runnable: false }, ["bell"])
+  scripts = [Script { code: 127 }, Script { runnable: false }, ringing]
+  with_watch(Setup { scripts }, crew => {
+    crew.settle()
     Boat.move_to(outside)
     expect becomes_true(4s, () => sounds() == "chime bell horn")
     wait(20s)
-    expect app.stdout().count("alarm command 1 failed: it exited with code 127") == 1
+    expect crew.times_told("alarm command 1 failed: it exited with code 127") == 1
   })
 }
 
 test "a command that hangs doesn't hold up the louder ones, and is tried again" {
-  with_watch(_ => {
-    Exec.register("/bin/sh", Script { steps: [:sleep(24h)], ignores_signals: true })
+  with_watch(Setup { scripts: [stubborn; 3] }, crew => {
+    crew.settle()
     Boat.move_to(outside)
     wait(65s)
     expect sounds() == "chime bell horn" and not stays_quiet_for(65s)
@@ -501,55 +581,36 @@ test "a command that hangs doesn't hold up the louder ones, and is tried again" 
 
 fn runs_of(command: Str) -> Int { Exec.calls.count(words => words[2] == command) }
 
-const hanging = Script { steps: [:sleep(24h)] }
-
-// No receiver starts, so the alarm sounds at 4 s. The scripts are the chime's, the bell's and the
-// horn's.
-fn with_alarm(scripts: [Script], louder_after: Duration, scene: fn(HostProcess)) {
-  for source in [Source.gps1, :gps2] { Boat.set_health(source, :closing) }
-  with_boat(() => {
-    for level, command in ["chime", "bell", "horn"] {
-      Exec.register("/bin/sh", scripts[level], [command])
-    }
-
-    scene(start_command("{arguments()} --lost-after 5s --louder-after {louder_after}"))
-  })
+// No receiver starts, so the alarm sounds at 4 s.
+fn lost_at_once(scripts: [Script; 3], louder_after: Duration) -> Setup {
+  Boat.set_health([:gps1, :gps2], :closing)
+  Setup { scripts, options: "--lost-after 5s --louder-after {louder_after}" }
 }
 
 test "the bell stands in for a horn that has hung for a minute, until it's silenced" {
   sim.set_max_delay(0ms)  // The bells are counted exactly.
-  with_alarm([Script {}, Script {}, hanging], 2s, app => {
+  with_watch(lost_at_once([quick, quick, hanging], 2s), crew => {
     wait(9s)
     chimes = runs_of("chime")
     bells = runs_of("bell")
-    expect stays_quiet_for(58s) and not has_said(app, "hasn't ended")
+    expect stays_quiet_for(58s) and not crew.was_told("hasn't ended")
     wait(7500ms)
-    expect has_said(app, "alarm command 3 hasn't ended") and runs_of("bell") == bells + 7
+    expect crew.was_told("alarm command 3 hasn't ended") and runs_of("bell") == bells + 7
     wait(2m)
     expect runs_of("chime") == chimes and runs_of("bell") == bells + 127 and runs_of("horn") == 4
-    expect app.stdout().count("alarm command") == 1
-    app.type_text("\n")
+    expect crew.times_told("alarm command") == 1
+    crew.app.type_text("\n")
     expect stays_quiet_for(2m) and Exec.signals.count(signal => signal is :term) == 4
   })
 }
 
 test "a command that hangs as it stands in gives way to the next" {
-  with_alarm([Script {}, hanging, Script { code: 1 }], 2s, _ => {
+  with_watch(lost_at_once([quick, hanging, broken], 2s), _ => {
     wait(67s)
     chimes = runs_of("chime")
     wait(11500ms)
     expect runs_of("chime") == chimes + 11
   })
-}
-
-type Behaviour = works | fails_at_once | hangs
-
-fn Behaviour.script(self) -> Script {
-  match self {
-    :works => Script {}
-    :fails_at_once => Script { code: 1 }
-    :hangs => Script { ..hanging, ignores_signals: true }
-  }
 }
 
 test "whichever commands hang or fail, the first in line that works is heard and keeps on" {
@@ -559,14 +620,15 @@ test "whichever commands hang or fail, the first in line that works is heard and
     each((1h, 4s, [0, 1, 2]), (4m, 244s, [1, 2, 0]), (1s, 6s, [2, 1, 0]))
   first = line.first_where(level => behaviours[level] is :works) else return
   command = ["chime", "bell", "horn"][first]
-  with_alarm(behaviours.map(behaviour => behaviour.script()), louder_after, app => {
+  scripts = arrays.map(behaviours, behaviour => behaviour.script())
+  with_watch(lost_at_once(scripts, louder_after), crew => {
     // Each command that hangs has its minute, and half a second more to be killed.
     ahead = line[..line.find(first) else panic("it's in line")]
     wait(due_at + 61s * ahead.count(level => behaviours[level] is :hangs) + 1s)
 
     // A second danger mustn't send the watch back to waiting for them.
     Boat.move_to(outside)
-    Boat.set_health(:gps1, :working)
+    Boat.set_health([:gps1], :working)
     for _ in 0..35 {
       runs = runs_of(command)
       wait(2s)
@@ -574,23 +636,24 @@ test "whichever commands hang or fail, the first in line that works is heard and
     }
 
     expect Exec.start_settings.last() is some(start) and start.env[0].value.contains("outside")
-    expect app.stdout().count("alarm command {line[0] + 1} hasn't ended")
+    expect crew.times_told("alarm command {line[0] + 1} hasn't ended")
       == if behaviours[line[0]] is :hangs { 1 } else { 0 }
   })
 }
 
 test "the watch outlasts its terminal, and only stops when it's told to" {
-  with_watch(app => {
-    app.type_text("\n")
-    app.close_input()
-    app.close_output()
-    app.signal(:hup)
-    app.signal(:tstp)
+  with_watch(crew => {
+    crew.settle()
+    crew.app.type_text("\n")
+    crew.app.close_input()
+    crew.app.close_output()
+    crew.app.signal(:hup)
+    crew.app.signal(:tstp)
     wait(1s)
     Boat.move_to(outside)
     expect becomes_true(4s, () => sounds() == "chime")
-    app.signal(each(:int, :term))
-    expect app.wait_for_exit(2s) == 0
+    crew.app.signal(each(:int, :term))
+    expect crew.app.wait_for_exit(2s) == 0
   })
 }
 
@@ -609,13 +672,14 @@ fn track_covers(seconds: Int) -> Bool {
 
 test "the track has each fix once, up to the moment that the watch is stopped" {
   Boat.set_yawing([])
-  with_watch(app => {
+  with_watch(crew => {
+    crew.settle()
     Boat.glitch(500.0)
     wait(2s)
     Boat.move_to(outside)
     wait(4500ms)
-    app.signal(:int)
-    expect app.wait_for_exit(1s) == 0
+    crew.app.signal(:int)
+    expect crew.app.wait_for_exit(1s) == 0
 
     rows = track_rows()
     expect rows[0].join(",")
@@ -628,30 +692,30 @@ test "the track has each fix once, up to the moment that the watch is stopped" {
 }
 
 test "an unmarked anchor has no circle, in the report or on the track, and feeds are still lost" {
-  with_yawing_boat("later", app => {
-    wait(12s)
-    expect has_said(app, "Z watching an unmarked anchor, on 40.0 m of chain\n")
-    expect has_said(app, "Z anchor unmarked, gps1 ok, gps2 ok, depth 6.0 m, wind 20.0 kn from 180°")
+  with_watch(Setup { anchor: "later" }, crew => {
+    crew.settle()
+    expect crew.was_told("Z watching an unmarked anchor, on 40.0 m of chain\n")
+    expect crew.was_told("Z anchor unmarked, gps1 ok, gps2 ok, depth 6.0 m, wind 20.0 kn from 180°")
     expect track_rows()[1][4..7].join(",") == ",,doubted"
     expect track_rows().last() is some(row) and row[4..].join(",") == ",,unmarked,6.0,180,20.0,"
 
-    for source in Source.all { Boat.set_health(source, :closing) }
+    Boat.set_health(Source.all, :closing)
     expect stays_quiet_for(28s)
-    expect becomes_true(2s, () => has_said(app, "ALARM: no position from either receiver"))
-    app.type_text("\n")
+    expect becomes_true(2s, () => crew.was_told("ALARM: no position from either receiver"))
+    crew.app.type_text("\n")
     wait(90s)
-    expect has_said(app, "silenced for 300s, with the anchor still unmarked")
-    expect has_said(app, "anchor unmarked, gps1 no fix, gps2 no fix, depth unknown, wind unknown\n")
+    expect crew.was_told("silenced for 300s, with the anchor still unmarked")
+    expect crew.was_told("anchor unmarked, gps1 no fix, gps2 no fix, depth unknown, wind unknown\n")
   })
 }
 
 test "an anchor that's unmarked from the start sounds the alarm within 15 minutes" {
   set_time_limit(120s)
-  with_yawing_boat("later", app => {
+  with_watch(Setup { anchor: "later" }, crew => {
     wait(898s, jumps: 10_000)
     expect sounds() == ""
     wait(2s)
-    expect sounds() == "chime" and has_said(app, "ALARM: the anchor isn't marked")
+    expect sounds() == "chime" and crew.was_told("ALARM: the anchor isn't marked")
     wait(70s)
     expect sounds() == "chime bell horn"
     expect track_rows().last() is some(row) and row[10] == "unmarked"
@@ -659,11 +723,12 @@ test "an anchor that's unmarked from the start sounds the alarm within 15 minute
 }
 
 test "a power cut loses only the last few seconds, and the next run adds to the track" {
-  with_watch(_ => {
+  with_watch(crew => {
+    crew.settle()
     power_loss()
     expect track_covers(7)
     before = track_rows()
-    _ = start_command(arguments())
+    _ = start_command(Setup {}.command_line())
     wait(12s)
     expect track_rows().size > before.size and track_rows()[..before.size] == before
     expect track_rows().count(row => row[0] == "time") == 1
@@ -671,7 +736,8 @@ test "a power cut loses only the last few seconds, and the next run adds to the 
 }
 
 test "a bad disk doesn't hold up the alarm, and the track catches up afterward" {
-  with_watch(app => {
+  with_watch(crew => {
+    crew.settle()
     set_disk_fault(each(:full, :error, :stalled("night.csv")))
     wait(20s)
     Boat.move_to(outside)
@@ -679,44 +745,52 @@ test "a bad disk doesn't hold up the alarm, and the track catches up afterward" 
     set_disk_fault(:ok)
     wait(11s)  // That's two saves.
     expect track_covers(40)
-    expect app.stdout().count("can't be saved") == app.stdout().count("is being saved again")
-    app.signal(:term)
-    expect app.wait_for_exit(1s) == 0
+    expect crew.times_told("can't be saved") == crew.times_told("is being saved again")
+    crew.app.signal(:term)
+    expect crew.app.wait_for_exit(1s) == 0
   })
 }
 
 test "a track that can't be saved is reported, at the start or at the end" {
-  with_watch(app => {
-    refused = run_command(arguments().replace("night.csv", "missing/night.csv"))
+  with_watch(crew => {
+    crew.settle()
+    refused = run_command(Setup { track: "missing/night.csv" }.command_line())
     expect refused.exit_code == 1 and refused.stderr.contains("the track can't be saved")
 
     set_disk_fault(each(:full, :stalled("night.csv")))
-    app.signal(:term)
-    expect app.wait_for_exit(11s) == 1 and app.stderr().contains("the track wasn't saved")
+    crew.app.signal(:term)
+    expect crew.app.wait_for_exit(11s) == 1 and crew.app.stderr().contains("the track wasn't saved")
     set_disk_fault(:ok)
   })
 }
 
-test "settings that would make the watch unsafe are refused" {
-  with_boat(() => {
-    (from, to, message) = each(
-      ("50.1552,-5.0625", "50,-181", "LATITUDE,LONGITUDE"),
-      ("--chain 40", "--chain 0", "--chain must be more than 0"),
-      ("--chain 40", "--chain 40 --margin -1", "from 0 to 11,000"),
-      ("--chain 40", "--chain 40 --fixes 1", "one wild fix could wake you"),
-      ("--chain 40", "--chain 40 --lost-after 1s", "at least 5s"),
-      ("--chain 40", "--chain 40 --frozen-after 59s", "must be at least 1m"),
-      ("--chain 40", "--chain 40 --frozen-after 0s", "must be at least 1m"),
-      ("--chain 40", "--chain 40 --frozen-after 10", "length of time"),
-      ("--chain 40", "--chain 40 --creep 0.9", "--creep"),
-      ("--chain 40", "--chain 40 --creep 11000.1", "--creep"),
-      ("--gps2 127.0.0.1:10111", "", "--gps2"),
-      ("--alarm chime --alarm bell --alarm horn", "", "give at least one command"),
-      (":10111", ":10110", "different receivers"),
-    )
-    result = run_command(arguments().replace(from, to))
-    expect result.exit_code == 2 and result.stdout == "" and result.stderr.contains(message)
+const no_folder = Setup { track: "missing/night.csv" }
+
+// A command line that's accepted, but has `no_folder`'s track, ends with 1 and not with 2.
+fn expect_exit(setup: Setup, exit_code: Int, message: Str) {
+  with_watch(setup, crew => {
+    expect crew.app.wait_for_exit(1s) == exit_code
+    expect crew.app.stdout() == "" and crew.app.stderr().contains(message)
   })
+}
+
+test "settings that would make the watch unsafe are refused" {
+  (setup, message) = each(
+    (Setup { anchor: "50,-181" }, "LATITUDE,LONGITUDE"),
+    (Setup { chain: "0" }, "--chain must be more than 0"),
+    (Setup { options: "--margin -1" }, "from 0 to 11,000"),
+    (Setup { options: "--fixes 1" }, "one wild fix could wake you"),
+    (Setup { options: "--lost-after 1s" }, "at least 5s"),
+    (Setup { options: "--frozen-after 59s" }, "must be at least 1m"),
+    (Setup { options: "--frozen-after 0s" }, "must be at least 1m"),
+    (Setup { options: "--frozen-after 10" }, "length of time"),
+    (Setup { options: "--creep 0.9" }, "--creep"),
+    (Setup { options: "--creep 11000.1" }, "--creep"),
+    (Setup { gps2: none }, "--gps2"),
+    (Setup { alarms: [] }, "give at least one command"),
+    (Setup { gps2: "127.0.0.1:10110" }, "different receivers"),
+  )
+  expect_exit(setup, 2, message)
 }
 
 test "--anchor takes the plotter's form, or later" {
@@ -728,12 +802,7 @@ test "--anchor takes the plotter's form, or later" {
     ("5 03.750W,50 09.312N", 2, "--anchor"),
     ("90 00.001N,5 03.750W", 2, "--anchor"),
   )
-  with_boat(() => {
-    line =
-      arguments().replace("50.1552,-5.0625", "'{anchor}'").replace("night.csv", "missing/night.csv")
-    result = run_command(line)
-    expect result.exit_code == exit_code and result.stdout == "" and result.stderr.contains(message)
-  })
+  expect_exit(Setup { ..no_folder, anchor }, exit_code, message)
 }
 
 test "--test-for is from 1s to 30s" {
@@ -744,19 +813,12 @@ test "--test-for is from 1s to 30s" {
     ("999ms", 2, "--test-for"),
     ("31s", 2, "--test-for"),
   )
-  with_boat(() => {
-    line = arguments().replace("night.csv", "missing/night.csv")
-    result = run_command("{line} --test-for {turn}")
-    expect result.exit_code == exit_code and result.stdout == "" and result.stderr.contains(message)
-  })
+  expect_exit(Setup { ..no_folder, options: "--test-for {turn}" }, exit_code, message)
 }
 
 test "one receiver can't be given twice, however its address is spelled" {
-  with_boat(() => {
-    again = each("localhost", "LocalHost", "[::ffff:127.0.0.1]")
-    app = start_command(arguments().replace("127.0.0.1:10111", "{again}:10110"))
-    expect app.wait_for_exit(1s) == 2 and app.stderr().contains("different receivers")
-  })
+  again = each("localhost", "LocalHost", "[::ffff:127.0.0.1]")
+  expect_exit(Setup { gps2: "{again}:10110" }, 2, "different receivers")
 }
 
 test "the address that a server listens on is the same receiver as this machine's own" {
@@ -771,30 +833,23 @@ test "the address that a server listens on is the same receiver as this machine'
     ("0.0.0.0:10110", "[::]:10110", "127.0.0.1:10112", 1, "track"),
     ("127.0.0.1:10110", "127.0.0.1:10111", "0.0.0.0:10110", 1, "track"),
   )
-  with_boat(() => {
-    peers = "--gps1 {gps1} --gps2 {gps2} --depth {depth} --wind 127.0.0.1:10113"
-    result = run_command(
-      "--anchor 50.1552,-5.0625 --chain 40 {peers} --alarm true --track missing/night.csv"
-    )
-    expect result.exit_code == exit_code and result.stdout == "" and result.stderr.contains(message)
-  })
+  expect_exit(Setup { ..no_folder, gps1, gps2, depth }, exit_code, message)
 }
 
 test "two receivers may share a port, even if one's name can't be looked up" {
-  with_boat(() => {
-    partition([host("mast")])
-    other = each("mast", "nowhere.invalid", "127.0.0.2")
-    app = start_command(arguments().replace("127.0.0.1:10111", "{other}:10110"))
-    expect becomes_true(4s, () => has_said(app, "gps1 is up"))
+  other = each("mast", "nowhere.invalid", "127.0.0.2")
+  with_watch(Setup { gps2: "{other}:10110" }, crew => {
+    expect becomes_true(4s, () => crew.was_told("gps1 is up"))
   })
 }
 
-fn options_from(line: Str) -> Options {
-  with Env = FakeEnv { arguments: line.words().map(word => copy word) } { cli.read<Options>(name) }
+fn options_from(setup: Setup) -> Options {
+  arguments = shlex.split(setup.command_line()) else panic("its quotes are closed")
+  with Env = FakeEnv { arguments } { cli.read<Options>(name) }
 }
 
 test "the defaults are those in README.md" {
-  options = options_from(arguments())
+  options = options_from(Setup {})
   expect options.louder_after == 30s and options.test_for == 5s
   expect options.plan() == Plan {
     anchor: Position { latitude: 50.1552, longitude: -5.0625 },
@@ -810,7 +865,7 @@ test "the defaults are those in README.md" {
 test "each option sets its own part of the plan" {
   lengths = "--bow-height 1.5 --antenna 7 --margin 20 --creep 12"
   times = "--lost-after 45s --frozen-after 1m --snooze 2m"
-  options = options_from("{arguments()} {lengths} --fixes 8 {times}")
+  options = options_from(Setup { options: "{lengths} --fixes 8 {times}" })
   expect options.plan() == Plan {
     anchor: Position { latitude: 50.1552, longitude: -5.0625 },
     rig: Rig { chain: 40, bow_height: 1.5, antenna: 7, margin: 20 },
@@ -823,27 +878,13 @@ test "each option sets its own part of the plan" {
 }
 
 test "the next command takes over after the set time" {
-  with_watch("--louder-after 10s", _ => {
+  with_watch(Setup { options: "--louder-after 10s" }, crew => {
+    crew.settle()
     Boat.move_to(outside)
     expect becomes_true(4s, () => sounds() == "chime")
     expect consistently(9s, () => sounds() == "chime")
     expect becomes_true(2s, () => sounds() == "chime bell")
   })
-}
-
-// The crew of a watch that began at `began`. The boat was last moved to `north`.
-type Crew { app: HostProcess, began: Moment, north: F64 = 49.0 }
-
-// The anchor is at 50.1552,-5.0625 on 40 m of chain, and she yaws 49 m north of it.
-fn in_harbour(scene: fn(edit Crew)) {
-  with_yawing_boat(app => {
-    var crew = Crew { app, began: Clock.now() }
-    scene(edit crew)
-  })
-}
-
-fn Crew.wait_until(self, time: Duration) {
-  wait(max(@began + time - Clock.now(), 0s), jumps: 100_000)
 }
 
 // Types a line at this time from the start, and returns what's said at once, without its time.
@@ -862,13 +903,12 @@ fn Crew.confirm(self, time: Duration, order: Str) {
 }
 
 // She goes steadily to `north` between these seconds from the start.
-fn Crew.move(edit self, north: F64, from: Int, to: Int) {
+fn Crew.move(self, north: F64, from: Int, to: Int) {
+  start = Boat.north()
   for second in from + 1..=to {
     @wait_until(1s * second - 500ms)
-    Boat.move_to(@north + (north - @north) * F64(second - from) / F64(to - from))
+    Boat.move_to(start + (north - start) * F64(second - from) / F64(to - from))
   }
-
-  @north = north
 }
 
 // Each radius that the track has had since the depth was known, with the second that it began.
@@ -887,7 +927,7 @@ fn Crew.radii(self) -> Text { @circles().map(circle => circle.0).join(" ") }
 test "more chain widens the circle at the yes, and falling back on it isn't a drag" {
   set_time_limit(120s)
   goes_on = each(false, true)
-  in_harbour((edit crew) => {
+  with_watch(crew => {
     expect crew.enter(600s, "chain 55")
       == "anchor 50.155200,-5.062500, chain 55.0 m, circle 79.6 m, boat 49.0 m. Type yes to confirm"
     expect crew.enter(602s, "yes")
@@ -898,7 +938,7 @@ test "more chain widens the circle at the yes, and falling back on it isn't a dr
       crew.move(74.0, from: 1200, to: 1400)
       expect sounds() == ""
       crew.move(77.0, from: 1400, to: 1460)
-      expect has_said(crew.app, "ALARM: dragging downwind") and sounds().starts_with("chime")
+      expect crew.was_told("ALARM: dragging downwind") and sounds().starts_with("chime")
     } else {
       crew.wait_until(1h)
       expect sounds() == ""
@@ -907,22 +947,19 @@ test "more chain widens the circle at the yes, and falling back on it isn't a dr
 }
 
 test "the watch reports ten seconds after a change, by the new anchor and the fixes since" {
-  in_harbour((edit crew) => {
+  with_watch(crew => {
     crew.wait_until(15s)
-    Boat.set_health(:gps2, :closing)
+    Boat.set_health([:gps2], :closing)
     crew.confirm(20s, "anchor 50 09.318N,5 03.750W")
     crew.wait_until(29900ms)
-    expect crew.app.stdout().count("Z circle") == 1
+    expect crew.times_told("Z circle") == 1
     crew.wait_until(30500ms)
-    expect has_said(
-      crew.app,
-      "Z circle 64.4 m, gps1 37.9 m, gps2 no fix, depth 6.0 m, wind 20.0 kn",
-    )
+    expect crew.was_told("Z circle 64.4 m, gps1 37.9 m, gps2 no fix, depth 6.0 m, wind 20.0 kn")
   })
 }
 
 test "an order does nothing unless the next line is yes, within a minute" {
-  in_harbour((edit crew) => {
+  with_watch(crew => {
     expect crew.enter(20s, "chain 400").contains("circle 425.0 m")
     match each("alone", "late", "empty", "unclear", "no change") {
       "alone" => crew.wait_until(2m)
@@ -937,7 +974,7 @@ test "an order does nothing unless the next line is yes, within a minute" {
 }
 
 test "an order waits for a minute, through a SIGUSR1, and is confirmed only once" {
-  in_harbour((edit crew) => {
+  with_watch(crew => {
     _ = crew.enter(20s, "chain 60")
     crew.app.signal(:usr1)
     expect crew.enter(79900ms, "yes").starts_with("watching")
@@ -946,7 +983,7 @@ test "an order waits for a minute, through a SIGUSR1, and is confirmed only once
 }
 
 test "a line that's not understood, or would change nothing, is refused" {
-  in_harbour((edit crew) => {
+  with_watch(crew => {
     mistakes = ["chain 0", "chain", "anchor 45 at 361", "hello", "yes"]
     repeats = ["chain 40", "anchor 50 09.312N,5 03.750W", "anchor 50.1552001,-5.0625"]
     for line in mistakes[..] + repeats {
@@ -959,7 +996,7 @@ test "a line that's not understood, or would change nothing, is refused" {
 }
 
 test "a second order takes the place of the first, even if the lines all come at once" {
-  in_harbour((edit crew) => {
+  with_watch(crew => {
     for text in each(["chain 400", " CHAIN  60 ", "yes"][..], ["chain 400\n CHAIN  60 \nyes"][..]) {
       _ = crew.enter(20s, text)
     }
@@ -970,20 +1007,20 @@ test "a second order takes the place of the first, even if the lines all come at
 
 test "an order only silences an alarm, and the next can end that silence" {
   (chain, radius, sounds_again) = each((41, "65.4", true), (60, "84.6", false))
-  in_harbour((edit crew) => {
+  with_watch(crew => {
     crew.move(70.0, from: 60, to: 81)
-    expect has_said(crew.app, "ALARM: outside the circle")
+    expect crew.was_told("ALARM: outside the circle")
     expect crew.enter(100s, "chain 60") == "silenced for 300s, with the circle still at 64.4 m"
     expect crew.enter(101s, "yes").starts_with("refused: ")
     crew.confirm(111s, "chain {chain}")
     crew.wait_until(if sounds_again { 115s } else { 10m })
-    expect crew.app.stdout().count("ALARM") == if sounds_again { 2 } else { 1 }
+    expect crew.times_told("ALARM") == if sounds_again { 2 } else { 1 }
     expect crew.radii() == "64.4 {radius}"
   })
 }
 
 test "an alarm drops the waiting order, however it's silenced" {
-  in_harbour((edit crew) => {
+  with_watch(crew => {
     _ = crew.enter(20s, "chain 400")
     crew.move(70.0, from: 20, to: 25)
     crew.wait_until(30s)
@@ -998,25 +1035,25 @@ test "an alarm drops the waiting order, however it's silenced" {
 
     wait(1s)
     expect crew.enter(32s, "yes").starts_with("refused: ") and crew.radii() == "64.4"
-    expect has_said(crew.app, "silenced")
+    expect crew.was_told("silenced")
   })
 }
 
 test "a change doesn't put off the alarm for lost feeds" {
-  in_harbour((edit crew) => {
+  with_watch(crew => {
     crew.wait_until(100s)
-    for source in [Source.gps1, :gps2] { Boat.set_health(source, :closing) }
+    Boat.set_health([:gps1, :gps2], :closing)
     crew.confirm(120s, "chain 55")
     crew.wait_until(130s)
-    expect sounds() == "chime" and has_said(crew.app, "ALARM: no position from either receiver")
+    expect sounds() == "chime" and crew.was_told("ALARM: no position from either receiver")
   })
 }
 
 test "an anchor that's moved far away casts no doubt on the fixes, and its circle applies at once" {
-  in_harbour((edit crew) => {
+  with_watch(crew => {
     crew.confirm(120s, "anchor 50.1534,-5.0625")
     crew.wait_until(124s)
-    expect sounds() == "chime" and has_said(crew.app, "ALARM: outside the circle")
+    expect sounds() == "chime" and crew.was_told("ALARM: outside the circle")
     wait(6s)
     expect track_rows()[3..].all(row => {
       row[4..7].join(",") is "49.0,65.0,inside" | "49.0,64.4,inside" | "249.2,64.4,outside"
@@ -1024,34 +1061,34 @@ test "an anchor that's moved far away casts no doubt on the fixes, and its circl
   })
 }
 
-// The anchor is unmarked, and she lies still at 50.1552,-5.0625.
-fn before_dropping(heading: F64? = 180.0, scene: fn(edit Crew)) {
+const unmarked = Setup { anchor: "later" }
+
+// She lies still at 50.1552,-5.0625, ready to drop the anchor.
+fn come_to_rest(heading: F64? = 180.0) {
   Boat.move_to(0.0)
+  Boat.set_yawing([])
   Boat.set_heading(heading)
-  with_yawing_boat("later", app => {
-    Boat.set_yawing([])
-    var crew = Crew { app, began: Clock.now(), north: 0.0 }
-    scene(edit crew)
-  })
 }
 
 test "drop marks where the bow was when it was typed, though she falls back before the yes" {
-  before_dropping((edit crew) => {
+  come_to_rest()
+  with_watch(unmarked, crew => {
     expect crew.enter(20s, "drop")
       == "anchor 50.155110,-5.062500, chain 40.0 m, circle 64.4 m, boat 10.0 m. Type yes to confirm"
-    expect has_said(crew.app, "Z anchor unmarked, gps1 ok, gps2 ok")
+    expect crew.was_told("Z anchor unmarked, gps1 ok, gps2 ok")
     crew.move(19.0, from: 21, to: 40)
     expect crew.enter(40s, "yes")
       == "watching the anchor at 50.155110,-5.062500, on 40.0 m of chain"
     crew.move(34.0, from: 40, to: 55)
     crew.wait_until(2m)
-    expect has_said(crew.app, "Z circle 64.4 m, gps1 44.0 m, gps2 44.0 m") and sounds() == ""
+    expect crew.was_told("Z circle 64.4 m, gps1 44.0 m, gps2 44.0 m") and sounds() == ""
     expect crew.circles() is [("", _), ("64.4", 40 | 41)]
   })
 }
 
 test "with no heading in the last five seconds, drop marks the boat and says so" {
-  before_dropping(each(none, 180.0), (edit crew) => {
+  come_to_rest(each(none, 180.0))
+  with_watch(unmarked, crew => {
     crew.wait_until(14500ms)
     Boat.set_heading(none)
     expect crew.enter(20s, "drop")
@@ -1066,9 +1103,10 @@ test "a bearing is from midway between the receivers that have a live position" 
     ("dead", "anchor 50.154795,-5.062500, chain 40.0 m, circle 64.4 m, boat 45.0 m."),
   )
   Boat.set_gps2_east(10.0)
-  before_dropping((edit crew) => {
+  come_to_rest()
+  with_watch(unmarked, crew => {
     crew.wait_until(10s)
-    if trouble == "dead" { Boat.set_health(:gps2, :closing) }
+    if trouble == "dead" { Boat.set_health([:gps2], :closing) }
     crew.wait_until(19500ms)
     if trouble == "wild" { Boat.glitch(900.0) }
     expect crew.enter(20500ms, "anchor 45 at 180").starts_with(answer)
@@ -1080,11 +1118,10 @@ test "a bearing is from midway between the receivers that have a live position" 
 test "with the receivers dead or far apart, only an order that needs the boat is refused" {
   are_dead = each(true, false)
   if not are_dead { Boat.set_gps2_east(26.0) }
-  before_dropping((edit crew) => {
+  come_to_rest()
+  with_watch(unmarked, crew => {
     crew.wait_until(10s)
-    if are_dead {
-      for source in [Source.gps1, :gps2] { Boat.set_health(source, :closing) }
-    }
+    if are_dead { Boat.set_health([:gps1, :gps2], :closing) }
 
     reason = if are_dead {
       "refused: neither receiver"
@@ -1101,7 +1138,7 @@ test "with the receivers dead or far apart, only an order that needs the boat is
 
 test "an anchor that's left for later sounds the alarm in 15 minutes, and again until it's marked" {
   is_marked = each(false, true)
-  in_harbour((edit crew) => {
+  with_watch(crew => {
     expect crew.enter(99s, "anchor later")
       == "anchor unmarked, chain 40.0 m, circle unknown, boat unknown. Type yes to confirm"
     expect crew.enter(100s, "yes") == "watching an unmarked anchor, on 40.0 m of chain"
@@ -1111,33 +1148,17 @@ test "an anchor that's left for later sounds the alarm in 15 minutes, and again 
     crew.wait_until(998s)
     expect sounds() == ""
     crew.wait_until(1000s)
-    expect sounds() == "chime" and has_said(crew.app, "ALARM: the anchor isn't marked")
+    expect sounds() == "chime" and crew.was_told("ALARM: the anchor isn't marked")
     expect crew.enter(1010s, "").starts_with("silenced")
     if is_marked { crew.confirm(1100s, "anchor 45 at 180") }
     crew.wait_until(1309900ms)
-    expect crew.app.stdout().count("ALARM") == 1
+    expect crew.times_told("ALARM") == 1
     crew.wait_until(if is_marked { 40m } else { 1310500ms })
-    expect crew.app.stdout().count("ALARM") == if is_marked { 1 } else { 2 }
+    expect crew.times_told("ALARM") == if is_marked { 1 } else { 2 }
   })
 }
 
-// As in_harbour, with these scripts for the chime, the bell and the horn.
-fn with_commands(
-  scripts: [Script] = [Script {}, Script {}, Script {}],
-  anchor: Str = "50.1552,-5.0625",
-  options: Str = "",
-  scene: fn(edit Crew),
-) {
-  with_boat(() => {
-    for level, command in ["chime", "bell", "horn"] {
-      Exec.register("/bin/sh", scripts[level], [command])
-    }
-
-    line = arguments().replace("50.1552,-5.0625", anchor)
-    var crew = Crew { app: start_command("{line} {options}"), began: Clock.now() }
-    scene(edit crew)
-  })
-}
+const quick_commands = Setup { scripts: [quick; 3] }
 
 // Each command that has been run, with its $ANCHOR_ALARM.
 fn played() -> List<Text> {
@@ -1161,7 +1182,7 @@ fn Crew.test_lines(self) -> List<Text> {
 test "a test runs each command once in its turn, with no bell and no mark on the track" {
   anchor = each("50.1552,-5.0625", "later")
   (options, turn) = each(("", 5), ("--test-for 2s", 2))
-  with_commands(anchor: anchor, options: options, scene: (edit crew) => {
+  with_watch(Setup { ..quick_commands, anchor, options }, crew => {
     expect crew.enter(20s, " TEST ") == "testing alarm command 1 of 3"
     for done in 1..=3 {
       expect played().size == done
@@ -1178,13 +1199,13 @@ test "a test runs each command once in its turn, with no bell and no mark on the
       "{20 + 2 * turn} testing alarm command 3 of 3",
       "{20 + 3 * turn} test over: 0 of 3 failed",
     ]
-    expect not has_said(crew.app, "\u{7}") and track_rows()[1..].all(row => row[10] == "")
+    expect not crew.was_told("\u{7}") and track_rows()[1..].all(row => row[10] == "")
     expect track_covers(65)
   })
 }
 
 test "a broken command is reported in every test, and nothing stands in for it" {
-  with_commands([Script {}, Script { code: 3 }, Script {}], (edit crew) => {
+  with_watch(Setup { scripts: [quick, Script { code: 3 }, quick] }, crew => {
     for second in [20, 40] {
       _ = crew.enter(1s * second, "test")
       crew.wait_until(1s * second + 9900ms)
@@ -1200,12 +1221,12 @@ test "a broken command is reported in every test, and nothing stands in for it" 
     }
 
     expect Exec.calls.size == 6 and sounds() == "chime bell horn chime bell horn"
-    expect not has_said(crew.app, "\u{7}")
+    expect not crew.was_told("\u{7}")
   })
 }
 
 test "a long horn is stopped when its turn ends, and hasn't failed" {
-  with_commands([Script {}, hanging, Script {}], (edit crew) => {
+  with_watch(Setup { scripts: [quick, hanging, quick] }, crew => {
     _ = crew.enter(20s, "test")
     crew.wait_until(29900ms)
     expect sounds() == "chime bell" and Exec.signals == []
@@ -1217,8 +1238,8 @@ test "a long horn is stopped when its turn ends, and hasn't failed" {
 
 test "whichever commands hang or fail, each has a whole turn, and only the failures are counted" {
   behaviours = [each(Behaviour.all), each(Behaviour.all), each(Behaviour.all)]
-  scripts = behaviours.map(behaviour => behaviour.script())
-  with_commands(scripts, options: "--test-for 1s", scene: (edit crew) => {
+  scripts = arrays.map(behaviours, behaviour => behaviour.script())
+  with_watch(Setup { scripts, options: "--test-for 1s" }, crew => {
     _ = crew.enter(1s, "test")
     for done, behaviour in behaviours {
       wait(800ms)
@@ -1227,27 +1248,27 @@ test "whichever commands hang or fail, each has a whole turn, and only the failu
     }
 
     failed = behaviours.count(behaviour => behaviour is :fails_at_once)
-    expect has_said(crew.app, "Z test over: {failed} of 3 failed\n")
+    expect crew.was_told("Z test over: {failed} of 3 failed\n")
     expect stays_quiet_for(2s) and played() == ["chime test", "bell test", "horn test"]
   })
 }
 
 test "a command that can't be started, or fails late in the last turn, is counted" {
   horn = each(Script { runnable: false }, Script { steps: [:sleep(4900ms)], code: 1 })
-  with_commands([Script {}, Script {}, horn], (edit crew) => {
+  with_watch(Setup { scripts: [quick, quick, horn] }, crew => {
     _ = crew.enter(20s, "test")
     crew.wait_until(36s)
-    expect has_said(crew.app, "alarm command 3 failed")
+    expect crew.was_told("alarm command 3 failed")
     expect crew.test_lines().last() == "35 test over: 1 of 3 failed"
   })
 }
 
 test "a test drops the waiting order, and the report comes during it" {
-  with_commands((edit crew) => {
+  with_watch(quick_commands, crew => {
     expect crew.enter(3s, "chain 55").ends_with("Type yes to confirm")
     _ = crew.enter(5s, "test")
     crew.wait_until(11s)
-    expect has_said(crew.app, "Z circle 64.4 m, gps1 49.0 m, gps2 49.0 m")
+    expect crew.was_told("Z circle 64.4 m, gps1 49.0 m, gps2 49.0 m")
     expect crew.enter(25s, "yes") == "refused: no order is waiting to be confirmed"
     expect crew.enter(26s, "test 2") == "refused: test takes nothing after it"
     expect crew.radii() == "64.4" and played().size == 3
@@ -1255,14 +1276,14 @@ test "a test drops the waiting order, and the report comes during it" {
 }
 
 test "leaving the circle stops a test, and sounds the alarm from the quietest command" {
-  with_commands([Script {}, hanging, Script {}], (edit crew) => {
+  with_watch(Setup { scripts: [quick, hanging, quick] }, crew => {
     _ = crew.enter(20s, "test")
     crew.move(70.0, from: 20, to: 25)
     crew.wait_until(27s)
     expect played().first_items(3) == ["chime test", "bell test", "chime outside the circle"]
     crew.wait_until(50s)
     expect crew.test_lines()[2..] == ["26 test stopped"] and sounds() == "chime bell chime"
-    expect has_said(crew.app, "ALARM: outside the circle") and has_said(crew.app, "\u{7}")
+    expect crew.was_told("ALARM: outside the circle") and crew.was_told("\u{7}")
     expect crew.enter(50s, "").starts_with("silenced")
     expect stays_quiet_for(1m)
   })
@@ -1271,9 +1292,9 @@ test "leaving the circle stops a test, and sounds the alarm from the quietest co
 test "a test's command that won't stop doesn't make the alarm for lost feeds late" {
   limit = each(5000, 5100, 5200, 5600)
   options = "--test-for 30s --lost-after {limit}ms"
-  with_commands([Behaviour.hangs.script(); 3], options: options, scene: (edit crew) => {
+  with_watch(Setup { scripts: [stubborn; 3], options }, crew => {
     _ = crew.enter(20s, "test")
-    for source in Source.all { Boat.set_health(source, :hung) }
+    Boat.set_health(Source.all, :hung)
     deadline = Boat.last_fix_at() + 1ms * limit
     expect becomes_true(deadline - Clock.now(), () => {
       played() == ["chime test", "chime no position from either receiver"]
@@ -1283,7 +1304,7 @@ test "a test's command that won't stop doesn't make the alarm for lost feeds lat
 
 test "any line or SIGUSR1 stops a test and its command, and does nothing else" {
   line: Text? = each("chain 55", "", "test", "yes", "hello", none)
-  with_commands([Script {}, hanging, Script {}], (edit crew) => {
+  with_watch(Setup { scripts: [quick, hanging, quick] }, crew => {
     _ = crew.enter(20s, "test")
     crew.wait_until(27s)
     before = crew.app.stdout().size
@@ -1298,10 +1319,10 @@ test "any line or SIGUSR1 stops a test and its command, and does nothing else" {
 }
 
 test "a test that's typed as the last is stopped starts from the beginning, with its own count" {
-  with_commands([Script { code: 1 }, Behaviour.hangs.script(), Script {}], (edit crew) => {
+  with_watch(Setup { scripts: [broken, stubborn, quick] }, crew => {
     _ = crew.enter(20s, "test")
     crew.wait_until(26s)
-    Exec.register("/bin/sh", Script {}, ["chime"])
+    Exec.register("/bin/sh", quick, ["chime"])
     _ = crew.enter(27200ms, "\ntest")
     crew.wait_until(50s)
     expect sounds() == "chime bell chime bell horn"
@@ -1317,7 +1338,7 @@ test "a test that's typed as the last is stopped starts from the beginning, with
 
 test "a test that's stopped twice just as a turn ends has one ending, and nothing after it" {
   turns = each(1, 3)
-  with_commands(options: "--test-for 1s", scene: (edit crew) => {
+  with_watch(Setup { ..quick_commands, options: "--test-for 1s" }, crew => {
     _ = crew.enter(1s, "test")
     crew.wait_until(1s + 1s * turns - 1ms)
     _ = simulate(
@@ -1342,7 +1363,7 @@ test "a test that's stopped twice just as a turn ends has one ending, and nothin
 }
 
 // She's 70 m out from 81 s on, and that alarm is silenced at 100 s.
-fn Crew.silence_outside(edit self, line: Str = "") {
+fn Crew.silence_outside(self, line: Str = "") {
   @move(70.0, from: 60, to: 81)
   expect @enter(100s, line) == "silenced for 300s, with the circle still at 64.4 m"
 }
@@ -1353,206 +1374,155 @@ test "a test leaves a silence as it was, and gives way when it ends" {
     (110s, true, "chime test, bell test", "117 test stopped"),
     (393s, false, "chime test, bell test", "400 test stopped"),
   )
-  with_commands((edit crew) => {
+  with_watch(quick_commands, crew => {
     crew.silence_outside()
     before = played().size
     _ = crew.enter(start, "test")
     if is_stopped { expect crew.enter(117s, "") == "test stopped" }
     crew.wait_until(399900ms)
     expect played()[before..].join(", ") == heard
-    expect crew.app.stdout().count("ALARM") == 1
+    expect crew.times_told("ALARM") == 1
     crew.wait_until(401s)
-    expect played().last() == "chime outside the circle" and crew.app.stdout().count("ALARM") == 2
+    expect played().last() == "chime outside the circle" and crew.times_told("ALARM") == 2
     expect crew.test_lines().last() == ending
   })
 }
 
 test "while the alarm is sounding, test only silences it, as any line does" {
-  with_commands((edit crew) => {
+  with_watch(quick_commands, crew => {
     crew.silence_outside("test")
     expect stays_quiet_for(20s) and crew.test_lines() == []
   })
 }
 
 test "ending the watch during a test stops its command, and gives no count" {
-  with_commands([Script {}, Script {}, hanging], (edit crew) => {
+  with_watch(Setup { scripts: [quick, quick, hanging] }, crew => {
     _ = crew.enter(1s, "test")
     crew.wait_until(12s)
     crew.app.signal(:int)
     expect crew.app.wait_for_exit(1s) == 0 and Exec.signals.has(:term)
-    expect not has_said(crew.app, "failed")
+    expect not crew.was_told("failed")
   })
-}
-
-// As in_harbour, but at `first` and every `interval` after it, each receiver sends what `output`
-// gives for that time from the start, to whoever is connected then.
-fn with_receivers(
-  first: Duration,
-  interval: Duration,
-  output: concurrent fn(Source, Duration) -> Text,
-  scene: fn(Crew),
-) {
-  began = Clock.now()
-  scenarios.run(
-    main,
-    autostart: false,
-    beside: () => {
-      _ = tasks.all(
-        () => instruments_aboard([:depth, :wind]),
-        () => tasks.map([Source.gps1, :gps2], source => {
-          listener = listen_as(source)
-          tasks.workers(
-            () => listener.next_client(),
-            client => {
-              var time = first
-              while began + time < Clock.now() { time += interval }
-              while tasks.sleep(began + time - Clock.now()) is :woke {
-                client.add(output(source, time)) catch _ { return }
-                time += interval
-              }
-            },
-          )
-        }),
-      )
-    },
-    () => {
-      Exec.register("/bin/sh", Script { steps: [:sleep(2s)] })
-      line = arguments()
-      scene(Crew { app: start_command(line), began })
-    },
-  )
 }
 
 fn yawing(time: Duration, north: F64 = 49.0) -> Position { position_at(yaw(time), north) }
 
+fn true_fix(_source: Source, time: Duration) -> Text { gga(time, yawing(time)) }
+
+// She goes north at 3 m a minute from 60 s on, and leaves the circle at 368 s.
+fn dragging(time: Duration) -> Position {
+  yawing(time, 49.0 + max(time - 60s, 0s).float_seconds() / 20.0)
+}
+
 // From 120 s on, this is the first two minutes over and over.
 fn looped(time: Duration) -> Duration { 1ms * ((time.ms() - 1) % 120_000 + 1) }
+
+fn lone_replay(source: Source, now: Duration, replays: Bool, has_rmc: Bool) -> Text {
+  if source is :gps2 { return "" }
+  time = if replays { looped(now) } else { now }
+  gga(time, yawing(time)) + if has_rmc { rmc(time, yawing(time), places: 4) } else { "" }
+}
 
 test "a feed that replays its first two minutes is lost, whatever its rate and its sentences" {
   set_time_limit(120s)
   (interval, has_rmc) = each((200ms, false), (500ms, false), (100ms, false), (1s, true))
   replays = each(true, false)
-  with_receivers(
-    interval,
-    interval,
-    (source, now) => {
-      if source is :gps2 { return "" }
-      time = if replays { looped(now) } else { now }
-      gga(time, yawing(time)) + if has_rmc { rmc(time, yawing(time), places: 4) } else { "" }
-    },
-    crew => {
-      crew.wait_until(148s)
-      expect sounds() == ""
-      crew.wait_until(151s)
-      expect has_said(crew.app, "ALARM: no position from either receiver") == replays
-      expect sounds() == if replays { "chime" } else { "" }
-    },
-  )
+  recording = Recording { first: interval, interval, output: lone_replay(_, _, replays, has_rmc) }
+  with_watch(Setup { recording }, crew => {
+    crew.wait_until(148s)
+    expect sounds() == ""
+    crew.wait_until(151s)
+    expect crew.was_told("ALARM: no position from either receiver") == replays
+    expect sounds() == if replays { "chime" } else { "" }
+  })
+}
+
+fn replay_beside_a_drag(source: Source, now: Duration) -> Text {
+  if source is :gps1 { return true_fix(source, looped(now)) }
+  if now.ms() % 1000 == 0 { gga(now, dragging(now)) } else { "" }
 }
 
 test "a feed that replays old fixes doesn't hide the other's drag" {
   set_time_limit(120s)
-  with_receivers(
-    200ms,
-    200ms,
-    (source, now) => {
-      if source is :gps1 { return gga(looped(now), yawing(looped(now))) }
-      north = 49.0 + max(now - 60s, 0s).float_seconds() / 20.0
-      if now.ms() % 1000 == 0 { gga(now, yawing(now, north)) } else { "" }
-    },
-    crew => {
-      crew.wait_until(366s)
-      expect has_said(crew.app, "ALARM: dragging downwind")
-    },
-  )
+  recording = Recording { first: 200ms, interval: 200ms, output: replay_beside_a_drag }
+  with_watch(Setup { recording }, crew => {
+    crew.wait_until(366s)
+    expect crew.was_told("ALARM: dragging downwind")
+  })
 }
 
-// From 61 s up to `last`, one fix in `period` is 5,000 m out.
-fn flipping(time: Duration, period: Int = 2, last: Duration = forever) -> Position {
-  is_far = 61s <= time <= last and time.seconds() % period == 1
-  yawing(time, if is_far { 5000.0 } else { 49.0 })
+// From 61 s up to `last`, one of gps1's fixes in `period` is 5,000 m out.
+data Flips {
+  period: Int = 2,
+  last: Duration = forever,
+  has_rmc: Bool = false,
+  is_alone: Bool = true,
+}
+
+fn flipping(source: Source, time: Duration, flips: Flips) -> Text {
+  if source is :gps2 {
+    return if flips.is_alone { "" } else { true_fix(source, time) }
+  }
+
+  is_far = 61s <= time <= flips.last and time.seconds() % flips.period == 1
+  position = yawing(time, if is_far { 5000.0 } else { 49.0 })
+  gga(time, position) + if flips.has_rmc { rmc(time, position) } else { "" }
 }
 
 test "a receiver that flips between two places is lost, and doesn't cut that silence short" {
-  has_rmc = each(false, true)
-  with_receivers(
-    1s,
-    1s,
-    (source, time) => {
-      if source is :gps2 { return "" }
-      gga(time, flipping(time)) + if has_rmc { rmc(time, flipping(time)) } else { "" }
-    },
-    crew => {
-      crew.wait_until(90500ms)
-      expect sounds() == ""
-      crew.wait_until(92s)
-      expect sounds() == "chime" and has_said(crew.app, "ALARM: no position from either receiver")
-      expect crew.enter(100s, "").starts_with("silenced")
-      crew.wait_until(399900ms)
-      expect crew.app.stdout().count("ALARM") == 1
-      crew.wait_until(401s)
-      expect crew.app.stdout().count("ALARM: no position") == 2
-    },
-  )
+  flips = Flips { has_rmc: each(false, true) }
+  with_watch(Setup { recording: Recording { output: flipping(_, _, flips) } }, crew => {
+    crew.wait_until(90500ms)
+    expect sounds() == ""
+    crew.wait_until(92s)
+    expect sounds() == "chime" and crew.was_told("ALARM: no position from either receiver")
+    expect crew.enter(100s, "").starts_with("silenced")
+    crew.wait_until(399900ms)
+    expect crew.times_told("ALARM") == 1
+    crew.wait_until(401s)
+    expect crew.times_told("ALARM: no position") == 2
+  })
 }
 
 test "far fixes wake nobody if the other receiver works, or they stop in time, or come singly" {
-  (is_alone, period, last) = each((false, 2, forever), (true, 2, 79s), (true, 10, forever))
-  with_receivers(
-    1s,
-    1s,
-    (source, time) => {
-      if source is :gps1 { return gga(time, flipping(time, period, last)) }
-      if is_alone { "" } else { gga(time, yawing(time)) }
-    },
-    crew => {
-      crew.wait_until(200s)
-      expect sounds() == ""
-    },
-  )
+  flips = each(Flips { is_alone: false }, Flips { last: 79s }, Flips { period: 10 })
+  with_watch(Setup { recording: Recording { output: flipping(_, _, flips) } }, crew => {
+    crew.wait_until(200s)
+    expect sounds() == ""
+  })
 }
 
 test "slow receivers stay connected, and the track has all of their fixes" {
   (interval, fixes) = each((6s, 40), (10s, 24))
-  with_receivers(
-    1s,
-    interval,
-    (_, time) => gga(time, yawing(time)),
-    crew => {
-      crew.wait_until(120s)
-      crew.app.signal(:int)
-      expect crew.app.wait_for_exit(1s) == 0
-      expect sounds() == "" and not has_said(crew.app, "is down") and track_rows().size == 1 + fixes
-    },
-  )
+  with_watch(Setup { recording: Recording { interval, output: true_fix } }, crew => {
+    crew.wait_until(120s)
+    crew.app.signal(:int)
+    expect crew.app.wait_for_exit(1s) == 0
+    expect sounds() == "" and not crew.was_told("is down") and track_rows().size == 1 + fixes
+  })
 }
 
 type SlowInterval = Duration where 1s <= it <= 14900ms
 
 test "no receiver loses a fix if it speaks within 15 s" (interval: SlowInterval) {
-  with_receivers(
-    interval,
-    interval,
-    (_, time) => gga(time, yawing(time)),
-    crew => {
-      crew.wait_until(interval * 3 + 500ms)
-      crew.app.signal(:int)
-      expect crew.app.wait_for_exit(1s) == 0
-      expect not has_said(crew.app, "is down") and track_rows().size == 1 + 2 * 3
-    },
-  )
+  recording = Recording { first: interval, interval, output: true_fix }
+  with_watch(Setup { recording }, crew => {
+    crew.wait_until(interval * 3 + 500ms)
+    crew.app.signal(:int)
+    expect crew.app.wait_for_exit(1s) == 0
+    expect not crew.was_told("is down") and track_rows().size == 1 + 2 * 3
+  })
+}
+
+fn falling_silent(source: Source, time: Duration) -> Text {
+  if time <= 20s { true_fix(source, time) } else { "" }
 }
 
 test "a feed that stays connected is down after 15 s of silence" {
-  with_receivers(
-    1s,
-    1s,
-    (_, time) => if time <= 20s { gga(time, yawing(time)) } else { "" },
-    crew => {
-      crew.wait_until(34900ms)
-      expect not has_said(crew.app, "is down")
-      crew.wait_until(35100ms)
-      expect has_said(crew.app, "gps1 is down")
-    },
-  )
+  with_watch(Setup { recording: Recording { output: falling_silent } }, crew => {
+    crew.wait_until(34900ms)
+    expect not crew.was_told("is down")
+    crew.wait_until(35100ms)
+    expect crew.was_told("gps1 is down")
+  })
 }
