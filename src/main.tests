@@ -2,253 +2,24 @@
 import arrays
 import cli
 import exec { Script }
-import net
 import shlex
 import sim
 import system { FakeEnv }
 import tasks
 import time
 import server/scenarios {
-  HostProcess, becomes_true, consistently, host, partition, power_loss, read_file, run_command,
-  set_disk_fault, start_command, wait,
+  becomes_true, consistently, power_loss, run_command, set_disk_fault, start_command, wait,
 }
 import ./feeds { Source }
 import ./geo { Position }
-import ./instruments { fix_sentences, gga, position_at, rmc, sentence, yaw }
-
-// A feed that's `hung` leaves its connections open and dead for good, as after a power cut. One
-// that's `crossed` also carries every other kind of sentence, from instruments that are wrong.
-type Health = working | slow | closing | hung | babbling | crossed
-
-// This many metres north of the anchor is outside the circle, and near enough to be believed at
-// once.
-const outside = 66.0
-
-// The boat lies due north of her anchor, in a southerly wind. A receiver that's `yawing` goes from
-// 2 m east to 2 m west and back once a minute.
-type FakeBoat {
-  north: F64 = 49.0,
-  water: F64 = 6.0,
-  offset: Text = "0.0",
-  wild_fix: F64? = none,
-  gps2_error: F64 = 0.0,
-  gps2_east: F64 = 0.0,
-  heading: F64? = 170.0,
-  yawing: List<Source> = [:gps1, :gps2],
-  faults: Map<Source, Health> = Map(),
-  last_fix_at: Moment = Moment.epoch(),
+import ./instruments { gga, rmc }
+import ./scenes/boat { Boat, FakeBoat, Health, Recording, outside, true_fix, yawing }
+import ./scenes/crew {
+  Behaviour, Crew, Setup, broken, commands, hanging, quick, ringing, sounds, stays_quiet_for,
+  stubborn, track_covers, track_rows, with_watch,
 }
 
-shared port Boat = FakeBoat {
-  north,
-  move_to,
-  set_water,
-  set_offset,
-  glitch,
-  set_gps2_error,
-  set_gps2_east,
-  set_heading,
-  set_yawing,
-  set_health,
-  health,
-  last_fix_at,
-  output,
-}
-
-with scenarios, Boat = FakeBoat {}
-
-fn FakeBoat.north(self) -> F64 { @north }
-
-fn FakeBoat.move_to(edit self, north: F64) { @north = north }
-
-fn FakeBoat.set_water(edit self, metres: F64) { @water = metres }
-
-fn FakeBoat.set_offset(edit self, offset: Str) { @offset = offset }
-
-fn FakeBoat.glitch(edit self, north: F64) { @wild_fix = north }
-
-fn FakeBoat.set_gps2_error(edit self, north: F64) { @gps2_error = north }
-
-fn FakeBoat.set_gps2_east(edit self, east: F64) { @gps2_east = east }
-
-fn FakeBoat.set_heading(edit self, degrees: F64?) { @heading = degrees }
-
-fn FakeBoat.set_yawing(edit self, receivers: List<Source>) { @yawing = receivers }
-
-fn FakeBoat.set_health(edit self, sources: [Source], health: Health) {
-  for source in sources { @faults[source] = health }
-}
-
-fn FakeBoat.health(self, source: Source) -> Health { @faults.get(source) else :working }
-
-fn FakeBoat.last_fix_at(self) -> Moment { @last_fix_at }
-
-fn FakeBoat.output(edit self, source: Source, now: Moment) -> Text {
-  second = now.seconds()
-  if source is :gps1 | :gps2 { @last_fix_at = now }
-  east = if @yawing.has(source) { yaw(1s * second) } else { 0.0 }
-  match source {
-    :gps1 => fix_sentences(second, @position(east, 0.0))
-    :gps2 => fix_sentences(second, @position(east + @gps2_east, @gps2_error))
-    :depth => sentence("SDDPT,{@water},{@offset}")
-    :wind => match @heading {
-      some(degrees) =>
-        sentence("HEHDT,{degrees},T") + sentence("WIMWV,{180.0 - degrees},R,20.0,N,A")
-      none => sentence("WIMWD,180.0,T,,M,20.0,N,,M")
-    }
-  }
-}
-
-fn FakeBoat.position(edit self, east: F64, error: F64) -> Position {
-  position_at(east, (@wild_fix.take() else @north) + error)
-}
-
-fn talk(source: Source, client: net.Conn) {
-  while tasks.sleep(1s) is :woke {
-    match Boat.health(source) {
-      :working => client.add(Boat.output(source, Clock.now()))
-      :slow => {
-        client.add(Boat.output(source, Clock.now()))
-        _ = tasks.sleep(3500ms)
-      }
-      :crossed => client.add(strays(source) + Boat.output(source, Clock.now()))
-      :closing => return
-      :hung => _ = tasks.sleep(forever)
-      :babbling => client.add("$GPGGA,nonsense*00\n{"x".repeat(3000)}")
-    }
-  }
-}
-
-fn strays(source: Source) -> Text {
-  var text = ""
-  if source is :depth | :wind {
-    text += fix_sentences(Clock.now().seconds(), position_at(0.0, outside))
-  }
-
-  if source is not :depth { text += sentence("SDDPT,20.0,0.0") }
-  if source is not :wind { text += sentence("WIMWD,90.0,T,,M,5.0,N,,M") }
-  text
-}
-
-fn port_of(source: Source) -> net.Port {
-  net.Port.of(10110 + Int(source)) else panic("it's a port")
-}
-
-fn listen_as(source: Source) -> net.Conn {
-  net.listen("127.0.0.1", port_of(source)) catch e { panic("can't listen: {e}") }
-}
-
-// What the receivers send in place of the boat's position. At `first` and every `interval` after
-// it, each sends what `output` gives for that time from the start, to whoever is connected then.
-data Recording {
-  first: Duration = 1s,
-  interval: Duration = 1s,
-  output: fn(Source, Duration) -> Text,
-}
-
-fn Recording.play(self, source: Source, began: Moment, client: net.Conn) {
-  var time = @first
-  while began + time < Clock.now() { time += @interval }
-  while tasks.sleep(began + time - Clock.now()) is :woke {
-    client.add(@output(source, time))
-    time += @interval
-  }
-}
-
-fn serve_feeds(recording: Recording?) {
-  began = Clock.now()
-  _ = tasks.map(Source.all, source => {
-    listener = listen_as(source)
-    tasks.workers(
-      () => listener.next_client(),
-      client => {
-        if source is :gps1 | :gps2 and recording is some(recorded) {
-          recorded.play(source, began, client) catch _ {}
-        } else {
-          talk(source, client) catch _ {}
-        }
-      },
-    )
-  })
-}
-
-// What an alarm command may do.
-const quick = Script {}
-const ringing = Script { steps: [:sleep(2s)] }
-const broken = Script { code: 1 }
-const hanging = Script { steps: [:sleep(24h)] }
-const stubborn = Script { ..hanging, ignores_signals: true }
-
-type Behaviour = works | fails_at_once | hangs
-
-fn Behaviour.script(self) -> Script {
-  match self {
-    :works => quick
-    :fails_at_once => broken
-    :hangs => stubborn
-  }
-}
-
-const commands: List<Text> = ["chime", "bell", "horn"]
-
-// How the watch is started. In 6 m of water, these make a circle of 39.4 + 10 + 15 = 64.4 m.
-// `scripts` has what each of the `commands` does.
-data Setup {
-  anchor: Text = "50.1552,-5.0625",
-  chain: Text = "40",
-  gps1: Text = "127.0.0.1:10110",
-  gps2: Text? = "127.0.0.1:10111",
-  depth: Text = "127.0.0.1:10112",
-  wind: Text = "127.0.0.1:10113",
-  alarms: List<Text> = commands,
-  track: Text = "night.csv",
-  options: Text = "",
-  scripts: [Script; 3] = [ringing; 3],
-  recording: Recording? = none,
-}
-
-fn Setup.command_line(self) -> Text {
-  var words: List<Text> = ["--anchor '{@anchor}' --chain {@chain} --track {@track}"]
-  words.push("--gps1 {@gps1} --depth {@depth} --wind {@wind}")
-  if @gps2 is some(peer) { words.push("--gps2 {peer}") }
-  for line in @alarms { words.push("--alarm '{line}'") }
-  "{words.join(" ")} {@options}"
-}
-
-// The crew of a watch that began at `began`.
-data Crew { app: HostProcess, began: Moment }
-
-// Starts the watch aboard the boat, and plays the scene. The host `mast` never answers.
-fn with_watch(setup: Setup = Setup {}, scene: fn(Crew)) {
-  scenarios.run(main, autostart: false, beside: () => serve_feeds(setup.recording), () => {
-    partition([host("mast")])
-    for level, command in commands { Exec.register("/bin/sh", setup.scripts[level], [command]) }
-    scene(Crew { app: start_command(setup.command_line()), began: Clock.now() })
-  })
-}
-
-fn Crew.wait_until(self, time: Duration) {
-  wait(max(@began + time - Clock.now(), 0s), jumps: 100_000)
-}
-
-// Waits until the first report has come.
-fn Crew.settle(self) { @wait_until(12s) }
-
-fn Crew.was_told(self, text: Str) -> Bool { @app.stdout().contains(text) }
-
-fn Crew.times_told(self, text: Str) -> Int { @app.stdout().count(text) }
-
-// The alarm commands that have been run, without their repeats.
-fn sounds() -> Text {
-  var lines = Exec.calls.map(words => words[2])
-  lines.dedup()
-  lines.join(" ")
-}
-
-fn stays_quiet_for(period: Duration) -> Bool {
-  runs = Exec.calls.size
-  consistently(period, () => Exec.calls.size == runs)
-}
+with scenarios, Boat = FakeBoat.new()
 
 test "the report follows the boat and the tide" {
   with_watch(crew => {
@@ -619,7 +390,7 @@ test "whichever commands hang or fail, the first in line that works is heard and
   (louder_after, due_at, line) =
     each((1h, 4s, [0, 1, 2]), (4m, 244s, [1, 2, 0]), (1s, 6s, [2, 1, 0]))
   first = line.first_where(level => behaviours[level] is :works) else return
-  command = ["chime", "bell", "horn"][first]
+  command = commands[first]
   scripts = arrays.map(behaviours, behaviour => behaviour.script())
   with_watch(lost_at_once(scripts, louder_after), crew => {
     // Each command that hangs has its minute, and half a second more to be killed.
@@ -655,19 +426,6 @@ test "the watch outlasts its terminal, and only stops when it's told to" {
     crew.app.signal(each(:int, :term))
     expect crew.app.wait_for_exit(2s) == 0
   })
-}
-
-fn track_rows() -> List<List<Text>> {
-  text = read_file("night.csv") else panic("the track is made at the start")
-  text.lines().map(line => line.split(',').map(cell => copy cell))
-}
-
-// Whether the track has one row from the first receiver for each of these seconds, in order.
-fn track_covers(seconds: Int) -> Bool {
-  times = track_rows()
-    .filter(row => row[1] == "gps1")
-    .map(row => { time.parse(row[0]) else panic("that's a time") })
-  times.size >= seconds and every i in 1..times.size { 500ms < times[i] - times[i - 1] < 1500ms }
 }
 
 test "the track has each fix once, up to the moment that the watch is stopped" {
@@ -886,43 +644,6 @@ test "the next command takes over after the set time" {
     expect becomes_true(2s, () => sounds() == "chime bell")
   })
 }
-
-// Types a line at this time from the start, and returns what's said at once, without its time.
-fn Crew.enter(self, time: Duration, line: Str) -> Text {
-  @wait_until(time)
-  before = @app.stdout().size
-  @app.type_text("{line}\n")
-  wait(100ms)
-  said = @app.stdout()[before..].lines().filter_map(text => text.cut_text("Z ").1)
-  said.filter(text => not text.starts_with("circle") and not text.contains("gps")).join("\n")
-}
-
-fn Crew.confirm(self, time: Duration, order: Str) {
-  expect @enter(time - 1s, order).ends_with("Type yes to confirm")
-  expect @enter(time, "yes").starts_with("watching")
-}
-
-// She goes steadily to `north` between these seconds from the start.
-fn Crew.move(self, north: F64, from: Int, to: Int) {
-  start = Boat.north()
-  for second in from + 1..=to {
-    @wait_until(1s * second - 500ms)
-    Boat.move_to(start + (north - start) * F64(second - from) / F64(to - from))
-  }
-}
-
-// Each radius that the track has had since the depth was known, with the second that it began.
-fn Crew.circles(self) -> List<(Text, Int)> {
-  wait(6s)
-  var circles = track_rows()[10..].map(row => {
-    (row[5], ((time.parse(row[0]) else panic("that's a time")) - @began).seconds())
-  })
-
-  circles.dedup_by(circle => circle.0)
-  circles
-}
-
-fn Crew.radii(self) -> Text { @circles().map(circle => circle.0).join(" ") }
 
 test "more chain widens the circle at the yes, and falling back on it isn't a drag" {
   set_time_limit(120s)
@@ -1404,10 +1125,6 @@ test "ending the watch during a test stops its command, and gives no count" {
     expect not crew.was_told("failed")
   })
 }
-
-fn yawing(time: Duration, north: F64 = 49.0) -> Position { position_at(yaw(time), north) }
-
-fn true_fix(_source: Source, time: Duration) -> Text { gga(time, yawing(time)) }
 
 // She goes north at 3 m a minute from 60 s on, and leaves the circle at 368 s.
 fn dragging(time: Duration) -> Position {
