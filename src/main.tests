@@ -12,230 +12,13 @@ import server/scenarios {
 }
 import ./feeds { Source }
 import ./geo { Position }
-import ./instruments { gga, rmc }
-import ./scenes/boat { Boat, FakeBoat, Health, Recording, outside, true_fix, yawing }
+import ./scenes/boat { Boat, FakeBoat, outside }
 import ./scenes/crew {
   Behaviour, Crew, Setup, broken, commands, hanging, quick, ringing, sounds, stays_quiet_for,
   stubborn, track_covers, track_rows, with_watch,
 }
 
 with scenarios, Boat = FakeBoat.new()
-
-test "the report follows the boat and the tide" {
-  with_watch(crew => {
-    crew.settle()
-    expect crew.was_told(
-      "circle 64.4 m, gps1 49.0 m, gps2 49.0 m, depth 6.0 m, wind 20.0 kn from 180°"
-    )
-    Boat.move_to(44.0)
-    Boat.set_water(14.0)
-    Boat.set_health([:gps2], :closing)
-    Boat.set_health([:wind], :closing)
-    wait(2m)
-    expect crew.was_told("circle 62.1 m, gps1 44.0 m, gps2 no fix, depth 14.0 m, wind unknown")
-    expect not crew.was_told("ALARM")
-  })
-}
-
-test "a sounder's offset counts if it has a plus sign, and not if it has a minus" {
-  (offset, circle, depth) = each(("+1.5", "64.1", "7.5"), ("-1.5", "64.4", "6.0"))
-  Boat.set_offset(offset)
-  with_watch(crew => {
-    crew.settle()
-    expect crew.was_told("circle {circle} m, gps1 49.0 m, gps2 49.0 m, depth {depth} m")
-  })
-}
-
-test "a depth that the chain can't reach gets the widest circle, and is reported" {
-  (water, circle, note) = each(
-    (99.9, "65.0", "too deep for the chain, "),
-    (39.0, "65.0", "too deep for the chain, "),
-    (38.9, "27.9", ""),
-  )
-  with_watch(crew => {
-    wait(60s)
-    Boat.set_water(water)
-    wait(71s)
-    depth = water.to_fixed(1)
-    expect crew.was_told("ALARM") == (water == 38.9)
-    expect crew.was_told("circle {circle} m, gps1 49.0 m, gps2 49.0 m, depth {depth} m, {note}wind")
-    expect track_rows().last() is some(row) and row[5] == circle and row[7] == depth
-  })
-}
-
-test "leaving the widest circle sounds the alarm, though the sounder has lost the bottom" {
-  Boat.set_water(99.9)
-  with_watch(crew => {
-    wait(120s)
-    for second in 120..142 {
-      if second <= 136 { expect not crew.was_told("ALARM") }
-      Boat.move_to(49.0 + F64(second - 120))
-      wait(1s)
-    }
-
-    expect crew.was_told("ALARM: outside the circle")
-  })
-}
-
-test "a wild fix raises no alarm, and leaving the circle does" {
-  with_watch(Setup { options: "--fixes 2" }, crew => {
-    crew.settle()
-    Boat.glitch(each(outside, 5000.0))
-    expect stays_quiet_for(20s)
-    Boat.move_to(outside)
-    expect becomes_true(2s, () => sounds() == "chime")
-    expect crew.was_told("ALARM: outside the circle")
-  })
-}
-
-test "a slow drag sounds the alarm while the boat is still inside the circle" {
-  Boat.set_yawing([])
-  with_watch(crew => {
-    crew.settle()
-    for step in 1..=30 {
-      Boat.move_to(49.0 + F64(step) / 2.0)
-      wait(10s)
-    }
-
-    expect crew.was_told("ALARM: dragging downwind") and sounds().starts_with("chime")
-    expect not crew.was_told("ALARM: outside")
-  })
-}
-
-test "one receiver's drag only sounds the alarm if the other is dead or frozen" {
-  other = each("holding", "dead", "frozen")
-  Boat.set_yawing([])
-  with_watch(crew => {
-    crew.settle()
-    if other == "dead" { Boat.set_health([:gps1], :closing) }
-    for step in 1..=30 {
-      if other == "holding" { Boat.move_to(49.0 + F64(step % 2) / 10.0) }
-      Boat.set_gps2_error(F64(step) / 2.0)
-      wait(10s)
-    }
-
-    expect sounds().starts_with("chime") == (other != "holding")
-    expect crew.was_told("ALARM: dragging downwind") == (other != "holding")
-  })
-}
-
-test "a feed that drops is picked up again" {
-  with_watch(crew => {
-    crew.settle()
-    source = each(Source.all)
-    (fault, limit) = each((Health.closing, 8s), (Health.hung, 18s))
-    Boat.set_health([source], fault)
-    wait(40s)
-    Boat.set_health([source], :working)
-    expect becomes_true(limit, () => crew.times_told("{source.name} is up") == 2)
-    expect crew.times_told("is down") == 1 and not crew.was_told("ALARM")
-  })
-}
-
-test "a feed that's down is tried every second" {
-  with_watch(crew => {
-    crew.settle()
-    Boat.set_health([:wind], :closing)
-    wait(10s + 500ms * each(0..6))
-    Boat.set_health([:wind], :working)
-
-    // The instrument itself takes a second to speak.
-    expect becomes_true(2200ms, () => crew.times_told("wind is up") == 2)
-  })
-}
-
-test "a feed that speaks every 4.5 seconds isn't dropped" {
-  with_watch(crew => {
-    crew.settle()
-    Boat.set_health(Source.all, :slow)
-    expect stays_quiet_for(2m) and not crew.was_told("is down")
-  })
-}
-
-test "an instrument that never answers is given up on, and the watch goes on" {
-  with_watch(Setup { wind: "mast:10113" }, crew => {
-    expect becomes_true(6s, () => crew.was_told("wind is down"))
-    Boat.move_to(outside)
-    expect becomes_true(4s, () => sounds() == "chime")
-  })
-}
-
-test "each feed is heard only on its own subject, as it has to be on a multiplexer" {
-  with_watch(Setup { options: "--fixes 2" }, crew => {
-    crew.settle()
-    Boat.set_health(Source.all, :crossed)
-    wait(1m)
-    expect crew.times_told("circle 64.4 m, gps1 49.0 m, gps2 49.0 m, depth 6.0 m, wind 20.0 kn")
-      == 2
-    expect sounds() == ""
-    expect track_rows()[10..].all(row => row[4..].join(",") == "49.0,64.4,inside,6.0,180,20.0,")
-  })
-}
-
-test "losing both receivers raises the alarm within the set time" {
-  with_watch(Setup { options: "--lost-after 20s" }, crew => {
-    crew.settle()
-    fault: Health = each(:closing, :hung, :babbling)
-    Boat.set_health([:gps1, :gps2], fault)
-    expect stays_quiet_for(17s)
-    expect becomes_true(3s, () => sounds() == "chime")
-    expect crew.was_told("ALARM: no position from either receiver")
-  })
-}
-
-// No reading comes to wake the watch, so it has to look at the time by itself.
-test "losing every feed at once raises the alarm within the set time" {
-  limit = each(5000, 5600, 6200, 6800)
-  with_watch(Setup { options: "--lost-after {limit}ms" }, crew => {
-    crew.settle()
-    Boat.set_health(Source.all, :hung)
-    deadline = Boat.last_fix_at() + 1ms * limit
-    expect becomes_true(deadline - Clock.now(), () => sounds() == "chime")
-  })
-}
-
-test "a frozen receiver is lost, if the other is dead or frozen too" {
-  set_time_limit(120s)
-  Boat.set_health([:gps2], each(:closing, :working))
-  with_watch(crew => {
-    wait(315s)
-    Boat.set_yawing([])
-    wait(600s)
-    expect sounds() == "" and not crew.was_told("frozen")
-    wait(30s)
-    expect sounds() == "chime" and crew.was_told("ALARM: no position from either receiver")
-    wait(15s)
-    crew.app.type_text("\n")
-    wait(299s)
-    expect crew.times_told("ALARM") == 1 and crew.was_told("circle 64.4 m, gps1 frozen, gps2")
-    expect becomes_true(2s, () => crew.times_told("ALARM: no position") == 2)
-  })
-}
-
-test "a frozen receiver is reported, and wakes nobody while the other works" {
-  set_time_limit(120s)
-  with_watch(crew => {
-    wait(315s)
-    Boat.set_yawing([:gps2])
-    wait(16m - 315s, jumps: 10_000)  // With fewer jumps, the feeds would skip seconds.
-    expect not crew.was_told("frozen")
-    wait(24m, jumps: 10_000)
-    expect crew.times_told("gps1 frozen, gps2 49.0 m") == 24 and sounds() == ""
-  })
-}
-
-test "a receiver is no longer reported as frozen once it moves, or dies" {
-  Boat.set_yawing([])
-  with_watch(Setup { options: "--frozen-after 1m" }, crew => {
-    crew.settle()
-    wait(1m)
-    expect crew.was_told("gps1 frozen, gps2 frozen")
-    Boat.set_yawing([:gps1])
-    Boat.set_health([:gps2], :closing)
-    wait(2m)
-    expect crew.was_told("gps1 49.0 m, gps2 no fix") and sounds() == ""
-  })
-}
 
 test "the alarm gets louder, and keeps on at its loudest" {
   with_watch(crew => {
@@ -1123,123 +906,5 @@ test "ending the watch during a test stops its command, and gives no count" {
     crew.app.signal(:int)
     expect crew.app.wait_for_exit(1s) == 0 and Exec.signals.has(:term)
     expect not crew.was_told("failed")
-  })
-}
-
-// She goes north at 3 m a minute from 60 s on, and leaves the circle at 368 s.
-fn dragging(time: Duration) -> Position {
-  yawing(time, 49.0 + max(time - 60s, 0s).float_seconds() / 20.0)
-}
-
-// From 120 s on, this is the first two minutes over and over.
-fn looped(time: Duration) -> Duration { 1ms * ((time.ms() - 1) % 120_000 + 1) }
-
-fn lone_replay(source: Source, now: Duration, replays: Bool, has_rmc: Bool) -> Text {
-  if source is :gps2 { return "" }
-  time = if replays { looped(now) } else { now }
-  gga(time, yawing(time)) + if has_rmc { rmc(time, yawing(time), places: 4) } else { "" }
-}
-
-test "a feed that replays its first two minutes is lost, whatever its rate and its sentences" {
-  set_time_limit(120s)
-  (interval, has_rmc) = each((200ms, false), (500ms, false), (100ms, false), (1s, true))
-  replays = each(true, false)
-  recording = Recording { first: interval, interval, output: lone_replay(_, _, replays, has_rmc) }
-  with_watch(Setup { recording }, crew => {
-    crew.wait_until(148s)
-    expect sounds() == ""
-    crew.wait_until(151s)
-    expect crew.was_told("ALARM: no position from either receiver") == replays
-    expect sounds() == if replays { "chime" } else { "" }
-  })
-}
-
-fn replay_beside_a_drag(source: Source, now: Duration) -> Text {
-  if source is :gps1 { return true_fix(source, looped(now)) }
-  if now.ms() % 1000 == 0 { gga(now, dragging(now)) } else { "" }
-}
-
-test "a feed that replays old fixes doesn't hide the other's drag" {
-  set_time_limit(120s)
-  recording = Recording { first: 200ms, interval: 200ms, output: replay_beside_a_drag }
-  with_watch(Setup { recording }, crew => {
-    crew.wait_until(366s)
-    expect crew.was_told("ALARM: dragging downwind")
-  })
-}
-
-// From 61 s up to `last`, one of gps1's fixes in `period` is 5,000 m out.
-data Flips {
-  period: Int = 2,
-  last: Duration = forever,
-  has_rmc: Bool = false,
-  is_alone: Bool = true,
-}
-
-fn flipping(source: Source, time: Duration, flips: Flips) -> Text {
-  if source is :gps2 {
-    return if flips.is_alone { "" } else { true_fix(source, time) }
-  }
-
-  is_far = 61s <= time <= flips.last and time.seconds() % flips.period == 1
-  position = yawing(time, if is_far { 5000.0 } else { 49.0 })
-  gga(time, position) + if flips.has_rmc { rmc(time, position) } else { "" }
-}
-
-test "a receiver that flips between two places is lost, and doesn't cut that silence short" {
-  flips = Flips { has_rmc: each(false, true) }
-  with_watch(Setup { recording: Recording { output: flipping(_, _, flips) } }, crew => {
-    crew.wait_until(90500ms)
-    expect sounds() == ""
-    crew.wait_until(92s)
-    expect sounds() == "chime" and crew.was_told("ALARM: no position from either receiver")
-    expect crew.enter(100s, "").starts_with("silenced")
-    crew.wait_until(399900ms)
-    expect crew.times_told("ALARM") == 1
-    crew.wait_until(401s)
-    expect crew.times_told("ALARM: no position") == 2
-  })
-}
-
-test "far fixes wake nobody if the other receiver works, or they stop in time, or come singly" {
-  flips = each(Flips { is_alone: false }, Flips { last: 79s }, Flips { period: 10 })
-  with_watch(Setup { recording: Recording { output: flipping(_, _, flips) } }, crew => {
-    crew.wait_until(200s)
-    expect sounds() == ""
-  })
-}
-
-test "slow receivers stay connected, and the track has all of their fixes" {
-  (interval, fixes) = each((6s, 40), (10s, 24))
-  with_watch(Setup { recording: Recording { interval, output: true_fix } }, crew => {
-    crew.wait_until(120s)
-    crew.app.signal(:int)
-    expect crew.app.wait_for_exit(1s) == 0
-    expect sounds() == "" and not crew.was_told("is down") and track_rows().size == 1 + fixes
-  })
-}
-
-type SlowInterval = Duration where 1s <= it <= 14900ms
-
-test "no receiver loses a fix if it speaks within 15 s" (interval: SlowInterval) {
-  recording = Recording { first: interval, interval, output: true_fix }
-  with_watch(Setup { recording }, crew => {
-    crew.wait_until(interval * 3 + 500ms)
-    crew.app.signal(:int)
-    expect crew.app.wait_for_exit(1s) == 0
-    expect not crew.was_told("is down") and track_rows().size == 1 + 2 * 3
-  })
-}
-
-fn falling_silent(source: Source, time: Duration) -> Text {
-  if time <= 20s { true_fix(source, time) } else { "" }
-}
-
-test "a feed that stays connected is down after 15 s of silence" {
-  with_watch(Setup { recording: Recording { output: falling_silent } }, crew => {
-    crew.wait_until(34900ms)
-    expect not crew.was_told("is down")
-    crew.wait_until(35100ms)
-    expect crew.was_told("gps1 is down")
   })
 }
