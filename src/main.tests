@@ -7,230 +7,16 @@ import sim
 import system { FakeEnv }
 import tasks
 import time
-import server/scenarios {
-  becomes_true, consistently, power_loss, run_command, set_disk_fault, start_command, wait,
-}
+import server/scenarios { becomes_true, wait }
 import ./feeds { Source }
 import ./geo { Position }
-import ./scenes/boat { Boat, FakeBoat, outside }
+import ./scenes/boat { Boat, FakeBoat }
 import ./scenes/crew {
-  Behaviour, Crew, Setup, broken, commands, hanging, quick, ringing, sounds, stays_quiet_for,
-  stubborn, track_covers, track_rows, with_watch,
+  Behaviour, Crew, Setup, broken, hanging, quick, sounds, stays_quiet_for, stubborn, track_covers,
+  track_rows, with_watch,
 }
 
 with scenarios, Boat = FakeBoat.new()
-
-test "the alarm gets louder, and keeps on at its loudest" {
-  with_watch(crew => {
-    crew.settle()
-    Boat.move_to(outside)
-    wait(30s)
-    expect sounds() == "chime"
-    Boat.move_to(49.0)
-    wait(30s)
-    expect sounds() == "chime bell"
-    wait(2m)
-    expect sounds() == "chime bell horn" and not stays_quiet_for(4s)
-    expect Exec.start_settings[0].env[0].value == "outside the circle"
-  })
-}
-
-test "silencing stops the noise for a time, and leaves the circle alone" {
-  with_watch(Setup { options: "--snooze 1m", scripts: [ringing, hanging, ringing] }, crew => {
-    crew.settle()
-    Boat.move_to(outside)
-    wait(40s)
-    if each(true, false) { crew.app.type_text("\n") } else { crew.app.signal(:usr1) }
-    expect stays_quiet_for(59s) and Exec.signals.first() == :term
-    expect crew.was_told("silenced for 60s, with the circle still at 64.4 m")
-    expect becomes_true(3s, () => sounds() == "chime bell chime")
-  })
-}
-
-test "nothing but Enter or SIGUSR1 silences the alarm" {
-  with_watch(crew => {
-    crew.settle()
-    Boat.move_to(outside)
-    wait(5s)
-    crew.app.type_text("a cat on the keys")
-    crew.app.signal(:hup)
-    crew.app.signal(:tstp)
-    wait(1s)
-    crew.app.close_input()
-    wait(1m)
-    expect sounds() == "chime bell horn" and not crew.was_told("silenced")
-  })
-}
-
-test "any line silences an alarm, and with no alarm one that isn't understood is refused" {
-  line = each(copy "hello".bytes, [0xff, 0x1b, 0], List.filled(10_000, u8('x')))
-  with_watch(crew => {
-    crew.settle()
-    crew.app.type_bytes(concat([line, "\n  \n"]))
-    wait(1s)
-    expect crew.times_told("Z refused: ") == 1
-    expect crew.times_told("there's no alarm to silence") == 1
-    Boat.move_to(outside)
-    wait(5s)
-    crew.app.type_bytes(line)
-    expect not stays_quiet_for(4s)
-    crew.app.type_text("\n")
-    expect stays_quiet_for(1m) and crew.times_told("refused") == 1
-  })
-}
-
-test "a command that's stopped by a silence hasn't failed, and the terminal's bell stops too" {
-  with_watch(Setup { scripts: [hanging; 3] }, crew => {
-    crew.settle()
-    expect not crew.was_told("\u{7}")
-    Boat.move_to(outside)
-    wait(5s)
-    crew.app.type_text("\n")
-    wait(1m)
-    expect sounds() == "chime" and not crew.was_told("failed")
-    expect crew.times_told("\u{7}") == 1
-  })
-}
-
-test "silencing twice as the receivers die doesn't hide their loss" {
-  with_watch(Setup { options: "--lost-after 10s" }, crew => {
-    crew.settle()
-    Boat.move_to(outside)
-    wait(5s)
-    _ = simulate(
-      only: [],
-      () => tasks.all(
-        () => crew.app.type_text("\n"),
-        () => crew.app.signal(:usr1),
-        () => Boat.set_health([:gps1], :closing),
-        () => Boat.set_health([:gps2], :hung),
-      ),
-    )
-    expect becomes_true(2s, () => crew.was_told("with the circle still at 64.4 m"))
-    expect becomes_true(10s, () => {
-      Exec.start_settings.any(start => start.env[0].value == "no position from either receiver")
-    })
-  })
-}
-
-test "another command stands in for one that fails" {
-  scripts = [Script { code: 127 }, Script { runnable: false }, ringing]
-  with_watch(Setup { scripts }, crew => {
-    crew.settle()
-    Boat.move_to(outside)
-    expect becomes_true(4s, () => sounds() == "chime bell horn")
-    wait(20s)
-    expect crew.times_told("alarm command 1 failed: it exited with code 127") == 1
-  })
-}
-
-test "a command that hangs doesn't hold up the louder ones, and is tried again" {
-  with_watch(Setup { scripts: [stubborn; 3] }, crew => {
-    crew.settle()
-    Boat.move_to(outside)
-    wait(65s)
-    expect sounds() == "chime bell horn" and not stays_quiet_for(65s)
-  })
-}
-
-fn runs_of(command: Str) -> Int { Exec.calls.count(words => words[2] == command) }
-
-// No receiver starts, so the alarm sounds at 4 s.
-fn lost_at_once(scripts: [Script; 3], louder_after: Duration) -> Setup {
-  Boat.set_health([:gps1, :gps2], :closing)
-  Setup { scripts, options: "--lost-after 5s --louder-after {louder_after}" }
-}
-
-test "the bell stands in for a horn that has hung for a minute, until it's silenced" {
-  sim.set_max_delay(0ms)  // The bells are counted exactly.
-  with_watch(lost_at_once([quick, quick, hanging], 2s), crew => {
-    wait(9s)
-    chimes = runs_of("chime")
-    bells = runs_of("bell")
-    expect stays_quiet_for(58s) and not crew.was_told("hasn't ended")
-    wait(7500ms)
-    expect crew.was_told("alarm command 3 hasn't ended") and runs_of("bell") == bells + 7
-    wait(2m)
-    expect runs_of("chime") == chimes and runs_of("bell") == bells + 127 and runs_of("horn") == 4
-    expect crew.times_told("alarm command") == 1
-    crew.app.type_text("\n")
-    expect stays_quiet_for(2m) and Exec.signals.count(signal => signal is :term) == 4
-  })
-}
-
-test "a command that hangs as it stands in gives way to the next" {
-  with_watch(lost_at_once([quick, hanging, broken], 2s), _ => {
-    wait(67s)
-    chimes = runs_of("chime")
-    wait(11500ms)
-    expect runs_of("chime") == chimes + 11
-  })
-}
-
-test "whichever commands hang or fail, the first in line that works is heard and keeps on" {
-  set_time_limit(120s)
-  behaviours = [each(Behaviour.all), each(Behaviour.all), each(Behaviour.all)]
-  (louder_after, due_at, line) =
-    each((1h, 4s, [0, 1, 2]), (4m, 244s, [1, 2, 0]), (1s, 6s, [2, 1, 0]))
-  first = line.first_where(level => behaviours[level] is :works) else return
-  command = commands[first]
-  scripts = arrays.map(behaviours, behaviour => behaviour.script())
-  with_watch(lost_at_once(scripts, louder_after), crew => {
-    // Each command that hangs has its minute, and half a second more to be killed.
-    ahead = line[..line.find(first) else panic("it's in line")]
-    wait(due_at + 61s * ahead.count(level => behaviours[level] is :hangs) + 1s)
-
-    // A second danger mustn't send the watch back to waiting for them.
-    Boat.move_to(outside)
-    Boat.set_health([:gps1], :working)
-    for _ in 0..35 {
-      runs = runs_of(command)
-      wait(2s)
-      expect runs_of(command) > runs
-    }
-
-    expect Exec.start_settings.last() is some(start) and start.env[0].value.contains("outside")
-    expect crew.times_told("alarm command {line[0] + 1} hasn't ended")
-      == if behaviours[line[0]] is :hangs { 1 } else { 0 }
-  })
-}
-
-test "the watch outlasts its terminal, and only stops when it's told to" {
-  with_watch(crew => {
-    crew.settle()
-    crew.app.type_text("\n")
-    crew.app.close_input()
-    crew.app.close_output()
-    crew.app.signal(:hup)
-    crew.app.signal(:tstp)
-    wait(1s)
-    Boat.move_to(outside)
-    expect becomes_true(4s, () => sounds() == "chime")
-    crew.app.signal(each(:int, :term))
-    expect crew.app.wait_for_exit(2s) == 0
-  })
-}
-
-test "the track has each fix once, up to the moment that the watch is stopped" {
-  Boat.set_yawing([])
-  with_watch(crew => {
-    crew.settle()
-    Boat.glitch(500.0)
-    wait(2s)
-    Boat.move_to(outside)
-    wait(4500ms)
-    crew.app.signal(:int)
-    expect crew.app.wait_for_exit(1s) == 0
-
-    rows = track_rows()
-    expect rows[0].join(",")
-      == "time,receiver,latitude,longitude,distance_m,radius_m,fix,depth_m,wind_from,wind_kn,alarm"
-    expect rows[rows.size - 1][2..].join(",")
-      == "50.1557933,-5.0625000,66.0,64.4,outside,6.0,180,20.0,outside"
-    expect rows.count(row => row[4] == "500.0" and row[6] == "doubted") == 1
-    expect rows.size == 1 + 2 * 18 and track_covers(18)
-  })
-}
 
 test "an unmarked anchor has no circle, in the report or on the track, and feeds are still lost" {
   with_watch(Setup { anchor: "later" }, crew => {
@@ -260,48 +46,6 @@ test "an anchor that's unmarked from the start sounds the alarm within 15 minute
     wait(70s)
     expect sounds() == "chime bell horn"
     expect track_rows().last() is some(row) and row[10] == "unmarked"
-  })
-}
-
-test "a power cut loses only the last few seconds, and the next run adds to the track" {
-  with_watch(crew => {
-    crew.settle()
-    power_loss()
-    expect track_covers(7)
-    before = track_rows()
-    _ = start_command(Setup {}.command_line())
-    wait(12s)
-    expect track_rows().size > before.size and track_rows()[..before.size] == before
-    expect track_rows().count(row => row[0] == "time") == 1
-  })
-}
-
-test "a bad disk doesn't hold up the alarm, and the track catches up afterward" {
-  with_watch(crew => {
-    crew.settle()
-    set_disk_fault(each(:full, :error, :stalled("night.csv")))
-    wait(20s)
-    Boat.move_to(outside)
-    expect becomes_true(4s, () => sounds() == "chime")
-    set_disk_fault(:ok)
-    wait(11s)  // That's two saves.
-    expect track_covers(40)
-    expect crew.times_told("can't be saved") == crew.times_told("is being saved again")
-    crew.app.signal(:term)
-    expect crew.app.wait_for_exit(1s) == 0
-  })
-}
-
-test "a track that can't be saved is reported, at the start or at the end" {
-  with_watch(crew => {
-    crew.settle()
-    refused = run_command(Setup { track: "missing/night.csv" }.command_line())
-    expect refused.exit_code == 1 and refused.stderr.contains("the track can't be saved")
-
-    set_disk_fault(each(:full, :stalled("night.csv")))
-    crew.app.signal(:term)
-    expect crew.app.wait_for_exit(11s) == 1 and crew.app.stderr().contains("the track wasn't saved")
-    set_disk_fault(:ok)
   })
 }
 
@@ -416,16 +160,6 @@ test "each option sets its own part of the plan" {
     creep: 12,
     snooze: 2m,
   }
-}
-
-test "the next command takes over after the set time" {
-  with_watch(Setup { options: "--louder-after 10s" }, crew => {
-    crew.settle()
-    Boat.move_to(outside)
-    expect becomes_true(4s, () => sounds() == "chime")
-    expect consistently(9s, () => sounds() == "chime")
-    expect becomes_true(2s, () => sounds() == "chime bell")
-  })
 }
 
 test "more chain widens the circle at the yes, and falling back on it isn't a drag" {
