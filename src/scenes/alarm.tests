@@ -1,14 +1,9 @@
 // How the alarm gets louder, is silenced, and gets past commands that fail or hang.
 import arrays
 import exec { Script }
-import net
 import sim
 import tasks
-import time
 import server/scenarios { becomes_true, consistently, wait }
-import ../feeds
-import ../geo
-import ../instruments
 import ./boat { Boat, FakeBoat, outside }
 import ./crew {
   Behaviour, Setup, broken, commands, hanging, quick, ringing, sounds, stays_quiet_for, stubborn,

@@ -1,14 +1,7 @@
 // The circle, the report and drags.
-import arrays
-import exec
-import net
 import sim
 import tasks
-import time
 import server/scenarios { becomes_true, wait }
-import ../feeds
-import ../geo
-import ../instruments
 import ./boat { Boat, FakeBoat, outside }
 import ./crew { Setup, sounds, stays_quiet_for, track_rows, with_watch }
 

@@ -1,14 +1,8 @@
 // Feeds that drop, go quiet, are slow or carry each other's sentences.
-import arrays
-import exec
-import net
 import sim
 import tasks
-import time
 import server/scenarios { becomes_true, wait }
 import ../feeds { Source }
-import ../geo
-import ../instruments
 import ./boat { Boat, FakeBoat, Health, Recording, outside, true_fix }
 import ./crew { Setup, sounds, stays_quiet_for, track_rows, with_watch }
 

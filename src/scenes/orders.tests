@@ -1,14 +1,8 @@
 // Orders that change the chain or the anchor, and an anchor that's unmarked.
-import arrays
-import exec
-import net
 import sim
 import tasks
-import time
 import server/scenarios { becomes_true, wait }
 import ../feeds { Source }
-import ../geo
-import ../instruments
 import ./boat { Boat, FakeBoat }
 import ./crew { Setup, sounds, stays_quiet_for, track_rows, with_watch }
 

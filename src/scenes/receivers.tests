@@ -1,10 +1,6 @@
 // Receivers that are dead, frozen, stale or jumping.
-import arrays
-import exec
-import net
 import sim
 import tasks
-import time
 import server/scenarios { becomes_true, wait }
 import ../feeds { Source }
 import ../geo { Position }

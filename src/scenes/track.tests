@@ -1,16 +1,9 @@
 // What's saved on the track, and what happens when it can't be.
-import arrays
-import exec
-import net
 import sim
 import tasks
-import time
 import server/scenarios {
   becomes_true, power_loss, run_command, set_disk_fault, start_command, wait,
 }
-import ../feeds
-import ../geo
-import ../instruments
 import ./boat { Boat, FakeBoat, outside }
 import ./crew { Setup, sounds, track_covers, track_rows, with_watch }
 
