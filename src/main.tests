@@ -1,9 +1,7 @@
 // Tests of the command line. Those of a running watch are in scenes/.
 import cli
 import shlex
-import sim
 import system { FakeEnv }
-import tasks
 import server/scenarios { becomes_true }
 import ./geo { Position }
 import ./scenes/boat { Boat, FakeBoat }

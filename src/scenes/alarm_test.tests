@@ -1,7 +1,6 @@
 // Typing `test` to try the alarm commands.
 import arrays
 import exec { Script }
-import sim
 import tasks
 import time
 import server/scenarios { becomes_true, wait }

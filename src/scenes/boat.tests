@@ -1,8 +1,6 @@
 // A simulated boat, whose instruments each report once a second.
 import net
-import sim
 import tasks
-import server/scenarios
 import ../feeds { Source }
 import ../geo { Position }
 import ../instruments { fix_sentences, gga, position_at, sentence, yaw }

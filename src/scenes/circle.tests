@@ -1,6 +1,4 @@
 // The circle, the report and drags.
-import sim
-import tasks
 import server/scenarios { becomes_true, wait }
 import ./boat { Boat, FakeBoat, outside }
 import ./crew { Setup, sounds, stays_quiet_for, track_rows, with_watch }
@@ -15,8 +13,7 @@ test "the report follows the boat and the tide" {
     )
     Boat.move_to(44.0)
     Boat.set_water(14.0)
-    Boat.set_health([:gps2], :closing)
-    Boat.set_health([:wind], :closing)
+    Boat.set_health([:gps2, :wind], :closing)
     wait(2m)
     expect crew.was_told("circle 62.1 m, gps1 44.0 m, gps2 no fix, depth 14.0 m, wind unknown")
     expect not crew.was_told("ALARM")

@@ -1,8 +1,6 @@
 // Starts the real main aboard the simulated boat, and has what its crew can do, hear and read. The
 // other files in this folder play their scenes with it.
 import exec { Script }
-import sim
-import tasks
 import time
 import server/scenarios {
   HostProcess, consistently, host, partition, read_file, start_command, wait,

@@ -1,6 +1,4 @@
 // Feeds that drop, go quiet, are slow or carry each other's sentences.
-import sim
-import tasks
 import server/scenarios { becomes_true, wait }
 import ../feeds { Source }
 import ./boat { Boat, FakeBoat, Health, Recording, outside, true_fix }

@@ -1,5 +1,4 @@
 // Orders that change the chain or the anchor, and an anchor that's unmarked.
-import sim
 import tasks
 import server/scenarios { becomes_true, wait }
 import ../feeds { Source }

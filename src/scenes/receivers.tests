@@ -1,6 +1,4 @@
 // Receivers that are dead, frozen, stale or jumping.
-import sim
-import tasks
 import server/scenarios { becomes_true, wait }
 import ../feeds { Source }
 import ../geo { Position }

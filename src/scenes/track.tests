@@ -1,6 +1,4 @@
 // What's saved on the track, and what happens when it can't be.
-import sim
-import tasks
 import server/scenarios {
   becomes_true, power_loss, run_command, set_disk_fault, start_command, wait,
 }
