@@ -5,8 +5,9 @@ import ../feeds { Source }
 import ../geo { Position }
 import ../instruments { fix_sentences, gga, position_at, sentence, yaw }
 
-// A feed that's `hung` leaves its connections open and dead for good, as after a power cut. One
-// that's `crossed` also carries every other kind of sentence, from instruments that are wrong.
+// A feed that's `slow` speaks every 14.5 s. One that's `hung` leaves its connections open and dead
+// for good, as after a power cut. One that's `crossed` also carries every other kind of sentence,
+// from instruments that are wrong.
 pub type Health = working | slow | closing | hung | babbling | crossed
 
 // This many metres north of the anchor is outside the circle, and near enough to be believed at
@@ -98,7 +99,7 @@ fn talk(source: Source, client: net.Conn) {
       :working => client.add(Boat.output(source, Clock.now()))
       :slow => {
         client.add(Boat.output(source, Clock.now()))
-        _ = tasks.sleep(3500ms)
+        _ = tasks.sleep(13500ms)
       }
       :crossed => client.add(strays(source) + Boat.output(source, Clock.now()))
       :closing => return

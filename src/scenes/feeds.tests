@@ -44,7 +44,7 @@ test "a feed that stays connected is down after 15 s of silence" {
   })
 }
 
-test "a feed that speaks every 4.5 seconds isn't dropped" {
+test "a feed that speaks every 14.5 seconds isn't dropped" {
   with_watch(crew => {
     crew.settle()
     Boat.set_health(Source.all, :slow)
