@@ -38,6 +38,23 @@ test "settings that would make the watch unsafe are refused" {
   expect_exit(setup, 2, message)
 }
 
+test "each option may be at its lower limit" {
+  lengths = "--bow-height 0 --antenna 0 --margin 0 --creep 1"
+  options = "{lengths} --fixes 2 --lost-after 5s --louder-after 1s --snooze 1s"
+  expect_exit(Setup { ..no_folder, chain: "0.1", options }, 1, "track")
+}
+
+test "an option that's just under its limit is refused, before the track is tried" {
+  (setup, message) = each(
+    (Setup { ..no_folder, options: "--fixes 1" }, "one wild fix could wake you"),
+    (Setup { ..no_folder, options: "--lost-after 4999ms" }, "at least 5s"),
+    (Setup { ..no_folder, options: "--snooze 999ms" }, "at least 1s"),
+    (Setup { ..no_folder, chain: "0" }, "--chain must be more than 0"),
+    (Setup { ..no_folder, alarms: ["true", " "] }, "no blank ones"),
+  )
+  expect_exit(setup, 2, message)
+}
+
 test "--anchor takes the plotter's form, or later" {
   (anchor, exit_code, message) = each(
     ("later", 1, "track"),

@@ -4,7 +4,7 @@ import ../feeds { Source }
 import ../geo { Position }
 import ../instruments { gga, rmc }
 import ./boat { Boat, FakeBoat, Health, Recording, true_fix, yawing }
-import ./crew { Setup, sounds, stays_quiet_for, with_watch }
+import ./crew { Setup, sounds, stays_quiet_for, track_rows, with_watch }
 
 with scenarios, Boat = FakeBoat.new()
 
@@ -153,5 +153,40 @@ test "far fixes wake nobody if the other receiver works, or they stop in time, o
   with_watch(Setup { recording: Recording { output: flipping(_, _, flips) } }, crew => {
     crew.wait_until(200s)
     expect sounds() == ""
+  })
+}
+
+// From 61 s on, gps1 puts her on the other side of the anchor at each odd second.
+fn flipping_beside_a_drag(source: Source, time: Duration) -> Text {
+  if source is :gps2 { return gga(time, dragging(time)) }
+  gga(time, yawing(time, if time >= 61s and time.seconds() % 2 == 1 { -49.0 } else { 49.0 }))
+}
+
+test "a jumping receiver keeps its say on a drag" {
+  with_watch(Setup { recording: Recording { output: flipping_beside_a_drag } }, crew => {
+    crew.wait_until(371s)
+    expect sounds() == "" and not crew.was_told("ALARM")
+    crew.wait_until(375s)
+    expect sounds() == "chime" and crew.was_told("ALARM: outside the circle")
+    expect crew.times_told("ALARM") == 1
+  })
+}
+
+// Half a second after each of gps1's true fixes, it sends one that's 5,000 m out.
+fn flipping_within_each_second(source: Source, time: Duration, drags: Bool) -> Text {
+  if source is :gps2 { return "" }
+  if time.ms() % 1000 == 500 { return gga(time, yawing(time, 5000.0)) }
+  gga(time, if drags { dragging(time) } else { yawing(time) })
+}
+
+test "only the first fix of a second is judged" {
+  drags = each(false, true)
+  recording = Recording { interval: 500ms, output: flipping_within_each_second(_, _, drags) }
+  with_watch(Setup { recording }, crew => {
+    crew.wait_until(366s)
+    expect crew.was_told("ALARM: dragging downwind") == drags and (sounds() != "") == drags
+    expect crew.times_told("ALARM") == if drags { 1 } else { 0 }
+    rows = track_rows()[1..]
+    expect rows.size >= 360 and rows.all(row => row[4].to_float() is some(metres) and metres < 65.0)
   })
 }
