@@ -1,26 +1,17 @@
 #!/usr/bin/env python3
 # Has the built program, $PROGRAM, test real alarm commands.
-import signal, subprocess, sys, time
+import signal, sys, time
 
 sys.dont_write_bytecode = True
-from boat import Boat, is_running, wait_for
-
-
-def start(boat, louder=(), turn="1s", stdin=subprocess.PIPE):
-    """The boat's own chime and horn come first, and then `louder`."""
-    command = boat.command + ["--test-for", turn]
-    for line in louder:
-        command += ["--alarm", line]
-    with open(f"{boat.name}.said", "w") as screen:
-        return subprocess.Popen(command, stdin=stdin, stdout=screen, bufsize=0)
+from boat import Boat, flood_of, is_running, stop, wait_for
 
 
 def counts_only_the_commands_that_fail():
     boat = Boat("count")
     stubborn = "trap '' TERM; sleep 60 & echo $! > count.stubborn; wait"
     complaining = "trap 'exit 1' TERM; sleep 60 & wait"  # A player may do this when it's stopped.
-    app = start(boat, ["exit 3", stubborn, complaining, "no-such-player", "kill -KILL $$"])
-    try:
+    louder = ["exit 3", stubborn, complaining, "no-such-player", "kill -KILL $$"]
+    with boat.watch(louder=louder, test_for="1s") as app:
         app.stdin.write(b" TEST \n")
         wait_for("the third turn", lambda: "3 of 7" in boat.read("said"))
         assert not is_running(boat.read("horn").strip())
@@ -35,50 +26,35 @@ def counts_only_the_commands_that_fail():
             "test over: 3 of 7 failed",
         ]
         assert boat.read("sounds") == "chime: test\n" and "\a" not in boat.read("said")
-    finally:
-        app.kill()
 
 
 def is_stopped_by_a_signal():
     boat = Boat("enough")
-    app = start(boat, turn="3s")
-    try:
+    with boat.watch(test_for="3s") as app:
         app.stdin.write(b"test\n")
-        wait_for("the horn", lambda: boat.read("horn").endswith("\n"))
+        boat.wait_for_horn()
         app.send_signal(signal.SIGUSR1)
-        wait_for("silence", lambda: not is_running(boat.read("horn").strip()), seconds=2)
+        boat.wait_for_silence(seconds=2)
         wait_for("the message", lambda: "test stopped" in boat.read("said"))
-    finally:
-        app.kill()
 
 
 def gives_way_to_the_alarm():
     boat = Boat("alarm")
-    app = start(boat, turn="30s")
-    try:
+    with boat.watch(test_for="30s") as app:
         app.stdin.write(b"test\n")
         wait_for("the test", lambda: boat.read("sounds"))
         boat.is_dark = True
         wait_for("the alarm", lambda: "no position" in boat.read("sounds"))
         assert time.monotonic() - boat.last_fix_at <= 5
-        app.terminate()
-        assert app.wait(20) == 0 and "test stopped" in boat.read("said")
-    finally:
-        app.kill()
+        assert stop(app) == 0 and "test stopped" in boat.read("said")
 
 
 def hears_its_feeds_in_a_flood_of_tests():
     boat = Boat("tests")
-    flood = subprocess.Popen(["yes", "test"], stdout=subprocess.PIPE)
-    app = start(boat, stdin=flood.stdout)
-    try:
+    with flood_of("test") as lines, boat.watch(stdin=lines, test_for="1s") as app:
         wait_for("the fixes", lambda: boat.read("csv").count(",inside,") > 60)
-        app.terminate()
-        assert app.wait(20) == 0
+        assert stop(app) == 0
         assert "ALARM" not in boat.read("said") and "failed" not in boat.read("said")
-    finally:
-        app.kill()
-        flood.kill()
 
 
 counts_only_the_commands_that_fail()

@@ -3,39 +3,29 @@
 import csv, os, signal, subprocess, sys, time
 
 sys.dont_write_bytecode = True
-from boat import Boat, is_running, sentence, wait_for
+from boat import Boat, sentence, stop, wait_for
 
 
 def drags_and_is_silenced():
     boat = Boat("drag")
-    app = subprocess.Popen(boat.command, stdin=subprocess.PIPE, stdout=subprocess.PIPE)
-    try:
+    with boat.watch(stdout=subprocess.PIPE) as app:
         boat.settle()
         boat.north = 55
-        wait_for("the horn", lambda: boat.read("horn").endswith("\n"))
+        boat.wait_for_horn()
         assert boat.read("sounds").startswith("chime: outside the circle\n")
         app.stdin.write(b"\n")
-        app.stdin.flush()
-        wait_for("silence", lambda: not is_running(boat.read("horn").strip()))
-        app.send_signal(signal.SIGINT)
-        assert app.wait(20) == 0
+        boat.wait_for_silence()
+        assert stop(app, signal.SIGINT) == 0
         assert b"silenced for 300s, with the circle still at 49.0 m" in app.stdout.read()
         last = list(csv.DictReader(boat.read("csv").splitlines()))[-1]
         assert (last["distance_m"], last["radius_m"], last["fix"]) == ("55.0", "49.0", "outside")
-    finally:
-        app.kill()
 
 
 def stands_in_for_a_command_that_crashes():
     boat = Boat("crash")
-    command = boat.command[:1] + ["--alarm", "kill -KILL $$"] + boat.command[1:]
-    command[command.index("--louder-after") + 1] = "1h"
-    app = subprocess.Popen(command, stdin=subprocess.DEVNULL, stdout=subprocess.DEVNULL)
-    try:
+    with boat.watch(stdin=subprocess.DEVNULL, quieter=["kill -KILL $$"], louder_after="1h"):
         boat.is_dark = True
         wait_for("the next command", lambda: boat.read("sounds").startswith("chime"))
-    finally:
-        app.kill()
 
 
 def loses_its_fixes_in_a_flood_with_a_stuck_screen():
@@ -44,8 +34,7 @@ def loses_its_fixes_in_a_flood_with_a_stuck_screen():
     os.set_blocking(writer, False)
     os.write(writer, b"x" * (1 << 20))  # This fills the pipe, and nobody reads it.
     os.set_blocking(writer, True)
-    app = subprocess.Popen(boat.command, stdin=subprocess.DEVNULL, stdout=writer)
-    try:
+    with boat.watch(stdin=subprocess.DEVNULL, stdout=writer) as app:
         boat.settle()
         boat.is_flooding = True
         time.sleep(6)
@@ -53,10 +42,7 @@ def loses_its_fixes_in_a_flood_with_a_stuck_screen():
         boat.is_dark = True
         wait_for("the alarm", lambda: "no position" in boat.read("sounds"))
         assert time.monotonic() - boat.last_fix_at <= 5
-        app.terminate()
-        assert app.wait(20) == 0
-    finally:
-        app.kill()
+        assert stop(app) == 0
 
 
 def saves_a_whole_day_of_fixes():
@@ -65,12 +51,9 @@ def saves_a_whole_day_of_fixes():
     day = b"".join(sentence(f"GPGGA,{clock},5000.02,N,00500.0,W,1,09") for clock in clocks)
     unsent, output = {"gps1": day, "gps2": day}, boat.output
     boat.output = lambda feed: unsent.pop(feed, b"") if "gps" in feed else output(feed)
-    app = subprocess.Popen(boat.command, stdin=subprocess.DEVNULL, stdout=subprocess.DEVNULL)
-    try:
+    with boat.watch(stdin=subprocess.DEVNULL):
         wait_for("every row", lambda: boat.read("csv").count("\n") == 1 + 2 * 86400, seconds=50)
         assert ",outside," not in boat.read("csv")
-    finally:
-        app.kill()
 
 
 drags_and_is_silenced()

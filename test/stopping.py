@@ -1,6 +1,6 @@
 #!/usr/bin/env python3
 # Has the built program, $PROGRAM, stop real alarm commands.
-import contextlib, os, pty, signal, subprocess, sys, time
+import contextlib, os, sys, time
 from concurrent.futures import ThreadPoolExecutor
 
 sys.dont_write_bytecode = True
@@ -32,13 +32,7 @@ def stopped(name, line, ending):
     """Has a watch on its own terminal start `line`, and yields its boat when that should be over."""
     boat = Boat(name)
     boat.is_dark = ending != "turn"
-    command = boat.command[:1] + ["--alarm", line, "--test-for", "2s"] + boat.command[1:]
-    command[command.index("--louder-after") + 1] = "1h"
-    terminal, far = pty.openpty()
-    app = subprocess.Popen(
-        ["setsid", "--ctty"] + command, stdin=far, stdout=far, env={**os.environ, "BOAT": name}
-    )
-    try:
+    with boat.watch_on_terminal(quieter=[line], test_for="2s", louder_after="1h") as (app, terminal):
         if ending == "turn":
             os.write(terminal, b"test\r")
         wait_for(line, lambda: boat.read("relay") or boat.read("noise"))
@@ -48,11 +42,6 @@ def stopped(name, line, ending):
             app.kill() if ending == "kill" else os.write(terminal, KEYS[ending])
             time.sleep(1)
         yield boat
-    finally:
-        app.terminate()
-        app.wait(20)
-        os.close(terminal)
-        os.close(far)
 
 
 def switches_off(name, line, ending):

@@ -4,7 +4,7 @@ import os, pty, random, shlex, signal, subprocess, sys, time
 from concurrent.futures import ThreadPoolExecutor
 
 sys.dont_write_bytecode = True
-from boat import PROGRAM, Boat, is_running, wait_for
+from boat import Boat, wait_for
 
 
 class Shell:
@@ -12,7 +12,7 @@ class Shell:
 
     def __init__(self, boat, ending=""):
         self.boat, self.ending = boat, ending
-        noted = ["sh", "-c", f'echo $$ > {boat.name}.pid; exec "$@"', "sh"] + boat.command
+        noted = ["sh", "-c", f'echo $$ > {boat.name}.pid; exec "$@"', "sh"] + boat.command()
         with open(f"{boat.name}.sh", "w") as script:
             script.write(f"{shlex.join(noted)}\nexit\n")
 
@@ -57,24 +57,19 @@ class Shell:
 
 def is_silenced_from_its_terminal():
     boat = Boat("terminal")
-    app, terminal = pty.fork()
-    if app == 0:
-        os.execv(PROGRAM, boat.command)
-    try:
+    with boat.watch_on_terminal() as (_, terminal):
         boat.settle()
         os.write(terminal, b"\x1a\x13")  # Ctrl-Z and Ctrl-S would suspend or block most programs.
         boat.north = 55
-        wait_for("the horn", lambda: boat.read("horn").endswith("\n"))
+        boat.wait_for_horn()
         os.write(terminal, b"\r")
-        wait_for("silence", lambda: not is_running(boat.read("horn").strip()))
-    finally:
-        os.kill(app, signal.SIGKILL)
+        boat.wait_for_silence()
 
 
 def runs_in_the_background_of_a_terminal():
     # A background job that reads its terminal is normally suspended, without a sound.
     boat = Boat("background")
-    script = f"set -m; {shlex.join(boat.command)} & echo $! > background.pid; sleep 60"
+    script = f"set -m; {shlex.join(boat.command())} & echo $! > background.pid; sleep 60"
     shell, terminal = pty.fork()
     if shell == 0:
         os.execvp("bash", ["bash", "-c", script])
@@ -104,9 +99,9 @@ def is_silenced_after_ctrl_d():
     with Shell(boat) as shell:
         shell.type("\x04")
         boat.north = 55
-        wait_for("the horn", lambda: boat.read("horn").endswith("\n"))
+        boat.wait_for_horn()
         shell.type("\r")
-        wait_for("silence after Ctrl-D", lambda: not is_running(boat.read("horn").strip()))
+        boat.wait_for_silence("silence after Ctrl-D")
 
 
 def takes_an_order_as_it_was_corrected():
@@ -123,7 +118,7 @@ def is_not_silenced_by_an_earlier_enter():
     with Shell(boat) as shell:
         shell.type("\r" * 100)  # The key was held down for a few seconds.
         boat.north = 55
-        wait_for("the horn after a held Enter", lambda: boat.read("horn").endswith("\n"))
+        boat.wait_for_horn("the horn after a held Enter")
 
 
 # This is every control key but those that stop or end a job: Ctrl-Z, Ctrl-C and Ctrl-\.
@@ -149,11 +144,11 @@ def sounds_and_is_silenced_whatever_was_typed(seed):
                 shell.run(steps[-1])
 
         boat.north = 55
-        wait_for(f"the horn after {steps}", lambda: boat.read("horn").endswith("\n"))
+        boat.wait_for_horn(f"the horn after {steps}")
         if not is_forward:
             shell.bring_forward()
         shell.type("\r")
-        wait_for(f"silence after {steps}", lambda: not is_running(boat.read("horn").strip()))
+        boat.wait_for_silence(f"silence after {steps}")
 
 
 runs_in_the_background_of_a_terminal()
