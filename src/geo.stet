@@ -1,8 +1,9 @@
-// Places on the earth, and on a flat chart of the anchorage that has the anchor at its centre.
+// Places on the earth, and on flat charts of the anchorage. A chart is centred on whatever is being
+// measured from, which may be the anchor or an earlier fix.
 
 pub type Metres = Decimal(1)
 
-// No two places on the chart are this far apart.
+// No two places on a chart are this far apart.
 pub type Distance = Metres where 0 <= it <= 100_000_000
 pub type Offset = Metres where -25_000_000 <= it <= 25_000_000
 
@@ -75,18 +76,18 @@ pub Mark is FromText {
   }
 }
 
-// A place on the chart.
+// A place on a chart, from its centre.
 pub data Point { east: Offset, north: Offset }
 
 pub const centre = Point { east: 0, north: 0 }
 
-// Places a position on the chart. That's good to a fraction of a metre within an anchorage, and a
-// position that's far away is always far away on the chart too.
-pub fn Position.seen_from(self, anchor: Position) -> Point {
-  degree = degree_at((@latitude + anchor.latitude) / 2.0)
+// Places a position on the chart that's centred on `origin`. That's good to a fraction of a metre
+// within an anchorage, and a position that's far away is always far away on the chart too.
+pub fn Position.seen_from(self, origin: Position) -> Point {
+  degree = degree_at((@latitude + origin.latitude) / 2.0)
   Point {
-    east: offset(short_way(@longitude - anchor.longitude) * degree.east),
-    north: offset((@latitude - anchor.latitude) * degree.north),
+    east: offset(short_way(@longitude - origin.longitude) * degree.east),
+    north: offset((@latitude - origin.latitude) * degree.north),
   }
 }
 
@@ -101,7 +102,7 @@ pub fn Position.moved(self, metres: Metres, bearing: F64) -> Position? {
   east = F64(metres) * bearing.to_radians().sin()
   north = F64(metres) * bearing.to_radians().cos()
 
-  // As on the chart, a degree has the length that it does half way there.
+  // As on a chart, a degree has the length that it does half way there.
   degree = degree_at(@latitude + north / degree_at(@latitude).north / 2.0)
   Position.of(@latitude + north / degree.north, short_way(@longitude + east / degree.east))
 }
@@ -141,7 +142,7 @@ pub spec fn squared_distance(a: Point, b: Point) -> Int {
     + (a.north.units - b.north.units) * (a.north.units - b.north.units)
 }
 
-// The distance from the anchor.
+// The distance from the chart's centre.
 pub fn Point.range(self) -> Distance {
   spec squared = @east.units * @east.units + @north.units * @north.units
   claim result.units * result.units <= squared < (result.units + 1) * (result.units + 1)

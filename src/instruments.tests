@@ -1,7 +1,7 @@
 // What a boat's instruments would say, for the other tests.
 import math { tau }
 import ./geo { Position }
-import ./nmea
+import ./nmea { Fix }
 
 pub fn sentence(body: Str) -> Text { "${body}*{nmea.checksum(body).hex(2).upper_ascii()}\r\n" }
 
@@ -14,6 +14,8 @@ pub fn position_at(east: F64, north: F64) -> Position {
     longitude: anchor.longitude + east / 71_465.0,
   }
 }
+
+pub fn fix_at(second: Int, position: Position) -> Fix { Fix { second, position, decimals: 5 } }
 
 // How many metres east a yawing boat is. She goes from 2 m east to 2 m west and back once a minute.
 pub fn yaw(time: Duration) -> F64 { 2.0 * (tau * F64(time.ms() % 60_000) / 60_000.0).cos() }

@@ -3,7 +3,7 @@ import ./geo { Metres, Position, plain_number }
 
 // `second` is the receiver's own time of day, as hhmmss. It only serves to tell fixes apart.
 // `decimals` is how many decimal places its minutes of latitude were written to.
-pub data Fix { second: Int, position: Position, decimals: Size = 5 }
+pub data Fix { second: Int, position: Position, decimals: Size }
 
 // The deepest sea is less than 11 km deep.
 pub type Depth = Metres where 0 < it <= 11_000

@@ -1,8 +1,8 @@
 // Decides which of one receiver's fixes to believe. They're measured from each other, and not from
 // the anchor, so that moving the anchor can't make any of them more or less credible.
 import ./archive { Archive }
-import ./geo { Metres, Point, Position, centre, squared_distance }
-import ./nmea { Fix }
+import ./geo { Metres, centre, squared_distance }
+import ./sighting { Sighting }
 
 // Two good fixes can be this far apart though the boat hasn't moved.
 const scatter: Metres = 15
@@ -12,15 +12,6 @@ const max_metres_per_second = 5
 
 // Times can't just be required to increase, or one wild time would shut out the good ones after it.
 const remembered_seconds = 60
-
-pub data Sighting { at: Duration, second: Int, position: Position, decimals: Size = 5 }
-
-pub fn Sighting.of(fix: Fix, at: Duration) -> Sighting {
-  Sighting { at, second: fix.second, position: fix.position, decimals: fix.decimals }
-}
-
-// Where this fix is on a chart that's centred on an earlier one.
-pub fn Sighting.step_from(self, start: Sighting) -> Point { @position.seen_from(start.position) }
 
 pub type Verdict =
   | credible
@@ -51,12 +42,12 @@ pub fn Receiver.is_jumping(self) -> Bool { @jumps >= 3 }
 
 // A new fix is credible if the boat could have got there from either of the two before it. So a
 // wild fix casts no doubt on the good one that follows.
-pub spec fn Receiver.believes(self, fix: Sighting) -> Bool {
-  not @has_heard(fix) and (could_follow(@last, fix) or could_follow(@earlier, fix))
+pub spec fn Receiver.believes(self, seen: Sighting) -> Bool {
+  not @has_heard(seen) and (could_follow(@last, seen) or could_follow(@earlier, seen))
 }
 
-pub spec fn Receiver.is_jump(self, fix: Sighting) -> Bool {
-  @last is not none and not could_follow(@last, fix)
+pub spec fn Receiver.is_jump(self, seen: Sighting) -> Bool {
+  @last is not none and not could_follow(@last, seen)
 }
 
 // The limit on a jump is 15 m, and a tenth of a metre more for each 20 ms, which is 5 m a second.
@@ -70,65 +61,70 @@ pub spec fn could_follow(from: Sighting?, to: Sighting) -> Bool {
 }
 
 // It has the time of a recent fix, or both the time and the place of an older one.
-pub spec fn Receiver.has_heard(self, fix: Sighting) -> Bool {
-  @seconds.has(fix.second) or @archive.has(fix)
+pub spec fn Receiver.has_heard(self, seen: Sighting) -> Bool {
+  @seconds.has(seen.fix.second) or @archive.has(seen)
 }
 
 // This is `before` with one more fix remembered.
-pub spec fn Receiver.follows(self, before: Receiver, fix: Sighting) -> Bool {
+pub spec fn Receiver.follows(self, before: Receiver, seen: Sighting) -> Bool {
   // A fix never makes one with another time seem stale.
   claim every other: Sighting {
-    if result and other.second != fix.second and @has_heard(other) { before.has_heard(other) }
+    if result and other.fix.second != seen.fix.second and @has_heard(other) {
+      before.has_heard(other)
+    }
   }
 
-  identical(@last, fix)
+  identical(@last, seen)
     and identical(@earlier, before.last)
-    and @seconds == before.seconds.last_items(59) + [fix.second]
-    and @archive.differs_only_at(before.archive, fix.second)
+    and @seconds == before.seconds.last_items(59) + [seen.fix.second]
+    and @archive.differs_only_at(before.archive, seen.fix.second)
 }
 
 // A fix that's ignored only goes into the archive.
-pub spec fn Receiver.ignores(self, before: Receiver, fix: Sighting) -> Bool {
+pub spec fn Receiver.ignores(self, before: Receiver, seen: Sighting) -> Bool {
   identical(self, Receiver { ..before, archive: @archive })
-    and @archive.differs_only_at(before.archive, fix.second)
+    and @archive.differs_only_at(before.archive, seen.fix.second)
 }
 
-pub fn Receiver.judge(edit self, fix: Sighting) -> Verdict {
-  claim (result is :credible) == (old self).believes(fix)
-  claim (result is :repeated) == (old self).has_heard(fix)
-  claim if result is :repeated { @ignores(old self, fix) } else { @follows(old self, fix) }
+pub fn Receiver.judge(edit self, seen: Sighting) -> Verdict {
+  claim (result is :credible) == (old self).believes(seen)
+  claim (result is :repeated) == (old self).has_heard(seen)
+  claim if result is :repeated { @ignores(old self, seen) } else { @follows(old self, seen) }
   claim if result is not :repeated {
-    @jumps == if (old self).is_jump(fix) { old @jumps + 1 } else { 0 }
+    @jumps == if (old self).is_jump(seen) { old @jumps + 1 } else { 0 }
   }
 
   // Whatever a receiver sends, even if it's ignored, is stale for the next 12 hours. Nothing that
   // it sends in between makes it new again.
-  claim @archive.keeps(fix) and @archive.loses_nothing(old @archive, fix.at)
+  claim @archive.keeps(seen) and @archive.loses_nothing(old @archive, seen.at)
 
-  is_new = not @seconds.has(fix.second) and not @archive.has(fix)
-  @archive.add(fix, is_new)
+  is_new = not @seconds.has(seen.fix.second) and not @archive.has(seen)
+  @archive.add(seen, is_new)
   if not is_new { return :repeated }
 
-  @seconds = @seconds.last_items(remembered_seconds - 1) + [fix.second]
-  follows_last = is_reachable(@last, fix)
-  is_credible = follows_last or is_reachable(@earlier, fix)
+  @seconds = @seconds.last_items(remembered_seconds - 1) + [seen.fix.second]
+  follows_last = is_reachable(@last, seen)
+  is_credible = follows_last or is_reachable(@earlier, seen)
   if follows_last or @last is none { @jumps = 0 } else { @jumps += 1 }
   @earlier = @last
-  @last = fix
+  @last = seen
   if is_credible { :credible } else { :doubted }
 }
 
-pub fn Receiver.kind_of_repeat(self, fix: Sighting) -> Repeat {
-  spec original = @archive.original(fix.second)
-  claim (result is :clash) == (original is not none and not could_follow(original, fix))
+pub fn Receiver.kind_of_repeat(self, seen: Sighting) -> Repeat {
+  spec original = @archive.original(seen.fix.second)
+  claim (result is :clash) == (original is not none and not could_follow(original, seen))
 
   // A fix that's only sent again is never a clash.
-  claim if original is some(first) and fix.step_from(first) == centre and first.at <= fix.at {
+  claim if original is some(first) and seen.step_from(first) == centre and first.at <= seen.at {
     result is not :clash
   }
 
-  if @archive.original(fix.second) is some(first) and not is_reachable(first, fix) { return :clash }
-  if @last?.second == fix.second { :echo } else { :older }
+  if @archive.original(seen.fix.second) is some(first) and not is_reachable(first, seen) {
+    return :clash
+  }
+
+  if @last?.fix.second == seen.fix.second { :echo } else { :older }
 }
 
 fn is_reachable(from: Sighting?, to: Sighting) -> Bool {
@@ -150,27 +146,27 @@ fn is_reachable(from: Sighting?, to: Sighting) -> Bool {
 pub proof fn a_boat_adrift_is_believed(
   receiver: Receiver,
   last: Sighting,
-  fix: Sighting,
+  seen: Sighting,
   tenths: u32,
 ) {
-  require identical(receiver.last, last), not receiver.has_heard(fix)
-  require tenths <= 150 + 50 * (fix.at - last.at).seconds()
-  require squared_distance(fix.step_from(last), centre) <= tenths * tenths
+  require identical(receiver.last, last), not receiver.has_heard(seen)
+  require tenths <= 150 + 50 * (seen.at - last.at).seconds()
+  require squared_distance(seen.step_from(last), centre) <= tenths * tenths
 
-  claim receiver.believes(fix)
+  claim receiver.believes(seen)
 
-  spec too_far = 150 + (fix.at - last.at).ms().floor_div(20) + 1
+  spec too_far = 150 + (seen.at - last.at).ms().floor_div(20) + 1
   prove tenths < too_far
   prove tenths * tenths < too_far * too_far
 }
 
 // No yacht at anchor goes 100 m in 15 seconds.
-pub proof fn a_jump_is_doubted(receiver: Receiver, fix: Sighting) {
+pub proof fn a_jump_is_doubted(receiver: Receiver, seen: Sighting) {
   require every known in [receiver.last, receiver.earlier] {
     if known is some(before) {
-      fix.at - before.at <= 15s and squared_distance(fix.step_from(before), centre) >= 1000 * 1000
+      seen.at - before.at <= 15s and squared_distance(seen.step_from(before), centre) >= 1000 * 1000
     }
   }
 
-  claim not receiver.believes(fix)
+  claim not receiver.believes(seen)
 }

@@ -1,7 +1,8 @@
-import ./instruments { position_at }
+import ./geo { Position }
+import ./instruments { fix_at, position_at }
 
 fn sighting(second: Int, east: F64) -> Sighting {
-  Sighting { at: 1s * second, second, position: position_at(east, 0.0) }
+  Sighting { fix: fix_at(second, position_at(east, 0.0)), at: 1s * second }
 }
 
 // The verdicts on fixes that come a second apart.
@@ -71,10 +72,10 @@ test "an old time is new again if it's from another place, or another day" {
 test "a fix that's played again is stale, wherever on earth it is" (position: Position) {
   var receiver = Receiver.new()
   for second in 0..100 {
-    _ = receiver.judge(Sighting { at: 1s * second, second, position })
+    _ = receiver.judge(Sighting { fix: fix_at(second, position), at: 1s * second })
   }
 
-  again = Sighting { at: 100s, second: 1, position }
+  again = Sighting { fix: fix_at(1, position), at: 100s }
   expect receiver.judge(again) is :repeated and receiver.kind_of_repeat(again) is :older
 }
 
@@ -84,7 +85,7 @@ data Sent { second: FewSeconds, east: i16, north: i8, is_after_a_minute: Bool }
 type FewSeconds = Int where 0 <= it < 4
 
 fn Sent.seen(self, at: Duration) -> Sighting {
-  Sighting { at, second: @second, position: position_at(F64(@east) / 100.0, F64(@north) / 100.0) }
+  Sighting { fix: fix_at(@second, position_at(F64(@east) / 100.0, F64(@north) / 100.0)), at }
 }
 
 fn Receiver.pass_a_minute(edit self, edit time: Int) {

@@ -5,7 +5,8 @@ import ./drift { Creep, Drift, show_holding, show_plain_drag }
 import ./geo { Distance, Metres, Position, centre }
 import ./leeway { Leeway }
 import ./nmea { Depth, Fix, Wind, WindReport }
-import ./receiver { Receiver, Repeat, Sighting, could_follow }
+import ./receiver { Receiver, Repeat, could_follow }
+import ./sighting { Sighting }
 import ./stay { Stay, Visit, ends_in_stay }
 import ./streak { Streak, ends_outside }
 import ./tide { Sounding, Tide }
@@ -238,7 +239,7 @@ pub fn Watch.take_fix(edit self, gps: Gps, fix: Fix, now: Duration) -> Standing 
     centre
   }
 
-  spec seen = Sighting.of(fix, now)
+  spec seen = Sighting { fix, at: now }
   spec is_credible = (old self).receiver(gps).believes(seen)
   spec is_charted = is_credible and (old @plan).anchor is not none
   spec is_out = is_charted and point.range() > (old @plan).rig.radius(old @depth)
@@ -334,7 +335,7 @@ pub fn Watch.take_fix(edit self, gps: Gps, fix: Fix, now: Duration) -> Standing 
 
   claim @leeways[1 - Int(gps)] == (old @leeways)[1 - Int(gps)]
 
-  sighting = Sighting.of(fix, now)
+  sighting = Sighting { fix, at: now }
   kind = @receivers[Int(gps)].kind_of_repeat(sighting)
   verdict = @receivers[Int(gps)].judge(sighting)
   if verdict is :repeated {
@@ -508,10 +509,6 @@ pub fn Watch.silence(edit self, now: Duration) {
   @alarm.silence(until: now + @plan.snooze)
 }
 
-pub data Arrival { fix: Fix, at: Duration }
-
-spec fn Arrival.seen(self) -> Sighting { Sighting.of(@fix, @at) }
-
 // This is only here for its claim. From any state, a receiver gives a credible fix, then one with
 // any place and any time, and then a new one that could follow the first. The watch checks the time
 // after each. The last is believed unless the wild one took its time, so the same goes for any
@@ -522,18 +519,15 @@ spec fn Arrival.seen(self) -> Sighting { Sighting.of(@fix, @at) }
 pub fn a_wild_fix_loses_no_receiver(
   take watch: Watch,
   gps: Gps,
-  good: Arrival,
-  wild: Arrival,
-  next: Arrival,
+  good: Sighting,
+  wild: Sighting,
+  next: Sighting,
   checks: [Duration; 3],
 ) -> Bool {
-  spec good_seen = good.seen()
-  spec wild_seen = wild.seen()
-  spec next_seen = next.seen()
   spec in_time = (old watch).plan.lost_after - 1s
-  claim if (old watch).receiver(gps).believes(good_seen)
-      and could_follow(good_seen, next_seen)
-      and not (old watch).receiver(gps).has_heard(next_seen)
+  claim if (old watch).receiver(gps).believes(good)
+      and could_follow(good, next)
+      and not (old watch).receiver(gps).has_heard(next)
       and next.fix.second != good.fix.second
       and checks[0] - good.at < in_time
       and checks[1] - wild.at < in_time
@@ -545,7 +539,7 @@ pub fn a_wild_fix_loses_no_receiver(
   _ = watch.take_fix(gps, good.fix, good.at)
   if watch.is_frozen(gps) { return true }
   had_jumped = watch.receivers[Int(gps)].jumps > 0
-  spec is_steady = (old watch).receiver(gps).believes(good_seen) and not had_jumped
+  spec is_steady = (old watch).receiver(gps).believes(good) and not had_jumped
   prove if is_steady { watch.heard_at == good.at }
   watch.tick(checks[0])
   spec after_good = watch.receiver(gps)
@@ -556,31 +550,31 @@ pub fn a_wild_fix_loses_no_receiver(
   watch.tick(checks[1])
   spec after_wild = watch.receiver(gps)
   standing = watch.take_fix(gps, next.fix, next.at)
-  prove if next.fix.second != good.fix.second and after_good.has_heard(next_seen) {
-    (old watch).receiver(gps).has_heard(next_seen)
+  prove if next.fix.second != good.fix.second and after_good.has_heard(next) {
+    (old watch).receiver(gps).has_heard(next)
   }
 
-  prove if next.fix.second != wild.fix.second and after_wild.has_heard(next_seen) {
-    after_good.has_heard(next_seen)
+  prove if next.fix.second != wild.fix.second and after_wild.has_heard(next) {
+    after_good.has_heard(next)
   }
 
-  prove if wild.fix.second != good.fix.second and after_good.has_heard(wild_seen) {
-    (old watch).receiver(gps).has_heard(wild_seen)
+  prove if wild.fix.second != good.fix.second and after_good.has_heard(wild) {
+    (old watch).receiver(gps).has_heard(wild)
   }
 
-  prove if identical(after_good.last, good_seen) {
-    identical(after_wild.last, good_seen) or identical(after_wild.earlier, good_seen)
+  prove if identical(after_good.last, good) {
+    identical(after_wild.last, good) or identical(after_wild.earlier, good)
   }
 
   prove if wild.fix.second != next.fix.second
-      and identical(after_good.last, good_seen)
-      and could_follow(good_seen, next_seen)
-      and not after_wild.has_heard(next_seen) {
-    after_wild.believes(next_seen)
+      and identical(after_good.last, good)
+      and could_follow(good, next)
+      and not after_wild.has_heard(next) {
+    after_wild.believes(next)
   }
 
-  prove if after_wild.believes(next_seen) { standing is :inside | :outside | :unmarked }
-  prove if (old watch).receiver(gps).believes(good_seen) { identical(after_good.last, good_seen) }
+  prove if after_wild.believes(next) { standing is :inside | :outside | :unmarked }
+  prove if (old watch).receiver(gps).believes(good) { identical(after_good.last, good) }
   prove if is_steady and not watch.is_frozen(gps) and standing is :inside | :outside | :unmarked {
     watch.heard_at == next.at
   }

@@ -1,6 +1,6 @@
 import math { tau }
 import random
-import ./instruments { Places, anchor, gga, position_at, rmc, yaw }
+import ./instruments { Places, anchor, fix_at, gga, position_at, rmc, yaw }
 import ./nmea
 
 // With no depth, the circle's radius is 50 m.
@@ -41,7 +41,7 @@ fn Boat.report(edit self, gps1: F64?, gps2: F64?) {
   @second += 1
   for (gps, report) in [(Gps.gps1, gps1), (Gps.gps2, gps2)] {
     north = report else continue
-    _ = @watch.take_fix(gps, Fix { second: @second, position: position_at(0.0, north) }, @now())
+    _ = @watch.take_fix(gps, fix_at(@second, position_at(0.0, north)), @now())
   }
 
   @watch.tick(@now())
@@ -109,10 +109,7 @@ test "one wild fix never wakes the crew, however many sentences carry it" (
 
   // The only receiver is so slow that one missing fix would count as losing it.
   for second in 0..30 {
-    fix = Fix {
-      second,
-      position: if second == wild_second { position } else { position_at(0.0, 45.0) },
-    }
+    fix = fix_at(second, if second == wild_second { position } else { position_at(0.0, 45.0) })
 
     if second % 3 == 0 or second < 3 {
       for _ in 0..3 { _ = boat.watch.take_fix(:gps1, fix, 1s * second) }
@@ -124,10 +121,10 @@ test "one wild fix never wakes the crew, however many sentences carry it" (
 }
 
 test "a wild fix wakes nobody, though its time is in the recent past or soon to come" {
-  wild = Fix { second: each(30, 90), position: position_at(0.0, 900.0) }
+  wild = fix_at(each(30, 90), position_at(0.0, 900.0))
   var watch = Watch.new(Plan { ..defaults, lost_after: 6s })
   for time in 0..120 {
-    fix = if time == 60 { wild } else { Fix { second: time, position: yawing(time) } }
+    fix = if time == 60 { wild } else { fix_at(time, yawing(time)) }
     if time % 3 == 0 { _ = watch.take_fix(:gps1, fix, 1s * time) }
     watch.tick(1s * time)
   }
@@ -139,14 +136,14 @@ test "a wild fix wakes nobody, though its time is in the recent past or soon to 
 type Lag = Int where 0 <= it < 900
 
 test "one wild fix never wakes the crew, whatever its time" (far: Position, near: i8, lag: Lag) {
-  wild = Fix {
-    second: each(0, 30, 54, 57, 58, 60, 63, 66, 90),
-    position: each(far, position_at(0.0, F64(near)), position_at(0.0, 45.0)),
-  }
+  wild = fix_at(
+    each(0, 30, 54, 57, 58, 60, 63, 66, 90),
+    each(far, position_at(0.0, F64(near)), position_at(0.0, 45.0)),
+  )
 
   var watch = Watch.new(Plan { ..plan, fixes: 2, lost_after: 5s })
   for time in 0..100 by 3 {
-    fix = if time == 60 { wild } else { Fix { second: time, position: position_at(0.0, 45.0) } }
+    fix = if time == 60 { wild } else { fix_at(time, position_at(0.0, 45.0)) }
     for now in [1s * time, 1s * time + 1ms * lag] {
       watch.tick(now)
       _ = watch.take_fix(:gps1, fix, now)
@@ -157,11 +154,11 @@ test "one wild fix never wakes the crew, whatever its time" (far: Position, near
 }
 
 test "a jump with a wrong time wakes nobody, though each fix is sent again until the next" {
-  wild = Fix { second: each(30, 57, 63, 90), position: position_at(0.0, 900.0) }
+  wild = fix_at(each(30, 57, 63, 90), position_at(0.0, 900.0))
   var watch = Watch.new(Plan { ..defaults, lost_after: 5s })
   for time in 0..120 {
     second = time - time % 3
-    fix = if second == 60 { wild } else { Fix { second, position: yawing(second) } }
+    fix = if second == 60 { wild } else { fix_at(second, yawing(second)) }
     watch.tick(1s * time)
     _ = watch.take_fix(:gps1, fix, 1s * time)
   }
@@ -174,7 +171,7 @@ test "a receiver whose clock sticks is lost one fix later, whether it drifts or 
   var watch = Watch.new(defaults)
   for time in 0..=89 {
     position = yawing(time, 45.0 + speed * F64(max(time - 59, 0)))
-    _ = watch.take_fix(:gps1, Fix { second: min(time, 59), position }, 1s * time)
+    _ = watch.take_fix(:gps1, fix_at(min(time, 59), position), 1s * time)
     watch.tick(1s * time)
   }
 
@@ -193,7 +190,7 @@ test "only the first of a run of stale fixes puts off the alarm" (
   for time in 0..=89 {
     second = if time < 60 { time } else { stale[time % 3] }
     now = 1s * time + if time < 60 { 0s } else { 1ms * jitter }
-    _ = watch.take_fix(:gps1, Fix { second, position: yawing(second) }, now)
+    _ = watch.take_fix(:gps1, fix_at(second, yawing(second)), now)
     watch.tick(now)
   }
 
@@ -206,7 +203,7 @@ test "a receiver counts as lost until two of its fixes agree, even if just one w
   wild_second: Int? = each(none, 0, 3)
   for second in [0, 3] {
     position = position_at(0.0, if second == wild_second { 900.0 } else { 45.0 })
-    _ = watch.take_fix(:gps1, Fix { second, position }, 1s * second)
+    _ = watch.take_fix(:gps1, fix_at(second, position), 1s * second)
   }
 
   watch.tick(4s)
@@ -273,13 +270,9 @@ test "receivers that never start, only jump about or repeat one fix are lost" {
   kind = each("dead", "jumping", "stuck")
   for second in 0..=29 {
     if kind == "jumping" {
-      _ = watch.take_fix(
-        :gps1,
-        Fix { second, position: position_at(0.0, 99.0 * F64(second)) },
-        1s * second,
-      )
+      _ = watch.take_fix(:gps1, fix_at(second, position_at(0.0, 99.0 * F64(second))), 1s * second)
     } else if kind == "stuck" {
-      _ = watch.take_fix(:gps1, Fix { second: 7, position: anchor }, 1s * second)
+      _ = watch.take_fix(:gps1, fix_at(7, anchor), 1s * second)
     }
 
     watch.tick(1s * second)
@@ -300,7 +293,7 @@ test "however a receiver jumps about, only two jumps in a row can put off the al
     second = 4 + index
     place = (place + hop) % 3
     if hop == 0 { steady_at = 1s * second }
-    fix = Fix { second, position: position_at(0.0, 45.0 + 1000.0 * F64(place)) }
+    fix = fix_at(second, position_at(0.0, 45.0 + 1000.0 * F64(place)))
     _ = watch.take_fix(:gps1, fix, 1s * second)
     if lag is some(ms) { _ = watch.take_fix(:gps1, fix, 1s * second + 1ms * ms) }
     expect steady_at <= watch.heard_at < steady_at + 3s
@@ -313,7 +306,7 @@ test "a feed that repeats three stale sentences is lost" {
   var watch = Watch.new(plan)
   for time in 0..=30 {
     for second in [120000, 120003, 120004] {
-      _ = watch.take_fix(:gps1, Fix { second, position: position_at(0.0, 45.0) }, 1s * time)
+      _ = watch.take_fix(:gps1, fix_at(second, position_at(0.0, 45.0)), 1s * time)
     }
 
     watch.tick(1s * time)
@@ -327,7 +320,7 @@ test "a feed that plays its last fixes over and over is lost, however many there
   var watch = Watch.new(plan)
   for time in 0..count + 30 {
     second = time % count
-    _ = watch.take_fix(:gps1, Fix { second, position: yawing(second) }, 1s * time)
+    _ = watch.take_fix(:gps1, fix_at(second, yawing(second)), 1s * time)
   }
 
   watch.tick(1s * (count + 29))
@@ -357,8 +350,8 @@ test "a replay is stale, even in another sentence and to another number of place
 test "a stale sentence from somewhere else doesn't keep a frozen receiver alive" {
   var watch = Watch.new(plan)
   for time in 0..=631 {
-    _ = watch.take_fix(:gps1, Fix { second: 0, position: position_at(1.0, 45.0) }, 1s * time)
-    _ = watch.take_fix(:gps1, Fix { second: time, position: position_at(0.0, 45.0) }, 1s * time)
+    _ = watch.take_fix(:gps1, fix_at(0, position_at(1.0, 45.0)), 1s * time)
+    _ = watch.take_fix(:gps1, fix_at(time, position_at(0.0, 45.0)), 1s * time)
     watch.tick(1s * time)
   }
 
@@ -369,7 +362,7 @@ test "a stale fix doesn't cut a silence short" {
   var boat = settled()
   boat.lie(none, seconds: 40)
   boat.watch.silence(boat.now())
-  _ = boat.watch.take_fix(:gps1, Fix { second: 3, position: position_at(0.0, 45.0) }, boat.now())
+  _ = boat.watch.take_fix(:gps1, fix_at(3, position_at(0.0, 45.0)), boat.now())
   boat.lie(none, seconds: 299)
   expect boat.alarms() == ""
   boat.lie(none, seconds: 1)
@@ -490,7 +483,7 @@ test "moving the anchor makes no stale fix new, and no jump credible, even one a
   boat.lie(45.0, seconds: 100)
   boat.change(each(none, 200.0), 40)
   (second, north, standing) = each((5, 45.0, Standing.repeated), (104, 245.0, Standing.doubted))
-  fix = Fix { second, position: position_at(0.0, north) }
+  fix = fix_at(second, position_at(0.0, north))
   expect boat.watch.take_fix(:gps1, fix, 104s) == standing
 }
 
@@ -510,7 +503,7 @@ test "no change alters which fixes are believed, who is frozen, or when the feed
     now = 1s * time
     match happening {
       :fix(gps, age, north) => {
-        fix = Fix { second: time - (age else 0), position: position_at(0.0, F64(north)) }
+        fix = fix_at(time - (age else 0), position_at(0.0, F64(north)))
         (one, other) = (changed.take_fix(gps, fix, now), unchanged.take_fix(gps, fix, now))
         expect (one is :doubted, one is :repeated) == (other is :doubted, other is :repeated)
       }
@@ -574,7 +567,7 @@ fn play(
     if time % wind_interval == 0 { watch.take_wind(southerly, now) }
 
     for (gps, report) in [(one_gps, one(time)), (other_gps, other(time))] {
-      if report is some(position) { _ = watch.take_fix(gps, Fix { second: time, position }, now) }
+      if report is some(position) { _ = watch.take_fix(gps, fix_at(time, position), now) }
     }
 
     watch.tick(now)
@@ -746,13 +739,13 @@ type Junk = nothing | stale | same_position | jump
 data Breakdown { last_live: TimeOfFailure, junk: [Junk; 4] }
 
 fn Breakdown.fix(self, time: Int) -> Fix? {
-  if time <= @last_live { return Fix { second: time, position: yawing(time) } }
+  if time <= @last_live { return fix_at(time, yawing(time)) }
   old_time = max(@last_live - time % 3, 0)
   match @junk[time % 4] {
     :nothing => none
-    :stale => Fix { second: old_time, position: yawing(old_time) }
-    :same_position => Fix { second: time, position: yawing(@last_live) }
-    :jump => Fix { second: time, position: position_at(0.0, 99.0 * F64(time)) }
+    :stale => fix_at(old_time, yawing(old_time))
+    :same_position => fix_at(time, yawing(@last_live))
+    :jump => fix_at(time, position_at(0.0, 99.0 * F64(time)))
   }
 }
 
