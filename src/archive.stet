@@ -1,5 +1,5 @@
 // Remembers where a receiver has said it was at each time of day, so that a replay can be told.
-import ./geo { Distance, Offset, Point, centre }
+import ./geo { Distance, Offset, centre }
 import ./sighting { Sighting }
 
 // This is well under a day, when the same time comes round and she may be in the same place.
@@ -7,19 +7,18 @@ const memory = 12h
 
 // The box around a fix and the others that came for the same second, on a chart that's centred on
 // the first. A list of them would grow all night if the receiver's clock stuck.
+//
+// `heard_at` is when the latest of them came, which is what the patch expires by.
 data Patch {
   first: Sighting,
   heard_at: Duration,
-  west: Offset,
-  east: Offset,
-  south: Offset,
-  north: Offset,
+  west: Offset = 0,
+  east: Offset = 0,
+  south: Offset = 0,
+  north: Offset = 0,
 }
 
-fn Patch.new(seen: Sighting) -> Patch {
-  Point { east, north } = seen.step_from(seen)
-  Patch { first: seen, heard_at: seen.at, west: east, east, south: north, north }
-}
+fn Patch.new(first: Sighting) -> Patch { Patch { first, heard_at: first.at } }
 
 fn Patch.has(self, seen: Sighting) -> Bool {
   step = seen.step_from(@first)
@@ -46,9 +45,10 @@ table last_digit(decimals: Size) -> Distance {
 
 fn Patch.has_expired(self, now: Duration) -> Bool { now - @heard_at >= memory }
 
+// The claims are for fixes in any order, so the time is never put back.
 fn Patch.renew(edit self, now: Duration) { @heard_at = max(@heard_at, now) }
 
-fn Patch.add(edit self, seen: Sighting) {
+fn Patch.stretch_to(edit self, seen: Sighting) {
   @renew(seen.at)
   step = seen.step_from(@first)
   @west = min(@west, step.east)
@@ -79,18 +79,15 @@ pub fn Archive.original(self, second: Int) -> Sighting? {
   (try @by_second.get(second)).last()?.first
 }
 
-pub fn Archive.add(edit self, seen: Sighting, is_new: Bool) {
-  claim @keeps(seen)
-    and @loses_nothing(old self, seen.at)
-    and @differs_only_at(old self, seen.fix.second)
-  claim if is_new { identical(@original(seen.fix.second), seen) }
+// A fix that isn't a repeat starts a patch of its own. Stretching an older one to reach it would
+// make all the places between them stale.
+pub fn Archive.add_new(edit self, seen: Sighting) {
+  claim @keeps(seen) and @loses_nothing(old self, seen.at)
+  claim @differs_only_at(old self, seen.fix.second) and identical(@original(seen.fix.second), seen)
 
-  // A new fix makes only its own place stale, and only for 12 hours. The prover can't follow the
-  // trigonometry that puts it at the centre of its own chart.
+  // It makes only its own place stale, and only for 12 hours.
   claim every other: Sighting {
-    if is_new
-        and seen.step_from(seen) == centre
-        and other.fix.decimals == seen.fix.decimals
+    if other.fix.decimals == seen.fix.decimals
         and @is_stale(other)
         and not (old self).is_stale(other) {
       other.step_from(seen) == centre and other.at - seen.at < 12h
@@ -98,16 +95,28 @@ pub fn Archive.add(edit self, seen: Sighting, is_new: Bool) {
   }
 
   edit patches = @by_second.get_or_insert(seen.fix.second, [])
-  if is_new or patches.is_empty() {
-    patches.retain(patch => not patch.has_expired(seen.at))
-    patches.push(Patch.new(seen))
-  } else if patches.find_last_where(patch => patch.has(seen)) is some(index) {
+  patches.retain(patch => not patch.has_expired(seen.at))
+  patches.push(Patch.new(seen))
+}
+
+// A fix that's ignored is remembered too, or it would be new when it's played again.
+pub fn Archive.add_repeat(edit self, seen: Sighting) {
+  claim @keeps(seen) and @loses_nothing(old self, seen.at)
+  claim @differs_only_at(old self, seen.fix.second)
+
+  edit patches = @by_second.get_or_insert(seen.fix.second, [])
+  if patches.find_last_where(patch => patch.has(seen)) is some(index) {
+    // It's a replay. The box mustn't grow, or it would creep out by the allowance for rounding.
     patches[index].renew(seen.at)
     prove every later: Duration {
       if later - seen.at < 12h { patches[index].has(Sighting { ..seen, at: later }) }
     }
+  } else if edit patches.last() is some(latest) {
+    // It's a further fix for a recent second, as from a fast receiver or a clock that has stuck.
+    latest.stretch_to(seen)
   } else {
-    patches[patches.size - 1].add(seen)
+    // No real repeat comes here, since its second has a patch, but the claims hold for any fix.
+    patches.push(Patch.new(seen))
   }
 }
 

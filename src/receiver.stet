@@ -15,8 +15,8 @@ const remembered_seconds = 60
 
 pub type Verdict =
   | credible
-  | doubted   // an impossible jump, or a first fix with nothing to compare it to
-  | repeated  // another sentence about the same second, or a receiver that's stuck
+  | doubted           // an impossible jump, or a first fix with nothing to compare it to
+  | repeated(Repeat)  // another sentence about the same second, or a receiver that's stuck
 
 pub type Repeat =
   | clash  // an impossible jump from the fix that had its time, so one of the two was wild
@@ -88,9 +88,10 @@ pub spec fn Receiver.ignores(self, before: Receiver, seen: Sighting) -> Bool {
 
 pub fn Receiver.judge(edit self, seen: Sighting) -> Verdict {
   claim (result is :credible) == (old self).believes(seen)
-  claim (result is :repeated) == (old self).has_heard(seen)
-  claim if result is :repeated { @ignores(old self, seen) } else { @follows(old self, seen) }
-  claim if result is not :repeated {
+  claim (result is :repeated(_)) == (old self).has_heard(seen)
+  claim if result is :repeated(kind) { kind == (old self).kind_of_repeat(seen) }
+  claim if result is :repeated(_) { @ignores(old self, seen) } else { @follows(old self, seen) }
+  claim if result is not :repeated(_) {
     @jumps == if (old self).is_jump(seen) { old @jumps + 1 } else { 0 }
   }
 
@@ -98,10 +99,14 @@ pub fn Receiver.judge(edit self, seen: Sighting) -> Verdict {
   // it sends in between makes it new again.
   claim @archive.keeps(seen) and @archive.loses_nothing(old @archive, seen.at)
 
-  is_new = not @seconds.has(seen.fix.second) and not @archive.has(seen)
-  @archive.add(seen, is_new)
-  if not is_new { return :repeated }
+  if @seconds.has(seen.fix.second) or @archive.has(seen) {
+    // Its kind is told from the fixes before it, so that comes before it's archived.
+    kind = @kind_of_repeat(seen)
+    @archive.add_repeat(seen)
+    return :repeated(kind)
+  }
 
+  @archive.add_new(seen)
   @seconds = @seconds.last_items(remembered_seconds - 1) + [seen.fix.second]
   follows_last = is_reachable(@last, seen)
   is_credible = follows_last or is_reachable(@earlier, seen)

@@ -6,27 +6,27 @@ fn sighting(second: Int, east: F64) -> Sighting {
 }
 
 // The verdicts on fixes that come a second apart.
-fn verdicts(easts: [F64]) -> Text {
-  var receiver = Receiver.new(), names = List<Text>()
-  for second, east in easts { names.push(receiver.judge(sighting(second, east)).name) }
-  names.join(" ")
+fn verdicts(easts: [F64]) -> List<Verdict> {
+  var receiver = Receiver.new(), all = List<Verdict>()
+  for second, east in easts { all.push(receiver.judge(sighting(second, east))) }
+  all
 }
 
 test "a jump is doubted, and the fix after it isn't" {
-  expect verdicts([0, 1, 500, 2]) == "doubted credible doubted credible"
+  expect verdicts([0, 1, 500, 2]) == [:doubted, :credible, :doubted, :credible]
 }
 
 test "20 metres in a second is the limit" {
-  expect verdicts([0, 20]) == "doubted credible"
-  expect verdicts([0, 20.1]) == "doubted doubted"
+  expect verdicts([0, 20]) == [:doubted, :credible]
+  expect verdicts([0, 20.1]) == [:doubted, :doubted]
 }
 
 test "a wild first fix doesn't lock out the good ones" {
-  expect verdicts([900, 0, 1]) == "doubted doubted credible"
+  expect verdicts([900, 0, 1]) == [:doubted, :doubted, :credible]
 }
 
 test "a new position is believed once it's confirmed" {
-  expect verdicts([0, 0, 500, 501]) == "doubted credible doubted credible"
+  expect verdicts([0, 0, 500, 501]) == [:doubted, :credible, :doubted, :credible]
 }
 
 test "the boat may have moved further during a gap" {
@@ -38,7 +38,7 @@ test "the boat may have moved further during a gap" {
 test "a second is only judged once, even if its sentences lag" {
   var receiver = Receiver.new()
   for second in [1, 2] { _ = receiver.judge(sighting(second, 0)) }
-  expect receiver.judge(Sighting { ..sighting(each(1, 2), 0), at: 3s }) is :repeated
+  expect receiver.judge(Sighting { ..sighting(each(1, 2), 0), at: 3s }) is :repeated(_)
 }
 
 type SecondOfMinute = Int where 0 <= it < 60
@@ -49,7 +49,7 @@ test "each second of a receiver's clock is judged once, in whatever order it's r
   var receiver = Receiver.new(), heard = Set<Int>()
   for time, second in seconds + seconds {
     verdict = receiver.judge(Sighting { ..sighting(second, 0), at: 1s * time })
-    expect (verdict is not :repeated) == heard.add(second)
+    expect (verdict is not :repeated(_)) == heard.add(second)
   }
 }
 
@@ -57,14 +57,14 @@ test "a receiver is still heard after midnight, and after a wild time" {
   var receiver = Receiver.new()
   seconds = each([235958, 235959, 0, 1], [120000, 120001, 190000, 120002])
   for time, second in seconds {
-    expect receiver.judge(Sighting { ..sighting(second, 0), at: 1s * time }) is not :repeated
+    expect receiver.judge(Sighting { ..sighting(second, 0), at: 1s * time }) is not :repeated(_)
   }
 }
 
 test "an old time is new again if it's from another place, or another day" {
   var receiver = Receiver.new()
   for second in 0..100 { _ = receiver.judge(sighting(second, 0)) }
-  expect receiver.judge(Sighting { ..sighting(1, 0), at: 100s }) is :repeated
+  expect receiver.judge(Sighting { ..sighting(1, 0), at: 100s }) is :repeated(_)
   expect receiver.judge(Sighting { ..sighting(2, 0.1), at: 101s }) is :credible
   expect receiver.judge(Sighting { ..sighting(3, 0), at: 24h + 3s }) is :credible
 }
@@ -76,7 +76,7 @@ test "a fix that's played again is stale, wherever on earth it is" (position: Po
   }
 
   again = Sighting { fix: fix_at(1, position), at: 100s }
-  expect receiver.judge(again) is :repeated and receiver.kind_of_repeat(again) is :older
+  expect receiver.judge(again) == :repeated(:older)
 }
 
 // A fix for one of four seconds, this many centimetres from the anchor. A minute of other fixes may
@@ -104,14 +104,14 @@ test "nothing that a receiver has sent is new when it's played again" (fixes: [S
 
   receiver.pass_a_minute(edit time)
   later = each(1s * time, 12h + 99s)
-  for sent in fixes { expect receiver.judge(sent.seen(later)) is :repeated }
+  for sent in fixes { expect receiver.judge(sent.seen(later)) is :repeated(_) }
 }
 
 test "a replay is stale for as long as it goes on" {
   var receiver = Receiver.new()
   for second in 0..100 { _ = receiver.judge(sighting(second, 0)) }
   for hour in 1..30 {
-    expect receiver.judge(Sighting { ..sighting(1, 0), at: 1h * hour }) is :repeated
+    expect receiver.judge(Sighting { ..sighting(1, 0), at: 1h * hour }) is :repeated(_)
   }
 }
 
@@ -120,8 +120,8 @@ test "a clock that goes over the same times again and again loses no fix from a 
   for round, east in [0.0, 10.0, 5.0, 2.0] {
     for second in 0..100 {
       at = 1s * (100 * round + second)
-      expect receiver.judge(Sighting { ..sighting(second, east), at }) is not :repeated
-      expect receiver.judge(Sighting { ..sighting(second, east + 1.0), at }) is :repeated
+      expect receiver.judge(Sighting { ..sighting(second, east), at }) is not :repeated(_)
+      expect receiver.judge(Sighting { ..sighting(second, east + 1.0), at }) is :repeated(_)
     }
   }
 }

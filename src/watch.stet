@@ -336,9 +336,8 @@ pub fn Watch.take_fix(edit self, gps: Gps, fix: Fix, now: Duration) -> Standing 
   claim @leeways[1 - Int(gps)] == (old @leeways)[1 - Int(gps)]
 
   sighting = Sighting { fix, at: now }
-  kind = @receivers[Int(gps)].kind_of_repeat(sighting)
   verdict = @receivers[Int(gps)].judge(sighting)
-  if verdict is :repeated {
+  if verdict is :repeated(kind) {
     @note_repeat(gps, kind, now)
     return :repeated
   }
