@@ -1,7 +1,7 @@
 // Decides which fixes with an old time still count as hearing from a receiver. A wild fix may have
 // one, and so may a good fix whose time a wild one took. Neither must leave a gap that wakes the
 // crew, but a stale feed has to be lost.
-import ./receiver { Repeat }
+import ./judge { Repeat }
 
 // Sentences that come this soon after a fix go with it. The next fix may come a little early.
 const burst = 900ms

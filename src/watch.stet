@@ -5,7 +5,7 @@ import ./drift { Creep, Drift, show_holding, show_plain_drag }
 import ./geo { Distance, Metres, Position, centre }
 import ./leeway { Leeway }
 import ./nmea { Depth, Fix, Wind, WindReport }
-import ./receiver { Receiver, Repeat, could_follow }
+import ./judge { Judge, Repeat, could_follow }
 import ./sighting { Sighting }
 import ./stay { Stay, Visit, ends_in_stay }
 import ./streak { Streak, ends_outside }
@@ -69,7 +69,7 @@ pub type Watch {
   changed_at: Duration? = none,
   tide: Tide = Tide.new(),
   vane: Vane = Vane.new(),
-  receivers: [Receiver; 2] = [Receiver.new(), Receiver.new()],
+  receivers: [Judge; 2] = [Judge.new(), Judge.new()],
   was_credible: [Bool; 2] = [false; 2],
   leeways: [Leeway; 2] = [:spent; 2],
   stays: [Stay; 2] = [Stay.new(), Stay.new()],
@@ -249,7 +249,7 @@ pub fn Watch.take_fix(edit self, gps: Gps, fix: Fix, now: Duration) -> Standing 
   // It's judged by its own receiver's last two fixes, whether or not they were credible.
   spec before = (old self).receiver(gps)
   spec jumps = if before.is_jump(seen) { before.jumps + 1 } else { 0 }
-  claim (result is :repeated) == before.has_heard(seen)
+  claim (result is :repeated) == before.is_repeat(seen)
   claim if result is :repeated {
     @receiver(gps).ignores(before, seen)
   } else {
@@ -336,7 +336,7 @@ pub fn Watch.take_fix(edit self, gps: Gps, fix: Fix, now: Duration) -> Standing 
   claim @leeways[1 - Int(gps)] == (old @leeways)[1 - Int(gps)]
 
   sighting = Sighting { fix, at: now }
-  verdict = @receivers[Int(gps)].judge(sighting)
+  verdict = @receivers[Int(gps)].weigh(sighting)
   if verdict is :repeated(kind) {
     @note_repeat(gps, kind, now)
     return :repeated
@@ -358,7 +358,7 @@ pub fn Watch.take_fix(edit self, gps: Gps, fix: Fix, now: Duration) -> Standing 
   if is_outside { :outside } else { :inside }
 }
 
-spec fn Watch.receiver(self, gps: Gps) -> Receiver { @receivers[Int(gps)] }
+spec fn Watch.receiver(self, gps: Gps) -> Judge { @receivers[Int(gps)] }
 
 spec fn Watch.drift(self, gps: Gps) -> Drift { @drifts[Int(gps)] }
 
@@ -526,7 +526,7 @@ pub fn a_wild_fix_loses_no_receiver(
   spec in_time = (old watch).plan.lost_after - 1s
   claim if (old watch).receiver(gps).believes(good)
       and could_follow(good, next)
-      and not (old watch).receiver(gps).has_heard(next)
+      and not (old watch).receiver(gps).is_repeat(next)
       and next.fix.second != good.fix.second
       and checks[0] - good.at < in_time
       and checks[1] - wild.at < in_time
@@ -549,16 +549,16 @@ pub fn a_wild_fix_loses_no_receiver(
   watch.tick(checks[1])
   spec after_wild = watch.receiver(gps)
   standing = watch.take_fix(gps, next.fix, next.at)
-  prove if next.fix.second != good.fix.second and after_good.has_heard(next) {
-    (old watch).receiver(gps).has_heard(next)
+  prove if next.fix.second != good.fix.second and after_good.is_repeat(next) {
+    (old watch).receiver(gps).is_repeat(next)
   }
 
-  prove if next.fix.second != wild.fix.second and after_wild.has_heard(next) {
-    after_good.has_heard(next)
+  prove if next.fix.second != wild.fix.second and after_wild.is_repeat(next) {
+    after_good.is_repeat(next)
   }
 
-  prove if wild.fix.second != good.fix.second and after_good.has_heard(wild) {
-    (old watch).receiver(gps).has_heard(wild)
+  prove if wild.fix.second != good.fix.second and after_good.is_repeat(wild) {
+    (old watch).receiver(gps).is_repeat(wild)
   }
 
   prove if identical(after_good.last, good) {
@@ -568,7 +568,7 @@ pub fn a_wild_fix_loses_no_receiver(
   prove if wild.fix.second != next.fix.second
       and identical(after_good.last, good)
       and could_follow(good, next)
-      and not after_wild.has_heard(next) {
+      and not after_wild.is_repeat(next) {
     after_wild.believes(next)
   }
 

@@ -27,7 +27,7 @@ pub type Repeat =
 // really had moved, might never be believed again. `seconds` has its latest fixes' own times, and
 // `archive` has every fix, including those that were ignored. `jumps` is how many of the latest
 // were jumps, in a row.
-pub type Receiver {
+pub type Judge {
   pub readonly last: Sighting? = none,
   pub readonly earlier: Sighting? = none,
   pub readonly seconds: List<Int> = [],
@@ -35,18 +35,18 @@ pub type Receiver {
   pub readonly jumps: Size = 0,
 }
 
-pub fn Receiver.new() -> Receiver { Receiver {} }
+pub fn Judge.new() -> Judge { Judge {} }
 
 // One wild fix makes two jumps, there and back. After a third, nobody can say which place is true.
-pub fn Receiver.is_jumping(self) -> Bool { @jumps >= 3 }
+pub fn Judge.is_jumping(self) -> Bool { @jumps >= 3 }
 
 // A new fix is credible if the boat could have got there from either of the two before it. So a
 // wild fix casts no doubt on the good one that follows.
-pub spec fn Receiver.believes(self, seen: Sighting) -> Bool {
-  not @has_heard(seen) and (could_follow(@last, seen) or could_follow(@earlier, seen))
+pub spec fn Judge.believes(self, seen: Sighting) -> Bool {
+  not @is_repeat(seen) and (could_follow(@last, seen) or could_follow(@earlier, seen))
 }
 
-pub spec fn Receiver.is_jump(self, seen: Sighting) -> Bool {
+pub spec fn Judge.is_jump(self, seen: Sighting) -> Bool {
   @last is not none and not could_follow(@last, seen)
 }
 
@@ -61,16 +61,16 @@ pub spec fn could_follow(from: Sighting?, to: Sighting) -> Bool {
 }
 
 // It has the time of a recent fix, or both the time and the place of an older one.
-pub spec fn Receiver.has_heard(self, seen: Sighting) -> Bool {
+pub spec fn Judge.is_repeat(self, seen: Sighting) -> Bool {
   @seconds.has(seen.fix.second) or @archive.has(seen)
 }
 
 // This is `before` with one more fix remembered.
-pub spec fn Receiver.follows(self, before: Receiver, seen: Sighting) -> Bool {
+pub spec fn Judge.follows(self, before: Judge, seen: Sighting) -> Bool {
   // A fix never makes one with another time seem stale.
   claim every other: Sighting {
-    if result and other.fix.second != seen.fix.second and @has_heard(other) {
-      before.has_heard(other)
+    if result and other.fix.second != seen.fix.second and @is_repeat(other) {
+      before.is_repeat(other)
     }
   }
 
@@ -81,14 +81,14 @@ pub spec fn Receiver.follows(self, before: Receiver, seen: Sighting) -> Bool {
 }
 
 // A fix that's ignored only goes into the archive.
-pub spec fn Receiver.ignores(self, before: Receiver, seen: Sighting) -> Bool {
-  identical(self, Receiver { ..before, archive: @archive })
+pub spec fn Judge.ignores(self, before: Judge, seen: Sighting) -> Bool {
+  identical(self, Judge { ..before, archive: @archive })
     and @archive.differs_only_at(before.archive, seen.fix.second)
 }
 
-pub fn Receiver.judge(edit self, seen: Sighting) -> Verdict {
+pub fn Judge.weigh(edit self, seen: Sighting) -> Verdict {
   claim (result is :credible) == (old self).believes(seen)
-  claim (result is :repeated(_)) == (old self).has_heard(seen)
+  claim (result is :repeated(_)) == (old self).is_repeat(seen)
   claim if result is :repeated(kind) { kind == (old self).kind_of_repeat(seen) }
   claim if result is :repeated(_) { @ignores(old self, seen) } else { @follows(old self, seen) }
   claim if result is not :repeated(_) {
@@ -116,7 +116,7 @@ pub fn Receiver.judge(edit self, seen: Sighting) -> Verdict {
   if is_credible { :credible } else { :doubted }
 }
 
-pub fn Receiver.kind_of_repeat(self, seen: Sighting) -> Repeat {
+pub fn Judge.kind_of_repeat(self, seen: Sighting) -> Repeat {
   spec original = @archive.original(seen.fix.second)
   claim (result is :clash) == (original is not none and not could_follow(original, seen))
 
@@ -148,17 +148,12 @@ fn is_reachable(from: Sighting?, to: Sighting) -> Bool {
 
 // A boat that's adrift at up to 5 m a second can't have her fixes doubted, and so slip away unseen.
 // `tenths` is how far she may have gone since the last fix, give or take an error of 15 m.
-pub proof fn a_boat_adrift_is_believed(
-  receiver: Receiver,
-  last: Sighting,
-  seen: Sighting,
-  tenths: u32,
-) {
-  require identical(receiver.last, last), not receiver.has_heard(seen)
+pub proof fn a_boat_adrift_is_believed(judge: Judge, last: Sighting, seen: Sighting, tenths: u32) {
+  require identical(judge.last, last), not judge.is_repeat(seen)
   require tenths <= 150 + 50 * (seen.at - last.at).seconds()
   require squared_distance(seen.step_from(last), centre) <= tenths * tenths
 
-  claim receiver.believes(seen)
+  claim judge.believes(seen)
 
   spec too_far = 150 + (seen.at - last.at).ms().floor_div(20) + 1
   prove tenths < too_far
@@ -166,12 +161,12 @@ pub proof fn a_boat_adrift_is_believed(
 }
 
 // No yacht at anchor goes 100 m in 15 seconds.
-pub proof fn a_jump_is_doubted(receiver: Receiver, seen: Sighting) {
-  require every known in [receiver.last, receiver.earlier] {
+pub proof fn a_jump_is_doubted(judge: Judge, seen: Sighting) {
+  require every known in [judge.last, judge.earlier] {
     if known is some(before) {
       seen.at - before.at <= 15s and squared_distance(seen.step_from(before), centre) >= 1000 * 1000
     }
   }
 
-  claim not receiver.believes(seen)
+  claim not judge.believes(seen)
 }
