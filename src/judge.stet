@@ -50,6 +50,10 @@ pub spec fn Judge.is_jump(self, seen: Sighting) -> Bool {
   @last is not none and not could_follow(@last, seen)
 }
 
+pub spec fn Judge.jumps_after(self, seen: Sighting) -> Int {
+  if @is_jump(seen) { @jumps + 1 } else { 0 }
+}
+
 // The limit on a jump is 15 m, and a tenth of a metre more for each 20 ms, which is 5 m a second.
 // The distance is rounded down to a tenth.
 pub spec fn could_follow(from: Sighting?, to: Sighting) -> Bool {
@@ -86,18 +90,23 @@ pub spec fn Judge.ignores(self, before: Judge, seen: Sighting) -> Bool {
     and @archive.differs_only_at(before.archive, seen.fix.second)
 }
 
+// This is `before` after one more fix. Whatever a receiver sends, even if it's ignored, is stale
+// for the next 12 hours. Nothing that it sends in between makes it new again.
+pub spec fn Judge.has_weighed(self, before: Judge, seen: Sighting) -> Bool {
+  is_noted = if before.is_repeat(seen) {
+    @ignores(before, seen)
+  } else {
+    @follows(before, seen) and @jumps == before.jumps_after(seen)
+  }
+
+  is_noted and @archive.keeps(seen) and @archive.loses_nothing(before.archive, seen.at)
+}
+
 pub fn Judge.weigh(edit self, seen: Sighting) -> Verdict {
   claim (result is :credible) == (old self).believes(seen)
   claim (result is :repeated(_)) == (old self).is_repeat(seen)
   claim if result is :repeated(kind) { kind == (old self).kind_of_repeat(seen) }
-  claim if result is :repeated(_) { @ignores(old self, seen) } else { @follows(old self, seen) }
-  claim if result is not :repeated(_) {
-    @jumps == if (old self).is_jump(seen) { old @jumps + 1 } else { 0 }
-  }
-
-  // Whatever a receiver sends, even if it's ignored, is stale for the next 12 hours. Nothing that
-  // it sends in between makes it new again.
-  claim @archive.keeps(seen) and @archive.loses_nothing(old @archive, seen.at)
+  claim @has_weighed(old self, seen)
 
   if @seconds.has(seen.fix.second) or @archive.has(seen) {
     // Its kind is told from the fixes before it, so that comes before it's archived.
