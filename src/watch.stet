@@ -1,12 +1,12 @@
 // The watch's rules. They use no ports, and `now` is always the time since the watch began.
-part watch_terms
+part watch_terms, proofs/watch
 
 import ./alarm { Alarm, Danger, State, adds_no_silence, carries_on, starts_at }
 import ./circle { Length, Rig }
 import ./drift { Creep, Drift, show_holding, show_plain_drag }
 import ./geo { Distance, Metres, Position, centre }
 import ./nmea { Depth, Fix, Wind, WindReport }
-import ./judge { could_follow }
+import ./judge { Judge, could_follow }
 import ./receiver { Contact, Receiver }
 import ./sighting { Sighting }
 import ./stay { ends_in_stay }
@@ -376,79 +376,4 @@ pub fn Watch.silence(edit self, now: Duration) {
   }
 
   @alarm.silence(until: now + @plan.snooze)
-}
-
-// This is only here for its claim. From any state, a receiver gives a credible fix, then one with
-// any place and any time, and then a new one that could follow the first. The watch checks the time
-// after each. The last is believed unless the wild one took its time, so the same goes for any
-// later wild fix, or a good one whose time was taken. A receiver that's frozen is left out, since
-// it's lost with or without a wild fix. If the first fix was a jump too, that can make three in a
-// row, so the last is believed but the alarm may sound. So it may if the wild fix is stale, and the
-// last repeats it.
-pub fn a_wild_fix_loses_no_receiver(
-  take watch: Watch,
-  gps: Gps,
-  good: Sighting,
-  wild: Sighting,
-  next: Sighting,
-  checks: [Duration; 3],
-) -> Bool {
-  spec in_time = (old watch).plan.lost_after - 1s
-  claim if (old watch).receiver(gps).judge.believes(good)
-      and could_follow(good, next)
-      and not (old watch).receiver(gps).judge.is_repeat(next)
-      and next.fix.second != good.fix.second
-      and checks[0] - good.at < in_time
-      and checks[1] - wild.at < in_time
-      and checks[2] - next.at < in_time
-      and not (old watch).alarm.is_sounding(:lost) {
-    result
-  }
-
-  _ = watch.take_fix(gps, good.fix, good.at)
-  if watch.is_frozen(gps) { return true }
-  had_jumped = watch.receivers[Int(gps)].judge.jumps > 0
-  spec is_steady = (old watch).receiver(gps).judge.believes(good) and not had_jumped
-  prove if is_steady { watch.heard_at == good.at }
-  watch.tick(checks[0])
-  spec after_good = watch.receiver(gps).judge
-  was_stale = watch.take_fix(gps, wild.fix, wild.at) is :repeated
-  if watch.is_frozen(gps) and wild.fix.position == good.fix.position { return true }
-  prove if is_steady { watch.heard_at == wild.at }
-  prove if is_steady and not was_stale { watch.receiver(gps).leeway is :full(_) }
-  watch.tick(checks[1])
-  spec after_wild = watch.receiver(gps).judge
-  standing = watch.take_fix(gps, next.fix, next.at)
-  prove if next.fix.second != good.fix.second and after_good.is_repeat(next) {
-    (old watch).receiver(gps).judge.is_repeat(next)
-  }
-
-  prove if next.fix.second != wild.fix.second and after_wild.is_repeat(next) {
-    after_good.is_repeat(next)
-  }
-
-  prove if wild.fix.second != good.fix.second and after_good.is_repeat(wild) {
-    (old watch).receiver(gps).judge.is_repeat(wild)
-  }
-
-  prove if identical(after_good.last, good) {
-    identical(after_wild.last, good) or identical(after_wild.earlier, good)
-  }
-
-  prove if wild.fix.second != next.fix.second
-      and identical(after_good.last, good)
-      and could_follow(good, next)
-      and not after_wild.is_repeat(next) {
-    after_wild.believes(next)
-  }
-
-  prove if after_wild.believes(next) { standing is :inside | :outside | :unmarked }
-  prove if (old watch).receiver(gps).judge.believes(good) { identical(after_good.last, good) }
-  prove if is_steady and not watch.is_frozen(gps) and standing is :inside | :outside | :unmarked {
-    watch.heard_at == next.at
-  }
-
-  if not watch.is_frozen(gps) { watch.tick(checks[2]) }
-  (standing is :inside | :outside | :unmarked or next.fix.second == wild.fix.second)
-    and (had_jumped or (was_stale and standing is :repeated) or not watch.alarm.is_sounding(:lost))
 }
