@@ -14,7 +14,7 @@
    chain doesn't, so a drag is judged only by fixes from five minutes or more after a change.
 7. A dead feed, a full disk or a stuck screen never stops the watch.
 8. One receiver's wandering never sounds the drag alarm while the other shows us holding.
-9. A dead or frozen receiver never hides a drag that the other shows.
+9. A receiver that's dead, or stuck at one position, never hides a drag that the other shows.
 10. A command that hangs never keeps the others from being heard.
 11. The anchor and the chain change only by an order that we've confirmed, and to just what it showed.
 12. We're never left with the anchor unmarked for over 15 minutes without an alarm. A silence of that

@@ -229,8 +229,8 @@ for 40 minutes, at most one in 2 s. A change forgets them, and none is kept from
 minutes, or while the anchor is unmarked.
 - The drag alarm isn't raised in the nine minutes after a change, or while the anchor is unmarked.
 - A plain, steady drag raises the alarm, unless you've just silenced a drag, if the other receiver
-  shows her going out by `--creep` too, or has too few fixes, or was dead or frozen for the last
-  fifth. "Plain" means all of these, for one of those times:
+  shows her going out by `--creep` too, or has too few fixes, or was dead or gave one position for
+  the last fifth. "Plain" means all of these, for one of those times:
   - Fixes come evenly, with three or more in each fifth, and each with a wind of 8 knots or more.
   - She starts three quarters of the way out, and goes on out at a pace that covers `--creep` in 70%
     of the time.
@@ -239,7 +239,7 @@ minutes, or while the anchor is unmarked.
     the line from the anchor, and not just round it.
   - The wind doesn't rise by over a quarter, or else she ends beyond the chain's reach.
 - Any other drag that the watch finds in one receiver's fixes also raises the alarm, if the other
-  was dead or frozen for the last fifth.
+  was dead or gave one position for the last fifth.
 - There's no drag if one receiver or the other shows her holding, over each time that either has
   enough fixes for. A receiver shows that if it has three fixes in every fifth, moved in the last,
   and its median distance grew by less than `--creep`, with and without the fixes in an unknown wind.

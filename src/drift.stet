@@ -7,7 +7,7 @@ import ./downwind { Direction, direction_of, goes_along, is_downwind, mean_direc
 import ./geo { Distance, Metres, Point, Position }
 import ./median { median }
 import ./nmea { Knots, Wind }
-import ./stay { Visit }
+import ./stay { Stay, Visit, gives_one_position, moves_after }
 
 // The recent past is cut into this many equal legs, and the boat has to lose ground in every one.
 const leg_count = 5
@@ -26,18 +26,11 @@ pub type Creep = Metres where 1 <= it <= 11_000, "must be from 1 to 11,000 metre
 type Sample { at: Duration, point: Point, range: Distance, wind: Wind? }
 
 // One receiver's recent credible fixes. They aren't mixed with the other's, whose antenna is
-// somewhere else. `elsewhere_at` is when it last gave a position other than its `latest`. Samples
-// can't tell that, since they're rounded and leave fixes out. `history` has every credible fix so
-// far, and is only there for the claims.
-pub type Drift {
-  samples: List<Sample> = [],
-  latest: Visit? = none,
-  elsewhere_at: Duration? = none,
-  history: ProofOnly<List<Visit>> = proof_only([]),
-}
+// somewhere else. Samples are rounded and leave fixes out, so `stay` tells whether it has moved.
+// That isn't the Receiver's own Stay, which lasts all night. Like the samples, it has no fix from
+// before she settled on this anchor and chain.
+pub type Drift { samples: List<Sample> = [], stay: Stay = Stay.new() }
   claim is_in_order(@samples)
-  claim identical(@latest, @history.last())
-  claim @elsewhere_at == last_move(@history)
 
 pub fn Drift.new() -> Drift { Drift {} }
 
@@ -45,10 +38,7 @@ pub fn Drift.new() -> Drift { Drift {} }
 pub fn Drift.add(edit self, position: Position, point: Point, wind: Wind?, now: Duration) {
   claim @follows(old self, position, point, wind, now)
 
-  @history = proof_only(@history + [Visit { position, at: now }])
-  if @latest is some(before) and before.position != position { @elsewhere_at = before.at }
-  @latest = Visit { position, at: now }
-
+  @stay.add(position, now)
   if @samples.last() is some(last) and now - last.at < sample_interval { return }
   @samples.retain(sample => now - sample.at < memory)
   @samples.push(Sample { at: now, point, range: point.range(), wind })
@@ -71,7 +61,7 @@ pub fn Drift.is_dragging(self, other: Drift, reach: Metres, creep: Creep, now: D
   // A plain, steady drag is found.
   claim if show_plain_drag(self, other, reach, creep, now) { result }
 
-  // A dead or frozen receiver hides nothing.
+  // A receiver that's dead, or gives one position, hides nothing.
   claim if @shows_drag_alone(other, reach, creep, now) { result }
 
   leg_lengths.any(length => {
@@ -82,7 +72,7 @@ pub fn Drift.is_dragging(self, other: Drift, reach: Metres, creep: Creep, now: D
 fn Drift.shows_drag(self, length: Duration, reach: Metres, creep: Creep, now: Duration) -> Bool {
   claim if result { @fills_legs(length, now) }
   claim if result {
-    loses_ground(@windy_leg(0, length, now), @windy_leg(4, length, now), creep)
+    loses_ground(@windy_samples(0, length, now), @windy_samples(4, length, now), creep)
   }
 
   claim if @lies_still(creep) and [1m, 2m, 4m, 8m].has(length) { not result } by {
@@ -99,34 +89,36 @@ fn Drift.shows_drag(self, length: Duration, reach: Metres, creep: Creep, now: Du
   @legs(length, now) is some(legs) and is_drag(legs, reach, creep)
 }
 
-// A receiver has no say if any leg has too few samples, or if it's frozen. The last leg is enough
-// to tell that by, or one that froze partway would go on denying a drag for up to 40 minutes.
+// A receiver has no say if any leg has too few samples, or if it gave one position for all of the
+// last. That doesn't wait for it to count as frozen, which --frozen-after may put off for far
+// longer than a drag takes. Nor does it take all five legs, or one that stuck partway would go on
+// denying a drag for up to 40 minutes.
 fn Drift.denies_drag(self, length: Duration, creep: Creep, now: Duration) -> Bool {
-  spec agrees = loses_ground(@leg(0, length, now), @leg(4, length, now), creep)
+  spec agrees = loses_ground(@leg_samples(0, length, now), @leg_samples(4, length, now), creep)
   claim if @has_moved(now - length) and @fills_legs(length, now) { result == not agrees }
   claim if result { @fills_legs(length, now) and not agrees }
   claim if @has_failed(now - length) or @goes_out_steadily(length, creep, now) { not result }
 
-  if not @has_moved_since(now - length) { return false }
+  if not @stay.has_moved_since(now - length) { return false }
 
   var ranges: [Distance; leg_count] = [0; leg_count]
   for index in 0..leg_count {
-    invariant every i in 0..index { is_median(ranges[i], @leg(i, length, now)) }
+    invariant every i in 0..index { is_median(ranges[i], @leg_samples(i, length, now)) }
 
     samples = @samples.filter(sample => sample.is_in_leg(index, length, now))
     ranges[index] = median_range(samples) else return false
   }
 
-  prove every sample in @leg(0, length, now) {
-    if is_median(sample.range, @leg(0, length, now)) { sample.range == ranges[0] }
+  prove every sample in @leg_samples(0, length, now) {
+    if is_median(sample.range, @leg_samples(0, length, now)) { sample.range == ranges[0] }
   } by {
-    has_one_median(@leg(0, length, now), sample.range, ranges[0])
+    has_one_median(@leg_samples(0, length, now), sample.range, ranges[0])
   }
 
-  prove every sample in @leg(4, length, now) {
-    if is_median(sample.range, @leg(4, length, now)) { sample.range == ranges[4] }
+  prove every sample in @leg_samples(4, length, now) {
+    if is_median(sample.range, @leg_samples(4, length, now)) { sample.range == ranges[4] }
   } by {
-    has_one_median(@leg(4, length, now), sample.range, ranges[4])
+    has_one_median(@leg_samples(4, length, now), sample.range, ranges[4])
   }
 
   prove if @goes_out_steadily(length, creep, now) {
@@ -143,13 +135,6 @@ fn median_range(samples: [Sample]) -> Distance? {
   claim if result is some(range) { is_median(range, samples) }
 
   median(samples.map(sample => sample.range))
-}
-
-fn Drift.has_moved_since(self, start: Duration) -> Bool {
-  claim if @has_moved(start) { result }
-  claim if @is_frozen(start) { not result }
-
-  @elsewhere_at is some(at) and at > start
 }
 
 fn Sample.is_in_leg(self, index: Size, length: Duration, now: Duration) -> Bool {
@@ -177,18 +162,18 @@ const blank_leg = Leg {
 fn Drift.legs(self, length: Duration, now: Duration) -> [Leg; leg_count]? {
   claim if result is not none { @fills_legs(length, now) }
   claim if result is some(found) {
-    every i in 0..leg_count { found[i].sums_up(@windy_leg(i, length, now)) }
+    every i in 0..leg_count { found[i].sums_up(@windy_samples(i, length, now)) }
   }
 
   claim if result is none {
-    any i in 0..leg_count { @windy_leg(i, length, now).size < 3 }
+    any i in 0..leg_count { @windy_samples(i, length, now).size < 3 }
   }
 
   var legs = [blank_leg; leg_count]
   for index in 0..leg_count {
     samples =
       @samples.filter(sample => sample.is_in_leg(index, length, now) and sample.wind is not none)
-    prove samples.size <= @leg(index, length, now).size
+    prove samples.size <= @leg_samples(index, length, now).size
     legs[index] = try summarize(samples)
   }
 

@@ -155,6 +155,7 @@ test "the claims' wild fix may be anywhere, but there's only one" {
   one = track_of(minute => if minute == 19.0 { 900.0 } else { 45.0 })
   two = track_of(minute => if minute == 19.0 or minute == 20.0 { 900.0 } else { 45.0 })
   claim one.lies_still(10) and not two.lies_still(10)
-  claim two.fills_legs(4m, 20m) and not loses_ground(two.leg(0, 4m, 20m), two.leg(4, 4m, 20m), 10)
+  claim two.fills_legs(4m, 20m)
+    and not loses_ground(two.leg_samples(0, 4m, 20m), two.leg_samples(4, 4m, 20m), 10)
   expect not two.is_dragging(Drift.new(), 50, 10, 20m)
 }

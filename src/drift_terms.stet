@@ -8,27 +8,6 @@ spec fn is_in_order(samples: [Sample]) -> Bool {
   }
 }
 
-// The time of the last fix that was followed by one in a different position.
-spec fn last_move(history: [Visit]) -> Duration? {
-  claim if result is some(at) {
-    any i in 1..history.size { moves_to(history, i) and history[i - 1].at == at }
-  }
-
-  claim every i in 1..history.size {
-    if moves_to(history, i) {
-      result is some(at) and any j in i..history.size { history[j - 1].at == at }
-    }
-  }
-
-  last = history.size - 1
-  if last < 1 { return none }
-  if moves_to(history, last) { history[last - 1].at } else { last_move(history[..last]) }
-}
-
-spec fn moves_to(history: [Visit], index: Int) -> Bool {
-  0 < index < history.size and history[index - 1].position != history[index].position
-}
-
 // This is `before` with one more fix. That's kept as a sample if it's 2 s after the last, and no
 // sample is dropped until it's 40 minutes old.
 pub spec fn Drift.follows(
@@ -41,7 +20,7 @@ pub spec fn Drift.follows(
 ) -> Bool {
   is_too_soon = before.samples.last() is some(last) and now - last.at < 2s
   kept = before.samples.filter(sample => now - sample.at < 40m)
-  identical(@history, before.history + [Visit { position, at: now }])
+  identical(@stay.history, before.stay.history + [Visit { position, at: now }])
     and identical(
       @samples,
       if is_too_soon {
@@ -73,20 +52,20 @@ pub spec fn show_holding(one: Drift, other: Drift, creep: Creep, now: Duration) 
 spec fn Drift.holds(self, length: Duration, creep: Creep, now: Duration) -> Bool {
   @has_moved(now - length)
     and @fills_legs(length, now)
-    and not loses_ground(@leg(0, length, now), @leg(4, length, now), creep)
-    and not loses_ground(@windy_leg(0, length, now), @windy_leg(4, length, now), creep)
+    and not loses_ground(@leg_samples(0, length, now), @leg_samples(4, length, now), creep)
+    and not loses_ground(@windy_samples(0, length, now), @windy_samples(4, length, now), creep)
 }
 
-spec fn Drift.leg(self, index: Size, length: Duration, now: Duration) -> [Sample] {
+spec fn Drift.leg_samples(self, index: Size, length: Duration, now: Duration) -> [Sample] {
   @samples.filter(sample => sample.is_in_leg(index, length, now))
 }
 
-spec fn Drift.windy_leg(self, index: Size, length: Duration, now: Duration) -> [Sample] {
+spec fn Drift.windy_samples(self, index: Size, length: Duration, now: Duration) -> [Sample] {
   @samples.filter(sample => sample.is_in_leg(index, length, now) and sample.wind is not none)
 }
 
 spec fn Drift.fills_legs(self, length: Duration, now: Duration) -> Bool {
-  every index in 0..5 { @leg(index, length, now).size >= 3 }
+  every index in 0..5 { @leg_samples(index, length, now).size >= 3 }
 }
 
 spec fn loses_ground(first: [Sample], last: [Sample], creep: Creep) -> Bool {
@@ -120,7 +99,7 @@ spec fn Drift.lies_still_except(self, wild: Duration, creep: Creep) -> Bool {
   }
 }
 
-// This receiver shows a drag, and the other was dead or frozen for the last leg of it.
+// This receiver shows a drag, and the other was dead or gave one position for the last leg of it.
 pub spec fn Drift.shows_drag_alone(
   self,
   other: Drift,
@@ -134,20 +113,10 @@ pub spec fn Drift.shows_drag_alone(
 }
 
 spec fn Drift.has_failed(self, since: Duration) -> Bool {
-  @samples.all(sample => sample.at <= since) or @is_frozen(since)
+  @samples.all(sample => sample.at <= since) or gives_one_position(@stay.history, since)
 }
 
-// Each fix after `since` was followed by one in exactly the same position.
-spec fn Drift.is_frozen(self, since: Duration) -> Bool {
-  every i in 1..@history.size { @history[i - 1].at <= since or not moves_to(@history, i) }
-}
-
-// The latest fixes, which all came after `since`, have two positions among them.
-spec fn Drift.has_moved(self, since: Duration) -> Bool {
-  any i in 1..@history.size {
-    moves_to(@history, i) and every j in i..@history.size { @history[j - 1].at > since }
-  }
-}
+spec fn Drift.has_moved(self, since: Duration) -> Bool { moves_after(@stay.history, since) }
 
 // One receiver shows a plain drag, and the other shows her going out too, or has no say.
 pub spec fn show_plain_drag(
@@ -160,7 +129,7 @@ pub spec fn show_plain_drag(
   any length in [1m, 2m, 4m, 8m] {
     one.drags_plainly(length, reach, creep, now)
       and (other.goes_out_steadily(length, creep, now)
-        or loses_ground(other.leg(0, length, now), other.leg(4, length, now), creep)
+        or loses_ground(other.leg_samples(0, length, now), other.leg_samples(4, length, now), creep)
         or other.has_failed(now - length)
         or not other.fills_legs(length, now))
   }
@@ -175,9 +144,12 @@ spec fn Drift.drags_plainly(
   creep: Creep,
   now: Duration,
 ) -> Bool {
-  first = @leg(0, length, now)
-  last = @leg(4, length, now)
-  is_windy = every index in 0..5 { @leg(index, length, now).all(sample => sample.knots() >= 8) }
+  first = @leg_samples(0, length, now)
+  last = @leg_samples(4, length, now)
+  is_windy = every index in 0..5 {
+    @leg_samples(index, length, now).all(sample => sample.knots() >= 8)
+  }
+
   is_wind_steady = every a in first {
     every b in last { b.knots().units * 4 <= a.knots().units * 5 }
   }
@@ -197,14 +169,27 @@ spec fn Sample.knots(self) -> Knots {
 // the first to the last, three and a half take her all of it. So any even speed will do that covers
 // `creep` in seven tenths of the time.
 spec fn Drift.goes_out_steadily(self, length: Duration, creep: Creep, now: Duration) -> Bool {
-  is_even = every index in 0..5 { is_spread(@leg(index, length, now), index, length, now) }
+  is_even = every index in 0..5 {
+    is_spread(@leg_samples(index, length, now), index, length, now)
+  }
+
   is_steady = every index in 1..5 {
-    gains(@leg(index - 1, length, now), @leg(index, length, now), length.micros(), creep.units)
+    gains(
+      @leg_samples(index - 1, length, now),
+      @leg_samples(index, length, now),
+      length.micros(),
+      creep.units,
+    )
   }
 
   is_even
     and is_steady
-    and gains(@leg(0, length, now), @leg(4, length, now), length.micros() * 7, creep.units * 10)
+    and gains(
+      @leg_samples(0, length, now),
+      @leg_samples(4, length, now),
+      length.micros() * 7,
+      creep.units * 10,
+    )
 }
 
 // Any two samples that are `half_micros` apart in time are `centimetres` apart in range.
@@ -299,7 +284,7 @@ pub spec fn Drift.has_drag(self, reach: Metres, creep: Creep, now: Duration) -> 
 // She began each of those times on a slack chain, or ended it in under 8 knots of wind.
 pub spec fn Drift.lies_slack(self, reach: Metres, now: Duration) -> Bool {
   every length in [1m, 2m, 4m, 8m] {
-    @windy_leg(0, length, now).all(sample => sample.range.units * 4 < reach.units * 3)
-      or @windy_leg(4, length, now).all(sample => sample.knots() < 8)
+    @windy_samples(0, length, now).all(sample => sample.range.units * 4 < reach.units * 3)
+      or @windy_samples(4, length, now).all(sample => sample.knots() < 8)
   }
 }

@@ -30,6 +30,8 @@ pub type Receiver {
 
 pub fn Receiver.new() -> Receiver { Receiver {} }
 
+// A frozen receiver counts as lost. Whether one has a say on a drag is another matter, which
+// `Drift.denies_drag` decides by its own times.
 pub fn Receiver.is_frozen(self, frozen_after: Duration) -> Bool {
   claim result == ends_in_stay(@stay.history, frozen_after)
 

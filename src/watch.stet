@@ -337,7 +337,7 @@ pub fn Watch.tick(edit self, now: Duration) {
     }
   }
 
-  // A dead or frozen receiver never hides a drag that the other shows.
+  // A receiver that's dead, or gives one position, never hides a drag that the other shows.
   claim every i in 0..2 {
     if now >= old @next_drag_check
         and drifts[i].shows_drag_alone(drifts[1 - i], @plan.rig.reach(@depth), @plan.creep, now) {

@@ -700,7 +700,7 @@ test "the other receiver has no say if it's silent for any one fifth of the time
   expect is_drag_found_by(wakings, 26.0)
 }
 
-type Failure = dead | frozen | jumping | frozen_with_wild_fixes
+type Failure = dead | one_position | jumping | one_position_with_wild_fixes
 
 // What a receiver says that goes north with the boat until it fails.
 fn failing(time: Int, failure: Failure, failed_at: Int) -> Position? {
@@ -709,9 +709,9 @@ fn failing(time: Int, failure: Failure, failed_at: Int) -> Position? {
   last = position_at(0.0, 45.0 + max(F64(failed_at) / 60.0 - 10.0, 0.0))
   match failure {
     :dead => none
-    :frozen => last
+    :one_position => last
     :jumping => wild
-    :frozen_with_wild_fixes => if time % 30 == 29 { wild } else { last }
+    :one_position_with_wild_fixes => if time % 30 == 29 { wild } else { last }
   }
 }
 

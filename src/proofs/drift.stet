@@ -13,14 +13,27 @@ proof fn one_wild_sample_loses_no_ground(
 ) {
   require drift.lies_still(creep), [1m, 2m, 4m, 8m].has(length)
 
-  claim not loses_ground(drift.leg(0, length, now), drift.leg(4, length, now), creep)
-  claim not loses_ground(drift.windy_leg(0, length, now), drift.windy_leg(4, length, now), creep)
+  claim not loses_ground(
+    drift.leg_samples(0, length, now),
+    drift.leg_samples(4, length, now),
+    creep,
+  )
+  claim not loses_ground(
+    drift.windy_samples(0, length, now),
+    drift.windy_samples(4, length, now),
+    creep,
+  )
 
   if drift.samples.first_where(wild => drift.lies_still_except(wild.at, creep)) is some(wild) {
-    outvoted_in_both(drift.leg(0, length, now), drift.leg(4, length, now), wild.at, creep)
     outvoted_in_both(
-      drift.windy_leg(0, length, now),
-      drift.windy_leg(4, length, now),
+      drift.leg_samples(0, length, now),
+      drift.leg_samples(4, length, now),
+      wild.at,
+      creep,
+    )
+    outvoted_in_both(
+      drift.windy_samples(0, length, now),
+      drift.windy_samples(4, length, now),
       wild.at,
       creep,
     )
@@ -61,8 +74,8 @@ proof fn medians_gain(
   length: Duration,
   now: Duration,
 ) {
-  spec earlier = drift.leg(from, length, now)
-  spec later = drift.leg(to, length, now)
+  spec earlier = drift.leg_samples(from, length, now)
+  spec later = drift.leg_samples(to, length, now)
 
   require is_spread(earlier, from, length, now), is_spread(later, to, length, now)
   require is_median(near, earlier), is_median(far, later)
@@ -91,7 +104,7 @@ proof fn a_plain_drag_is_a_drag(
   now: Duration,
 ) {
   require drift.drags_plainly(length, reach, creep, now)
-  require every i in 0..5 { legs[i].sums_up(drift.leg(i, length, now)) }
+  require every i in 0..5 { legs[i].sums_up(drift.leg_samples(i, length, now)) }
 
   claim meets_the_rule(legs, reach, creep)
 
@@ -115,6 +128,6 @@ proof fn all_legs_are_windy(
   require drift.drags_plainly(length, reach, creep, now)
 
   claim every i in 0..5 {
-    identical(drift.windy_leg(i, length, now), drift.leg(i, length, now))
+    identical(drift.windy_samples(i, length, now), drift.leg_samples(i, length, now))
   }
 }

@@ -85,8 +85,8 @@ test "a slow drag sounds the alarm while the boat is still inside the circle" {
   })
 }
 
-test "one receiver's drag only sounds the alarm if the other is dead or frozen" {
-  other = each("holding", "dead", "frozen")
+test "one receiver's drag only sounds the alarm if the other is dead or gives one position" {
+  other = each("holding", "dead", "one position")
   Boat.set_yawing([])
   with_watch(crew => {
     crew.settle()
