@@ -17,19 +17,25 @@ pub fn Alarm.new() -> Alarm { Alarm {} }
 
 pub fn Alarm.state(self, danger: Danger) -> State { @states[Int(danger)] }
 
-pub fn Alarm.is_sounding(self, danger: Danger) -> Bool { @state(danger) is :sounding }
+pub fn Alarm.is_sounding(self) -> Bool {
+  claim result == Danger.all.any(danger => @is_sounding_for(danger))
 
-pub fn Alarm.dangers(self) -> List<Danger> { Danger.all.filter(danger => @is_sounding(danger)) }
+  @since is not none
+}
+
+pub fn Alarm.is_sounding_for(self, danger: Danger) -> Bool { @state(danger) is :sounding }
+
+pub fn Alarm.dangers(self) -> List<Danger> { Danger.all.filter(danger => @is_sounding_for(danger)) }
 
 // The crew are being told of this danger, or have silenced it and the silence isn't over.
 pub spec fn Alarm.is_known(self, danger: Danger, now: Duration) -> Bool {
-  @is_sounding(danger) or (@state(danger) is :silenced(until) and now < until)
+  @is_sounding_for(danger) or (@state(danger) is :silenced(until) and now < until)
 }
 
 // Whatever was sounding still is, and the time that sets its loudness hasn't started again.
 pub spec fn carries_on(before: Alarm, after: Alarm) -> Bool {
   (before.since is none or after.since == before.since) and every danger: Danger {
-    if before.is_sounding(danger) { after.is_sounding(danger) }
+    if before.is_sounding_for(danger) { after.is_sounding_for(danger) }
   }
 }
 
@@ -52,7 +58,8 @@ pub spec fn differs_only_in(before: Alarm, after: Alarm, danger: Danger) -> Bool
 // Sounds for a danger that's present now, unless the crew have silenced that danger for now.
 pub fn Alarm.raise(edit self, danger: Danger, now: Duration) {
   claim @is_known(danger, now)
-  claim @is_sounding(danger) == not ((old self).state(danger) is :silenced(until) and now < until)
+  claim @is_sounding_for(danger)
+    == not ((old self).state(danger) is :silenced(until) and now < until)
   claim carries_on(old self, self) and differs_only_in(old self, self, danger)
   claim starts_at(old self, self, now)
 
@@ -63,7 +70,8 @@ pub fn Alarm.raise(edit self, danger: Danger, now: Duration) {
 
 // Ends a danger's silence early, so that it sounds at once the next time that it's raised.
 pub fn Alarm.rearm(edit self, danger: Danger) {
-  claim @state(danger) == if (old self).is_sounding(danger) { State.sounding } else { State.armed }
+  claim @state(danger)
+    == if (old self).is_sounding_for(danger) { State.sounding } else { State.armed }
   claim carries_on(old self, self) and differs_only_in(old self, self, danger)
 
   if @state(danger) is :silenced(_) { @states[Int(danger)] = :armed }
@@ -71,7 +79,7 @@ pub fn Alarm.rearm(edit self, danger: Danger) {
 
 // Silences only the dangers that are sounding, since those are all that the crew know about.
 pub fn Alarm.silence(edit self, until: Duration) {
-  claim @since is none
+  claim not @is_sounding()
   claim every danger: Danger {
     was = (old self).state(danger)
     @state(danger) == if was is :sounding { State.silenced(until) } else { was }

@@ -158,7 +158,7 @@ fn keep_watch(setup: Setup) {
     now = Clock.monotonic() - began
     if next is :ok(event) { night.handle(event, now) }
     night.watch.tick(now)
-    if night.watch.alarm.since is not none { night.stop_test() }
+    if night.watch.alarm.is_sounding() { night.stop_test() }
     Siren.set(night.noise(setup, now))
     night.announce_dangers()
     if now >= night.next_report { night.report(now) }
@@ -177,7 +177,7 @@ fn Night.noise(self, setup: Setup, now: Duration) -> Noise? {
 
 fn sound_for(state: alarm.Alarm, setup: Setup, now: Duration) -> Sound? {
   // A sound is asked for exactly when the alarm is sounding, and there's a command for it.
-  claim (result is not none) == Danger.all.any(danger => state.is_sounding(danger))
+  claim (result is not none) == Danger.all.any(danger => state.is_sounding_for(danger))
   claim if result is some(sound) { sound.level < setup.commands.size }
   claim if result is some(sound) and state.since is some(began) {
     sound.level == alarm.loudness(now - began, setup.louder_after, setup.commands.size)
@@ -194,9 +194,9 @@ fn sound_for(state: alarm.Alarm, setup: Setup, now: Duration) -> Sound? {
 fn Night.handle(edit self, event: Event, now: Duration) {
   // The crew's silence stops the alarm and leaves the circle alone, as any line does while the
   // alarm is sounding. No other event quiets it.
-  spec was_sounding = old @watch.alarm.since is not none
+  spec was_sounding = (old @watch.alarm).is_sounding()
   claim if event is :silence or (event is :line(_) and was_sounding) {
-    @watch.alarm.since is none and @watch.radius == old @watch.radius
+    not @watch.alarm.is_sounding() and @watch.radius == old @watch.radius
   } else {
     carries_on(old @watch.alarm, @watch.alarm) and adds_no_silence(old @watch.alarm, @watch.alarm)
   }
@@ -276,7 +276,7 @@ fn Night.handle(edit self, event: Event, now: Duration) {
   claim @is_over == (old @is_over or event is :stop)
 
   // Only an event can silence an alarm, so none can come and go without dropping the order here.
-  is_sounding = @watch.alarm.since is not none
+  is_sounding = @watch.alarm.is_sounding()
   if is_sounding { @waiting = none }
 
   match event {
@@ -289,7 +289,7 @@ fn Night.handle(edit self, event: Event, now: Duration) {
     :line(_) | :silence if is_sounding => @silence(now)
     :line(_) | :silence if @test_began is not none => @stop_test()
     :line(line) => @answer(line, now)
-    :silence => @silence(now)
+    :silence => say_no_alarm()
     :tested(began, tally) => if @test_began == began { @finish_test(tally) }
     :stop => @is_over = true
   }
@@ -300,7 +300,7 @@ fn Night.answer(edit self, line: Line, now: Duration) {
 
   waiting = @waiting.take()
   match line {
-    :empty => @silence(now)
+    :empty => say_no_alarm()
     :yes => @confirm(waiting, now)
     :test => @test_began = now
     :order(order) => {
@@ -337,11 +337,11 @@ fn ask(proposed: Proposal, watch: Watch) { screen.say(proposed.question(watch)) 
 
 fn refuse(reason: Refusal) { screen.say("refused: {reason.words}") }
 
+fn say_no_alarm() { screen.say("there's no alarm to silence") }
+
 fn Night.silence(edit self, now: Duration) {
   screen.say(
-    if @watch.alarm.since is none {
-      "there's no alarm to silence"
-    } else if @watch.radius is some(radius) {
+    if @watch.radius is some(radius) {
       "silenced for {@watch.plan.snooze}, with the circle still at {radius} m"
     } else {
       "silenced for {@watch.plan.snooze}, with the anchor still unmarked"

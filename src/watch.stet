@@ -367,7 +367,7 @@ fn Watch.check_for_drag(edit self, now: Duration) {
 pub fn Watch.silence(edit self, now: Duration) {
   // Nothing changes but the alarm, so the circle stays as it is, now and later.
   claim identical(self, Watch { ..old self, alarm: @alarm })
-  claim @alarm.since is none
+  claim not @alarm.is_sounding()
 
   // Only what was sounding is silenced, and only for the set time.
   claim every danger: Danger {

@@ -129,7 +129,7 @@ test "a wild fix wakes nobody, though its time is in the recent past or soon to 
     watch.tick(1s * time)
   }
 
-  expect watch.alarm.since is none
+  expect not watch.alarm.is_sounding()
 }
 
 // How many milliseconds a fix's second sentence comes after its first.
@@ -150,7 +150,7 @@ test "one wild fix never wakes the crew, whatever its time" (far: Position, near
     }
   }
 
-  expect watch.alarm.since is none
+  expect not watch.alarm.is_sounding()
 }
 
 test "a jump with a wrong time wakes nobody, though each fix is sent again until the next" {
@@ -163,7 +163,7 @@ test "a jump with a wrong time wakes nobody, though each fix is sent again until
     _ = watch.take_fix(:gps1, fix, 1s * time)
   }
 
-  expect watch.alarm.since is none
+  expect not watch.alarm.is_sounding()
 }
 
 test "a receiver whose clock sticks is lost one fix later, whether it drifts or jumps about" {
@@ -207,7 +207,7 @@ test "a receiver counts as lost until two of its fixes agree, even if just one w
   }
 
   watch.tick(4s)
-  expect watch.alarm.is_sounding(:lost) == (wild_second is not none)
+  expect watch.alarm.is_sounding_for(:lost) == (wild_second is not none)
 }
 
 test "one wild fix isn't taken for a drag, even if it's near enough to be credible" {
@@ -572,8 +572,8 @@ fn play(
 
     watch.tick(now)
     minute = F64(time) / 60.0
-    if watch.alarm.is_sounding(:dragging) { wakings.dragging = wakings.dragging else minute }
-    if watch.alarm.is_sounding(:outside) { wakings.outside = wakings.outside else minute }
+    if watch.alarm.is_sounding_for(:dragging) { wakings.dragging = wakings.dragging else minute }
+    if watch.alarm.is_sounding_for(:outside) { wakings.outside = wakings.outside else minute }
   }
 
   wakings

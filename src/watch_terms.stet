@@ -62,14 +62,14 @@ spec fn Watch.has_charted(
 // sound it again once the silence is over.
 spec fn Watch.sounds_if_due(self, gps: Gps, now: Duration) -> Bool {
   makes_the_number = @streak(gps).length == @plan.fixes or @joint.length == @plan.fixes
-  (not makes_the_number or @alarm.is_sounding(:outside))
+  (not makes_the_number or @alarm.is_sounding_for(:outside))
     and (not @is_outside_for(gps, @plan.fixes) or @alarm.is_known(:outside, now))
 }
 
 // No other fix sounds any alarm, so it takes at least two that are outside.
 spec fn Watch.sounds_only_if_due(self, before: Watch, gps: Gps, standing: Standing) -> Bool {
   every danger: Danger {
-    if @alarm.is_sounding(danger) and not before.alarm.is_sounding(danger) {
+    if @alarm.is_sounding_for(danger) and not before.alarm.is_sounding_for(danger) {
       danger is :outside
         and standing is :outside
         and @is_outside_for(gps, @plan.fixes)

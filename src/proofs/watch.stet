@@ -27,7 +27,7 @@ pub fn a_wild_fix_loses_no_receiver(
 
   // The alarm isn't sounding yet, and each turn is too short for it.
   spec in_time = (old watch).plan.lost_after - 1s
-  proved require not watch.alarm.is_sounding(:lost)
+  proved require not watch.alarm.is_sounding_for(:lost)
   proved require good.lasts() < in_time and wild.lasts() < in_time and next.lasts() < in_time
 
   // The last fix is believed, unless the wild one took its time.
@@ -91,7 +91,7 @@ fn take_turn(edit watch: Watch, gps: Gps, turn: Turn) -> Outcome {
   claim (result.standing is :repeated) == before.judge.is_repeat(turn.seen)
   claim (result.standing is :inside | :outside | :unmarked) == before.judge.believes(turn.seen)
   claim result.is_frozen == ends_in_stay(watch.receiver(gps).stay.history, watch.plan.frozen_after)
-  claim result.is_lost == watch.alarm.is_sounding(:lost)
+  claim result.is_lost == watch.alarm.is_sounding_for(:lost)
 
   // A fix that counts leaves the alarm armed for a short turn.
   spec was = (old watch).alarm.state(:lost)
@@ -103,5 +103,5 @@ fn take_turn(edit watch: Watch, gps: Gps, turn: Turn) -> Outcome {
 
   standing = watch.take_fix(gps, turn.seen.fix, turn.seen.at)
   watch.tick(turn.checked_at)
-  Outcome { standing, is_frozen: watch.is_frozen(gps), is_lost: watch.alarm.is_sounding(:lost) }
+  Outcome { standing, is_frozen: watch.is_frozen(gps), is_lost: watch.alarm.is_sounding_for(:lost) }
 }
