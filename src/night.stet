@@ -1,25 +1,22 @@
 // Runs the watch. One loop owns its state, and never waits for anything but the next event. All
 // that can be slow or get stuck has a task of its own.
-import net
 import queue
 import sockets
 import tasks
 import ./alarm { Danger, adds_no_silence, carries_on }
 import ./circle { Rig }
-import ./feeds { Feed, Source }
+import ./feeds { Feed }
 import ./geo { Position, metres_or }
-import ./job
-import ./nmea { Fix, Reading }
+import ./inbox { Event, Inbox }
+import ./nmea { Fix }
 import ./order { Line, Refusal }
 import ./proposal { Proposal, propose }
 import ./screen { Screen }
 import ./siren { Noise, Siren, Sound, Switch, Tally }
 import ./track { Track }
-import ./typing { Typing }
 import ./watch { Gps, Plan, Watch, keeps_receivers }
 
 const tick_interval = 250ms
-const max_waiting_events = 64
 const last_save_limit = 10s
 
 // The first report comes soon, so that the crew can see that all is well before they turn in.
@@ -33,12 +30,6 @@ pub data Setup {
   louder_after: alarm.Step,
   test_for: siren.TestFor,
 }
-
-type Event = reading(Source, Reading) | line(Line) | silence | tested(began: Duration, Tally) | stop
-
-shared port Inbox = queue.Queue<Event> { handle }
-
-fn inbox(take request: queue.Request<Event>) -> queue.Response<Event> { Inbox.handle(request) }
 
 // `waiting` is the order that a `yes` would confirm. `positions` has each receiver's last credible
 // position since the last report or change. `test_began` is none unless a test is running.
@@ -58,10 +49,7 @@ type Night {
 
 // Runs until the crew stop the watch. Returns whether the whole track was saved.
 pub fn run(setup: Setup, track_file: Path) -> Bool {
-  with Inbox = queue.Queue<Event>.new(max_waiting_events),
-      Screen = screen.new(),
-      Siren = Switch.new(),
-      Track = track.new() {
+  with Inbox = inbox.new(), Screen = screen.new(), Siren = Switch.new(), Track = track.new() {
     // :hup and :tstp are caught so that neither a lost terminal nor Ctrl-Z can end the watch
     // unseen.
     sockets.receive_signals([:int, :term, :usr1, :hup, :tstp], signals => {
@@ -79,50 +67,18 @@ pub fn run(setup: Setup, track_file: Path) -> Bool {
 
 fn run_helpers(setup: Setup, signals: sockets.SignalQueue) {
   // The count that's passed on is the one that the test came to.
-  claim before forward_tally(began, tally) {
+  claim before inbox.forward_tally(began, tally) {
     last siren.try_each(_, _, began) returned counted and counted == tally
   }
 
   _ = tasks.all(
-    () => tasks.map(setup.feeds, forward),
-    () => forward_signals(signals),
-    forward_lines,
-    () => siren.sound_until_canceled(setup.commands, setup.test_for, forward_tally),
+    () => tasks.map(setup.feeds, inbox.forward_readings),
+    () => inbox.forward_signals(signals),
+    inbox.forward_lines,
+    () => siren.sound_until_canceled(setup.commands, setup.test_for, inbox.forward_tally),
     screen.print_until_canceled,
   )
 }
-
-fn forward_signals(signals: sockets.SignalQueue) {
-  while signals.next() is some(signal) {
-    if signal is :int | :term { _ = queue.put(inbox, :stop) }
-    if signal is :usr1 { _ = queue.put(inbox, :silence) }
-  }
-}
-
-// The watch goes on without a keyboard, as it has to under a service manager.
-fn forward_lines() {
-  terminal = job.keyboard()
-  var pending = Typing.new()
-  while next_input(terminal) is some(typed) {
-    for line in pending.add(typed) {
-      _ = queue.put(inbox, :line(line))
-
-      // It takes turns with the feeds, so that a flood of lines can't shut them out.
-      if tasks.sleep(0s) is not :woke { return }
-    }
-  }
-}
-
-fn next_input(terminal: net.ConnId?) -> List<u8>? {
-  if terminal is some(keyboard) { return job.read(keyboard) }
-  if Stdin.read(4096) is :ok(piped) { piped } else { none }
-}
-
-fn forward(feed: Feed) {
-  feeds.follow(feed, reading => { _ = queue.put(inbox, :reading(feed.source, reading)) })
-}
-
-fn forward_tally(began: Duration, tally: Tally) { _ = queue.put(inbox, :tested(began, tally)) }
 
 fn keep_watch(setup: Setup) {
   // There's one watch all night, and it's silenced or changed only by an event.
@@ -154,9 +110,9 @@ fn keep_watch(setup: Setup) {
   var night = Night { watch: Watch.new(setup.plan) }
   announce_plan(setup.plan)
   while not night.is_over and not tasks.is_canceled() {
-    next = tasks.limit_waits(tick_interval, () => queue.pop(inbox))
+    next = inbox.next(tick_interval)
     now = Clock.monotonic() - began
-    if next is :ok(event) { night.handle(event, now) }
+    if next is some(event) { night.handle(event, now) }
     night.watch.tick(now)
     if night.watch.alarm.is_sounding() { night.stop_test() }
     Siren.set(night.noise(setup, now))
