@@ -6,11 +6,11 @@ import tasks
 import ./alarm { Danger, adds_no_silence, carries_on }
 import ./circle { Rig }
 import ./feeds { Feed }
-import ./geo { Position, metres_or }
 import ./inbox { Event, Inbox }
 import ./nmea { Fix }
 import ./order { Line, Refusal }
 import ./proposal { Proposal, propose }
+import ./report { Reporter }
 import ./screen { Screen }
 import ./siren { Noise, Siren, Sound, Switch, Tally }
 import ./track { Track }
@@ -18,10 +18,6 @@ import ./watch { Gps, Plan, Watch, keeps_receivers }
 
 const tick_interval = 250ms
 const last_save_limit = 10s
-
-// The first report comes soon, so that the crew can see that all is well before they turn in.
-const first_report = 10s
-const report_interval = 1m
 
 pub data Setup {
   plan: Plan,
@@ -31,15 +27,12 @@ pub data Setup {
   test_for: siren.TestFor,
 }
 
-// `waiting` is the order that a `yes` would confirm. `positions` has each receiver's last credible
-// position since the last report or change. `test_began` is none unless a test is running.
+// `waiting` is the order that a `yes` would confirm. `test_began` is none unless a test is running.
 type Night {
   watch: Watch,
   waiting: Proposal? = none,
   test_began: Duration? = none,
-  announced: List<Danger> = [],
-  positions: [Position?; 2] = [none; 2],
-  next_report: Duration = first_report,
+  reporter: Reporter = Reporter.new(),
   is_over: Bool = false,
 }
   claim every method except [handle, answer, confirm] { identical(@watch.plan, old @watch.plan) }
@@ -108,7 +101,7 @@ fn keep_watch(setup: Setup) {
 
   began = Clock.monotonic()
   var night = Night { watch: Watch.new(setup.plan) }
-  announce_plan(setup.plan)
+  night.reporter.announce_plan(setup.plan, 0s)
   while not night.is_over and not tasks.is_canceled() {
     next = inbox.next(tick_interval)
     now = Clock.monotonic() - began
@@ -116,14 +109,9 @@ fn keep_watch(setup: Setup) {
     night.watch.tick(now)
     if night.watch.alarm.is_sounding() { night.stop_test() }
     Siren.set(night.noise(setup, now))
-    night.announce_dangers()
-    if now >= night.next_report { night.report(now) }
+    night.reporter.announce_dangers(night.watch.alarm)
+    night.reporter.report_if_due(night.watch, now)
   }
-}
-
-fn announce_plan(plan: Plan) {
-  anchor = plan.anchor.map(position => "the anchor at {position}") else "an unmarked anchor"
-  screen.say("watching {anchor}, on {plan.rig.chain} m of chain")
 }
 
 fn Night.noise(self, setup: Setup, now: Duration) -> Noise? {
@@ -245,7 +233,7 @@ fn Night.handle(edit self, event: Event, now: Duration) {
     :line(_) | :silence if is_sounding => @silence(now)
     :line(_) | :silence if @test_began is not none => @stop_test()
     :line(line) => @answer(line, now)
-    :silence => say_no_alarm()
+    :silence => report.announce_no_alarm()
     :tested(began, tally) => if @test_began == began { @finish_test(tally) }
     :stop => @is_over = true
   }
@@ -256,7 +244,7 @@ fn Night.answer(edit self, line: Line, now: Duration) {
 
   waiting = @waiting.take()
   match line {
-    :empty => say_no_alarm()
+    :empty => report.announce_no_alarm()
     :yes => @confirm(waiting, now)
     :test => @test_began = now
     :order(order) => {
@@ -273,9 +261,7 @@ fn Night.confirm(edit self, waiting: Proposal?, now: Duration) {
   if confirmed.has_expired(now) { return refuse(:too_late) }
 
   @watch.change(confirmed.anchor, confirmed.chain, now)
-  announce_plan(@watch.plan)
-  @positions = [none; 2]
-  @next_report = now + first_report
+  @reporter.announce_plan(@watch.plan, now)
 }
 
 fn Night.finish_test(edit self, tally: Tally) {
@@ -293,70 +279,14 @@ fn ask(proposed: Proposal, watch: Watch) { screen.say(proposed.question(watch)) 
 
 fn refuse(reason: Refusal) { screen.say("refused: {reason.words}") }
 
-fn say_no_alarm() { screen.say("there's no alarm to silence") }
-
 fn Night.silence(edit self, now: Duration) {
-  screen.say(
-    if @watch.radius is some(radius) {
-      "silenced for {@watch.plan.snooze}, with the circle still at {radius} m"
-    } else {
-      "silenced for {@watch.plan.snooze}, with the anchor still unmarked"
-    }
-  )
+  report.announce_silence(@watch)
   @watch.silence(now)
 }
 
 fn Night.take_fix(edit self, gps: Gps, fix: Fix, now: Duration) {
   standing = @watch.take_fix(gps, fix, now)
   if standing is :repeated { return }
-
-  if standing is not :doubted { @positions[Int(gps)] = fix.position }
-  track.add(track.Row {
-    time: Clock.now(),
-    receiver: gps,
-    position: fix.position,
-    distance: @watch.plan.distance_to(fix.position),
-    radius: @watch.radius,
-    standing,
-    depth: @watch.depth,
-    wind: @watch.wind(now),
-    alarms: @watch.alarm.dangers().map(danger => danger.name).join(" "),
-  })
-}
-
-fn Night.announce_dangers(edit self) {
-  dangers = @watch.alarm.dangers()
-  for danger in dangers {
-    if not @announced.has(danger) {
-      screen.say("ALARM: {danger.words}. Press Enter to silence it")
-    }
-  }
-
-  @announced = dangers
-}
-
-fn Night.report(edit self, now: Duration) {
-  var parts: List<Text> = [@watch.radius.map(radius => "circle {radius} m") else "anchor unmarked"]
-  for gps in Gps.all { parts.push("{gps.name} {@describe(gps)}") }
-
-  parts.push("depth {metres_or(@watch.depth, "unknown")}")
-  if @watch.depth is some(depth) and @watch.plan.rig.is_too_deep(depth) {
-    parts.push("too deep for the chain")
-  }
-
-  parts.push(match @watch.wind(now) {
-    some(wind) => "wind {wind.knots} kn from {wind.from.to_fixed(0)}°"
-    none if @watch.radius is none => "wind unknown"
-    none => "wind unknown, so a drag won't be noticed inside the circle"
-  })
-
-  screen.say(parts.join(", "))
-
-  @positions = [none; 2]
-  @next_report = now + report_interval
-}
-
-fn Night.describe(self, gps: Gps) -> Text {
-  position = @positions[Int(gps)] else return "no fix"
-  if @watch.is_frozen(gps) { "frozen" } else { metres_or(@watch.plan.distance_to(position), "ok") }
+  if standing is not :doubted { @reporter.note_credible_fix(gps) }
+  track.add(track.Row.of(@watch, gps, fix.position, standing, now))
 }

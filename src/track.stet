@@ -9,7 +9,7 @@ import time
 import ./geo { Distance, Metres, Position }
 import ./nmea { Depth, Wind }
 import ./screen
-import ./watch { Gps, Standing }
+import ./watch { Gps, Standing, Watch }
 
 // This is about the most that a power cut can lose.
 const save_interval = 5s
@@ -24,6 +24,27 @@ pub data Row {
   depth: Depth?,
   wind: Wind?,
   alarms: Text,
+}
+
+// The row for a fix that the watch has just taken.
+pub fn Row.of(
+  watch: Watch,
+  gps: Gps,
+  position: Position,
+  standing: Standing,
+  now: Duration,
+) -> Row {
+  Row {
+    time: Clock.now(),
+    receiver: gps,
+    position,
+    distance: watch.plan.distance_to(position),
+    radius: watch.radius,
+    standing,
+    depth: watch.depth,
+    wind: watch.wind(now),
+    alarms: watch.alarm.dangers().map(danger => danger.name).join(" "),
+  }
 }
 
 const header =

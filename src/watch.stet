@@ -181,6 +181,11 @@ pub fn Watch.is_frozen(self, gps: Gps) -> Bool {
   @receivers[Int(gps)].is_frozen(@plan.frozen_after)
 }
 
+// Where this receiver's latest credible fix was, however old it is.
+pub fn Watch.last_position(self, gps: Gps) -> Position? {
+  @receivers[Int(gps)].stay.latest?.position
+}
+
 // The boat is midway between the receivers that have a live position, unless they disagree.
 pub fn Watch.boat(self, now: Duration) -> Whereabouts {
   match (@live_position(:gps1, now), @live_position(:gps2, now)) {
