@@ -4,15 +4,17 @@ import queue
 import sockets
 import tasks
 import ./alarm { Danger, adds_no_silence, carries_on }
+import ./alarm_test { AlarmTest }
 import ./circle { Rig }
 import ./feeds { Feed }
 import ./inbox { Event, Inbox }
 import ./nmea { Fix }
-import ./order { Line, Refusal }
-import ./proposal { Proposal, propose }
+import ./order { Line }
+import ./pending { Pending }
+import ./proposal { propose }
 import ./report { Reporter }
 import ./screen { Screen }
-import ./siren { Noise, Siren, Sound, Switch, Tally }
+import ./siren { Noise, Siren, Sound, Switch }
 import ./track { Track }
 import ./watch { Gps, Plan, Watch, keeps_receivers }
 
@@ -27,18 +29,17 @@ pub data Setup {
   test_for: siren.TestFor,
 }
 
-// `waiting` is the order that a `yes` would confirm. `test_began` is none unless a test is running.
 type Night {
   watch: Watch,
-  waiting: Proposal? = none,
-  test_began: Duration? = none,
+  pending: Pending = Pending.new(),
+  test: AlarmTest = AlarmTest.new(),
   reporter: Reporter = Reporter.new(),
   is_over: Bool = false,
 }
-  claim every method except [handle, answer, confirm] { identical(@watch.plan, old @watch.plan) }
-  claim every method except [handle, answer] { identical(@waiting, old @waiting) }
+  claim every method except [handle, answer] { identical(@watch.plan, old @watch.plan) }
+  claim every method except [handle, answer] { identical(@pending.order, old @pending.order) }
   // No order outlasts the start of a test.
-  claim @test_began is none or @waiting is none
+  claim not @test.is_running() or @pending.order is none
 
 // Runs until the crew stop the watch. Returns whether the whole track was saved.
 pub fn run(setup: Setup, track_file: Path) -> Bool {
@@ -80,7 +81,7 @@ fn keep_watch(setup: Setup) {
   claim never uses Watch.change except [Night.handle]
 
   // Only an event gives a test's count.
-  claim never uses Night.finish_test except [Night.handle]
+  claim never uses alarm_test.announce_count except [Night.handle]
 
   // It leaves to other tasks all that a dead feed, a bad disk or a stuck screen could hold up.
   claim never uses network
@@ -116,7 +117,7 @@ fn keep_watch(setup: Setup) {
 
 fn Night.noise(self, setup: Setup, now: Duration) -> Noise? {
   if sound_for(@watch.alarm, setup, now) is some(sound) { return :alarm(sound) }
-  :test(try @test_began)
+  :test(try @test.began)
 }
 
 fn sound_for(state: alarm.Alarm, setup: Setup, now: Duration) -> Sound? {
@@ -150,7 +151,7 @@ fn Night.handle(edit self, event: Event, now: Duration) {
   spec before = old @watch.plan
   claim if event is :line(:yes)
       and not was_sounding
-      and (old @waiting) is some(order)
+      and (old @pending.order) is some(order)
       and now - order.typed_at <= 1m {
     identical(@watch.plan, Plan {
       ..before,
@@ -163,38 +164,38 @@ fn Night.handle(edit self, event: Event, now: Duration) {
 
   // An order waits only once it has been shown, and until the next line or alarm.
   claim if was_sounding {
-    @waiting is none
+    @pending.order is none
   } else if event is :line(line) {
-    if @waiting is some(order) {
-      line is :order(_) and order.typed_at == now and ask(order) called
+    if @pending.order is some(order) {
+      line is :order(_) and order.typed_at == now and pending.ask(order) called
     }
   } else {
-    identical(@waiting, old @waiting)
+    identical(@pending.order, old @pending.order)
   }
 
   // What waits is what the order that was typed would give.
-  spec was_testing = old @test_began is not none
+  spec was_testing = (old @test).is_running()
   claim if event is :line(:order(typed)) and not was_sounding and not was_testing {
     propose(typed, _, now) called
-      and every propose(_, _, _) returned proposed { identical(@waiting, proposed) }
+      and every propose(_, _, _) returned proposed { identical(@pending.order, proposed) }
   }
 
-  claim if event is :line(_) and @waiting is not none { propose returned _ }
+  claim if event is :line(_) and @pending.order is not none { propose returned _ }
 
   // A line that stops a test isn't taken as an order.
-  claim if was_testing { @waiting is none }
+  claim if was_testing { @pending.order is none }
 
   // A test begins exactly when it's asked for with nothing playing. It ends at a line, at SIGUSR1,
   // or with its own count.
   spec is_from_crew = event is :line(_) | :silence
-  spec is_own_count = event is :tested(began, _) and old @test_began == began
+  spec is_own_count = event is :tested(began, _) and old @test.began == began
   claim if is_from_crew and not was_sounding {
-    @test_began == if event is :line(:test) and not was_testing { now } else { none }
+    @test.began == if event is :line(:test) and not was_testing { now } else { none }
   } else {
-    @test_began == if is_own_count { none } else { old @test_began }
+    @test.began == if is_own_count { none } else { old @test.began }
   }
 
-  claim before Night.finish_test(_, tally) {
+  claim before alarm_test.announce_count(tally) {
     is_own_count and event is :tested(_, given) and given == tally
   }
 
@@ -221,7 +222,7 @@ fn Night.handle(edit self, event: Event, now: Duration) {
 
   // Only an event can silence an alarm, so none can come and go without dropping the order here.
   is_sounding = @watch.alarm.is_sounding()
-  if is_sounding { @waiting = none }
+  if is_sounding { @pending.drop() }
 
   match event {
     :reading(:gps1, :fix(fix)) => @take_fix(:gps1, fix, now)
@@ -231,53 +232,33 @@ fn Night.handle(edit self, event: Event, now: Duration) {
     // A multiplexer repeats other instruments' sentences, which mustn't be counted twice.
     :reading(_, _) => {}
     :line(_) | :silence if is_sounding => @silence(now)
-    :line(_) | :silence if @test_began is not none => @stop_test()
+    :line(_) | :silence if @test.is_running() => @stop_test()
     :line(line) => @answer(line, now)
     :silence => report.announce_no_alarm()
-    :tested(began, tally) => if @test_began == began { @finish_test(tally) }
+    :tested(began, tally) => @test.take_count(began, tally)
     :stop => @is_over = true
   }
 }
 
+// Answers a line that's typed with nothing playing. Any line ends the wait for a `yes`.
 fn Night.answer(edit self, line: Line, now: Duration) {
-  proved require @test_began is none
+  proved require not @test.is_running()
 
-  waiting = @waiting.take()
+  if line is not :yes { @pending.drop() }
   match line {
     :empty => report.announce_no_alarm()
-    :yes => @confirm(waiting, now)
-    :test => @test_began = now
-    :order(order) => {
-      proposed = propose(order, @watch, now) catch reason { return refuse(reason) }
-      ask(proposed, @watch)
-      @waiting = proposed
-    }
-    :unclear(reason) => refuse(reason)
+    :yes => if @pending.confirm(edit @watch, now) { @reporter.announce_plan(@watch.plan, now) }
+    :test => @test.begin(now)
+    :order(order) => @pending.offer(order, @watch, now)
+    :unclear(reason) => pending.refuse(reason)
   }
 }
 
-fn Night.confirm(edit self, waiting: Proposal?, now: Duration) {
-  confirmed = waiting else return refuse(:nothing_waiting)
-  if confirmed.has_expired(now) { return refuse(:too_late) }
-
-  @watch.change(confirmed.anchor, confirmed.chain, now)
-  @reporter.announce_plan(@watch.plan, now)
-}
-
-fn Night.finish_test(edit self, tally: Tally) {
-  @test_began = none
-  screen.say("test over: {tally.failed} of {tally.commands} failed")
-}
-
 fn Night.stop_test(edit self) {
-  claim identical(self, Night { ..old self, test_began: none })
+  claim identical(self, Night { ..old self, test: @test }) and not @test.is_running()
 
-  if @test_began.take() is not none { screen.say("test stopped") }
+  @test.stop()
 }
-
-fn ask(proposed: Proposal, watch: Watch) { screen.say(proposed.question(watch)) }
-
-fn refuse(reason: Refusal) { screen.say("refused: {reason.words}") }
 
 fn Night.silence(edit self, now: Duration) {
   report.announce_silence(@watch)
