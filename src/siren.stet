@@ -42,35 +42,45 @@ pub fn Switch.wanted(self) -> Noise? { @wanted }
 
 pub fn Switch.changed(self) -> tasks.Notify { @changed }
 
-// Which commands have run for `max_run`, since the one that's due became so.
-type Hangs { due: Bool = false, stand_ins: Set<Int> = Set() }
+// A command that's `out_of_time` was still running at its limit. In an alarm that may be a hang,
+// but in a test it's just the end of its turn.
+type Outcome = played | failed(Text) | out_of_time
 
-type Outcome = played | failed(Text) | hung
+// One of the crew's commands. `is_reported` is whether they've been told that it failed, and
+// `has_hung` is whether it has run for `max_run`.
+type Player { line: Text, level: Size, is_reported: Bool = false, has_hung: Bool = false }
+
+// The command that's due, and the others in the order that they stand in for it.
+type Lineup { due: Player, stand_ins: List<Player> }
 
 // Tests and alarms share this task, so that neither starts until the other's command has stopped.
 // `report` is given each test that reaches its end.
 pub fn sound_until_canceled(commands: Commands, turn: TestFor, report: fn(Duration, Tally)) {
-  changed = Siren.changed()
-  var hangs = Hangs {}
-  while changed.wait_for_item(() => Siren.wanted()) is :ok(noise) {
-    tasks.cancel_when(
-      () => match noise {
-        :alarm(sound) => repeat(commands, sound, edit hangs)
-        :test(began) => {
-          if try_each(commands, turn, began) is some(tally) { report(began, tally) }
-          _ = tasks.sleep(forever)  // Otherwise it would run again before it was switched off.
-        }
-      },
-      () => { _ = changed.wait_until(() => Siren.wanted() != noise) },
-    )
-
-    // A second danger changes only the reason, and mustn't bring another minute of silence.
-    if due_level(Siren.wanted()) != due_level(noise) { hangs = Hangs {} }
+  while Siren.changed().wait_for_item(() => Siren.wanted()) is :ok(noise) {
+    match noise {
+      :alarm(sound) => sound_at_level(commands, sound.level)
+      :test(began) => while_wanted(noise, () => {
+        if try_each(commands, turn, began) is some(tally) { report(began, tally) }
+        _ = tasks.sleep(forever)  // Otherwise it would run again before it was switched off.
+      })
+    }
   }
 }
 
-fn due_level(noise: Noise?) -> Size? {
-  if noise is some(:alarm(sound)) { sound.level } else { none }
+// Cancels `work` once the switch is set to anything else.
+fn while_wanted(noise: Noise, work: fn()) {
+  tasks.cancel_when(work, () => {
+    _ = Siren.changed().wait_until(() => Siren.wanted() != noise)
+  })
+}
+
+// A second danger changes only the reason. It keeps the same Lineup, or a command that has hung
+// would bring another minute of silence.
+fn sound_at_level(commands: Commands, level: Size) {
+  var lineup = Lineup.new(commands, level)
+  while not tasks.is_canceled() and Siren.wanted() is some(:alarm(sound)) and sound.level == level {
+    while_wanted(:alarm(sound), () => lineup.sound(sound.reason))
+  }
 }
 
 // Returns none if the test was stopped.
@@ -93,16 +103,14 @@ fn try_each(commands: Commands, turn: TestFor, began: Duration) -> Tally? {
   claim never uses screen.ring_bell
   claim never uses programs except [run]
 
-  var failed = 0, reported = Set<Int>()
+  var failed = 0
   for level in 0..commands.size {
     // If it's stopped just as a turn ends, this task may run before it's canceled.
     if Siren.wanted() != :test(began) { return none }
 
     screen.say("testing alarm command {level + 1} of {commands.size}")
-    (outcome, _) = tasks.all(
-      () => play(commands, Sound { level, reason: "test" }, edit reported, limit: turn),
-      () => tasks.sleep(turn),
-    )
+    var player = Player { line: commands[level], level }
+    (outcome, _) = tasks.all(() => player.play("test", turn), () => tasks.sleep(turn))
     if tasks.is_canceled() { return none }
     if outcome is :failed(_) { failed += 1 }
   }
@@ -110,62 +118,78 @@ fn try_each(commands: Commands, turn: TestFor, began: Duration) -> Tally? {
   Tally { failed, commands: commands.size }
 }
 
-fn repeat(commands: Commands, sound: Sound, edit hangs: Hangs) {
-  if sound.level >= commands.size { panic("a sound is only asked for if it has a command") }
-  var reported = Set<Int>()
-  while not hangs.due {
+fn Lineup.new(commands: Commands, due: Size) -> Lineup {
+  if due >= commands.size { panic("a sound is only asked for if it has a command") }
+  others = order_to_try(due, commands.size)[1..]
+  Lineup {
+    due: Player { line: commands[due], level: due },
+    stand_ins: others.map(level => Player { line: commands[level], level }),
+  }
+}
+
+// Goes on until it's canceled. Each command's failure is reported once for this reason.
+fn Lineup.sound(edit self, reason: Str) {
+  @due.is_reported = false
+  for edit player in @stand_ins { player.is_reported = false }
+
+  if not @due.has_hung { @play_until_hung(reason) }
+  if @due.has_hung { @play_side_by_side(reason) }
+}
+
+// Repeats the command that's due, with a stand-in each time that it fails.
+fn Lineup.play_until_hung(edit self, reason: Str) {
+  loop {
     screen.ring_bell()
-    match play(commands, sound, edit reported) {
+    match @due.play(reason, max_run) {
       :played => {}
-      :failed(_) => stand_in(commands, sound, edit hangs.stand_ins, edit reported)
-      :hung => {
-        screen.say("alarm command {sound.level + 1} hasn't ended after a minute")
-        hangs.due = true
-        break
+      :failed(_) => stand_in(edit @stand_ins, reason)
+      :out_of_time => {
+        screen.say("alarm command {@due.level + 1} hasn't ended after a minute")
+        @due.has_hung = true
+        return
       }
     }
 
     if tasks.sleep(pause) is not :woke { return }
   }
+}
 
-  // It may just be a long horn, so it goes on beside the others.
-  reported_so_far = copy reported
+// The command that has hung may just be a long horn, so it goes on beside its stand-ins.
+fn Lineup.play_side_by_side(edit self, reason: Str) {
+  due = @due
   _ = tasks.all(
     () => loop {
       screen.ring_bell()
-      stand_in(commands, sound, edit hangs.stand_ins, edit reported)
+      stand_in(edit @stand_ins, reason)
       if tasks.sleep(pause) is not :woke { return }
     },
-    () => keep_playing(commands, sound, reported_so_far),
+    // This runs in a new task, which can't edit the Lineup, so it's given a Player of its own.
+    () => keep_playing(due, reason),
   )
 }
 
-fn keep_playing(commands: Commands, sound: Sound, reported_so_far: Set<Int>) {
-  proved require sound.level < commands.size
-
-  var reported = copy reported_so_far
+fn keep_playing(take player: Player, reason: Str) {
   loop {
-    _ = play(commands, sound, edit reported)
+    _ = player.play(reason, max_run)
     if tasks.sleep(pause) is not :woke { return }
   }
 }
 
-// Plays the first of the other commands that works. One that has hung is passed over until none of
-// the rest works, or each round would have a minute of silence.
-fn stand_in(commands: Commands, due: Sound, edit hung: Set<Int>, edit reported: Set<Int>) {
-  proved require due.level < commands.size
-
-  for level in order_to_try(due.level, commands.size)[1..] {
+// Plays the first of these that works. One that has hung is passed over until none of the rest
+// works, or each round would have a minute of silence.
+fn stand_in(edit players: [Player], reason: Str) {
+  for edit player in players {
     if tasks.is_canceled() { return }
-    if hung.has(level) { continue }
-    match play(commands, Sound { ..due, level }, edit reported) {
+    if player.has_hung { continue }
+    match player.play(reason, max_run) {
       :played => return
       :failed(_) => {}
-      :hung => hung.add(level)
+      :out_of_time => player.has_hung = true
     }
   }
 
-  if not tasks.is_canceled() { hung.clear() }
+  if tasks.is_canceled() { return }
+  for edit player in players { player.has_hung = false }
 }
 
 // If a command fails, the louder ones stand in for it. Failing those, any noise is better than
@@ -188,18 +212,12 @@ fn order_to_try(wanted: Size, levels: Size) -> List<Size> {
 
 expect order_to_try(2, 4) == [2, 3, 1, 0]
 
-// `reported` has the commands whose failures the crew have been told of.
-fn play(
-  commands: Commands,
-  sound: Sound,
-  edit reported: Set<Int>,
-  limit: Duration = max_run,
-) -> Outcome {
-  proved require sound.level < commands.size
-
-  outcome = run(commands[sound.level], sound.reason, limit)
-  if outcome is :failed(problem) and not tasks.is_canceled() and reported.add(sound.level) {
-    screen.say("alarm command {sound.level + 1} failed: {problem}")
+// Runs the command once. Being stopped because the task was canceled isn't a failure to report.
+fn Player.play(edit self, reason: Str, limit: Duration) -> Outcome {
+  outcome = run(@line, reason, limit)
+  if outcome is :failed(problem) and not tasks.is_canceled() and not @is_reported {
+    @is_reported = true
+    screen.say("alarm command {@level + 1} failed: {problem}")
   }
 
   outcome
@@ -226,7 +244,7 @@ fn run(line: Text, reason: Str, limit: Duration) -> Outcome {
 
   command = exec.any_program("/bin/sh", ["-c", line])
   ended = exec.run(command, options, timeout: limit, stop: exec.StopOptions { grace }) catch e {
-    return if e.result.status is :timed_out { :hung } else { :failed("{e}") }
+    return if e.result.status is :timed_out { :out_of_time } else { :failed("{e}") }
   }
 
   match ended.status {
