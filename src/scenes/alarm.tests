@@ -1,13 +1,12 @@
 // How the alarm gets louder, is silenced, and gets past commands that fail or hang.
-import arrays
 import exec { Script }
 import sim
 import tasks
 import server/scenarios { becomes_true, consistently, wait }
 import ./boat { Boat, FakeBoat, outside }
 import ./crew {
-  Behaviour, Setup, broken, commands, hanging, quick, ringing, sounds, stays_quiet_for, stubborn,
-  with_watch,
+  Behaviour, Setup, broken, commands, hanging, quick, ringing, scripts_for, sounds, stays_quiet_for,
+  stubborn, with_watch,
 }
 
 with scenarios, Boat = FakeBoat.new()
@@ -192,7 +191,7 @@ test "whichever commands hang or fail, the first in line that works is heard and
     each((1h, 4s, [0, 1, 2]), (4m, 244s, [1, 2, 0]), (1s, 6s, [2, 1, 0]))
   first = line.first_where(level => behaviours[level] is :works) else return
   command = commands[first]
-  scripts = arrays.map(behaviours, behaviour => behaviour.script())
+  scripts = scripts_for(behaviours)
   with_watch(lost_at_once(scripts, louder_after), crew => {
     // Each command that hangs has its minute, and half a second more to be killed.
     ahead = line[..line.find(first) else panic("it's in line")]

@@ -1,5 +1,4 @@
 // Typing `test` to try the alarm commands.
-import arrays
 import exec { Script }
 import tasks
 import time
@@ -7,8 +6,8 @@ import server/scenarios { becomes_true, wait }
 import ../feeds { Source }
 import ./boat { Boat, FakeBoat }
 import ./crew {
-  Behaviour, Crew, Setup, broken, hanging, quick, sounds, stays_quiet_for, stubborn, track_covers,
-  track_rows, with_watch,
+  Behaviour, Crew, Setup, broken, hanging, quick, scripts_for, sounds, stays_quiet_for, stubborn,
+  track_covers, track_rows, with_watch,
 }
 
 with scenarios, Boat = FakeBoat.new()
@@ -93,7 +92,7 @@ test "a long horn is stopped when its turn ends, and hasn't failed" {
 
 test "whichever commands hang or fail, each has a whole turn, and only the failures are counted" {
   behaviours = [each(Behaviour.all), each(Behaviour.all), each(Behaviour.all)]
-  scripts = arrays.map(behaviours, behaviour => behaviour.script())
+  scripts = scripts_for(behaviours)
   with_watch(Setup { scripts, options: "--test-for 1s" }, crew => {
     _ = crew.enter(1s, "test")
     for done, behaviour in behaviours {

@@ -19,12 +19,17 @@ pub const stubborn = Script { ..hanging, ignores_signals: true }
 
 pub type Behaviour = works | fails_at_once | hangs
 
-pub fn Behaviour.script(self) -> Script {
+fn Behaviour.script(self) -> Script {
   match self {
     :works => quick
     :fails_at_once => broken
     :hangs => stubborn
   }
+}
+
+pub fn scripts_for(behaviours: [Behaviour; 3]) -> [Script; 3] {
+  [chime, bell, horn] = behaviours
+  [chime.script(), bell.script(), horn.script()]
 }
 
 pub const commands: List<Text> = ["chime", "bell", "horn"]
