@@ -4,9 +4,9 @@ part watch_terms, proofs/watch
 import ./alarm { Alarm, Danger, State, adds_no_silence, carries_on, starts_at }
 import ./circle { Length, Rig }
 import ./drift { Creep, Drift, show_holding, show_plain_drag }
-import ./geo { Distance, Metres, Position, centre }
-import ./nmea { Depth, Fix, Wind, WindReport }
+import ./geo { Distance, Metres, Position }
 import ./judge { Judge, could_follow }
+import ./nmea { Depth, Fix, Wind, WindReport }
 import ./receiver { Contact, Receiver }
 import ./sighting { Sighting }
 import ./stay { ends_in_stay }
@@ -221,13 +221,13 @@ pub fn Watch.take_fix(edit self, gps: Gps, fix: Fix, now: Duration) -> Standing 
   // The fix is judged by its own receiver, and leaves the other alone.
   spec sighting = Sighting { fix, at: now }
   spec before = (old self).receiver(gps)
-  spec due = before.contact_from(sighting, (old @plan).frozen_after)
+  spec due_contact = before.contact_from(sighting, (old @plan).frozen_after)
   claim (result is :repeated) == before.judge.is_repeat(sighting)
   claim @receiver(gps).remembers(before, sighting)
-  claim @receiver(gps).has_credit_from(before, sighting, due)
+  claim @receiver(gps).has_credit_from(before, sighting, due_contact)
   claim identical(@receivers[1 - Int(gps)], (old @receivers)[1 - Int(gps)])
 
-  claim @has_noted(old self, due, now) and starts_at(old @alarm, @alarm, now)
+  claim @has_noted(old self, due_contact, now) and starts_at(old @alarm, @alarm, now)
 
   // Only a credible fix is counted or watched for a drag, and only one that's outside sounds an
   // alarm.

@@ -40,23 +40,26 @@ pub fn a_wild_fix_loses_no_receiver(
   }
 
   after_good = take_turn(edit watch, gps, good)
-  spec first = watch.receiver(gps).judge
-  prove identical(first.last, good.seen)
-  prove not first.is_repeat(next.seen)
+  spec judge_of_wild = watch.receiver(gps).judge
+  prove identical(judge_of_wild.last, good.seen)
+  prove not judge_of_wild.is_repeat(next.seen)
   spec is_steady = not judge.is_jump(good.seen) and not after_good.is_frozen
-  prove if is_steady { first.jumps == 0 and watch.receiver(gps).was_credible }
+  prove if is_steady {
+    judge_of_wild.jumps == 0 and watch.receiver(gps).was_credible
+  }
+
   prove if is_steady {
     watch.receiver(gps).leeway is :full(_) and not after_good.is_lost
   }
 
   after_wild = take_turn(edit watch, gps, wild)
-  spec second = watch.receiver(gps).judge
-  prove identical(second.last, good.seen) or identical(second.earlier, good.seen)
-  prove if next.seen.fix.second != wild.seen.fix.second { not second.is_repeat(next.seen) }
-  prove if not second.is_repeat(next.seen) { second.believes(next.seen) }
+  spec judge_of_next = watch.receiver(gps).judge
+  prove identical(judge_of_next.last, good.seen) or identical(judge_of_next.earlier, good.seen)
+  prove if next.seen.fix.second != wild.seen.fix.second { not judge_of_next.is_repeat(next.seen) }
+  prove if not judge_of_next.is_repeat(next.seen) { judge_of_next.believes(next.seen) }
   prove if is_steady and after_wild.is_frozen { wild.seen.fix.position == good.seen.fix.position }
   spec is_live = is_steady and not after_wild.is_frozen
-  prove if is_live { second.jumps <= 1 and not after_wild.is_lost }
+  prove if is_live { judge_of_next.jumps <= 1 and not after_wild.is_lost }
   prove if is_live and after_wild.standing is not :repeated {
     watch.receiver(gps).leeway is :full(_)
   }
